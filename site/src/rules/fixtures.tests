@@ -1,0 +1,34 @@
+// Short ways to write a quiz in a test.
+import ./quiz { Option, Question, Quiz, Trainee }
+import ./verdict { Verdict, Verdicts }
+
+// Each character of `answers` is a choice, and a dash is a blank.
+pub fn trainee(name: Str, answers: Str, class: Str = "May") -> Trainee {
+  var choices = List<Text?>()
+  for choice in answers.chars {
+    choices.push(if choice == '-' { none } else { "{choice}" })
+  }
+
+  Trainee { name, class, answers: choices }
+}
+
+// Every key is A, and the pass mark is 60%. Q1 is the only question on Gas, Q2 and Q3 are on
+// Isolation, and both of those topics are must-know. Q4 to Q10 are on Signs, which isn't.
+pub fn small_quiz(trainees: [Trainee]) -> Quiz {
+  options = ["A", "B", "C"].map(choice => Option { choice })
+  questions = List.filled_by(10, at => Question {
+    id: "Q{at + 1}",
+    topic: if at == 0 { "Gas" } else if at < 3 { "Isolation" } else { "Signs" },
+    keyed: "A",
+    options,
+  })
+
+  var classes = List<Text>()
+  for one in trainees {
+    if not classes.has(one.class) { classes.push(one.class) }
+  }
+
+  Quiz { questions, must_know: ["Gas", "Isolation"], trainees, classes, pass_mark: 60 }
+}
+
+pub fn verdicts_of(pairs: [(Text, Verdict)]) -> Verdicts { Map.of(pairs, pair => pair) }

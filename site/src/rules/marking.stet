@@ -1,0 +1,145 @@
+// Marks one trainee's original answers under a set of verdicts. Every score on the page comes from
+// `mark`, and none is ever stored.
+import ./quiz { Question, Quiz, Trainee }
+import ./verdict { Verdicts, accepts, is_withdrawn }
+
+// Someone is on hold if all that stops their pass is a must-know topic that went untested.
+pub table Outcome | label: Str {
+  passed          | "Pass"
+  on_hold         | "On hold"
+  failed          | "Fail"
+}
+
+// `missed` and `untested` list must-know topics.
+pub data Marks {
+  right: Int,
+  counted: Int,
+  is_below_mark: Bool,
+  missed: List<Text>,
+  untested: List<Text>,
+  outcome: Outcome,
+}
+
+// These two say what the verdicts mean. They share nothing with the code that they judge.
+pub spec fn still_counts(verdicts: Verdicts, question: Question) -> Bool {
+  verdicts.get(question.id) != some(:withdraw)
+}
+
+pub spec fn is_right(verdicts: Verdicts, question: Question, answer: Text?) -> Bool {
+  match verdicts.get(question.id) else :keep {
+    :keep => answer == some(question.keyed)
+    :rekey(keyed) => answer == some(keyed)
+    :accept_two(first, second) => answer == some(first) or answer == some(second)
+    :withdraw => false
+  }
+}
+
+// The must-know topics that have no question left.
+pub fn untested_topics(quiz: Quiz, verdicts: Verdicts) -> List<Text> {
+  claim every topic: Text {
+    result.has(topic)
+      == (quiz.must_know.has(topic) and every question in quiz.questions {
+        question.topic != topic or not still_counts(verdicts, question)
+      })
+  }
+
+  quiz.must_know.filter(topic => {
+    quiz.questions.all(question => question.topic != topic or is_withdrawn(verdicts, question))
+  })
+}
+
+// Whether any of a topic's questions that still count was answered wrongly or left blank.
+fn has_missed(quiz: Quiz, verdicts: Verdicts, trainee: Trainee, topic: Str) -> Bool {
+  claim result == any at, question in quiz.questions {
+    question.topic == topic
+      and still_counts(verdicts, question)
+      and not is_right(verdicts, question, trainee.answer(at))
+  }
+
+  for at, question in quiz.questions {
+    if question.topic != topic or is_withdrawn(verdicts, question) { continue }
+    if not accepts(verdicts, question, trainee.answer(at)) { return true }
+  }
+
+  false
+}
+
+pub fn mark(quiz: Quiz, verdicts: Verdicts, trainee: Trainee) -> Marks {
+  // The score is a count of the original answers.
+  claim result.counted == quiz.questions.count(question => still_counts(verdicts, question))
+  claim result.right == range_list(0, quiz.questions.size)
+    .count(at => is_right(verdicts, quiz.questions[at], trainee.answer(at)))
+  claim 0 <= result.right <= result.counted
+
+  // Only a low score or a wrong must-know answer fails anyone, and each always does.
+  spec misses_must_know = any at, question in quiz.questions {
+    quiz.must_know.has(question.topic)
+      and still_counts(verdicts, question)
+      and not is_right(verdicts, question, trainee.answer(at))
+  }
+
+  claim (result.outcome == :failed)
+    == (misses_must_know or result.right * 100 < quiz.pass_mark * result.counted)
+
+  // Anyone else passes, so long as the quiz and each must-know topic have a question left.
+  spec tests_must_know = every topic in quiz.must_know {
+    any question in quiz.questions { question.topic == topic and still_counts(verdicts, question) }
+  }
+
+  claim if result.outcome != :failed {
+    (result.outcome == :passed) == (tests_must_know and result.counted > 0)
+  }
+
+  // The reasons that come with an outcome are the true ones.
+  claim result.is_below_mark == (result.right * 100 < quiz.pass_mark * result.counted)
+  claim result.untested == untested_topics(quiz, verdicts)
+  claim every topic: Text {
+    result.missed.has(topic)
+      == (quiz.must_know.has(topic) and has_missed(quiz, verdicts, trainee, topic))
+  }
+
+  var right = 0, counted = 0
+  for at, question in quiz.questions {
+    if not is_withdrawn(verdicts, question) { counted += 1 }
+    if accepts(verdicts, question, trainee.answer(at)) { right += 1 }
+  }
+
+  is_below_mark = right * 100 < quiz.pass_mark * counted
+  missed = quiz.must_know.filter(topic => has_missed(quiz, verdicts, trainee, topic))
+  untested = untested_topics(quiz, verdicts)
+  outcome: Outcome = if is_below_mark or not missed.is_empty() {
+    :failed
+  } else if counted == 0 or not untested.is_empty() {
+    :on_hold
+  } else {
+    :passed
+  }
+
+  Marks { right, counted, is_below_mark, missed, untested, outcome }
+}
+
+// The harm to rule out is a newcomer cleared for site who never showed that they know a topic.
+pub proof fn a_pass_shows_every_must_know_topic(
+  quiz: Quiz,
+  verdicts: Verdicts,
+  trainee: Trainee,
+  topic: Text,
+) {
+  require quiz.must_know.has(topic) and mark(quiz, verdicts, trainee).outcome == :passed
+  claim any at, question in quiz.questions {
+    question.topic == topic and is_right(verdicts, question, trainee.answer(at))
+  }
+}
+
+pub proof fn withdrawing_the_only_question_passes_nobody(
+  quiz: Quiz,
+  verdicts: Verdicts,
+  trainee: Trainee,
+  only: Question,
+) {
+  require quiz.must_know.has(only.topic) and verdicts.get(only.id) == some(:withdraw)
+  require every other in quiz.questions { other.topic != only.topic or other.id == only.id }
+  claim untested_topics(quiz, verdicts).has(only.topic)
+  claim mark(quiz, verdicts, trainee).untested.has(only.topic)
+  claim mark(quiz, verdicts, trainee).outcome != :passed
+}

@@ -1,0 +1,49 @@
+import ./fixtures { small_quiz, trainee, verdicts_of }
+import ./verdict { Verdict }
+
+fn marks_for(answers: Str, verdicts: [(Text, Verdict)]) -> Marks {
+  mark(small_quiz([]), verdicts_of(verdicts), trainee("Ana", answers))
+}
+
+test "a score exactly on the pass mark passes, and one under it fails" {
+  expect marks_for("AAAAAABBBB", []).outcome == :passed
+  expect marks_for("AAAAABBBBB", []).outcome == :failed
+}
+
+test "a wrong or blank must-know answer fails nine out of ten" {
+  marks = marks_for(each("AABAAAAAAA", "AA-AAAAAAA"), [])
+  expect marks.right == 9 and marks.outcome == :failed
+  expect marks.missed == ["Isolation"]
+}
+
+test "a new key gives the mark to one answer and takes it from the other" {
+  expect marks_for("BAAAAAAAAA", [("Q1", :rekey("B"))]).outcome == :passed
+  expect marks_for("AAAAAAAAAA", [("Q1", :rekey("B"))]).outcome == :failed
+}
+
+test "accepting two answers doesn't accept a third" {
+  expect marks_for(each("AAAAAAAAAA", "BAAAAAAAAA"), [("Q1", :accept_two("A", "B"))]).right == 10
+  expect marks_for("CAAAAAAAAA", [("Q1", :accept_two("A", "B"))]).outcome == :failed
+}
+
+test "a withdrawn question leaves both the score and the total" {
+  marks = marks_for("AAAAAABBBB", [("Q4", :withdraw)])
+  expect marks.right == 5 and marks.counted == 9 and marks.outcome == :failed
+}
+
+test "withdrawing a topic's only question holds people whichever way they answered it" {
+  marks = marks_for(each("AAAAAAAAAA", "BAAAAAAAAA"), [("Q1", :withdraw)])
+  expect marks.outcome == :on_hold and marks.untested == ["Gas"] and marks.missed.is_empty()
+}
+
+test "a topic with two questions is tested until both are withdrawn" {
+  expect marks_for("ABAAAAAAAA", [("Q2", :withdraw)]).outcome == :passed
+  expect marks_for("ABBAAAAAAA", [("Q2", :withdraw)]).outcome == :failed
+  expect marks_for("ABBAAAAAAA", [("Q2", :withdraw), ("Q3", :withdraw)]).outcome == :on_hold
+}
+
+test "a quiz with no questions left passes nobody, even with no must-know topics" {
+  quiz = Quiz { ..small_quiz([]), must_know: [] }
+  verdicts = Map.of(quiz.questions, question => (question.id, Verdict.withdraw))
+  expect mark(quiz, verdicts, trainee("Ana", "AAAAAAAAAA")).outcome == :on_hold
+}

@@ -1,0 +1,33 @@
+// A quiz as it was sat. Verdicts are kept apart from it, so nothing here changes after it's read.
+
+pub type PassMark = Int where 1 <= it <= 100, "Enter a whole number from 1 to 100."
+
+// One of a question's answers. Its `choice` is what a trainee writes, such as "B".
+pub data Option { choice: Text, wording: Text = "" }
+
+// `keyed` is the choice that the original key calls right.
+pub data Question {
+  id: Text,
+  topic: Text,
+  keyed: Text,
+  wording: Text = "",
+  options: List<Option> = [],
+}
+
+// `answers` has a choice for each question, in the quiz's order, or none where it was left blank.
+pub data Trainee { name: Text, class: Text, answers: List<Text?> }
+
+// `must_know` lists topics, and `classes` runs from the oldest to the newest.
+pub data Quiz {
+  questions: List<Question>,
+  must_know: List<Text>,
+  trainees: List<Trainee>,
+  classes: List<Text>,
+  pass_mark: PassMark,
+}
+
+pub fn Trainee.answer(self, at: Int) -> Text? { @answers.get(at) else none }
+
+pub fn Trainee.chose(self, at: Int, choice: Str) -> Bool {
+  @answer(at) is some(answer) and answer == choice
+}

@@ -1,0 +1,24 @@
+// What a trainer can decide about a question.
+import json { Json }
+import ./quiz { Question }
+
+pub type Verdict = keep | rekey(Text) | accept_two(Text, Text) | withdraw
+pub Verdict is Json
+
+// Each verdict is under its question's id. A question that has none is kept.
+pub type Verdicts = Map<Text, Verdict>
+
+pub fn is_withdrawn(verdicts: Verdicts, question: Question) -> Bool {
+  verdicts.get(question.id) is some(:withdraw)
+}
+
+// Whether an answer earns the question's mark. A blank never does.
+pub fn accepts(verdicts: Verdicts, question: Question, answer: Text?) -> Bool {
+  choice = answer else return false
+  match verdicts.get(question.id) {
+    none | some(:keep) => choice == question.keyed
+    some(:rekey(keyed)) => choice == keyed
+    some(:accept_two(first, second)) => choice == first or choice == second
+    some(:withdraw) => false
+  }
+}
