@@ -1,0 +1,35 @@
+import ./fixtures { small_quiz, trainee, verdicts_of }
+
+fn crew() -> Quiz {
+  small_quiz([
+    trainee("Low", "AAABBBBBBB"),
+    trainee("Chose B", "BAAAAAAAAA"),
+    trainee("Perfect", "AAAAAAAAAA"),
+    trainee("Slipped", "ABAAAAAAAA"),
+  ])
+}
+
+test "a new key moves a pass from one trainee to another" {
+  results = corrected(crew(), verdicts_of([("Q1", :rekey("B"))]))
+  expect results.filter(one => one.has_gained_pass()).map(one => one.name) == ["Chose B"]
+  expect results.filter(one => one.has_lost_pass()).map(one => one.name) == ["Perfect"]
+  expect to_reassess(results).map(one => one.name) == ["Perfect", "Low", "Slipped"]
+}
+
+test "a low score means the whole quiz again, and otherwise just the missed and untested topics" {
+  results = corrected(crew(), verdicts_of([("Q1", :withdraw)]))
+  expect results.map(one => reassessment(one.after))
+    == [:whole_quiz, :topics(["Gas"]), :topics(["Gas"]), :topics(["Isolation", "Gas"])]
+}
+
+const some_verdicts: List<Verdict> = [:keep, :rekey("B"), :accept_two("A", "B"), :withdraw]
+
+test "a preview gives the marks that the verdict would, whatever has been decided before" {
+  (earlier, other, tried) =
+    (some_verdicts[each(0..4)], some_verdicts[each(0..4)], some_verdicts[each(0..4)])
+  preview = what_if(crew(), verdicts_of([("Q1", earlier), ("Q2", other)]), "Q1", tried)
+  kept = corrected(crew(), verdicts_of([("Q2", other)]))
+  decided = corrected(crew(), verdicts_of([("Q2", other), ("Q1", tried)]))
+  expect preview.map(one => one.before) == kept.map(one => one.after)
+  expect preview.map(one => one.after) == decided.map(one => one.after)
+}
