@@ -1,0 +1,41 @@
+const headings = "Question,Answer,Topic,Must know\n"
+
+fn problem_with(text: Str) -> Text {
+  _ = read_key(text) catch problem { return problem.message }
+  "none"
+}
+
+test "a key is read from a spreadsheet's cells, with its columns in any order" {
+  found = read_key(
+    "topic\tMust-know?\t#\tKey\tText\tA\tOption B\r\nGas\tY\t1\tb\tAlarm, 6\" away?\tStay\tLeave\r\n"
+  )
+  options: List<Option> = [
+    Option { choice: "A", wording: "Stay" },
+    Option { choice: "B", wording: "Leave" },
+  ]
+  expect found.questions
+    == [Question { id: "Q1", topic: "Gas", keyed: "B", wording: "Alarm, 6\" away?", options }]
+  expect found.must_know == ["Gas"]
+}
+
+test "one yes makes the whole topic must-know, however its other rows spell it" {
+  found = read_key(headings + "1,A,Gas tests,no\n2,A, gas  TESTS ,yes\n3,A,Signs")
+  expect found.questions.map(question => question.topic) == ["Gas tests", "Gas tests", "Signs"]
+  expect found.must_know == ["Gas tests"]
+}
+
+test "each mistake in a key is explained, with its row" {
+  expect problem_with(headings) == "This needs a row of headings, with rows under it."
+  expect problem_with("Question,Answer,Topic,Must no\n1,A,Gas,yes")
+    == "The first row needs a heading “Must know”."
+  expect problem_with(headings + "1,A,Gas,yes\n\nQ1,B,Gas,yes") == "Row 4: Q1 is listed twice."
+  expect problem_with(headings + ",A,Gas,yes") == "Row 2: the question has no number."
+  expect problem_with(headings + "1,A,,yes") == "Row 2: Q1 has no topic."
+  expect problem_with(headings + "1,A,Gas,maybe")
+    == "Row 2: “Must know” has to be yes, no or blank."
+  expect problem_with(headings + "1,,Gas,yes")
+    == "Row 2: the answer to Q1 has to be one of its choices, such as A."
+  expect problem_with(headings + "1,A,Gas,no,yes")
+    == "Row 2: it has more cells than there are headings."
+  expect problem_with(headings + "1,A,\"Gas,yes") == "Line 2 can't be read: a quote isn't closed."
+}
