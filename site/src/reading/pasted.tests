@@ -1,0 +1,48 @@
+const key_text = "Question,Answer,Topic,Must know,A,B\n1,B,Gas,yes,Stay,Leave\n2,True,Signs,no"
+
+fn quiz_from(answers_text: Str) -> Quiz { Pasted { key_text, answers_text }.read_quiz() }
+
+fn problem_with(answers_text: Str) -> Text {
+  _ = quiz_from(answers_text) catch problem { return problem.message }
+  "none"
+}
+
+test "answers are matched to questions by heading, and to choices by letter or wording" {
+  quiz = quiz_from("Q2;Name;Question 1;Class\nfalse;Roe, Ana;b;May\nT;Ben;stay;June\n-;Cy;;may")
+  expect quiz.trainees.map(one => one.name) == ["Roe, Ana", "Ben", "Cy"]
+  expect quiz.trainees.map(one => one.answers.map(answer => answer else "_").join(""))
+    == ["BF", "AT", "__"]
+  expect quiz.trainees.map(one => one.class) == ["May", "June", "May"]
+  expect quiz.classes == ["May", "June"]
+  expect quiz.questions[1].options.map(option => option.choice) == ["F", "T"]
+}
+
+test "without a class column there's one class" {
+  expect quiz_from("Name,1,2\nAna,A,T").classes == ["Everyone"]
+}
+
+test "columns that the key doesn't have are reported" {
+  answers = read_answers("Name,Score,1,2,Q3\nAna,1,A,T,C", read_key(key_text).questions)
+  expect answers.ignored == ["Score", "Q3"]
+}
+
+test "each mistake in the answers is explained" {
+  expect problem_with("Ana,A,T\nBen,B,F") == "The first row needs a heading “Name”."
+  expect problem_with("Name,1\nAna,A") == "The key has Q2, but there's no column for it here."
+  expect problem_with("Name,1,Q1,2\nAna,A,B,T") == "There's more than one column for Q1."
+  expect problem_with("Name,1,2\n,A,T") == "Row 2: the name is missing."
+  expect problem_with("Name,Class,1,2\nAna,,A,T") == "Row 2: Ana has no class."
+  expect problem_with("Name,1,2\nAna,A")
+    == "Row 2: Ana has too few answers. Put a dash for each blank."
+  expect problem_with("Name,1,2\nAna,C,T").starts_with("Row 2: “C” isn't a choice for Q1.")
+  expect problem_with("Name,1,2\nAna,A,T\nana,B,T")
+    .starts_with("Row 3: ana is in this class twice.")
+}
+
+const pieces: List<Text> = ["\n", ",", ",", "\t", "\"", "A", "T", "-", "é", " ", "\r", "Ana"]
+
+test "jumbled answers are refused, or give everyone an answer to each question" (picks: List<u8>) {
+  text = "Name,1,2\n" + picks.map(pick => pieces[Int(pick) % pieces.size]).join("")
+  quiz = quiz_from(text) catch _ { return }
+  expect not quiz.trainees.is_empty() and quiz.trainees.all(one => one.answers.size == 2)
+}
