@@ -1,0 +1,60 @@
+import ./fixtures { small_quiz, trainee }
+import ./quiz { Trainee }
+
+// Each character is one trainee's answer to Q1. `others` is what they all gave for the rest.
+fn crew(first_answers: Str, others: Str = "AAAAAAAAA", class: Str = "May") -> List<Trainee> {
+  first_answers.bytes.map(first => trainee("Someone", "{Char(first)}{others}", class))
+}
+
+fn finding_for(trainees: [Trainee]) -> Finding { examine_question(small_quiz(trainees), 0) }
+
+fn ranked(strongest: Str, middle: Str, weakest: Str) -> Finding {
+  finding_for(crew(weakest, "AAABBBBBB") + crew(strongest) + crew(middle, "AAAAAABBB"))
+}
+
+fn drop_in(classes: [Str]) -> Drop? {
+  var trainees = List<Trainee>()
+  for at, answers in classes { trainees += crew(answers, class: "Class {at}") }
+  finding_for(trainees).drop()
+}
+
+fn share(part: Int, whole: Int) -> Share { Share { part, whole } }
+
+test "a question is suspect once two in five of the strongest miss it" {
+  found = ranked("AAACC", "AAAAB", "ABBBB")
+  expect found.signs == [:strong_miss(share(2, 5))]
+  expect found.rival == Rival { choice: "C", backing: share(2, 5) }
+  expect not ranked("AAAAC", "AAAAA", "AAAAA").is_suspect()
+}
+
+test "a hard question that strong trainees get right isn't suspect" {
+  expect not ranked("AAAAA", "ABBBB", "BBBBB").is_suspect()
+}
+
+test "a question is suspect if the weakest do clearly better than the strongest" {
+  expect ranked("AAAAAABB", "AAAAAAAA", "AAAAAAAA").signs == [:backwards(share(6, 8), share(8, 8))]
+}
+
+test "three trainees are too few to accuse a question" {
+  expect not finding_for(crew(each("", "B", "BBB"))).is_suspect()
+}
+
+test "equal scores share a band, whatever they answered here" {
+  bands = by_strength(small_quiz(crew("ABABA") + crew("A", "BBBBBBBBB")), 0)
+  expect bands.all().map(band => "{band.label} {band.size()}") == ["Strongest 5", "Weakest 1"]
+}
+
+test "a lasting drop is found even among classes that are too small to judge alone" {
+  expect drop_in(["AAA", "AAA", "BBB", "BAB"])
+    == Drop { first: 2, last: 3, before: share(6, 6), after: share(1, 6) }
+}
+
+test "one bad class is found between good ones" {
+  expect drop_in(["AAAAAA", "BBBBBA", "AAAAAA"])
+    == Drop { first: 1, last: 1, before: share(6, 6), after: share(1, 6) }
+}
+
+test "getting easier, or a dip that could be luck, isn't a drop" {
+  expect drop_in(["BBBBBB", "AAAAAA"]) is none
+  expect drop_in(["AAAAA", "AAABB"]) is none
+}
