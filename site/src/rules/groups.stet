@@ -16,20 +16,28 @@ pub data Bands { strongest: Group, middle: Group, weakest: Group }
 pub fn by_strength(quiz: Quiz, at: Int) -> Bands {
   scores = quiz.trainees.map(trainee => score_without(quiz, trainee, at))
   ranked = scores.sorted()
-  third = ranked.size.ceil_div(3)
   var strongest = Group { label: "Strongest" }, middle = Group { label: "Middle" }
   var weakest = Group { label: "Weakest" }
   for seat, score in scores {
-    if score >= ranked[ranked.size - third] {
+    below = ranked.partition_point(other => other < score)
+    above = ranked.size - ranked.partition_point(other => other <= score)
+    tied = ranked.size - below - above
+    if is_in_outer_third(above, tied, ranked.size) {
       strongest.responses.push(response(quiz, seat, at))
-    } else if score > ranked[third - 1] {
-      middle.responses.push(response(quiz, seat, at))
-    } else {
+    } else if is_in_outer_third(below, tied, ranked.size) {
       weakest.responses.push(response(quiz, seat, at))
+    } else {
+      middle.responses.push(response(quiz, seat, at))
     }
   }
 
   Bands { strongest, middle, weakest }
+}
+
+// People who tie go where the middle of their group falls. `beyond` counts those who are nearer to
+// the end of the ranking.
+fn is_in_outer_third(beyond: Int, tied: Int, everyone: Int) -> Bool {
+  beyond == 0 or 3 * (2 * beyond + tied) <= 2 * everyone
 }
 
 pub fn Bands.all(self) -> List<Group> {

@@ -44,6 +44,11 @@ test "equal scores share a band, whatever they answered here" {
   expect bands.all().map(band => "{band.label} {band.size()}") == ["Strongest 5", "Weakest 1"]
 }
 
+test "a crowd of average scores isn't counted among the strongest" {
+  trainees = crew("AA") + crew("AAAAAAAA", "AAAAAAABB") + crew("AA", "BBBBBBBBB")
+  expect by_strength(small_quiz(trainees), 0).all().map(band => band.size()) == [2, 8, 2]
+}
+
 test "a lasting drop is found even among classes that are too small to judge alone" {
   expect drop_in(["AAA", "AAA", "BBB", "BAB"])
     == Drop { first: 2, last: 3, before: share(6, 6), after: share(1, 6) }
