@@ -1,0 +1,145 @@
+// The form where the key and the answers are pasted.
+import widgets/dialog
+import ../reading/answer_key { AnswerKey, read_key }
+import ../reading/answers { Answers, read_answers }
+import ../reading/pasted { Pasted }
+import ../rules/quiz { PassMark }
+import ../state/screens
+import ../state/store
+import ./paste_box { PasteBox }
+
+const key_example = "Question,Answer,Topic,Must know\nQ1,B,PPE,no\nQ2,A,Gas,yes\nQ3,C,Isolation,yes"
+const answers_example = "Name,Class,Q1,Q2,Q3\nAisha Rahman,March,B,A,C\nBen Kowalski,March,B,D,C\nCarla Mendes,April,A,A,-"
+
+type Reading<T> = waiting | refused(Text) | ready(T)
+
+// These are outside the view, so that a half-filled form outlasts a look at another screen.
+var draft = store.original else Pasted {}
+var pass_mark: PassMark? = 80
+
+live key_reading = check_key(@draft.key_text)
+live answers_reading = check_answers(@draft.answers_text, @key_reading)
+live entered: Pasted? = @pass_mark.map(mark => Pasted { ..@draft, pass_mark: mark })
+pub live is_changed = @entered != some(store.original else Pasted {})
+
+task follow_saved_quiz {
+  restart on store.original
+
+  reset()
+}
+
+fn reset() {
+  @draft = store.original else Pasted {}
+  @pass_mark = @draft.pass_mark
+}
+
+fn check_key(text: Str) -> Reading<AnswerKey> {
+  if text.is_blank() { return :waiting }
+  :ready(read_key(text) catch problem { return :refused(problem.message) })
+}
+
+fn check_answers(text: Str, against: Reading<AnswerKey>) -> Reading<Answers> {
+  :ready(found) = against else return :waiting
+  if text.is_blank() { return :waiting }
+  :ready(read_answers(text, found.questions) catch problem { return :refused(problem.message) })
+}
+
+fn submit() {
+  if @answers_reading is not :ready(_) { return }
+  store.load(@entered else return)
+  screens.show(:questions)
+}
+
+action start_over() {
+  skip if running
+
+  detail = "The key, the answers and your verdicts will be removed from this browser."
+  if await dialog.confirm(
+    "Start a new quiz?",
+    detail: detail,
+    accept: "Remove this quiz",
+    is_destructive: true,
+  ) {
+    store.clear()
+  }
+}
+
+pub view Setup() {
+  <form class="setup" on.submit={submit()}>
+    <div class="boxes">
+      <PasteBox
+        label="Answer key"
+        hint="A row for each question. Add the columns Wording, A, B, C and D to see each one in full."
+        example={key_example}
+        text={edit @draft.key_text}
+      >
+        <KeySummary/>
+      </PasteBox>
+      <PasteBox
+        label="Trainees' answers"
+        hint="A row for each trainee, and a column for each question. A dash or an empty cell is a blank."
+        example={answers_example}
+        text={edit @draft.answers_text}
+      >
+        <AnswersSummary/>
+      </PasteBox>
+    </div>
+    <div class="settings">
+      <label class="title">
+        "Quiz name" <input placeholder="Site safety quiz" value={edit @draft.title}/>
+      </label>
+      <label class="mark">
+        "Pass mark (%)" <input inputmode="numeric" required value={edit @pass_mark}/>
+      </label>
+    </div>
+    <div class="row">
+      <button
+        class="primary"
+        disabled={@answers_reading is not :ready(_) or @entered is none or not @is_changed}
+      >
+        if store.original is none { "Find suspect questions" } else { "Save and recount" }
+      </button>
+      if store.original is not none {
+        if @is_changed {
+          <button type="button" on.click={reset()}>"Discard changes"</button>
+        }
+        <button type="button" class="end" on.click={start_over()}>"Start a new quiz"</button>
+      }
+    </div>
+  </form>
+}
+
+view KeySummary() {
+  match @key_reading {
+    :waiting => <p class="muted">"Copy the cells from a spreadsheet, with their headings."</p>
+    :refused(message) => <p class="alert danger">{message}</p>
+    :ready(found) => {
+      <p class="status success">{found.questions.size.with_noun("question", "questions")}</p>
+      if found.must_know.is_empty() {
+        <p class="alert warning">
+          "No topic is marked as must-know, so only the total will count."
+        </p>
+      } else {
+        <p>"Must-know topics: {found.must_know.join(", ")}"</p>
+      }
+    }
+  }
+}
+
+view AnswersSummary() {
+  match @answers_reading {
+    :waiting => <p class="muted">"These are checked against the key, once that can be read."</p>
+    :refused(message) => <p class="alert danger">{message}</p>
+    :ready(found) => {
+      trainees = found.trainees.size.with_noun("trainee", "trainees")
+      <p class="status success">
+        "{trainees} in {found.classes.size.with_noun("class", "classes")}"
+      </p>
+      if not found.ignored.is_empty() {
+        <p class="alert warning">
+          "Not in the key, and so not counted: {found.ignored.join(", ")}"
+        </p>
+      }
+    }
+  }
+}

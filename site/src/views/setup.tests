@@ -1,0 +1,64 @@
+import test_tabs { css, open_tab }
+import ./steps { answers_text, key_text, open_small_quiz }
+
+with test_tabs
+
+test "the form says what it read, and goes on only once both sheets and the pass mark are sound" {
+  tab = open_tab("/")
+  tab.type("Answer key", key_text)
+  expect tab.is_disabled("Find suspect questions")
+  tab.type("Trainees' answers", answers_text + "\nGus,June,A")
+  expect tab.texts(css(".alert")) == ["Row 8: Gus has too few answers. Put a dash for each blank."]
+  expect tab.is_disabled("Find suspect questions")
+  tab.type("Trainees' answers", answers_text)
+  expect tab.texts(css(".reading > p"))
+    == ["5 questions", "Must-know topics: Gas", "6 trainees in 2 classes"]
+  expect not tab.is_disabled("Find suspect questions")
+  tab.type("Pass mark (%)", each("", "0", "101", "7.5"))
+  expect tab.is_disabled("Find suspect questions")
+}
+
+test "the form warns of a key with nothing must-know, and of columns that it won't count" {
+  tab = open_tab("/")
+  tab.type("Answer key", "Question,Answer,Topic,Must know\n1,A,Gas,no")
+  tab.type("Trainees' answers", answers_text)
+  expect tab.texts(css(".alert")) == [
+    "No topic is marked as must-know, so only the total will count.",
+    "Not in the key, and so not counted: 2, 3, 4, 5",
+  ]
+}
+
+test "a dropped file fills its box, and one that isn't text leaves the box alone" {
+  tab = open_tab("/")
+  tab.add_file("key.csv", "text/csv", key_text.bytes)
+  tab.add_file("key.xlsx", "application/zip", [0x50, 0x4b, 0xff, 0xfe])
+  tab.drop_files("Answer key", ["key.csv"])
+  tab.drop_files("Answer key", ["key.xlsx"])
+  expect tab.value("Answer key") == key_text
+  expect tab.has_text(css(".alert"), "That file can't be read.")
+}
+
+test "a half-made change outlasts a look at another screen, and can be discarded" {
+  tab = open_small_quiz()
+  tab.click("Quiz")
+  tab.type("Pass mark (%)", "60")
+  tab.click("Questions")
+  tab.click("Quiz")
+  expect tab.value("Pass mark (%)") == "60"
+  tab.click("Discard changes")
+  expect tab.value("Pass mark (%)") == "80" and tab.is_disabled("Save and recount")
+}
+
+test "a quiz outlasts a reload, and is removed only once that's confirmed" {
+  tab = open_small_quiz()
+  tab.reload()
+  tab.click("Quiz")
+  tab.click("Start a new quiz")
+  tab.click("Cancel")
+  expect tab.value("Trainees' answers") == answers_text
+  tab.click("Start a new quiz")
+  tab.click("Remove this quiz")
+  expect tab.value("Trainees' answers") == ""
+  tab.reload()
+  expect tab.value("Trainees' answers") == ""
+}

@@ -1,0 +1,31 @@
+// What the page tests share.
+import test_tabs { BrowserTab, open_tab }
+
+// Q1 is the only question on Gas, which is must-know. Q2 is keyed A, though B is right.
+pub const key_text = """
+  Question,Answer,Topic,Must know
+  1,A,Gas,yes
+  2,A,Traffic,no
+  3,A,Signs,no
+  4,A,Signs,no
+  5,A,Signs,no
+  """
+
+// By the original key Ana, Ben and Dee pass. Cy and Eve miss Gas, and Cy and Fay are under 80%.
+pub const answers_text = """
+  Name,Class,1,2,3,4,5
+  Ana,May,A,B,A,A,A
+  Ben,May,A,B,A,A,A
+  Cy,May,B,B,A,A,A
+  Dee,June,A,A,A,A,B
+  Eve,June,-,A,A,A,A
+  Fay,June,A,B,A,A,C
+  """
+
+pub fn open_small_quiz() -> BrowserTab {
+  tab = open_tab("/")
+  tab.type("Answer key", key_text)
+  tab.type("Trainees' answers", answers_text)
+  tab.click("Find suspect questions")
+  tab
+}
