@@ -3,8 +3,24 @@
 @palette { color: #f2b01e; gray: warm }
 
 :root {
-  --hi-vis: #f2b01e;
   --font-size: 15px;
+  --hi-vis: #f2b01e;
+
+  /* Answers aren't green and red, since the key may be what's wrong. Those are for outcomes. */
+  --keyed-answer: light-dark(#2563a8, #7db4f0);
+  --other-answer: light-dark(#d9822b, #e8a158);
 }
 
 body { background: var(--sidebar) }
+
+.must-know {
+  padding: 0.1rem 0.4rem;
+  border-radius: 0.25rem;
+  background: light-dark(#1c1a17, #3d3219);
+  color: var(--hi-vis);
+  font-size: 0.66rem;
+  font-weight: 700;
+  letter-spacing: 0.04em;
+  text-transform: uppercase;
+  white-space: nowrap;
+}

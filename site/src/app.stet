@@ -2,8 +2,10 @@ import icons { Icon }
 import site
 import widgets/dialog
 import widgets/tabs
+import widgets/tooltips
 import ./state/screens { Screen }
 import ./state/store
+import ./views/questions { Questions }
 import ./views/setup { Setup }
 
 const config = site.Config { base: "./" }
@@ -18,7 +20,7 @@ view Page() {
             <h1>"The original key and answers"</h1>
             <Setup/>
           }
-          :questions => <h1>{quiz.questions.size.with_noun("question", "questions")}</h1>
+          :questions => <Questions quiz={quiz}/>
         }
       } else {
         <Setup/>
@@ -26,6 +28,7 @@ view Page() {
     </tabs.Panel>
   </main>
   <dialog.ConfirmDialog/>
+  <tooltips.Tooltips/>
 }
 
 view Masthead() {

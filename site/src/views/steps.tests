@@ -1,5 +1,6 @@
 // What the page tests share.
 import test_tabs { BrowserTab, open_tab }
+import ../sample/sample
 
 // Q1 is the only question on Gas, which is must-know. Q2 is keyed A, though B is right.
 pub const key_text = """
@@ -24,8 +25,16 @@ pub const answers_text = """
 
 pub fn open_small_quiz() -> BrowserTab {
   tab = open_tab("/")
-  tab.type("Answer key", key_text)
-  tab.type("Trainees' answers", answers_text)
+  tab.paste("Answer key", key_text)
+  tab.paste("Trainees' answers", answers_text)
+  tab.click("Find suspect questions")
+  tab
+}
+
+pub fn open_sample() -> BrowserTab {
+  tab = open_tab("/")
+  tab.paste("Answer key", sample.ironbark.key_text)
+  tab.paste("Trainees' answers", sample.ironbark.answers_text)
   tab.click("Find suspect questions")
   tab
 }

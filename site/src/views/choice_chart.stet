@@ -1,0 +1,58 @@
+// Who chose what, with a row for each choice, a column for each group and a dot for each trainee.
+import ../rules/groups { Group }
+import ../rules/quiz { Question }
+
+// Once a group has more trainees than this, the dots are drawn smaller.
+const crowd = 60
+
+pub view ChoiceChart(question: Question, columns: List<Group>) {
+  <div class="choice-chart" class.crowded={columns.any(group => group.size() > crowd)}>
+    <table aria-label="Who chose what">
+      <thead>
+        <tr>
+          <th scope="col">"Answer"</th>
+          for group in columns {
+            <th scope="col">"{group.label} "<small>"({group.size()})"</small></th>
+          }
+        </tr>
+      </thead>
+      <tbody>
+        for option in question.options key option.choice {
+          is_key = option.choice == question.keyed
+          <tr class.keyed={is_key}>
+            <th scope="row">
+              <div class="option">
+                <b>{option.choice}</b>
+                <span>
+                  " {option.wording} " if is_key { <em>"Key"</em> }
+                </span>
+              </div>
+            </th>
+            <Dots choice={option.choice} columns={columns}/>
+          </tr>
+        }
+        if columns.any(group => group.chose(none) > 0) {
+          <tr class="blank">
+            <th scope="row"><div class="option"><b>"–"</b><span>" Left blank"</span></div></th>
+            <Dots choice={none} columns={columns}/>
+          </tr>
+        }
+      </tbody>
+    </table>
+  </div>
+}
+
+view Dots(choice: Text?, columns: List<Group>) {
+  for group in columns {
+    <td>
+      <div class="cell">
+        <span class="count" class.zero={group.chose(choice) == 0}>"{group.chose(choice)}"</span>
+        <span class="dots">
+          for response in group.responses if response.choice == choice {
+            <span class="dot" role="img" aria-label={response.name} data-tip={response.name}></span>
+          }
+        </span>
+      </div>
+    </td>
+  }
+}

@@ -1,0 +1,45 @@
+import test_tabs { css }
+import ./steps { open_sample, open_small_quiz }
+
+with test_tabs
+
+test "the queue lists each suspect with its reason, and opens on the first" {
+  tab = open_sample()
+  expect tab.texts(css(".suspect strong"))
+    == ["Q5 · Isolation", "Q12 · Self-rescuer", "Q7 · Traffic", "Q16 · Emergencies"]
+  expect tab.texts(css(".suspect small")).last() == "Harder since November"
+  expect tab.texts(css(".sign"))
+    == ["10 of the 19 strongest trainees missed it. 10 of them chose C. Could that be right too?"]
+  tab.click(css("strong", text: "Q12 · Self-rescuer"))
+  expect tab.has_text(css(".sign"), "No other answer stands out, so check the wording.")
+  tab.click(css("strong", text: "Q7 · Traffic"))
+  expect tab.has_text(css(".sign"), "12 of them chose C, so check the key and what was taught.")
+}
+
+test "a question that got harder is charted by class, with the drop marked" {
+  tab = open_sample()
+  tab.click(css("strong", text: "Q16 · Emergencies"))
+  expect tab.texts(css(".sign strong")) == ["Right answers fell from 91% to 29% since November."]
+  expect tab.attribute("By class", "aria-pressed") == "true"
+  expect tab.texts(css(".dropped small")) == ["November", "December"]
+}
+
+test "the charts put each trainee under their own answer, strength and class" {
+  tab = open_small_quiz()
+  tab.click("Q1")
+
+  // On the other questions, Eve has 4, Fay has 2 and the rest have 3.
+  expect tab.texts(css(".choice-chart thead th"))
+    == ["Answer", "Strongest (1)", "Middle (4)", "Weakest (1)"]
+  expect tab.texts(css(".choice-chart tbody th")) == ["A Key", "B", "– Left blank"]
+  expect tab.texts(css(".count")).join(" ") == "0 3 1 0 1 0 1 0 0"
+  expect tab.count(css(".keyed .dot")) == 4
+  expect tab.name_of(css(".blank .dot")) == "Eve"
+  tab.click("By class")
+  expect tab.texts(css(".count")).join(" ") == "2 2 1 0 0 1"
+  tab.click("Q5")
+  expect tab.texts(css(".class-chart .bar")) == ["100%", "33%"]
+  expect (tab.attribute(css(".class-chart li:last-child .bar"), "style") else "").contains(
+    "height: 33%"
+  )
+}
