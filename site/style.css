@@ -11,7 +11,9 @@
   --other-answer: light-dark(#d9822b, #e8a158);
 }
 
-body { background: var(--sidebar) }
+:root, body { background: var(--sidebar) }
+h1, h2, h3, p { margin: 0 }
+h1 { font-size: 1.5rem }
 
 .must-know {
   padding: 0.1rem 0.4rem;

@@ -7,6 +7,7 @@ import ./state/screens { Screen }
 import ./state/store
 import ./views/questions { Questions }
 import ./views/setup { Setup }
+import ./views/welcome { Welcome }
 
 const config = site.Config { base: "./" }
 
@@ -23,6 +24,7 @@ view Page() {
           :questions => <Questions quiz={quiz}/>
         }
       } else {
+        <Welcome/>
         <Setup/>
       }
     </tabs.Panel>
@@ -39,8 +41,8 @@ view Masthead() {
     []
   }
 
-  <header id="top" class="masthead dark">
-    <div class="bar">
+  <header id="top" class="masthead">
+    <div class="bar dark">
       <div class="name">
         <Icon name={icons.hard_hat}/>
         <div>

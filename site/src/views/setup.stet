@@ -77,7 +77,7 @@ pub view Setup() {
       </PasteBox>
       <PasteBox
         label="Trainees' answers"
-        hint="A row for each trainee, and a column for each question. A dash or an empty cell is a blank."
+        hint="A row for each trainee, and a column for each question. A dash is a blank."
         example={answers_example}
         text={edit @draft.answers_text}
       >

@@ -5,17 +5,19 @@ with test_tabs
 
 test "the form says what it read, and goes on only once both sheets and the pass mark are sound" {
   tab = open_tab("/")
-  tab.type("Answer key", key_text)
+  tab.paste("Answer key", key_text)
   expect tab.is_disabled("Find suspect questions")
-  tab.type("Trainees' answers", answers_text + "\nGus,June,A")
+  tab.paste("Trainees' answers", answers_text + "\nGus,June,A")
   expect tab.texts(css(".alert")) == ["Row 8: Gus has too few answers. Put a dash for each blank."]
   expect tab.is_disabled("Find suspect questions")
   tab.type("Trainees' answers", answers_text)
   expect tab.texts(css(".reading > p"))
     == ["5 questions", "Must-know topics: Gas", "6 trainees in 2 classes"]
   expect not tab.is_disabled("Find suspect questions")
-  tab.type("Pass mark (%)", each("", "0", "101", "7.5"))
-  expect tab.is_disabled("Find suspect questions")
+  for mistake in ["", "0", "101", "7.5"] {
+    tab.type("Pass mark (%)", mistake)
+    expect tab.is_disabled("Find suspect questions")
+  }
 }
 
 test "the form warns of a key with nothing must-know, and of columns that it won't count" {
@@ -61,4 +63,15 @@ test "a quiz outlasts a reload, and is removed only once that's confirmed" {
   expect tab.value("Trainees' answers") == ""
   tab.reload()
   expect tab.value("Trainees' answers") == ""
+}
+
+test "the sample doesn't replace a half-filled form without asking" {
+  tab = open_tab("/")
+  tab.paste("Answer key", key_text)
+  tab.click("Try the sample quiz")
+  tab.click("Cancel")
+  expect tab.value("Answer key") == key_text
+  tab.click("Try the sample quiz")
+  tab.click("Replace it")
+  expect tab.is_visible("4 suspect questions")
 }

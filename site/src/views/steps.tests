@@ -1,6 +1,5 @@
 // What the page tests share.
 import test_tabs { BrowserTab, open_tab }
-import ../sample/sample
 
 // Q1 is the only question on Gas, which is must-know. Q2 is keyed A, though B is right.
 pub const key_text = """
@@ -33,8 +32,6 @@ pub fn open_small_quiz() -> BrowserTab {
 
 pub fn open_sample() -> BrowserTab {
   tab = open_tab("/")
-  tab.paste("Answer key", sample.ironbark.key_text)
-  tab.paste("Trainees' answers", sample.ironbark.answers_text)
-  tab.click("Find suspect questions")
+  tab.click("Try the sample quiz")
   tab
 }
