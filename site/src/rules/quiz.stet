@@ -26,6 +26,8 @@ pub data Quiz {
   pass_mark: PassMark,
 }
 
+pub fn Question.choices(self) -> List<Text> { @options.map(option => option.choice) }
+
 pub fn Trainee.answer(self, at: Int) -> Text? { @answers.get(at) else none }
 
 pub fn Trainee.chose(self, at: Int, choice: Str) -> Bool {

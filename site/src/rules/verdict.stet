@@ -22,3 +22,13 @@ pub fn accepts(verdicts: Verdicts, question: Question, answer: Text?) -> Bool {
     some(:withdraw) => false
   }
 }
+
+// Whether the question has each choice that this names.
+pub fn Verdict.fits(self, question: Question) -> Bool {
+  choices = question.choices()
+  match self {
+    :keep | :withdraw => true
+    :rekey(keyed) => choices.has(keyed)
+    :accept_two(first, second) => choices.has(first) and choices.has(second)
+  }
+}

@@ -1,23 +1,33 @@
 // What the browser keeps, and what's worked out from it.
-import json { Json }
 import storage
 import ../reading/pasted { Pasted }
 import ../rules/quiz { Quiz }
 import ../rules/suspicion { Finding, examine }
-
-data Review { original: Pasted? = none }
-Review is Json
+import ./review { Decision, Review, quiz_of }
 
 live saved = storage.slot("review", Review {})
 
 pub live original: Pasted? = @saved.value.original
-pub live sitting: Quiz? = read(@original)
+pub live decisions = @saved.value.decisions
+pub live verdicts = @saved.value.verdicts()
+pub live sitting: Quiz? = quiz_of(@original)
 pub live findings: List<Finding> = @sitting.map(examine) else []
 
-fn read(entered: Pasted?) -> Quiz? {
-  (try entered).read_quiz() catch _ { return none }
-}
+// The suspects that have no verdict yet.
+pub live waiting = @findings.filter(finding => {
+  finding.is_suspect()
+    and @sitting is some(quiz)
+    and not @decisions.has(quiz.questions[finding.at].id)
+})
 
-pub fn load(entered: Pasted) { @saved.change(it => it.original = copy entered) }
+pub fn outdated_by(entered: Pasted) -> List<Text> { @saved.value.outdated_by(entered) }
+
+pub fn load(entered: Pasted) { @saved.change(it => it.load(entered)) }
+
+pub fn decide(id: Str, decision: Decision) { @saved.change(it => it.decisions[id] = copy decision) }
+
+pub fn take_back(id: Str) {
+  @saved.change(it => it.decisions.retain((other, _) => other != id))
+}
 
 pub fn clear() { @saved.set(Review {}) }

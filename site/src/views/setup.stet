@@ -65,6 +65,13 @@ action start_over() {
 }
 
 pub view Setup() {
+  live can_save = @answers_reading is :ready(_) and @entered is not none and @is_changed
+  live outdated: List<Text> = if @can_save and @entered is some(entered) {
+    store.outdated_by(entered)
+  } else {
+    []
+  }
+
   <form class="setup" on.submit={submit()}>
     <div class="boxes">
       <PasteBox
@@ -92,11 +99,13 @@ pub view Setup() {
         "Pass mark (%)" <input inputmode="numeric" required value={edit @pass_mark}/>
       </label>
     </div>
+    if not @outdated.is_empty() {
+      <p class="alert warning">
+        "Saving will drop your verdicts on questions that have changed: {@outdated.join(", ")}"
+      </p>
+    }
     <div class="row">
-      <button
-        class="primary"
-        disabled={@answers_reading is not :ready(_) or @entered is none or not @is_changed}
-      >
+      <button class="primary" disabled={not @can_save}>
         if store.original is none { "Find suspect questions" } else { "Save and recount" }
       </button>
       if store.original is not none {
