@@ -26,3 +26,10 @@ h1 { font-size: 1.5rem }
   text-transform: uppercase;
   white-space: nowrap;
 }
+
+.passed { --outcome: light-dark(#1a7f45, #5fd08a); --outcome-sign: "✓" }
+.on_hold { --outcome: light-dark(#9a6700, #f2c04a); --outcome-sign: "?" }
+.failed { --outcome: light-dark(#c4302b, #ff8a80); --outcome-sign: "✕" }
+
+/* On the right, a toast would cover the button that records the next verdict. */
+.toasts { --toasts-inset: auto auto 1rem 1rem; width: 17.5rem }

@@ -32,3 +32,12 @@ pub fn Verdict.fits(self, question: Question) -> Bool {
     :accept_two(first, second) => choices.has(first) and choices.has(second)
   }
 }
+
+pub fn Verdict.label(self) -> Text {
+  match self {
+    :keep => "Kept"
+    :rekey(keyed) => "Key changed to {keyed}"
+    :accept_two(first, second) => "{first} and {second} accepted"
+    :withdraw => "Withdrawn"
+  }
+}

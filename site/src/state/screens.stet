@@ -24,7 +24,13 @@ task follow_saved_quiz {
 
 pub fn open_question(at: Int) {
   @chosen_question = at
+  Window.focus("case")
   show(:questions)
+}
+
+// Goes to the next suspect that has no verdict.
+pub fn move_on() {
+  if store.waiting.first() is some(next) { open_question(next.at) }
 }
 
 pub fn show(screen: Screen) {

@@ -1,6 +1,8 @@
 // The queue, and beside it the question that's open.
 import ../rules/quiz { Quiz }
 import ../state/screens
+import ../state/store
+import ./bench { Bench }
 import ./evidence { Evidence }
 import ./queue { Queue }
 
@@ -10,6 +12,16 @@ pub view Questions(quiz: Quiz) {
     if screens.open_finding is some(finding) {
       <div id="case" class="case" tabindex="-1">
         <Evidence key={finding.at} quiz={quiz} finding={finding}/>
+        question = quiz.questions[finding.at]
+        recorded = store.decisions.get(question.id)
+        // The form starts over if its verdict is taken back, or is changed in another tab.
+        <Bench
+          key={(question, recorded)}
+          quiz={quiz}
+          finding={finding}
+          question={question}
+          recorded={recorded}
+        />
       </div>
     }
   </div>

@@ -1,5 +1,7 @@
 aside { display: grid; grid-template-columns: minmax(0, 1fr); gap: 0.7rem }
 h3 { margin-top: 0.6rem; font-size: 0.85rem; color: var(--muted-foreground) }
+.progress { display: flex; align-items: center; gap: 0.6rem; white-space: nowrap }
+progress { flex: 1; min-width: 0 }
 .suspects { display: grid; gap: 0.5rem }
 .others { display: flex; flex-wrap: wrap; gap: 0.35rem }
 .others button { flex: none; min-width: 3.85rem }

@@ -1,5 +1,5 @@
 // What the page tests share.
-import test_tabs { BrowserTab, open_tab }
+import test_tabs { BrowserTab, open_tab, role }
 
 // Q1 is the only question on Gas, which is must-know. Q2 is keyed A, though B is right.
 pub const key_text = """
@@ -34,4 +34,10 @@ pub fn open_sample() -> BrowserTab {
   tab = open_tab("/")
   tab.click("Try the sample quiz")
   tab
+}
+
+// Records a verdict on the question that's open.
+pub fn decide(tab: BrowserTab, verdict: Str) {
+  tab.click(role(:radio, verdict))
+  tab.click("Record verdict")
 }

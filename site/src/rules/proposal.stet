@@ -1,0 +1,35 @@
+// The four verdicts that are on offer for a question, while the trainer weighs them.
+import ./quiz { Question }
+import ./suspicion { Rival }
+import ./verdict { Verdict }
+
+pub table Kind | title: Str {
+  keep         | "Keep it"
+  rekey        | "Change the key"
+  accept_two   | "Accept two answers"
+  withdraw     | "Withdraw it"
+}
+
+// `chosen` starts as none, since the page never picks a verdict for the trainer.
+pub data Proposal { chosen: Kind? = none, new_key: Text, first: Text, second: Text }
+
+pub fn Proposal.new(question: Question, rival: Rival?, recorded: Verdict?) -> Proposal {
+  other = rival?.choice else question.keyed
+  start = Proposal { new_key: other, first: question.keyed, second: other }
+  match recorded else return start {
+    :keep => Proposal { ..start, chosen: :keep }
+    :rekey(new_key) => Proposal { ..start, chosen: :rekey, new_key }
+    :accept_two(first, second) => Proposal { ..start, chosen: :accept_two, first, second }
+    :withdraw => Proposal { ..start, chosen: :withdraw }
+  }
+}
+
+// This is none if the new key is the old one, or the two answers are the same.
+pub fn Proposal.verdict(self, kind: Kind, question: Question) -> Verdict? {
+  match kind {
+    :keep => :keep
+    :rekey => if @new_key == question.keyed { none } else { :rekey(@new_key) }
+    :accept_two => if @first == @second { none } else { :accept_two(@first, @second) }
+    :withdraw => :withdraw
+  }
+}

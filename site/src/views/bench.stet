@@ -1,0 +1,117 @@
+// Where a question's verdicts are compared, and one is recorded.
+import widgets/toasts
+import ../rules/proposal { Kind, Proposal }
+import ../rules/quiz { Question, Quiz }
+import ../rules/recount { Result, what_if }
+import ../rules/suspicion { Finding }
+import ../state/review { Decision }
+import ../state/screens
+import ../state/store
+import ./forecast { Forecast }
+
+pub view Bench(quiz: Quiz, finding: Finding, question: Question, recorded: Decision?) {
+  var offer = Proposal(question, finding.rival, recorded?.verdict)
+  var reason: Text = recorded?.reason else ""
+
+  // There's one for each Kind, which is empty while that verdict can't be given.
+  live forecasts: List<List<Result>> = Kind.all.map(kind => {
+    what_if(quiz, store.verdicts, question.id, @offer.verdict(kind, question) else return [])
+  })
+
+  live decision: Decision? = if @offer.chosen is some(kind)
+      and @offer.verdict(kind, question) is some(verdict) {
+    Decision { verdict, reason: @reason.trim() }
+  } else {
+    none
+  }
+
+  fn record() {
+    made = copy (@decision else return)
+    was_waiting = finding.is_suspect() and recorded is none
+    store.decide(question.id, made)
+    toasts.show("{question.id}: {made.verdict.label()}", kind: :success)
+    if was_waiting { screens.move_on() }
+  }
+
+  <form class="bench" on.submit={record()}>
+    <div class="row">
+      <h2>"Your verdict"</h2>
+      if recorded is some(earlier) {
+        <span class="badge success">{earlier.verdict.label()}</span>
+        <button type="button" class="link" on.click={store.take_back(question.id)}>
+          "Take it back"
+        </button>
+      }
+      <small class="muted end">
+        "Each square is a trainee. Bold ones differ from keeping the question. Your other verdicts are included."
+      </small>
+    </div>
+    <div class="verdicts" role="radiogroup" aria-label="Verdict">
+      for at, kind in Kind.all key kind {
+        <div
+          class="verdict {kind.name}"
+          class.chosen={@offer.chosen == kind}
+          on.click={@offer.chosen = kind}
+        >
+          <label>
+            <input
+              type="radio"
+              name="verdict"
+              checked={@offer.chosen == kind}
+              on.change={@offer.chosen = kind}
+            />
+            {kind.title}
+          </label>
+          <div class="terms"><Terms kind={kind} question={question} offer={edit @offer}/></div>
+          if not @forecasts[at].is_empty() {
+            <Forecast results={@forecasts[at]}/>
+          } else if question.options.size < 2 {
+            <p class="muted">
+              "Nobody chose anything else. To pick another answer, list the choices in the key."
+            </p>
+          } else {
+            <p class="muted">"Choose two different answers."</p>
+          }
+        </div>
+      }
+    </div>
+    <div class="row record">
+      <input
+        aria-label="Reason"
+        placeholder="Your reason, for the record (optional)"
+        value={edit @reason}
+      />
+      <button class="primary" disabled={@decision is none or @decision == recorded}>
+        "Record verdict"
+      </button>
+    </div>
+  </form>
+}
+
+view Terms(kind: Kind, question: Question, edit offer: Proposal) {
+  match kind {
+    :keep => "{question.keyed} stays the right answer"
+    :rekey => {
+      "from {question.keyed} to"
+      <Picker
+        label="New key"
+        choices={question.choices().filter(it => it != question.keyed)}
+        choice={edit @offer.new_key}
+      />
+    }
+    :accept_two => {
+      <Picker label="First answer" choices={question.choices()} choice={edit @offer.first}/>
+      "and"
+      <Picker label="Second answer" choices={question.choices()} choice={edit @offer.second}/>
+    }
+    :withdraw => "It counts for nobody"
+  }
+}
+
+view Picker(label: Str, choices: List<Text>, edit choice: Text) {
+  <select aria-label={label} value={edit @choice}>
+    for one in choices {
+      <option value={one}>{one}</option>
+    }
+  </select>
+}

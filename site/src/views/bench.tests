@@ -1,0 +1,83 @@
+import test_tabs { css, open_tab, role }
+import ./steps { decide, key_text, open_sample, open_small_quiz }
+
+with test_tabs
+
+test "each verdict shows how many would pass, and who would move" {
+  tab = open_small_quiz()
+  tab.click("Q2")
+
+  // Fay gains a pass if B is right. Dee loses hers without Q2's mark, at 3 of 5 or 3 of 4.
+  expect tab.texts(css(".tally"))
+    == ["3 pass 3 fail", "3 pass 3 fail", "4 pass 2 fail", "2 pass 4 fail"]
+  expect tab.texts(css(".rekey .moves")) == ["1 would gain a pass 1 would lose a pass"]
+  expect tab.texts(css(".accept_two .moves")) == ["1 would gain a pass"]
+  expect tab.attribute(css(".rekey .changed.passed"), "data-tip") == "Fay: Pass"
+  expect tab.attribute(css(".withdraw .changed"), "data-tip") == "Dee: Fail"
+  expect tab.count(css(".untested")) == 0
+}
+
+test "withdrawing a must-know topic's only question is shown to pass nobody" {
+  tab = open_small_quiz()
+  tab.click("Q1")
+  expect tab.texts(css(".withdraw .tally")) == ["0 pass 1 on hold 5 fail"]
+  expect tab.texts(css(".untested")) == ["Gas would be untested, so nobody can pass."]
+}
+
+test "a forecast includes the verdicts on other questions" {
+  tab = open_small_quiz()
+  tab.click("Q2")
+  decide(tab, "Accept two answers")
+  tab.click("Q1")
+  expect tab.texts(css(".keep .tally, .accept_two .tally")) == ["4 pass 2 fail", "5 pass 1 fail"]
+}
+
+test "the letters that are picked are the ones recorded, and they have to differ" {
+  tab = open_small_quiz()
+  tab.click("Q5")
+  tab.click(role(:radio, "Accept two answers"))
+  tab.type("Second answer", "A")
+  expect tab.is_visible("Choose two different answers.") and tab.is_disabled("Record verdict")
+  tab.type("Second answer", "C")
+  expect tab.texts(css(".accept_two .tally")) == ["4 pass 2 fail"]
+  tab.click("Record verdict")
+  expect tab.texts(css(".suspect .status")) == ["A and C accepted"]
+}
+
+test "a key can't be changed if there's no other choice" {
+  tab = open_small_quiz()
+  tab.click("Q3")
+  tab.click(role(:radio, "Change the key"))
+  expect tab.is_disabled("Record verdict")
+}
+
+test "a double click decides one question, and opens the next with nothing chosen" {
+  tab = open_sample()
+  tab.click(role(:radio, "Withdraw it"))
+  tab.type("Reason", "Vague")
+  tab.double_click("Record verdict")
+  expect tab.is_visible("1 decided")
+  expect tab.texts(css(".suspect[aria-current] strong")) == ["Q12 · Self-rescuer"]
+  expect tab.value("Reason") == "" and tab.is_disabled("Record verdict")
+}
+
+test "a verdict outlasts a reload, and can be taken back from another tab" {
+  tab = open_sample()
+  tab.type("New key", "D")
+  tab.type("Reason", "See the manual")
+  decide(tab, "Change the key")
+  tab.reload()
+  expect tab.value("New key") == "D" and tab.value("Reason") == "See the manual"
+  open_tab("/").click("Take it back")
+  expect tab.is_visible("0 decided") and not tab.is_checked(role(:radio, "Change the key"))
+}
+
+test "the form warns before a change to the key drops a verdict" {
+  tab = open_small_quiz()
+  decide(tab, "Withdraw it")
+  tab.click("Quiz")
+  tab.type("Answer key", key_text.replace("1,A", "1,B"))
+  expect tab.is_visible("Saving will drop your verdicts on questions that have changed: Q1")
+  tab.click("Save and recount")
+  expect tab.count(css(".suspect")) == 0
+}

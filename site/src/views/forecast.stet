@@ -1,0 +1,43 @@
+// How everyone would come out under one verdict.
+import ../rules/marking { Outcome }
+import ../rules/recount { Result, count_of }
+
+// With more trainees than this, the squares are drawn smaller.
+const crowd = 120
+
+pub view Forecast(results: List<Result>) {
+  // This order is the same for every verdict, so a trainee's square doesn't move between them.
+  live seated = results.sorted_by(one => Int(one.before.outcome))
+  live gained = results.count(one => one.has_gained_pass())
+  live lost = results.count(one => one.has_lost_pass())
+
+  <div class="squares" class.crowded={results.size > crowd} aria-hidden="true">
+    for one in @seated {
+      <span
+        class="square {one.after.outcome.name}"
+        class.changed={one.has_changed()}
+        data-tip="{one.name}: {one.after.outcome.label}"
+      ></span>
+    }
+  </div>
+  <p class="tally">
+    for outcome in Outcome.all if outcome != :on_hold or count_of(results, outcome) > 0 {
+      <span class={outcome.name}>
+        <b>"{count_of(results, outcome)}"</b>" {outcome.label.lower_ascii()} "
+      </span>
+    }
+  </p>
+  <p class="moves">
+    if @gained > 0 {
+      <span class="badge success">"{@gained} would gain a pass "</span>
+    }
+    if @lost > 0 {
+      <span class="badge danger">"{@lost} would lose a pass"</span>
+    }
+  </p>
+  if results.first() is some(one) and not one.after.untested.is_empty() {
+    <p class="untested">
+      "{one.after.untested.join(" and ")} would be untested, so nobody can pass."
+    </p>
+  }
+}
