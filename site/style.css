@@ -33,3 +33,6 @@ h1 { font-size: 1.5rem }
 
 /* On the right, a toast would cover the button that records the next verdict. */
 .toasts { --toasts-inset: auto auto 1rem 1rem; width: 17.5rem }
+
+/* A second line in a table's cell. */
+.detail { display: block; color: var(--muted-foreground); font-size: 0.78rem; line-height: 1.3 }

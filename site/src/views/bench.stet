@@ -7,6 +7,7 @@ import ../rules/suspicion { Finding }
 import ../state/review { Decision }
 import ../state/screens
 import ../state/store
+import ./at_stake { AtStake }
 import ./forecast { Forecast }
 
 pub view Bench(quiz: Quiz, finding: Finding, question: Question, recorded: Decision?) {
@@ -86,6 +87,7 @@ pub view Bench(quiz: Quiz, finding: Finding, question: Question, recorded: Decis
       </button>
     </div>
   </form>
+  <AtStake quiz={quiz} at={finding.at} forecasts={@forecasts}/>
 }
 
 view Terms(kind: Kind, question: Question, edit offer: Proposal) {

@@ -1,5 +1,5 @@
 // What the page tests share.
-import test_tabs { BrowserTab, open_tab, role }
+import test_tabs { BrowserTab, css, open_tab, role }
 
 // Q1 is the only question on Gas, which is must-know. Q2 is keyed A, though B is right.
 pub const key_text = """
@@ -40,4 +40,15 @@ pub fn open_sample() -> BrowserTab {
 pub fn decide(tab: BrowserTab, verdict: Str) {
   tab.click(role(:radio, verdict))
   tab.click("Record verdict")
+}
+
+// The rows of the table inside `section`, with a bar between their cells.
+pub fn rows_in(tab: BrowserTab, section: Str) -> List<Text> {
+  width = tab.count(css("{section} thead th"))
+  var rows = List<Text>()
+  for cells in tab.texts(css("{section} tbody tr > *")).chunks(width) {
+    rows.push(cells.join(" | "))
+  }
+
+  rows
 }

@@ -1,0 +1,69 @@
+// Who would pass or fail under each verdict, by name.
+import fields
+import extra/data_table
+import ../report/wording
+import ../rules/proposal { Kind }
+import ../rules/quiz { Quiz }
+import ../rules/recount { Result }
+import ./outcome_badge { OutcomeBadge }
+
+data Person { seat: Int, name: Text, class: Text, choice: Text }
+Person is fields.Fields
+
+// `forecasts` has everyone's results for each Kind of verdict on the question at `at`.
+pub view AtStake(quiz: Quiz, at: Int, forecasts: List<List<Result>>) {
+  var shows_everyone = false
+
+  live everyone = List.filled_by(quiz.trainees.size, seat => {
+    trainee = quiz.trainees[seat]
+    Person { seat, name: trainee.name, class: trainee.class, choice: trainee.answer(at) else "–" }
+  })
+
+  live affected = @everyone.filter(person => {
+    forecasts.any(results => results.get(person.seat) is some(one) and one.has_changed())
+  })
+
+  live columns = [data_table.column("name", "Trainee"), data_table.column("choice", "Chose")]
+    + Kind.all.map(
+      kind => data_table.column(kind.name, kind.title, cell_class: "wrap", has_data: false)
+    )
+
+  live table = data_table.table(
+    if @shows_everyone { @everyone } else { @affected },
+    person => "{person.seat}",
+    @columns,
+  )
+
+  <section class="at-stake">
+    <div class="row">
+      <h2>
+        "This verdict can change the result of {@affected.size.with_noun("trainee", "trainees")}"
+      </h2>
+      <label class="end">
+        <input type="checkbox" role="switch" checked={edit @shows_everyone}/>"Show everyone"
+      </label>
+    </div>
+    <data_table.Table
+      table={@table}
+      label="Results under each verdict"
+      empty="Nobody's result depends on it."
+    >
+      view cell(person, field) {
+        if Kind.from_name(field) is some(kind) {
+          if forecasts[Int(kind)].get(person.seat) is some(one) {
+            <span>
+              <OutcomeBadge outcome={one.after.outcome} is_bold={one.has_changed()}/>
+              " {wording.percent(one.after)}% "
+              <small class="detail">{wording.reasons(one.after)}</small>
+            </span>
+          }
+        } else if field == "name" {
+          <span>"{person.name} "<small class="detail">{person.class}</small></span>
+        } else {
+          {person.choice}
+        }
+      }
+    </data_table.Table>
+    <data_table.Footer table={@table}/>
+  </section>
+}

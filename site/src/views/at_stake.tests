@@ -1,0 +1,16 @@
+import test_tabs
+import ./steps { open_small_quiz, rows_in }
+
+test "those whose result depends on the verdict are named, with how each would come out"
+    with test_tabs {
+  tab = open_small_quiz()
+  tab.click("Q2")
+  low = "Under the pass mark"
+  expect rows_in(tab, ".at-stake") == [
+    "Dee June | A | Pass 80% | Fail 60% {low} | Pass 80% | Fail 75% {low}",
+    "Fay June | B | Fail 60% {low} | Pass 80% | Pass 80% | Fail 75% {low}",
+  ]
+  tab.click("Show everyone")
+  expect rows_in(tab, ".at-stake").size == 6
+  expect tab.is_visible("This verdict can change the result of 2 trainees")
+}

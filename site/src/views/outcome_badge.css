@@ -1,0 +1,14 @@
+.outcome {
+  display: inline-block;
+  min-width: 3.1rem;
+  padding: 0.05rem 0.5rem;
+  border-radius: 1rem;
+  background: color-mix(in srgb, var(--outcome) 10%, transparent);
+  color: var(--outcome);
+  font-size: 0.82rem;
+  font-weight: 600;
+  text-align: center;
+  white-space: nowrap;
+}
+
+.bold { background: var(--outcome); color: var(--card); print-color-adjust: exact }
