@@ -7,6 +7,7 @@ import widgets/tooltips
 import ./state/screens { Screen }
 import ./state/store
 import ./views/questions { Questions }
+import ./views/results { Results }
 import ./views/setup { Setup }
 import ./views/welcome { Welcome }
 
@@ -23,6 +24,7 @@ view Page() {
             <Setup/>
           }
           :questions => <Questions quiz={quiz}/>
+          :results => <Results quiz={quiz}/>
         }
       } else {
         <Welcome/>

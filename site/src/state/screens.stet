@@ -5,6 +5,7 @@ import ./store
 pub table Screen | label: Str {
   setup          | "Quiz"
   questions      | "Questions"
+  results        | "Results"
 }
 
 var chosen = Screen.questions
@@ -28,9 +29,9 @@ pub fn open_question(at: Int) {
   show(:questions)
 }
 
-// Goes to the next suspect that has no verdict.
+// Goes to the next suspect that has no verdict, or to the results if there's none.
 pub fn move_on() {
-  if store.waiting.first() is some(next) { open_question(next.at) }
+  if store.waiting.first() is some(next) { open_question(next.at) } else { show(:results) }
 }
 
 pub fn show(screen: Screen) {

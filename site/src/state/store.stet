@@ -1,7 +1,9 @@
 // What the browser keeps, and what's worked out from it.
 import storage
 import ../reading/pasted { Pasted }
+import ../rules/marking { untested_topics }
 import ../rules/quiz { Quiz }
+import ../rules/recount { Result, corrected }
 import ../rules/suspicion { Finding, examine }
 import ./review { Decision, Review, quiz_of }
 
@@ -12,6 +14,8 @@ pub live decisions = @saved.value.decisions
 pub live verdicts = @saved.value.verdicts()
 pub live sitting: Quiz? = quiz_of(@original)
 pub live findings: List<Finding> = @sitting.map(examine) else []
+pub live results: List<Result> = @sitting.map(quiz => corrected(quiz, @verdicts)) else []
+pub live untested: List<Text> = @sitting.map(quiz => untested_topics(quiz, @verdicts)) else []
 
 // The suspects that have no verdict yet.
 pub live waiting = @findings.filter(finding => {

@@ -1,5 +1,5 @@
 import test_tabs { css, open_tab, role }
-import ./steps { decide, key_text, open_sample, open_small_quiz }
+import ./steps { decide, key_text, open_sample, open_small_quiz, paste_over }
 
 with test_tabs
 
@@ -76,7 +76,7 @@ test "the form warns before a change to the key drops a verdict" {
   tab = open_small_quiz()
   decide(tab, "Withdraw it")
   tab.click("Quiz")
-  tab.type("Answer key", key_text.replace("1,A", "1,B"))
+  paste_over(tab, "Answer key", key_text.replace("1,A", "1,B"))
   expect tab.is_visible("Saving will drop your verdicts on questions that have changed: Q1")
   tab.click("Save and recount")
   expect tab.count(css(".suspect")) == 0

@@ -1,5 +1,5 @@
 import test_tabs { css, open_tab }
-import ./steps { answers_text, key_text, open_small_quiz }
+import ./steps { answers_text, key_text, open_small_quiz, paste_over }
 
 with test_tabs
 
@@ -10,7 +10,7 @@ test "the form says what it read, and goes on only once both sheets and the pass
   tab.paste("Trainees' answers", answers_text + "\nGus,June,A")
   expect tab.texts(css(".alert")) == ["Row 8: Gus has too few answers. Put a dash for each blank."]
   expect tab.is_disabled("Find suspect questions")
-  tab.type("Trainees' answers", answers_text)
+  paste_over(tab, "Trainees' answers", answers_text)
   expect tab.texts(css(".reading > p"))
     == ["5 questions", "Must-know topics: Gas", "6 trainees in 2 classes"]
   expect not tab.is_disabled("Find suspect questions")
@@ -22,8 +22,8 @@ test "the form says what it read, and goes on only once both sheets and the pass
 
 test "the form warns of a key with nothing must-know, and of columns that it won't count" {
   tab = open_tab("/")
-  tab.type("Answer key", "Question,Answer,Topic,Must know\n1,A,Gas,no")
-  tab.type("Trainees' answers", answers_text)
+  paste_over(tab, "Answer key", "Question,Answer,Topic,Must know\n1,A,Gas,no")
+  paste_over(tab, "Trainees' answers", answers_text)
   expect tab.texts(css(".alert")) == [
     "No topic is marked as must-know, so only the total will count.",
     "Not in the key, and so not counted: 2, 3, 4, 5",

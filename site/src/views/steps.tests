@@ -36,6 +36,12 @@ pub fn open_sample() -> BrowserTab {
   tab
 }
 
+// Typing a sheet a key at a time would take seconds.
+pub fn paste_over(tab: BrowserTab, box: Str, text: Str) {
+  tab.type(box, "")
+  tab.paste(box, text)
+}
+
 // Records a verdict on the question that's open.
 pub fn decide(tab: BrowserTab, verdict: Str) {
   tab.click(role(:radio, verdict))

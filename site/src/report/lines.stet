@@ -1,0 +1,42 @@
+// The rows of the reports. The page's tables and its downloads share them, so they can't disagree.
+import fields
+import ../rules/marking { Outcome }
+import ../rules/recount { Result }
+import ./wording
+
+pub data ResultLine {
+  seat: Int,
+  name: Text,
+  class: Text,
+  first_score: Text,
+  first_outcome: Outcome,
+  score: Text,
+  percent: Int,
+  outcome: Outcome,
+  change: Text,
+  reasons: Text,
+}
+
+pub ResultLine is fields.Fields
+
+pub fn result_line(one: Result) -> ResultLine {
+  ResultLine {
+    seat: one.seat,
+    name: one.name,
+    class: one.class,
+    first_score: wording.score(one.before),
+    first_outcome: one.before.outcome,
+    score: wording.score(one.after),
+    percent: wording.percent(one.after),
+    outcome: one.after.outcome,
+    change: change(one.before.outcome, one.after.outcome),
+    reasons: wording.reasons(one.after),
+  }
+}
+
+table change(before: Outcome, after: Outcome) -> Str {
+  :passed             | :on_hold or :failed => "Lost a pass"
+  :on_hold or :failed | :passed             => "Gained a pass"
+  :failed             | :on_hold            => "Now on hold"
+  _                   | _                   => "No change"
+}

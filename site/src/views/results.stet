@@ -1,0 +1,127 @@
+// The corrected results.
+import extra/data_table { FilterOption }
+import ../report/lines { result_line }
+import ../rules/marking { Outcome }
+import ../rules/quiz { Quiz }
+import ../rules/recount { count_of }
+import ../state/store
+import ./caveats { Caveats }
+import ./outcome_badge { OutcomeBadge }
+
+pub view Results(quiz: Quiz) {
+  <header class="row">
+    <hgroup>
+      <h1>"Corrected results"</h1>
+      <p>
+        "Recounted from the original answers. A pass needs {quiz.pass_mark}% and every must-know topic."
+      </p>
+    </hgroup>
+  </header>
+  <Caveats/>
+  <div class="summary">
+    <Totals/>
+    <Topics quiz={quiz}/>
+    <Decisions quiz={quiz}/>
+  </div>
+  <Everyone/>
+}
+
+view Totals() {
+  live gained = store.results.count(one => one.has_gained_pass())
+  live lost = store.results.count(one => one.has_lost_pass())
+
+  <section class="card">
+    <h2>{store.results.size.with_noun("trainee", "trainees")}</h2>
+    <div class="totals">
+      for outcome in Outcome.all {
+        <p class={outcome.name}>
+          <b>"{count_of(store.results, outcome)}"</b>" {outcome.label.lower_ascii()} "
+          <small class="detail">
+            "was {store.results.count(one => one.before.outcome == outcome)}"
+          </small>
+        </p>
+      }
+    </div>
+    <div class="proportions" aria-hidden="true">
+      for outcome in Outcome.all {
+        <span class={outcome.name} style.flex-grow="{count_of(store.results, outcome)}"></span>
+      }
+    </div>
+    <p class="muted">"{@gained} gained a pass, and {@lost} lost one."</p>
+  </section>
+}
+
+view Topics(quiz: Quiz) {
+  <section class="card">
+    <h2>"Must-know topics"</h2>
+    if quiz.must_know.is_empty() { <p class="muted">"The key doesn't mark any."</p> }
+    <ul class="topics">
+      for topic in quiz.must_know {
+        missed = store.results.count(one => one.after.missed.has(topic))
+        <li>
+          "{topic} "
+          if store.untested.has(topic) {
+            <span class="badge warning">"Untested"</span>
+          } else {
+            <span class="muted">
+              if missed == 0 { "Nobody missed it" } else { "{missed} missed it" }
+            </span>
+          }
+        </li>
+      }
+    </ul>
+  </section>
+}
+
+view Decisions(quiz: Quiz) {
+  <section class="card">
+    <h2>"Verdicts"</h2>
+    if store.decisions.is_empty() {
+      <p class="muted">"There are none yet, so the original key stands."</p>
+    }
+    <ul class="decisions">
+      for question in quiz.questions key question.id {
+        decision = store.decisions.get(question.id) else continue
+        <li>
+          "{question.id} · {question.topic} "
+          <strong>"{decision.verdict.label()} "</strong>
+          <small class="detail">{decision.reason}</small>
+        </li>
+      }
+    </ul>
+  </section>
+}
+
+view Everyone() {
+  live outcomes =
+    Outcome.all.map(outcome => FilterOption { value: outcome.name, label: outcome.label })
+  live columns = [
+    data_table.column("name", "Trainee"),
+    data_table.column("class", "Class", filter: true),
+    data_table.column("first_outcome", "By the original key", searchable: false),
+    data_table.column("outcome", "Result", options: @outcomes),
+    data_table.column("percent", "Score"),
+    data_table.column("change", "Change", filter: true),
+    data_table.column("reasons", "Why not a pass", cell_class: "wrap"),
+  ]
+  live table = data_table.table(store.results.map(result_line), line => "{line.seat}", @columns)
+
+  <section class="everyone">
+    <data_table.DataTable table={@table} label="Corrected results">
+      view cell(line, field) {
+        match field {
+          "first_outcome" => <span class="muted">
+            "{line.first_outcome.label}, {line.first_score}"
+          </span>
+          "outcome" => <OutcomeBadge
+            outcome={line.outcome}
+            is_bold={line.outcome != line.first_outcome}
+          />
+          "percent" => "{line.score} · {line.percent}%"
+          "change" => <span class.muted={line.outcome == line.first_outcome}>{line.change}</span>
+          else => "{@table.cell_text(line, field)}"
+        }
+      }
+    </data_table.DataTable>
+  </section>
+}

@@ -1,0 +1,63 @@
+import test_tabs { css }
+import ./steps { decide, open_sample, open_small_quiz, rows_in }
+
+with test_tabs
+
+test "a new key is carried into each score, result and total" {
+  tab = open_small_quiz()
+  tab.click("Q2")
+  tab.type("Reason", "Typo")
+  decide(tab, "Change the key")
+  tab.click("Results")
+  expect rows_in(tab, ".everyone") == [
+    "Ana | May | Pass, 4 of 5 | Pass | 5 of 5 · 100% | No change | ",
+    "Ben | May | Pass, 4 of 5 | Pass | 5 of 5 · 100% | No change | ",
+    "Cy | May | Fail, 3 of 5 | Fail | 4 of 5 · 80% | No change | Missed Gas",
+    "Dee | June | Pass, 4 of 5 | Fail | 3 of 5 · 60% | Lost a pass | Under the pass mark",
+    "Eve | June | Fail, 4 of 5 | Fail | 3 of 5 · 60% | No change | Under the pass mark; Missed Gas",
+    "Fay | June | Fail, 3 of 5 | Pass | 4 of 5 · 80% | Gained a pass | ",
+  ]
+  expect tab.texts(css(".topics li")) == ["Gas 2 missed it"]
+  expect tab.texts(css(".decisions li")) == ["Q2 · Traffic Key changed to B Typo"]
+}
+
+test "verdicts don't pile up, and taking the last one back restores the original results" {
+  tab = open_small_quiz()
+  tab.click("Results")
+  original = rows_in(tab, ".everyone")
+  tab.click("Questions")
+  for verdict in ["Change the key", "Accept two answers", "Withdraw it"] { decide(tab, verdict) }
+  tab.click("Results")
+  expect tab.texts(css(".topics li")) == ["Gas Untested"]
+  expect tab.is_visible("Gas is untested.")
+  expect tab.texts(css(".totals p")) == ["0 pass was 3", "1 on hold was 0", "5 fail was 3"]
+  tab.click("Questions")
+  tab.click("Take it back")
+  tab.click("Results")
+  expect rows_in(tab, ".everyone") == original
+  expect not tab.is_visible("Gas is untested.")
+}
+
+test "a new pass mark is applied to everyone, but doesn't excuse a must-know topic" {
+  tab = open_small_quiz()
+  tab.click("Quiz")
+  tab.type("Pass mark (%)", "60")
+  tab.click("Save and recount")
+  tab.click("Results")
+  expect tab.texts(css(".totals b")) == ["4", "0", "2"]
+}
+
+// These figures were worked out from the sample's files by a separate program.
+test "working through the sample's queue ends at its corrected results" {
+  tab = open_sample()
+  tab.click("Results")
+  expect tab.has_text(css(".alert"), "4 suspect questions have no verdict")
+  tab.click("Go to the queue")
+  for verdict in ["Accept two answers", "Keep it", "Change the key", "Withdraw it"] {
+    decide(tab, verdict)
+  }
+
+  expect tab.texts(css(".totals p")) == ["28 pass was 19", "0 on hold was 0", "20 fail was 29"]
+  expect tab.is_visible("12 gained a pass, and 3 lost one.")
+  expect tab.count(css(".alert")) == 0
+}
