@@ -7,6 +7,7 @@ import widgets/tooltips
 import ./state/screens { Screen }
 import ./state/store
 import ./views/questions { Questions }
+import ./views/reassess { Reassess }
 import ./views/results { Results }
 import ./views/setup { Setup }
 import ./views/welcome { Welcome }
@@ -25,6 +26,7 @@ view Page() {
           }
           :questions => <Questions quiz={quiz}/>
           :results => <Results quiz={quiz}/>
+          :reassess => <Reassess/>
         }
       } else {
         <Welcome/>

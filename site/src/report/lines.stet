@@ -15,6 +15,7 @@ pub data ResultLine {
   outcome: Outcome,
   change: Text,
   reasons: Text,
+  to_sit: Text,
 }
 
 pub ResultLine is fields.Fields
@@ -31,6 +32,7 @@ pub fn result_line(one: Result) -> ResultLine {
     outcome: one.after.outcome,
     change: change(one.before.outcome, one.after.outcome),
     reasons: wording.reasons(one.after),
+    to_sit: wording.to_sit(one.after),
   }
 }
 

@@ -1,5 +1,6 @@
 // Marks in words, for the page and its downloads.
 import ../rules/marking { Marks }
+import ../rules/recount { reassessment }
 import ../rules/share { Share }
 
 pub fn percent(marks: Marks) -> Int { Share { part: marks.right, whole: marks.counted }.percent() }
@@ -14,4 +15,13 @@ pub fn reasons(marks: Marks) -> Text {
   if not marks.missed.is_empty() { found.push("Missed {marks.missed.join(", ")}") }
   if not marks.untested.is_empty() { found.push("{marks.untested.join(", ")} untested") }
   found.join("; ")
+}
+
+// What someone has to sit again, which is nothing if they've passed.
+pub fn to_sit(marks: Marks) -> Text {
+  match reassessment(marks) {
+    :topics(topics) => topics.join(", ")
+    :whole_quiz if marks.untested.is_empty() => "The whole quiz"
+    :whole_quiz => "The whole quiz, plus {marks.untested.join(", ")}"
+  }
 }

@@ -6,6 +6,7 @@ pub table Screen | label: Str {
   setup          | "Quiz"
   questions      | "Questions"
   results        | "Results"
+  reassess       | "Reassess"
 }
 
 var chosen = Screen.questions

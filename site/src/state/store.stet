@@ -3,7 +3,7 @@ import storage
 import ../reading/pasted { Pasted }
 import ../rules/marking { untested_topics }
 import ../rules/quiz { Quiz }
-import ../rules/recount { Result, corrected }
+import ../rules/recount { Result, corrected, to_reassess }
 import ../rules/suspicion { Finding, examine }
 import ./review { Decision, Review, quiz_of }
 
@@ -15,6 +15,7 @@ pub live verdicts = @saved.value.verdicts()
 pub live sitting: Quiz? = quiz_of(@original)
 pub live findings: List<Finding> = @sitting.map(examine) else []
 pub live results: List<Result> = @sitting.map(quiz => corrected(quiz, @verdicts)) else []
+pub live unpassed = to_reassess(@results)
 pub live untested: List<Text> = @sitting.map(quiz => untested_topics(quiz, @verdicts)) else []
 
 // The suspects that have no verdict yet.

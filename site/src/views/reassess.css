@@ -1,0 +1,8 @@
+section { display: grid; grid-template-columns: minmax(0, 1fr); gap: 0.6rem }
+.urgent h2 { color: var(--destructive) }
+
+/* The two tables' columns line up. */
+@media (min-width: 60rem) {
+  section :global(table) { table-layout: fixed }
+  section :global(thead th:nth-child(n + 4)) { width: 29% }
+}

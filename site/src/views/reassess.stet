@@ -1,0 +1,65 @@
+// The people who have to be assessed again, and on what.
+import extra/data_table
+import ../report/lines { result_line }
+import ../rules/recount { Result }
+import ../state/store
+import ./caveats { Caveats }
+import ./outcome_badge { OutcomeBadge }
+
+pub view Reassess() {
+  <header class="row">
+    <hgroup>
+      <h1>"{store.unpassed.size.with_noun("person", "people")} to reassess"</h1>
+      <p>
+        "Someone under the pass mark sits the whole quiz again. Anyone else needs only the topics shown."
+      </p>
+    </hgroup>
+  </header>
+  <Caveats/>
+  if store.unpassed.is_empty() { <p class="empty">"Everyone has passed."</p> }
+  <People
+    class="urgent"
+    title="Find these people first"
+    results={store.unpassed.filter(one => one.has_lost_pass())}
+  >
+    "They passed by the original key, so they may already be working on site."
+  </People>
+  <People
+    class="routine"
+    title="Yet to pass"
+    results={store.unpassed.filter(one => not one.has_lost_pass())}
+  >
+    "They didn't pass by the original key either."
+  </People>
+}
+
+view People(title: Str, results: List<Result>, children: view(), ...section) {
+  live columns = [
+    data_table.column("name", "Trainee", cell_class: "wrap"),
+    data_table.column("class", "Class", cell_class: "wrap"),
+    data_table.column("outcome", "Result"),
+    data_table.column("reasons", "Why", cell_class: "wrap"),
+    data_table.column("to_sit", "Reassess on", cell_class: "wrap"),
+  ]
+
+  // There are no pages, so that a printout has everyone on it.
+  live table =
+    data_table.table(results.map(result_line), line => "{line.seat}", @columns, is_paged: false)
+
+  if results.is_empty() { return }
+  <section ...>
+    <hgroup>
+      <h2>"{title} ({results.size})"</h2>
+      <p>children()</p>
+    </hgroup>
+    <data_table.Table table={@table} label={title}>
+      view cell(line, field) {
+        match field {
+          "outcome" => <span><OutcomeBadge outcome={line.outcome}/>" {line.percent}%"</span>
+          "to_sit" => <strong>{line.to_sit}</strong>
+          else => "{@table.cell_text(line, field)}"
+        }
+      }
+    </data_table.Table>
+  </section>
+}
