@@ -36,3 +36,8 @@ h1 { font-size: 1.5rem }
 
 /* A second line in a table's cell. */
 .detail { display: block; color: var(--muted-foreground); font-size: 0.78rem; line-height: 1.3 }
+
+@media print {
+  :root, body { background: none }
+  .no-print { display: none }
+}

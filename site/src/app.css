@@ -16,3 +16,8 @@ main { padding-block: 1.5rem 4rem }
 .name :global(svg) { flex: none; width: 1.9rem; height: 1.9rem; color: var(--hi-vis) }
 .name strong { font-size: 1.05rem }
 .name small { display: block; color: var(--muted-foreground); overflow-wrap: anywhere }
+
+@media print {
+  .masthead { print-color-adjust: exact }
+  .bar :global([role=tablist]) { display: none }
+}

@@ -26,7 +26,7 @@ view Page() {
           }
           :questions => <Questions quiz={quiz}/>
           :results => <Results quiz={quiz}/>
-          :reassess => <Reassess/>
+          :reassess => <Reassess quiz={quiz}/>
         }
       } else {
         <Welcome/>

@@ -1,12 +1,14 @@
 // The people who have to be assessed again, and on what.
 import extra/data_table
 import ../report/lines { result_line }
+import ../rules/quiz { Quiz }
 import ../rules/recount { Result }
 import ../state/store
 import ./caveats { Caveats }
+import ./exports { Exports }
 import ./outcome_badge { OutcomeBadge }
 
-pub view Reassess() {
+pub view Reassess(quiz: Quiz) {
   <header class="row">
     <hgroup>
       <h1>"{store.unpassed.size.with_noun("person", "people")} to reassess"</h1>
@@ -14,6 +16,7 @@ pub view Reassess() {
         "Someone under the pass mark sits the whole quiz again. Anyone else needs only the topics shown."
       </p>
     </hgroup>
+    <Exports quiz={quiz}/>
   </header>
   <Caveats/>
   if store.unpassed.is_empty() { <p class="empty">"Everyone has passed."</p> }

@@ -6,6 +6,7 @@ import ../rules/quiz { Quiz }
 import ../rules/recount { count_of }
 import ../state/store
 import ./caveats { Caveats }
+import ./exports { Exports }
 import ./outcome_badge { OutcomeBadge }
 
 pub view Results(quiz: Quiz) {
@@ -16,6 +17,7 @@ pub view Results(quiz: Quiz) {
         "Recounted from the original answers. A pass needs {quiz.pass_mark}% and every must-know topic."
       </p>
     </hgroup>
+    <Exports quiz={quiz}/>
   </header>
   <Caveats/>
   <div class="summary">
@@ -104,7 +106,12 @@ view Everyone() {
     data_table.column("change", "Change", filter: true),
     data_table.column("reasons", "Why not a pass", cell_class: "wrap"),
   ]
-  live table = data_table.table(store.results.map(result_line), line => "{line.seat}", @columns)
+  live table = data_table.table(
+    store.results.map(result_line),
+    line => "{line.seat}",
+    @columns,
+    is_paged: false,
+  )
 
   <section class="everyone">
     <data_table.DataTable table={@table} label="Corrected results">

@@ -1,0 +1,49 @@
+// The reports as CSV, for a spreadsheet.
+import csv
+import ../rules/quiz { Quiz }
+import ../rules/recount { Result }
+import ../state/review { Decision }
+import ./lines { result_line }
+
+const result_headings: List<Text> = [
+  "Name", "Class", "Original score", "Original result", "Score", "Percent", "Result", "Change",
+  "Why not a pass", "Reassess on",
+]
+
+pub fn results_sheet(results: [Result]) -> Text {
+  sheet(result_headings, results.map(result_cells))
+}
+
+fn result_cells(one: Result) -> List<Text> {
+  line = result_line(one)
+  [
+    line.name, line.class, line.first_score, line.first_outcome.label, line.score, "{line.percent}",
+    line.outcome.label, line.change, line.reasons, line.to_sit,
+  ]
+}
+
+pub fn verdicts_sheet(quiz: Quiz, decisions: Map<Text, Decision>) -> Text {
+  var rows = List<List<Text>>()
+  for question in quiz.questions {
+    Decision { verdict, reason } = decisions.get(question.id) else continue
+    rows.push([
+      question.id,
+      question.topic,
+      question.wording,
+      question.keyed,
+      verdict.label(),
+      reason,
+    ])
+  }
+
+  sheet(["Question", "Topic", "Wording", "Original key", "Verdict", "Reason"], rows)
+}
+
+fn sheet(headings: [Text], rows: [List<Text>]) -> Text {
+  var writer = csv.Writer.for_people(',')
+  writer.write_row(headings)
+  for row in rows { writer.write_row(row) }
+
+  // Without the byte-order mark, Excel garbles names that have accents.
+  "\u{feff}{writer.take_text()}"
+}
