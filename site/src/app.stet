@@ -6,6 +6,7 @@ import widgets/toasts
 import widgets/tooltips
 import ./state/screens { Screen }
 import ./state/store
+import ./views/answer_sheet { AnswerSheet }
 import ./views/questions { Questions }
 import ./views/reassess { Reassess }
 import ./views/results { Results }
@@ -28,6 +29,7 @@ view Page() {
           :results => <Results quiz={quiz}/>
           :reassess => <Reassess quiz={quiz}/>
         }
+        <AnswerSheet quiz={quiz}/>
       } else {
         <Welcome/>
         <Setup/>

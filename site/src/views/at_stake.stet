@@ -5,6 +5,7 @@ import ../report/wording
 import ../rules/proposal { Kind }
 import ../rules/quiz { Quiz }
 import ../rules/recount { Result }
+import ./answer_sheet { TraineeLink }
 import ./outcome_badge { OutcomeBadge }
 
 data Person { seat: Int, name: Text, class: Text, choice: Text }
@@ -58,7 +59,10 @@ pub view AtStake(quiz: Quiz, at: Int, forecasts: List<List<Result>>) {
             </span>
           }
         } else if field == "name" {
-          <span>"{person.name} "<small class="detail">{person.class}</small></span>
+          <span>
+            <TraineeLink seat={person.seat} name={person.name}/>
+            <small class="detail">" {person.class}"</small>
+          </span>
         } else {
           {person.choice}
         }

@@ -4,6 +4,7 @@ import ../report/lines { result_line }
 import ../rules/quiz { Quiz }
 import ../rules/recount { Result }
 import ../state/store
+import ./answer_sheet { TraineeLink }
 import ./caveats { Caveats }
 import ./exports { Exports }
 import ./outcome_badge { OutcomeBadge }
@@ -58,6 +59,7 @@ view People(title: Str, results: List<Result>, children: view(), ...section) {
     <data_table.Table table={@table} label={title}>
       view cell(line, field) {
         match field {
+          "name" => <TraineeLink seat={line.seat} name={line.name}/>
           "outcome" => <span><OutcomeBadge outcome={line.outcome}/>" {line.percent}%"</span>
           "to_sit" => <strong>{line.to_sit}</strong>
           else => "{@table.cell_text(line, field)}"

@@ -5,6 +5,7 @@ import ../rules/marking { Outcome }
 import ../rules/quiz { Quiz }
 import ../rules/recount { count_of }
 import ../state/store
+import ./answer_sheet { TraineeLink }
 import ./caveats { Caveats }
 import ./exports { Exports }
 import ./outcome_badge { OutcomeBadge }
@@ -117,6 +118,7 @@ view Everyone() {
     <data_table.DataTable table={@table} label="Corrected results">
       view cell(line, field) {
         match field {
+          "name" => <TraineeLink seat={line.seat} name={line.name}/>
           "first_outcome" => <span class="muted">
             "{line.first_outcome.label}, {line.first_score}"
           </span>

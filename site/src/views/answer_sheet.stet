@@ -1,0 +1,67 @@
+// One trainee's original answers, and how each is marked now.
+import widgets/dialog
+import ../report/wording
+import ../rules/quiz { Question, Quiz }
+import ../rules/verdict { accepts, is_withdrawn }
+import ../state/store
+import ./outcome_badge { OutcomeBadge }
+
+var open_seat: Int? = none
+
+// In another quiz, the seat would be someone else's.
+task follow_saved_quiz {
+  restart on store.original
+
+  @open_seat = none
+}
+
+pub view TraineeLink(seat: Int, name: Str) {
+  <button class="link trainee" on.click={@open_seat = seat}>{name}</button>
+}
+
+pub view AnswerSheet(quiz: Quiz) {
+  one = store.results.get(@open_seat else return) else return
+
+  <dialog.Sheet side={:right} aria-label="Answers of {one.name}" on.close={@open_seat = none}>
+    <div class="answer-sheet">
+      <div class="row">
+        <hgroup><h2>{one.name}</h2><p>{one.class}</p></hgroup>
+        <button class="end no-print" on.click={@open_seat = none}>"Close"</button>
+      </div>
+      <p class="standing">
+        <OutcomeBadge outcome={one.after.outcome} is_bold={true}/>
+        " {wording.score(one.after)} · {wording.percent(one.after)}% "
+        <small class="detail">{wording.reasons(one.after)}</small>
+      </p>
+      <ol>
+        for at, question in quiz.questions key question.id {
+          <Answer
+            question={question}
+            answer={quiz.trainees[one.seat].answer(at)}
+            is_must_know={quiz.must_know.has(question.topic)}
+          />
+        }
+      </ol>
+    </div>
+  </dialog.Sheet>
+}
+
+view Answer(question: Question, answer: Text?, is_must_know: Bool) {
+  live accepted = question.choices().filter(choice => accepts(store.verdicts, question, choice))
+
+  <li>
+    <b>"{answer else "–"} "</b>
+    <span class="question">
+      "{question.id} · {question.topic} "
+      if is_must_know { <span class="must-know">"Must-know"</span> }
+      <small class="detail">" {store.verdicts.get(question.id)?.label() else ""} "</small>
+    </span>
+    if is_withdrawn(store.verdicts, question) {
+      <span class="muted">"Not counted"</span>
+    } else if accepts(store.verdicts, question, answer) {
+      <span class="mark passed">"Right"</span>
+    } else {
+      <strong class="mark failed">"Should be {@accepted.join(" or ")}"</strong>
+    }
+  </li>
+}
