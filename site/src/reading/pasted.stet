@@ -9,6 +9,7 @@ pub data Pasted {
   key_text: Text = "",
   answers_text: Text = "",
   pass_mark: PassMark = 80,
+  class_order: List<Text> = [],
 }
 
 pub Pasted is Json
@@ -23,9 +24,14 @@ pub fn Pasted.read_quiz(self) -> Quiz {
     ),
     must_know: answer_key.must_know,
     trainees: answers.trainees,
-    classes: answers.classes,
+    classes: @in_order(answers.classes),
     pass_mark: @pass_mark,
   }
+}
+
+// Puts classes in the trainer's order. Any that it doesn't have were added since, and so go last.
+pub fn Pasted.in_order(self, classes: [Text]) -> List<Text> {
+  classes.sorted_by(class => @class_order.find(class) else @class_order.size)
 }
 
 // If the key doesn't list a question's choices, they're its answer and whatever anyone chose.

@@ -46,3 +46,8 @@ test "jumbled answers are refused, or give everyone an answer to each question" 
   quiz = quiz_from(text) catch _ { return }
   expect not quiz.trainees.is_empty() and quiz.trainees.all(one => one.answers.size == 2)
 }
+
+test "a class that's added after the others were put in order goes last" {
+  expect Pasted { class_order: ["May", "Gone", "June"] }.in_order(["July", "June", "May"])
+    == ["May", "June", "July"]
+}

@@ -1,4 +1,5 @@
 // The form where the key and the answers are pasted.
+import extra/sortable { Sortable }
 import widgets/dialog
 import ../reading/answer_key { AnswerKey, read_key }
 import ../reading/answers { Answers, read_answers }
@@ -144,6 +145,7 @@ view AnswersSummary() {
       <p class="status success">
         "{trainees} in {found.classes.size.with_noun("class", "classes")}"
       </p>
+      if found.classes.size > 1 { <ClassOrder classes={@draft.in_order(found.classes)}/> }
       if not found.ignored.is_empty() {
         <p class="alert warning">
           "Not in the key, and so not counted: {found.ignored.join(", ")}"
@@ -151,4 +153,25 @@ view AnswersSummary() {
       }
     }
   }
+}
+
+// A sheet that's sorted by name has its classes in any order, which would turn a rise into a drop.
+view ClassOrder(classes: List<Text>) {
+  fn reorder(move: sortable.Move<Text>) {
+    @draft.class_order = classes
+    move.apply(edit @draft.class_order, class => class)
+  }
+
+  <p class="muted">"These should run from oldest to newest. Drag them if they don't."</p>
+  <Sortable
+    class="class-order"
+    items={classes}
+    id={class => class}
+    name={class => class}
+    label="Classes"
+    flow={:across}
+    on.move={reorder(value)}
+  >
+    view row(class) { <span class="class-name">{class}</span> }
+  </Sortable>
 }

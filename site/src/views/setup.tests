@@ -11,8 +11,12 @@ test "the form says what it read, and goes on only once both sheets and the pass
   expect tab.texts(css(".alert")) == ["Row 8: Gus has too few answers. Put a dash for each blank."]
   expect tab.is_disabled("Find suspect questions")
   paste_over(tab, "Trainees' answers", answers_text)
-  expect tab.texts(css(".reading > p"))
-    == ["5 questions", "Must-know topics: Gas", "6 trainees in 2 classes"]
+  expect tab.texts(css(".reading > p")) == [
+    "5 questions",
+    "Must-know topics: Gas",
+    "6 trainees in 2 classes",
+    "These should run from oldest to newest. Drag them if they don't.",
+  ]
   expect not tab.is_disabled("Find suspect questions")
   for mistake in ["", "0", "101", "7.5"] {
     tab.type("Pass mark (%)", mistake)
@@ -74,4 +78,15 @@ test "the sample doesn't replace a half-filled form without asking" {
   tab.click("Try the sample quiz")
   tab.click("Replace it")
   expect tab.is_visible("4 suspect questions")
+}
+
+test "classes are charted in the order that they were put in" {
+  tab = open_small_quiz()
+  tab.click("Quiz")
+  tab.focus(css(".class-order li:first-of-type button"))
+  for pressed in ["space", "right", "space"] { tab.press(pressed) }
+  expect tab.texts(css(".class-name")) == ["June", "May"]
+  tab.click("Save and recount")
+  tab.click("Q5")
+  expect tab.texts(css(".class-chart .bar, .class-chart small")) == ["33%", "June", "100%", "May"]
 }
