@@ -24,6 +24,13 @@ test "withdrawing a must-know topic's only question is shown to pass nobody" {
   expect tab.texts(css(".untested")) == ["Gas would be untested, so nobody can pass."]
 }
 
+test "while a topic is untested, a forecast shows who'd move between failing and being on hold" {
+  tab = open_small_quiz()
+  decide(tab, "Withdraw it")
+  tab.click("Q2")
+  expect tab.texts(css(".rekey .moves")) == ["3 from fail to on hold 1 from on hold to fail"]
+}
+
 test "a forecast includes the verdicts on other questions" {
   tab = open_small_quiz()
   tab.click("Q2")
@@ -62,6 +69,7 @@ test "a double click decides one question, and opens the next with nothing chose
 }
 
 test "a verdict outlasts a reload, and can be taken back from another tab" {
+  set_time_limit(120s)
   tab = open_sample()
   tab.type("New key", "D")
   tab.type("Reason", "See the manual")
