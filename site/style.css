@@ -15,6 +15,9 @@
 h1, h2, h3, p { margin: 0 }
 h1 { font-size: 1.5rem }
 
+/* A data table paints its rows in the page's color, unless it's told that it's on a card. */
+.card { --background: var(--card) }
+
 .must-know {
   padding: 0.1rem 0.4rem;
   border-radius: 0.25rem;
@@ -38,6 +41,7 @@ h1 { font-size: 1.5rem }
 .detail { display: block; color: var(--muted-foreground); font-size: 0.78rem; line-height: 1.3 }
 
 @media print {
+  :root { --font-size: 12px }
   :root, body { background: none }
   .no-print { display: none }
 }

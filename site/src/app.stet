@@ -22,7 +22,12 @@ view Page() {
       if store.sitting is some(quiz) {
         match screens.current {
           :setup => {
-            <h1>"The original key and answers"</h1>
+            <hgroup>
+              <h1>"The original key and answers"</h1>
+              <p>
+                "Verdicts never change these. Add rows for another class, and your verdicts apply to it too."
+              </p>
+            </hgroup>
             <Setup/>
           }
           :questions => <Questions quiz={quiz}/>

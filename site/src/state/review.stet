@@ -25,7 +25,7 @@ pub fn Review.verdicts(self) -> Verdicts {
 // or gone.
 pub fn Review.outdated_by(self, entered: Pasted) -> List<Text> {
   before = quiz_of(@original)?.questions else []
-  after = quiz_of(entered)?.questions else []
+  after = quiz_of(copy entered)?.questions else []
   var outdated = List<Text>()
   for id, decision in @decisions {
     stands = after.any(question => {

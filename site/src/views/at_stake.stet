@@ -35,7 +35,7 @@ pub view AtStake(quiz: Quiz, at: Int, forecasts: List<List<Result>>) {
     @columns,
   )
 
-  <section class="at-stake">
+  <section class="at-stake card">
     <div class="row">
       <h2>
         "This verdict can change the result of {@affected.size.with_noun("trainee", "trainees")}"

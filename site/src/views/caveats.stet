@@ -4,7 +4,7 @@ import ../state/store
 
 pub view Caveats() {
   if not store.waiting.is_empty() {
-    <p class="alert">
+    <p class="alert primary">
       <span>
         "This may still change, since {store.waiting.size.with_noun("suspect question has", "suspect questions have")} no verdict. "
         <button class="link no-print" on.click={screens.move_on()}>"Go to the queue"</button>

@@ -23,8 +23,9 @@ td { width: 17% }
 
 @media (max-width: 40rem) {
   .choice-chart:not(.crowded) { --dot: 7px }
-  .cell { flex-direction: column; align-items: start; gap: 0.1rem }
+  .cell, .option { flex-direction: column; align-items: start; gap: 0.1rem }
   .count { text-align: start }
-  thead th { font-size: 0.72rem }
+  thead th, thead small { font-size: 0.7rem }
+  tbody th { font-size: 0.8rem }
   th, td { padding-inline: 0.25rem }
 }

@@ -10,9 +10,11 @@ pub view Forecast(results: List<Result>) {
   live seated = results.sorted_by(one => Int(one.before.outcome))
   live gained = results.count(one => one.has_gained_pass())
   live lost = results.count(one => one.has_lost_pass())
+
   // While a topic is untested nobody passes, so these are the only moves that there can be.
   live held = results.count(one => one.before.outcome == :failed and one.after.outcome == :on_hold)
-  live dropped = results.count(one => one.before.outcome == :on_hold and one.after.outcome == :failed)
+  live dropped =
+    results.count(one => one.before.outcome == :on_hold and one.after.outcome == :failed)
 
   <div class="squares" class.crowded={results.size > crowd} aria-hidden="true">
     for one in @seated {
@@ -37,8 +39,12 @@ pub view Forecast(results: List<Result>) {
     if @lost > 0 {
       <span class="badge danger">"{@lost} would lose a pass "</span>
     }
-    if @held > 0 { <span class="badge warning">"{@held} from fail to on hold "</span> }
-    if @dropped > 0 { <span class="badge danger">"{@dropped} from on hold to fail"</span> }
+    if @held > 0 {
+      <span class="badge warning">"{@held} from fail to on hold "</span>
+    }
+    if @dropped > 0 {
+      <span class="badge danger">"{@dropped} from on hold to fail"</span>
+    }
   </p>
   if results.first() is some(one) and not one.after.untested.is_empty() {
     <p class="untested">

@@ -1,5 +1,6 @@
 .outcome {
   display: inline-block;
+  margin-inline-end: 0.2rem;
   min-width: 3.1rem;
   padding: 0.05rem 0.5rem;
   border-radius: 1rem;

@@ -16,7 +16,7 @@ pub view Questions(quiz: Quiz) {
         recorded = store.decisions.get(question.id)
         // The form starts over if its verdict is taken back, or is changed in another tab.
         <Bench
-          key={(question, recorded)}
+          key={(copy question, recorded)}
           quiz={quiz}
           finding={finding}
           question={question}

@@ -22,6 +22,10 @@ progress { flex: 1; min-width: 0 }
 .suspect:hover { border-color: var(--input) }
 button[aria-current] { border-color: var(--ring); background: var(--selected); box-shadow: 0 0 0 1px var(--ring) inset }
 
+@media (min-width: 60.01rem) {
+  aside { position: sticky; top: 1rem; max-height: calc(100dvh - 2rem); overflow-y: auto }
+}
+
 @media (max-width: 60rem) {
   .suspects { grid-auto-flow: column; grid-auto-columns: 16rem; overflow-x: auto }
   .others { flex-wrap: nowrap; overflow-x: auto }

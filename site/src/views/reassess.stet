@@ -22,14 +22,14 @@ pub view Reassess(quiz: Quiz) {
   <Caveats/>
   if store.unpassed.is_empty() { <p class="empty">"Everyone has passed."</p> }
   <People
-    class="urgent"
+    class="urgent card"
     title="Find these people first"
     results={store.unpassed.filter(one => one.has_lost_pass())}
   >
     "They passed by the original key, so they may already be working on site."
   </People>
   <People
-    class="routine"
+    class="routine card"
     title="Yet to pass"
     results={store.unpassed.filter(one => not one.has_lost_pass())}
   >

@@ -100,6 +100,9 @@ pub view Setup() {
         "Pass mark (%)" <input inputmode="numeric" required value={edit @pass_mark}/>
       </label>
     </div>
+    if @pass_mark is none {
+      <p class="alert danger">"The pass mark has to be a whole number from 1 to 100."</p>
+    }
     if not @outdated.is_empty() {
       <p class="alert warning">
         "Saving will drop your verdicts on questions that have changed: {@outdated.join(", ")}"
