@@ -7,13 +7,16 @@ pub data AnswerKey { questions: List<Question> = [], must_know: List<Text> = [] 
 
 pub fn read_key(text: Str) -> AnswerKey {
   sheet = read_sheet(text)
-  id_column = sheet.needed_column(["Question", "Q", "Id", "Number", "#"])
+  id_column = sheet.column(["#", "Number", "Id", "Q"]) else sheet.needed_column(["Question"])
   answer_column = sheet.needed_column(["Answer", "Key", "Correct", "Correct answer"])
   topic_column = sheet.needed_column(["Topic"])
 
   // This isn't optional, or a misspelled heading would quietly switch off the must-know rule.
   must_know_column = sheet.needed_column(["Must know", "Critical"])
-  wording_column = sheet.column(["Wording", "Text", "Question text"])
+
+  // If another column has the numbers, "Question" has the wording.
+  var wording_column = sheet.column(["Wording", "Text", "Question text", "Question"])
+  if wording_column == id_column { wording_column = none }
 
   var found = AnswerKey {}, topics = Names()
   for row in sheet.rows {

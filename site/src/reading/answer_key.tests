@@ -39,3 +39,9 @@ test "each mistake in a key is explained, with its row" {
     == "Row 2: it has more cells than there are headings."
   expect problem_with(headings + "1,A,\"Gas,yes") == "Line 2 can't be read: a quote isn't closed."
 }
+
+test "a column called Question is the wording if another has the numbers" {
+  question = read_key("Number,Question,Answer,Topic,Must know\n1,Why?,A,Gas,yes").questions[0]
+  expect question.id == "Q1" and question.wording == "Why?"
+  expect read_key(headings + "1,A,Gas,yes").questions[0].wording == ""
+}

@@ -15,7 +15,13 @@ pub fn read_answers(text: Str, questions: [Question]) -> Answers {
 
   var trainees = List<Trainee>(), classes = Names(), seen = Set<(Text, Text)>()
   for row in sheet.rows {
+    // A class that's pasted under another often brings its own headings.
+    if row.cells == sheet.headings { continue }
     name = row.cell(name_column)
+    if unicode.equals_no_case(name, sheet.headings[name_column]) {
+      fail row.problem("these headings differ from the first row's.")
+    }
+
     if name.is_empty() { fail row.problem("the name is missing.") }
 
     class = classes.settle(if class_column is none { "Everyone" } else { row.cell(class_column) })

@@ -51,3 +51,9 @@ test "a class that's added after the others were put in order goes last" {
   expect Pasted { class_order: ["May", "Gone", "June"] }.in_order(["July", "June", "May"])
     == ["May", "June", "July"]
 }
+
+test "a second row of headings is never taken for a trainee" {
+  expect quiz_from("Name,1,2\nAna,A,T\nName,1,2\nBen,B,F").trainees.size == 2
+  expect problem_with("Name,1,2\nAna,A,T\nName,2,1\nBen,F,B")
+    == "Row 3: these headings differ from the first row's."
+}
