@@ -21,6 +21,14 @@ td { width: 17% }
 .dot:hover { outline: 2px solid var(--foreground) }
 .blank .dot { background: none; box-shadow: 0 0 0 1.5px var(--input) inset }
 
+.tight:not(.crowded) { --dot: 7px }
+.tight td { vertical-align: top }
+.tight .cell { flex-direction: column; align-items: start; gap: 0.1rem; min-width: 2.3rem }
+.tight .count { text-align: start }
+
+/* With many classes the chart scrolls, and each row's answer stays in view. */
+.tight th:first-child { position: sticky; left: 0; min-width: 8rem; background: var(--card) }
+
 @media (max-width: 40rem) {
   .choice-chart:not(.crowded) { --dot: 7px }
   .cell, .option { flex-direction: column; align-items: start; gap: 0.1rem }

@@ -2,11 +2,18 @@
 import ../rules/groups { Group }
 import ../rules/quiz { Question }
 
-// Once a group has more trainees than this, the dots are drawn smaller.
-const crowd = 60
+// With more trainees than this, the dots are drawn smaller.
+const crowd = 150
+
+// With more columns than this, there's no room for a count beside its dots.
+const roomy_columns = 5
 
 pub view ChoiceChart(question: Question, columns: List<Group>) {
-  <div class="choice-chart" class.crowded={columns.any(group => group.size() > crowd)}>
+  <div
+    class="choice-chart"
+    class.crowded={columns.sum(group => group.size()) > crowd}
+    class.tight={columns.size > roomy_columns}
+  >
     <table aria-label="Who chose what">
       <thead>
         <tr>

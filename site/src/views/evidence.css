@@ -6,4 +6,4 @@ h2 { font-size: 1rem }
 .charts { display: flex; flex-wrap: wrap; gap: 1rem 2rem; margin-top: 0.3rem }
 .choices, .classes { display: flex; flex-direction: column; gap: 0.4rem; min-width: 0 }
 .choices { flex: 100 1 36rem }
-.classes { flex: 1 1 17rem }
+.classes { flex-grow: 1 }

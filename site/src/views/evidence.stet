@@ -55,7 +55,7 @@ pub view Evidence(quiz: Quiz, finding: Finding) {
         </small>
       </div>
       if @classes.size > 1 {
-        <div class="classes">
+        <div class="classes" style.flex-basis="{max(17, 4 * @classes.size)}rem">
           <div class="row heading"><h2>"Chose the key, by class"</h2></div>
           <ClassChart keyed={@question.keyed} classes={@classes} drop={finding.drop()}/>
         </div>
