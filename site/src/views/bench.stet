@@ -4,6 +4,7 @@ import ../rules/proposal { Kind, Proposal }
 import ../rules/quiz { Question, Quiz }
 import ../rules/recount { Result, what_if }
 import ../rules/suspicion { Finding }
+import ../rules/verdict { Verdict }
 import ../state/review { Decision }
 import ../state/screens
 import ../state/store
@@ -19,12 +20,13 @@ pub view Bench(quiz: Quiz, finding: Finding, question: Question, recorded: Decis
     what_if(quiz, store.verdicts, question.id, @offer.verdict(kind, question) else return [])
   })
 
-  live decision: Decision? = if @offer.chosen is some(kind)
-      and @offer.verdict(kind, question) is some(verdict) {
-    Decision { verdict, reason: @reason.trim() }
+  live chosen: Verdict? = if @offer.chosen is some(kind) {
+    @offer.verdict(kind, question)
   } else {
     none
   }
+
+  live decision: Decision? = @chosen.map(verdict => Decision { verdict, reason: @reason.trim() })
 
   fn record() {
     made = copy (@decision else return)
@@ -49,31 +51,7 @@ pub view Bench(quiz: Quiz, finding: Finding, question: Question, recorded: Decis
     </div>
     <div class="verdicts" role="radiogroup" aria-label="Verdict">
       for at, kind in Kind.all key kind {
-        <div
-          class="verdict {kind.name}"
-          class.chosen={@offer.chosen == kind}
-          on.click={@offer.chosen = kind}
-        >
-          <label>
-            <input
-              type="radio"
-              name="verdict"
-              checked={@offer.chosen == kind}
-              on.change={@offer.chosen = kind}
-            />
-            {kind.title}
-          </label>
-          <div class="terms"><Terms kind={kind} question={question} offer={edit @offer}/></div>
-          if not @forecasts[at].is_empty() {
-            <Forecast results={@forecasts[at]}/>
-          } else if question.options.size < 2 {
-            <p class="muted">
-              "Nobody chose anything else. To pick another answer, list the choices in the key."
-            </p>
-          } else {
-            <p class="muted">"Choose two different answers."</p>
-          }
-        </div>
+        <VerdictCard kind={kind} question={question} results={@forecasts[at]} offer={edit @offer}/>
       }
     </div>
     <div class="row record">
@@ -88,6 +66,34 @@ pub view Bench(quiz: Quiz, finding: Finding, question: Question, recorded: Decis
     </div>
   </form>
   <AtStake quiz={quiz} at={finding.at} forecasts={@forecasts}/>
+}
+
+view VerdictCard(kind: Kind, question: Question, results: List<Result>, edit offer: Proposal) {
+  <div
+    class="verdict {kind.name}"
+    class.chosen={@offer.chosen == kind}
+    on.click={@offer.chosen = kind}
+  >
+    <label>
+      <input
+        type="radio"
+        name="verdict"
+        checked={@offer.chosen == kind}
+        on.change={@offer.chosen = kind}
+      />
+      {kind.title}
+    </label>
+    <div class="terms"><Terms kind={kind} question={question} offer={edit @offer}/></div>
+    if not results.is_empty() {
+      <Forecast results={results}/>
+    } else if question.options.size < 2 {
+      <p class="muted">
+        "Nobody chose anything else. To pick another answer, list the choices in the key."
+      </p>
+    } else {
+      <p class="muted">"Choose two different answers."</p>
+    }
+  </div>
 }
 
 view Terms(kind: Kind, question: Question, edit offer: Proposal) {
