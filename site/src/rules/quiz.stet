@@ -28,7 +28,11 @@ pub data Quiz {
 
 pub fn Question.choices(self) -> List<Text> { @options.map(option => option.choice) }
 
-pub fn Trainee.answer(self, at: Int) -> Text? { @answers.get(at) else none }
+pub fn Trainee.answer(self, at: Int) -> Text? {
+  claim if 0 <= at < @answers.size { result == @answers[at] } else { result is none }
+
+  @answers.get(at) else none
+}
 
 pub fn Trainee.chose(self, at: Int, choice: Str) -> Bool {
   @answer(at) is some(answer) and answer == choice
