@@ -12,6 +12,7 @@ test "each verdict shows how many would pass, and who would move" {
     == ["3 pass 3 fail", "3 pass 3 fail", "4 pass 2 fail", "2 pass 4 fail"]
   expect tab.texts(css(".rekey .moves")) == ["1 would gain a pass 1 would lose a pass"]
   expect tab.texts(css(".accept_two .moves")) == ["1 would gain a pass"]
+  expect tab.texts(css(".withdraw .moves")) == ["1 would lose a pass"]
   expect tab.attribute(css(".rekey .changed.passed"), "data-tip") == "Fay: Pass"
   expect tab.attribute(css(".withdraw .changed"), "data-tip") == "Dee: Fail"
   expect tab.count(css(".untested")) == 0

@@ -49,6 +49,7 @@ test "a new pass mark is applied to everyone, but doesn't excuse a must-know top
 
 // These figures were worked out from the sample's files by a separate program.
 test "working through the sample's queue ends at its corrected results" {
+  set_time_limit(120s)
   tab = open_sample()
   tab.click("Results")
   expect tab.has_text(css(".alert"), "4 suspect questions have no verdict")
@@ -60,4 +61,20 @@ test "working through the sample's queue ends at its corrected results" {
   expect tab.texts(css(".totals p")) == ["28 pass was 19", "0 on hold was 0", "20 fail was 29"]
   expect tab.is_visible("12 gained a pass, and 3 lost one.")
   expect tab.count(css(".alert")) == 0
+  expect tab.texts(css(".topics li")) == [
+    "Gas Nobody missed it",
+    "Isolation 2 missed it",
+    "Ground control Nobody missed it",
+    "Self-rescuer 12 missed it",
+  ]
+  expect (tab.attribute(css(".proportions .passed"), "style") else "").contains("flex-grow: 28")
+  expect (tab.attribute(css(".proportions .failed"), "style") else "").contains("flex-grow: 20")
+}
+
+test "the results can be narrowed to those who failed" {
+  tab = open_small_quiz()
+  tab.click("Results")
+  tab.click("Filter by Result")
+  tab.click(css("label", showing: "Fail"))
+  expect tab.texts(css(".trainee")) == ["Cy", "Eve", "Fay"]
 }

@@ -1,0 +1,11 @@
+import ./fixtures { small_quiz, trainee }
+import ./share { Share }
+
+test "each sign is described with its own figures" {
+  quiz = small_quiz([trainee("Ana", "", "May"), trainee("Ben", "", "June")])
+  (half, most) = (Share { part: 5, whole: 10 }, Share { part: 9, whole: 10 })
+  expect describe(:backwards(half, most), quiz)
+    == "90% of the weakest trainees got it right, but only 50% of the strongest."
+  expect describe(:got_harder(Drop { first: 1, last: 1, before: most, after: half }), quiz)
+    == "Right answers fell from 90% to 50% in June."
+}
