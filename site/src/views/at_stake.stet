@@ -38,7 +38,7 @@ pub view AtStake(quiz: Quiz, at: Int, forecasts: List<List<Result>>) {
   <section class="at-stake card">
     <div class="row">
       <h2>
-        "This verdict can change the result of {@affected.size.with_noun("trainee", "trainees")}"
+        "{@affected.size.with_noun("result depends", "results depend")} on which of these you choose"
       </h2>
       <label class="end">
         <input type="checkbox" role="switch" checked={edit @shows_everyone}/>"Show everyone"

@@ -12,5 +12,5 @@ test "those whose result depends on the verdict are named, with how each would c
   ]
   tab.click("Show everyone")
   expect rows_in(tab, ".at-stake").size == 6
-  expect tab.is_visible("This verdict can change the result of 2 trainees")
+  expect tab.is_visible("2 results depend on which of these you choose")
 }
