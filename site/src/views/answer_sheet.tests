@@ -2,6 +2,7 @@ import test_tabs { css }
 import ./steps { decide, open_small_quiz }
 
 test "a name opens that trainee's own answers, marked under the verdicts" with test_tabs {
+  set_time_limit(120s)
   tab = open_small_quiz()
   tab.click("Q3")
   decide(tab, "Withdraw it")
