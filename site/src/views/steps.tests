@@ -22,10 +22,12 @@ pub const answers_text = """
   Fay,June,A,B,A,A,C
   """
 
-pub fn open_small_quiz() -> BrowserTab {
+pub fn open_small_quiz() -> BrowserTab { open_quiz(key_text, answers_text) }
+
+pub fn open_quiz(answer_key: Str, answers: Str) -> BrowserTab {
   tab = open_tab("/")
-  tab.paste("Answer key", key_text)
-  tab.paste("Trainees' answers", answers_text)
+  tab.paste("Answer key", answer_key)
+  tab.paste("Trainees' answers", answers)
   tab.click("Find suspect questions")
   tab
 }
