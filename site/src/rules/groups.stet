@@ -42,6 +42,8 @@ pub fn by_strength(quiz: Quiz, at: Int) -> Bands {
   claim outscores(quiz, at, result.strongest, result.weakest)
   claim outscores(quiz, at, result.middle, result.weakest)
 
+  claim if quiz.trainees.size >= 4 { result.strongest.size() >= 4 }
+
   scores = quiz.trainees.map(trainee => score_without(quiz, trainee, at))
   ranked = scores.sorted()
   bands = scores.map(score => band_of(score, ranked))

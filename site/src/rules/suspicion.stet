@@ -40,6 +40,14 @@ pub fn Finding.drop(self) -> Drop? {
 
 // One finding for each question. The suspects come first, led by those on must-know topics.
 pub fn examine(quiz: Quiz) -> List<Finding> {
+  // The harm to rule out is a wrong key that fails a whole class, and that nobody is told about.
+  claim every at, question in quiz.questions {
+    if quiz.trainees.size >= 4
+        and quiz.trainees.all(one => one.answer(at) != some(question.keyed)) {
+      any finding in result { finding.at == at and finding.is_suspect() }
+    }
+  }
+
   List.filled_by(quiz.questions.size, at => examine_question(quiz, at)).sorted_by(finding => {
     is_must_know = quiz.must_know.has(quiz.questions[finding.at].topic)
     if not finding.is_suspect() { 2 } else if is_must_know { 0 } else { 1 }
