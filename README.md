@@ -37,8 +37,8 @@ The two sheets look like this. Wording, the lettered columns and Class are optio
 
 ## The rules
 
-These are proved for every quiz and every set of verdicts, in site/src/rules/marking.stet and
-recount.stet.
+These are proved for every quiz and every set of verdicts, in site/src/rules/marking.stet,
+recount.stet, groups.stet and suspicion.stet.
 
 - A score is the count of a trainee's original answers that the verdicts accept, out of the
   questions that aren't withdrawn. The corrected results have such a score for each trainee.
@@ -49,18 +49,33 @@ recount.stet.
 - Whoever passes gave an accepted answer on every must-know topic.
 - The list to reassess has exactly those who haven't passed, with those who lost a pass first.
   Each has the whole quiz to sit, or else all their missed and untested topics.
+- With four or more trainees, each question's strongest group has at least four people, and a
+  question that everyone missed is always suspect.
+- Each trainee is in exactly one of a question's strength groups, and nobody is in a weaker group
+  than someone with the same or a lower score on the other questions.
 
-The rest is only tested: reading the sheets (which includes finding the must-know topics), finding
-the suspects, that a preview matches the verdict once it's recorded, saving, and all that the page
-draws or downloads. The printouts have only been looked at.
+The rest is only tested: reading the sheets (which includes finding the must-know topics), just
+where one strength group ends and the next begins, finding the other suspects, the queue's order,
+that a preview matches the verdict once it's recorded, saving, and all that the page draws or
+downloads. The printouts have only been looked at.
 
 ## What makes a question suspect
 
-Trainees are put in rough thirds by their score on the *other* questions. All of this goes by the
-original key, so the queue doesn't shift as you decide, and a group of fewer than four isn't judged.
+Trainees are put in rough thirds by their score on the *other* questions. Equal scores stay
+together, in the third where their middle falls. The best score is always in the strongest third,
+and the worst in the weakest, unless everyone ties.
 
-- At least 40% of the strongest third missed it.
-- Two or more of the strongest missed it, and the weakest third did at least 25 points better.
+With four or more trainees, the strongest group has at least four people. If its third has fewer, it
+takes in everyone on the next best score, and then the next, until it has four or more. Everyone
+else stays where they were. The queue, its sentences, the suggested answer and the chart all use
+these groups.
+
+All of this goes by the original key, so the queue doesn't shift as you decide. A group of fewer
+than four isn't judged, so three trainees give no suspects, and with under twelve the page warns
+that they're few. A question is suspect if any of these holds:
+
+- At least 40% of the strongest group missed it.
+- Two or more of the strongest missed it, and the weakest group did at least 25 points better.
 - Right answers fell by at least 30 points in one class, or from one class on, and that's unlikely
   to be luck (a chi-squared over 6.63). Classes are in the order that they appear, unless you drag
   them.

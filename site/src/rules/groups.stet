@@ -1,6 +1,9 @@
 // Splits the trainees into the groups whose answers to one question are compared.
 import ./quiz { Quiz, Trainee }
 
+// A smaller group than this says too little about a question.
+pub const smallest_group = 4
+
 pub data Response { key seat: Int, name: Text, choice: Text? }
 
 pub data Group { key label: Text, responses: List<Response> = [] }
@@ -55,6 +58,7 @@ pub fn by_strength(quiz: Quiz, at: Int) -> Bands {
     a_better_score_is_never_weaker(low, high, ranked)
   }
 
+  proof the_best_four_are_strongest(ranked)
   Bands {
     strongest: Group { label: "Strongest", responses: members(quiz, at, bands, :strongest) },
     middle: Group { label: "Middle", responses: members(quiz, at, bands, :middle) },
@@ -83,7 +87,10 @@ fn band_of(score: Int, ranked: [Int]) -> Band {
   below = ranked.partition_point(other => other < score)
   above = ranked.size - ranked.partition_point(other => other <= score)
   tied = ranked.size - below - above
-  if is_in_outer_third(above, tied, ranked.size) { return :strongest }
+
+  // A third may be too few to judge, so the strongest take in each next score until they're enough.
+  is_needed = above < smallest_group <= ranked.size
+  if is_needed or is_in_outer_third(above, tied, ranked.size) { return :strongest }
   if is_in_outer_third(below, tied, ranked.size) { :weakest } else { :middle }
 }
 
@@ -91,6 +98,18 @@ proof fn a_better_score_is_never_weaker(low: Int, high: Int, ranked: [Int]) {
   require ranked.is_sorted()
 
   claim if low <= high { Int(band_of(low, ranked)) <= Int(band_of(high, ranked)) }
+}
+
+proof fn the_best_four_are_strongest(ranked: [Int]) {
+  require ranked.is_sorted()
+
+  claim if ranked.size >= 4 {
+    ranked.count(score => band_of(score, ranked) == :strongest) >= 4
+  }
+
+  if ranked.size >= 4 {
+    prove ranked[ranked.size - 4..].count(score => band_of(score, ranked) == :strongest) == 4
+  }
 }
 
 // People who tie go where the middle of their group falls. `beyond` counts those who are nearer to

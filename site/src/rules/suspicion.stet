@@ -1,11 +1,8 @@
 // Finds the questions whose answers look wrong. It goes by the original key alone, so the queue
 // stays the same while the trainer works through it.
-import ./groups { Bands, Group, by_class, by_strength }
+import ./groups { Bands, Group, by_class, by_strength, smallest_group }
 import ./quiz { Question, Quiz }
 import ./share { Share }
-
-// A smaller group than this says too little about a question.
-pub const smallest_group = 4
 
 const strong_miss_percent = 40
 const backwards_points = 25

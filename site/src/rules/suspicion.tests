@@ -44,9 +44,11 @@ test "equal scores share a band, whatever they answered here" {
   expect bands.all().map(band => "{band.label} {band.size()}") == ["Strongest 5", "Weakest 1"]
 }
 
-test "a crowd of average scores isn't counted among the strongest" {
+test "a crowd of average scores joins the strongest only if they'd be under four without it" {
   trainees = crew("AA") + crew("AAAAAAAA", "AAAAAAABB") + crew("AA", "BBBBBBBBB")
-  expect by_strength(small_quiz(trainees), 0).all().map(band => band.size()) == [2, 8, 2]
+  expect by_strength(small_quiz(trainees), 0).all().map(band => band.size()) == [10, 2]
+  doubled = small_quiz(trainees + trainees)
+  expect by_strength(doubled, 0).all().map(band => band.size()) == [4, 16, 4]
 }
 
 test "a lasting drop is found even among classes that are too small to judge alone" {

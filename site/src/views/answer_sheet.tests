@@ -1,12 +1,12 @@
 import test_tabs { css }
-import ./steps { decide, open_small_quiz }
+import ./steps { decide, open_question, open_small_quiz }
 
 test "a name opens that trainee's own answers, marked under the verdicts" with test_tabs {
   set_time_limit(120s)
   tab = open_small_quiz()
-  tab.click("Q3")
+  open_question(tab, "Q3")
   decide(tab, "Withdraw it")
-  tab.click("Q2")
+  open_question(tab, "Q2")
   decide(tab, "Change the key")
   tab.click("Show everyone")
   tab.click("Eve")

@@ -1,10 +1,10 @@
 import test_tabs
-import ./steps { open_small_quiz, rows_in }
+import ./steps { open_question, open_small_quiz, rows_in }
 
 test "those whose result depends on the verdict are named, with how each would come out"
     with test_tabs {
   tab = open_small_quiz()
-  tab.click("Q2")
+  open_question(tab, "Q2")
   low = "Under the pass mark"
   expect rows_in(tab, ".at-stake") == [
     "Dee June | A | Pass 80% | Fail 60% {low} | Pass 80% | Fail 75% {low}",

@@ -1,11 +1,11 @@
 import test_tabs { css, open_tab, role }
-import ./steps { decide, key_text, open_sample, open_small_quiz, paste_over }
+import ./steps { decide, key_text, open_question, open_sample, open_small_quiz, paste_over }
 
 with test_tabs
 
 test "each verdict shows how many would pass, and who would move" {
   tab = open_small_quiz()
-  tab.click("Q2")
+  open_question(tab, "Q2")
 
   // Fay gains a pass if B is right. Dee loses hers without Q2's mark, at 3 of 5 or 3 of 4.
   expect tab.texts(css(".tally"))
@@ -20,7 +20,7 @@ test "each verdict shows how many would pass, and who would move" {
 
 test "withdrawing a must-know topic's only question is shown to pass nobody" {
   tab = open_small_quiz()
-  tab.click("Q1")
+  open_question(tab, "Q1")
   expect tab.texts(css(".withdraw .tally")) == ["0 pass 1 on hold 5 fail"]
   expect tab.texts(css(".untested")) == ["Gas would be untested, so nobody can pass."]
 }
@@ -28,21 +28,21 @@ test "withdrawing a must-know topic's only question is shown to pass nobody" {
 test "while a topic is untested, a forecast shows who'd move between failing and being on hold" {
   tab = open_small_quiz()
   decide(tab, "Withdraw it")
-  tab.click("Q2")
+  open_question(tab, "Q2")
   expect tab.texts(css(".rekey .moves")) == ["3 from fail to on hold 1 from on hold to fail"]
 }
 
 test "a forecast includes the verdicts on other questions" {
   tab = open_small_quiz()
-  tab.click("Q2")
+  open_question(tab, "Q2")
   decide(tab, "Accept two answers")
-  tab.click("Q1")
+  open_question(tab, "Q1")
   expect tab.texts(css(".keep .tally, .accept_two .tally")) == ["4 pass 2 fail", "5 pass 1 fail"]
 }
 
 test "the letters that are picked are the ones recorded, and they have to differ" {
   tab = open_small_quiz()
-  tab.click("Q5")
+  open_question(tab, "Q5")
   tab.click(role(:radio, "Accept two answers"))
   tab.type("Second answer", "A")
   expect tab.is_visible("Choose two different answers.") and tab.is_disabled("Record verdict")
@@ -54,7 +54,7 @@ test "the letters that are picked are the ones recorded, and they have to differ
 
 test "a key can't be changed if there's no other choice" {
   tab = open_small_quiz()
-  tab.click("Q3")
+  open_question(tab, "Q3")
   tab.click(role(:radio, "Change the key"))
   expect tab.is_disabled("Record verdict")
 }
@@ -84,9 +84,11 @@ test "a verdict outlasts a reload, and can be taken back from another tab" {
 test "the form warns before a change to the key drops a verdict" {
   tab = open_small_quiz()
   decide(tab, "Withdraw it")
+  expect tab.texts(css(".suspect .status")) == ["Withdrawn"]
   tab.click("Quiz")
   paste_over(tab, "Answer key", key_text.replace("1,A", "1,B"))
   expect tab.is_visible("Saving will drop your verdicts on questions that have changed: Q1")
   tab.click("Save and recount")
-  expect tab.count(css(".suspect")) == 0
+  expect tab.texts(css(".suspect strong")) == ["Q1 · Gas", "Q2 · Traffic"]
+  expect tab.count(css(".suspect .status")) == 0
 }

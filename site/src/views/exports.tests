@@ -1,9 +1,9 @@
 import test_tabs
-import ./steps { decide, open_small_quiz }
+import ./steps { decide, open_question, open_small_quiz }
 
 test "the downloads hold the corrected results, and can't run a formula" with test_tabs {
   tab = open_small_quiz()
-  tab.click("Q2")
+  open_question(tab, "Q2")
   tab.type("Reason", "=1+1")
   decide(tab, "Change the key")
   tab.click("Results")

@@ -1,6 +1,7 @@
 import ../rules/explaining
+import ../rules/groups { smallest_group }
 import ../rules/quiz { Quiz }
-import ../rules/suspicion { Finding, smallest_group }
+import ../rules/suspicion { Finding }
 import ../state/screens
 import ../state/store
 

@@ -58,6 +58,13 @@ test "one miss among the four strongest isn't suspect, but two among five are" {
   expect tab.texts(css(".keyed .count")) == ["3", "4"]
 }
 
+test "those whom the strongest don't need stay in the middle of the chart" {
+  tab = open_class("CAAAA CAAAA CAAAA ABAAA BABBA ABBBB ABBBB")
+  expect tab.texts(css(".evidence h1")) == ["Q1, keyed A"]
+  expect charted(tab) == ["Strongest (4)", "Middle (1)", "Weakest (2)"]
+  expect tab.texts(css(".count")).join(" ") == "1 0 2 0 1 0 3 0 0"
+}
+
 test "in a class of four, everyone is among the strongest" {
   tab = open_class("CAAAA CAAAA CAAAA CBAAA")
   expect suspects(tab) == ["Q1 · Gas"]

@@ -1,11 +1,11 @@
 import test_tabs
-import ./steps { decide, open_small_quiz, paste_over, rows_in }
+import ./steps { decide, open_question, open_small_quiz, paste_over, rows_in }
 
 with test_tabs
 
 test "those who lost a pass are set apart, and each person is told what to sit" {
   tab = open_small_quiz()
-  tab.click("Q2")
+  open_question(tab, "Q2")
   decide(tab, "Change the key")
   tab.click("Reassess")
   expect tab.is_visible("3 people to reassess")
@@ -19,7 +19,7 @@ test "those who lost a pass are set apart, and each person is told what to sit" 
 test "an untested topic sends everyone for reassessment, even with full marks" {
   tab = open_small_quiz()
   decide(tab, "Withdraw it")
-  tab.click("Q2")
+  open_question(tab, "Q2")
   decide(tab, "Change the key")
   tab.click("Reassess")
   expect tab.is_visible("6 people to reassess")

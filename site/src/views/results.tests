@@ -1,11 +1,11 @@
 import test_tabs { css }
-import ./steps { decide, open_sample, open_small_quiz, rows_in }
+import ./steps { decide, open_question, open_sample, open_small_quiz, rows_in }
 
 with test_tabs
 
 test "a new key is carried into each score, result and total" {
   tab = open_small_quiz()
-  tab.click("Q2")
+  open_question(tab, "Q2")
   tab.type("Reason", "Typo")
   decide(tab, "Change the key")
   tab.click("Results")
@@ -26,7 +26,11 @@ test "verdicts don't pile up, and taking the last one back restores the original
   tab.click("Results")
   original = rows_in(tab, ".everyone")
   tab.click("Questions")
-  for verdict in ["Change the key", "Accept two answers", "Withdraw it"] { decide(tab, verdict) }
+  for verdict in ["Change the key", "Accept two answers", "Withdraw it"] {
+    decide(tab, verdict)
+    open_question(tab, "Q1")
+  }
+
   tab.click("Results")
   expect tab.texts(css(".topics li")) == ["Gas Untested"]
   expect tab.is_visible("Gas is untested.")

@@ -1,5 +1,5 @@
 import test_tabs { css, open_tab }
-import ./steps { answers_text, key_text, open_small_quiz, paste_over }
+import ./steps { answers_text, key_text, open_question, open_small_quiz, paste_over }
 
 with test_tabs
 
@@ -87,6 +87,6 @@ test "classes are charted in the order that they were put in" {
   for pressed in ["space", "right", "space"] { tab.press(pressed) }
   expect tab.texts(css(".class-name")) == ["June", "May"]
   tab.click("Save and recount")
-  tab.click("Q5")
+  open_question(tab, "Q5")
   expect tab.texts(css(".class-chart .bar, .class-chart small")) == ["33%", "June", "100%", "May"]
 }

@@ -44,6 +44,9 @@ pub fn paste_over(tab: BrowserTab, box: Str, text: Str) {
   tab.paste(box, text)
 }
 
+// This works whether or not the question is suspect, so long as no other id begins with its own.
+pub fn open_question(tab: BrowserTab, id: Str) { tab.click(css("aside button", showing: id)) }
+
 // Records a verdict on the question that's open.
 pub fn decide(tab: BrowserTab, verdict: Str) {
   tab.click(role(:radio, verdict))
