@@ -82,3 +82,18 @@ test "the results can be narrowed to those who failed" {
   tab.click(css("label", showing: "Fail"))
   expect tab.texts(css(".trainee")) == ["Cy", "Eve", "Fay"]
 }
+
+test "a gained pass is shown in full" {
+  set_time_limit(120s)
+  tab = open_sample()
+  decide(tab, "Accept two answers")
+  tab.click("Results")
+  expect tab.texts(css(".decisions li")) == ["Q5 · Isolation A and C accepted"]
+  for width in [900, 1280, 1920] {
+    tab.resize(width, 1100)
+    expect tab.texts(css(".totals .passed b")) == ["29"]
+    expect rows_in(tab, ".everyone")
+      .has("Dev Patel | September | Fail, 18 of 20 | Pass | 19 of 20 · 95% | Gained a pass | ")
+    expect not tab.overflows_horizontally(css(".everyone td", showing: "Gained a pass"))
+  }
+}
