@@ -57,7 +57,8 @@ recount.stet, groups.stet and suspicion.stet.
 The rest is only tested: reading the sheets (which includes finding the must-know topics), just
 where one strength group ends and the next begins, finding the other suspects, the queue's order,
 that a preview matches the verdict once it's recorded, saving, and all that the page draws or
-downloads. The printouts have only been looked at.
+downloads. Tests also measure that no entry in a table of trainees is cut off, on screen or at A4's
+width. The rest of a printout has only been looked at.
 
 ## What makes a question suspect
 

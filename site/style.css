@@ -18,6 +18,11 @@ h1 { font-size: 1.5rem }
 /* A data table paints its rows in the page's color, unless it's told that it's on a card. */
 .card { --background: var(--card) }
 
+/* Fixed columns clip, so each grows to fit its entries, and those that wrap give way, which keeps a
+   table on the paper. A column that's given a `width` is still clipped to it. */
+.data-table table { table-layout: auto; min-width: 0 }
+.data-table .wrap { min-width: 0 }
+
 .must-know {
   padding: 0.1rem 0.4rem;
   border-radius: 0.25rem;

@@ -3,6 +3,6 @@ section { display: grid; grid-template-columns: minmax(0, 1fr); gap: 0.6rem }
 
 /* The two tables' columns line up. */
 @media (min-width: 60rem) {
-  section :global(table) { table-layout: fixed }
-  section :global(thead th:nth-child(n + 4)) { width: 29% }
+  section :global(thead th) { width: 17% }
+  section :global(thead th:nth-child(n + 4)) { width: 24.5% }
 }

@@ -99,12 +99,12 @@ view Everyone() {
   live outcomes =
     Outcome.all.map(outcome => FilterOption { value: outcome.name, label: outcome.label })
   live columns = [
-    data_table.column("name", "Trainee", width: 150),
-    data_table.column("class", "Class", filter: true, width: 110, cell_class: "wrap"),
-    data_table.column("first_outcome", "Originally", width: 130, searchable: false),
-    data_table.column("outcome", "Result", options: @outcomes, width: 90),
-    data_table.column("percent", "Score", width: 150),
-    data_table.column("change", "Change", filter: true, width: 150),
+    data_table.column("name", "Trainee"),
+    data_table.column("class", "Class", filter: true, cell_class: "wrap"),
+    data_table.column("first_outcome", "Originally", searchable: false),
+    data_table.column("outcome", "Result", options: @outcomes),
+    data_table.column("percent", "Score"),
+    data_table.column("change", "Change", filter: true),
     data_table.column("reasons", "Why not a pass", cell_class: "wrap"),
   ]
   live table = data_table.table(

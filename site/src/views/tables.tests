@@ -11,6 +11,7 @@ table Medium   | width: Int | is_paper: Bool {
   phone        | 390        | false
   tablet       | 700        | false
   small_window | 900        | false
+  half_monitor | 960        | false
   laptop       | 1280       | false
   monitor      | 1920       | false
   portrait     | 700        | true
