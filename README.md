@@ -24,16 +24,16 @@ The two sheets look like this. Wording, the lettered columns and Class are optio
     Name,Class,Q1
     Aisha Rahman,March,B
 
-## Open questions for the owner
+## Verdicts and passes
 
-- **Does an untested topic stop the whole pass?** Here it does. Those who meet every other rule are
-  *on hold*, and are listed for reassessment on that topic.
-- **Should a withdrawal be able to cost a pass?** Here it can, since the question leaves both the
-  score and the total, so that 16 of 20 may become 15 of 19. The page shows this beforehand.
-- **Should a verdict cover only some classes?** Here it covers them all, including any that are
-  added later. Once a question has been rewritten, start a new quiz.
-- **Should a resit replace an earlier sitting?** Here each row stands alone, since two people may
-  share a name, and reassessments aren't recorded.
+- **An untested must-know topic holds every pass.** Those who meet every other rule are *on hold*,
+  and are listed for reassessment on that topic.
+- **A withdrawal may cost a pass.** The question leaves both the score and the total, so 16 of 20
+  may become 15 of 19. The page shows this beforehand.
+- **A verdict covers all classes,** including any that are added later. Once a question has been
+  rewritten, start a new quiz.
+- **Each row of answers stands alone.** A resit doesn't replace an earlier sitting, since two people
+  may share a name, and reassessments aren't recorded.
 
 ## The rules
 
