@@ -21,6 +21,16 @@ pub data ResultLine {
 pub ResultLine is fields.Fields
 
 pub fn result_line(one: Result) -> ResultLine {
+  // The original and the corrected marks each reach their own columns, under the right name.
+  claim result.seat == one.seat and result.name == one.name and result.class == one.class
+  claim result.first_outcome == one.before.outcome and result.outcome == one.after.outcome
+  claim result.first_score == "{one.before.right} of {one.before.counted}"
+  claim result.score == "{one.after.right} of {one.after.counted}"
+
+  // The Change column agrees with the totals, and with how the list to reassess is split.
+  claim (result.change == "Lost a pass") == one.has_lost_pass()
+  claim (result.change == "Gained a pass") == one.has_gained_pass()
+
   ResultLine {
     seat: one.seat,
     name: one.name,

@@ -9,10 +9,15 @@ pub data Result { key seat: Int, name: Text, class: Text, before: Marks, after: 
 pub fn Result.has_changed(self) -> Bool { @before.outcome != @after.outcome }
 
 pub fn Result.has_lost_pass(self) -> Bool {
+  // Being put on hold loses a pass, just as failing does.
+  claim result == (@before.outcome is :passed and @after.outcome is :on_hold | :failed)
+
   @before.outcome == :passed and @after.outcome != :passed
 }
 
 pub fn Result.has_gained_pass(self) -> Bool {
+  claim result == (@after.outcome is :passed and @before.outcome is :on_hold | :failed)
+
   @before.outcome != :passed and @after.outcome == :passed
 }
 
@@ -85,6 +90,22 @@ pub fn reassessment(marks: Marks) -> Reassessment {
   } else {
     :topics(marks.missed + marks.untested)
   }
+}
+
+// Only a low score, or a quiz with nothing left, means the whole quiz again. Anyone else sits just
+// the must-know topics that they got wrong or that went untested, and so a pass leaves nothing to
+// sit.
+pub proof fn reassessment_asks_for_no_more(quiz: Quiz, verdicts: Verdicts, trainee: Trainee) {
+  spec marks = mark(quiz, verdicts, trainee)
+  claim (reassessment(marks) is :whole_quiz)
+    == (marks.counted == 0 or marks.right * 100 < quiz.pass_mark * marks.counted)
+  claim if reassessment(marks) is :topics(topics) {
+    every topic: Text {
+      topics.has(topic) == (marks.missed.has(topic) or marks.untested.has(topic))
+    }
+  }
+
+  claim if marks.outcome == :passed { reassessment(marks) is :topics(topics) and topics.is_empty() }
 }
 
 // Nobody is sent for a reassessment that's empty, or that skips a topic that they haven't shown.

@@ -3,6 +3,10 @@ pub data Share { part: Int, whole: Int }
 
 // This rounds down, so that a score just under the pass mark is never shown as meeting it.
 pub fn Share.percent(self) -> Int {
+  claim if @part >= 0 and @whole > 0 {
+    every mark: Int { (result >= mark) == (@part * 100 >= mark * @whole) }
+  }
+
   if @whole == 0 { 0 } else { @part * 100 / @whole }
 }
 
