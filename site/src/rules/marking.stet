@@ -34,6 +34,12 @@ pub spec fn is_right(verdicts: Verdicts, question: Question, answer: Text?) -> B
   }
 }
 
+spec fn has_nothing_left(quiz: Quiz, verdicts: Verdicts, topic: Text) -> Bool {
+  every question in quiz.questions {
+    question.topic != topic or not still_counts(verdicts, question)
+  }
+}
+
 // The must-know topics that have no question left.
 pub fn untested_topics(quiz: Quiz, verdicts: Verdicts) -> List<Text> {
   claim every topic: Text {
@@ -42,6 +48,9 @@ pub fn untested_topics(quiz: Quiz, verdicts: Verdicts) -> List<Text> {
         question.topic != topic or not still_counts(verdicts, question)
       })
   }
+
+  // They come in the quiz's order.
+  claim result == quiz.must_know.filter(topic => has_nothing_left(quiz, verdicts, topic))
 
   quiz.must_know.filter(topic => {
     quiz.questions.all(question => question.topic != topic or is_withdrawn(verdicts, question))
@@ -93,6 +102,7 @@ pub fn mark(quiz: Quiz, verdicts: Verdicts, trainee: Trainee) -> Marks {
   // The reasons that come with an outcome are the true ones.
   claim result.is_below_mark == (result.right * 100 < quiz.pass_mark * result.counted)
   claim result.untested == untested_topics(quiz, verdicts)
+  claim result.missed == quiz.must_know.filter(topic => has_missed(quiz, verdicts, trainee, topic))
   claim every topic: Text {
     result.missed.has(topic)
       == (quiz.must_know.has(topic) and has_missed(quiz, verdicts, trainee, topic))
@@ -116,6 +126,41 @@ pub fn mark(quiz: Quiz, verdicts: Verdicts, trainee: Trainee) -> Marks {
   }
 
   Marks { right, counted, is_below_mark, missed, untested, outcome }
+}
+
+// Neither the order of the verdicts matters, nor whether a question was kept or never decided.
+pub proof fn like_verdicts_give_like_marks(
+  quiz: Quiz,
+  first: Verdicts,
+  second: Verdicts,
+  trainee: Trainee,
+) {
+  require every id: Text { (first.get(id) else :keep) == (second.get(id) else :keep) }
+  claim mark(quiz, first, trainee) == mark(quiz, second, trainee)
+
+  spec one = mark(quiz, first, trainee)
+  spec other = mark(quiz, second, trainee)
+  prove every question in quiz.questions {
+    still_counts(first, question) == still_counts(second, question)
+  }
+
+  prove every at, question in quiz.questions {
+    is_right(first, question, trainee.answer(at)) == is_right(second, question, trainee.answer(at))
+  }
+
+  prove every topic in quiz.must_know {
+    has_missed(quiz, first, trainee, topic) == has_missed(quiz, second, trainee, topic)
+  }
+
+  prove every topic in quiz.must_know {
+    has_nothing_left(quiz, first, topic) == has_nothing_left(quiz, second, topic)
+  }
+
+  prove one.right == other.right
+  prove one.counted == other.counted
+  prove one.missed == other.missed
+  prove one.untested == other.untested
+  prove one.outcome == other.outcome
 }
 
 // The harm to rule out is a newcomer cleared for site who never showed that they know a topic.

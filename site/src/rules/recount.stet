@@ -1,5 +1,5 @@
 // Compares everyone's marks under two sets of verdicts.
-import ./marking { Marks, Outcome, mark }
+import ./marking { Marks, Outcome, like_verdicts_give_like_marks, mark }
 import ./quiz { Quiz, Trainee }
 import ./verdict { Verdict, Verdicts }
 
@@ -61,12 +61,51 @@ pub fn corrected(quiz: Quiz, verdicts: Verdicts) -> List<Result> {
 // What a verdict on one question would change, compared with keeping that question. The verdicts on
 // the other questions stand.
 pub fn what_if(quiz: Quiz, verdicts: Verdicts, id: Str, verdict: Verdict) -> List<Result> {
+  claim is_recount(
+    result,
+    quiz,
+    with_verdict(verdicts, id, :keep),
+    with_verdict(verdicts, id, verdict),
+  )
+
   recount(quiz, with_verdict(verdicts, id, :keep), with_verdict(verdicts, id, verdict))
 }
 
 fn with_verdict(take verdicts: Verdicts, id: Str, verdict: Verdict) -> Verdicts {
+  claim differs_only_at(result, verdicts, id) and result.get(id) == verdict
+
   verdicts[id] = verdict
   verdicts
+}
+
+pub spec fn differs_only_at(changed: Verdicts, verdicts: Verdicts, id: Str) -> Bool {
+  every other: Text { other == id or changed.get(other) == verdicts.get(other) }
+}
+
+// The harm to rule out is a verdict that's chosen for results which it doesn't then give.
+// `recorded` is any set of verdicts that has this one, and `undecided` any that has none on this
+// question.
+pub proof fn a_preview_comes_true(
+  quiz: Quiz,
+  verdicts: Verdicts,
+  id: Text,
+  verdict: Verdict,
+  undecided: Verdicts,
+  recorded: Verdicts,
+) {
+  require differs_only_at(undecided, verdicts, id) and not undecided.has(id)
+  require differs_only_at(recorded, verdicts, id) and recorded.get(id) == verdict
+  claim is_recount(what_if(quiz, verdicts, id, verdict), quiz, undecided, recorded)
+
+  spec kept = with_verdict(verdicts, id, :keep)
+  spec tried = with_verdict(verdicts, id, verdict)
+  prove every one in quiz.trainees {
+    mark(quiz, kept, one) == mark(quiz, undecided, one)
+      and mark(quiz, tried, one) == mark(quiz, recorded, one)
+  } by {
+    like_verdicts_give_like_marks(quiz, kept, undecided, one)
+    like_verdicts_give_like_marks(quiz, tried, recorded, one)
+  }
 }
 
 // Those who have lost a pass come first, since they may already be working on site.
