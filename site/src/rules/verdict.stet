@@ -23,8 +23,22 @@ pub fn accepts(verdicts: Verdicts, question: Question, answer: Text?) -> Bool {
   }
 }
 
+pub spec fn has_choices(question: Question, verdict: Verdict) -> Bool {
+  match verdict {
+    :rekey(keyed) => offers(question, keyed)
+    :accept_two(first, second) => offers(question, first) and offers(question, second)
+    else => true
+  }
+}
+
+spec fn offers(question: Question, choice: Text) -> Bool {
+  any option in question.options { option.choice == choice }
+}
+
 // Whether the question has each choice that this names.
 pub fn Verdict.fits(self, question: Question) -> Bool {
+  claim result == has_choices(question, self)
+
   choices = question.choices()
   match self {
     :keep | :withdraw => true

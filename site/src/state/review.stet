@@ -2,7 +2,7 @@
 import json { Json }
 import ../reading/pasted { Pasted }
 import ../rules/quiz { Question, Quiz }
-import ../rules/verdict { Verdict, Verdicts }
+import ../rules/verdict { Verdict, Verdicts, has_choices }
 
 pub data Decision { verdict: Verdict, reason: Text = "" }
 
@@ -15,15 +15,61 @@ pub fn quiz_of(original: Pasted?) -> Quiz? {
 }
 
 pub fn Review.verdicts(self) -> Verdicts {
+  claim every id: Text { result.get(id) == @decisions.get(id)?.verdict }
+
   var verdicts = Map<Text, Verdict>()
   for id, decision in @decisions { verdicts[id] = decision.verdict }
 
   verdicts
 }
 
+pub fn Review.decide(edit self, id: Str, decision: Decision) {
+  claim @decisions.get(id) == decision and is_otherwise_unchanged(self, old self, id)
+
+  @decisions[id] = decision
+}
+
+pub fn Review.take_back(edit self, id: Str) {
+  claim not @decisions.has(id) and is_otherwise_unchanged(self, old self, id)
+
+  @decisions.retain((other, _) => other != id)
+}
+
+// A verdict never touches the original answers, or the verdict on another question.
+spec fn is_otherwise_unchanged(now: Review, before: Review, id: Str) -> Bool {
+  now.original == before.original and every other: Text {
+    other == id or now.decisions.get(other) == before.decisions.get(other)
+  }
+}
+
+// A verdict outlasts a new paste if its question is written as it was, and still has the choices
+// that the verdict names.
+spec fn outlasts(id: Text, verdict: Verdict, before: Quiz?, after: Quiz?) -> Bool {
+  (some(earlier), some(later)) = (before, after) else return false
+  any now in later.questions {
+    now.id == id
+      and has_choices(now, verdict)
+      and any was in earlier.questions { is_unedited(was, now) }
+  }
+}
+
+spec fn is_unedited(was: Question, now: Question) -> Bool {
+  was.id == now.id
+    and was.keyed == now.keyed
+    and was.topic == now.topic
+    and was.wording == now.wording
+    and was.options.filter(one => one.wording != "") == now.options.filter(one => one.wording != "")
+}
+
 // The ids of the verdicts that wouldn't carry over to a new paste, since their question has changed
 // or gone.
 pub fn Review.outdated_by(self, entered: Pasted) -> List<Text> {
+  claim every id: Text {
+    result.has(id)
+      == (@decisions.get(id) is some(decision)
+        and not outlasts(id, decision.verdict, quiz_of(@original), quiz_of(entered)))
+  }
+
   before = quiz_of(@original)?.questions else []
   after = quiz_of(copy entered)?.questions else []
   var outdated = List<Text>()
@@ -41,13 +87,29 @@ pub fn Review.outdated_by(self, entered: Pasted) -> List<Text> {
 }
 
 pub fn Review.load(edit self, entered: Pasted) {
+  claim @original == entered
+
+  // It drops just the verdicts that the form warned of, and the rest are as they were.
+  spec warned = (old self).outdated_by(entered)
+  claim every id: Text {
+    if warned.has(id) {
+      not @decisions.has(id)
+    } else {
+      @decisions.get(id) == (old @decisions).get(id)
+    }
+  }
+
   outdated = @outdated_by(entered)
   @decisions.retain((id, _) => not outdated.has(id))
   @original = entered
 }
 
 // Options with no wording are gathered from the answers, so a new class may add to them.
-fn is_same(first: Question, second: Question) -> Bool { as_written(first) == as_written(second) }
+fn is_same(first: Question, second: Question) -> Bool {
+  claim result == is_unedited(first, second)
+
+  as_written(first) == as_written(second)
+}
 
 fn as_written(question: Question) -> Question {
   Question { ..question, options: question.options.filter(option => not option.wording.is_empty()) }

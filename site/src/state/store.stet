@@ -29,10 +29,8 @@ pub fn outdated_by(entered: Pasted) -> List<Text> { @saved.value.outdated_by(ent
 
 pub fn load(entered: Pasted) { @saved.change(it => it.load(entered)) }
 
-pub fn decide(id: Str, decision: Decision) { @saved.change(it => it.decisions[id] = copy decision) }
+pub fn decide(id: Str, decision: Decision) { @saved.change(it => it.decide(id, decision)) }
 
-pub fn take_back(id: Str) {
-  @saved.change(it => it.decisions.retain((other, _) => other != id))
-}
+pub fn take_back(id: Str) { @saved.change(it => it.take_back(id)) }
 
 pub fn clear() { @saved.set(Review {}) }

@@ -92,3 +92,17 @@ test "the form warns before a change to the key drops a verdict" {
   expect tab.texts(css(".suspect strong")) == ["Q1 · Gas", "Q2 · Traffic"]
   expect tab.count(css(".suspect .status")) == 0
 }
+
+test "two tabs that decide different questions keep each other's verdicts" {
+  set_time_limit(120s)
+  tab = open_small_quiz()
+  other = open_tab("/")
+  open_question(tab, "Q1")
+  open_question(other, "Q2")
+  tab.click(role(:radio, "Withdraw it"))
+  decide(other, "Change the key")
+  tab.click("Record verdict")
+  expect tab.texts(css(".suspect .status")) == ["Withdrawn", "Key changed to B"]
+  other.reload()
+  expect other.texts(css(".suspect .status")) == ["Withdrawn", "Key changed to B"]
+}
