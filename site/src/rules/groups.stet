@@ -122,10 +122,32 @@ pub fn Bands.all(self) -> List<Group> {
   [@strongest, @middle, @weakest].filter(band => band.size() > 0)
 }
 
+// Of the first `seats` trainees, the group has just those in the class at `place`, each once and
+// with their own answer.
+spec fn is_class(group: Group, quiz: Quiz, at: Int, place: Int, seats: Int) -> Bool {
+  (every seat, trainee in quiz.trainees {
+    group.responses.count(one => one.seat == seat)
+      == Int(seat < seats and quiz.classes.find(trainee.class) == some(place))
+  })
+    and every one in group.responses {
+      0 <= one.seat < quiz.trainees.size and one.choice == quiz.trainees[one.seat].answer(at)
+    }
+}
+
 // One group for each class, from the oldest to the newest.
 pub fn by_class(quiz: Quiz, at: Int) -> List<Group> {
+  claim result.size == quiz.classes.size
+  claim every place, group in result {
+    group.label == quiz.classes[place] and is_class(group, quiz, at, place, quiz.trainees.size)
+  }
+
   var groups = quiz.classes.map(label => Group { label })
   for seat, trainee in quiz.trainees {
+    invariant groups.size == quiz.classes.size
+    invariant every place, group in groups {
+      group.label == quiz.classes[place] and is_class(group, quiz, at, place, seat)
+    }
+
     class = quiz.classes.find(trainee.class) else panic("every trainee's class is listed")
     groups[class].responses.push(response(quiz, seat, at))
   }

@@ -35,8 +35,82 @@ pub fn Finding.drop(self) -> Drop? {
   none
 }
 
+// The three rules of README.md. They have their own figures, so that a slip in a constant shows.
+spec fn deserves_suspicion(quiz: Quiz, at: Int) -> Bool {
+  question = quiz.questions.get(at) else return false
+  strongest_miss_it(by_strength(quiz, at), question)
+    or weakest_do_better(by_strength(quiz, at), question)
+    or has_got_harder(by_class(quiz, at), question)
+}
+
+spec fn misses(group: Group, question: Question) -> Int {
+  group.responses.count(one => one.choice != some(question.keyed))
+}
+
+spec fn strongest_miss_it(bands: Bands, question: Question) -> Bool {
+  strong = bands.strongest.responses.size
+  strong >= 4 and 100 * misses(bands.strongest, question) >= 40 * strong
+}
+
+spec fn weakest_do_better(bands: Bands, question: Question) -> Bool {
+  (strong, weak) = (bands.strongest.responses.size, bands.weakest.responses.size)
+  (strong_misses, weak_misses) =
+    (misses(bands.strongest, question), misses(bands.weakest, question))
+  strong >= 4
+    and weak >= 4
+    and strong_misses >= 2
+    and 100 * (strong_misses * weak - weak_misses * strong) >= 25 * strong * weak
+}
+
+spec fn has_got_harder(classes: [Group], question: Question) -> Bool {
+  any first in 1..classes.size { falls_at(classes, question, first) }
+}
+
+spec fn falls_at(classes: [Group], question: Question, first: Int) -> Bool {
+  if not 1 <= first < classes.size { return false }
+  before = right_in(classes[..first], question)
+  is_real_fall(before, right_in(classes[first..first + 1], question))
+    or is_real_fall(before, right_in(classes[first..classes.size], question))
+}
+
+spec fn is_true_drop(drop: Drop, classes: [Group], question: Question) -> Bool {
+  1 <= drop.first <= drop.last < classes.size
+    and drop.before == right_in(classes[..drop.first], question)
+    and drop.after == right_in(classes[drop.first..drop.last + 1], question)
+    and is_real_fall(drop.before, drop.after)
+}
+
+spec fn is_real_fall(before: Share, after: Share) -> Bool {
+  before.whole >= 4
+    and after.whole >= 4
+    and 100 * (before.part * after.whole - after.part * before.whole)
+      >= 30 * after.whole * before.whole
+    and after.contrast(before) > 6.63
+}
+
+spec fn is_on_must_know(quiz: Quiz, at: Int) -> Bool {
+  quiz.questions.get(at) is some(question) and quiz.must_know.has(question.topic)
+}
+
+spec fn belongs_ahead(quiz: Quiz, one: Finding, other: Finding) -> Bool {
+  if one.is_suspect() != other.is_suspect() { return one.is_suspect() }
+  if one.is_suspect() and is_on_must_know(quiz, one.at) != is_on_must_know(quiz, other.at) {
+    return is_on_must_know(quiz, one.at)
+  }
+
+  one.at < other.at
+}
+
 // One finding for each question. The suspects come first, led by those on must-know topics.
 pub fn examine(quiz: Quiz) -> List<Finding> {
+  claim result.size == quiz.questions.size
+  claim every at in 0..quiz.questions.size {
+    any finding in result { finding.at == at }
+  }
+
+  claim every finding in result { finding.is_suspect() == deserves_suspicion(quiz, finding.at) }
+  claim every place in 1..result.size { belongs_ahead(quiz, result[place - 1], result[place]) }
+
   // The harm to rule out is a wrong key that fails a whole class, and that nobody is told about.
   claim every at, question in quiz.questions {
     if quiz.trainees.size >= 4
@@ -52,6 +126,8 @@ pub fn examine(quiz: Quiz) -> List<Finding> {
 }
 
 fn examine_question(quiz: Quiz, at: Int) -> Finding {
+  claim result.at == at and result.is_suspect() == deserves_suspicion(quiz, at)
+
   question = quiz.questions[at]
   bands = by_strength(quiz, at)
   var signs = List<Sign>()
@@ -61,6 +137,17 @@ fn examine_question(quiz: Quiz, at: Int) -> Finding {
 }
 
 fn strength_sign(bands: Bands, question: Question) -> Sign? {
+  claim match result {
+    some(:strong_miss(missed)) => strongest_miss_it(bands, question)
+      and missed.part == misses(bands.strongest, question)
+      and missed.whole == bands.strongest.responses.size
+    some(:backwards(strongest, weakest)) => weakest_do_better(bands, question)
+      and strongest == right_in([bands.strongest], question)
+      and weakest == right_in([bands.weakest], question)
+    some(:got_harder(_)) => false
+    none => not strongest_miss_it(bands, question) and not weakest_do_better(bands, question)
+  }
+
   (strongest, weakest) =
     (right_in([bands.strongest], question), right_in([bands.weakest], question))
   if strongest.whole < smallest_group { return none }
@@ -77,8 +164,18 @@ fn strength_sign(bands: Bands, question: Question) -> Sign? {
 // Compares each class with all those before it, both alone and together with all those after it.
 // The first finds one bad class, and the second finds a lasting change among small classes.
 fn sharpest_drop(classes: [Group], question: Question) -> Drop? {
+  claim (result is not none) == has_got_harder(classes, question)
+  claim if result is some(drop) { is_true_drop(drop, classes, question) }
+
   var sharpest: Drop? = none, highest = unlikely_contrast
   for first in 1..classes.size {
+    invariant (sharpest is not none) == any tried in 1..first { falls_at(classes, question, tried) }
+    invariant if sharpest is some(drop) {
+      is_true_drop(drop, classes, question) and highest > unlikely_contrast
+    } else {
+      identical(highest, unlikely_contrast)
+    }
+
     for last in [first, classes.size - 1] {
       (before, after) =
         (right_in(classes[..first], question), right_in(classes[first..last + 1], question))
@@ -94,6 +191,9 @@ fn sharpest_drop(classes: [Group], question: Question) -> Drop? {
 }
 
 fn right_in(groups: [Group], question: Question) -> Share {
+  claim result.whole == groups.sum(group => group.responses.size)
+  claim result.part == result.whole - groups.sum(group => misses(group, question))
+
   Share {
     part: groups.sum(group => group.chose(question.keyed)),
     whole: groups.sum(group => group.size()),
