@@ -65,3 +65,15 @@ test "getting easier, or a dip that could be luck, isn't a drop" {
   expect drop_in(["BBBBBB", "AAAAAA"]) is none
   expect drop_in(["AAAAA", "AAABB"]) is none
 }
+
+fn class_of(size: Int, right: Int) -> Text { "A".repeat(right).pad_end(size, 'B') }
+
+test "a fall that's beyond luck still has to be 30 points" {
+  expect drop_in([class_of(30, 30), class_of(30, 21)]) is not none
+  expect drop_in([class_of(30, 30), class_of(31, 22)]) is none
+}
+
+test "a chi-squared of 6.67 is beyond luck, and one of 6.60 isn't" {
+  expect drop_in([class_of(5, 5), class_of(5, 1)]) is not none
+  expect drop_in([class_of(11, 9), class_of(11, 3)]) is none
+}
