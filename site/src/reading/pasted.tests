@@ -57,3 +57,24 @@ test "a second row of headings is never taken for a trainee" {
   expect problem_with("Name,1,2\nAna,A,T\nName,2,1\nBen,F,B")
     == "Row 3: these headings differ from the first row's."
 }
+
+test "a row that has slipped to the right is refused, though a spreadsheet pads the headings" {
+  expect problem_with("Name\t1\t2\t\nAna\tB\tT\t\nBen\tB\tA\tT")
+    == "Row 3: it has more cells than there are headings."
+  expect problem_with("Name\t1\t2\t\nAna\tB\tT\t") == "none"
+}
+
+test "ditto marks never give one trainee another's answers, or hide a trainee" {
+  text = each(
+    "Name,Class,1,2\nAna,May,B,T\nBen,\",A,T\nCy,\",B,T",
+    "Class,Name,1,2\nMay,Ana,B,T\n\",Ben,A,T\n\",Cy,B,T",
+    "Name,1,2,Notes\nAna,B,T,Late\nBen,A,T,\"\nCy,B,T,\"",
+  )
+  expect problem_with(text.replace(",", each(",", "\t")).replace("\n", each("\n", "\r\n", "\r")))
+    == "Row 3: a ditto mark runs it into a later row. Write the cell out in full."
+}
+
+test "a quoted cell may have several lines" {
+  expect quiz_from("Name,Notes,1,2\nAna,\"Late,\nand left early\n\",B,T").trainees[0].answer(0)
+    == "B"
+}

@@ -11,7 +11,7 @@ pub data Row { number: Int, cells: List<Text> }
 pub data Sheet { headings: List<Text>, rows: List<Row> }
 
 pub fn read_sheet(text: Str) -> Sheet {
-  var rows = read_rows(text) catch error {
+  var rows = read_rows(text) catch csv.ParseError(error) {
     fail Problem { message: "Line {error.line} can't be read: {error.kind.message()}." }
   }
 
@@ -19,11 +19,12 @@ pub fn read_sheet(text: Str) -> Sheet {
     fail Problem { message: "This needs a row of headings, with rows under it." }
   }
 
-  headings = rows.remove(0).cells
+  // A spreadsheet pads its headings with blanks, to the width of its widest row.
+  first = rows.remove(0)
+  headings = first.cells[..first.width()]
   for row in rows {
     // A stray separator pushes each later cell into the wrong column.
-    if row.cells.find_last_where(cell => not cell.is_empty()) is some(last)
-        and last >= headings.size {
+    if row.width() > headings.size {
       fail row.problem("it has more cells than there are headings.")
     }
   }
@@ -36,13 +37,22 @@ fn read_rows(text: Str) -> List<Row> {
   repaired = csv.repair(text, separator, csv.Leniency { quotes: :allow_bare })
   var reader = csv.reader(repaired, separator), rows = List<Row>()
   while reader.next() {
-    cells = reader.row.map(cell => Text(unicode.trim(cell)))
-    if cells.any(cell => not cell.is_empty()) {
-      rows.push(Row { number: reader.row_number, cells })
+    row = Row { number: reader.row_number, cells: reader.row.map(cell => Text(unicode.trim(cell))) }
+    if reader.row.any(cell => joins_rows(cell, separator)) {
+      fail row.problem("a ditto mark runs it into a later row. Write the cell out in full.")
     }
+
+    if row.width() > 0 { rows.push(row) }
   }
 
   rows
+}
+
+// Two ditto marks read as the quotes around one cell, which gives a trainee someone else's answers.
+// Such a cell starts where one cell ended, and ends where another began.
+fn joins_rows(cell: Str, separator: u8) -> Bool {
+  edges: [u8] = [separator, '\r', '\n']
+  (cell.has('\n') or cell.has('\r')) and cell.has(separator) and edges.has(cell[0]) and edges.has(cell[cell.size - 1])
 }
 
 // Finds the column that has the earliest of `names` as its heading.
@@ -62,6 +72,9 @@ pub fn Sheet.needed_column(self, names: [Str]) -> Int {
 fn plain(heading: Str) -> Text {
   unicode.lower(heading).replace(" ", "").replace("-", "").replace("_", "").replace("?", "")
 }
+
+// The number of cells, without any blanks at the end.
+fn Row.width(self) -> Int { (@cells.find_last_where(cell => not cell.is_empty()) else return 0) + 1 }
 
 // A cell is empty if the sheet has no such column, or the row stops short of it.
 pub fn Row.cell(self, column: Int?) -> Text { @cells.get(column else return "") else "" }
