@@ -8,11 +8,11 @@ pub data AnswerKey { questions: List<Question> = [], must_know: List<Text> = [] 
 pub fn read_key(text: Str) -> AnswerKey {
   sheet = read_sheet(text)
   id_column = sheet.column(["#", "Number", "Id", "Q"]) else sheet.needed_column(["Question"])
-  answer_column = sheet.needed_column(["Answer", "Key", "Correct", "Correct answer"])
-  topic_column = sheet.needed_column(["Topic"])
+  answer_column = sheet.sole_column(["Answer", "Key", "Correct", "Correct answer"])
+  topic_column = sheet.sole_column(["Topic"])
 
   // This isn't optional, or a misspelled heading would quietly switch off the must-know rule.
-  must_know_column = sheet.needed_column(["Must know", "Critical"])
+  must_know_column = sheet.sole_column(["Must know", "Critical"])
 
   // If another column has the numbers, "Question" has the wording.
   var wording_column = sheet.column(["Wording", "Text", "Question text", "Question"])

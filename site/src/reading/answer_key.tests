@@ -45,3 +45,12 @@ test "a column called Question is the wording if another has the numbers" {
   expect question.id == "Q1" and question.wording == "Why?"
   expect read_key(headings + "1,A,Gas,yes").questions[0].wording == ""
 }
+
+test "a second column of answers, topics or must-knows isn't passed over" {
+  expect problem_with("Question,Answer,Topic,Must know,Critical\n1,A,Gas,,yes")
+    == "There's more than one column for “Must know”: Must know, Critical"
+  expect problem_with("Question,Answer,Correct answer,Topic,Must know\n1,A,B,Gas,yes")
+    == "There's more than one column for “Answer”: Answer, Correct answer"
+  expect problem_with("Question,Answer,Topic,topic,Must know\n1,A,Air,Gas,yes")
+    == "There's more than one column for “Topic”: Topic, topic"
+}

@@ -68,6 +68,18 @@ pub fn Sheet.needed_column(self, names: [Str]) -> Int {
   @column(names) else fail Problem { message: "The first row needs a heading “{names[0]}”." }
 }
 
+// For a column that decides who passes, where the wrong one of two mustn't be picked.
+pub fn Sheet.sole_column(self, names: [Str]) -> Int {
+  rivals = @headings.filter(heading => is_one_of(heading, names))
+  if rivals.size > 1 {
+    fail Problem { message: "There's more than one column for “{names[0]}”: {rivals.join(", ")}" }
+  }
+
+  @needed_column(names)
+}
+
+pub fn is_one_of(heading: Str, names: [Str]) -> Bool { names.any(name => plain(heading) == plain(name)) }
+
 // "Must-know?" and "must know" are the same heading.
 fn plain(heading: Str) -> Text {
   unicode.lower(heading).replace(" ", "").replace("-", "").replace("_", "").replace("?", "")
