@@ -2,7 +2,7 @@
 import unicode
 import ../rules/quiz { Question, Trainee }
 import ./sheet { Problem, Row, Sheet, read_sheet }
-import ./spelling { Names, question_id, read_choice }
+import ./spelling { Names, question_id, read_choice, worded_as }
 
 // `classes` are in the order that they first appear, and `ignored` lists the unused headings.
 pub data Answers { trainees: List<Trainee>, classes: List<Text>, ignored: List<Text> }
@@ -62,8 +62,10 @@ fn column_for(sheet: Sheet, question: Question) -> Int {
 fn read_answer(row: Row, column: Int, question: Question) -> Text? {
   cell = row.cell(column)
   if cell is "" | "-" | "–" | "—" { return none }
-  choice = read_choice(cell, question.options) else fail row.problem(
-    "“{cell}” isn't a choice for {question.id}. Put a dash for a spoiled answer."
-  )
-  choice
+  if read_choice(cell, question.options) is some(choice) { return choice }
+  if worded_as(cell, question.options).size > 1 {
+    fail row.problem("“{cell}” could be more than one choice for {question.id}. Put its letter.")
+  }
+
+  fail row.problem("“{cell}” isn't a choice for {question.id}. Put a dash for a spoiled answer.")
 }

@@ -78,3 +78,23 @@ test "a quoted cell may have several lines" {
   expect quiz_from("Name,Notes,1,2\nAna,\"Late,\nand left early\n\",B,T").trainees[0].answer(0)
     == "B"
 }
+
+// The choice that a cell is read as, or else why it's refused.
+fn choice_among(wordings: Str, cell: Str) -> Text {
+  pasted = Pasted {
+    key_text: "Question,Answer,Topic,Must know,A,B\n1,A,Gas,yes,{wordings}",
+    answers_text: "Name,1\nAna,{cell}",
+  }
+
+  quiz = pasted.read_quiz() catch problem { return problem.message }
+  quiz.trainees[0].answer(0) else "blank"
+}
+
+test choice_among {
+  "CO,Co", "CO" => "A"
+  "CO,Co", "Co" => "B"
+  "CO,Co", "co" => "Row 2: “co” could be more than one choice for Q1. Put its letter."
+  "Go,Go", "Go" => "Row 2: “Go” could be more than one choice for Q1. Put its letter."
+  "B,D", "B"    => "B"
+  "B,D", "D"    => "B"
+}

@@ -15,11 +15,20 @@ pub fn read_choice(text: Str, options: [Option]) -> Text? {
   choice = unicode.upper(text)
   if not options.is_empty() {
     if options.any(option => option.choice == choice) { return choice }
-    return options.first_where(option => unicode.equals_no_case(option.wording, text))?.choice
+    [only] = worded_as(text, options) else return none
+    return only.choice
   }
 
   if choice is "TRUE" | "FALSE" | "YES" | "NO" { return choice.first_bytes(1) }
   if choice.size == 1 and choice[0] is 'A'..='Z' | '0'..='9' { choice } else { none }
+}
+
+// The options that `text` could be the wording of. Capitals count only if they tell two apart, as
+// they do "CO" and "Co".
+pub fn worded_as(text: Str, options: [Option]) -> List<Option> {
+  exact = options.filter(option => option.wording == text)
+  if not exact.is_empty() { return exact }
+  options.filter(option => unicode.equals_no_case(option.wording, text))
 }
 
 // The names of topics or of classes. Each keeps its first spelling, so "gas" joins "Gas".
