@@ -1,15 +1,17 @@
 // Reads the answers, which have a row for each trainee and a column for each question.
 import unicode
 import ../rules/quiz { Question, Trainee }
-import ./sheet { Problem, Row, Sheet, read_sheet }
+import ./sheet { Problem, Row, Sheet, is_one_of, read_sheet }
 import ./spelling { Names, question_id, read_choice, worded_as }
+
+const name_headings: List<Str> = ["Name", "Trainee", "Full name"]
 
 // `classes` are in the order that they first appear, and `ignored` lists the unused headings.
 pub data Answers { trainees: List<Trainee>, classes: List<Text>, ignored: List<Text> }
 
 pub fn read_answers(text: Str, questions: [Question]) -> Answers {
   sheet = read_sheet(text)
-  name_column = sheet.needed_column(["Name", "Trainee", "Full name"])
+  name_column = sheet.needed_column(name_headings)
   class_column = sheet.column(["Class", "Intake", "Group", "Session", "Date"])
   columns = questions.map(question => column_for(sheet, question))
 
@@ -18,7 +20,7 @@ pub fn read_answers(text: Str, questions: [Question]) -> Answers {
     // A class that's pasted under another often brings its own headings.
     if row.cells == sheet.headings { continue }
     name = row.cell(name_column)
-    if unicode.equals_no_case(name, sheet.headings[name_column]) {
+    if is_one_of(name, name_headings) {
       fail row.problem("these headings differ from the first row's.")
     }
 
@@ -40,6 +42,8 @@ pub fn read_answers(text: Str, questions: [Question]) -> Answers {
     answers = List.filled_by(questions.size, at => read_answer(row, columns[at], questions[at]))
     trainees.push(Trainee { name, class, answers })
   }
+
+  if trainees.is_empty() { fail Problem { message: "There are headings here, but no trainees." } }
 
   var ignored = List<Text>()
   for at, heading in sheet.headings {

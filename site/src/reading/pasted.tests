@@ -54,8 +54,9 @@ test "a class that's added after the others were put in order goes last" {
 
 test "a second row of headings is never taken for a trainee" {
   expect quiz_from("Name,1,2\nAna,A,T\nName,1,2\nBen,B,F").trainees.size == 2
-  expect problem_with("Name,1,2\nAna,A,T\nName,2,1\nBen,F,B")
+  expect problem_with("Name,1,2\nAna,A,T\n{each("Name", "Trainee")},2,1\nBen,F,B")
     == "Row 3: these headings differ from the first row's."
+  expect problem_with("Name,1,2\nName,1,2") == "There are headings here, but no trainees."
 }
 
 test "a row that has slipped to the right is refused, though a spreadsheet pads the headings" {
