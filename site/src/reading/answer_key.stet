@@ -1,25 +1,63 @@
 // Reads the key, which has a row for each question.
 import ../rules/quiz { Option, Question }
-import ./sheet { Row, Sheet, read_sheet }
-import ./spelling { Names, question_id, read_choice }
+import ./sheet { Row, Sheet, is_one_of, read_sheet }
+import ./spelling { Names, fold_name, question_id, read_choice }
+
+const answer_headings: List<Str> = ["Answer", "Key", "Correct", "Correct answer"]
+const topic_headings: List<Str> = ["Topic"]
+const must_know_headings: List<Str> = ["Must know", "Critical"]
 
 pub data AnswerKey { questions: List<Question> = [], must_know: List<Text> = [] }
 
 pub fn read_key(text: Str) -> AnswerKey {
-  sheet = read_sheet(text)
+  claim if succeeds {
+    is_key_of(result, read_sheet(text)) and are_told_apart(result.questions)
+  }
+
+  key_in(read_sheet(text))
+}
+
+fn key_in(sheet: Sheet) -> AnswerKey {
+  claim if succeeds { is_key_of(result, sheet) }
+
+  // No two questions share an id, so a verdict is on just one. A topic has just one spelling, so a
+  // yes covers all of its questions.
+  claim if succeeds { are_told_apart(result.questions) }
+
   id_column = sheet.column(["#", "Number", "Id", "Q"]) else sheet.needed_column(["Question"])
-  answer_column = sheet.sole_column(["Answer", "Key", "Correct", "Correct answer"])
-  topic_column = sheet.sole_column(["Topic"])
+  answer_column = sheet.sole_column(answer_headings)
+  topic_column = sheet.sole_column(topic_headings)
 
   // This isn't optional, or a misspelled heading would quietly switch off the must-know rule.
-  must_know_column = sheet.sole_column(["Must know", "Critical"])
+  must_know_column = sheet.sole_column(must_know_headings)
 
   // If another column has the numbers, "Question" has the wording.
   var wording_column = sheet.column(["Wording", "Text", "Question text", "Question"])
   if wording_column == id_column { wording_column = none }
 
   var found = AnswerKey {}, topics = Names()
-  for row in sheet.rows {
+  for done, row in sheet.rows {
+    invariant found.questions.size == done
+    invariant every at, one in found.questions {
+      every earlier in 0..at { one.id != found.questions[earlier].id }
+    }
+
+    invariant every at, one in found.questions {
+      fold_name(one.topic) == fold_name(sheet.rows[at].cell(topic_column))
+    }
+
+    invariant every at, one in found.questions {
+      read_choice(sheet.rows[at].cell(answer_column), one.options) == one.keyed
+    }
+
+    invariant every listed: Text {
+      found.must_know.has(listed) == any at, one in found.questions {
+        one.topic == listed and is_yes(sheet.rows[at].cell(must_know_column))
+      }
+    }
+
+    invariant every question in found.questions { topics.has_settled(question.topic) }
+
     id = question_id(row.cell(id_column))
     if id.is_empty() { fail row.problem("the question has no number.") }
     if found.questions.any(other => other.id == id) { fail row.problem("{id} is listed twice.") }
@@ -39,7 +77,49 @@ pub fn read_key(text: Str) -> AnswerKey {
   found
 }
 
+// Each row gives a question, and a topic is must-know just if one of its rows says so.
+pub spec fn is_key_of(found: AnswerKey, sheet: Sheet) -> Bool {
+  found.questions.size == sheet.rows.size
+    and (every at, question in found.questions { is_question_in(question, sheet, sheet.rows[at]) })
+    and every topic: Text {
+      found.must_know.has(topic) == any at, question in found.questions {
+        question.topic == topic and says_must_know(sheet, sheet.rows[at])
+      }
+    }
+}
+
+spec fn is_question_in(question: Question, sheet: Sheet, row: Row) -> Bool {
+  every column, heading in sheet.headings {
+    (if is_one_of(heading, topic_headings) {
+      fold_name(question.topic) == fold_name(row.cell(column))
+    })
+      and if is_one_of(heading, answer_headings) {
+        read_choice(row.cell(column), question.options) == question.keyed
+      }
+  }
+}
+
+spec fn says_must_know(sheet: Sheet, row: Row) -> Bool {
+  any column, heading in sheet.headings {
+    is_one_of(heading, must_know_headings) and is_yes(row.cell(column))
+  }
+}
+
+spec fn is_yes(cell: Text) -> Bool { cell.lower_ascii() is "yes" | "y" | "true" | "1" | "x" }
+
+spec fn are_told_apart(questions: [Question]) -> Bool {
+  every at, one in questions {
+    every earlier in 0..at {
+      other = questions[earlier]
+      one.id != other.id
+        and (one.topic == other.topic or fold_name(one.topic) != fold_name(other.topic))
+    }
+  }
+}
+
 fn read_yes(text: Str) -> Bool? {
+  claim (result == some(true)) == is_yes(text)
+
   match text.lower_ascii() {
     "yes" | "y" | "true" | "1" | "x" => true
     "no" | "n" | "false" | "0" | "" => false

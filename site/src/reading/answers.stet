@@ -43,7 +43,9 @@ pub fn read_answers(text: Str, questions: [Question]) -> Answers {
     trainees.push(Trainee { name, class, answers })
   }
 
-  if trainees.is_empty() { fail Problem { message: "There are headings here, but no trainees." } }
+  if trainees.is_empty() {
+    fail Problem { message: "There are headings here, but no trainees." }
+  }
 
   var ignored = List<Text>()
   for at, heading in sheet.headings {

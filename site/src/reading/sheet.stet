@@ -52,11 +52,20 @@ fn read_rows(text: Str) -> List<Row> {
 // Such a cell starts where one cell ended, and ends where another began.
 fn joins_rows(cell: Str, separator: u8) -> Bool {
   edges: [u8] = [separator, '\r', '\n']
-  (cell.has('\n') or cell.has('\r')) and cell.has(separator) and edges.has(cell[0]) and edges.has(cell[cell.size - 1])
+  (cell.has('\n') or cell.has('\r'))
+    and cell.has(separator)
+    and edges.has(cell[0])
+    and edges.has(cell[cell.size - 1])
 }
 
 // Finds the column that has the earliest of `names` as its heading.
 pub fn Sheet.column(self, names: [Str]) -> Int? {
+  claim if result is none {
+    every heading in @headings { not is_one_of(heading, names) }
+  }
+
+  claim if result is some(at) { 0 <= at < @headings.size and is_one_of(@headings[at], names) }
+
   for name in names {
     if @headings.find_where(heading => plain(heading) == plain(name)) is some(at) { return at }
   }
@@ -70,6 +79,11 @@ pub fn Sheet.needed_column(self, names: [Str]) -> Int {
 
 // For a column that decides who passes, where the wrong one of two mustn't be picked.
 pub fn Sheet.sole_column(self, names: [Str]) -> Int {
+  claim if succeeds {
+    0 <= result < @headings.size
+      and every at, heading in @headings { is_one_of(heading, names) == (at == result) }
+  }
+
   rivals = @headings.filter(heading => is_one_of(heading, names))
   if rivals.size > 1 {
     fail Problem { message: "There's more than one column for “{names[0]}”: {rivals.join(", ")}" }
@@ -78,7 +92,9 @@ pub fn Sheet.sole_column(self, names: [Str]) -> Int {
   @needed_column(names)
 }
 
-pub fn is_one_of(heading: Str, names: [Str]) -> Bool { names.any(name => plain(heading) == plain(name)) }
+pub fn is_one_of(heading: Str, names: [Str]) -> Bool {
+  names.any(name => plain(heading) == plain(name))
+}
 
 // "Must-know?" and "must know" are the same heading.
 fn plain(heading: Str) -> Text {
@@ -86,9 +102,19 @@ fn plain(heading: Str) -> Text {
 }
 
 // The number of cells, without any blanks at the end.
-fn Row.width(self) -> Int { (@cells.find_last_where(cell => not cell.is_empty()) else return 0) + 1 }
+fn Row.width(self) -> Int {
+  (@cells.find_last_where(cell => not cell.is_empty()) else return 0) + 1
+}
 
 // A cell is empty if the sheet has no such column, or the row stops short of it.
-pub fn Row.cell(self, column: Int?) -> Text { @cells.get(column else return "") else "" }
+pub fn Row.cell(self, column: Int?) -> Text {
+  claim if column is some(at) and 0 <= at < @cells.size {
+    result == @cells[at]
+  } else {
+    result == ""
+  }
+
+  @cells.get(column else return "") else ""
+}
 
 pub fn Row.problem(self, reason: Str) -> Problem { Problem { message: "Row {@number}: {reason}" } }

@@ -12,6 +12,23 @@ pub fn question_id(text: Str) -> Text {
 // Reads an answer. If the key words the question's `options`, it has to be one of those, by its
 // letter or its wording. Otherwise it can be any letter or digit, or true, false, yes or no.
 pub fn read_choice(text: Str, options: [Option]) -> Text? {
+  spec capitals = unicode.upper(text)
+  spec is_letter = any option in options { option.choice == capitals }
+  claim if is_letter { result == capitals }
+
+  // A wording is never read as a choice that doesn't have it, or as another than the one that has
+  // it exactly.
+  claim if not options.is_empty() and not is_letter and result is some(found) {
+    (any option in options { option.choice == found and is_worded(option, text) })
+      and every option in options { option.wording != text or option.choice == found }
+  }
+
+  claim if options.is_empty() and result is some(found) {
+    found.size == 1
+      and capitals.starts_with(found)
+      and (capitals.size == 1 or capitals is "TRUE" | "FALSE" | "YES" | "NO")
+  }
+
   choice = unicode.upper(text)
   if not options.is_empty() {
     if options.any(option => option.choice == choice) { return choice }
@@ -21,6 +38,10 @@ pub fn read_choice(text: Str, options: [Option]) -> Text? {
 
   if choice is "TRUE" | "FALSE" | "YES" | "NO" { return choice.first_bytes(1) }
   if choice.size == 1 and choice[0] is 'A'..='Z' | '0'..='9' { choice } else { none }
+}
+
+spec fn is_worded(option: Option, text: Str) -> Bool {
+  option.wording == text or unicode.equals_no_case(option.wording, text)
 }
 
 // The options that `text` could be the wording of. Capitals count only if they tell two apart, as
@@ -33,12 +54,23 @@ pub fn worded_as(text: Str, options: [Option]) -> List<Option> {
 
 // The names of topics or of classes. Each keeps its first spelling, so "gas" joins "Gas".
 pub type Names { spellings: Map<Text, Text> = Map() }
+  claim every folded, first in @spellings { folded == fold_name(first) }
 
 pub fn Names.new() -> Names { Names {} }
 
 pub fn Names.settle(edit self, name: Str) -> Text {
-  @spellings.get_or_insert(unicode.name_key(unicode.words(name).join(" ")), name)
+  claim fold_name(result) == fold_name(name) and @has_settled(result)
+  claim every earlier: Text {
+    if (old self).has_settled(earlier) { @has_settled(earlier) }
+  }
+
+  @spellings.get_or_insert(fold_name(name), name)
 }
+
+pub spec fn Names.has_settled(self, name: Text) -> Bool { @spellings.get(fold_name(name)) == name }
+
+// Two names are the same if they differ only in their capitals and spacing.
+pub fn fold_name(name: Str) -> Text { unicode.name_key(unicode.words(name).join(" ")) }
 
 pub fn Names.all(self) -> List<Text> { @spellings.values() }
 
