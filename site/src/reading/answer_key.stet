@@ -99,7 +99,7 @@ spec fn is_question_in(question: Question, sheet: Sheet, row: Row) -> Bool {
   }
 }
 
-spec fn says_must_know(sheet: Sheet, row: Row) -> Bool {
+pub spec fn says_must_know(sheet: Sheet, row: Row) -> Bool {
   any column, heading in sheet.headings {
     is_one_of(heading, must_know_headings) and is_yes(row.cell(column))
   }

@@ -10,15 +10,63 @@ const name_headings: List<Str> = ["Name", "Trainee", "Full name"]
 pub data Answers { trainees: List<Trainee>, classes: List<Text>, ignored: List<Text> }
 
 pub fn read_answers(text: Str, questions: [Question]) -> Answers {
-  sheet = read_sheet(text)
+  claim if succeeds {
+    are_trainees_of(result.trainees, read_sheet(text), questions)
+  }
+
+  answers_in(read_sheet(text), questions)
+}
+
+// Each question has one column, and each row gives one trainee, unless it repeats the headings.
+pub spec fn are_trainees_of(trainees: [Trainee], sheet: Sheet, questions: [Question]) -> Bool {
+  rows = sheet.rows.filter(row => row.cells != sheet.headings)
+  trainees.size == rows.size
+    and (every question in questions { has_one_column(sheet, question) })
+    and every seat, trainee in trainees { is_trainee_in(trainee, sheet, rows[seat], questions) }
+}
+
+spec fn has_one_column(sheet: Sheet, question: Question) -> Bool {
+  sheet.headings.count(heading => question_id(heading) == question.id) == 1
+}
+
+spec fn is_trainee_in(trainee: Trainee, sheet: Sheet, row: Row, questions: [Question]) -> Bool {
+  trainee.name == row.cell(sheet.column(name_headings))
+    and trainee.answers.size == questions.size
+    and every at, question in questions {
+      every column, heading in sheet.headings {
+        if question_id(heading) == question.id {
+          column < row.cells.size and is_answer_in(trainee.answers[at], row.cell(column), question)
+        }
+      }
+    }
+}
+
+spec fn is_answer_in(answer: Text?, cell: Text, question: Question) -> Bool {
+  if cell is "" | "-" | "–" | "—" { return answer is none }
+  answer is not none and answer == read_choice(cell, question.options)
+}
+
+fn answers_in(sheet: Sheet, questions: [Question]) -> Answers {
+  claim if succeeds { are_trainees_of(result.trainees, sheet, questions) }
+
   name_column = sheet.needed_column(name_headings)
   class_column = sheet.column(["Class", "Intake", "Group", "Session", "Date"])
   columns = questions.map(question => column_for(sheet, question))
 
+  // A class that's pasted under another often brings its own headings.
+  rows = sheet.rows.filter(row => row.cells != sheet.headings)
   var trainees = List<Trainee>(), classes = Names(), seen = Set<(Text, Text)>()
-  for row in sheet.rows {
-    // A class that's pasted under another often brings its own headings.
-    if row.cells == sheet.headings { continue }
+  for done, row in rows {
+    invariant trainees.size == done
+    invariant every seat, trainee in trainees {
+      trainee.name == rows[seat].cell(name_column)
+        and trainee.answers.size == questions.size
+        and every at, column in columns {
+          column < rows[seat].cells.size
+            and is_answer_in(trainee.answers[at], rows[seat].cell(column), questions[at])
+        }
+    }
+
     name = row.cell(name_column)
     if is_one_of(name, name_headings) {
       fail row.problem("these headings differ from the first row's.")
@@ -39,8 +87,7 @@ pub fn read_answers(text: Str, questions: [Question]) -> Answers {
       fail row.problem("{name} has too few answers. Put a dash for each blank.")
     }
 
-    answers = List.filled_by(questions.size, at => read_answer(row, columns[at], questions[at]))
-    trainees.push(Trainee { name, class, answers })
+    trainees.push(Trainee { name, class, answers: read_row(row, columns, questions) })
   }
 
   if trainees.is_empty() {
@@ -57,6 +104,12 @@ pub fn read_answers(text: Str, questions: [Question]) -> Answers {
 }
 
 fn column_for(sheet: Sheet, question: Question) -> Int {
+  claim if succeeds {
+    has_one_column(sheet, question) and every at, heading in sheet.headings {
+      (question_id(heading) == question.id) == (at == result)
+    }
+  }
+
   if sheet.headings.count(heading => question_id(heading) == question.id) > 1 {
     fail Problem { message: "There's more than one column for {question.id}." }
   }
@@ -65,7 +118,22 @@ fn column_for(sheet: Sheet, question: Question) -> Int {
     else fail Problem { message: "The key has {question.id}, but there's no column for it here." }
 }
 
+fn read_row(row: Row, columns: [Int], questions: [Question]) -> List<Text?> {
+  require columns.size == questions.size
+  claim if succeeds {
+    result.size == questions.size
+      and every at, answer in result { is_answer_in(answer, row.cell(columns[at]), questions[at]) }
+  }
+
+  var answers = List<Text?>()
+  for at, question in questions { answers.push(read_answer(row, columns[at], question)) }
+
+  answers
+}
+
 fn read_answer(row: Row, column: Int, question: Question) -> Text? {
+  claim if succeeds { is_answer_in(result, row.cell(column), question) }
+
   cell = row.cell(column)
   if cell is "" | "-" | "–" | "—" { return none }
   if read_choice(cell, question.options) is some(choice) { return choice }

@@ -1,8 +1,12 @@
 // What the trainer entered, word for word. The quiz is read afresh from this at each visit.
 import json { Json }
+import ../rules/marking { is_right, mark, still_counts }
 import ../rules/quiz { Option, PassMark, Question, Quiz, Trainee }
-import ./answer_key { read_key }
+import ../rules/verdict { Verdicts }
+import ./answer_key { read_key, says_must_know }
 import ./answers { read_answers }
+import ./sheet { read_sheet }
+import ./spelling { fold_name, question_id, read_choice }
 
 pub data Pasted {
   title: Text = "",
@@ -15,6 +19,16 @@ pub data Pasted {
 pub Pasted is Json
 
 pub fn Pasted.read_quiz(self) -> Quiz {
+  // What was read reaches the marking unchanged.
+  claim if succeeds {
+    found = read_key(@key_text)
+    result.must_know == found.must_know
+      and result.pass_mark == @pass_mark
+      and result.trainees == read_answers(@answers_text, found.questions).trainees
+      and result.questions.size == found.questions.size
+      and every at, question in found.questions { is_marked_alike(result.questions[at], question) }
+  }
+
   answer_key = read_key(@key_text)
   answers = read_answers(@answers_text, answer_key.questions)
   Quiz {
@@ -29,8 +43,14 @@ pub fn Pasted.read_quiz(self) -> Quiz {
   }
 }
 
+spec fn is_marked_alike(one: Question, other: Question) -> Bool {
+  one.id == other.id and one.topic == other.topic and one.keyed == other.keyed
+}
+
 // Puts classes in the trainer's order. Any that it doesn't have were added since, and so go last.
 pub fn Pasted.in_order(self, classes: [Text]) -> List<Text> {
+  claim is_permutation(result, classes)
+
   classes.sorted_by(class => @class_order.find(class) else @class_order.size)
 }
 
@@ -43,4 +63,40 @@ fn with_options(question: Question, at: Int, trainees: [Trainee]) -> Question {
   }
 
   Question { ..question, options: choices.sorted().map(choice => Option { choice }) }
+}
+
+// The harm to rule out, from the pasted cells to the result. If the key's row `flagged` says yes,
+// then whoever passes has a right answer in their own row, under each question on that row's topic.
+pub proof fn a_pass_is_backed_by_the_cells(
+  pasted: Pasted,
+  verdicts: Verdicts,
+  seat: Size,
+  flagged: Size,
+  at: Size,
+  column: Size,
+) {
+  require pasted.read_quiz() returns _
+
+  spec quiz = pasted.read_quiz()
+  spec key_sheet = read_sheet(pasted.key_text)
+  spec questions = read_key(pasted.key_text).questions
+  spec sheet = read_sheet(pasted.answers_text)
+  spec rows = sheet.rows.filter(row => row.cells != sheet.headings)
+
+  require flagged < key_sheet.rows.size and says_must_know(key_sheet, key_sheet.rows[flagged])
+  require at < questions.size and still_counts(verdicts, questions[at])
+  require fold_name(questions[at].topic) == fold_name(questions[flagged].topic)
+  require seat < rows.size and mark(quiz, verdicts, quiz.trainees[seat]).outcome == :passed
+
+  require column < sheet.headings.size and question_id(sheet.headings[column]) == questions[at].id
+
+  claim is_right(
+    verdicts,
+    questions[at],
+    read_choice(rows[seat].cell(column), questions[at].options),
+  )
+
+  prove questions[at].topic == questions[flagged].topic
+  prove quiz.must_know.has(quiz.questions[at].topic)
+  prove is_right(verdicts, quiz.questions[at], quiz.trainees[seat].answer(at))
 }
