@@ -54,3 +54,9 @@ test "a second column of answers, topics or must-knows isn't passed over" {
   expect problem_with("Question,Answer,Topic,topic,Must know\n1,A,Air,Gas,yes")
     == "There's more than one column for “Topic”: Topic, topic"
 }
+
+test "a semicolon in each row isn't the separator unless it splits the headings" {
+  row = ",\"Stop;\nthen what?\",A,Signs; lights,yes\n"
+  found = read_key("Question,Wording,Answer,Topic,Must know\n1{row}2{row}")
+  expect found.must_know == ["Signs; lights"] and found.questions.size == 2
+}

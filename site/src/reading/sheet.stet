@@ -2,6 +2,8 @@
 import csv
 import unicode
 
+const leniency = csv.Leniency { quotes: :allow_bare }
+
 // Why some text can't be used, in a sentence for the trainer.
 pub data Problem { message: Text }
 
@@ -33,8 +35,8 @@ pub fn read_sheet(text: Str) -> Sheet {
 }
 
 fn read_rows(text: Str) -> List<Row> {
-  separator = csv.guess_separator(text)
-  repaired = csv.repair(text, separator, csv.Leniency { quotes: :allow_bare })
+  separator = separator_of(text)
+  repaired = csv.repair(text, separator, leniency)
   var reader = csv.reader(repaired, separator), rows = List<Row>()
   while reader.next() {
     row = Row { number: reader.row_number, cells: reader.row.map(cell => Text(unicode.trim(cell))) }
@@ -46,6 +48,19 @@ fn read_rows(text: Str) -> List<Row> {
   }
 
   rows
+}
+
+// The library's guess may take the headings for a title, and go by a semicolon that's in each row.
+fn separator_of(text: Str) -> csv.Separator {
+  guess = csv.guess_separator(text)
+  candidates: List<csv.Separator> = [guess, '\t', ',', ';']
+  candidates.first_where(separator => splits_headings(text, separator)) else guess
+}
+
+fn splits_headings(text: Str, separator: csv.Separator) -> Bool {
+  repaired = csv.repair(text, separator, leniency)
+  var reader = csv.reader(repaired, separator)
+  (reader.next() catch _ { return false }) and reader.row.size > 1
 }
 
 // Two ditto marks read as the quotes around one cell, which gives a trainee someone else's answers.

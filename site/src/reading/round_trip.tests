@@ -1,0 +1,195 @@
+// Draws a quiz, writes its sheets in one of the many ways that a trainer might, and reads them
+// back. This covers what the claims take on trust: the cells, the headings and the spellings.
+import random { Rng }
+import ../rules/quiz { Option, Question, Quiz, Trainee }
+import ./pasted { Pasted }
+
+const topics: List<Text> = ["Gas", "Gas tests", "Signs; lights", "Égress"]
+const classes: List<Text> = ["May", "June 2", "June 20"]
+const names: List<Text> = ["Roe, Ana", "Ben \"Digger\" Li", "Zoë", "Trainee"]
+const wordings: List<Text> = ["", "Alarm, 6\" away?", "Stop;\nthen what?"]
+const option_wordings: List<Text> = ["Stay", "Stay, then leave", "No", "1", "\"Run\""]
+const letters: List<Text> = ["A", "B", "C", "D", "E", "F", "G", "H"]
+
+// A heading, and the cells under it.
+type Column = List<Text>
+
+fn pick(edit rng: Rng, among: [Text]) -> Text { among[rng.below(among.size)] }
+
+fn drawn_options(edit rng: Rng) -> List<Option> {
+  var left = copy option_wordings, options = List<Option>()
+  if rng.below(2) == 0 { return options }
+  rng.shuffle(edit left)
+  for choice in letters {
+    if rng.below(2) == 0 and left.pop() is some(wording) {
+      options.push(Option { choice, wording })
+    }
+  }
+
+  options
+}
+
+fn drawn_choice(edit rng: Rng, options: [Option]) -> Text {
+  if options.is_empty() {
+    return pick(edit rng, ["A", "B", "Z", "0", "9", "T", "F", "Y", "N"])
+  }
+
+  options[rng.below(options.size)].choice
+}
+
+fn drawn_quiz(edit rng: Rng) -> Quiz {
+  var numbers: List<Int> = [1, 2, 3, 10, 11, 21]
+  rng.shuffle(edit numbers)
+  var quiz = Quiz { questions: [], must_know: [], trainees: [], classes: [], pass_mark: 80 }
+  for number in numbers[..1 + rng.below(numbers.size)] {
+    options = drawn_options(edit rng)
+    topic = pick(edit rng, topics)
+    keyed = drawn_choice(edit rng, options)
+    quiz.questions.push(Question {
+      id: "Q{number}",
+      topic,
+      keyed,
+      wording: pick(edit rng, wordings),
+      options,
+    })
+  }
+
+  for seat in 0..1 + rng.below(5) {
+    var one = Trainee {
+      name: "{pick(edit rng, names)} {seat}",
+      class: pick(edit rng, classes),
+      answers: [],
+    }
+
+    for question in quiz.questions {
+      one.answers.push(
+        if rng.below(5) == 0 { none } else { drawn_choice(edit rng, question.options) }
+      )
+    }
+
+    if not quiz.classes.has(one.class) { quiz.classes.push(one.class) }
+    quiz.trainees.push(one)
+  }
+
+  quiz
+}
+
+fn spelled_id(edit rng: Rng, id: Str) -> Text {
+  id.replace("Q", pick(edit rng, ["Q", "", "q0", "Question "]))
+}
+
+// A name keeps its first spelling, so only the later ones vary.
+fn spelled_name(edit rng: Rng, name: Text, column: Column) -> Text {
+  if not column.has(name) { return name }
+  pick(edit rng, [name, name.upper_ascii(), name.replace(" ", "  ").replace("É", "e\u{301}")])
+}
+
+fn spelled_choice(edit rng: Rng, answer: Text?, question: Question) -> Text {
+  choice = answer else return pick(edit rng, ["", "-", "–", "—"])
+  words: List<Text> = ["True", "False", "Yes", "No"]
+  in_full = question.options.first_where(option => option.choice == choice)?.wording
+    else words.first_where(word => word.starts_with(choice))
+    else choice
+  pick(edit rng, [choice, choice.lower_ascii(), in_full, in_full.upper_ascii()])
+}
+
+// `flags` says which rows get a yes.
+fn key_columns(edit rng: Rng, questions: [Question], flags: [Bool]) -> List<Column> {
+  var ids: Column = [pick(edit rng, ["Question", "#", "Number", "ID", "q"])]
+  var keys: Column = [pick(edit rng, ["Answer", "key", "Correct", "correct_answer"])]
+  var yeses: Column = [pick(edit rng, ["Must know", "Must-know?", "CRITICAL"])]
+  var subjects: Column = ["Topic"]
+  for at, question in questions {
+    ids.push(spelled_id(edit rng, question.id))
+    keys.push(spelled_choice(edit rng, question.keyed, question))
+    subjects.push(spelled_name(edit rng, question.topic, subjects))
+    yeses.push(
+      pick(
+        edit rng,
+        if flags[at] { ["Yes", "y", "TRUE", "1", "x"] } else { ["No", "n", "FALSE", "0", ""] },
+      )
+    )
+  }
+
+  var columns: List<Column> = [ids, keys, yeses, subjects]
+  columns.push(
+    [pick(edit rng, ["Wording", "Text", "Question text"])] + questions.map(one => one.wording)
+  )
+  for letter in letters {
+    cells: Column = questions.map(
+      one => one.options.first_where(option => option.choice == letter)?.wording else ""
+    )
+    columns.push([pick(edit rng, [letter, "Option {letter}"])] + cells)
+  }
+
+  columns
+}
+
+fn answer_columns(edit rng: Rng, quiz: Quiz) -> List<Column> {
+  var intakes: Column = [pick(edit rng, ["Class", "intake", "Group", "Session", "Date"])]
+  for one in quiz.trainees { intakes.push(spelled_name(edit rng, one.class, intakes)) }
+
+  var columns: List<Column> = [intakes]
+  columns.push(
+    [pick(edit rng, ["Name", "Trainee", "Full name"])] + quiz.trainees.map(one => one.name)
+  )
+  columns.push([Text("Q100")] + quiz.trainees.map(_ => Text("A")))
+  for at, question in quiz.questions {
+    var column: Column = [spelled_id(edit rng, question.id)]
+    for one in quiz.trainees {
+      column.push(spelled_choice(edit rng, one.answers[at], question))
+    }
+
+    columns.push(column)
+  }
+
+  columns
+}
+
+fn written(edit rng: Rng, take columns: List<Column>, repeats_headings: Bool = false) -> Text {
+  rng.shuffle(edit columns)
+  separator = pick(edit rng, [",", "\t", ";"])
+  padding = pick(edit rng, ["", " ", "\u{a0}"])
+  var lines = List<Text>()
+  for row in 0..columns[0].size {
+    cells = columns.map(column => {
+      cell = column[row]
+      needs_quotes = cell.contains(separator) or cell.has('"') or cell.has('\n')
+      if needs_quotes { "\"{cell.replace("\"", "\"\"")}\"" } else { "{padding}{cell}{padding}" }
+    })
+
+    lines.push(cells.join(separator))
+    if rng.below(6) == 0 {
+      lines.push(separator.repeat(rng.below(2) * (columns.size - 1)))
+    }
+
+    if repeats_headings and rng.below(6) == 0 { lines.push(lines[0]) }
+  }
+
+  pick(edit rng, ["", "\u{feff}"]) + lines.join(pick(edit rng, ["\n", "\r\n", "\r"]))
+}
+
+test "a quiz reads back the same, however its sheets are written" (seed: u32) {
+  var rng = random.new(seed)
+  drawn = drawn_quiz(edit rng)
+  flags = drawn.questions.map(_ => rng.below(3) == 0)
+  key_text = written(edit rng, key_columns(edit rng, drawn.questions, flags))
+  answers_text = written(edit rng, answer_columns(edit rng, drawn), repeats_headings: true)
+  quiz = Pasted { key_text, answers_text }.read_quiz()
+
+  expect quiz.trainees == drawn.trainees and quiz.classes == drawn.classes
+  expect quiz.questions.size == drawn.questions.size
+  var must_know = List<Text>()
+  for at, question in drawn.questions {
+    if flags[at] and not must_know.has(question.topic) { must_know.push(question.topic) }
+    used = ["0", "9", "A", "B", "F", "N", "T", "Y", "Z"]
+      .filter(
+        choice => choice == question.keyed or drawn.trainees.any(one => one.chose(at, choice))
+      )
+      .map(choice => Option { choice })
+    expect quiz.questions[at]
+      == if question.options.is_empty() { Question { ..question, options: used } } else { question }
+  }
+
+  expect quiz.must_know == must_know
+}
