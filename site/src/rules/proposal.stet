@@ -14,6 +14,8 @@ pub table Kind | title: Str {
 pub data Proposal { chosen: Kind? = none, new_key: Text, first: Text, second: Text }
 
 pub fn Proposal.new(question: Question, rival: Rival?, recorded: Verdict?) -> Proposal {
+  claim (result.chosen is none) == (recorded is none)
+
   other = rival?.choice else question.keyed
   start = Proposal { new_key: other, first: question.keyed, second: other }
   match recorded else return start {
@@ -26,6 +28,17 @@ pub fn Proposal.new(question: Question, rival: Rival?, recorded: Verdict?) -> Pr
 
 // This is none if the new key is the old one, or the two answers are the same.
 pub fn Proposal.verdict(self, kind: Kind, question: Question) -> Verdict? {
+  // A card never previews or records another card's verdict.
+  claim match result {
+    some(:keep) => kind == :keep
+    some(:rekey(keyed)) => kind == :rekey and keyed == @new_key and keyed != question.keyed
+    some(:accept_two(one, other)) =>
+      kind == :accept_two and one == @first and other == @second and one != other
+    some(:withdraw) => kind == :withdraw
+    none =>
+      (kind == :rekey and @new_key == question.keyed) or (kind == :accept_two and @first == @second)
+  }
+
   match kind {
     :keep => :keep
     :rekey => if @new_key == question.keyed { none } else { :rekey(@new_key) }
