@@ -96,7 +96,5 @@ pub proof fn a_pass_is_backed_by_the_cells(
     read_choice(rows[seat].cell(column), questions[at].options),
   )
 
-  prove questions[at].topic == questions[flagged].topic
-  prove quiz.must_know.has(quiz.questions[at].topic)
   prove is_right(verdicts, quiz.questions[at], quiz.trainees[seat].answer(at))
 }

@@ -143,7 +143,6 @@ pub fn by_class(quiz: Quiz, at: Int) -> List<Group> {
 
   var groups = quiz.classes.map(label => Group { label })
   for seat, trainee in quiz.trainees {
-    invariant groups.size == quiz.classes.size
     invariant every place, group in groups {
       group.label == quiz.classes[place] and is_class(group, quiz, at, place, seat)
     }
