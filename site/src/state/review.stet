@@ -11,6 +11,12 @@ pub data Review { original: Pasted? = none, decisions: Map<Text, Decision> = Map
 pub Review is Json
 
 pub fn quiz_of(original: Pasted?) -> Quiz? {
+  claim if original is some(pasted) and pasted.read_quiz() succeeds {
+    result == pasted.read_quiz()
+  } else {
+    result is none
+  }
+
   (try original).read_quiz() catch _ { return none }
 }
 
