@@ -8,6 +8,12 @@ tried in Chromium.
     stet run --watch    # serves it at http://127.0.0.1:8080
     stet release        # proves, tests and writes the site to site/dist
 
+## An open question
+
+Should a key be refused if one choice's wording is another's letter, as when choice A is the fire
+class "B"? Today the cell "B" always means choice B, so such a question's answers have to be pasted
+as letters. Refusing would be safer for sheets of wordings, but would turn away sound ones.
+
 ## Using it
 
 1. **Quiz.** Paste the key and the answers from a spreadsheet, open CSV files, or try the sample.
@@ -35,10 +41,31 @@ The two sheets look like this. Wording, the lettered columns and Class are optio
 - **Each row of answers stands alone.** A resit doesn't replace an earlier sitting, since two people
   may share a name, and reassessments aren't recorded.
 
-## The rules
+## What's proved, and where each proof stops
 
-These are proved for every quiz and every set of verdicts, in site/src/rules/marking.stet,
-recount.stet, groups.stet and suspicion.stet.
+Each rule in these lists is proved for every quiz and every set of verdicts. A proof says nothing of
+a call that panics or runs out of memory.
+
+### Reading the sheets
+
+If the page accepts the sheets:
+
+- A topic is must-know just if one of its rows in the key says yes. Each row gives one question,
+  with that row's topic and answer, and no two questions have the same number.
+- Each row of answers gives one trainee, under that row's name, unless it repeats the headings. Each
+  answer comes from that row's cell in the only column for its question. It's blank just if that
+  cell is empty or a dash.
+- If the key words a question's choices, a cell is only read as a choice that has that letter or
+  that wording.
+- Nobody passes with a wrong or blank cell under a must-know question that isn't withdrawn.
+
+These proofs start from the cells. Splitting the text into cells is only tested. So are which
+spellings mean the same heading, number, topic or choice; reading a question's number, wording and
+choices, and a trainee's class; and that a sound sheet is accepted. A test writes drawn quizzes out
+in many ways and reads them back. No check can notice a cell that's left out of a row, if a later
+column that isn't counted has something that looks like a choice.
+
+### Marks and reassessment
 
 - A score is the count of a trainee's original answers that the verdicts accept, out of the
   questions that aren't withdrawn. The corrected results have such a score for each trainee.
@@ -48,17 +75,46 @@ recount.stet, groups.stet and suspicion.stet.
   anyone if the whole quiz is withdrawn. Otherwise, everyone who doesn't fail passes.
 - Whoever passes gave an accepted answer on every must-know topic.
 - The list to reassess has exactly those who haven't passed, with those who lost a pass first.
-  Each has the whole quiz to sit, or else all their missed and untested topics.
+  Someone has lost a pass just if they passed before, and now fail or are on hold.
+- Someone sits the whole quiz again just if they're under the pass mark, or no question is left.
+  Anyone else sits all their missed and untested must-know topics, and no others.
+- A report's row has its trainee's own name, scores and results, and says that a pass was lost or
+  gained just if it was.
+
+The rest of a row is only tested: its percentage, and the words for why and what to sit.
+
+### Verdicts
+
+- The verdicts that count are exactly those that are recorded. Recording one or taking it back
+  changes no other, and doesn't change what was pasted.
+- A preview has everyone's marks as they'd be with no verdict on the question, and as they will be
+  with this one. Each card offers its own kind of verdict, and none starts out chosen unless one is
+  recorded.
+- A verdict and its reason outlast a new paste just if the question has the same number, answer,
+  topic, wording and worded choices, and still has any choice that the verdict names. The list for
+  the warning has exactly those that are dropped.
+
+### The queue
+
+- It has each question once. A question is suspect just if it meets one of the three rules in the
+  next section.
+- Suspects on must-know topics come first, then the other suspects, and then the rest. Each part is
+  in the key's order.
 - With four or more trainees, each question's strongest group has at least four people, and a
   question that everyone missed is always suspect.
 - Each trainee is in exactly one of a question's strength groups, and nobody is in a weaker group
-  than someone with the same or a lower score on the other questions.
+  than someone with the same or a lower score on the other questions. A class's group has just that
+  class's trainees.
 
-The rest is only tested: reading the sheets (which includes finding the must-know topics), just
-where one strength group ends and the next begins, finding the other suspects, the queue's order,
-that a preview matches the verdict once it's recorded, saving, and all that the page draws or
-downloads. Tests also measure that no entry in a table of trainees is cut off, on screen or at A4's
-width. The rest of a printout has only been looked at.
+Slow models test the rest: just where one strength group ends and the next begins, the formula for
+chi-squared, which signs and which drop are shown, and the suggested answer. That each trainee's
+class is in the quiz's list is checked at run time.
+
+### The page
+
+That the page passes the right values to these rules is only tested, as are saving, working in two
+tabs, and all that it draws or downloads. Tests also measure that no entry in a table of trainees is
+cut off, on screen or at A4's width. The rest of a printout has only been looked at.
 
 ## What makes a question suspect
 
@@ -77,9 +133,9 @@ that they're few. A question is suspect if any of these holds:
 
 - At least 40% of the strongest group missed it.
 - Two or more of the strongest missed it, and the weakest group did at least 25 points better.
-- Right answers fell by at least 30 points in one class, or from one class on, and that's unlikely
-  to be luck (a chi-squared over 6.63). Classes are in the order that they appear, unless you drag
-  them.
+- Right answers fell by at least 30 points in one class, or from one class on, compared with all
+  the earlier classes, and that's unlikely to be luck (a chi-squared over 6.63). Classes are in the
+  order that they appear, unless you drag them.
 
 These are leads. They can't tell a bad question from a gap in the training, so the page never picks
 a verdict.
@@ -87,6 +143,11 @@ a verdict.
 ## Other things you might notice
 
 - One "yes" in the key makes its whole topic must-know.
+- A sheet is refused, with the reason, if it has a cell beyond the last heading, ditto marks that
+  join two rows, or two columns for Answer, Topic or Must know. A quiz that was saved with such a
+  fault opens at the form, and mending it drops its verdicts, with a warning first.
+- An answer may be a choice's wording. Capitals count only where they tell two choices apart, and a
+  wording that could be either is refused.
 - Percentages are rounded down, so a score under the pass mark never looks as if it met it.
 - The "original" results are recounted too, from the original key and the current pass mark.
 - The browser holds one quiz: the pasted text, its settings and the verdicts, but no scores.
