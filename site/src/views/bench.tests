@@ -1,5 +1,7 @@
 import test_tabs { css, open_tab, role }
-import ./steps { decide, key_text, open_question, open_sample, open_small_quiz, paste_over }
+import ./steps {
+  decide, key_text, open_question, open_sample, open_small_quiz, paste_over, rows_in,
+}
 
 with test_tabs
 
@@ -105,4 +107,19 @@ test "two tabs that decide different questions keep each other's verdicts" {
   expect tab.texts(css(".suspect .status")) == ["Withdrawn", "Key changed to B"]
   other.reload()
   expect other.texts(css(".suspect .status")) == ["Withdrawn", "Key changed to B"]
+}
+
+test "a changed key still counts for a class in which nobody chose it" {
+  tab = open_small_quiz()
+  decide(tab, "Change the key")
+  tab.click("Quiz")
+  paste_over(tab, "Trainees' answers", "Name,Class,1,2,3,4,5\nGus,July,A,A,A,A,A")
+  tab.click("Save and recount")
+  tab.click("Reassess")
+  expect rows_in(tab, ".urgent") == ["Gus | July | Fail 80% | Missed Gas | Gas"]
+  tab.click("Gus")
+  expect tab.texts(css(".answer-sheet .mark.failed")) == ["Should be B"]
+  tab.click("Close")
+  tab.click("Questions")
+  expect tab.value("New key") == "B" and tab.texts(css(".rekey .tally")) == ["0 pass 1 fail"]
 }

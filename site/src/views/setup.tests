@@ -1,5 +1,6 @@
 import test_tabs { css, open_tab }
-import ./steps { answers_text, key_text, open_question, open_small_quiz, paste_over }
+import ../reading/pasted { Pasted }
+import ./steps { answers_text, key_text, open_question, open_saved, open_small_quiz, paste_over }
 
 with test_tabs
 
@@ -89,4 +90,12 @@ test "classes are charted in the order that they were put in" {
   tab.click("Save and recount")
   open_question(tab, "Q5")
   expect tab.texts(css(".class-chart .bar, .class-chart small")) == ["33%", "June", "100%", "May"]
+}
+
+test "mending a saved sheet of answers keeps the verdicts and their reasons" {
+  tab = open_saved(Pasted { key_text, answers_text: answers_text + "\nGus,June,A" })
+  paste_over(tab, "Trainees' answers", answers_text)
+  tab.click("Save and recount")
+  tab.click("Results")
+  expect tab.texts(css(".decisions li")) == ["Q1 · Gas Withdrawn Vague"]
 }

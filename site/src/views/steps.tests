@@ -1,5 +1,8 @@
 // What the page tests share.
+import json
 import test_tabs { BrowserTab, css, open_tab, role }
+import ../reading/pasted { Pasted }
+import ../state/review { Decision, Review }
 
 // Q1 is the only question on Gas, which is must-know. Q2 is keyed A, though B is right.
 pub const key_text = """
@@ -29,6 +32,16 @@ pub fn open_quiz(answer_key: Str, answers: Str) -> BrowserTab {
   tab.paste("Answer key", answer_key)
   tab.paste("Trainees' answers", answers)
   tab.click("Find suspect questions")
+  tab
+}
+
+// Opens what an earlier version of the page saved, with Q1 withdrawn. It may be refused today.
+pub fn open_saved(pasted: Pasted) -> BrowserTab {
+  var saved = Review { original: pasted }
+  saved.decide("Q1", Decision { verdict: :withdraw, reason: "Vague" })
+  tab = open_tab("/")
+  tab.store(:local, "review", json.encode(saved))
+  tab.reload()
   tab
 }
 
