@@ -1,5 +1,6 @@
 // All that's saved: what was pasted, and what was decided. There are no scores here to go stale.
 import json { Json }
+import ../reading/answer_key { read_key }
 import ../reading/pasted { Pasted }
 import ../rules/quiz { Question, Quiz }
 import ../rules/verdict { Verdict, Verdicts, has_choices }
@@ -102,6 +103,14 @@ pub fn Review.load(edit self, entered: Pasted) {
       not @decisions.has(id)
     } else {
       @decisions.get(id) == (old @decisions).get(id)
+    }
+  }
+
+  // The harm to rule out is a class that's marked by a key which the trainer has corrected. So no
+  // change to the answers costs a verdict.
+  claim if (old @original)?.key_text == entered.key_text and read_key(entered.key_text) succeeds {
+    every question in read_key(entered.key_text).questions {
+      @decisions.get(question.id) == (old @decisions).get(question.id)
     }
   }
 
