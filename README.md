@@ -90,9 +90,9 @@ The rest of a row is only tested: its percentage, and the words for why and what
 - A preview has everyone's marks as they'd be with no verdict on the question, and as they will be
   with this one. Each card offers its own kind of verdict, and none starts out chosen unless one is
   recorded.
-- A verdict and its reason outlast a new paste just if the question has the same number, answer,
-  topic, wording and worded choices, and still has any choice that the verdict names. The list for
-  the warning has exactly those that are dropped.
+- A verdict and its reason outlast a new paste just if both keys can be read, and give the question
+  the same number, answer, topic, wording and worded choices. So no change to the answers costs a
+  verdict. The list for the warning has exactly those that are dropped.
 
 ### The queue
 
@@ -144,8 +144,9 @@ a verdict.
 
 - One "yes" in the key makes its whole topic must-know.
 - A sheet is refused, with the reason, if it has a cell beyond the last heading, ditto marks that
-  join two rows, or two columns for Answer, Topic or Must know. A quiz that was saved with such a
-  fault opens at the form, and mending it drops its verdicts, with a warning first.
+  join two rows, or two columns for Answer, Topic or Must know.
+- If a saved sheet is refused today, the quiz opens at the form. Mending its answers keeps the
+  verdicts. Mending its key drops them, with a warning first.
 - An answer may be a choice's wording. Capitals count only where they tell two choices apart, and a
   wording that could be either is refused.
 - Percentages are rounded down, so a score under the pass mark never looks as if it met it.

@@ -23,28 +23,22 @@ pub fn accepts(verdicts: Verdicts, question: Question, answer: Text?) -> Bool {
   }
 }
 
-pub spec fn has_choices(question: Question, verdict: Verdict) -> Bool {
-  match verdict {
-    :rekey(keyed) => offers(question, keyed)
-    :accept_two(first, second) => offers(question, first) and offers(question, second)
-    else => true
+// A question's choices, with any that its verdict names. If the key doesn't word them, a verdict
+// may name one that none of today's trainees chose.
+pub fn choices_under(verdicts: Verdicts, question: Question) -> List<Text> {
+  claim every choice: Text {
+    result.has(choice) == (question.choices().has(choice) or accepts(verdicts, question, choice))
   }
-}
 
-spec fn offers(question: Question, choice: Text) -> Bool {
-  any option in question.options { option.choice == choice }
-}
-
-// Whether the question has each choice that this names.
-pub fn Verdict.fits(self, question: Question) -> Bool {
-  claim result == has_choices(question, self)
-
-  choices = question.choices()
-  match self {
-    :keep | :withdraw => true
-    :rekey(keyed) => choices.has(keyed)
-    :accept_two(first, second) => choices.has(first) and choices.has(second)
+  accepted: List<Text> = match verdicts.get(question.id) else :keep {
+    :keep => [question.keyed]
+    :rekey(keyed) => [keyed]
+    :accept_two(first, second) => [first, second]
+    :withdraw => []
   }
+
+  listed = question.choices()
+  (listed + accepted.filter(choice => not listed.has(choice))).sorted()
 }
 
 pub fn Verdict.label(self) -> Text {

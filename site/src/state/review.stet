@@ -3,7 +3,7 @@ import json { Json }
 import ../reading/answer_key { read_key }
 import ../reading/pasted { Pasted }
 import ../rules/quiz { Question, Quiz }
-import ../rules/verdict { Verdict, Verdicts, has_choices }
+import ../rules/verdict { Verdict, Verdicts }
 
 pub data Decision { verdict: Verdict, reason: Text = "" }
 
@@ -49,48 +49,29 @@ spec fn is_otherwise_unchanged(now: Review, before: Review, id: Str) -> Bool {
   }
 }
 
-// A verdict outlasts a new paste if its question is written as it was, and still has the choices
-// that the verdict names.
-spec fn outlasts(id: Text, verdict: Verdict, before: Quiz?, after: Quiz?) -> Bool {
-  (some(earlier), some(later)) = (before, after) else return false
-  any now in later.questions {
-    now.id == id
-      and has_choices(now, verdict)
-      and any was in earlier.questions { is_unedited(was, now) }
-  }
-}
-
-spec fn is_unedited(was: Question, now: Question) -> Bool {
-  was.id == now.id
-    and was.keyed == now.keyed
-    and was.topic == now.topic
-    and was.wording == now.wording
-    and was.options.filter(one => one.wording != "") == now.options.filter(one => one.wording != "")
+// A verdict outlasts a new paste if both keys have its question, written in just the same way.
+spec fn outlasts(id: Text, before: Pasted?, after: Pasted) -> Bool {
+  saved = before else return false
+  earlier = read_key(saved.key_text) catch _ { return false }
+  later = read_key(after.key_text) catch _ { return false }
+  any question in later.questions { question.id == id and earlier.questions.has(question) }
 }
 
 // The ids of the verdicts that wouldn't carry over to a new paste, since their question has changed
 // or gone.
 pub fn Review.outdated_by(self, entered: Pasted) -> List<Text> {
   claim every id: Text {
-    result.has(id)
-      == (@decisions.get(id) is some(decision)
-        and not outlasts(id, decision.verdict, quiz_of(@original), quiz_of(entered)))
+    result.has(id) == (@decisions.has(id) and not outlasts(id, @original, entered))
   }
 
-  before = quiz_of(@original)?.questions else []
-  after = quiz_of(copy entered)?.questions else []
-  var outdated = List<Text>()
-  for id, decision in @decisions {
-    stands = after.any(question => {
-      question.id == id
-        and decision.verdict.fits(question)
-        and before.any(earlier => is_same(earlier, question))
-    })
+  before = @original.map(questions_in) else []
+  unedited = questions_in(entered).filter(question => before.has(question))
+  @decisions.keys().filter(id => not unedited.any(question => question.id == id))
+}
 
-    if not stands { outdated.push(id) }
-  }
-
-  outdated
+// A key that's refused has no question that a verdict could be matched with.
+fn questions_in(pasted: Pasted) -> List<Question> {
+  (read_key(pasted.key_text) catch _ { return [] }).questions
 }
 
 pub fn Review.load(edit self, entered: Pasted) {
@@ -117,15 +98,4 @@ pub fn Review.load(edit self, entered: Pasted) {
   outdated = @outdated_by(entered)
   @decisions.retain((id, _) => not outdated.has(id))
   @original = entered
-}
-
-// Options with no wording are gathered from the answers, so a new class may add to them.
-fn is_same(first: Question, second: Question) -> Bool {
-  claim result == is_unedited(first, second)
-
-  as_written(first) == as_written(second)
-}
-
-fn as_written(question: Question) -> Question {
-  Question { ..question, options: question.options.filter(option => not option.wording.is_empty()) }
 }

@@ -19,8 +19,8 @@ test "a verdict is dropped if its question has a new key, or has gone" {
   expect verdicts_after(Pasted { ..first_paste, key_text: changed }) == ["Q1"]
 }
 
-test "a verdict is dropped if it names a choice that's no longer there" {
-  expect verdicts_after(Pasted { key_text, answers_text: "Name,1,2\nAna,A,A" }) == ["Q2"]
+test "a verdict stands though nobody now makes the choice that it names" {
+  expect verdicts_after(Pasted { key_text, answers_text: "Name,1,2\nAna,A,A" }) == ["Q1", "Q2"]
 }
 
 const worded_key = """

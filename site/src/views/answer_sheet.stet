@@ -2,7 +2,7 @@
 import widgets/dialog
 import ../report/wording
 import ../rules/quiz { Question, Quiz }
-import ../rules/verdict { accepts, is_withdrawn }
+import ../rules/verdict { accepts, choices_under, is_withdrawn }
 import ../state/store
 import ./outcome_badge { OutcomeBadge }
 
@@ -47,7 +47,8 @@ pub view AnswerSheet(quiz: Quiz) {
 }
 
 view Answer(question: Question, answer: Text?, is_must_know: Bool) {
-  live accepted = question.choices().filter(choice => accepts(store.verdicts, question, choice))
+  live accepted = choices_under(store.verdicts, question)
+    .filter(choice => accepts(store.verdicts, question, choice))
 
   <li>
     <b>"{answer else "–"} "</b>

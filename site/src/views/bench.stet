@@ -4,7 +4,7 @@ import ../rules/proposal { Kind, Proposal }
 import ../rules/quiz { Question, Quiz }
 import ../rules/recount { Result, what_if }
 import ../rules/suspicion { Finding }
-import ../rules/verdict { Verdict }
+import ../rules/verdict { Verdict, choices_under }
 import ../state/review { Decision }
 import ../state/screens
 import ../state/store
@@ -86,7 +86,7 @@ view VerdictCard(kind: Kind, question: Question, results: List<Result>, edit off
     <div class="terms"><Terms kind={kind} question={question} offer={edit @offer}/></div>
     if not results.is_empty() {
       <Forecast results={results}/>
-    } else if question.options.size < 2 {
+    } else if choices_under(store.verdicts, question).size < 2 {
       <p class="muted">
         "Nobody chose anything else. To pick another answer, list the choices in the key."
       </p>
@@ -97,20 +97,22 @@ view VerdictCard(kind: Kind, question: Question, results: List<Result>, edit off
 }
 
 view Terms(kind: Kind, question: Question, edit offer: Proposal) {
+  live choices = choices_under(store.verdicts, question)
+
   match kind {
     :keep => "{question.keyed} stays the right answer"
     :rekey => {
       "from {question.keyed} to"
       <Picker
         label="New key"
-        choices={question.choices().filter(it => it != question.keyed)}
+        choices={@choices.filter(it => it != question.keyed)}
         choice={edit @offer.new_key}
       />
     }
     :accept_two => {
-      <Picker label="First answer" choices={question.choices()} choice={edit @offer.first}/>
+      <Picker label="First answer" choices={@choices} choice={edit @offer.first}/>
       "and"
-      <Picker label="Second answer" choices={question.choices()} choice={edit @offer.second}/>
+      <Picker label="Second answer" choices={@choices} choice={edit @offer.second}/>
     }
     :withdraw => "It counts for nobody"
   }
