@@ -99,3 +99,12 @@ test "mending a saved sheet of answers keeps the verdicts and their reasons" {
   tab.click("Results")
   expect tab.texts(css(".decisions li")) == ["Q1 · Gas Withdrawn Vague"]
 }
+
+test "the sample doesn't replace a saved quiz that needs mending without asking" {
+  tab = open_saved(Pasted { key_text, answers_text: answers_text + "\nGus,June,A" })
+  saved = tab.stored(:local, "review")
+  tab.click("Try the sample quiz")
+  expect tab.stored(:local, "review") == saved
+  tab.click("Replace it")
+  expect tab.is_visible("4 suspect questions")
+}
