@@ -15,6 +15,8 @@ import ./views/welcome { Welcome }
 
 const config = site.Config { base: "./" }
 
+claim before store.clear() { dialog.confirm returned true }
+
 view Page() {
   <Masthead/>
   <main>

@@ -108,3 +108,23 @@ test "the sample doesn't replace a saved quiz that needs mending without asking"
   tab.click("Replace it")
   expect tab.is_visible("4 suspect questions")
 }
+
+test "no one press on the form's screen changes a saved quiz, even one that needs mending" {
+  set_time_limit(120s)
+  tab = open_saved(
+    each(
+      Pasted { key_text, answers_text },
+      Pasted { key_text, answers_text: "Name" },
+      Pasted { key_text: "Question", answers_text },
+    )
+  )
+  saved = tab.stored(:local, "review")
+  tab.click("Quiz")
+  labels = tab.texts(css(".welcome button, .setup > .row button:enabled"))
+  expect not labels.is_empty()
+  for label in labels {
+    tab.click(label)
+    expect tab.stored(:local, "review") == saved
+    tab.press("escape")
+  }
+}
