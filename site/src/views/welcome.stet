@@ -14,7 +14,8 @@ const shown = 6
 action open_sample() {
   skip if running
 
-  if setup.is_changed
+  // The welcome also shows above a saved quiz whose sheet is refused.
+  if (setup.is_changed or store.original is not none)
       and not await dialog.confirm(
         "Replace what you've entered with the sample?",
         accept: "Replace it",
