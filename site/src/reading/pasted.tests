@@ -65,6 +65,10 @@ test "a row that has slipped to the right is refused, though a spreadsheet pads 
   expect problem_with("Name\t1\t2\t\nAna\tB\tT\t") == "none"
 }
 
+test "two classes may each bring headings that a spreadsheet has padded" {
+  expect problem_with("Name\t1\t2\t\nAna\tB\tT\t\nName\t1\t2\t\nBen\tA\tT\t") == "none"
+}
+
 test "ditto marks never give one trainee another's answers, or hide a trainee" {
   text = each(
     "Name,Class,1,2\nAna,May,B,T\nBen,\",A,T\nCy,\",B,T",
