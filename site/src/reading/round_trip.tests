@@ -147,6 +147,7 @@ fn answer_columns(edit rng: Rng, quiz: Quiz) -> List<Column> {
 }
 
 fn written(edit rng: Rng, take columns: List<Column>, repeats_headings: Bool = false) -> Text {
+  if rng.below(2) == 0 { columns.push(List.filled(columns[0].size, Text(""))) }
   rng.shuffle(edit columns)
   separator = pick(edit rng, [",", "\t", ";"])
   padding = pick(edit rng, ["", " ", "\u{a0}"])
