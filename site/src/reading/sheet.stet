@@ -23,15 +23,14 @@ pub fn read_sheet(text: Str) -> Sheet {
 
   // A spreadsheet pads its headings with blanks, to the width of its widest row.
   first = rows.remove(0)
-  headings = first.cells[..first.width()]
   for row in rows {
     // A stray separator pushes each later cell into the wrong column.
-    if row.width() > headings.size {
+    if row.width() > first.width() {
       fail row.problem("it has more cells than there are headings.")
     }
   }
 
-  Sheet { headings, rows }
+  Sheet { headings: first.cells, rows }
 }
 
 fn read_rows(text: Str) -> List<Row> {
