@@ -65,6 +65,12 @@ test "a row that has slipped to the right is refused, though a spreadsheet pads 
   expect problem_with("Name\t1\t2\t\nAna\tB\tT\t") == "none"
 }
 
+test "a row with a cell too few or too many is refused, though every answer looks like a choice" {
+  expect problem_with("Name,1,2,Score\nAna,B,1") != "none"
+  expect problem_with("Name,1,2,Notes\nRoe, B,A,T,") != "none"
+  expect problem_with("Name,1,2\nRoe, B,A,") != "none"
+}
+
 test "two classes may each bring headings that a spreadsheet has padded" {
   expect problem_with("Name\t1\t2\t\nAna\tB\tT\t\nName\t1\t2\t\nBen\tA\tT\t") == "none"
 }
