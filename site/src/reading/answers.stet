@@ -30,12 +30,13 @@ spec fn has_one_column(sheet: Sheet, question: Question) -> Bool {
 }
 
 spec fn is_trainee_in(trainee: Trainee, sheet: Sheet, row: Row, questions: [Question]) -> Bool {
-  trainee.name == row.cell(sheet.column(name_headings))
+  row.cells.size == sheet.headings.size
+    and trainee.name == row.cell(sheet.column(name_headings))
     and trainee.answers.size == questions.size
     and every at, question in questions {
       every column, heading in sheet.headings {
         if question_id(heading) == question.id {
-          column < row.cells.size and is_answer_in(trainee.answers[at], row.cell(column), question)
+          is_answer_in(trainee.answers[at], row.cell(column), question)
         }
       }
     }
