@@ -52,9 +52,9 @@ If the page accepts the sheets:
 
 - A topic is must-know just if one of its rows in the key says yes. Each row gives one question,
   with that row's topic and answer, and no two questions have the same number.
-- Each row of answers gives one trainee, under that row's name, unless it repeats the headings. Each
-  answer comes from that row's cell in the only column for its question. It's blank just if that
-  cell is empty or a dash.
+- Each row of answers gives one trainee, under that row's name, unless it repeats the headings. It
+  has just as many cells as the row of headings. Each answer comes from that row's cell in the only
+  column for its question. It's blank just if that cell is empty or a dash.
 - If the key words a question's choices, a cell is only read as a choice that has that letter or
   that wording.
 - Nobody passes with a wrong or blank cell under a must-know question that isn't withdrawn.
@@ -62,8 +62,7 @@ If the page accepts the sheets:
 These proofs start from the cells. Splitting the text into cells is only tested. So are which
 spellings mean the same heading, number, topic or choice; reading a question's number, wording and
 choices, and a trainee's class; and that a sound sheet is accepted. A test writes drawn quizzes out
-in many ways and reads them back. No check can notice a cell that's left out of a row, if a later
-column that isn't counted has something that looks like a choice.
+in many ways and reads them back. A row that has both lost a cell and gained one isn't noticed.
 
 ### Marks and reassessment
 

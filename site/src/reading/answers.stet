@@ -60,11 +60,11 @@ fn answers_in(sheet: Sheet, questions: [Question]) -> Answers {
   for done, row in rows {
     invariant trainees.size == done
     invariant every seat, trainee in trainees {
-      trainee.name == rows[seat].cell(name_column)
+      rows[seat].cells.size == sheet.headings.size
+        and trainee.name == rows[seat].cell(name_column)
         and trainee.answers.size == questions.size
         and every at, column in columns {
-          column < rows[seat].cells.size
-            and is_answer_in(trainee.answers[at], rows[seat].cell(column), questions[at])
+          is_answer_in(trainee.answers[at], rows[seat].cell(column), questions[at])
         }
     }
 
@@ -83,9 +83,10 @@ fn answers_in(sheet: Sheet, questions: [Question]) -> Answers {
       )
     }
 
-    // There's no telling which cell was left out, so any of the answers could be out of place.
-    if columns.any(column => column >= row.cells.size) {
-      fail row.problem("{name} has too few answers. Put a dash for each blank.")
+    // There's no telling which cell was left out or added, so any answer could be out of place.
+    if row.cells.size != sheet.headings.size {
+      cells = row.cells.size.with_noun("cell", "cells")
+      fail row.problem("{name} has {cells}, but needs {sheet.headings.size}, counting blank ones.")
     }
 
     trainees.push(Trainee { name, class, answers: read_row(row, columns, questions) })

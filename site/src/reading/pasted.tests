@@ -33,7 +33,7 @@ test "each mistake in the answers is explained" {
   expect problem_with("Name,1,2\n,A,T") == "Row 2: the name is missing."
   expect problem_with("Name,Class,1,2\nAna,,A,T") == "Row 2: Ana has no class."
   expect problem_with("Name,1,2\nAna,A")
-    == "Row 2: Ana has too few answers. Put a dash for each blank."
+    == "Row 2: Ana has 2 cells, but needs 3, counting blank ones."
   expect problem_with("Name,1,2\nAna,C,T").starts_with("Row 2: “C” isn't a choice for Q1.")
   expect problem_with("Name,1,2\nAna,A,T\nana,B,T")
     .starts_with("Row 3: ana is in this class twice.")
@@ -66,9 +66,10 @@ test "a row that has slipped to the right is refused, though a spreadsheet pads 
 }
 
 test "a row with a cell too few or too many is refused, though every answer looks like a choice" {
-  expect problem_with("Name,1,2,Score\nAna,B,1") != "none"
-  expect problem_with("Name,1,2,Notes\nRoe, B,A,T,") != "none"
-  expect problem_with("Name,1,2\nRoe, B,A,") != "none"
+  expect problem_with("Name,1,2,Score\nAna,B,1")
+    == "Row 2: Ana has 3 cells, but needs 4, counting blank ones."
+  expect problem_with("Name,1,2,Notes\nRoe, B,A,T,").starts_with("Row 2: Roe has 5 cells")
+  expect problem_with("Name,1,2\nRoe, B,A,").starts_with("Row 2: Roe has 4 cells")
 }
 
 test "two classes may each bring headings that a spreadsheet has padded" {

@@ -9,7 +9,7 @@ test "the form says what it read, and goes on only once both sheets and the pass
   tab.paste("Answer key", key_text)
   expect tab.is_disabled("Find suspect questions")
   tab.paste("Trainees' answers", answers_text + "\nGus,June,A")
-  expect tab.texts(css(".alert")) == ["Row 8: Gus has too few answers. Put a dash for each blank."]
+  expect tab.texts(css(".alert")) == ["Row 8: Gus has 3 cells, but needs 7, counting blank ones."]
   expect tab.is_disabled("Find suspect questions")
   paste_over(tab, "Trainees' answers", answers_text)
   expect tab.texts(css(".reading > p")) == [
