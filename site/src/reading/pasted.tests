@@ -86,6 +86,11 @@ test "ditto marks never give one trainee another's answers, or hide a trainee" {
     == "Row 3: a ditto mark runs it into a later row. Write the cell out in full."
 }
 
+test "stray quotes that join rows are refused, whatever is beside them" {
+  expect problem_with("Name,Class,1,2\nAna,May,B,T\nBen,\" ,A,T\nCy,\",B,T") != "none"
+  expect problem_with("Name,1,2,Notes\nAna,B,T,\"Late\nBen,A,T,\nCy,B,T,Boots 11\"") != "none"
+}
+
 test "a quoted cell may have several lines" {
   expect quiz_from("Name,Notes,1,2\nAna,\"Late,\nand left early\n\",B,T").trainees[0].answer(0)
     == "B"
