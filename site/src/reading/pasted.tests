@@ -91,6 +91,20 @@ test "stray quotes that join rows are refused, whatever is beside them" {
   expect problem_with("Name,1,2,Notes\nAna,B,T,\"Late\nBen,A,T,\nCy,B,T,Boots 11\"") != "none"
 }
 
+test "no two stray quotes, wherever they are, lose a trainee or move an answer" {
+  sound = "Name,Class,1,2,Notes\nAna,May,B,T,Late\nBen,May,A,F,\nCy,June,B,-,Ill"
+    .replace(",", each(",", "\t"))
+    .replace("\n", each("\n", "\r\n", "\r"))
+  answers = quiz_from(sound).trainees.map(one => one.answers)
+  for second in 0..=sound.size {
+    for first in 0..=second {
+      text = [sound[..first], sound[first..second], sound[second..]].join("\"")
+      quiz = quiz_from(text) catch _ { continue }
+      expect quiz.trainees.map(one => one.answers) == answers
+    }
+  }
+}
+
 test "a quoted cell may have several lines" {
   expect quiz_from("Name,Notes,1,2\nAna,\"Late,\nand left early\n\",B,T").trainees[0].answer(0)
     == "B"
