@@ -87,8 +87,10 @@ test "ditto marks never give one trainee another's answers, or hide a trainee" {
 }
 
 test "stray quotes that join rows are refused, whatever is beside them" {
-  expect problem_with("Name,Class,1,2\nAna,May,B,T\nBen,\" ,A,T\nCy,\",B,T") != "none"
-  expect problem_with("Name,1,2,Notes\nAna,B,T,\"Late\nBen,A,T,\nCy,B,T,Boots 11\"") != "none"
+  expect problem_with("Name,Class,1,2\nAna,May,B,T\nBen,\" ,A,T\nCy,\",B,T")
+    == "Row 3: a ditto mark runs it into a later row. Write the cell out in full."
+  expect problem_with("Name,1,2,Notes\nAna,B,T,\"Late\nBen,A,T,\nCy,B,T,Boots 11\"")
+    == "Row 2: a quote runs it into a later row. Put each cell on one line."
 }
 
 test "no two stray quotes, wherever they are, lose a trainee or move an answer" {

@@ -39,8 +39,14 @@ fn read_rows(text: Str) -> List<Row> {
   var reader = csv.reader(repaired, separator), rows = List<Row>()
   while reader.next() {
     row = Row { number: reader.row_number, cells: reader.row.map(cell => Text(unicode.trim(cell))) }
-    if reader.row.any(cell => joins_rows(cell, separator)) {
-      fail row.problem("a ditto mark runs it into a later row. Write the cell out in full.")
+    for at, cell in reader.row {
+      if is_between_dittos(cell, separator) {
+        fail row.problem("a ditto mark runs it into a later row. Write the cell out in full.")
+      }
+
+      if holds_rows(cell, separator, at, reader.row.size - 1 - at) {
+        fail row.problem("a quote runs it into a later row. Put each cell on one line.")
+      }
     }
 
     if row.width() > 0 { rows.push(row) }
@@ -64,12 +70,22 @@ fn splits_headings(text: Str, separator: csv.Separator) -> Bool {
 
 // Two ditto marks read as the quotes around one cell, which gives a trainee someone else's answers.
 // Such a cell starts where one cell ended, and ends where another began.
-fn joins_rows(cell: Str, separator: u8) -> Bool {
+fn is_between_dittos(cell: Str, separator: u8) -> Bool {
   edges: [u8] = [separator, '\r', '\n']
-  (cell.has('\n') or cell.has('\r'))
-    and cell.has(separator)
-    and edges.has(cell[0])
-    and edges.has(cell[cell.size - 1])
+  bare = cell.replace(" ", "")
+  (bare.has('\n') or bare.has('\r'))
+    and bare.has(separator)
+    and edges.has(bare[0])
+    and edges.has(bare[bare.size - 1])
+}
+
+// Any two stray quotes in one column do the same. Then the cell's first line has the cells that
+// should come `after` it, and its last has those that come `before`, or some line is a whole row.
+fn holds_rows(cell: Str, separator: u8, before: Int, after: Int) -> Bool {
+  lines = cell.replace("\r", "\n").split('\n').list()
+  counts = lines.map(line => line.bytes.count(byte => byte == separator))
+  if counts.size < 2 { return false }
+  (counts.first() == after and counts.last() == before) or counts.has(before + after)
 }
 
 // Finds the column that has the earliest of `names` as its heading.
