@@ -24,6 +24,17 @@ test "one yes makes the whole topic must-know, however its other rows spell it" 
   expect found.must_know == ["Gas tests"]
 }
 
+test "a hyphen or an invisible character doesn't take a question out of its topic" {
+  spelling = each("Self rescuer", "Self\u{2011}rescuer", "Self-rescuer\u{200b}")
+  found = read_key(headings + "1,A,Self-rescuer,yes\n2,A,{spelling},")
+  expect found.questions[1].topic == "Self-rescuer"
+}
+
+test "a ditto mark isn't taken for a new topic" {
+  expect problem_with(headings + "1,A,Gas,yes\n2,A," + each(`","`, `"""",`, "”,"))
+    == "Row 3: Q2 has a ditto mark for its topic. Write it out in full."
+}
+
 test "each mistake in a key is explained, with its row" {
   expect problem_with(headings) == "This needs a row of headings, with rows under it."
   expect problem_with("Question,Answer,Topic,Must no\n1,A,Gas,yes")

@@ -86,6 +86,11 @@ test "ditto marks never give one trainee another's answers, or hide a trainee" {
     == "Row 3: a ditto mark runs it into a later row. Write the cell out in full."
 }
 
+test "a ditto mark isn't taken for a new class" {
+  expect problem_with("Name,Class,1,2\nAna,May,B,T\nBen,”,A,T")
+    == "Row 3: Ben has a ditto mark for a class. Write it out in full."
+}
+
 test "stray quotes that join rows are refused, whatever is beside them" {
   expect problem_with("Name,Class,1,2\nAna,May,B,T\nBen,\" ,A,T\nCy,\",B,T")
     == "Row 3: a ditto mark runs it into a later row. Write the cell out in full."
