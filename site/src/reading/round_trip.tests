@@ -81,7 +81,10 @@ fn spelled_id(edit rng: Rng, id: Str) -> Text {
 // A name keeps its first spelling, so only the later ones vary.
 fn spelled_name(edit rng: Rng, name: Text, column: Column) -> Text {
   if not column.has(name) { return name }
-  pick(edit rng, [name, name.upper_ascii(), name.replace(" ", "  ").replace("É", "e\u{301}")])
+  gap = pick(edit rng, [" ", "  ", "\u{a0}", "-", " - ", "\u{2011}", "–"])
+  unseen = pick(edit rng, ["", "\u{200b}", "\u{ad}", "\u{200e}"])
+  spelled = name.replace(" ", gap).replace("a", "a{unseen}")
+  pick(edit rng, [name, spelled, spelled.upper_ascii(), spelled.replace("É", "e\u{301}")])
 }
 
 fn spelled_choice(edit rng: Rng, answer: Text?, question: Question) -> Text {
