@@ -141,7 +141,8 @@ a verdict.
 
 ## Other things you might notice
 
-- One "yes" in the key makes its whole topic must-know.
+- One "yes" in the key makes its whole topic must-know. Capitals, dashes for spaces and invisible
+  characters don't make another topic or class.
 - A sheet is refused, with the reason, if it has a cell beyond the last heading, ditto marks that
   join two rows, or two columns for Answer, Topic or Must know.
 - If a saved sheet is refused today, the quiz opens at the form. Mending its answers keeps the

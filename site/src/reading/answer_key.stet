@@ -1,7 +1,7 @@
 // Reads the key, which has a row for each question.
 import ../rules/quiz { Option, Question }
 import ./sheet { Row, Sheet, is_one_of, read_sheet }
-import ./spelling { Names, fold_name, question_id, read_choice }
+import ./spelling { Names, fold_name, is_ditto, question_id, read_choice }
 
 const answer_headings: List<Str> = ["Answer", "Key", "Correct", "Correct answer"]
 const topic_headings: List<Str> = ["Topic"]
@@ -64,6 +64,10 @@ fn key_in(sheet: Sheet) -> AnswerKey {
 
     topic = topics.settle(row.cell(topic_column))
     if topic.is_empty() { fail row.problem("{id} has no topic.") }
+    if is_ditto(topic) {
+      fail row.problem("{id} has a ditto mark for its topic. Write it out in full.")
+    }
+
     is_must_know = read_yes(row.cell(must_know_column))
       else fail row.problem("“Must know” has to be yes, no or blank.")
     if is_must_know and not found.must_know.has(topic) { found.must_know.push(topic) }

@@ -2,7 +2,7 @@
 import unicode
 import ../rules/quiz { Question, Trainee }
 import ./sheet { Problem, Row, Sheet, is_one_of, read_sheet }
-import ./spelling { Names, question_id, read_choice, worded_as }
+import ./spelling { Names, is_ditto, question_id, read_choice, worded_as }
 
 const name_headings: List<Str> = ["Name", "Trainee", "Full name"]
 
@@ -77,6 +77,10 @@ fn answers_in(sheet: Sheet, questions: [Question]) -> Answers {
 
     class = classes.settle(if class_column is none { "Everyone" } else { row.cell(class_column) })
     if class.is_empty() { fail row.problem("{name} has no class.") }
+    if is_ditto(class) {
+      fail row.problem("{name} has a ditto mark for a class. Write it out in full.")
+    }
+
     if not seen.add((unicode.name_key(name), class)) {
       fail row.problem(
         "{name} is in this class twice. If they're two people, tell their names apart."

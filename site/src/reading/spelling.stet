@@ -69,8 +69,26 @@ pub fn Names.settle(edit self, name: Str) -> Text {
 
 pub spec fn Names.has_settled(self, name: Text) -> Bool { @spellings.get(fold_name(name)) == name }
 
-// Two names are the same if they differ only in their capitals and spacing.
-pub fn fold_name(name: Str) -> Text { unicode.name_key(unicode.words(name).join(" ")) }
+// Two names are the same if they differ only in capitals, spacing, dashes or what can't be seen.
+pub fn fold_name(name: Str) -> Text {
+  var seen = ""
+  for char in name.chars {
+    if unicode.is_default_ignorable(char) { continue }
+    seen.push_char(if unicode.category(char) == :dash_punctuation { ' ' } else { char })
+  }
+
+  unicode.name_key(unicode.words(seen).join(" "))
+}
+
+// Two ditto marks side by side read as the quotes around a separator, so those count too.
+const ditto_marks = "\"'“”„‘’\u{2033}\u{3003},; "
+
+// Whether a cell means "the same as above", and so isn't a name.
+pub fn is_ditto(cell: Str) -> Bool {
+  name = fold_name(cell)
+  rest = unicode.trim_where(name, char => ditto_marks.contains("{char}"))
+  name == "ditto" or (rest.is_empty() and not name.is_empty())
+}
 
 pub fn Names.all(self) -> List<Text> { @spellings.values() }
 
@@ -78,3 +96,4 @@ expect question_id(each("7", "q07", "Question 7", "Q 7")) == "Q7"
 expect question_id("gas-1") == "GAS-1"
 expect read_choice(each("t", "True"), []) == "T"
 expect read_choice(each("AB", "?", "é"), []) is none
+expect not is_ditto(each("-", "\"Gas\"", "7"))
