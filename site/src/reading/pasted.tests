@@ -52,6 +52,10 @@ test "a class that's added after the others were put in order goes last" {
     == ["May", "June", "July"]
 }
 
+test "a class keeps its place when sorting the sheet changes its first spelling" {
+  expect Pasted { class_order: ["May", "June"] }.in_order(["may", "June"]) == ["may", "June"]
+}
+
 test "a second row of headings is never taken for a trainee" {
   expect quiz_from("Name,1,2\nAna,A,T\nName,1,2\nBen,B,F").trainees.size == 2
   expect problem_with("Name,1,2\nAna,A,T\n{each("Name", "Trainee")},2,1\nBen,F,B")
