@@ -51,6 +51,14 @@ spec fn is_marked_alike(one: Question, other: Question) -> Bool {
 pub fn Pasted.in_order(self, classes: [Text]) -> List<Text> {
   claim is_permutation(result, classes)
 
+  // A class that the trainer placed never comes after a newer one, or one that wasn't placed.
+  spec placed = @class_order.map(class => fold_name(class))
+  claim every at in 1..result.size {
+    if placed.find(fold_name(result[at])) is some(place) {
+      placed.find(fold_name(result[at - 1])) is some(earlier) and earlier <= place
+    }
+  }
+
   classes.sorted_by(class => @class_order.find(class) else @class_order.size)
 }
 
