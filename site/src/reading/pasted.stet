@@ -59,7 +59,8 @@ pub fn Pasted.in_order(self, classes: [Text]) -> List<Text> {
     }
   }
 
-  classes.sorted_by(class => @class_order.find(class) else @class_order.size)
+  order = @class_order.map(class => fold_name(class))
+  classes.sorted_by(class => order.find(fold_name(class)) else order.size)
 }
 
 // If the key doesn't list a question's choices, they're its answer and whatever anyone chose.
