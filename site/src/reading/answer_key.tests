@@ -35,12 +35,11 @@ test "a ditto mark isn't taken for a new topic" {
     == "Row 3: Q2 has a ditto mark for its topic. Write it out in full."
 }
 
-test "whatever ditto marks stand for the row above, its question is must-know or is refused" {
+test "a key is refused whichever ditto marks stand for its topic" {
   ditto = each(`"`, `""""`, `" `, "''", "“", "”", "’’", "„", "\u{2033}", "\u{3003}", `-"-`, "Ditto")
   row = "2,A,{ditto},{each(ditto, "")}\n"
   text = headings + "1,A,Gas,yes\n" + row + each("", row.replace("2", "3"))
-  found = read_key(text.replace(",", each(",", "\t", ";"))) catch _ { return }
-  expect found.questions.all(question => question.topic == "Gas")
+  expect read_key(text.replace(",", each(",", "\t", ";"))) fails _
 }
 
 test "each mistake in a key is explained, with its row" {
