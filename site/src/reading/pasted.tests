@@ -140,3 +140,12 @@ test choice_among {
   "B,D", "B"    => "B"
   "B,D", "D"    => "B"
 }
+
+test "a fire class that's given by its wording isn't marked as the choice with that letter" {
+  pasted = Pasted {
+    key_text: "Question,Answer,Topic,Must know,A,B\n1,E,Fire,yes,B,E",
+    answers_text: "Name,1\nAna,E\nBen,B",
+  }
+
+  expect pasted.read_quiz() fails _
+}
