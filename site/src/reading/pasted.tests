@@ -1,3 +1,5 @@
+import ./sheet { Problem }
+
 const key_text = "Question,Answer,Topic,Must know,A,B\n1,B,Gas,yes,Stay,Leave\n2,True,Signs,no"
 
 fn quiz_from(answers_text: Str) -> Quiz { Pasted { key_text, answers_text }.read_quiz() }
@@ -147,5 +149,7 @@ test "a fire class that's given by its wording isn't marked as the choice with t
     answers_text: "Name,1\nAna,E\nBen,B",
   }
 
-  expect pasted.read_quiz() fails _
+  expect pasted.read_quiz() fails Problem {
+    message: "Row 3: “B” could be a letter or a wording for Q1. Give all the answers as letters, or reword its choices in both sheets.",
+  }
 }

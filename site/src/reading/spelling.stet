@@ -52,6 +52,20 @@ pub fn worded_as(text: Str, options: [Option]) -> List<Option> {
   options.filter(option => unicode.equals_no_case(option.wording, text))
 }
 
+// Whether `text` gives a choice by its wording, and can't be a letter.
+pub fn is_in_words(text: Str, options: [Option]) -> Bool {
+  read_choice(text, options) is some(choice)
+    and choice != unicode.upper(text)
+    and not options.is_empty()
+}
+
+// Whether `text` is one choice's letter and another's wording, as a fire class can be.
+pub fn has_two_meanings(text: Str, options: [Option]) -> Bool {
+  letter = unicode.upper(text)
+  options.any(option => option.choice == letter)
+    and worded_as(text, options).any(option => option.choice != letter)
+}
+
 // The names of topics or of classes. Each keeps its first spelling, so "gas" joins "Gas".
 pub type Names { spellings: Map<Text, Text> = Map() }
   claim every folded, first in @spellings { folded == fold_name(first) }

@@ -4,6 +4,7 @@ import widgets/dialog
 import ../reading/answer_key { AnswerKey, read_key }
 import ../reading/answers { Answers, read_answers }
 import ../reading/pasted { Pasted }
+import ../reading/spelling { has_two_meanings }
 import ../rules/quiz { PassMark }
 import ../state/screens
 import ../state/store
@@ -134,6 +135,13 @@ view KeySummary() {
         </p>
       } else {
         <p>"Must-know topics: {found.must_know.join(", ")}"</p>
+      }
+      for question in found.questions key question.id {
+        if question.options.any(option => has_two_meanings(option.wording, question.options)) {
+          <p class="alert warning">
+            "In {question.id}, one choice's wording is another's letter. Both sheets have to give the letter."
+          </p>
+        }
       }
     }
   }
