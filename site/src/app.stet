@@ -1,9 +1,11 @@
 import icons { Icon }
+import router
 import site
 import widgets/dialog
 import widgets/tabs
 import widgets/toasts
 import widgets/tooltips
+import ./state/reasons
 import ./state/screens { Screen }
 import ./state/store
 import ./views/answer_sheet { AnswerSheet }
@@ -16,6 +18,12 @@ import ./views/welcome { Welcome }
 const config = site.Config { base: "./" }
 
 claim before store.clear() { dialog.confirm returned true }
+
+task guard_unsaved_work {
+  run while setup.is_changed or reasons.are_unsaved or store.has_failed_to_save
+
+  await router.ask_before_leaving("Leave without saving?")
+}
 
 view Page() {
   <Masthead/>

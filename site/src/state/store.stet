@@ -9,6 +9,7 @@ import ./review { Decision, Review, quiz_of }
 
 live saved = storage.slot("review", Review {})
 
+pub live has_failed_to_save = @saved.has_failed
 pub live original: Pasted? = @saved.value.original
 pub live decisions = @saved.value.decisions
 pub live verdicts = @saved.value.verdicts()

@@ -5,6 +5,7 @@ import ../rules/quiz { Question, Quiz }
 import ../rules/recount { Result, what_if }
 import ../rules/suspicion { Finding }
 import ../rules/verdict { Verdict, choices_under }
+import ../state/reasons
 import ../state/review { Decision }
 import ../state/screens
 import ../state/store
@@ -13,7 +14,7 @@ import ./forecast { Forecast }
 
 pub view Bench(quiz: Quiz, finding: Finding, question: Question, recorded: Decision?) {
   var offer = Proposal(question, finding.rival, recorded?.verdict)
-  var reason: Text = recorded?.reason else ""
+  live reason = reasons.shown(question.id)
 
   // There's one for each Kind, which is empty while that verdict can't be given.
   live forecasts: List<List<Result>> = Kind.all.map(kind => {
@@ -32,8 +33,15 @@ pub view Bench(quiz: Quiz, finding: Finding, question: Question, recorded: Decis
     made = copy (@decision else return)
     was_waiting = finding.is_suspect() and recorded is none
     store.decide(question.id, made)
+    reasons.forget(question.id)
     toasts.show("{question.id}: {made.verdict.label()}", kind: :success)
     if was_waiting { screens.move_on() }
+  }
+
+  // The reason stays in its box, in case this was a slip.
+  fn take_back() {
+    reasons.set(question.id, copy @reason)
+    store.take_back(question.id)
   }
 
   <form class="bench" on.submit={record()}>
@@ -41,9 +49,7 @@ pub view Bench(quiz: Quiz, finding: Finding, question: Question, recorded: Decis
       <h2>"Your verdict"</h2>
       if recorded is some(earlier) {
         <span class="badge success">{earlier.verdict.label()}</span>
-        <button type="button" class="link" on.click={store.take_back(question.id)}>
-          "Take it back"
-        </button>
+        <button type="button" class="link" on.click={take_back()}>"Take it back"</button>
       }
       <small class="muted end">
         "Each square is a trainee. Bold ones differ from keeping the question. Your other verdicts are included."
@@ -58,7 +64,8 @@ pub view Bench(quiz: Quiz, finding: Finding, question: Question, recorded: Decis
       <input
         aria-label="Reason"
         placeholder="Your reason, for the record (optional)"
-        value={edit @reason}
+        value={@reason}
+        on.input={reasons.set(question.id, value)}
       />
       <button class="primary" disabled={@decision is none or @decision == recorded}>
         "Record verdict"

@@ -16,8 +16,9 @@ const answers_example = "Name,Class,Q1,Q2,Q3\nAisha Rahman,March,B,A,C\nBen Kowa
 type Reading<T> = waiting | refused(Text) | ready(T)
 
 // These are outside the view, so that a half-filled form outlasts a look at another screen.
-var draft = store.original else Pasted {}
-var pass_mark: PassMark? = 80
+var started_from = store.original else Pasted {}
+var draft = @started_from
+var pass_mark: PassMark? = @draft.pass_mark
 
 live key_reading = check_key(@draft.key_text)
 live answers_reading = check_answers(@draft.answers_text, @key_reading)
@@ -27,11 +28,13 @@ pub live is_changed = @entered != some(store.original else Pasted {})
 task follow_saved_quiz {
   restart on store.original
 
-  reset()
+  // A half-made change outlasts another tab's save.
+  if @entered == some(@started_from) or not @is_changed { reset() }
 }
 
-fn reset() {
-  @draft = store.original else Pasted {}
+pub fn reset() {
+  @started_from = store.original else Pasted {}
+  @draft = @started_from
   @pass_mark = @draft.pass_mark
 }
 
@@ -63,6 +66,7 @@ action start_over() {
     is_destructive: true,
   ) {
     store.clear()
+    reset()
   }
 }
 
@@ -103,6 +107,11 @@ pub view Setup() {
     </div>
     if @pass_mark is none {
       <p class="alert danger">"The pass mark has to be a whole number from 1 to 100."</p>
+    }
+    if @is_changed and store.original is some(saved) and saved != @started_from {
+      <p class="alert warning">
+        "The quiz has changed in another tab. Saving will replace it with what's here."
+      </p>
     }
     if not @outdated.is_empty() {
       <p class="alert warning">

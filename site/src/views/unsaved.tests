@@ -15,6 +15,36 @@ test "a class that's being added outlasts a save in another tab" {
   other.type("Quiz name", "June")
   other.click("Save and recount")
   expect tab.value("Trainees' answers") == typed
+  warning = "The quiz has changed in another tab. Saving will replace it with what's here."
+  expect tab.is_visible(warning)
+  tab.click("Discard changes")
+  expect tab.value("Quiz name") == "June" and not tab.is_visible(warning)
+
+  // A form that has no changes follows the other tab, and a reload.
+  other.click("Quiz")
+  other.type("Pass mark (%)", "60")
+  other.click("Save and recount")
+  expect tab.value("Pass mark (%)") == "60"
+  tab.reload()
+  tab.click("Quiz")
+  expect tab.value("Pass mark (%)") == "60" and tab.browser_messages().is_empty()
+}
+
+test "a new quiz starts with nothing left of what was typed for the last" {
+  set_time_limit(120s)
+  tab = open_small_quiz()
+  open_question(tab, "Q5")
+  tab.type("Reason", "Vague")
+  tab.click("Quiz")
+  tab.type("Quiz name", "June")
+  for step in ["Start a new quiz", "Remove this quiz"] { tab.click(step) }
+  expect tab.value("Quiz name") == ""
+  tab.type("Quiz name", "July")
+  for step in ["Try the sample quiz", "Replace it"] { tab.click(step) }
+  open_question(tab, "Q5")
+  expect tab.value("Reason") == ""
+  tab.click("Quiz")
+  expect tab.value("Quiz name") == "Sample: Ironbark mine induction"
 }
 
 test "a reason outlasts a look at the results" {

@@ -24,6 +24,7 @@ action open_sample() {
   }
 
   store.load(sample.ironbark)
+  setup.reset()
   screens.show(:questions)
 }
 
