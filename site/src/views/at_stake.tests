@@ -1,4 +1,4 @@
-import test_tabs
+import test_tabs { css }
 import ./steps { open_question, open_small_quiz, rows_in }
 
 test "those whose result depends on the verdict are named, with how each would come out"
@@ -13,4 +13,10 @@ test "those whose result depends on the verdict are named, with how each would c
   tab.click("Show everyone")
   expect rows_in(tab, ".at-stake").size == 6
   expect tab.is_visible("2 results depend on which of these you choose")
+}
+
+test "the keyboard can find out who is among the weakest" with test_tabs {
+  tab = open_small_quiz()
+  tab.press_in("Show everyone", "space")
+  expect tab.has_text(css(".at-stake tbody tr", showing: "Fay"), "Weakest")
 }
