@@ -2,29 +2,44 @@
 import fields
 import extra/data_table
 import ../report/wording
+import ../rules/groups { by_strength }
 import ../rules/proposal { Kind }
 import ../rules/quiz { Quiz }
 import ../rules/recount { Result }
 import ./answer_sheet { TraineeLink }
 import ./outcome_badge { OutcomeBadge }
 
-data Person { seat: Int, name: Text, class: Text, choice: Text }
+data Person { seat: Int, name: Text, class: Text, strength: Text, choice: Text }
 Person is fields.Fields
+
+// The chart's dots, in the sheet's order. The chart names them only to a mouse.
+fn people(quiz: Quiz, at: Int) -> List<Person> {
+  var found = List<Person>()
+  for band in by_strength(quiz, at).all() {
+    for one in band.responses {
+      class = quiz.trainees[one.seat].class
+      choice = one.choice else "–"
+      found.push(Person { seat: one.seat, name: one.name, class, strength: band.label, choice })
+    }
+  }
+
+  found.sorted_by(person => person.seat)
+}
 
 // `forecasts` has everyone's results for each Kind of verdict on the question at `at`.
 pub view AtStake(quiz: Quiz, at: Int, forecasts: List<List<Result>>) {
   var shows_everyone = false
 
-  live everyone = List.filled_by(quiz.trainees.size, seat => {
-    trainee = quiz.trainees[seat]
-    Person { seat, name: trainee.name, class: trainee.class, choice: trainee.answer(at) else "–" }
-  })
-
+  live everyone = people(quiz, at)
   live affected = @everyone.filter(person => {
     forecasts.any(results => results.get(person.seat) is some(one) and one.has_changed())
   })
 
-  live columns = [data_table.column("name", "Trainee"), data_table.column("choice", "Chose")]
+  live columns = [
+    data_table.column("name", "Trainee"),
+    data_table.column("strength", "Strength"),
+    data_table.column("choice", "Chose"),
+  ]
     + Kind.all.map(
       kind => data_table.column(kind.name, kind.title, cell_class: "wrap", has_data: false)
     )
@@ -64,7 +79,7 @@ pub view AtStake(quiz: Quiz, at: Int, forecasts: List<List<Result>>) {
             <small class="detail">" {person.class}"</small>
           </span>
         } else {
-          {person.choice}
+          "{@table.cell_text(person, field)}"
         }
       }
     </data_table.Table>

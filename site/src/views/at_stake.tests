@@ -7,8 +7,8 @@ test "those whose result depends on the verdict are named, with how each would c
   open_question(tab, "Q2")
   low = "Under the pass mark"
   expect rows_in(tab, ".at-stake") == [
-    "Dee June | A | Pass 80% | Fail 60% {low} | Pass 80% | Fail 75% {low}",
-    "Fay June | B | Fail 60% {low} | Pass 80% | Pass 80% | Fail 75% {low}",
+    "Dee June | Strongest | A | Pass 80% | Fail 60% {low} | Pass 80% | Fail 75% {low}",
+    "Fay June | Strongest | B | Fail 60% {low} | Pass 80% | Pass 80% | Fail 75% {low}",
   ]
   tab.click("Show everyone")
   expect rows_in(tab, ".at-stake").size == 6
