@@ -124,6 +124,9 @@ spec fn are_told_apart(questions: [Question]) -> Bool {
 fn read_yes(text: Str) -> Bool? {
   claim (result == some(true)) == is_yes(text)
 
+  // A tick or a misspelled yes is refused, and never taken for a no.
+  claim (result == some(false)) == (text.lower_ascii() is "no" | "n" | "false" | "0" | "")
+
   match text.lower_ascii() {
     "yes" | "y" | "true" | "1" | "x" => true
     "no" | "n" | "false" | "0" | "" => false

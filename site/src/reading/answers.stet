@@ -2,7 +2,9 @@
 import unicode
 import ../rules/quiz { Question, Trainee }
 import ./sheet { Problem, Row, Sheet, is_one_of, read_sheet }
-import ./spelling { Names, has_two_meanings, is_ditto, is_in_words, question_id, read_choice, worded_as }
+import ./spelling {
+  Names, has_two_meanings, is_ditto, is_in_words, question_id, read_choice, worded_as,
+}
 
 const name_headings: List<Str> = ["Name", "Trainee", "Full name"]
 

@@ -16,6 +16,11 @@ pub data Proposal { chosen: Kind? = none, new_key: Text, first: Text, second: Te
 pub fn Proposal.new(question: Question, rival: Rival?, recorded: Verdict?) -> Proposal {
   claim (result.chosen is none) == (recorded is none)
 
+  // The form opens on the recorded verdict, so editing its reason can't change it.
+  claim if result.chosen is some(kind) and result.verdict(kind, question) is some(offered) {
+    recorded == offered
+  }
+
   other = rival?.choice else question.keyed
   start = Proposal { new_key: other, first: question.keyed, second: other }
   match recorded else return start {

@@ -1,4 +1,4 @@
-// What's in each question's Reason box. It's kept here so that it outlasts a look at another screen.
+// What's in each question's Reason box, which has to outlast a look at another screen.
 import ./store
 
 // Each is under its question's id. A box that has none shows the reason that's recorded.
