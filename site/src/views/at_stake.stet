@@ -35,11 +35,7 @@ pub view AtStake(quiz: Quiz, at: Int, forecasts: List<List<Result>>) {
     forecasts.any(results => results.get(person.seat) is some(one) and one.has_changed())
   })
 
-  live columns = [
-    data_table.column("name", "Trainee"),
-    data_table.column("strength", "Strength"),
-    data_table.column("choice", "Chose"),
-  ]
+  live columns = [data_table.column("name", "Trainee"), data_table.column("choice", "Chose")]
     + Kind.all.map(
       kind => data_table.column(kind.name, kind.title, cell_class: "wrap", has_data: false)
     )
@@ -79,7 +75,7 @@ pub view AtStake(quiz: Quiz, at: Int, forecasts: List<List<Result>>) {
             <small class="detail">" {person.class}"</small>
           </span>
         } else {
-          "{@table.cell_text(person, field)}"
+          <span>{person.choice}<small class="detail">" {person.strength}"</small></span>
         }
       }
     </data_table.Table>
