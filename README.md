@@ -8,11 +8,29 @@ tried in Chromium.
     stet run --watch    # serves it at http://127.0.0.1:8080
     stet release        # proves, tests and writes the site to site/dist
 
-## An open question
+## Open questions for the owner
 
-Should a key be refused if one choice's wording is another's letter, as when choice A is the fire
-class "B"? Today the cell "B" always means choice B, so such a question's answers have to be pasted
-as letters. Refusing would be safer for sheets of wordings, but would turn away sound ones.
+Each of the first four can pass someone who shouldn't pass, so settle them before a release.
+
+1. **Should accepting both choices of a two-choice question leave its topic untested?** Today,
+   accepting True and False on the only Gas question passes everyone who answered it, though
+   withdrawing it would pass nobody. It could count as a withdrawal, or be refused.
+2. **Should the key be locked once it's saved?** Today an edited key becomes the original. Deleting
+   a withdrawn must-know question's row lifts every hold, with a warning only about its verdict and
+   its column. Correcting an answer there, or raising the pass mark, lists nobody as having lost a
+   pass. A lock would mean a new quiz for each typo.
+3. **Should every row of the key have to say yes or no under Must know?** Today a blank or missing
+   cell is no. So `1,A,Gas yes`, with a comma left out, isn't must-know, and nor is a row that
+   misspells Gas and relies on another row's yes. The only sign is the form's list of must-know
+   topics. Requiring it would turn away keys that mark only their yeses.
+4. **Should a key be refused if one choice's wording is another's letter,** as when choice A is the
+   fire class "B"? Today the form warns, and refuses such a cell if any answer is given as a
+   wording. Otherwise, and always in the key's Answer column, it's read as the letter.
+5. **Should verdicts outlast the mending of a saved key that's now refused?** Today they're dropped,
+   with a warning, since the page can't tell which questions changed. Keeping them by number could
+   put one on another question.
+6. **Should a key be changeable to a letter that nobody chose?** Today that needs the choices to be
+   worded in the key, since the page doesn't otherwise know them. It could offer A to H.
 
 ## Using it
 
@@ -61,8 +79,9 @@ If the page accepts the sheets:
 
 These proofs start from the cells. Splitting the text into cells is only tested. So are which
 spellings mean the same heading, number, topic or choice; reading a question's number, wording and
-choices, and a trainee's class; and that a sound sheet is accepted. A test writes drawn quizzes out
-in many ways and reads them back. A row that has both lost a cell and gained one isn't noticed.
+choices, and a trainee's class; refusing ditto marks, stray quotes and letters that could be
+wordings; and that a sound sheet is accepted. A test writes drawn quizzes out in many ways and reads
+them back. A row that has both lost a cell and gained one isn't noticed.
 
 ### Marks and reassessment
 
@@ -87,8 +106,8 @@ The rest of a row is only tested: its percentage, and the words for why and what
 - The verdicts that count are exactly those that are recorded. Recording one or taking it back
   changes no other, and doesn't change what was pasted.
 - A preview has everyone's marks as they'd be with no verdict on the question, and as they will be
-  with this one. Each card offers its own kind of verdict, and none starts out chosen unless one is
-  recorded.
+  with this one. Each card offers its own kind of verdict, and no verdict starts out chosen but the
+  one that's recorded.
 - A verdict and its reason outlast a new paste just if both keys can be read, and give the question
   the same number, answer, topic, wording and worded choices. So no change to the answers costs a
   verdict. The list for the warning has exactly those that are dropped.
@@ -111,9 +130,10 @@ class is in the quiz's list is checked at run time.
 
 ### The page
 
-That the page passes the right values to these rules is only tested, as are saving, working in two
-tabs, and all that it draws or downloads. Tests also measure that no entry in a table of trainees is
-cut off, on screen or at A4's width. The rest of a printout has only been looked at.
+"Start a new quiz" removes nothing without a yes. That the page passes the right values to these
+rules is only tested, as are saving, keeping what's been typed, working in two tabs, and all that it
+draws or downloads. Tests also measure that no entry in a table of trainees is cut off, on screen or
+at A4's width. The rest of a printout has only been looked at.
 
 ## What makes a question suspect
 
@@ -143,8 +163,9 @@ a verdict.
 
 - One "yes" in the key makes its whole topic must-know. Capitals, dashes for spaces and invisible
   characters don't make another topic or class.
-- A sheet is refused, with the reason, if it has a cell beyond the last heading, ditto marks that
-  join two rows, or two columns for Answer, Topic or Must know.
+- A sheet is refused, with the reason, if it has a cell beyond the last heading, quotes that seem to
+  join two rows, a ditto mark for a topic or a class, or two columns for Answer, Topic or Must know.
+  So is a row of answers with more or fewer cells than the headings, even blank ones.
 - If a saved sheet is refused today, the quiz opens at the form. Mending its answers keeps the
   verdicts. Mending its key drops them, with a warning first.
 - An answer may be a choice's wording. Capitals count only where they tell two choices apart, and a
@@ -152,6 +173,8 @@ a verdict.
 - Percentages are rounded down, so a score under the pass mark never looks as if it met it.
 - The "original" results are recounted too, from the original key and the current pass mark.
 - The browser holds one quiz: the pasted text, its settings and the verdicts, but no scores.
+- A half-made change or an unrecorded reason lasts until the tab is closed or reloaded, and the
+  browser asks before that. A verdict that's taken back leaves its reason in the box.
 - If you edit a question's answer, topic or wording in the key, its verdict is dropped, with a
   warning first.
 
