@@ -2,7 +2,10 @@
 import json
 import test_tabs { BrowserTab, css, open_tab, role }
 import ../reading/pasted { Pasted }
+import ../rules/verdict { Verdict }
 import ../state/review { Decision, Review }
+
+pub const key_headings = "Question,Answer,Topic,Must know"
 
 // Q1 is the only question on Gas, which is must-know. Q2 is keyed A, though B is right.
 pub const key_text = """
@@ -35,10 +38,10 @@ pub fn open_quiz(answer_key: Str, answers: Str) -> BrowserTab {
   tab
 }
 
-// Opens what an earlier version of the page saved, with Q1 withdrawn. It may be refused today.
-pub fn open_saved(pasted: Pasted) -> BrowserTab {
+// Opens what an earlier version of the page saved, with a verdict on Q1. It may be refused today.
+pub fn open_saved(pasted: Pasted, verdict: Verdict = :withdraw) -> BrowserTab {
   var saved = Review { original: pasted }
-  saved.decide("Q1", Decision { verdict: :withdraw, reason: "Vague" })
+  saved.decide("Q1", Decision { verdict, reason: "Vague" })
   tab = open_tab("/")
   tab.store(:local, "review", json.encode(saved))
   tab.reload()
