@@ -176,6 +176,40 @@ pub proof fn a_pass_shows_every_must_know_topic(
   }
 }
 
+// Whether these are all that anyone could have chosen. Without worded choices, the page knows that
+// only of true and false, and of yes and no.
+spec fn are_only_choices(question: Question, one: Text, other: Text) -> Bool {
+  if question.options.all(option => option.wording == "") {
+    return (one == "T" and other == "F") or (one == "Y" and other == "N")
+  }
+
+  question.options.size == 2
+    and question.options[0].choice == one
+    and question.options[1].choice == other
+    and one != other
+}
+
+// An answer shows nothing if the only other one would have done as well.
+pub proof fn a_pass_needs_an_answer_that_could_be_wrong(
+  quiz: Quiz,
+  verdicts: Verdicts,
+  trainee: Trainee,
+  topic: Text,
+) {
+  require quiz.must_know.has(topic) and mark(quiz, verdicts, trainee).outcome == :passed
+  claim any at, question in quiz.questions {
+    question.topic == topic
+      and is_right(verdicts, question, trainee.answer(at))
+      and every one: Text {
+        every other: Text {
+          if are_only_choices(question, one, other) {
+            not (is_right(verdicts, question, one) and is_right(verdicts, question, other))
+          }
+        }
+      }
+  }
+}
+
 pub proof fn withdrawing_the_only_question_passes_nobody(
   quiz: Quiz,
   verdicts: Verdicts,
