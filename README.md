@@ -10,26 +10,23 @@ tried in Chromium.
 
 ## Open questions for the owner
 
-Each of the first four can pass someone who shouldn't pass, so settle them before a release.
+Some of these can pass someone who shouldn't pass, so settle them before a release.
 
-1. **Should accepting both choices of a two-choice question leave its topic untested?** Today,
-   accepting True and False on the only Gas question passes everyone who answered it, though
-   withdrawing it would pass nobody. It could count as a withdrawal, or be refused.
-2. **Should the key be locked once it's saved?** Today an edited key becomes the original. Deleting
+1. **Should the key be locked once it's saved?** Today an edited key becomes the original. Deleting
    a withdrawn must-know question's row lifts every hold, with a warning only about its verdict and
    its column. Correcting an answer there, or raising the pass mark, lists nobody as having lost a
    pass. A lock would mean a new quiz for each typo.
-3. **Should every row of the key have to say yes or no under Must know?** Today a blank or missing
+2. **Should every row of the key have to say yes or no under Must know?** Today a blank or missing
    cell is no. So `1,A,Gas yes`, with a comma left out, isn't must-know, and nor is a row that
    misspells Gas and relies on another row's yes. The only sign is the form's list of must-know
    topics. Requiring it would turn away keys that mark only their yeses.
-4. **Should a key be refused if one choice's wording is another's letter,** as when choice A is the
+3. **Should a key be refused if one choice's wording is another's letter,** as when choice A is the
    fire class "B"? Today the form warns, and refuses such a cell if any answer is given as a
    wording. Otherwise, and always in the key's Answer column, it's read as the letter.
-5. **Should verdicts outlast the mending of a saved key that's now refused?** Today they're dropped,
+4. **Should verdicts outlast the mending of a saved key that's now refused?** Today they're dropped,
    with a warning, since the page can't tell which questions changed. Keeping them by number could
    put one on another question.
-6. **Should a key be changeable to a letter that nobody chose?** Today that needs the choices to be
+5. **Should a key be changeable to a letter that nobody chose?** Today that needs the choices to be
    worded in the key, since the page doesn't otherwise know them. It could offer A to H.
 
 ## Using it
@@ -52,6 +49,10 @@ The two sheets look like this. Wording, the lettered columns and Class are optio
 
 - **An untested must-know topic holds every pass.** Those who meet every other rule are *on hold*,
   and are listed for reassessment on that topic.
+- **Accepting both of a question's only two choices withdraws it,** whenever that verdict was
+  recorded, and its card says so beforehand. That covers a question with exactly two worded choices,
+  and an unworded one where true and false, or yes and no, are accepted. The page can't know how
+  many choices any other unworded question has, so accepting A and B, or 1 and 0, counts as usual.
 - **A withdrawal may cost a pass.** The question leaves both the score and the total, so 16 of 20
   may become 15 of 19. The page shows this beforehand.
 - **A verdict covers all classes,** including any that are added later. Once a question has been
@@ -91,7 +92,8 @@ them back. A row that has both lost a cell and gained one isn't noticed.
   question is withdrawn. So does anyone under the pass mark, and nobody else fails.
 - A must-know topic with no question left is marked untested, and then nobody passes. Nor does
   anyone if the whole quiz is withdrawn. Otherwise, everyone who doesn't fail passes.
-- Whoever passes gave an accepted answer on every must-know topic.
+- Whoever passes gave an accepted answer on every must-know topic, and not under a verdict that
+  accepts both of a question's only two choices. Such a verdict counts as a withdrawal throughout.
 - The list to reassess has exactly those who haven't passed, with those who lost a pass first.
   Someone has lost a pass just if they passed before, and now fail or are on hold.
 - Someone sits the whole quiz again just if they're under the pass mark, or no question is left.

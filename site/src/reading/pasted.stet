@@ -44,7 +44,10 @@ pub fn Pasted.read_quiz(self) -> Quiz {
 }
 
 spec fn is_marked_alike(one: Question, other: Question) -> Bool {
-  one.id == other.id and one.topic == other.topic and one.keyed == other.keyed
+  one.id == other.id
+    and one.topic == other.topic
+    and one.keyed == other.keyed
+    and if other.options.is_empty() { not one.is_worded() } else { one.options == other.options }
 }
 
 // Puts classes in the trainer's order. Any that it doesn't have were added since, and so go last.

@@ -31,7 +31,7 @@ pub fn verdicts_sheet(quiz: Quiz, decisions: Map<Text, Decision>) -> Text {
       question.topic,
       question.wording,
       question.keyed,
-      verdict.label(),
+      verdict.label(question),
       reason,
     ])
   }

@@ -20,16 +20,35 @@ pub data Marks {
   outcome: Outcome,
 }
 
-// These two say what the verdicts mean. They share nothing with the code that they judge.
+// These three say what the verdicts mean. They share nothing with the code that they judge.
 pub spec fn still_counts(verdicts: Verdicts, question: Question) -> Bool {
-  verdicts.get(question.id) != some(:withdraw)
+  match verdicts.get(question.id) else :keep {
+    :keep | :rekey(_) => true
+    :accept_two(first, second) => not are_only_choices(question, first, second)
+      and not are_only_choices(question, second, first)
+    :withdraw => false
+  }
+}
+
+// Whether these are all that anyone could have chosen. Without worded choices, the page knows that
+// only of true and false, and of yes and no.
+spec fn are_only_choices(question: Question, one: Text, other: Text) -> Bool {
+  if question.options.all(option => option.wording == "") {
+    return (one == "T" and other == "F") or (one == "Y" and other == "N")
+  }
+
+  question.options.size == 2
+    and question.options[0].choice == one
+    and question.options[1].choice == other
+    and one != other
 }
 
 pub spec fn is_right(verdicts: Verdicts, question: Question, answer: Text?) -> Bool {
   match verdicts.get(question.id) else :keep {
     :keep => answer == some(question.keyed)
     :rekey(keyed) => answer == some(keyed)
-    :accept_two(first, second) => answer == some(first) or answer == some(second)
+    :accept_two(first, second) =>
+      still_counts(verdicts, question) and (answer == some(first) or answer == some(second))
     :withdraw => false
   }
 }
@@ -174,19 +193,6 @@ pub proof fn a_pass_shows_every_must_know_topic(
   claim any at, question in quiz.questions {
     question.topic == topic and is_right(verdicts, question, trainee.answer(at))
   }
-}
-
-// Whether these are all that anyone could have chosen. Without worded choices, the page knows that
-// only of true and false, and of yes and no.
-spec fn are_only_choices(question: Question, one: Text, other: Text) -> Bool {
-  if question.options.all(option => option.wording == "") {
-    return (one == "T" and other == "F") or (one == "Y" and other == "N")
-  }
-
-  question.options.size == 2
-    and question.options[0].choice == one
-    and question.options[1].choice == other
-    and one != other
 }
 
 // An answer shows nothing if the only other one would have done as well.

@@ -1,4 +1,5 @@
 import ./fixtures { small_quiz, trainee, verdicts_of }
+import ./quiz { Option }
 import ./verdict { Verdict }
 
 fn marks_for(answers: Str, verdicts: [(Text, Verdict)]) -> Marks {
@@ -46,4 +47,24 @@ test "a quiz with no questions left passes nobody, even with no must-know topics
   quiz = Quiz { ..small_quiz([]), must_know: [] }
   verdicts = Map.of(quiz.questions, question => (question.id, Verdict.withdraw))
   expect mark(quiz, verdicts, trainee("Ana", "AAAAAAAAAA")).outcome == :on_hold
+}
+
+// Ana chose `first`, which is accepted with `second` on an unworded Gas question.
+fn outcome_accepting(first: Text, second: Text) -> Outcome {
+  var quiz = small_quiz([])
+  quiz.questions[0].options = [Option { choice: first }, Option { choice: second }]
+  mark(
+    quiz,
+    verdicts_of([("Q1", :accept_two(first, second))]),
+    trainee("Ana", first + "AAAAAAAAA"),
+  ).outcome
+}
+
+test outcome_accepting {
+  "T", "F" => :on_hold
+  "Y", "N" => :on_hold
+  "N", "Y" => :on_hold
+  "A", "B" => :passed
+  "E", "F" => :passed
+  "0", "1" => :passed
 }

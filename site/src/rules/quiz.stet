@@ -28,6 +28,9 @@ pub data Quiz {
 
 pub fn Question.choices(self) -> List<Text> { @options.map(option => option.choice) }
 
+// Whether the key lists its choices. If not, `options` has just those that have been seen.
+pub fn Question.is_worded(self) -> Bool { @options.any(option => not option.wording.is_empty()) }
+
 pub fn Trainee.answer(self, at: Int) -> Text? {
   claim if 0 <= at < @answers.size { result == @answers[at] } else { result is none }
 

@@ -8,8 +8,26 @@ pub Verdict is Json
 // Each verdict is under its question's id. A question that has none is kept.
 pub type Verdicts = Map<Text, Verdict>
 
+// Accepting both of a question's only two choices tests nothing, so that withdraws it too.
+pub fn Verdict.withdraws(self, question: Question) -> Bool {
+  :accept_two(first, second) = self else return self is :withdraw
+  if not question.is_worded() { return opposite(first) == some(second) }
+  [one, other] = question.options else return false
+  first != second
+    and ((first == one.choice and second == other.choice)
+      or (first == other.choice and second == one.choice))
+}
+
+table opposite(choice: Str) -> Text? {
+  "T"  => "F"
+  "F"  => "T"
+  "Y"  => "N"
+  "N"  => "Y"
+  else => none
+}
+
 pub fn is_withdrawn(verdicts: Verdicts, question: Question) -> Bool {
-  verdicts.get(question.id) is some(:withdraw)
+  verdicts.get(question.id) is some(verdict) and verdict.withdraws(question)
 }
 
 // Whether an answer earns the question's mark. A blank never does.
@@ -18,7 +36,8 @@ pub fn accepts(verdicts: Verdicts, question: Question, answer: Text?) -> Bool {
   match verdicts.get(question.id) {
     none | some(:keep) => choice == question.keyed
     some(:rekey(keyed)) => choice == keyed
-    some(:accept_two(first, second)) => choice == first or choice == second
+    some(:accept_two(first, second)) =>
+      (choice == first or choice == second) and not is_withdrawn(verdicts, question)
     some(:withdraw) => false
   }
 }
@@ -27,10 +46,14 @@ pub fn accepts(verdicts: Verdicts, question: Question, answer: Text?) -> Bool {
 // may name one that none of today's trainees chose.
 pub fn choices_under(verdicts: Verdicts, question: Question) -> List<Text> {
   claim every choice: Text {
-    result.has(choice) == (question.choices().has(choice) or accepts(verdicts, question, choice))
+    result.has(choice)
+      == (question.choices().has(choice)
+        or accepts(verdicts, question, choice)
+        or (verdicts.get(question.id) is some(:accept_two(first, second))
+          and (choice == first or choice == second)))
   }
 
-  accepted: List<Text> = match verdicts.get(question.id) else :keep {
+  named: List<Text> = match verdicts.get(question.id) else :keep {
     :keep => [question.keyed]
     :rekey(keyed) => [keyed]
     :accept_two(first, second) => [first, second]
@@ -38,13 +61,15 @@ pub fn choices_under(verdicts: Verdicts, question: Question) -> List<Text> {
   }
 
   listed = question.choices()
-  (listed + accepted.filter(choice => not listed.has(choice))).sorted()
+  (listed + named.filter(choice => not listed.has(choice))).sorted()
 }
 
-pub fn Verdict.label(self) -> Text {
+pub fn Verdict.label(self, question: Question) -> Text {
   match self {
     :keep => "Kept"
     :rekey(keyed) => "Key changed to {keyed}"
+    :accept_two(first, second) if @withdraws(question) =>
+      "{first} and {second} accepted, so withdrawn"
     :accept_two(first, second) => "{first} and {second} accepted"
     :withdraw => "Withdrawn"
   }

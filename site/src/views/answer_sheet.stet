@@ -55,7 +55,7 @@ view Answer(question: Question, answer: Text?, is_must_know: Bool) {
     <span class="question">
       "{question.id} · {question.topic} "
       if is_must_know { <span class="must-know">"Must-know"</span> }
-      <small class="detail">" {store.verdicts.get(question.id)?.label() else ""} "</small>
+      <small class="detail">" {store.verdicts.get(question.id)?.label(question) else ""} "</small>
     </span>
     if is_withdrawn(store.verdicts, question) {
       <span class="muted">"Not counted"</span>

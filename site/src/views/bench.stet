@@ -34,7 +34,7 @@ pub view Bench(quiz: Quiz, finding: Finding, question: Question, recorded: Decis
     was_waiting = finding.is_suspect() and recorded is none
     store.decide(question.id, made)
     reasons.forget(question.id)
-    toasts.show("{question.id}: {made.verdict.label()}", kind: :success)
+    toasts.show("{question.id}: {made.verdict.label(question)}", kind: :success)
     if was_waiting { screens.move_on() }
   }
 
@@ -48,7 +48,7 @@ pub view Bench(quiz: Quiz, finding: Finding, question: Question, recorded: Decis
     <div class="row">
       <h2>"Your verdict"</h2>
       if recorded is some(earlier) {
-        <span class="badge success">{earlier.verdict.label()}</span>
+        <span class="badge success">{earlier.verdict.label(question)}</span>
         <button type="button" class="link" on.click={take_back()}>"Take it back"</button>
       }
       <small class="muted end">
@@ -91,6 +91,9 @@ view VerdictCard(kind: Kind, question: Question, results: List<Result>, edit off
       {kind.title}
     </label>
     <div class="terms"><Terms kind={kind} question={question} offer={edit @offer}/></div>
+    if kind == :accept_two and @offer.verdict(kind, question)?.withdraws(question) == true {
+      <p class="all-choices">"These are its only two choices, so this counts as withdrawing it."</p>
+    }
     if not results.is_empty() {
       <Forecast results={results}/>
     } else if choices_under(store.verdicts, question).size < 2 {

@@ -64,7 +64,7 @@ view Suspect(quiz: Quiz, finding: Finding) {
       <small class="muted">{explaining.headline(sign, quiz)}</small>
     }
     if store.decisions.get(@question.id) is some(decision) {
-      <small class="status success">{decision.verdict.label()}</small>
+      <small class="status success">{decision.verdict.label(@question)}</small>
     }
   </button>
 }

@@ -87,7 +87,7 @@ view Decisions(quiz: Quiz) {
         decision = store.decisions.get(question.id) else continue
         <li>
           "{question.id} · {question.topic} "
-          <strong>"{decision.verdict.label()} "</strong>
+          <strong>"{decision.verdict.label(question)} "</strong>
           <small class="detail">{decision.reason}</small>
         </li>
       }

@@ -7,6 +7,8 @@ with test_tabs
 
 const answers_text = "Name,1,2\nAna,True,A\nBen,False,A\nCy,-,A"
 
+const warning = "These are its only two choices, so this counts as withdrawing it."
+
 const all_on_hold: List<Text> = [
   "Ana | Everyone | Pass, 2 of 2 | On hold | 1 of 1 · 100% | Lost a pass | Gas untested",
   "Ben | Everyone | Fail, 1 of 2 | On hold | 1 of 1 · 100% | Now on hold | Gas untested",
@@ -23,6 +25,7 @@ fn results(tab: BrowserTab) -> List<Text> {
 test "accepting True and False on the only Gas question passes nobody" {
   tab = open_quiz(key_with(each("", "True,False")), answers_text)
   expect tab.texts(css(".accept_two .tally")) == ["0 pass 3 on hold 0 fail"]
+  expect tab.is_visible(warning)
   decide(tab, "Accept two answers")
   expect results(tab) == all_on_hold
   expect tab.texts(css(".topics li")) == ["Gas Untested"]
@@ -30,6 +33,7 @@ test "accepting True and False on the only Gas question passes nobody" {
 
 test "accepting two of three choices still tests the topic" {
   tab = open_quiz(key_with("True,False,Depends"), answers_text)
+  expect not tab.is_visible(warning)
   decide(tab, "Accept two answers")
   expect results(tab) == [
     "Ana | Everyone | Pass, 2 of 2 | Pass | 2 of 2 · 100% | No change | ",
@@ -41,4 +45,17 @@ test "accepting two of three choices still tests the topic" {
 test "a verdict that was saved earlier counts as a withdrawal too" {
   tab = open_saved(Pasted { key_text: key_with(""), answers_text }, verdict: :accept_two("F", "T"))
   expect results(tab) == all_on_hold
+  expect tab.texts(css(".decisions li")) == ["Q1 · Gas F and T accepted, so withdrawn Vague"]
+  for item in ["Corrected results", "Verdicts and reasons"] {
+    tab.click("Download")
+    tab.click("{item} (CSV)")
+  }
+
+  expect tab.downloads().map(file => Text(file.text().lines()[1])) == [
+    "Ana,Everyone,2 of 2,Pass,1 of 1,100,On hold,Lost a pass,Gas untested,Gas",
+    `Q1,Gas,,T,"F and T accepted, so withdrawn",Vague`,
+  ]
+  tab.click("Ana")
+  expect tab.texts(css(".answer-sheet li"))[0]
+    == "T Q1 · Gas Must-know F and T accepted, so withdrawn Not counted"
 }
