@@ -94,6 +94,9 @@ pub fn fold_name(name: Str) -> Text {
   unicode.name_key(unicode.words(seen).join(" "))
 }
 
+// Two rows are the same person if this is the same for both.
+pub fn person(name: Str, class: Str) -> (Text, Text) { (unicode.name_key(name), fold_name(class)) }
+
 // Two ditto marks side by side read as the quotes around a separator, so those count too.
 const ditto_marks = "\"'“”„‘’\u{2033}\u{3003},; "
 

@@ -2,8 +2,11 @@
 import json { Json }
 import ../reading/answer_key { read_key }
 import ../reading/pasted { Pasted }
+import ../reading/spelling { fold_name }
 import ../rules/quiz { Question, Quiz }
+import ../rules/recount { Result, corrected }
 import ../rules/verdict { Verdict, Verdicts }
+import ./impact { Impact, names_each_change }
 
 pub data Decision { verdict: Verdict, reason: Text = "" }
 
@@ -29,6 +32,19 @@ pub fn Review.verdicts(self) -> Verdicts {
 
   verdicts
 }
+
+// A quiz that can't be read has no results, and no topics.
+fn Review.results(self) -> List<Result> {
+  claim if quiz_of(@original) is some(quiz) {
+    result == corrected(quiz, @verdicts())
+  } else {
+    result.is_empty()
+  }
+
+  corrected(quiz_of(@original) else return [], @verdicts())
+}
+
+fn Review.must_know(self) -> List<Text> { quiz_of(@original)?.must_know else [] }
 
 pub fn Review.decide(edit self, id: Str, decision: Decision) {
   claim @decisions.get(id) == decision and is_otherwise_unchanged(self, old self, id)
@@ -74,8 +90,21 @@ fn questions_in(pasted: Pasted) -> List<Question> {
   (read_key(pasted.key_text) catch _ { return [] }).questions
 }
 
-pub fn Review.load(edit self, entered: Pasted) {
+pub fn Review.load(edit self, entered: Pasted, agreed: Impact = Impact {}) {
   claim @original == entered
+
+  // No result changes, and no must-know topic is switched off, unless the trainer agreed to that.
+  claim if succeeds {
+    names_each_change(agreed.shifts, (old self).results(), @results())
+  }
+
+  claim if succeeds {
+    every topic in (old self).must_know() {
+      agreed.gone.has(topic)
+        or agreed.demoted.has(topic)
+        or any kept in @must_know() { fold_name(kept) == fold_name(topic) }
+    }
+  }
 
   // It drops just the verdicts that the form warned of, and the rest are as they were.
   spec warned = (old self).outdated_by(entered)
