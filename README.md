@@ -12,22 +12,21 @@ tried in Chromium.
 
 Some of these can pass someone who shouldn't pass, so settle them before a release.
 
-1. **Should the key be locked once it's saved?** Today an edited key becomes the original. Deleting
-   a withdrawn must-know question's row lifts every hold, with a warning only about its verdict and
-   its column. Correcting an answer there, or raising the pass mark, lists nobody as having lost a
-   pass. A lock would mean a new quiz for each typo.
-2. **Should every row of the key have to say yes or no under Must know?** Today a blank or missing
+1. **Should every row of the key have to say yes or no under Must know?** Today a blank or missing
    cell is no. So `1,A,Gas yes`, with a comma left out, isn't must-know, and nor is a row that
    misspells Gas and relies on another row's yes. The only sign is the form's list of must-know
    topics. Requiring it would turn away keys that mark only their yeses.
-3. **Should a key be refused if one choice's wording is another's letter,** as when choice A is the
+2. **Should a key be refused if one choice's wording is another's letter,** as when choice A is the
    fire class "B"? Today the form warns, and refuses such a cell if any answer is given as a
    wording. Otherwise, and always in the key's Answer column, it's read as the letter.
-4. **Should verdicts outlast the mending of a saved key that's now refused?** Today they're dropped,
+3. **Should verdicts outlast the mending of a saved key that's now refused?** Today they're dropped,
    with a warning, since the page can't tell which questions changed. Keeping them by number could
    put one on another question.
-5. **Should a key be changeable to a letter that nobody chose?** Today that needs the choices to be
+4. **Should a key be changeable to a letter that nobody chose?** Today that needs the choices to be
    worded in the key, since the page doesn't otherwise know them. It could offer A to H.
+5. **Should removing a trainee ask first?** Today it does, since their result goes, and otherwise a
+   Fail could turn into a Pass unasked under a respelled name. So replacing one class with another
+   lists the whole of the old one.
 
 ## Using it
 
@@ -59,6 +58,18 @@ The two sheets look like this. Wording, the lettered columns and Class are optio
   rewritten, start a new quiz.
 - **Each row of answers stands alone.** A resit doesn't replace an earlier sitting, since two people
   may share a name, and reassessments aren't recorded.
+
+## Changing a saved quiz
+
+The key is never locked, and an edited key becomes the original. "Save and recount" asks first if
+anyone's result would change, or a must-know topic would go or stop being must-know. It names each
+such topic, and each such person with their result now and afterwards. Declining saves nothing and
+keeps what was typed. If neither applies, or the saved quiz can't be read, it saves without asking.
+
+- A result is Pass, On hold or Fail, with the verdicts. A new score alone doesn't count.
+- People are matched by name and class. Someone who's added isn't asked about. Someone who's
+  removed, renamed or moved to another class is, since their result would go.
+- If another tab changes the answer while the question is open, it's asked again.
 
 ## What's proved, and where each proof stops
 
@@ -113,6 +124,16 @@ The rest of a row is only tested: its percentage, and the words for why and what
 - A verdict and its reason outlast a new paste just if both keys can be read, and give the question
   the same number, answer, topic, wording and worded choices. So no change to the answers costs a
   verdict. The list for the warning has exactly those that are dropped.
+
+### Saving over a quiz
+
+- A save leaves each person's result as it was, and each must-know topic must-know, except for
+  those that the trainer said yes to. That list has each person's true result now and afterwards.
+  No two trainees in a quiz have the same name and class.
+- A save that still needs a yes changes nothing, and a quiz that can't be read needs none.
+
+How the question is worded, which spellings mean the same person, and that it isn't asked without
+cause are only tested.
 
 ### The queue
 

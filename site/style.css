@@ -42,6 +42,9 @@ h1 { font-size: 1.5rem }
 /* On the right, a toast would cover the button that records the next verdict. */
 .toasts { --toasts-inset: auto auto 1rem 1rem; width: 17.5rem }
 
+/* A question may have a line for each trainee. They scroll, so that it opens at its title. */
+.confirm p { max-height: 55dvh; overflow-y: auto; overflow-wrap: anywhere; white-space: pre-line }
+
 /* A second line in a table's cell. */
 .detail { display: block; color: var(--muted-foreground); font-size: 0.78rem; line-height: 1.3 }
 

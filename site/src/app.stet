@@ -19,6 +19,11 @@ const config = site.Config { base: "./" }
 
 claim before store.clear() { dialog.confirm returned true }
 
+// Whatever a save is told was agreed to, the trainer has read it and said yes.
+claim before store.load(_, agreed) {
+  agreed.is_empty() or dialog.confirm(detail: agreed.describe()) returned true
+}
+
 task guard_unsaved_work {
   run while setup.is_changed or reasons.are_unsaved or store.has_failed_to_save
 

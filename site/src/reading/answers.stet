@@ -1,9 +1,8 @@
 // Reads the answers, which have a row for each trainee and a column for each question.
-import unicode
 import ../rules/quiz { Question, Trainee }
 import ./sheet { Problem, Row, Sheet, is_one_of, read_sheet }
 import ./spelling {
-  Names, has_two_meanings, is_ditto, is_in_words, question_id, read_choice, worded_as,
+  Names, has_two_meanings, is_ditto, is_in_words, person, question_id, read_choice, worded_as,
 }
 
 const name_headings: List<Str> = ["Name", "Trainee", "Full name"]
@@ -13,7 +12,7 @@ pub data Answers { trainees: List<Trainee>, classes: List<Text>, ignored: List<T
 
 pub fn read_answers(text: Str, questions: [Question]) -> Answers {
   claim if succeeds {
-    are_trainees_of(result.trainees, read_sheet(text), questions)
+    are_trainees_of(result.trainees, read_sheet(text), questions) and are_told_apart(result.trainees)
   }
 
   answers_in(read_sheet(text), questions)
@@ -25,6 +24,15 @@ pub spec fn are_trainees_of(trainees: [Trainee], sheet: Sheet, questions: [Quest
   trainees.size == rows.size
     and (every question in questions { has_one_column(sheet, question) })
     and every seat, trainee in trainees { is_trainee_in(trainee, sheet, rows[seat], questions) }
+}
+
+// A name and a class pick out one trainee, so a save can tell whose result would change.
+spec fn are_told_apart(trainees: [Trainee]) -> Bool {
+  every seat, one in trainees {
+    every earlier in 0..seat {
+      person(one.name, one.class) != person(trainees[earlier].name, trainees[earlier].class)
+    }
+  }
 }
 
 spec fn has_one_column(sheet: Sheet, question: Question) -> Bool {
@@ -51,6 +59,7 @@ spec fn is_answer_in(answer: Text?, cell: Text, question: Question) -> Bool {
 
 fn answers_in(sheet: Sheet, questions: [Question]) -> Answers {
   claim if succeeds { are_trainees_of(result.trainees, sheet, questions) }
+  claim if succeeds { are_told_apart(result.trainees) }
 
   name_column = sheet.needed_column(name_headings)
   class_column = sheet.column(["Class", "Intake", "Group", "Session", "Date"])
@@ -60,7 +69,8 @@ fn answers_in(sheet: Sheet, questions: [Question]) -> Answers {
   rows = sheet.rows.filter(row => row.cells != sheet.headings)
   var trainees = List<Trainee>(), classes = Names(), seen = Set<(Text, Text)>()
   for done, row in rows {
-    invariant trainees.size == done
+    invariant trainees.size == done and are_told_apart(trainees)
+    invariant every one in trainees { seen.has(person(one.name, one.class)) }
     invariant every seat, trainee in trainees {
       rows[seat].cells.size == sheet.headings.size
         and trainee.name == rows[seat].cell(name_column)
@@ -83,7 +93,7 @@ fn answers_in(sheet: Sheet, questions: [Question]) -> Answers {
       fail row.problem("{name} has a ditto mark for a class. Write it out in full.")
     }
 
-    if not seen.add((unicode.name_key(name), class)) {
+    if not seen.add(person(name, class)) {
       fail row.problem(
         "{name} is in this class twice. If they're two people, tell their names apart."
       )

@@ -1,5 +1,5 @@
 // What a save would do to a quiz, which the trainer has to agree to first.
-import ../reading/spelling { person }
+import ../reading/spelling { fold_name, person }
 import ../rules/marking { Outcome }
 import ../rules/recount { Result }
 
@@ -31,4 +31,72 @@ pub spec fn names_each_change(shifts: [Shift], before: [Result], after: [Result]
         and is_outcome_in(after, one.name, one.class, shift.afterwards)
     }
   }
+}
+
+// Those whose result would change or go, in the order of the saved sheet.
+pub fn shifts_between(before: [Result], after: [Result]) -> List<Shift> {
+  claim names_each_change(result, before, after)
+
+  // Nobody is named for a change that wouldn't happen.
+  claim every shift in result {
+    shift.afterwards != some(shift.now)
+      and is_outcome_in(before, shift.name, shift.class, shift.now)
+      and is_outcome_in(after, shift.name, shift.class, shift.afterwards)
+  }
+
+  outcomes = outcomes_by_person(after)
+  var shifts = List<Shift>()
+  for one in before {
+    (now, afterwards) = (one.after.outcome, outcomes.get(person(one.name, one.class)))
+    if afterwards != some(now) {
+      shifts.push(Shift { name: one.name, class: one.class, now, afterwards })
+    }
+  }
+
+  shifts
+}
+
+fn outcomes_by_person(results: [Result]) -> Map<(Text, Text), Outcome> {
+  claim every name: Text {
+    every class: Text {
+      is_outcome_in(results, name, class, result.get(person(name, class)))
+    }
+  }
+
+  var outcomes = Map<(Text, Text), Outcome>()
+  for one in results { outcomes[person(one.name, one.class)] = one.after.outcome }
+
+  outcomes
+}
+
+// Those of `topics` that aren't among `others`, however they're spelled there.
+pub fn missing_from(topics: [Text], others: [Text]) -> List<Text> {
+  claim every topic: Text {
+    result.has(topic)
+      == (topics.has(topic) and every other in others { fold_name(other) != fold_name(topic) })
+  }
+
+  folded = others.map(other => fold_name(other))
+  topics.filter(topic => not folded.has(fold_name(topic)))
+}
+
+pub fn Impact.is_empty(self) -> Bool {
+  @gone.is_empty() and @demoted.is_empty() and @shifts.is_empty()
+}
+
+// A line for each topic, and then for each person.
+pub fn Impact.describe(self) -> Text {
+  var lines = List<Text>()
+  for topic in @gone { lines.push("The must-know topic {topic} would go.") }
+  for topic in @demoted { lines.push("{topic} would stop being must-know.") }
+  if not @shifts.is_empty() {
+    lines.push("{@shifts.size.with_noun("result", "results")} would change:")
+  }
+
+  for shift in @shifts {
+    afterwards = shift.afterwards?.label else "removed"
+    lines.push("{shift.name} ({shift.class}): {shift.now.label} to {afterwards}")
+  }
+
+  lines.join("\n")
 }

@@ -6,7 +6,7 @@ import ../reading/spelling { fold_name }
 import ../rules/quiz { Question, Quiz }
 import ../rules/recount { Result, corrected }
 import ../rules/verdict { Verdict, Verdicts }
-import ./impact { Impact, names_each_change }
+import ./impact { Impact, missing_from, names_each_change, shifts_between }
 
 pub data Decision { verdict: Verdict, reason: Text = "" }
 
@@ -44,7 +44,11 @@ fn Review.results(self) -> List<Result> {
   corrected(quiz_of(@original) else return [], @verdicts())
 }
 
-fn Review.must_know(self) -> List<Text> { quiz_of(@original)?.must_know else [] }
+fn Review.must_know(self) -> List<Text> {
+  claim if quiz_of(@original) is some(quiz) { result == quiz.must_know } else { result.is_empty() }
+
+  quiz_of(@original)?.must_know else []
+}
 
 pub fn Review.decide(edit self, id: Str, decision: Decision) {
   claim @decisions.get(id) == decision and is_otherwise_unchanged(self, old self, id)
@@ -90,8 +94,11 @@ fn questions_in(pasted: Pasted) -> List<Question> {
   (read_key(pasted.key_text) catch _ { return [] }).questions
 }
 
-pub fn Review.load(edit self, entered: Pasted, agreed: Impact = Impact {}) {
-  claim @original == entered
+// The only way to replace a saved quiz. If that would have an impact other than the one that the
+// trainer `agreed` to, it changes nothing, and fails with the Impact to ask about.
+pub fn Review.load(edit self, entered: Pasted, agreed: Impact) {
+  claim if fails { identical(self, old self) } else { self == (old self).replaced_by(entered) }
+  claim if fails Impact(asked) { not asked.is_empty() and asked != agreed }
 
   // No result changes, and no must-know topic is switched off, unless the trainer agreed to that.
   claim if succeeds {
@@ -106,25 +113,45 @@ pub fn Review.load(edit self, entered: Pasted, agreed: Impact = Impact {}) {
     }
   }
 
+  // A quiz that can't be read is replaced without a question.
+  claim if quiz_of(old @original) is none { succeeds }
+
+  next = @replaced_by(entered)
+  lost = missing_from(@must_know(), next.must_know())
+  gone = missing_from(lost, questions_in(entered).map(question => question.topic))
+  impact = Impact {
+    gone,
+    demoted: lost.filter(topic => not gone.has(topic)),
+    shifts: shifts_between(@results(), next.results()),
+  }
+
+  if not impact.is_empty() and impact != agreed { fail impact }
+  self = next
+}
+
+fn Review.replaced_by(self, entered: Pasted) -> Review {
+  claim result.original == entered
+
   // It drops just the verdicts that the form warned of, and the rest are as they were.
-  spec warned = (old self).outdated_by(entered)
+  spec warned = @outdated_by(entered)
   claim every id: Text {
     if warned.has(id) {
-      not @decisions.has(id)
+      not result.decisions.has(id)
     } else {
-      @decisions.get(id) == (old @decisions).get(id)
+      result.decisions.get(id) == @decisions.get(id)
     }
   }
 
   // The harm to rule out is a class that's marked by a key which the trainer has corrected. So no
   // change to the answers costs a verdict.
-  claim if (old @original)?.key_text == entered.key_text and read_key(entered.key_text) succeeds {
+  claim if @original?.key_text == entered.key_text and read_key(entered.key_text) succeeds {
     every question in read_key(entered.key_text).questions {
-      @decisions.get(question.id) == (old @decisions).get(question.id)
+      result.decisions.get(question.id) == @decisions.get(question.id)
     }
   }
 
   outdated = @outdated_by(entered)
-  @decisions.retain((id, _) => not outdated.has(id))
-  @original = entered
+  var decisions = copy @decisions
+  decisions.retain((id, _) => not outdated.has(id))
+  Review { original: entered, decisions }
 }

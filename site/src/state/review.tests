@@ -1,11 +1,16 @@
 const key_text = "Question,Answer,Topic,Must know\n1,A,Gas,yes\n2,A,Signs,no"
 const first_paste = Pasted { key_text, answers_text: "Name,1,2\nAna,B,A" }
 
+// Says yes to whatever is asked.
+fn save(edit review: Review, entered: Pasted) {
+  review.load(entered, Impact {}) catch impact { review.load(entered, impact) }
+}
+
 fn verdicts_after(entered: Pasted) -> List<Text> {
   var review = Review { original: first_paste }
   review.decisions["Q1"] = Decision { verdict: :rekey("B") }
   review.decisions["Q2"] = Decision { verdict: :withdraw }
-  review.load(entered)
+  save(edit review, entered)
   review.verdicts().keys()
 }
 
@@ -36,7 +41,7 @@ fn left_after(from: Str, to: Str) -> List<Text> {
   for id in ["Q1", "Q2"] { review.decide(id, decision) }
   entered = Pasted { ..first_paste, key_text: worded_key.replace(from, to) }
   expect entered.key_text != worded_key and quiz_of(entered) is not none
-  review.load(entered)
+  save(edit review, entered)
   expect review.decisions.all((_, left) => left == decision)
   review.verdicts().keys()
 }
@@ -59,4 +64,48 @@ test "a verdict stands if its topic becomes must-know, or the key says the same 
 
 test "verdicts stand under a new title and pass mark" {
   expect verdicts_after(Pasted { ..first_paste, title: "June", pass_mark: 50 }) == ["Q1", "Q2"]
+}
+
+const two_classes = Pasted {
+  key_text,
+  answers_text: "Name,Class,1,2\nAna,May,A,A\nAna,June,B,A\nBen,May,A,B",
+}
+
+// What the trainer is asked before `entered` replaces those two classes.
+fn question_for(entered: Pasted) -> Text {
+  var review = Review { original: two_classes }
+  review.load(entered, Impact {}) catch impact { return impact.describe() }
+  "none"
+}
+
+fn after_key_edit(from: Str, to: Str) -> Text {
+  question_for(Pasted { ..two_classes, key_text: key_text.replace(from, to) })
+}
+
+test "a must-know topic that's switched off is named, whether or not a result changes" {
+  expect after_key_edit("Gas,yes", "Gas,") == "Gas would stop being must-know."
+  expect after_key_edit("Gas,yes", "Gass,yes") == "The must-know topic Gas would go."
+  expect after_key_edit("Gas,yes", "GAS,y") == "none"
+  expect after_key_edit("Signs,no", "Signs,yes") == "none"
+}
+
+test "a new pass mark names just those whose result it changes" {
+  expect question_for(Pasted { ..two_classes, pass_mark: 50 })
+    == "1 result would change:\nBen (May): Fail to Pass"
+  expect question_for(Pasted { ..two_classes, pass_mark: 51, title: "June" }) == "none"
+}
+
+fn after_answers(rows: Str) -> Text {
+  question_for(Pasted { ..two_classes, answers_text: "Name,Class,1,2\n{rows}" })
+}
+
+test "people are matched by name and class, and not by their row or their score" {
+  expect after_answers("BEN,may,B,B\nana,June,B,A\nCy,May,A,A\nAna,May,A,A") == "none"
+  expect after_answers("Ana,June,A,A\nAna,May,B,A\nBen,May,A,B")
+    == "2 results would change:\nAna (May): Pass to Fail\nAna (June): Fail to Pass"
+}
+
+test "someone who's removed, renamed or moved to another class is named" {
+  expect after_answers("Ana,May,A,A\nAna,June,B,A\n" + each("", "Benn,May,A,A", "Ben,June,A,A"))
+    == "1 result would change:\nBen (May): Fail to removed"
 }

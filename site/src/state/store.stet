@@ -5,6 +5,7 @@ import ../rules/marking { untested_topics }
 import ../rules/quiz { Quiz }
 import ../rules/recount { Result, corrected, to_reassess }
 import ../rules/suspicion { Finding, examine }
+import ./impact { Impact }
 import ./review { Decision, Review, quiz_of }
 
 live saved = storage.slot("review", Review {})
@@ -28,7 +29,7 @@ pub live waiting = @findings.filter(finding => {
 
 pub fn outdated_by(entered: Pasted) -> List<Text> { @saved.value.outdated_by(entered) }
 
-pub fn load(entered: Pasted) { @saved.change(it => it.load(entered)) }
+pub fn load(entered: Pasted, agreed: Impact) { @saved.change(it => it.load(entered, agreed)) }
 
 pub fn decide(id: Str, decision: Decision) { @saved.change(it => it.decide(id, decision)) }
 

@@ -91,6 +91,7 @@ test "the form warns before a change to the key drops a verdict" {
   paste_over(tab, "Answer key", key_text.replace("1,A", "1,B"))
   expect tab.is_visible("Saving will drop your verdicts on questions that have changed: Q1")
   tab.click("Save and recount")
+  tab.click("Save anyway")
   expect tab.texts(css(".suspect strong")) == ["Q1 · Gas", "Q2 · Traffic"]
   expect tab.count(css(".suspect .status")) == 0
 }
@@ -115,6 +116,7 @@ test "a changed key still counts for a class in which nobody chose it" {
   tab.click("Quiz")
   paste_over(tab, "Trainees' answers", "Name,Class,1,2,3,4,5\nGus,July,A,A,A,A,A")
   tab.click("Save and recount")
+  tab.click("Save anyway")
   tab.click("Reassess")
   expect rows_in(tab, ".urgent") == ["Gus | July | Fail 80% | Missed Gas | Gas"]
   tab.click("Gus")

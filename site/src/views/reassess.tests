@@ -35,6 +35,7 @@ test "the list says so if it's empty" {
   tab.click("Quiz")
   paste_over(tab, "Trainees' answers", "Name,1,2,3,4,5\nAna,A,A,A,A,A")
   tab.click("Save and recount")
+  tab.click("Save anyway")
   tab.click("Reassess")
   expect tab.is_visible("Everyone has passed.")
 }

@@ -47,6 +47,7 @@ test "a new pass mark is applied to everyone, but doesn't excuse a must-know top
   tab.click("Quiz")
   tab.type("Pass mark (%)", "60")
   tab.click("Save and recount")
+  tab.click("Save anyway")
   tab.click("Results")
   expect tab.texts(css(".totals b")) == ["4", "0", "2"]
 }

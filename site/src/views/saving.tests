@@ -1,5 +1,5 @@
 // Saving over a quiz asks first if it would change a result, or switch off a must-know topic.
-import test_tabs { BrowserTab, css }
+import test_tabs { BrowserTab, css, open_tab }
 import ./steps { decide, key_headings, open_quiz, paste_over }
 
 with test_tabs
@@ -57,4 +57,27 @@ test "adding a trainee saves without asking" {
   save_with(tab, "Trainees' answers", answers_text + "\nCy,A,A")
   expect tab.count(css("dialog")) == 0
   expect outcomes(tab) == ["Pass", "Fail", "Pass"]
+}
+
+test "a yes doesn't cover what another tab changed while the question was open" {
+  set_time_limit(120s)
+  tab = open_quiz(key_text, answers_text)
+  save_with(tab, "Answer key", key_text.replace("1,A", "1,B"))
+  decide(open_tab("/"), "Withdraw it")
+  saved = tab.stored(:local, "review")
+  tab.click("Save anyway")
+  expect asks(tab, "Ana (Everyone): On hold to Fail") and tab.stored(:local, "review") == saved
+  tab.click("Save anyway")
+  expect outcomes(tab) == ["Fail", "Pass"]
+}
+
+test "the sample names the results of a quiz that another tab has just saved" {
+  tab = open_tab("/")
+  tab.paste("Answer key", key_text)
+  tab.click("Try the sample quiz")
+  _ = open_quiz(key_text, answers_text)
+  tab.click("Replace it")
+  expect asks(tab, "Ana (Everyone): Pass to removed")
+  tab.click("Cancel")
+  expect outcomes(tab) == ["Pass", "Fail"]
 }

@@ -6,6 +6,7 @@ import ../reading/answers { Answers, read_answers }
 import ../reading/pasted { Pasted }
 import ../reading/spelling { has_two_meanings }
 import ../rules/quiz { PassMark }
+import ../state/impact { Impact }
 import ../state/screens
 import ../state/store
 import ./paste_box { PasteBox }
@@ -49,10 +50,33 @@ fn check_answers(text: Str, against: Reading<AnswerKey>) -> Reading<Answers> {
   :ready(read_answers(text, found.questions) catch problem { return :refused(problem.message) })
 }
 
-fn submit() {
+// Returns false if the trainer declines. Another tab may change the impact while the question is
+// open, and then it's asked again.
+pub fn save(pasted: Pasted) -> Bool {
+  var impact = Impact {}
+  while impact.is_empty()
+      or await dialog.confirm(
+        "Save these changes?",
+        detail: impact.describe(),
+        accept: "Save anyway",
+        is_destructive: true,
+      ) {
+    store.load(pasted, impact) catch asked {
+      impact = asked
+      continue
+    }
+
+    return true
+  }
+
+  false
+}
+
+action submit() {
+  skip if running
+
   if @answers_reading is not :ready(_) { return }
-  store.load(@entered else return)
-  screens.show(:questions)
+  if await save(copy (@entered else return)) { screens.show(:questions) }
 }
 
 action start_over() {

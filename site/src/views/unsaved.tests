@@ -24,6 +24,7 @@ test "a class that's being added outlasts a save in another tab" {
   other.click("Quiz")
   other.type("Pass mark (%)", "60")
   other.click("Save and recount")
+  other.click("Save anyway")
   expect tab.value("Pass mark (%)") == "60"
   tab.reload()
   tab.click("Quiz")

@@ -23,7 +23,7 @@ action open_sample() {
     return
   }
 
-  store.load(sample.ironbark)
+  if not await setup.save(sample.ironbark) { return }
   setup.reset()
   screens.show(:questions)
 }
