@@ -78,3 +78,8 @@ test "a semicolon in each row isn't the separator unless it splits the headings"
   found = read_key("Question,Wording,Answer,Topic,Must know\n1{row}2{row}")
   expect found.must_know == ["Signs; lights"] and found.questions.size == 2
 }
+
+test "a missing comma doesn't switch off must-know" {
+  expect problem_with(headings + "1,A,Gas yes\n2,A,PPE,no")
+    == "Row 2: it stops short of the “Must know” column. Is a comma missing?"
+}

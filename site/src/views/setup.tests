@@ -1,6 +1,8 @@
 import test_tabs { css, open_tab }
 import ../reading/pasted { Pasted }
-import ./steps { answers_text, key_text, open_question, open_saved, open_small_quiz, paste_over }
+import ./steps {
+  answers_text, key_headings, key_text, open_question, open_saved, open_small_quiz, paste_over,
+}
 
 with test_tabs
 
@@ -134,4 +136,11 @@ test "no one press on the form's screen changes a saved quiz, even one that need
     expect tab.stored(:local, "review") == saved
     tab.press("escape")
   }
+}
+
+test "the form lists the topics that aren't must-know, so that a misspelling shows" {
+  tab = open_tab("/")
+  tab.paste("Answer key", "{key_headings}\n1,A,Gas,yes\n2,A,Gass,\n3,A,PPE,\n4,A,gas,\n5,A,ppe,no")
+  expect tab.texts(css(".reading > p:not(.muted)"))
+    == ["5 questions", "Must-know topics: Gas", "Not must-know: Gass, PPE"]
 }
