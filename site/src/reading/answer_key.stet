@@ -81,7 +81,8 @@ fn key_in(sheet: Sheet) -> AnswerKey {
   found
 }
 
-// Each row gives a question, and a topic is must-know just if one of its rows says so.
+// Each row gives a question and has a cell under Must know. A topic is must-know just if one of its
+// rows says so.
 pub spec fn is_key_of(found: AnswerKey, sheet: Sheet) -> Bool {
   found.questions.size == sheet.rows.size
     and (every at, question in found.questions { is_question_in(question, sheet, sheet.rows[at]) })
@@ -97,6 +98,7 @@ spec fn is_question_in(question: Question, sheet: Sheet, row: Row) -> Bool {
     (if is_one_of(heading, topic_headings) {
       fold_name(question.topic) == fold_name(row.cell(column))
     })
+      and (if is_one_of(heading, must_know_headings) { column < row.cells.size })
       and if is_one_of(heading, answer_headings) {
         read_choice(row.cell(column), question.options) == question.keyed
       }

@@ -12,7 +12,8 @@ pub data Answers { trainees: List<Trainee>, classes: List<Text>, ignored: List<T
 
 pub fn read_answers(text: Str, questions: [Question]) -> Answers {
   claim if succeeds {
-    are_trainees_of(result.trainees, read_sheet(text), questions) and are_told_apart(result.trainees)
+    are_trainees_of(result.trainees, read_sheet(text), questions)
+      and are_told_apart(result.trainees)
   }
 
   answers_in(read_sheet(text), questions)
