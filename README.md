@@ -12,19 +12,15 @@ tried in Chromium.
 
 Some of these can pass someone who shouldn't pass, so settle them before a release.
 
-1. **Should every row of the key have to say yes or no under Must know?** Today a blank or missing
-   cell is no. So `1,A,Gas yes`, with a comma left out, isn't must-know, and nor is a row that
-   misspells Gas and relies on another row's yes. The only sign is the form's list of must-know
-   topics. Requiring it would turn away keys that mark only their yeses.
-2. **Should a key be refused if one choice's wording is another's letter,** as when choice A is the
+1. **Should a key be refused if one choice's wording is another's letter,** as when choice A is the
    fire class "B"? Today the form warns, and refuses such a cell if any answer is given as a
    wording. Otherwise, and always in the key's Answer column, it's read as the letter.
-3. **Should verdicts outlast the mending of a saved key that's now refused?** Today they're dropped,
+2. **Should verdicts outlast the mending of a saved key that's now refused?** Today they're dropped,
    with a warning, since the page can't tell which questions changed. Keeping them by number could
    put one on another question.
-4. **Should a key be changeable to a letter that nobody chose?** Today that needs the choices to be
+3. **Should a key be changeable to a letter that nobody chose?** Today that needs the choices to be
    worded in the key, since the page doesn't otherwise know them. It could offer A to H.
-5. **Should removing a trainee ask first?** Today it does, since their result goes, and otherwise a
+4. **Should removing a trainee ask first?** Today it does, since their result goes, and otherwise a
    Fail could turn into a Pass unasked under a respelled name. So replacing one class with another
    lists the whole of the old one.
 
@@ -43,6 +39,12 @@ The two sheets look like this. Wording, the lettered columns and Class are optio
 
     Name,Class,Q1
     Aisha Rahman,March,B
+
+### What the sheets have to say
+
+- **Each row of the key has to reach the Must know column.** A cell that's there but blank means no.
+  The form lists the topics that aren't must-know as well as those that are. That's the only sign of
+  a misspelled topic, or of a row that has lost a comma and is still long enough.
 
 ## Verdicts and passes
 
@@ -80,8 +82,9 @@ a call that panics or runs out of memory.
 
 If the page accepts the sheets:
 
-- A topic is must-know just if one of its rows in the key says yes. Each row gives one question,
-  with that row's topic and answer, and no two questions have the same number.
+- Each row of the key has a cell under Must know, and a topic is must-know just if one of its rows
+  says yes. Each row gives one question, with that row's topic and answer, and no two questions have
+  the same number.
 - Each row of answers gives one trainee, under that row's name, unless it repeats the headings. It
   has just as many cells as the row of headings. Each answer comes from that row's cell in the only
   column for its question. It's blank just if that cell is empty or a dash.

@@ -9,6 +9,23 @@ const must_know_headings: List<Str> = ["Must know", "Critical"]
 
 pub data AnswerKey { questions: List<Question> = [], must_know: List<Text> = [] }
 
+// The topics that aren't must-know.
+pub fn AnswerKey.other_topics(self) -> List<Text> {
+  claim every topic: Text {
+    result.has(topic)
+      == (not @must_know.has(topic) and any question in @questions { question.topic == topic })
+  }
+
+  var topics = List<Text>()
+  for question in @questions {
+    if not @must_know.has(question.topic) and not topics.has(question.topic) {
+      topics.push(question.topic)
+    }
+  }
+
+  topics
+}
+
 pub fn read_key(text: Str) -> AnswerKey {
   claim if succeeds {
     is_key_of(result, read_sheet(text)) and are_told_apart(result.questions)
@@ -38,6 +55,7 @@ fn key_in(sheet: Sheet) -> AnswerKey {
   var found = AnswerKey {}, topics = Names()
   for done, row in sheet.rows {
     invariant found.questions.size == done
+    invariant every at in 0..done { must_know_column < sheet.rows[at].cells.size }
     invariant every at, one in found.questions {
       every earlier in 0..at { one.id != found.questions[earlier].id }
     }
@@ -66,6 +84,10 @@ fn key_in(sheet: Sheet) -> AnswerKey {
     if topic.is_empty() { fail row.problem("{id} has no topic.") }
     if is_ditto(topic) {
       fail row.problem("{id} has a ditto mark for its topic. Write it out in full.")
+    }
+
+    if row.cells.size <= must_know_column {
+      fail row.problem("it stops short of the “Must know” column. Is a comma missing?")
     }
 
     is_must_know = read_yes(row.cell(must_know_column))

@@ -19,7 +19,7 @@ test "a key is read from a spreadsheet's cells, with its columns in any order" {
 }
 
 test "one yes makes the whole topic must-know, however its other rows spell it" {
-  found = read_key(headings + "1,A,Gas tests,no\n2,A, gas  TESTS ,yes\n3,A,Signs")
+  found = read_key(headings + "1,A,Gas tests,no\n2,A, gas  TESTS ,yes\n3,A,Signs,")
   expect found.questions.map(question => question.topic) == ["Gas tests", "Gas tests", "Signs"]
   expect found.must_know == ["Gas tests"]
 }

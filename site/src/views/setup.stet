@@ -169,6 +169,8 @@ view KeySummary() {
       } else {
         <p>"Must-know topics: {found.must_know.join(", ")}"</p>
       }
+      others = found.other_topics()
+      if not others.is_empty() { <p>"Not must-know: {others.join(", ")}"</p> }
       for question in found.questions key question.id {
         if question.options.any(option => has_two_meanings(option.wording, question.options)) {
           <p class="alert warning">

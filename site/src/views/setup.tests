@@ -17,6 +17,7 @@ test "the form says what it read, and goes on only once both sheets and the pass
   expect tab.texts(css(".reading > p")) == [
     "5 questions",
     "Must-know topics: Gas",
+    "Not must-know: Traffic, Signs",
     "6 trainees in 2 classes",
     "These should run from oldest to newest. Drag them if they don't.",
   ]
