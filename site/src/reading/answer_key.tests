@@ -83,3 +83,14 @@ test "a missing comma doesn't switch off must-know" {
   expect problem_with(headings + "1,A,Gas yes\n2,A,PPE,no")
     == "Row 2: it stops short of the “Must know” column. Is a comma missing?"
 }
+
+fn problem_with_choices(row: Str) -> Text {
+  problem_with("Question,Answer,Topic,Must know,A,B\n{row}")
+}
+
+test "a key is refused if one choice's wording is another's letter" {
+  expect problem_with_choices("1,B,Fire,yes,B,E")
+    == "Row 2: in Q1, the wording “B” is another choice's letter. "
+      + "Reword it in both sheets, such as “Class B”."
+  expect problem_with_choices(each("1,A,Fire,yes,Class B,Class E", "1,B,Fire,yes,A,B")) == "none"
+}
