@@ -31,6 +31,10 @@ pub fn read_key(text: Str) -> AnswerKey {
     is_key_of(result, read_sheet(text)) and are_told_apart(result.questions)
   }
 
+  claim if succeeds {
+    every question in result.questions { is_never_misread(question.options) }
+  }
+
   key_in(read_sheet(text))
 }
 
@@ -40,6 +44,9 @@ fn key_in(sheet: Sheet) -> AnswerKey {
   // No two questions share an id, so a verdict is on just one. A topic has just one spelling, so a
   // yes covers all of its questions.
   claim if succeeds { are_told_apart(result.questions) }
+  claim if succeeds {
+    every question in result.questions { is_never_misread(question.options) }
+  }
 
   id_column = sheet.column(["#", "Number", "Id", "Q"]) else sheet.needed_column(["Question"])
   answer_column = sheet.sole_column(answer_headings)
@@ -130,6 +137,13 @@ spec fn is_question_in(question: Question, sheet: Sheet, row: Row) -> Bool {
 pub spec fn says_must_know(sheet: Sheet, row: Row) -> Bool {
   any column, heading in sheet.headings {
     is_one_of(heading, must_know_headings) and is_yes(row.cell(column))
+  }
+}
+
+// Whoever writes a choice's wording, in either sheet, is never taken to mean another choice.
+spec fn is_never_misread(options: [Option]) -> Bool {
+  every option in options {
+    if read_choice(option.wording, options) is some(found) { found == option.choice }
   }
 }
 
