@@ -12,15 +12,12 @@ tried in Chromium.
 
 Some of these can pass someone who shouldn't pass, so settle them before a release.
 
-1. **Should a key be refused if one choice's wording is another's letter,** as when choice A is the
-   fire class "B"? Today the form warns, and refuses such a cell if any answer is given as a
-   wording. Otherwise, and always in the key's Answer column, it's read as the letter.
-2. **Should verdicts outlast the mending of a saved key that's now refused?** Today they're dropped,
+1. **Should verdicts outlast the mending of a saved key that's now refused?** Today they're dropped,
    with a warning, since the page can't tell which questions changed. Keeping them by number could
    put one on another question.
-3. **Should a key be changeable to a letter that nobody chose?** Today that needs the choices to be
+2. **Should a key be changeable to a letter that nobody chose?** Today that needs the choices to be
    worded in the key, since the page doesn't otherwise know them. It could offer A to H.
-4. **Should removing a trainee ask first?** Today it does, since their result goes, and otherwise a
+3. **Should removing a trainee ask first?** Today it does, since their result goes, and otherwise a
    Fail could turn into a Pass unasked under a respelled name. So replacing one class with another
    lists the whole of the old one.
 
@@ -45,6 +42,8 @@ The two sheets look like this. Wording, the lettered columns and Class are optio
 - **Each row of the key has to reach the Must know column.** A cell that's there but blank means no.
   The form lists the topics that aren't must-know as well as those that are. That's the only sign of
   a misspelled topic, or of a row that has lost a comma and is still long enough.
+- **No choice's wording may be another's letter,** as when choice A is the fire class "B". Such a
+  key is refused. Reword the choice in both sheets, such as "Class B".
 
 ## Verdicts and passes
 
@@ -89,14 +88,14 @@ If the page accepts the sheets:
   has just as many cells as the row of headings. Each answer comes from that row's cell in the only
   column for its question. It's blank just if that cell is empty or a dash.
 - If the key words a question's choices, a cell is only read as a choice that has that letter or
-  that wording.
+  that wording. A choice's wording, just as the key has it, is never read as another choice.
 - Nobody passes with a wrong or blank cell under a must-know question that isn't withdrawn.
 
 These proofs start from the cells. Splitting the text into cells is only tested. So are which
 spellings mean the same heading, number, topic or choice; reading a question's number, wording and
-choices, and a trainee's class; refusing ditto marks, stray quotes and letters that could be
-wordings; and that a sound sheet is accepted. A test writes drawn quizzes out in many ways and reads
-them back. A row that has both lost a cell and gained one isn't noticed.
+choices, and a trainee's class; refusing ditto marks and stray quotes; and that a sound sheet is
+accepted. A test writes drawn quizzes out in many ways and reads them back. A row that has both lost
+a cell and gained one isn't noticed.
 
 ### Marks and reassessment
 

@@ -1,7 +1,7 @@
 // Reads the key, which has a row for each question.
 import ../rules/quiz { Option, Question }
 import ./sheet { Row, Sheet, is_one_of, read_sheet }
-import ./spelling { Names, fold_name, is_ditto, question_id, read_choice }
+import ./spelling { Names, fold_name, is_another_letter, is_ditto, question_id, read_choice }
 
 const answer_headings: List<Str> = ["Answer", "Key", "Correct", "Correct answer"]
 const topic_headings: List<Str> = ["Topic"]
@@ -82,6 +82,7 @@ fn key_in(sheet: Sheet) -> AnswerKey {
     }
 
     invariant every question in found.questions { topics.has_settled(question.topic) }
+    invariant every question in found.questions { is_never_misread(question.options) }
 
     id = question_id(row.cell(id_column))
     if id.is_empty() { fail row.problem("the question has no number.") }
@@ -102,6 +103,13 @@ fn key_in(sheet: Sheet) -> AnswerKey {
     if is_must_know and not found.must_know.has(topic) { found.must_know.push(topic) }
 
     options = read_options(sheet, row)
+    if options.first_where(option => is_another_letter(option, options)) is some(option) {
+      fail row.problem(
+        "in {id}, the wording “{option.wording}” is another choice's letter. "
+          + "Reword it in both sheets, such as “Class {option.wording}”."
+      )
+    }
+
     keyed = read_choice(row.cell(answer_column), options)
       else fail row.problem("the answer to {id} has to be one of its choices, such as A.")
     found.questions.push(Question { id, topic, keyed, wording: row.cell(wording_column), options })

@@ -1,9 +1,7 @@
 // Reads the answers, which have a row for each trainee and a column for each question.
 import ../rules/quiz { Question, Trainee }
 import ./sheet { Problem, Row, Sheet, is_one_of, read_sheet }
-import ./spelling {
-  Names, has_two_meanings, is_ditto, is_in_words, person, question_id, read_choice, worded_as,
-}
+import ./spelling { Names, is_ditto, person, question_id, read_choice, worded_as }
 
 const name_headings: List<Str> = ["Name", "Trainee", "Full name"]
 
@@ -113,8 +111,6 @@ fn answers_in(sheet: Sheet, questions: [Question]) -> Answers {
     fail Problem { message: "There are headings here, but no trainees." }
   }
 
-  refuse_doubtful_letters(rows, columns, questions)
-
   var ignored = List<Text>()
   for at, heading in sheet.headings {
     is_used = at == name_column or class_column == at or columns.has(at)
@@ -122,27 +118,6 @@ fn answers_in(sheet: Sheet, questions: [Question]) -> Answers {
   }
 
   Answers { trainees, classes: classes.all(), ignored }
-}
-
-// A letter means its choice, unless the sheet gives wordings and it could be one of those.
-fn refuse_doubtful_letters(rows: [Row], columns: [Int], questions: [Question]) {
-  var has_wordings = false
-  for at, question in questions {
-    if rows.any(row => is_in_words(row.cell(columns[at]), question.options)) { has_wordings = true }
-  }
-
-  if not has_wordings { return }
-  for row in rows {
-    for at, question in questions {
-      cell = row.cell(columns[at])
-      if has_two_meanings(cell, question.options) {
-        fail row.problem(
-          "“{cell}” could be a letter or a wording for {question.id}. "
-            + "Give all the answers as letters, or reword its choices in both sheets."
-        )
-      }
-    }
-  }
 }
 
 fn column_for(sheet: Sheet, question: Question) -> Int {

@@ -139,8 +139,8 @@ test choice_among {
   "CO,Co", "Co" => "B"
   "CO,Co", "co" => "Row 2: “co” could be more than one choice for Q1. Put its letter."
   "Go,Go", "Go" => "Row 2: “Go” could be more than one choice for Q1. Put its letter."
-  "B,D", "B"    => "B"
-  "B,D", "D"    => "B"
+  "A,D", "B"    => "B"
+  "C,D", "D"    => "B"
 }
 
 test "a fire class that's given by its wording isn't marked as the choice with that letter" {
@@ -150,6 +150,6 @@ test "a fire class that's given by its wording isn't marked as the choice with t
   }
 
   expect pasted.read_quiz() fails Problem {
-    message: "Row 3: “B” could be a letter or a wording for Q1. Give all the answers as letters, or reword its choices in both sheets.",
+    message: "Row 2: in Q1, the wording “B” is another choice's letter. Reword it in both sheets, such as “Class B”.",
   }
 }

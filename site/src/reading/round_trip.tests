@@ -198,26 +198,34 @@ test "a quiz reads back the same, however its sheets are written" (seed: u32) {
   expect quiz.must_know == must_know
 }
 
-test "where wordings are letters, a sheet in letters is read, and one in words is never misread" (
+test "a key whose wordings are letters is refused just if one is another choice's letter" (
   seed: u32,
   is_in_words: Bool,
 ) {
   var rng = random.new(seed), fire_classes = copy letters
   rng.shuffle(edit fire_classes)
+  size = 2 + rng.below(3)
+  is_doubtful = letters[..size].any(letter => {
+    fire_classes[..size].find(letter) is some(at) and letters[at] != letter
+  })
+
+  written_classes = fire_classes[..size].map(class => pick(edit rng, [class, class.lower_ascii()]))
   key_text = "Question,Answer,Topic,Must know,A,B,C,D\n"
-    + "1,A,Fire,yes,{fire_classes[..4].join(",")}\n2,A,Gas,yes,Leave,Stay"
+    + "1,{if is_in_words { fire_classes[0] } else { "A" }},Fire,yes,{written_classes.join(",")}\n"
+    + "2,A,Gas,yes,Leave,Stay"
   var answers_text = "Name,1,2", meant = List<Text?>()
   for seat in 0..1 + rng.below(4) {
-    at = rng.below(4)
+    at = rng.below(size)
     meant.push(letters[at])
     cells = if is_in_words { "{fire_classes[at]},Leave" } else { "{letters[at]},A" }
     answers_text.add("\nAna {seat},{pick(edit rng, [cells, cells.lower_ascii()])}")
   }
 
   quiz = Pasted { key_text, answers_text }.read_quiz() catch _ {
-    expect is_in_words
+    expect is_doubtful
     return
   }
 
+  expect not is_doubtful and quiz.questions[0].keyed == "A"
   expect quiz.trainees.map(one => one.answer(0)) == meant
 }

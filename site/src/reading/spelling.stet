@@ -52,18 +52,10 @@ pub fn worded_as(text: Str, options: [Option]) -> List<Option> {
   options.filter(option => unicode.equals_no_case(option.wording, text))
 }
 
-// Whether `text` gives a choice by its wording, and can't be a letter.
-pub fn is_in_words(text: Str, options: [Option]) -> Bool {
-  read_choice(text, options) is some(choice)
-    and choice != unicode.upper(text)
-    and not options.is_empty()
-}
-
-// Whether `text` is one choice's letter and another's wording, as a fire class can be.
-pub fn has_two_meanings(text: Str, options: [Option]) -> Bool {
-  letter = unicode.upper(text)
-  options.any(option => option.choice == letter)
-    and worded_as(text, options).any(option => option.choice != letter)
+// Whether a choice's wording is the letter of another of the `options`, as a fire class can be.
+pub fn is_another_letter(option: Option, options: [Option]) -> Bool {
+  letter = unicode.upper(option.wording)
+  letter != option.choice and options.any(other => other.choice == letter)
 }
 
 // The names of topics or of classes. Each keeps its first spelling, so "gas" joins "Gas".

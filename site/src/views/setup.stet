@@ -4,7 +4,6 @@ import widgets/dialog
 import ../reading/answer_key { AnswerKey, read_key }
 import ../reading/answers { Answers, read_answers }
 import ../reading/pasted { Pasted }
-import ../reading/spelling { has_two_meanings }
 import ../rules/quiz { PassMark }
 import ../state/impact { Impact }
 import ../state/screens
@@ -171,13 +170,6 @@ view KeySummary() {
       }
       others = found.other_topics()
       if not others.is_empty() { <p>"Not must-know: {others.join(", ")}"</p> }
-      for question in found.questions key question.id {
-        if question.options.any(option => has_two_meanings(option.wording, question.options)) {
-          <p class="alert warning">
-            "In {question.id}, one choice's wording is another's letter. Both sheets have to give the letter."
-          </p>
-        }
-      }
     }
   }
 }

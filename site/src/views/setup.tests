@@ -38,11 +38,12 @@ test "the form warns of a key with nothing must-know, and of columns that it won
   ]
 }
 
-test "the form warns of a question whose wordings could be taken for its letters" {
+test "the form refuses a question whose wordings could be taken for its letters" {
   tab = open_tab("/")
   tab.paste("Answer key", "Question,Answer,Topic,Must know,A,B\n1,A,Fire,yes,A,B\n2,A,Fire,yes,B,E")
-  expect tab.texts(css(".alert"))
-    == ["In Q2, one choice's wording is another's letter. Both sheets have to give the letter."]
+  expect tab.texts(css(".alert")) == [
+    "Row 3: in Q2, the wording “B” is another choice's letter. Reword it in both sheets, such as “Class B”.",
+  ]
 }
 
 test "a dropped file fills its box, and one that isn't text leaves the box alone" {
