@@ -94,3 +94,16 @@ test "a key is refused if one choice's wording is another's letter" {
       + "Reword it in both sheets, such as “Class B”."
   expect problem_with_choices(each("1,A,Fire,yes,Class B,Class E", "1,B,Fire,yes,A,B")) == "none"
 }
+
+fn problem_with_numbers(first: Str, second: Str, columns: Str = "#,Question") -> Text {
+  problem_with("{columns},Answer,Topic,Must know\n1,{first},A,PPE,no\n2,{second},B,Gas,yes")
+}
+
+test "a key is refused if two of its columns number a question differently" {
+  columns = each("#,Question", "Number,Question", "Q,Question", "#,Id", "Question,Question")
+  expect problem_with_numbers("Q2", "Q1", columns: columns)
+    == "Row 2: it's numbered both Q1 and Q2. Make them agree, or remove one of those columns."
+  expect problem_with_numbers("Why?", "3", columns: columns).starts_with("Row 3: it's numbered")
+  expect problem_with_numbers(each("Q1", "question 01", ""), "Q2", columns: columns) == "none"
+  expect problem_with_numbers("Why?", "3 points of contact?", columns: columns) == "none"
+}
