@@ -1,8 +1,11 @@
 // Reads the key, which has a row for each question.
 import ../rules/quiz { Option, Question }
 import ./sheet { Row, Sheet, is_one_of, read_sheet }
-import ./spelling { Names, fold_name, is_another_letter, is_ditto, question_id, read_choice }
+import ./spelling {
+  Names, fold_name, is_another_letter, is_ditto, question_id, question_number, read_choice,
+}
 
+const number_headings: List<Str> = ["#", "Number", "Id", "Q", "Question"]
 const answer_headings: List<Str> = ["Answer", "Key", "Correct", "Correct answer"]
 const topic_headings: List<Str> = ["Topic"]
 const must_know_headings: List<Str> = ["Must know", "Critical"]
@@ -131,7 +134,7 @@ pub spec fn is_key_of(found: AnswerKey, sheet: Sheet) -> Bool {
 }
 
 spec fn is_question_in(question: Question, sheet: Sheet, row: Row) -> Bool {
-  every column, heading in sheet.headings {
+  has_one_number(sheet, row) and every column, heading in sheet.headings {
     (if is_one_of(heading, topic_headings) {
       fold_name(question.topic) == fold_name(row.cell(column))
     })
@@ -139,6 +142,20 @@ spec fn is_question_in(question: Question, sheet: Sheet, row: Row) -> Bool {
       and if is_one_of(heading, answer_headings) {
         read_choice(row.cell(column), question.options) == question.keyed
       }
+  }
+}
+
+// Whichever column the answers were numbered from, it gives the row the same number.
+spec fn has_one_number(sheet: Sheet, row: Row) -> Bool {
+  every column, heading in sheet.headings {
+    every rival, other in sheet.headings {
+      if is_one_of(heading, number_headings)
+          and is_one_of(other, number_headings)
+          and question_number(row.cell(column)) is some(first)
+          and question_number(row.cell(rival)) is some(second) {
+        first == second
+      }
+    }
   }
 }
 

@@ -4,9 +4,13 @@ import ../rules/quiz { Option }
 
 // "7", "q07" and "Question 7" are all Q7. Any other id is just put in capitals.
 pub fn question_id(text: Str) -> Text {
+  if question_number(text) is some(number) { "Q{number}" } else { unicode.upper(text) }
+}
+
+pub fn question_number(text: Str) -> Int? {
   id = unicode.upper(text)
   digits = id.strip_prefix("QUESTION") else id.strip_prefix("Q") else id
-  if digits.trim().parse_digits(10) is some(number) { "Q{number}" } else { id }
+  digits.trim().parse_digits(10)
 }
 
 // Reads an answer. If the key words the question's `options`, it has to be one of those, by its
