@@ -44,6 +44,8 @@ The two sheets look like this. Wording, the lettered columns and Class are optio
   a misspelled topic, or of a row that has lost a comma and is still long enough.
 - **No choice's wording may be another's letter,** as when choice A is the fire class "B". Such a
   key is refused. Reword the choice in both sheets, such as "Class B".
+- **A row of the key has one number.** If two of its cells under #, Number, Id, Q and Question are
+  question numbers, and they differ, the key is refused.
 
 ## Verdicts and passes
 
@@ -83,7 +85,7 @@ If the page accepts the sheets:
 
 - Each row of the key has a cell under Must know, and a topic is must-know just if one of its rows
   says yes. Each row gives one question, with that row's topic and answer, and no two questions have
-  the same number.
+  the same number. No two of the key's numbering columns give a row different numbers.
 - Each row of answers gives one trainee, under that row's name, unless it repeats the headings. It
   has just as many cells as the row of headings. Each answer comes from that row's cell in the only
   column for its question. It's blank just if that cell is empty or a dash.

@@ -51,7 +51,7 @@ fn key_in(sheet: Sheet) -> AnswerKey {
     every question in result.questions { is_never_misread(question.options) }
   }
 
-  id_column = sheet.column(["#", "Number", "Id", "Q"]) else sheet.needed_column(["Question"])
+  id_column = sheet.column(number_headings) else sheet.needed_column(["Question"])
   answer_column = sheet.sole_column(answer_headings)
   topic_column = sheet.sole_column(topic_headings)
 
@@ -65,6 +65,7 @@ fn key_in(sheet: Sheet) -> AnswerKey {
   var found = AnswerKey {}, topics = Names()
   for done, row in sheet.rows {
     invariant found.questions.size == done
+    invariant every at in 0..done { has_one_number(sheet, sheet.rows[at]) }
     invariant every at in 0..done { must_know_column < sheet.rows[at].cells.size }
     invariant every at, one in found.questions {
       every earlier in 0..at { one.id != found.questions[earlier].id }
@@ -87,6 +88,7 @@ fn key_in(sheet: Sheet) -> AnswerKey {
     invariant every question in found.questions { topics.has_settled(question.topic) }
     invariant every question in found.questions { is_never_misread(question.options) }
 
+    refuse_two_numbers(sheet, row)
     id = question_id(row.cell(id_column))
     if id.is_empty() { fail row.problem("the question has no number.") }
     if found.questions.any(other => other.id == id) { fail row.problem("{id} is listed twice.") }
@@ -181,6 +183,29 @@ spec fn are_told_apart(questions: [Question]) -> Bool {
       one.id != other.id
         and (one.topic == other.topic or fold_name(one.topic) != fold_name(other.topic))
     }
+  }
+}
+
+fn refuse_two_numbers(sheet: Sheet, row: Row) {
+  claim if succeeds { has_one_number(sheet, row) }
+
+  var earlier: Int? = none
+  for column, heading in sheet.headings {
+    invariant every at in 0..column {
+      if is_one_of(sheet.headings[at], number_headings) {
+        question_number(row.cell(at)) is none or question_number(row.cell(at)) == earlier
+      }
+    }
+
+    if not is_one_of(heading, number_headings) { continue }
+    number = question_number(row.cell(column)) else continue
+    if earlier is some(other) and other != number {
+      fail row.problem(
+        "it's numbered both Q{other} and Q{number}. Make them agree, or remove one of those columns."
+      )
+    }
+
+    earlier = number
   }
 }
 
