@@ -22,3 +22,31 @@ test "Yes isn't marked wrong against True, and T is right" {
     Pasted { key_text: "{headings}\n1,True,Gas,yes", answers_text: "Name,1\nAna,T" }.read_quiz()
   expect mark(quiz, Map(), quiz.trainees[0]).outcome == :passed
 }
+
+const families: List<List<Text>> = [
+  ["A", "h", "Z", "T", "f", "Y", "n"],
+  ["0", "1", "9"],
+  ["True", "FALSE", "T", "f"],
+  ["Yes", "no", "Y", "n"],
+]
+
+fn are_one_family(cells: [Text]) -> Bool {
+  families.any(family => cells.all(cell => cell is "" | "-" or family.has(cell)))
+}
+
+test "any key and two answers are refused just if they mix styles, at the first row that does" {
+  spellings = families.flat_map(family => family)
+  for keyed in spellings {
+    for first in spellings + ["", "-"] {
+      for second in spellings + ["", "-"] {
+        problem = problem_with("1,{keyed},Gas,yes", "Name,1\nAna,{first}\nBen,{second}")
+        if are_one_family([keyed, first, second]) {
+          expect problem == "none"
+        } else {
+          row = if are_one_family([keyed, first]) { 3 } else { 2 }
+          expect problem.starts_with("Row {row}: ") and problem.contains("Q1")
+        }
+      }
+    }
+  }
+}
