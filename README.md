@@ -46,6 +46,11 @@ The two sheets look like this. Wording, the lettered columns and Class are optio
   key is refused. Reword the choice in both sheets, such as "Class B".
 - **A row of the key has one number.** If two of its cells under #, Number, Id, Q and Question are
   question numbers, and they differ, the key is refused.
+- **An unworded question's answers are all of one kind,** along with the key's: letters, digits,
+  true or false (T and F too), or yes or no (Y and N too). Blanks don't count. Otherwise the answers
+  are refused, at the first row that doesn't fit. This can't notice a slip within one kind, such as
+  a second row of headings under "Student" when every answer is a digit. Nor can it notice Y against
+  a key of T, since both are letters.
 
 ## Verdicts and passes
 
@@ -91,13 +96,14 @@ If the page accepts the sheets:
   column for its question. It's blank just if that cell is empty or a dash.
 - If the key words a question's choices, a cell is only read as a choice that has that letter or
   that wording. A choice's wording, just as the key has it, is never read as another choice.
+- If it doesn't word them, its answer and everyone's answers are all of one kind.
 - Nobody passes with a wrong or blank cell under a must-know question that isn't withdrawn.
 
 These proofs start from the cells. Splitting the text into cells is only tested. So are which
-spellings mean the same heading, number, topic or choice; reading a question's number, wording and
-choices, and a trainee's class; refusing ditto marks and stray quotes; and that a sound sheet is
-accepted. A test writes drawn quizzes out in many ways and reads them back. A row that has both lost
-a cell and gained one isn't noticed.
+spellings mean the same heading, number, topic or choice, and which kind an answer is; reading a
+question's number, wording and choices, and a trainee's class; refusing ditto marks and stray
+quotes; and that a sound sheet is accepted. A test writes drawn quizzes out in many ways and reads
+them back. A row that has both lost a cell and gained one isn't noticed.
 
 ### Marks and reassessment
 

@@ -1,8 +1,9 @@
 // Reads the key, which has a row for each question.
-import ../rules/quiz { Option, Question }
+import ../rules/quiz { Option, Question, Style }
 import ./sheet { Row, Sheet, is_one_of, read_sheet }
 import ./spelling {
   Names, fold_name, is_another_letter, is_ditto, question_id, question_number, read_choice,
+  styles_of,
 }
 
 const number_headings: List<Str> = ["#", "Number", "Id", "Q", "Question"]
@@ -77,6 +78,9 @@ fn key_in(sheet: Sheet) -> AnswerKey {
 
     invariant every at, one in found.questions {
       read_choice(sheet.rows[at].cell(answer_column), one.options) == one.keyed
+        and if one.options.is_empty() {
+          one.styles == styles_of(sheet.rows[at].cell(answer_column))
+        }
     }
 
     invariant every listed: Text {
@@ -117,7 +121,9 @@ fn key_in(sheet: Sheet) -> AnswerKey {
 
     keyed = read_choice(row.cell(answer_column), options)
       else fail row.problem("the answer to {id} has to be one of its choices, such as A.")
-    found.questions.push(Question { id, topic, keyed, wording: row.cell(wording_column), options })
+    styles: List<Style> = if options.is_empty() { styles_of(row.cell(answer_column)) } else { [] }
+    wording = row.cell(wording_column)
+    found.questions.push(Question { id, topic, keyed, wording, options, styles })
   }
 
   found
@@ -143,6 +149,7 @@ spec fn is_question_in(question: Question, sheet: Sheet, row: Row) -> Bool {
       and (if is_one_of(heading, must_know_headings) { column < row.cells.size })
       and if is_one_of(heading, answer_headings) {
         read_choice(row.cell(column), question.options) == question.keyed
+          and if question.options.is_empty() { question.styles == styles_of(row.cell(column)) }
       }
   }
 }

@@ -1,7 +1,7 @@
 // Reads the answers, which have a row for each trainee and a column for each question.
-import ../rules/quiz { Question, Trainee }
+import ../rules/quiz { Question, Style, Trainee }
 import ./sheet { Problem, Row, Sheet, is_one_of, read_sheet }
-import ./spelling { Names, is_ditto, person, question_id, read_choice, worded_as }
+import ./spelling { Names, is_ditto, person, question_id, read_choice, styles_of, worded_as }
 
 const name_headings: List<Str> = ["Name", "Trainee", "Full name"]
 
@@ -22,6 +22,7 @@ pub spec fn are_trainees_of(trainees: [Trainee], sheet: Sheet, questions: [Quest
   rows = sheet.rows.filter(row => row.cells != sheet.headings)
   trainees.size == rows.size
     and (every question in questions { has_one_column(sheet, question) })
+    and (every question in questions { has_one_style(sheet, rows, question) })
     and every seat, trainee in trainees { is_trainee_in(trainee, sheet, rows[seat], questions) }
 }
 
@@ -36,6 +37,22 @@ spec fn are_told_apart(trainees: [Trainee]) -> Bool {
 
 spec fn has_one_column(sheet: Sheet, question: Question) -> Bool {
   sheet.headings.count(heading => question_id(heading) == question.id) == 1
+}
+
+// An unworded question's key and answers share a style, so nobody is marked wrong for how they
+// wrote.
+spec fn has_one_style(sheet: Sheet, rows: [Row], question: Question) -> Bool {
+  every column, heading in sheet.headings {
+    if question_id(heading) == question.id and not question.styles.is_empty() {
+      any style in question.styles { are_all_in(style, rows, column) }
+    }
+  }
+}
+
+spec fn are_all_in(style: Style, rows: [Row], column: Int) -> Bool {
+  every row in rows {
+    row.cell(column) is "" | "-" | "–" | "—" or styles_of(row.cell(column)).has(style)
+  }
 }
 
 spec fn is_trainee_in(trainee: Trainee, sheet: Sheet, row: Row, questions: [Question]) -> Bool {
@@ -111,6 +128,12 @@ fn answers_in(sheet: Sheet, questions: [Question]) -> Answers {
     fail Problem { message: "There are headings here, but no trainees." }
   }
 
+  for at, question in questions {
+    invariant every done in 0..at { has_one_style(sheet, rows, questions[done]) }
+
+    _ = shared_styles(question, rows, columns[at])
+  }
+
   var ignored = List<Text>()
   for at, heading in sheet.headings {
     is_used = at == name_column or class_column == at or columns.has(at)
@@ -119,6 +142,38 @@ fn answers_in(sheet: Sheet, questions: [Question]) -> Answers {
 
   Answers { trainees, classes: classes.all(), ignored }
 }
+
+// The styles that fit both the key's answer to a question and everyone's answers.
+fn shared_styles(question: Question, rows: [Row], column: Int) -> List<Style> {
+  claim if succeeds and not question.styles.is_empty() {
+    any style in question.styles { are_all_in(style, rows, column) }
+  }
+
+  claim if succeeds {
+    every style: Style {
+      result.has(style) == (question.styles.has(style) and are_all_in(style, rows, column))
+    }
+  }
+
+  var shared = copy question.styles
+  if shared.is_empty() { return shared }
+  for row in rows {
+    cell = row.cell(column)
+    if is_blank(cell) { continue }
+    own = styles_of(cell)
+    if not shared.any(style => own.has(style)) {
+      fail row.problem(
+        "“{cell}” doesn't fit {question.id}, whose key and answers so far are {shared[0].label}."
+      )
+    }
+
+    shared.retain(style => own.has(style))
+  }
+
+  shared
+}
+
+fn is_blank(cell: Str) -> Bool { cell is "" | "-" | "–" | "—" }
 
 fn column_for(sheet: Sheet, question: Question) -> Int {
   claim if succeeds {
@@ -152,7 +207,7 @@ fn read_answer(row: Row, column: Int, question: Question) -> Text? {
   claim if succeeds { is_answer_in(result, row.cell(column), question) }
 
   cell = row.cell(column)
-  if cell is "" | "-" | "–" | "—" { return none }
+  if is_blank(cell) { return none }
   if read_choice(cell, question.options) is some(choice) { return choice }
   if worded_as(cell, question.options).size > 1 {
     fail row.problem("“{cell}” could be more than one choice for {question.id}. Put its letter.")

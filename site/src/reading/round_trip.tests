@@ -29,9 +29,13 @@ fn drawn_options(edit rng: Rng) -> List<Option> {
   options
 }
 
-fn drawn_choice(edit rng: Rng, options: [Option]) -> Text {
+// An unworded question's answers are all of one kind, which is that of its key.
+const kinds: List<List<Text>> = [["A", "B", "Z"], ["0", "9"], ["T", "F"], ["Y", "N"]]
+
+fn drawn_choice(edit rng: Rng, options: [Option], keyed: Text? = none) -> Text {
   if options.is_empty() {
-    return pick(edit rng, ["A", "B", "Z", "0", "9", "T", "F", "Y", "N"])
+    fitting = kinds.filter(kind => keyed is none or kind.any(choice => keyed == choice))
+    return pick(edit rng, fitting.flat_map(kind => kind))
   }
 
   options[rng.below(options.size)].choice
@@ -63,7 +67,11 @@ fn drawn_quiz(edit rng: Rng) -> Quiz {
 
     for question in quiz.questions {
       one.answers.push(
-        if rng.below(5) == 0 { none } else { drawn_choice(edit rng, question.options) }
+        if rng.below(5) == 0 {
+          none
+        } else {
+          drawn_choice(edit rng, question.options, keyed: question.keyed)
+        }
       )
     }
 
@@ -191,7 +199,7 @@ test "a quiz reads back the same, however its sheets are written" (seed: u32) {
         choice => choice == question.keyed or drawn.trainees.any(one => one.chose(at, choice))
       )
       .map(choice => Option { choice })
-    expect quiz.questions[at]
+    expect Question { ..quiz.questions[at], styles: [] }
       == if question.options.is_empty() { Question { ..question, options: used } } else { question }
   }
 

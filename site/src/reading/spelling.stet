@@ -1,6 +1,6 @@
 // The different ways in which people write the same thing.
 import unicode
-import ../rules/quiz { Option }
+import ../rules/quiz { Option, Style }
 
 // "7", "q07" and "Question 7" are all Q7. Any other id is just put in capitals.
 pub fn question_id(text: Str) -> Text {
@@ -42,6 +42,22 @@ pub fn read_choice(text: Str, options: [Option]) -> Text? {
 
   if choice is "TRUE" | "FALSE" | "YES" | "NO" { return choice.first_bytes(1) }
   if choice.size == 1 and choice[0] is 'A'..='Z' | '0'..='9' { choice } else { none }
+}
+
+// The styles that an answer to an unworded question could be in.
+pub fn styles_of(text: Str) -> List<Style> {
+  claim result.is_empty() == (read_choice(text, []) is none)
+
+  capitals = unicode.upper(text)
+  match capitals {
+    "TRUE" | "FALSE" => [:true_false]
+    "YES" | "NO" => [:yes_no]
+    "T" | "F" => [:true_false, :letters]
+    "Y" | "N" => [:yes_no, :letters]
+    _ if capitals.size == 1 and capitals[0] is 'A'..='Z' => [:letters]
+    _ if capitals.size == 1 and capitals[0] is '0'..='9' => [:digits]
+    else => []
+  }
 }
 
 spec fn is_worded(option: Option, text: Str) -> Bool {

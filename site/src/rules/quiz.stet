@@ -5,13 +5,23 @@ pub type PassMark = Int where 1 <= it <= 100, "Enter a whole number from 1 to 10
 // One of a question's answers. Its `choice` is what a trainee writes, such as "B".
 pub data Option { choice: Text, wording: Text = "" }
 
-// `keyed` is the choice that the original key calls right.
+// The ways to answer a question whose choices the key doesn't word.
+pub table Style | label: Str {
+  true_false    | "true or false"
+  yes_no        | "yes or no"
+  letters       | "letters"
+  digits        | "digits"
+}
+
+// `keyed` is the choice that the original key calls right. `styles` are those that an unworded
+// question could be in. There may be two, since F is both a letter and false.
 pub data Question {
   id: Text,
   topic: Text,
   keyed: Text,
   wording: Text = "",
   options: List<Option> = [],
+  styles: List<Style> = [],
 }
 
 // `answers` has a choice for each question, in the quiz's order, or none where it was left blank.

@@ -74,7 +74,15 @@ spec fn outlasts(id: Text, before: Pasted?, after: Pasted) -> Bool {
   saved = before else return false
   earlier = read_key(saved.key_text) catch _ { return false }
   later = read_key(after.key_text) catch _ { return false }
-  any question in later.questions { question.id == id and earlier.questions.has(question) }
+  any question in later.questions {
+    question.id == id and any other in earlier.questions {
+      other.id == id
+        and other.keyed == question.keyed
+        and other.topic == question.topic
+        and other.wording == question.wording
+        and other.options == question.options
+    }
+  }
 }
 
 // The ids of the verdicts that wouldn't carry over to a new paste, since their question has changed
@@ -85,8 +93,14 @@ pub fn Review.outdated_by(self, entered: Pasted) -> List<Text> {
   }
 
   before = @original.map(questions_in) else []
-  unedited = questions_in(entered).filter(question => before.has(question))
+  unedited =
+    questions_in(entered).filter(question => before.any(other => is_unedited(other, question)))
   @decisions.keys().filter(id => not unedited.any(question => question.id == id))
+}
+
+// Styles are left out, since T and True are the same answer.
+fn is_unedited(before: Question, after: Question) -> Bool {
+  Question { ..before, styles: after.styles } == after
 }
 
 // A key that's refused has no question that a verdict could be matched with.

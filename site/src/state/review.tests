@@ -62,6 +62,12 @@ test "a verdict stands if its topic becomes must-know, or the key says the same 
   expect left_after("1,A,Gas", "q01,leave,Gas") == ["Q1", "Q2"]
 }
 
+test "a verdict stands if the key's T is written out as True" {
+  var review = Review { original: Pasted { key_text: key_text.replace("1,A", "1,T") } }
+  review.decide("Q1", Decision { verdict: :withdraw })
+  expect review.outdated_by(Pasted { key_text: key_text.replace("1,A", "1,True") }).is_empty()
+}
+
 test "verdicts stand under a new title and pass mark" {
   expect verdicts_after(Pasted { ..first_paste, title: "June", pass_mark: 50 }) == ["Q1", "Q2"]
 }
