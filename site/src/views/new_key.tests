@@ -29,3 +29,25 @@ test "a key of True can be changed to F, though everyone chose True" {
   decide(tab, "Change the key")
   expect tab.texts(css(".suspect .status")) == ["Key changed to F"]
 }
+
+// The key's answer, what the two trainees wrote, and what else the key could be.
+const offers: List<(Text, Text, Text, Text)> = [
+  ("C", "C", "-", "ABDEFGH"),
+  ("A", "Z", "B", "BCDEFGHZ"),
+  ("T", "A", "T", "ABCDEFGH"),
+  ("3", "3", "0", "012456789"),
+  ("T", "T", "-", "F"),
+  ("F", "False", "F", "T"),
+  ("F", "F", "F", "ABCDEGHT"),
+  ("Yes", "Y", "yes", "N"),
+  ("N", "N", "N", "Y"),
+]
+
+test "each style of question offers all of its other answers, and starts on one of them" {
+  set_time_limit(120s)
+  (keyed, first, second, others) = offers[each(0..offers.size)]
+  tab = open_gas_question(keyed, first, second)
+  expect offered(tab) == others
+  expect tab.value("New key").size == 1 and others.contains(tab.value("New key"))
+  expect tab.count(css(".rekey .tally")) == 1
+}
