@@ -15,9 +15,7 @@ Some of these can pass someone who shouldn't pass, so settle them before a relea
 1. **Should verdicts outlast the mending of a saved key that's now refused?** Today they're dropped,
    with a warning, since the page can't tell which questions changed. Keeping them by number could
    put one on another question.
-2. **Should a key be changeable to a letter that nobody chose?** Today that needs the choices to be
-   worded in the key, since the page doesn't otherwise know them. It could offer A to H.
-3. **Should removing a trainee ask first?** Today it does, since their result goes, and otherwise a
+2. **Should removing a trainee ask first?** Today it does, since their result goes, and otherwise a
    Fail could turn into a Pass unasked under a respelled name. So replacing one class with another
    lists the whole of the old one.
 
@@ -60,6 +58,10 @@ The two sheets look like this. Wording, the lettered columns and Class are optio
   recorded, and its card says so beforehand. That covers a question with exactly two worded choices,
   and an unworded one where true and false, or yes and no, are accepted. The page can't know how
   many choices any other unworded question has, so accepting A and B, or 1 and 0, counts as usual.
+- **An unworded question's key can be changed to what nobody chose:** A to H for letters, 1 to 9 for
+  digits, and the opposite of true, false, yes or no. If the key and every answer are just F, both T
+  and the letters are on offer. "Accept two answers" offers only what someone chose or the key or
+  its verdict names.
 - **A withdrawal may cost a pass.** The question leaves both the score and the total, so 16 of 20
   may become 15 of 19. The page shows this beforehand.
 - **A verdict covers all classes,** including any that are added later. Once a question has been
@@ -134,6 +136,8 @@ The rest of a row is only tested: its percentage, and the words for why and what
 - A verdict and its reason outlast a new paste just if both keys can be read, and give the question
   the same number, answer, topic, wording and worded choices. So no change to the answers costs a
   verdict. The list for the warning has exactly those that are dropped.
+
+Which new keys are on offer is only tested.
 
 ### Saving over a quiz
 

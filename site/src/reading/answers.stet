@@ -6,7 +6,13 @@ import ./spelling { Names, is_ditto, person, question_id, read_choice, styles_of
 const name_headings: List<Str> = ["Name", "Trainee", "Full name"]
 
 // `classes` are in the order that they first appear, and `ignored` lists the unused headings.
-pub data Answers { trainees: List<Trainee>, classes: List<Text>, ignored: List<Text> }
+// `styles` has, for each question, those that fit its key and all of its answers.
+pub data Answers {
+  trainees: List<Trainee>,
+  classes: List<Text>,
+  ignored: List<Text>,
+  styles: List<List<Style>>,
+}
 
 pub fn read_answers(text: Str, questions: [Question]) -> Answers {
   claim if succeeds {
@@ -128,10 +134,11 @@ fn answers_in(sheet: Sheet, questions: [Question]) -> Answers {
     fail Problem { message: "There are headings here, but no trainees." }
   }
 
+  var styles = List<List<Style>>()
   for at, question in questions {
     invariant every done in 0..at { has_one_style(sheet, rows, questions[done]) }
 
-    _ = shared_styles(question, rows, columns[at])
+    styles.push(shared_styles(question, rows, columns[at]))
   }
 
   var ignored = List<Text>()
@@ -140,7 +147,7 @@ fn answers_in(sheet: Sheet, questions: [Question]) -> Answers {
     if not is_used and not heading.is_empty() { ignored.push(heading) }
   }
 
-  Answers { trainees, classes: classes.all(), ignored }
+  Answers { trainees, classes: classes.all(), ignored, styles }
 }
 
 // The styles that fit both the key's answer to a question and everyone's answers.

@@ -1,10 +1,10 @@
 // What the trainer entered, word for word. The quiz is read afresh from this at each visit.
 import json { Json }
 import ../rules/marking { is_right, mark, still_counts }
-import ../rules/quiz { Option, PassMark, Question, Quiz, Trainee }
+import ../rules/quiz { Option, PassMark, Question, Quiz }
 import ../rules/verdict { Verdicts }
 import ./answer_key { read_key, says_must_know }
-import ./answers { read_answers }
+import ./answers { Answers, read_answers }
 import ./sheet { read_sheet }
 import ./spelling { fold_name, question_id, read_choice }
 
@@ -34,7 +34,7 @@ pub fn Pasted.read_quiz(self) -> Quiz {
   Quiz {
     questions: List.filled_by(
       answer_key.questions.size,
-      at => with_options(answer_key.questions[at], at, answers.trainees),
+      at => with_options(answer_key.questions[at], at, answers),
     ),
     must_know: answer_key.must_know,
     trainees: answers.trainees,
@@ -67,14 +67,18 @@ pub fn Pasted.in_order(self, classes: [Text]) -> List<Text> {
 }
 
 // If the key doesn't list a question's choices, they're its answer and whatever anyone chose.
-fn with_options(question: Question, at: Int, trainees: [Trainee]) -> Question {
+fn with_options(question: Question, at: Int, answers: Answers) -> Question {
   if not question.options.is_empty() { return question }
   var choices: List<Text> = [question.keyed]
-  for trainee in trainees {
+  for trainee in answers.trainees {
     if trainee.answer(at) is some(choice) and not choices.has(choice) { choices.push(choice) }
   }
 
-  Question { ..question, options: choices.sorted().map(choice => Option { choice }) }
+  Question {
+    ..question,
+    options: choices.sorted().map(choice => Option { choice }),
+    styles: answers.styles[at],
+  }
 }
 
 // The harm to rule out, from the pasted cells to the result. If the key's row `flagged` says yes,

@@ -22,7 +22,12 @@ pub fn Proposal.new(question: Question, rival: Rival?, recorded: Verdict?) -> Pr
   }
 
   other = rival?.choice else question.keyed
-  start = Proposal { new_key: other, first: question.keyed, second: other }
+  start = Proposal {
+    new_key: rival?.choice else question.unchosen().first() else other,
+    first: question.keyed,
+    second: other,
+  }
+
   match recorded else return start {
     :keep => Proposal { ..start, chosen: :keep }
     :rekey(new_key) => Proposal { ..start, chosen: :rekey, new_key }

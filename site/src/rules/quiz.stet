@@ -6,11 +6,11 @@ pub type PassMark = Int where 1 <= it <= 100, "Enter a whole number from 1 to 10
 pub data Option { choice: Text, wording: Text = "" }
 
 // The ways to answer a question whose choices the key doesn't word.
-pub table Style | label: Str {
-  true_false    | "true or false"
-  yes_no        | "yes or no"
-  letters       | "letters"
-  digits        | "digits"
+pub table Style | label: Str      | choices: Str {
+  true_false    | "true or false" | "T F"
+  yes_no        | "yes or no"     | "Y N"
+  letters       | "letters"       | "A B C D E F G H"
+  digits        | "digits"        | "1 2 3 4 5 6 7 8 9"
 }
 
 // `keyed` is the choice that the original key calls right. `styles` are those that an unworded
@@ -40,6 +40,17 @@ pub fn Question.choices(self) -> List<Text> { @options.map(option => option.choi
 
 // Whether the key lists its choices. If not, `options` has just those that have been seen.
 pub fn Question.is_worded(self) -> Bool { @options.any(option => not option.wording.is_empty()) }
+
+// What an unworded question's style allows, and neither the key nor anyone chose.
+pub fn Question.unchosen(self) -> List<Text> {
+  seen = @choices()
+
+  // T, Y and N are taken for words if they can be, but F alone could as well be one of A to H.
+  likely = @styles.filter(style => style != :letters or @styles.size == 1 or seen == ["F"])
+  likely
+    .flat_map(style => style.choices.words().list().map(choice => Text(choice)))
+    .filter(choice => not seen.has(choice))
+}
 
 pub fn Trainee.answer(self, at: Int) -> Text? {
   claim if 0 <= at < @answers.size { result == @answers[at] } else { result is none }

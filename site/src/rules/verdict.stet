@@ -64,6 +64,14 @@ pub fn choices_under(verdicts: Verdicts, question: Question) -> List<Text> {
   (listed + named.filter(choice => not listed.has(choice))).sorted()
 }
 
+// What a question's key can be changed to.
+pub fn new_keys(verdicts: Verdicts, question: Question) -> List<Text> {
+  listed = choices_under(verdicts, question)
+  (listed + question.unchosen().filter(choice => not listed.has(choice)))
+    .filter(choice => choice != question.keyed)
+    .sorted()
+}
+
 pub fn Verdict.label(self, question: Question) -> Text {
   match self {
     :keep => "Kept"

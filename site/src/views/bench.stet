@@ -4,7 +4,7 @@ import ../rules/proposal { Kind, Proposal }
 import ../rules/quiz { Question, Quiz }
 import ../rules/recount { Result, what_if }
 import ../rules/suspicion { Finding }
-import ../rules/verdict { Verdict, choices_under }
+import ../rules/verdict { Verdict, choices_under, new_keys }
 import ../state/reasons
 import ../state/review { Decision }
 import ../state/screens
@@ -115,7 +115,7 @@ view Terms(kind: Kind, question: Question, edit offer: Proposal) {
       "from {question.keyed} to"
       <Picker
         label="New key"
-        choices={@choices.filter(it => it != question.keyed)}
+        choices={new_keys(store.verdicts, question)}
         choice={edit @offer.new_key}
       />
     }

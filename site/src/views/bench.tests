@@ -1,6 +1,7 @@
 import test_tabs { css, open_tab, role }
 import ./steps {
-  decide, key_text, open_question, open_sample, open_small_quiz, paste_over, rows_in,
+  decide, key_headings, key_text, open_question, open_quiz, open_sample, open_small_quiz,
+  paste_over, rows_in,
 }
 
 with test_tabs
@@ -54,9 +55,8 @@ test "the letters that are picked are the ones recorded, and they have to differ
   expect tab.texts(css(".suspect .status")) == ["A and C accepted"]
 }
 
-test "a key can't be changed if there's no other choice" {
-  tab = open_small_quiz()
-  open_question(tab, "Q3")
+test "a worded question's key can't be changed if there's no other choice" {
+  tab = open_quiz("{key_headings},A\n1,A,Gas,yes,Leave", "Name,1\nAna,A")
   tab.click(role(:radio, "Change the key"))
   expect tab.is_disabled("Record verdict")
 }
