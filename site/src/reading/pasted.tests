@@ -153,3 +153,14 @@ test "a fire class that's given by its wording isn't marked as the choice with t
     message: "Row 2: in Q1, the wording “B” is another choice's letter. Reword it in both sheets, such as “Class B”.",
   }
 }
+
+test "a pasted cell that opens with a quoted phrase keeps its quotes" {
+  quiz = Pasted {
+    key_text: "Question\tAnswer\tTopic\tMust know\tWording\n1\tA\tSigns\tyes\t\"Stop\" means what?",
+    answers_text: "Name\t1\n\"Bluey\" Smith\tA",
+  }.read_quiz()
+
+  expect quiz.questions[0].wording == `"Stop" means what?`
+  expect quiz.trainees[0].name == `"Bluey" Smith`
+  expect mark(quiz, Map(), quiz.trainees[0]).outcome == :passed
+}
