@@ -49,6 +49,8 @@ The two sheets look like this. Wording, the lettered columns and Class are optio
   are refused, at the first row that doesn't fit. This can't notice a slip within one kind, such as
   a second row of headings under "Student" when every answer is a digit. Nor can it notice Y against
   a key of T, since both are letters.
+- **In a tab-separated sheet, a cell may open with a quoted phrase,** as in `"Stop" means what?`, and
+  is read as written. Stray quotes that would join cells or rows are refused.
 
 ## Verdicts and passes
 

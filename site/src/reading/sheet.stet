@@ -2,8 +2,6 @@
 import csv
 import unicode
 
-const leniency = csv.Leniency { quotes: :allow_bare }
-
 // Why some text can't be used, in a sentence for the trainer.
 pub data Problem { message: Text }
 
@@ -35,13 +33,17 @@ pub fn read_sheet(text: Str) -> Sheet {
 
 fn read_rows(text: Str) -> List<Row> {
   separator = separator_of(text)
-  repaired = csv.repair(text, separator, leniency)
+  repaired = repair(text, separator)
   var reader = csv.reader(repaired, separator), rows = List<Row>()
   while reader.next() {
     row = Row { number: reader.row_number, cells: reader.row.map(cell => Text(unicode.trim(cell))) }
     for at, cell in reader.row {
       if is_between_dittos(cell, separator) {
         fail row.problem("a ditto mark runs it into a later row. Write the cell out in full.")
+      }
+
+      if is_joined_by_phrase(cell, text) {
+        fail row.problem("a quote runs one cell into the next. Close it or take it out.")
       }
 
       if holds_rows(cell, separator, at, reader.row.size - 1 - at) {
@@ -55,6 +57,18 @@ fn read_rows(text: Str) -> List<Row> {
   rows
 }
 
+// A spreadsheet copies its cells with tabs between them, and leaves `"Stop" means what?` as it is.
+fn repair(text: Str, separator: csv.Separator) -> Text {
+  quotes: csv.QuoteMode = if separator == '\t' { :allow_stray } else { :allow_bare }
+  csv.repair(text, separator, csv.Leniency { quotes })
+}
+
+// The library lets such a phrase run across tabs. A cell that was quoted in full can be told from
+// that, since the text has its own quotes doubled.
+fn is_joined_by_phrase(cell: Str, text: Str) -> Bool {
+  cell.starts_with("\"") and cell.has('\t') and not text.contains(cell.replace("\"", "\"\""))
+}
+
 // The library's guess may take the headings for a title, and go by a semicolon that's in each row.
 fn separator_of(text: Str) -> csv.Separator {
   guess = csv.guess_separator(text)
@@ -63,7 +77,7 @@ fn separator_of(text: Str) -> csv.Separator {
 }
 
 fn splits_headings(text: Str, separator: csv.Separator) -> Bool {
-  repaired = csv.repair(text, separator, leniency)
+  repaired = repair(text, separator)
   var reader = csv.reader(repaired, separator)
   (reader.next() catch _ { return false }) and reader.row.size > 1
 }

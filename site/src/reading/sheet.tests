@@ -2,6 +2,10 @@ const pasted = "Name\tNotes\tQ1\nAna Roe\tWas late\tA\nBen\t\tB"
 
 fn cells_in(text: Str) -> List<List<Text>> {
   sheet = read_sheet(text)
+
+  // A quote that's left open in the headings hides the separator. Neither sheet can have just one
+  // column, so that's refused once its headings are looked for.
+  if sheet.headings.size == 1 { fail Problem { message: "It has one column." } }
   [sheet.headings] + sheet.rows.map(row => row.cells)
 }
 
