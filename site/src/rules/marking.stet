@@ -129,6 +129,8 @@ pub fn mark(quiz: Quiz, verdicts: Verdicts, trainee: Trainee) -> Marks {
 
   var right = 0, counted = 0
   for at, question in quiz.questions {
+    invariant counted == quiz.questions[..at].count(done => still_counts(verdicts, done))
+
     if not is_withdrawn(verdicts, question) { counted += 1 }
     if accepts(verdicts, question, trainee.answer(at)) { right += 1 }
   }

@@ -3,6 +3,13 @@ import ../reading/spelling { fold_name, person }
 import ../rules/marking { Outcome }
 import ../rules/recount { Result }
 
+// All of a quiz that a save is judged by. One that can't be read has none of it.
+pub data Standing {
+  topics: List<Text> = [],
+  must_know: List<Text> = [],
+  results: List<Result> = [],
+}
+
 // `afterwards` is none if the new answers have nobody with this name and class.
 pub data Shift { name: Text, class: Text, now: Outcome, afterwards: Outcome? }
 
@@ -11,7 +18,7 @@ pub data Shift { name: Text, class: Text, now: Outcome, afterwards: Outcome? }
 pub data Impact { gone: List<Text> = [], demoted: List<Text> = [], shifts: List<Shift> = [] }
 
 // Whether `outcome` is what `results` give this person, or is none and they aren't there.
-pub spec fn is_outcome_in(results: [Result], name: Text, class: Text, outcome: Outcome?) -> Bool {
+spec fn is_outcome_in(results: [Result], name: Text, class: Text, outcome: Outcome?) -> Bool {
   if outcome is none {
     return every one in results { person(one.name, one.class) != person(name, class) }
   }
@@ -33,8 +40,31 @@ pub spec fn names_each_change(shifts: [Shift], before: [Result], after: [Result]
   }
 }
 
+// Each must-know topic stays so, unless `impact` names it.
+pub spec fn names_each_topic(impact: Impact, before: [Text], after: [Text]) -> Bool {
+  every topic in before {
+    impact.gone.has(topic)
+      or impact.demoted.has(topic)
+      or any kept in after { fold_name(kept) == fold_name(topic) }
+  }
+}
+
+pub fn impact_between(before: Standing, after: Standing) -> Impact {
+  claim names_each_change(result.shifts, before.results, after.results)
+  claim names_each_topic(result, before.must_know, after.must_know)
+  claim if before.results.is_empty() and before.must_know.is_empty() { result.is_empty() }
+
+  lost = missing_from(before.must_know, after.must_know)
+  gone = missing_from(lost, after.topics)
+  Impact {
+    gone,
+    demoted: lost.filter(topic => not gone.has(topic)),
+    shifts: shifts_between(before.results, after.results),
+  }
+}
+
 // Those whose result would change or go, in the order of the saved sheet.
-pub fn shifts_between(before: [Result], after: [Result]) -> List<Shift> {
+fn shifts_between(before: [Result], after: [Result]) -> List<Shift> {
   claim names_each_change(result, before, after)
 
   // Nobody is named for a change that wouldn't happen.
@@ -70,7 +100,7 @@ fn outcomes_by_person(results: [Result]) -> Map<(Text, Text), Outcome> {
 }
 
 // Those of `topics` that aren't among `others`, however they're spelled there.
-pub fn missing_from(topics: [Text], others: [Text]) -> List<Text> {
+fn missing_from(topics: [Text], others: [Text]) -> List<Text> {
   claim every topic: Text {
     result.has(topic)
       == (topics.has(topic) and every other in others { fold_name(other) != fold_name(topic) })

@@ -2,11 +2,10 @@
 import json { Json }
 import ../reading/answer_key { read_key }
 import ../reading/pasted { Pasted }
-import ../reading/spelling { fold_name }
 import ../rules/quiz { Question, Quiz }
-import ../rules/recount { Result, corrected }
+import ../rules/recount { corrected }
 import ../rules/verdict { Verdict, Verdicts }
-import ./impact { Impact, missing_from, names_each_change, shifts_between }
+import ./impact { Impact, Standing, impact_between, names_each_change, names_each_topic }
 
 pub data Decision { verdict: Verdict, reason: Text = "" }
 
@@ -33,21 +32,19 @@ pub fn Review.verdicts(self) -> Verdicts {
   verdicts
 }
 
-// A quiz that can't be read has no results, and no topics.
-fn Review.results(self) -> List<Result> {
+fn Review.standing(self) -> Standing {
   claim if quiz_of(@original) is some(quiz) {
-    result == corrected(quiz, @verdicts())
+    result.results == corrected(quiz, @verdicts()) and result.must_know == quiz.must_know
   } else {
-    result.is_empty()
+    result.results.is_empty() and result.must_know.is_empty()
   }
 
-  corrected(quiz_of(@original) else return [], @verdicts())
-}
-
-fn Review.must_know(self) -> List<Text> {
-  claim if quiz_of(@original) is some(quiz) { result == quiz.must_know } else { result.is_empty() }
-
-  quiz_of(@original)?.must_know else []
+  quiz = quiz_of(@original) else return Standing {}
+  Standing {
+    topics: quiz.questions.map(question => question.topic),
+    must_know: quiz.must_know,
+    results: corrected(quiz, @verdicts()),
+  }
 }
 
 pub fn Review.decide(edit self, id: Str, decision: Decision) {
@@ -116,29 +113,16 @@ pub fn Review.load(edit self, entered: Pasted, agreed: Impact) {
 
   // No result changes, and no must-know topic is switched off, unless the trainer agreed to that.
   claim if succeeds {
-    names_each_change(agreed.shifts, (old self).results(), @results())
-  }
-
-  claim if succeeds {
-    every topic in (old self).must_know() {
-      agreed.gone.has(topic)
-        or agreed.demoted.has(topic)
-        or any kept in @must_know() { fold_name(kept) == fold_name(topic) }
-    }
+    (before, after) = ((old self).standing(), @standing())
+    names_each_change(agreed.shifts, before.results, after.results)
+      and names_each_topic(agreed, before.must_know, after.must_know)
   }
 
   // A quiz that can't be read is replaced without a question.
   claim if quiz_of(old @original) is none { succeeds }
 
   next = @replaced_by(entered)
-  lost = missing_from(@must_know(), next.must_know())
-  gone = missing_from(lost, questions_in(entered).map(question => question.topic))
-  impact = Impact {
-    gone,
-    demoted: lost.filter(topic => not gone.has(topic)),
-    shifts: shifts_between(@results(), next.results()),
-  }
-
+  impact = impact_between(@standing(), next.standing())
   if not impact.is_empty() and impact != agreed { fail impact }
   self = next
 }
