@@ -91,9 +91,6 @@ view VerdictCard(kind: Kind, question: Question, results: List<Result>, edit off
       {kind.title}
     </label>
     <div class="terms"><Terms kind={kind} question={question} offer={edit @offer}/></div>
-    if kind == :accept_two and @offer.verdict(kind, question)?.withdraws(question) == true {
-      <p class="all-choices">"These are its only two choices, so this counts as withdrawing it."</p>
-    }
     if not results.is_empty() {
       <Forecast results={results}/>
     } else if choices_under(store.verdicts, question).size < 2 {
@@ -102,6 +99,9 @@ view VerdictCard(kind: Kind, question: Question, results: List<Result>, edit off
       </p>
     } else {
       <p class="muted">"Choose two different answers."</p>
+    }
+    if kind == :accept_two and @offer.verdict(kind, question)?.withdraws(question) == true {
+      <p class="all-choices">"These are its only two choices, so this counts as withdrawing it."</p>
     }
   </div>
 }
