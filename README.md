@@ -10,14 +10,12 @@ tried in Chromium.
 
 ## Open questions for the owner
 
-Some of these can pass someone who shouldn't pass, so settle them before a release.
-
-1. **Should verdicts outlast the mending of a saved key that's now refused?** Today they're dropped,
-   with a warning, since the page can't tell which questions changed. Keeping them by number could
-   put one on another question.
-2. **Should removing a trainee ask first?** Today it does, since their result goes, and otherwise a
+1. **Should removing a trainee ask first?** Today it does, since their result goes, and otherwise a
    Fail could turn into a Pass unasked under a respelled name. So replacing one class with another
    lists the whole of the old one.
+2. **Should every numbering column of the key have to agree, or only # and Question?** Today they
+   all do, since answers could be numbered from any of them. So a key with a question bank's own
+   numbers under Id, beside #, is refused until that column is renamed or removed.
 
 ## Using it
 
@@ -46,9 +44,9 @@ The two sheets look like this. Wording, the lettered columns and Class are optio
   question numbers, and they differ, the key is refused.
 - **An unworded question's answers are all of one kind,** along with the key's: letters, digits,
   true or false (T and F too), or yes or no (Y and N too). Blanks don't count. Otherwise the answers
-  are refused, at the first row that doesn't fit. This can't notice a slip within one kind, such as
-  a second row of headings under "Student" when every answer is a digit. Nor can it notice Y against
-  a key of T, since both are letters.
+  are refused, naming the row and the question. This can't notice a slip within one kind, such as a
+  second row of headings under "Student" when every answer is a digit. Nor can it notice Y against a
+  key of T, or T against a key of A, since those are all letters.
 - **In a tab-separated sheet, a cell may open with a quoted phrase,** as in `"Stop" means what?`, and
   is read as written. Stray quotes that would join cells or rows are refused.
 
@@ -81,7 +79,10 @@ keeps what was typed. If neither applies, or the saved quiz can't be read, it sa
 - A result is Pass, On hold or Fail, with the verdicts. A new score alone doesn't count.
 - People are matched by name and class. Someone who's added isn't asked about. Someone who's
   removed, renamed or moved to another class is, since their result would go.
-- If another tab changes the answer while the question is open, it's asked again.
+- If another tab changes what the save would do while the question is open, it's asked again.
+- If a saved sheet is refused today, the quiz opens at the form. Mending its answers keeps the
+  verdicts. Mending its key drops them, with a warning first, since the page can't tell which
+  questions changed.
 
 ## What's proved, and where each proof stops
 
@@ -118,7 +119,7 @@ them back. A row that has both lost a cell and gained one isn't noticed.
 - A must-know topic with no question left is marked untested, and then nobody passes. Nor does
   anyone if the whole quiz is withdrawn. Otherwise, everyone who doesn't fail passes.
 - Whoever passes gave an accepted answer on every must-know topic, and not under a verdict that
-  accepts both of a question's only two choices. Such a verdict counts as a withdrawal throughout.
+  accepts both of a question's only two choices. Such a verdict is marked as a withdrawal.
 - The list to reassess has exactly those who haven't passed, with those who lost a pass first.
   Someone has lost a pass just if they passed before, and now fail or are on hold.
 - Someone sits the whole quiz again just if they're under the pass mark, or no question is left.
@@ -205,8 +206,6 @@ a verdict.
 - A sheet is refused, with the reason, if it has a cell beyond the last heading, quotes that seem to
   join two rows, a ditto mark for a topic or a class, or two columns for Answer, Topic or Must know.
   So is a row of answers with more or fewer cells than the headings, even blank ones.
-- If a saved sheet is refused today, the quiz opens at the form. Mending its answers keeps the
-  verdicts. Mending its key drops them, with a warning first.
 - An answer may be a choice's wording. Capitals count only where they tell two choices apart, and a
   wording that could be either is refused.
 - Percentages are rounded down, so a score under the pass mark never looks as if it met it.
