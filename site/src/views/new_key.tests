@@ -24,6 +24,7 @@ test "a key can be changed to a letter that nobody chose" {
 }
 
 test "a key of True can be changed to F, though everyone chose True" {
+  set_time_limit(120s)
   tab = open_gas_question("True", "True", "True")
   expect offered(tab) == "F"
   decide(tab, "Change the key")

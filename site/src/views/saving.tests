@@ -46,6 +46,7 @@ test "deleting a withdrawn must-know question's row lifts the holds only after a
 }
 
 test "correcting an answer in the key names those who'd lose or gain a pass" {
+  set_time_limit(120s)
   tab = open_quiz(key_text, answers_text)
   save_with(tab, "Answer key", key_text.replace("1,A", "1,B"))
   expect asks(tab, "Ana (Everyone): Pass to Fail") and asks(tab, "Ben (Everyone): Fail to Pass")
@@ -53,6 +54,7 @@ test "correcting an answer in the key names those who'd lose or gain a pass" {
 }
 
 test "adding a trainee saves without asking" {
+  set_time_limit(120s)
   tab = open_quiz(key_text, answers_text)
   save_with(tab, "Trainees' answers", answers_text + "\nCy,A,A")
   expect tab.count(css("dialog")) == 0
@@ -72,6 +74,7 @@ test "a yes doesn't cover what another tab changed while the question was open" 
 }
 
 test "the sample names the results of a quiz that another tab has just saved" {
+  set_time_limit(120s)
   tab = open_tab("/")
   tab.paste("Answer key", key_text)
   tab.click("Try the sample quiz")

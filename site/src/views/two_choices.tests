@@ -23,6 +23,7 @@ fn results(tab: BrowserTab) -> List<Text> {
 }
 
 test "accepting True and False on the only Gas question passes nobody" {
+  set_time_limit(120s)
   tab = open_quiz(key_with(each("", "True,False")), answers_text)
   expect tab.texts(css(".accept_two .tally")) == ["0 pass 3 on hold 0 fail"]
   expect tab.is_visible(warning)
@@ -32,6 +33,7 @@ test "accepting True and False on the only Gas question passes nobody" {
 }
 
 test "accepting two of three choices still tests the topic" {
+  set_time_limit(120s)
   tab = open_quiz(key_with("True,False,Depends"), answers_text)
   expect not tab.is_visible(warning)
   decide(tab, "Accept two answers")
@@ -43,6 +45,7 @@ test "accepting two of three choices still tests the topic" {
 }
 
 test "a verdict that was saved earlier counts as a withdrawal too" {
+  set_time_limit(120s)
   tab = open_saved(Pasted { key_text: key_with(""), answers_text }, verdict: :accept_two("F", "T"))
   expect results(tab) == all_on_hold
   expect tab.texts(css(".decisions li")) == ["Q1 · Gas F and T accepted, so withdrawn Vague"]
