@@ -47,8 +47,8 @@ The two sheets look like this. Wording, the lettered columns and Class are optio
   are refused, naming the row and the question. This can't notice a slip within one kind, such as a
   second row of headings under "Student" when every answer is a digit. Nor can it notice Y against a
   key of T, or T against a key of A, since those are all letters.
-- **In a tab-separated sheet, a cell may open with a quoted phrase,** as in `"Stop" means what?`, and
-  is read as written. Stray quotes that would join cells or rows are refused.
+- **In a tab-separated sheet, a cell may open with a quoted phrase,** as in `"Stop" means what?`,
+  and is read as written. Stray quotes that would join cells or rows are refused.
 
 ## Verdicts and passes
 
