@@ -8,22 +8,13 @@ tried in Chromium.
     stet run --watch    # serves it at http://127.0.0.1:8080
     stet release        # proves, tests and writes the site to site/dist
 
-## Open questions for the owner
-
-1. **Should removing a trainee ask first?** Today it does, since their result goes, and otherwise a
-   Fail could turn into a Pass unasked under a respelled name. So replacing one class with another
-   lists the whole of the old one.
-2. **Should every numbering column of the key have to agree, or only # and Question?** Today they
-   all do, since answers could be numbered from any of them. So a key with a question bank's own
-   numbers under Id, beside #, is refused until that column is renamed or removed.
-
 ## Using it
 
 1. **Quiz.** Paste the key and the answers from a spreadsheet, open CSV files, or try the sample.
 2. **Questions.** For each suspect, see who chose what. Then keep it, change its key, accept two
    answers or withdraw it. Any question can be given a verdict, and any verdict can be taken back.
 3. **Results** and **Reassess.** Print or download the corrected results and the people to
-   reassess. A name opens that person's marked answers.
+   reassess, and record their reassessments. A name opens that person's marked answers and records.
 
 The two sheets look like this. Wording, the lettered columns and Class are optional.
 
@@ -41,7 +32,8 @@ The two sheets look like this. Wording, the lettered columns and Class are optio
 - **No choice's wording may be another's letter,** as when choice A is the fire class "B". Such a
   key is refused. Reword the choice in both sheets, such as "Class B".
 - **A row of the key has one number.** If two of its cells under #, Number, Id, Q and Question are
-  question numbers, and they differ, the key is refused.
+  question numbers, and they differ, the key is refused, since answers could be numbered from either.
+  So a question bank's own numbers under Id, beside #, have to be renamed or removed.
 - **An unworded question's answers are all of one kind,** along with the key's: letters, digits,
   true or false (T and F too), or yes or no (Y and N too). Blanks don't count. Otherwise the answers
   are refused, naming the row and the question. This can't notice a slip within one kind, such as a
@@ -67,18 +59,65 @@ The two sheets look like this. Wording, the lettered columns and Class are optio
 - **A verdict covers all classes,** including any that are added later. Once a question has been
   rewritten, start a new quiz.
 - **Each row of answers stands alone.** A resit doesn't replace an earlier sitting, since two people
-  may share a name, and reassessments aren't recorded.
+  may share a name. Record it as a reassessment instead.
+
+## Reassessments
+
+On Reassess, pick a must-know topic or the whole quiz, and tick any or all of those who owe it. A
+topic's outcome is Competent or Not yet competent, and the whole quiz's is each person's percentage,
+a whole number from 0 to 100. Give the date, which is today unless you change it and is never in the
+future, the assessor, and a note if you like. Nobody starts ticked, and no outcome starts chosen. If
+anything is missing or wrong, the page says what, records nothing and keeps what was typed. Each
+person gets their own record. Their marked answers list their records, and any one can be taken back
+there.
+
+What someone owes is worked out afresh from the current key, pass mark, verdicts and records. Of
+their records for one thing, only the latest counts: by date, and then by when it was recorded.
+
+- They owe the whole quiz if they're under the pass mark or no question is left, unless their latest
+  percentage meets the current pass mark.
+- They owe each missed or untested must-know topic, unless its latest record is Competent. A record
+  for the whole quiz never settles a topic.
+- They owe any must-know topic whose latest record is Not yet competent, even with a Pass.
+- Records that aren't needed now are kept, and count again if they're needed later. That includes a
+  topic that stops being must-know.
+
+Someone who owes anything is **Due**. Otherwise they're **Passed** if their result is Pass, and
+**Cleared** if it isn't.
+
+- The list to reassess has just those who are Due, with what they still owe. Those who passed by the
+  original key come first.
+- Results shows, counts and filters by standing. A verdict's card says how many people who are
+  Cleared now it would make Due, if there are any.
+- Scores, Pass, On hold, Fail, the queue and a topic's Untested mark ignore records.
+- Both downloads of people end with Standing, and their "Reassess on" has only what's still owed.
+  "Reassessments (CSV)" has every record in the order recorded, and people who were recorded
+  together are in the answers' order.
+
+These always have to hold:
+
+- Nobody is off the list while they owe anything, whatever verdicts or edits follow. A record
+  settles only what it assessed, for its own person.
+- Recording a reassessment, or taking it back, changes no score, no result and nobody else's
+  standing.
+- No save drops a record without naming its person and getting a yes.
 
 ## Changing a saved quiz
 
 The key is never locked, and an edited key becomes the original. "Save and recount" asks first if
 anyone's result would change, or a must-know topic would go or stop being must-know. It names each
-such topic, and each such person with their result now and afterwards. Declining saves nothing and
-keeps what was typed. If neither applies, or the saved quiz can't be read, it saves without asking.
+such topic, and each such person with their result now and afterwards. It also asks, naming the
+person, if it would change the standing of someone with records, or drop their records. Declining
+saves nothing and keeps what was typed. If none of that applies, it saves without asking. If the
+saved quiz can't be read, it asks only before dropping records.
 
 - A result is Pass, On hold or Fail, with the verdicts. A new score alone doesn't count.
 - People are matched by name and class. Someone who's added isn't asked about. Someone who's
-  removed, renamed or moved to another class is, since their result would go.
+  removed, renamed or moved to another class is, since their result would go. Otherwise a Fail could
+  turn into a Pass unasked under a respelled name. So replacing one class with another lists the
+  whole of the old one.
+- Records follow their person by name and class, and go if that person goes. "Start a new quiz"
+  removes them all.
 - If another tab changes what the save would do while the question is open, it's asked again.
 - If a saved sheet is refused today, the quiz opens at the form. Mending its answers keeps the
   verdicts. Mending its key drops them, with a warning first, since the page can't tell which
@@ -210,7 +249,8 @@ a verdict.
   wording that could be either is refused.
 - Percentages are rounded down, so a score under the pass mark never looks as if it met it.
 - The "original" results are recounted too, from the original key and the current pass mark.
-- The browser holds one quiz: the pasted text, its settings and the verdicts, but no scores.
+- The browser holds one quiz: the pasted text, its settings, the verdicts and the records of
+  reassessments, but no scores or standings.
 - A half-made change or an unrecorded reason lasts until the tab is closed or reloaded, and the
   browser asks before that. A verdict that's taken back leaves its reason in the box.
 - If you edit a question's answer, topic or wording in the key, its verdict is dropped, with a
