@@ -4,7 +4,7 @@ import ../rules/marking { Outcome }
 import ../rules/recount { Result }
 
 // All of a quiz that a save is judged by. One that can't be read has none of it.
-pub data Standing {
+pub data Snapshot {
   topics: List<Text> = [],
   must_know: List<Text> = [],
   results: List<Result> = [],
@@ -49,7 +49,7 @@ pub spec fn names_each_topic(impact: Impact, before: [Text], after: [Text]) -> B
   }
 }
 
-pub fn impact_between(before: Standing, after: Standing) -> Impact {
+pub fn impact_between(before: Snapshot, after: Snapshot) -> Impact {
   claim names_each_change(result.shifts, before.results, after.results)
   claim names_each_topic(result, before.must_know, after.must_know)
   claim if before.results.is_empty() and before.must_know.is_empty() { result.is_empty() }

@@ -5,7 +5,7 @@ import ../reading/pasted { Pasted }
 import ../rules/quiz { Question, Quiz }
 import ../rules/recount { corrected }
 import ../rules/verdict { Verdict, Verdicts }
-import ./impact { Impact, Standing, impact_between, names_each_change, names_each_topic }
+import ./impact { Impact, Snapshot, impact_between, names_each_change, names_each_topic }
 
 pub data Decision { verdict: Verdict, reason: Text = "" }
 
@@ -32,15 +32,15 @@ pub fn Review.verdicts(self) -> Verdicts {
   verdicts
 }
 
-fn Review.standing(self) -> Standing {
+fn Review.snapshot(self) -> Snapshot {
   claim if quiz_of(@original) is some(quiz) {
     result.results == corrected(quiz, @verdicts()) and result.must_know == quiz.must_know
   } else {
     result.results.is_empty() and result.must_know.is_empty()
   }
 
-  quiz = quiz_of(@original) else return Standing {}
-  Standing {
+  quiz = quiz_of(@original) else return Snapshot {}
+  Snapshot {
     topics: quiz.questions.map(question => question.topic),
     must_know: quiz.must_know,
     results: corrected(quiz, @verdicts()),
@@ -113,7 +113,7 @@ pub fn Review.load(edit self, entered: Pasted, agreed: Impact) {
 
   // No result changes, and no must-know topic is switched off, unless the trainer agreed to that.
   claim if succeeds {
-    (before, after) = ((old self).standing(), @standing())
+    (before, after) = ((old self).snapshot(), @snapshot())
     names_each_change(agreed.shifts, before.results, after.results)
       and names_each_topic(agreed, before.must_know, after.must_know)
   }
@@ -122,7 +122,7 @@ pub fn Review.load(edit self, entered: Pasted, agreed: Impact) {
   claim if quiz_of(old @original) is none { succeeds }
 
   next = @replaced_by(entered)
-  impact = impact_between(@standing(), next.standing())
+  impact = impact_between(@snapshot(), next.snapshot())
   if not impact.is_empty() and impact != agreed { fail impact }
   self = next
 }
