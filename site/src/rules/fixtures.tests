@@ -1,5 +1,7 @@
 // Short ways to write a quiz in a test.
+import time
 import ./quiz { Option, Question, Quiz, Trainee }
+import ./record { Assessment, Record }
 import ./verdict { Verdict, Verdicts }
 
 // Each character of `answers` is a choice, and a dash is a blank.
@@ -32,3 +34,9 @@ pub fn small_quiz(trainees: [Trainee]) -> Quiz {
 }
 
 pub fn verdicts_of(pairs: [(Text, Verdict)]) -> Verdicts { Map.of(pairs, pair => pair) }
+
+pub fn in_june(day: Int) -> time.Date { time.Date.of(2026, 6, day) else panic("June has that day") }
+
+pub fn recorded(name: Str, assessment: Assessment, day: Int = 15, class: Str = "May") -> Record {
+  Record { name, class, assessment, date: in_june(day), assessor: "Shift trainer" }
+}
