@@ -1,7 +1,7 @@
 // The rows of the reports. The page's tables and its downloads share them, so they can't disagree.
 import fields
 import ../rules/marking { Outcome }
-import ../rules/recount { Result }
+import ../rules/standing { Progress }
 import ./wording
 
 pub data ResultLine {
@@ -20,17 +20,20 @@ pub data ResultLine {
 
 pub ResultLine is fields.Fields
 
-pub fn result_line(one: Result) -> ResultLine {
+pub fn result_line(progress: Progress) -> ResultLine {
+  spec own = progress.result
+
   // The original and the corrected marks each reach their own columns, under the right name.
-  claim result.seat == one.seat and result.name == one.name and result.class == one.class
-  claim result.first_outcome == one.before.outcome and result.outcome == one.after.outcome
-  claim result.first_score == "{one.before.right} of {one.before.counted}"
-  claim result.score == "{one.after.right} of {one.after.counted}"
+  claim result.seat == own.seat and result.name == own.name and result.class == own.class
+  claim result.first_outcome == own.before.outcome and result.outcome == own.after.outcome
+  claim result.first_score == "{own.before.right} of {own.before.counted}"
+  claim result.score == "{own.after.right} of {own.after.counted}"
 
-  // The Change column agrees with the totals, and with how the list to reassess is split.
-  claim (result.change == "Lost a pass") == one.has_lost_pass()
-  claim (result.change == "Gained a pass") == one.has_gained_pass()
+  // The Change column agrees with the totals.
+  claim (result.change == "Lost a pass") == own.has_lost_pass()
+  claim (result.change == "Gained a pass") == own.has_gained_pass()
 
+  one = progress.result
   ResultLine {
     seat: one.seat,
     name: one.name,
@@ -42,7 +45,7 @@ pub fn result_line(one: Result) -> ResultLine {
     outcome: one.after.outcome,
     change: change(one.before.outcome, one.after.outcome),
     reasons: wording.reasons(one.after),
-    to_sit: wording.to_sit(one.after),
+    to_sit: wording.to_sit(progress.owed),
   }
 }
 

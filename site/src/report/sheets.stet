@@ -1,7 +1,7 @@
 // The reports as CSV, for a spreadsheet.
 import csv
 import ../rules/quiz { Quiz }
-import ../rules/recount { Result }
+import ../rules/standing { Progress }
 import ../state/review { Decision }
 import ./lines { result_line }
 
@@ -10,11 +10,11 @@ const result_headings: List<Text> = [
   "Why not a pass", "Reassess on",
 ]
 
-pub fn results_sheet(results: [Result]) -> Text {
-  sheet(result_headings, results.map(result_cells))
+pub fn results_sheet(people: [Progress]) -> Text {
+  sheet(result_headings, people.map(result_cells))
 }
 
-fn result_cells(one: Result) -> List<Text> {
+fn result_cells(one: Progress) -> List<Text> {
   line = result_line(one)
   [
     line.name, line.class, line.first_score, line.first_outcome.label, line.score, "{line.percent}",

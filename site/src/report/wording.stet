@@ -1,7 +1,7 @@
 // Marks in words, for the page and its downloads.
 import ../rules/marking { Marks }
-import ../rules/recount { reassessment }
 import ../rules/share { Share }
+import ../rules/standing { Owed }
 
 pub fn percent(marks: Marks) -> Int { Share { part: marks.right, whole: marks.counted }.percent() }
 
@@ -17,11 +17,9 @@ pub fn reasons(marks: Marks) -> Text {
   found.join("; ")
 }
 
-// What someone has to sit again, which is nothing if they've passed.
-pub fn to_sit(marks: Marks) -> Text {
-  match reassessment(marks) {
-    :topics(topics) => topics.join(", ")
-    :whole_quiz if marks.untested.is_empty() => "The whole quiz"
-    :whole_quiz => "The whole quiz, plus {marks.untested.join(", ")}"
-  }
+// What someone still has to sit, which is nothing unless they're due.
+pub fn to_sit(owed: Owed) -> Text {
+  topics = owed.topics.join(", ")
+  if not owed.whole_quiz { return topics }
+  if owed.topics.is_empty() { "The whole quiz" } else { "The whole quiz, plus {topics}" }
 }

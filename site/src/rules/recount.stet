@@ -1,6 +1,6 @@
 // Compares everyone's marks under two sets of verdicts.
 import ./marking { Marks, Outcome, like_verdicts_give_like_marks, mark }
-import ./quiz { Quiz, Trainee }
+import ./quiz { Quiz }
 import ./verdict { Verdict, Verdicts }
 
 // `seat` is the trainee's place in the quiz's list.
@@ -105,54 +105,5 @@ pub proof fn a_preview_comes_true(
   } by {
     like_verdicts_give_like_marks(quiz, kept, undecided, one)
     like_verdicts_give_like_marks(quiz, tried, recorded, one)
-  }
-}
-
-// Those who have lost a pass come first, since they may already be working on site.
-pub fn to_reassess(results: [Result]) -> List<Result> {
-  claim is_permutation(result, results.filter(one => one.after.outcome != :passed))
-  claim every at in 1..result.size {
-    if result[at].before.outcome == :passed { result[at - 1].before.outcome == :passed }
-  }
-
-  results
-    .filter(one => one.after.outcome != :passed)
-    .sorted_by(one => if one.has_lost_pass() { 0 } else { 1 })
-}
-
-pub type Reassessment = whole_quiz | topics(List<Text>)
-
-// What someone who hasn't passed has to sit again.
-pub fn reassessment(marks: Marks) -> Reassessment {
-  if marks.is_below_mark or marks.counted == 0 {
-    :whole_quiz
-  } else {
-    :topics(marks.missed + marks.untested)
-  }
-}
-
-// Only a low score, or a quiz with nothing left, means the whole quiz again. Anyone else sits just
-// the must-know topics that they got wrong or that went untested, and so a pass leaves nothing to
-// sit.
-pub proof fn reassessment_asks_for_no_more(quiz: Quiz, verdicts: Verdicts, trainee: Trainee) {
-  spec marks = mark(quiz, verdicts, trainee)
-  claim (reassessment(marks) is :whole_quiz)
-    == (marks.counted == 0 or marks.right * 100 < quiz.pass_mark * marks.counted)
-  claim if reassessment(marks) is :topics(topics) {
-    every topic: Text {
-      topics.has(topic) == (marks.missed.has(topic) or marks.untested.has(topic))
-    }
-  }
-
-  claim if marks.outcome == :passed { reassessment(marks) is :topics(topics) and topics.is_empty() }
-}
-
-// Nobody is sent for a reassessment that's empty, or that skips a topic that they haven't shown.
-pub proof fn reassessment_covers_every_gap(quiz: Quiz, verdicts: Verdicts, trainee: Trainee) {
-  spec marks = mark(quiz, verdicts, trainee)
-  claim if marks.outcome != :passed and reassessment(marks) is :topics(topics) {
-    not topics.is_empty()
-      and marks.missed.all(topic => topics.has(topic))
-      and marks.untested.all(topic => topics.has(topic))
   }
 }

@@ -13,13 +13,6 @@ test "a new key moves a pass from one trainee to another" {
   results = corrected(crew(), verdicts_of([("Q1", :rekey("B"))]))
   expect results.filter(one => one.has_gained_pass()).map(one => one.name) == ["Chose B"]
   expect results.filter(one => one.has_lost_pass()).map(one => one.name) == ["Perfect"]
-  expect to_reassess(results).map(one => one.name) == ["Perfect", "Low", "Slipped"]
-}
-
-test "a low score means the whole quiz again, and otherwise just the missed and untested topics" {
-  results = corrected(crew(), verdicts_of([("Q1", :withdraw)]))
-  expect results.map(one => reassessment(one.after))
-    == [:whole_quiz, :topics(["Gas"]), :topics(["Gas"]), :topics(["Isolation", "Gas"])]
 }
 
 const some_verdicts: List<Verdict> = [:keep, :rekey("B"), :accept_two("A", "B"), :withdraw]

@@ -1,16 +1,22 @@
-// All that's saved: what was pasted, and what was decided. There are no scores here to go stale.
+// All that's saved: what was pasted, decided and recorded. There are no scores here to go stale.
 import json { Json }
 import ../reading/answer_key { read_key }
 import ../reading/pasted { Pasted }
 import ../rules/quiz { Question, Quiz }
+import ../rules/record { Record }
 import ../rules/recount { corrected }
 import ../rules/verdict { Verdict, Verdicts }
 import ./impact { Impact, Snapshot, impact_between, names_each_change, names_each_topic }
 
 pub data Decision { verdict: Verdict, reason: Text = "" }
 
-// Each decision is under its question's id.
-pub data Review { original: Pasted? = none, decisions: Map<Text, Decision> = Map() }
+// Each decision is under its question's id. `records` are in the order that they were recorded.
+pub data Review {
+  original: Pasted? = none,
+  decisions: Map<Text, Decision> = Map(),
+  records: List<Record> = [],
+}
+
 pub Review is Json
 
 pub fn quiz_of(original: Pasted?) -> Quiz? {
@@ -151,5 +157,5 @@ fn Review.replaced_by(self, entered: Pasted) -> Review {
   outdated = @outdated_by(entered)
   var decisions = copy @decisions
   decisions.retain((id, _) => not outdated.has(id))
-  Review { original: entered, decisions }
+  Review { original: entered, decisions, records: @records }
 }

@@ -3,7 +3,8 @@ import storage
 import ../reading/pasted { Pasted }
 import ../rules/marking { untested_topics }
 import ../rules/quiz { Quiz }
-import ../rules/recount { Result, corrected, to_reassess }
+import ../rules/recount { Result, corrected }
+import ../rules/standing { Progress, progress_of, to_reassess }
 import ../rules/suspicion { Finding, examine }
 import ./impact { Impact }
 import ./review { Decision, Review, quiz_of }
@@ -13,11 +14,14 @@ live saved = storage.slot("review", Review {})
 pub live has_failed_to_save = @saved.has_failed
 pub live original: Pasted? = @saved.value.original
 pub live decisions = @saved.value.decisions
+pub live records = @saved.value.records
 pub live verdicts = @saved.value.verdicts()
 pub live sitting: Quiz? = quiz_of(@original)
 pub live findings: List<Finding> = @sitting.map(examine) else []
 pub live results: List<Result> = @sitting.map(quiz => corrected(quiz, @verdicts)) else []
-pub live unpassed = to_reassess(@results)
+pub live progress: List<Progress> =
+  @sitting.map(quiz => progress_of(quiz, @results, @records)) else []
+pub live due = to_reassess(@progress)
 pub live untested: List<Text> = @sitting.map(quiz => untested_topics(quiz, @verdicts)) else []
 
 // The suspects that have no verdict yet.

@@ -12,10 +12,10 @@ pub view Exports(quiz: Quiz) {
     <button on.click={Window.print()}><Icon name={icons.printer}/>"Print"</button>
     <menus.Menu class="primary">
       view label() { <Icon name={icons.download}/>"Download" }
-      <menus.MenuItem on.click={download("corrected-results.csv", results_sheet(store.results))}>
+      <menus.MenuItem on.click={download("corrected-results.csv", results_sheet(store.progress))}>
         "Corrected results (CSV)"
       </menus.MenuItem>
-      <menus.MenuItem on.click={download("to-reassess.csv", results_sheet(store.unpassed))}>
+      <menus.MenuItem on.click={download("to-reassess.csv", results_sheet(store.due))}>
         "People to reassess (CSV)"
       </menus.MenuItem>
       <menus.MenuItem on.click={download("verdicts.csv", verdicts_sheet(quiz, store.decisions))}>

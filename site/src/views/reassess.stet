@@ -2,7 +2,7 @@
 import extra/data_table
 import ../report/lines { result_line }
 import ../rules/quiz { Quiz }
-import ../rules/recount { Result }
+import ../rules/standing { Progress }
 import ../state/store
 import ./answer_sheet { TraineeLink }
 import ./caveats { Caveats }
@@ -12,32 +12,32 @@ import ./outcome_badge { OutcomeBadge }
 pub view Reassess(quiz: Quiz) {
   <header class="row">
     <hgroup>
-      <h1>"{store.unpassed.size.with_noun("person", "people")} to reassess"</h1>
+      <h1>"{store.due.size.with_noun("person", "people")} to reassess"</h1>
       <p>
-        "Someone under the pass mark sits the whole quiz again. Anyone else needs only the topics shown."
+        "Each person stays here until they've been reassessed on all that's shown beside their name."
       </p>
     </hgroup>
     <Exports quiz={quiz}/>
   </header>
   <Caveats/>
-  if store.unpassed.is_empty() { <p class="empty">"Everyone has passed."</p> }
+  if store.due.is_empty() { <p class="empty">"Everyone has passed."</p> }
   <People
     class="urgent card"
     title="Find these people first"
-    results={store.unpassed.filter(one => one.has_lost_pass())}
+    people={store.due.filter(one => one.result.before.outcome == :passed)}
   >
     "They passed by the original key, so they may already be working on site."
   </People>
   <People
     class="routine card"
     title="Yet to pass"
-    results={store.unpassed.filter(one => not one.has_lost_pass())}
+    people={store.due.filter(one => one.result.before.outcome != :passed)}
   >
     "They didn't pass by the original key either."
   </People>
 }
 
-view People(title: Str, results: List<Result>, children: view(), ...section) {
+view People(title: Str, people: List<Progress>, children: view(), ...section) {
   live columns = [
     data_table.column("name", "Trainee", cell_class: "wrap"),
     data_table.column("class", "Class", cell_class: "wrap"),
@@ -48,12 +48,12 @@ view People(title: Str, results: List<Result>, children: view(), ...section) {
 
   // There are no pages, so that a printout has everyone on it.
   live table =
-    data_table.table(results.map(result_line), line => "{line.seat}", @columns, is_paged: false)
+    data_table.table(people.map(result_line), line => "{line.seat}", @columns, is_paged: false)
 
-  if results.is_empty() { return }
+  if people.is_empty() { return }
   <section ...>
     <hgroup>
-      <h2>"{title} ({results.size})"</h2>
+      <h2>"{title} ({people.size})"</h2>
       <p>children()</p>
     </hgroup>
     <data_table.Table table={@table} label={title}>

@@ -12,7 +12,7 @@ test "those who lost a pass are set apart, and each person is told what to sit" 
   expect rows_in(tab, ".urgent") == ["Dee | June | Fail 60% | Under the pass mark | The whole quiz"]
   expect rows_in(tab, ".routine") == [
     "Cy | May | Fail 80% | Missed Gas | Gas",
-    "Eve | June | Fail 60% | Under the pass mark; Missed Gas | The whole quiz",
+    "Eve | June | Fail 60% | Under the pass mark; Missed Gas | The whole quiz, plus Gas",
   ]
 }
 

@@ -108,7 +108,7 @@ view Everyone() {
     data_table.column("reasons", "Why not a pass", cell_class: "wrap"),
   ]
   live table = data_table.table(
-    store.results.map(result_line),
+    store.progress.map(result_line),
     line => "{line.seat}",
     @columns,
     is_paged: false,

@@ -1,0 +1,121 @@
+// What each person still owes, given their marks and their records. None of it is ever stored.
+import ../reading/spelling { person }
+import ./marking { Marks, mark }
+import ./quiz { Quiz, Trainee }
+import ./record { Competence, Record, Subject, by_person, is_latest, latest }
+import ./recount { Result }
+import ./verdict { Verdicts }
+
+pub table Standing | label: Str {
+  passed           | "Passed"
+  cleared          | "Cleared"
+  due              | "Due"
+}
+
+// `topics` are must-know ones.
+pub data Owed { whole_quiz: Bool, topics: List<Text> }
+
+// One person's result, with their own records and what those leave them owing.
+pub data Progress { result: Result, records: List<Record>, owed: Owed }
+
+pub fn Owed.has(self, subject: Subject) -> Bool {
+  match subject {
+    :whole_quiz => @whole_quiz
+    :topic(topic) => @topics.has(topic)
+  }
+}
+
+pub fn Progress.standing(self) -> Standing {
+  claim (result == :due) == any subject: Subject { @owed.has(subject) }
+  claim if result != :due { (result == :passed) == (@result.after.outcome == :passed) }
+
+  if @owed.whole_quiz or not @owed.topics.is_empty() { return :due }
+  if @result.after.outcome == :passed { :passed } else { :cleared }
+}
+
+spec fn was_last_found(records: [Record], topic: Text, competence: Competence) -> Bool {
+  any at, record in records {
+    is_latest(records, at, :topic(topic))
+      and record.assessment is :topic(_, found)
+      and found == competence
+  }
+}
+
+spec fn last_reached(records: [Record], pass_mark: Int) -> Bool {
+  any at, record in records {
+    is_latest(records, at, :whole_quiz)
+      and record.assessment is :whole_quiz(percent)
+      and percent >= pass_mark
+  }
+}
+
+// `marks` and `records` are the same person's.
+pub fn owed(quiz: Quiz, marks: Marks, records: [Record]) -> Owed {
+  claim result.whole_quiz
+    == ((marks.is_below_mark or marks.counted == 0) and not last_reached(records, quiz.pass_mark))
+  claim every topic: Text {
+    is_gap = marks.missed.has(topic) or marks.untested.has(topic)
+    result.topics.has(topic)
+      == ((is_gap and not was_last_found(records, topic, :competent))
+        or (quiz.must_know.has(topic) and was_last_found(records, topic, :not_yet)))
+  }
+
+  is_made_up =
+    latest(records, :whole_quiz) is some(:whole_quiz(percent)) and percent >= quiz.pass_mark
+  gaps = marks.missed + marks.untested
+  Owed {
+    whole_quiz: (marks.is_below_mark or marks.counted == 0) and not is_made_up,
+    topics: gaps.filter(topic => not is_found(records, topic, :competent))
+      + quiz.must_know.filter(topic => not gaps.has(topic) and is_found(records, topic, :not_yet)),
+  }
+}
+
+fn is_found(records: [Record], topic: Text, competence: Competence) -> Bool {
+  claim result == was_last_found(records, topic, competence)
+
+  latest(records, :topic(topic)) is some(:topic(_, found)) and found == competence
+}
+
+// `records` are everyone's.
+pub fn progress_of(quiz: Quiz, results: [Result], records: [Record]) -> List<Progress> {
+  claim result.size == results.size and every seat, one in results {
+    result[seat].result == one
+      and result[seat].records == records.filter(record => record.is_of(one.name, one.class))
+      and result[seat].owed == owed(quiz, one.after, result[seat].records)
+  }
+
+  grouped = by_person(records)
+  results.map(one => {
+    own = grouped.get(person(one.name, one.class)) else []
+    Progress { result: one, records: own, owed: owed(quiz, one.after, own) }
+  })
+}
+
+// Those who passed by the original key come first, since they may already be working on site.
+pub fn to_reassess(everyone: [Progress]) -> List<Progress> {
+  claim is_permutation(result, everyone.filter(one => one.standing() == :due))
+  claim every at in 1..result.size {
+    if result[at].result.before.outcome == :passed {
+      result[at - 1].result.before.outcome == :passed
+    }
+  }
+
+  everyone
+    .filter(one => one.standing() == :due)
+    .sorted_by(one => if one.result.before.outcome == :passed { 0 } else { 1 })
+}
+
+// Without records, only a low score or a quiz with nothing left means the whole quiz again. The
+// topics are just those that were missed or went untested. So a pass leaves nothing to sit, and
+// anything else leaves something.
+pub proof fn without_records_the_marks_decide(quiz: Quiz, verdicts: Verdicts, trainee: Trainee) {
+  spec marks = mark(quiz, verdicts, trainee)
+  spec to_sit = owed(quiz, marks, [])
+  claim to_sit.whole_quiz
+    == (marks.counted == 0 or marks.right * 100 < quiz.pass_mark * marks.counted)
+  claim every topic: Text {
+    to_sit.topics.has(topic) == (marks.missed.has(topic) or marks.untested.has(topic))
+  }
+
+  claim (marks.outcome == :passed) == (not to_sit.whole_quiz and to_sit.topics.is_empty())
+}
