@@ -1,21 +1,37 @@
 // What a save would do to a quiz, which the trainer has to agree to first.
 import ../reading/spelling { fold_name, person }
 import ../rules/marking { Outcome }
+import ../rules/record { Record, by_person }
 import ../rules/recount { Result }
+import ../rules/standing { Progress, Standing }
 
-// All of a quiz that a save is judged by. One that can't be read has none of it.
+// All of a quiz that a save is judged by. One that can't be read has only its records.
 pub data Snapshot {
   topics: List<Text> = [],
   must_know: List<Text> = [],
   results: List<Result> = [],
+  progress: List<Progress> = [],
+  records: List<Record> = [],
 }
 
 // `afterwards` is none if the new answers have nobody with this name and class.
 pub data Shift { name: Text, class: Text, now: Outcome, afterwards: Outcome? }
 
+// Someone with records who stays in the quiz, and whose standing would change.
+pub data Move { name: Text, class: Text, now: Standing, afterwards: Standing }
+
+// Someone whose records would go, and how many they have.
+pub data Loss { name: Text, class: Text, count: Int }
+
 // Of the must-know topics, those in `gone` leave the key, and those in `demoted` stay in it but
 // stop being must-know.
-pub data Impact { gone: List<Text> = [], demoted: List<Text> = [], shifts: List<Shift> = [] }
+pub data Impact {
+  gone: List<Text> = [],
+  demoted: List<Text> = [],
+  shifts: List<Shift> = [],
+  moves: List<Move> = [],
+  losses: List<Loss> = [],
+}
 
 // Whether `outcome` is what `results` give this person, or is none and they aren't there.
 spec fn is_outcome_in(results: [Result], name: Text, class: Text, outcome: Outcome?) -> Bool {
@@ -49,10 +65,47 @@ pub spec fn names_each_topic(impact: Impact, before: [Text], after: [Text]) -> B
   }
 }
 
+// Whether `standing` is what `everyone` gives this person, or is none and they aren't there.
+spec fn is_standing_in(everyone: [Progress], who: (Text, Text), standing: Standing?) -> Bool {
+  if standing is none {
+    return every one in everyone { person(one.result.name, one.result.class) != who }
+  }
+
+  any one in everyone {
+    person(one.result.name, one.result.class) == who and standing == some(one.standing())
+  }
+}
+
+// Everyone who has records and stays keeps their standing, unless `moves` names them, with their
+// standing now and afterwards.
+pub spec fn names_each_move(moves: [Move], before: [Progress], after: [Progress]) -> Bool {
+  every one in before {
+    who = person(one.result.name, one.result.class)
+    one.records.is_empty()
+      or is_standing_in(after, who, none)
+      or is_standing_in(after, who, one.standing())
+      or any move in moves {
+        move.name == one.result.name
+          and move.class == one.result.class
+          and move.now == one.standing()
+          and is_standing_in(after, who, move.afterwards)
+      }
+  }
+}
+
+// Each record stays, unless `losses` names its person.
+pub spec fn names_each_loss(losses: [Loss], before: [Record], after: [Record]) -> Bool {
+  every record in before {
+    after.has(record) or any loss in losses { record.is_of(loss.name, loss.class) }
+  }
+}
+
 pub fn impact_between(before: Snapshot, after: Snapshot) -> Impact {
   claim names_each_change(result.shifts, before.results, after.results)
   claim names_each_topic(result, before.must_know, after.must_know)
-  claim if before.results.is_empty() and before.must_know.is_empty() { result.is_empty() }
+  claim names_each_move(result.moves, before.progress, after.progress)
+  claim names_each_loss(result.losses, before.records, after.records)
+  claim if before == Snapshot { records: after.records } { result.is_empty() }
 
   lost = missing_from(before.must_know, after.must_know)
   gone = missing_from(lost, after.topics)
@@ -60,6 +113,8 @@ pub fn impact_between(before: Snapshot, after: Snapshot) -> Impact {
     gone,
     demoted: lost.filter(topic => not gone.has(topic)),
     shifts: shifts_between(before.results, after.results),
+    moves: moves_between(before.progress, after.progress),
+    losses: losses_between(before.records, after.records),
   }
 }
 
@@ -99,6 +154,45 @@ fn outcomes_by_person(results: [Result]) -> Map<(Text, Text), Outcome> {
   outcomes
 }
 
+fn moves_between(before: [Progress], after: [Progress]) -> List<Move> {
+  claim names_each_move(result, before, after)
+
+  standings = standings_by_person(after)
+  var moves = List<Move>()
+  for one in before {
+    if one.records.is_empty() { continue }
+    (name, class, now) = (one.result.name, one.result.class, one.standing())
+    afterwards = standings.get(person(name, class)) else continue
+    if afterwards != now { moves.push(Move { name, class, now, afterwards }) }
+  }
+
+  moves
+}
+
+fn standings_by_person(everyone: [Progress]) -> Map<(Text, Text), Standing> {
+  claim every who: (Text, Text) { is_standing_in(everyone, who, result.get(who)) }
+
+  var standings = Map<(Text, Text), Standing>()
+  for one in everyone { standings[person(one.result.name, one.result.class)] = one.standing() }
+
+  standings
+}
+
+// The people who have a record that isn't in `after`, in the order that they were first recorded.
+fn losses_between(before: [Record], after: [Record]) -> List<Loss> {
+  claim names_each_loss(result, before, after)
+  claim if before == after { result.is_empty() }
+
+  kept = Set.of(after)
+  var losses = List<Loss>()
+  for _, records in by_person(before.filter(record => not kept.has(record))) {
+    first = records.first() else continue
+    losses.push(Loss { name: first.name, class: first.class, count: records.size })
+  }
+
+  losses
+}
+
 // Those of `topics` that aren't among `others`, however they're spelled there.
 fn missing_from(topics: [Text], others: [Text]) -> List<Text> {
   claim every topic: Text {
@@ -111,14 +205,18 @@ fn missing_from(topics: [Text], others: [Text]) -> List<Text> {
 }
 
 pub fn Impact.is_empty(self) -> Bool {
-  @gone.is_empty() and @demoted.is_empty() and @shifts.is_empty()
+  @gone.is_empty() and @demoted.is_empty() and @shifts.is_empty() and @moves.is_empty() and @losses.is_empty()
 }
 
-// A line for each topic, and then for each person.
+// A line for each topic, and then for each person. Records come first, since they can't be got back.
 pub fn Impact.describe(self) -> Text {
   var lines = List<Text>()
   for topic in @gone { lines.push("The must-know topic {topic} would go.") }
   for topic in @demoted { lines.push("{topic} would stop being must-know.") }
+  for loss in @losses {
+    lines.push("{loss.name} ({loss.class}): {loss.count.with_noun("record", "records")} of reassessment would go.")
+  }
+
   if not @shifts.is_empty() {
     lines.push("{@shifts.size.with_noun("result", "results")} would change:")
   }
@@ -126,6 +224,14 @@ pub fn Impact.describe(self) -> Text {
   for shift in @shifts {
     afterwards = shift.afterwards?.label else "removed"
     lines.push("{shift.name} ({shift.class}): {shift.now.label} to {afterwards}")
+  }
+
+  if not @moves.is_empty() {
+    lines.push("{@moves.size.with_noun("standing", "standings")} would change:")
+  }
+
+  for move in @moves {
+    lines.push("{move.name} ({move.class}): {move.now.label} to {move.afterwards.label}")
   }
 
   lines.join("\n")

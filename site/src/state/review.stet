@@ -2,11 +2,16 @@
 import json { Json }
 import ../reading/answer_key { read_key }
 import ../reading/pasted { Pasted }
+import ../reading/spelling { person }
 import ../rules/quiz { Question, Quiz }
 import ../rules/record { Record }
 import ../rules/recount { corrected }
+import ../rules/standing { progress_of }
 import ../rules/verdict { Verdict, Verdicts }
-import ./impact { Impact, Snapshot, impact_between, names_each_change, names_each_topic }
+import ./impact {
+  Impact, Snapshot, impact_between, names_each_change, names_each_loss, names_each_move,
+  names_each_topic,
+}
 
 pub data Decision { verdict: Verdict, reason: Text = "" }
 
@@ -39,17 +44,23 @@ pub fn Review.verdicts(self) -> Verdicts {
 }
 
 fn Review.snapshot(self) -> Snapshot {
+  claim result.records == @records
   claim if quiz_of(@original) is some(quiz) {
-    result.results == corrected(quiz, @verdicts()) and result.must_know == quiz.must_know
+    result.results == corrected(quiz, @verdicts())
+      and result.must_know == quiz.must_know
+      and result.progress == progress_of(quiz, result.results, @records)
   } else {
-    result.results.is_empty() and result.must_know.is_empty()
+    result == Snapshot { records: @records }
   }
 
-  quiz = quiz_of(@original) else return Snapshot {}
+  quiz = quiz_of(@original) else return Snapshot { records: @records }
+  results = corrected(quiz, @verdicts())
   Snapshot {
     topics: quiz.questions.map(question => question.topic),
     must_know: quiz.must_know,
-    results: corrected(quiz, @verdicts()),
+    progress: progress_of(quiz, results, @records),
+    results,
+    records: @records,
   }
 }
 
@@ -65,9 +76,9 @@ pub fn Review.take_back(edit self, id: Str) {
   @decisions.retain((other, _) => other != id)
 }
 
-// A verdict never touches the original answers, or the verdict on another question.
+// A verdict never touches the original answers, the records, or the verdict on another question.
 spec fn is_otherwise_unchanged(now: Review, before: Review, id: Str) -> Bool {
-  now.original == before.original and every other: Text {
+  now.original == before.original and now.records == before.records and every other: Text {
     other == id or now.decisions.get(other) == before.decisions.get(other)
   }
 }
@@ -124,8 +135,17 @@ pub fn Review.load(edit self, entered: Pasted, agreed: Impact) {
       and names_each_topic(agreed, before.must_know, after.must_know)
   }
 
-  // A quiz that can't be read is replaced without a question.
-  claim if quiz_of(old @original) is none { succeeds }
+  // Nor does a record go, or the standing of someone with records change.
+  claim if succeeds { names_each_loss(agreed.losses, old @records, @records) }
+  claim if succeeds {
+    names_each_move(agreed.moves, (old self).snapshot().progress, @snapshot().progress)
+  }
+
+  // A quiz that can't be read is replaced without a question, unless that would drop a record.
+  claim if quiz_of(old @original) is none
+      and every record in old @records { has_person(entered, record) } {
+    succeeds
+  }
 
   next = @replaced_by(entered)
   impact = impact_between(@snapshot(), next.snapshot())
@@ -154,8 +174,25 @@ fn Review.replaced_by(self, entered: Pasted) -> Review {
     }
   }
 
+  // Records stay, in their order, just if their person does.
+  claim result.records == @records.filter(record => has_person(entered, record))
+
   outdated = @outdated_by(entered)
   var decisions = copy @decisions
   decisions.retain((id, _) => not outdated.has(id))
-  Review { original: entered, decisions, records: @records }
+  Review { original: entered, decisions, records: records_in(entered, @records) }
+}
+
+spec fn has_person(pasted: Pasted, record: Record) -> Bool {
+  quiz_of(pasted) is some(quiz) and any one in quiz.trainees { record.is_of(one.name, one.class) }
+}
+
+fn records_in(pasted: Pasted, records: [Record]) -> List<Record> {
+  claim result == records.filter(record => has_person(pasted, record))
+
+  // A large quiz takes a while to read.
+  if records.is_empty() { return [] }
+  quiz = pasted.read_quiz() catch _ { return [] }
+  people = Set.of(quiz.trainees.map(one => person(one.name, one.class)))
+  records.filter(record => people.has(person(record.name, record.class)))
 }

@@ -1,3 +1,5 @@
+import ../rules/fixtures { recorded }
+
 const key_text = "Question,Answer,Topic,Must know\n1,A,Gas,yes\n2,A,Signs,no"
 const first_paste = Pasted { key_text, answers_text: "Name,1,2\nAna,B,A" }
 
@@ -114,4 +116,89 @@ test "people are matched by name and class, and not by their row or their score"
 test "someone who's removed, renamed or moved to another class is named" {
   expect after_answers("Ana,May,A,A\nAna,June,B,A\n" + each("", "Benn,May,A,A", "Ben,June,A,A"))
     == "1 result would change:\nBen (May): Fail to removed"
+}
+
+// Ana of June has missed Gas and Ben is under the pass mark, but both have been cleared.
+fn cleared_review() -> Review {
+  Review {
+    original: two_classes,
+    records: [
+      recorded("Ben", :whole_quiz(70)),
+      recorded("Ana", :topic("Gas", :competent), class: "June"),
+      recorded("Ana", :whole_quiz(100), class: "June"),
+      recorded("Ben", :whole_quiz(80)),
+    ],
+  }
+}
+
+fn question_with_records(take review: Review, entered: Pasted) -> Text {
+  before = copy review
+  review.load(entered, Impact {}) catch impact {
+    expect review == before
+    return impact.describe()
+  }
+
+  expect review.records == before.records
+  "none"
+}
+
+test "records follow their person through a new order, a respelling and a new class" {
+  entered = Pasted {
+    ..two_classes,
+    key_text: key_text.replace("Gas", "GAS"),
+    answers_text: "Name,Class,1,2\nCy,July,B,B\nBEN,may,A,B\nana,June,B,A\nAna,May,A,A",
+  }
+
+  expect question_with_records(cleared_review(), entered) == "none"
+}
+
+test "a save names someone with records whose standing would change" {
+  expect question_with_records(cleared_review(), Pasted { ..two_classes, pass_mark: 81 })
+    == "1 standing would change:\nBen (May): Cleared to Due"
+}
+
+test "a topic's records are kept while it isn't must-know, and count again afterwards" {
+  var review = cleared_review()
+  save(edit review, Pasted {
+    ..two_classes,
+    key_text: key_text.replace("Gas,yes", each("Gas,no", "Air,yes")),
+  })
+
+  save(edit review, two_classes)
+  expect review == cleared_review()
+}
+
+test "records go with their person, and only after a yes, even if the saved quiz can't be read" {
+  var review = cleared_review()
+  is_readable = each(true, false)
+  if not is_readable {
+    review.original = Pasted { ..two_classes, answers_text: "Name" }
+  }
+
+  entered = Pasted {
+    ..two_classes,
+    answers_text: two_classes.answers_text.replace("Ben,May", each("Benn,May", "Ben,June")),
+  }
+
+  expect question_with_records(review, entered)
+    == "Ben (May): 2 records of reassessment would go."
+      + if is_readable { "\n1 result would change:\nBen (May): Fail to removed" } else { "" }
+  save(edit review, entered)
+  expect review.records == cleared_review().records[1..3]
+}
+
+test "mending a quiz that can't be read keeps its records without a question" {
+  broken = Review { ..cleared_review(), original: Pasted { ..two_classes, key_text: "Question" } }
+  expect question_with_records(broken, two_classes) == "none"
+}
+
+test "a yes doesn't cover a record that was added since" {
+  var review = cleared_review()
+  entered = Pasted { ..two_classes, answers_text: "Name,Class,1,2\nAna,May,A,A\nAna,June,B,A" }
+  review.load(entered, Impact {}) catch asked {
+    review.records.push(recorded("Ben", :whole_quiz(90)))
+    expect review.load(entered, asked) fails Impact { .. }
+  }
+
+  expect review.records.size == 5
 }

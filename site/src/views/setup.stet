@@ -81,7 +81,7 @@ action submit() {
 action start_over() {
   skip if running
 
-  detail = "The key, the answers and your verdicts will be removed from this browser."
+  detail = "The key, the answers, your verdicts and the records of reassessments will be removed from this browser."
   if await dialog.confirm(
     "Start a new quiz?",
     detail: detail,
