@@ -1,8 +1,10 @@
 // All that's saved: what was pasted, decided and recorded. There are no scores here to go stale.
 import json { Json }
+import time
 import ../reading/answer_key { read_key }
 import ../reading/pasted { Pasted }
 import ../reading/spelling { person }
+import ../rules/entry { Entry }
 import ../rules/quiz { Question, Quiz }
 import ../rules/record { Record }
 import ../rules/recount { corrected }
@@ -81,6 +83,35 @@ spec fn is_otherwise_unchanged(now: Review, before: Review, id: Str) -> Bool {
   now.original == before.original and now.records == before.records and every other: Text {
     other == id or now.decisions.get(other) == before.decisions.get(other)
   }
+}
+
+// Adds a record for each person who's ticked, or changes nothing and fails with a Refusal.
+pub fn Review.record(edit self, entry: Entry, today: time.Date) {
+  spec before = (old self).snapshot().progress
+  claim succeeds == (entry.records(before, today) succeeds)
+  claim if succeeds {
+    @records == old @records + entry.records(before, today)
+  } else {
+    identical(self, old self)
+  }
+
+  claim identical(self, Review { ..old self, records: @records })
+
+  @records.append(entry.records(@snapshot().progress, today))
+}
+
+// `record` is the one that the trainer saw at that place, in case another tab has moved it since.
+pub fn Review.take_back_record(edit self, at: Int, record: Record) {
+  spec before = old @records
+  claim if before.get(at) == record {
+    @records == before[..at] + before[at + 1..]
+  } else {
+    @records == before
+  }
+
+  claim identical(self, Review { ..old self, records: @records })
+
+  if @records.get(at) == record { _ = @records.remove(at) }
 }
 
 // A verdict outlasts a new paste if both keys have its question, written in just the same way.

@@ -1,4 +1,4 @@
-import ../rules/fixtures { recorded }
+import ../rules/fixtures { in_june, recorded }
 
 const key_text = "Question,Answer,Topic,Must know\n1,A,Gas,yes\n2,A,Signs,no"
 const first_paste = Pasted { key_text, answers_text: "Name,1,2\nAna,B,A" }
@@ -201,4 +201,28 @@ test "a yes doesn't cover a record that was added since" {
   }
 
   expect review.records.size == 5
+}
+
+test "a second entry for someone who's just been cleared is refused" {
+  var review = Review { original: two_classes }
+  entry = Entry {
+    subject: :topic("Gas"),
+    ticked: Map.of(["June"], class => (person("Ana", class), "")),
+    competence: :competent,
+    date: in_june(15),
+    assessor: "Shift trainer",
+  }
+
+  review.record(entry, in_june(15))
+  expect review.record(entry, in_june(15)) fails
+  expect review.records == [recorded("Ana", :topic("Gas", :competent), class: "June")]
+}
+
+test "of two records that are alike, just the one that was picked is taken back" {
+  (low, high) = (recorded("Ben", :whole_quiz(10)), recorded("Ben", :whole_quiz(90)))
+  var review = Review { original: two_classes, records: [low, high, low] }
+  review.take_back_record(each(1, 3, -1), low)
+  expect review.records == [low, high, low]
+  review.take_back_record(2, low)
+  expect review.records == [low, high]
 }
