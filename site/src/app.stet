@@ -11,6 +11,7 @@ import ./state/store
 import ./views/answer_sheet { AnswerSheet }
 import ./views/questions { Questions }
 import ./views/reassess { Reassess }
+import ./views/recording
 import ./views/results { Results }
 import ./views/setup { Setup }
 import ./views/welcome { Welcome }
@@ -25,7 +26,10 @@ claim before store.load(_, agreed) {
 }
 
 task guard_unsaved_work {
-  run while setup.is_changed or reasons.are_unsaved or store.has_failed_to_save
+  run while setup.is_changed
+    or reasons.are_unsaved
+    or recording.is_unsaved
+    or store.has_failed_to_save
 
   await router.ask_before_leaving("Leave without saving?")
 }

@@ -31,6 +31,13 @@ pub data Record {
 
 pub Record is Json
 
+pub fn Subject.label(self) -> Text {
+  match self {
+    :whole_quiz => "The whole quiz"
+    :topic(topic) => topic
+  }
+}
+
 pub fn Record.is_of(self, name: Str, class: Str) -> Bool {
   person(@name, @class) == person(name, class)
 }

@@ -173,7 +173,9 @@ fn standings_by_person(everyone: [Progress]) -> Map<(Text, Text), Standing> {
   claim every who: (Text, Text) { is_standing_in(everyone, who, result.get(who)) }
 
   var standings = Map<(Text, Text), Standing>()
-  for one in everyone { standings[person(one.result.name, one.result.class)] = one.standing() }
+  for one in everyone {
+    standings[person(one.result.name, one.result.class)] = one.standing()
+  }
 
   standings
 }
@@ -205,16 +207,23 @@ fn missing_from(topics: [Text], others: [Text]) -> List<Text> {
 }
 
 pub fn Impact.is_empty(self) -> Bool {
-  @gone.is_empty() and @demoted.is_empty() and @shifts.is_empty() and @moves.is_empty() and @losses.is_empty()
+  @gone.is_empty()
+    and @demoted.is_empty()
+    and @shifts.is_empty()
+    and @moves.is_empty()
+    and @losses.is_empty()
 }
 
-// A line for each topic, and then for each person. Records come first, since they can't be got back.
+// A line for each topic, and then for each person. Records come first, since they can't be got
+// back.
 pub fn Impact.describe(self) -> Text {
   var lines = List<Text>()
   for topic in @gone { lines.push("The must-know topic {topic} would go.") }
   for topic in @demoted { lines.push("{topic} would stop being must-know.") }
   for loss in @losses {
-    lines.push("{loss.name} ({loss.class}): {loss.count.with_noun("record", "records")} of reassessment would go.")
+    lines.push(
+      "{loss.name} ({loss.class}): {loss.count.with_noun("record", "records")} of reassessment would go."
+    )
   }
 
   if not @shifts.is_empty() {

@@ -1,6 +1,8 @@
 // What the browser keeps, and what's worked out from it.
 import storage
+import time
 import ../reading/pasted { Pasted }
+import ../rules/entry { Entry }
 import ../rules/marking { untested_topics }
 import ../rules/quiz { Quiz }
 import ../rules/recount { Result, corrected }
@@ -19,8 +21,10 @@ pub live verdicts = @saved.value.verdicts()
 pub live sitting: Quiz? = quiz_of(@original)
 pub live findings: List<Finding> = @sitting.map(examine) else []
 pub live results: List<Result> = @sitting.map(quiz => corrected(quiz, @verdicts)) else []
+
 pub live progress: List<Progress> =
   @sitting.map(quiz => progress_of(quiz, @results, @records)) else []
+
 pub live due = to_reassess(@progress)
 pub live untested: List<Text> = @sitting.map(quiz => untested_topics(quiz, @verdicts)) else []
 
@@ -38,5 +42,7 @@ pub fn load(entered: Pasted, agreed: Impact) { @saved.change(it => it.load(enter
 pub fn decide(id: Str, decision: Decision) { @saved.change(it => it.decide(id, decision)) }
 
 pub fn take_back(id: Str) { @saved.change(it => it.take_back(id)) }
+
+pub fn record(entry: Entry, today: time.Date) { @saved.change(it => it.record(entry, today)) }
 
 pub fn clear() { @saved.set(Review {}) }

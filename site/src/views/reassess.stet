@@ -8,6 +8,7 @@ import ./answer_sheet { TraineeLink }
 import ./caveats { Caveats }
 import ./exports { Exports }
 import ./outcome_badge { OutcomeBadge }
+import ./recording { Recording }
 
 pub view Reassess(quiz: Quiz) {
   <header class="row">
@@ -20,7 +21,13 @@ pub view Reassess(quiz: Quiz) {
     <Exports quiz={quiz}/>
   </header>
   <Caveats/>
-  if store.due.is_empty() { <p class="empty">"Everyone has passed."</p> }
+  if not store.due.is_empty() {
+    <Recording/>
+  } else if store.progress.all(one => one.standing() == :passed) {
+    <p class="empty">"Everyone has passed."</p>
+  } else {
+    <p class="empty">"Everyone has passed or been cleared."</p>
+  }
   <People
     class="urgent card"
     title="Find these people first"

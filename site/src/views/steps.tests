@@ -79,3 +79,58 @@ pub fn rows_in(tab: BrowserTab, section: Str) -> List<Text> {
 
   rows
 }
+
+// Ana passes. Ben and Cy miss Gas, and Cy and Di are under 80%.
+pub const crew_key = """
+  Question,Answer,Topic,Must know
+  1,A,Gas,yes
+  2,A,Isolation,yes
+  3,A,PPE,no
+  4,A,PPE,no
+  5,A,PPE,no
+  6,A,PPE,no
+  """
+
+pub const crew_answers = """
+  Name,1,2,3,4,5,6
+  Ana,A,A,A,A,A,A
+  Ben,B,A,A,A,A,A
+  Cy,B,A,B,B,A,A
+  Di,A,A,B,B,A,A
+  """
+
+// A test's clock starts on this day.
+pub const today = "2027-03-01"
+pub const yesterday = "2027-02-28"
+
+pub fn open_crew() -> BrowserTab { open_quiz(crew_key, crew_answers) }
+
+// Fills in the form for a reassessment, all but its outcome.
+pub fn tick(tab: BrowserTab, subject: Str, names: [Str]) {
+  tab.click("Reassess")
+  tab.type("Assessed on", subject)
+  for name in names { tab.click("Select {name}") }
+  paste_over(tab, "Assessor", "Shift trainer")
+}
+
+pub fn record_topic(tab: BrowserTab, topic: Str, name: Str, outcome: Str, date: Str? = none) {
+  tick(tab, topic, [name])
+  tab.click(role(:radio, outcome))
+  if date is some(day) { tab.type("Date", day) }
+  tab.click("Record")
+}
+
+pub fn record_percent(tab: BrowserTab, name: Str, percent: Str, date: Str? = none) {
+  tick(tab, "The whole quiz", [name])
+  tab.type("Percent for {name} (Everyone)", percent)
+  if date is some(day) { tab.type("Date", day) }
+  tab.click("Record")
+}
+
+// Each person on the list to reassess, with what they owe.
+pub fn owing(tab: BrowserTab) -> List<Text> {
+  tab.click("Reassess")
+  owed = tab.texts(css("section tbody strong"))
+  names = tab.texts(css("section .trainee"))
+  List.filled_by(names.size, at => "{names[at]}: {owed[at]}")
+}
