@@ -38,6 +38,20 @@ pub fn Subject.label(self) -> Text {
   }
 }
 
+pub fn Assessment.subject(self) -> Subject {
+  match self {
+    :whole_quiz(_) => :whole_quiz
+    :topic(topic, _) => :topic(topic)
+  }
+}
+
+pub fn Assessment.outcome(self) -> Text {
+  match self {
+    :whole_quiz(percent) => "{percent}%"
+    :topic(_, competence) => competence.label
+  }
+}
+
 pub fn Record.is_of(self, name: Str, class: Str) -> Bool {
   person(@name, @class) == person(name, class)
 }

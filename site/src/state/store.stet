@@ -5,6 +5,7 @@ import ../reading/pasted { Pasted }
 import ../rules/entry { Entry }
 import ../rules/marking { untested_topics }
 import ../rules/quiz { Quiz }
+import ../rules/record { Record }
 import ../rules/recount { Result, corrected }
 import ../rules/standing { Progress, progress_of, to_reassess }
 import ../rules/suspicion { Finding, examine }
@@ -44,5 +45,7 @@ pub fn decide(id: Str, decision: Decision) { @saved.change(it => it.decide(id, d
 pub fn take_back(id: Str) { @saved.change(it => it.take_back(id)) }
 
 pub fn record(entry: Entry, today: time.Date) { @saved.change(it => it.record(entry, today)) }
+
+pub fn take_back_record(at: Int, taken: Record) { @saved.change(it => it.take_back_record(at, taken)) }
 
 pub fn clear() { @saved.set(Review {}) }

@@ -5,6 +5,7 @@ import ../rules/quiz { Question, Quiz }
 import ../rules/verdict { accepts, choices_under, is_withdrawn }
 import ../state/store
 import ./outcome_badge { OutcomeBadge }
+import ./records { Records }
 
 var open_seat: Int? = none
 
@@ -20,7 +21,8 @@ pub view TraineeLink(seat: Int, name: Str) {
 }
 
 pub view AnswerSheet(quiz: Quiz) {
-  one = store.results.get(@open_seat else return) else return
+  progress = store.progress.get(@open_seat else return) else return
+  one = progress.result
 
   <dialog.Sheet side={:right} aria-label="Answers of {one.name}" on.close={@open_seat = none}>
     <div class="answer-sheet">
@@ -33,6 +35,8 @@ pub view AnswerSheet(quiz: Quiz) {
         " {wording.score(one.after)} · {wording.percent(one.after)}% "
         <small class="detail">{wording.reasons(one.after)}</small>
       </p>
+      <Records one={progress}/>
+      <h3>"Answers"</h3>
       <ol>
         for at, question in quiz.questions key question.id {
           <Answer
