@@ -1,7 +1,7 @@
 // The rows of the reports. The page's tables and its downloads share them, so they can't disagree.
 import fields
 import ../rules/marking { Outcome }
-import ../rules/standing { Progress }
+import ../rules/standing { Progress, Standing }
 import ./wording
 
 pub data ResultLine {
@@ -16,6 +16,7 @@ pub data ResultLine {
   change: Text,
   reasons: Text,
   to_sit: Text,
+  standing: Standing,
 }
 
 pub ResultLine is fields.Fields
@@ -26,6 +27,7 @@ pub fn result_line(progress: Progress) -> ResultLine {
   // The original and the corrected marks each reach their own columns, under the right name.
   claim result.seat == own.seat and result.name == own.name and result.class == own.class
   claim result.first_outcome == own.before.outcome and result.outcome == own.after.outcome
+  claim result.standing == progress.standing()
   claim result.first_score == "{own.before.right} of {own.before.counted}"
   claim result.score == "{own.after.right} of {own.after.counted}"
 
@@ -46,6 +48,7 @@ pub fn result_line(progress: Progress) -> ResultLine {
     change: change(one.before.outcome, one.after.outcome),
     reasons: wording.reasons(one.after),
     to_sit: wording.to_sit(progress.owed),
+    standing: progress.standing(),
   }
 }
 

@@ -4,11 +4,13 @@ import ../report/lines { result_line }
 import ../rules/marking { Outcome }
 import ../rules/quiz { Quiz }
 import ../rules/recount { count_of }
+import ../rules/standing { Standing }
 import ../state/store
 import ./answer_sheet { TraineeLink }
 import ./caveats { Caveats }
 import ./exports { Exports }
 import ./outcome_badge { OutcomeBadge }
+import ./standing_badge { StandingBadge }
 
 pub view Results(quiz: Quiz) {
   <header class="row">
@@ -51,6 +53,14 @@ view Totals() {
       }
     </div>
     <p class="muted">"{@gained} gained a pass, and {@lost} lost one."</p>
+    <p class="standings">
+      for standing in Standing.all {
+        <span>
+          <b>"{store.progress.count(one => one.standing() == standing)} "</b>
+          <StandingBadge standing={standing}/>
+        </span>
+      }
+    </p>
   </section>
 }
 
@@ -98,11 +108,14 @@ view Decisions(quiz: Quiz) {
 view Everyone() {
   live outcomes =
     Outcome.all.map(outcome => FilterOption { value: outcome.name, label: outcome.label })
+  live standings =
+    Standing.all.map(standing => FilterOption { value: standing.name, label: standing.label })
   live columns = [
     data_table.column("name", "Trainee"),
     data_table.column("class", "Class", filter: true, cell_class: "wrap"),
     data_table.column("first_outcome", "Originally", searchable: false),
     data_table.column("outcome", "Result", options: @outcomes),
+    data_table.column("standing", "Standing", options: @standings),
     data_table.column("percent", "Score"),
     data_table.column("change", "Change", filter: true),
     data_table.column("reasons", "Why not a pass", cell_class: "wrap"),
@@ -126,6 +139,7 @@ view Everyone() {
             outcome={line.outcome}
             is_bold={line.outcome != line.first_outcome}
           />
+          "standing" => <StandingBadge standing={line.standing}/>
           "percent" => "{line.score} · {line.percent}%"
           "change" => <span class.muted={line.outcome == line.first_outcome}>{line.change}</span>
           else => "{@table.cell_text(line, field)}"

@@ -1,5 +1,8 @@
 import test_tabs { css }
-import ./steps { decide, open_question, open_sample, open_small_quiz, rows_in }
+import ./steps {
+  decide, open_crew, open_question, open_sample, open_small_quiz, record_percent, record_topic,
+  rows_in,
+}
 
 with test_tabs
 
@@ -10,12 +13,12 @@ test "a new key is carried into each score, result and total" {
   decide(tab, "Change the key")
   tab.click("Results")
   expect rows_in(tab, ".everyone") == [
-    "Ana | May | Pass, 4 of 5 | Pass | 5 of 5 · 100% | No change | ",
-    "Ben | May | Pass, 4 of 5 | Pass | 5 of 5 · 100% | No change | ",
-    "Cy | May | Fail, 3 of 5 | Fail | 4 of 5 · 80% | No change | Missed Gas",
-    "Dee | June | Pass, 4 of 5 | Fail | 3 of 5 · 60% | Lost a pass | Under the pass mark",
-    "Eve | June | Fail, 4 of 5 | Fail | 3 of 5 · 60% | No change | Under the pass mark; Missed Gas",
-    "Fay | June | Fail, 3 of 5 | Pass | 4 of 5 · 80% | Gained a pass | ",
+    "Ana | May | Pass, 4 of 5 | Pass | Passed | 5 of 5 · 100% | No change | ",
+    "Ben | May | Pass, 4 of 5 | Pass | Passed | 5 of 5 · 100% | No change | ",
+    "Cy | May | Fail, 3 of 5 | Fail | Due | 4 of 5 · 80% | No change | Missed Gas",
+    "Dee | June | Pass, 4 of 5 | Fail | Due | 3 of 5 · 60% | Lost a pass | Under the pass mark",
+    "Eve | June | Fail, 4 of 5 | Fail | Due | 3 of 5 · 60% | No change | Under the pass mark; Missed Gas",
+    "Fay | June | Fail, 3 of 5 | Pass | Passed | 4 of 5 · 80% | Gained a pass | ",
   ]
   expect tab.texts(css(".topics li")) == ["Gas 2 missed it"]
   expect tab.texts(css(".decisions li")) == ["Q2 · Traffic Key changed to B Typo"]
@@ -93,8 +96,29 @@ test "a gained pass is shown in full" {
   for width in [900, 1280, 1920] {
     tab.resize(width, 1100)
     expect tab.texts(css(".totals .passed b")) == ["29"]
-    expect rows_in(tab, ".everyone")
-      .has("Dev Patel | September | Fail, 18 of 20 | Pass | 19 of 20 · 95% | Gained a pass | ")
+    expect rows_in(tab, ".everyone").has(
+      "Dev Patel | September | Fail, 18 of 20 | Pass | Passed | 19 of 20 · 95% | Gained a pass | "
+    )
     expect not tab.overflows_horizontally(css(".everyone td", showing: "Gained a pass"))
   }
+}
+
+test "standings are shown beside the results, counted and filtered by, and change no result" {
+  set_time_limit(120s)
+  tab = open_crew()
+  record_topic(tab, "Gas", "Ben", "Competent")
+  record_percent(tab, "Di", "80")
+  tab.click("Results")
+  expect rows_in(tab, ".everyone") == [
+    "Ana | Everyone | Pass, 6 of 6 | Pass | Passed | 6 of 6 · 100% | No change | ",
+    "Ben | Everyone | Fail, 5 of 6 | Fail | Cleared | 5 of 6 · 83% | No change | Missed Gas",
+    "Cy | Everyone | Fail, 3 of 6 | Fail | Due | 3 of 6 · 50% | No change | Under the pass mark; Missed Gas",
+    "Di | Everyone | Fail, 4 of 6 | Fail | Cleared | 4 of 6 · 66% | No change | Under the pass mark",
+  ]
+  expect tab.texts(css(".standings > span")) == ["1 Passed", "2 Cleared", "1 Due"]
+  expect tab.texts(css(".totals b")) == ["1", "0", "3"]
+  expect tab.texts(css(".topics li")) == ["Gas 2 missed it", "Isolation Nobody missed it"]
+  tab.click("Filter by Standing")
+  tab.click(css("label", showing: "Cleared"))
+  expect tab.texts(css(".trainee")) == ["Ben", "Di"]
 }

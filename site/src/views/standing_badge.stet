@@ -1,7 +1,7 @@
 import ../rules/standing { Standing }
 
 pub view StandingBadge(standing: Standing) {
-  <span class="badge" class.success={standing != :due} class.warning={standing == :due}>
+  <span class="badge" class.success={standing == :passed} class.warning={standing == :due}>
     {standing.label}
   </span>
 }
