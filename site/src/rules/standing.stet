@@ -25,11 +25,13 @@ pub fn Owed.has(self, subject: Subject) -> Bool {
   }
 }
 
+fn Owed.is_empty(self) -> Bool { not @whole_quiz and @topics.is_empty() }
+
 pub fn Progress.standing(self) -> Standing {
   claim (result == :due) == any subject: Subject { @owed.has(subject) }
   claim if result != :due { (result == :passed) == (@result.after.outcome == :passed) }
 
-  if @owed.whole_quiz or not @owed.topics.is_empty() { return :due }
+  if not @owed.is_empty() { return :due }
   if @result.after.outcome == :passed { :passed } else { :cleared }
 }
 
@@ -103,6 +105,21 @@ pub fn to_reassess(everyone: [Progress]) -> List<Progress> {
   everyone
     .filter(one => one.standing() == :due)
     .sorted_by(one => if one.result.before.outcome == :passed { 0 } else { 1 })
+}
+
+// How many people are cleared now, and would be due with the marks in `forecast`.
+pub fn newly_due(quiz: Quiz, everyone: [Progress], forecast: [Result]) -> Int {
+  claim result == forecast.count(one => {
+    everyone.get(one.seat) is some(now)
+      and now.standing() == :cleared
+      and Progress { result: one, records: now.records, owed: owed(quiz, one.after, now.records) }.standing() == :due
+  })
+
+  forecast.count(one => {
+    everyone.get(one.seat) is some(now)
+      and now.standing() == :cleared
+      and not owed(quiz, one.after, now.records).is_empty()
+  })
 }
 
 // Without records, only a low score or a quiz with nothing left means the whole quiz again. The

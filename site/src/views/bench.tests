@@ -1,7 +1,7 @@
 import test_tabs { css, open_tab, role }
 import ./steps {
-  decide, key_headings, key_text, open_question, open_quiz, open_sample, open_small_quiz,
-  paste_over, rows_in,
+  decide, key_headings, key_text, open_crew, open_question, open_quiz, open_sample, open_small_quiz,
+  owing, paste_over, record_percent, record_topic, rows_in,
 }
 
 with test_tabs
@@ -124,4 +124,34 @@ test "a changed key still counts for a class in which nobody chose it" {
   tab.click("Close")
   tab.click("Questions")
   expect tab.value("New key") == "B" and tab.texts(css(".rekey .tally")) == ["0 pass 1 fail"]
+}
+
+test "a card warns of those who are cleared and would be due" {
+  set_time_limit(120s)
+  tab = open_crew()
+  record_topic(tab, "Gas", "Ben", "Competent")
+  tab.click("Questions")
+  open_question(tab, "Q2")
+  expect tab.texts(css(".withdraw .recalled")) == ["1 Cleared person would be Due."]
+  expect tab.count(css(".keep .recalled")) == 0
+  decide(tab, "Withdraw it")
+  expect owing(tab).has("Ben: Isolation")
+  tab.click("Questions")
+  open_question(tab, "Q2")
+  expect tab.count(css(".recalled")) == 0
+  tab.click("Take it back")
+  expect owing(tab) == ["Cy: The whole quiz, plus Gas", "Di: The whole quiz"]
+}
+
+test "keeping a question is warned of too, if people were cleared under another verdict" {
+  set_time_limit(120s)
+  tab = open_crew()
+  open_question(tab, "Q1")
+  decide(tab, "Accept two answers")
+  for name in ["Cy", "Di"] { record_percent(tab, name, "80") }
+  tab.click("Questions")
+  open_question(tab, "Q1")
+  expect tab.texts(css(".keep .recalled")) == ["1 Cleared person would be Due."]
+  expect tab.texts(css(".withdraw .recalled")) == ["2 Cleared people would be Due."]
+  expect tab.count(css(".accept_two .recalled")) == 0
 }

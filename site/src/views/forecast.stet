@@ -1,6 +1,8 @@
 // How everyone would come out under one verdict.
 import ../rules/marking { Outcome }
 import ../rules/recount { Result, count_of }
+import ../rules/standing { newly_due }
+import ../state/store
 
 // With more trainees than this, the squares are drawn smaller.
 const crowd = 120
@@ -15,6 +17,9 @@ pub view Forecast(results: List<Result>) {
   live held = results.count(one => one.before.outcome == :failed and one.after.outcome == :on_hold)
   live dropped =
     results.count(one => one.before.outcome == :on_hold and one.after.outcome == :failed)
+
+  // Unlike the others, this compares with how things stand, and not with keeping the question.
+  live recalled = store.sitting.map(quiz => newly_due(quiz, store.progress, results)) else 0
 
   <div class="squares" class.crowded={results.size > crowd} aria-hidden="true">
     for one in @seated {
@@ -46,6 +51,9 @@ pub view Forecast(results: List<Result>) {
       <span class="badge danger">"{@dropped} from on hold to fail"</span>
     }
   </p>
+  if @recalled > 0 {
+    <p class="recalled">"{@recalled.with_noun("Cleared person", "Cleared people")} would be Due."</p>
+  }
   if results.first() is some(one) and not one.after.untested.is_empty() {
     <p class="untested">
       "{one.after.untested.join(" and ")} would be untested, so nobody can pass."
