@@ -15,6 +15,7 @@ pub data ResultLine {
   outcome: Outcome,
   change: Text,
   reasons: Text,
+  why_due: Text,
   to_sit: Text,
   standing: Standing,
 }
@@ -47,6 +48,7 @@ pub fn result_line(progress: Progress) -> ResultLine {
     outcome: one.after.outcome,
     change: change(one.before.outcome, one.after.outcome),
     reasons: wording.reasons(one.after),
+    why_due: wording.why_due(one.after, progress.owed),
     to_sit: wording.to_sit(progress.owed),
     standing: progress.standing(),
   }

@@ -17,6 +17,15 @@ pub fn reasons(marks: Marks) -> Text {
   found.join("; ")
 }
 
+// The same for the list to reassess, where someone may owe a topic because of a record alone.
+pub fn why_due(marks: Marks, owed: Owed) -> Text {
+  others = owed.topics.filter(topic => not marks.missed.has(topic) and not marks.untested.has(topic))
+  var found = List<Text>()
+  if marks.outcome != :passed { found.push(reasons(marks)) }
+  if not others.is_empty() { found.push("Not yet competent on {others.join(", ")}") }
+  found.join("; ")
+}
+
 // What someone still has to sit, which is nothing unless they're due.
 pub fn to_sit(owed: Owed) -> Text {
   topics = owed.topics.join(", ")

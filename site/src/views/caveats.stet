@@ -16,7 +16,7 @@ pub view Caveats() {
       <span>
         <strong>"{topic} is untested."</strong>
         " It's a must-know topic with no question left, so nobody passes. Those who meet every "
-        "other rule are on hold, and need to be assessed on it."
+        "other rule are on hold, and nobody is cleared until they're recorded as competent on it."
       </span>
     </p>
   }

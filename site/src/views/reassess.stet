@@ -40,7 +40,7 @@ pub view Reassess(quiz: Quiz) {
     title="Yet to pass"
     people={store.due.filter(one => one.result.before.outcome != :passed)}
   >
-    "They didn't pass by the original key either."
+    "They didn't pass by the original key."
   </People>
 }
 
@@ -49,7 +49,7 @@ view People(title: Str, people: List<Progress>, children: view(), ...section) {
     data_table.column("name", "Trainee", cell_class: "wrap"),
     data_table.column("class", "Class", cell_class: "wrap"),
     data_table.column("outcome", "Result"),
-    data_table.column("reasons", "Why", cell_class: "wrap"),
+    data_table.column("why_due", "Why", cell_class: "wrap"),
     data_table.column("to_sit", "Reassess on", cell_class: "wrap"),
   ]
 

@@ -1,5 +1,8 @@
-import test_tabs
-import ./steps { decide, open_question, open_small_quiz, paste_over, rows_in }
+import test_tabs { css }
+import ./steps {
+  decide, open_crew, open_question, open_small_quiz, owing, paste_over, record_percent,
+  record_topic, rows_in,
+}
 
 with test_tabs
 
@@ -38,4 +41,60 @@ test "the list says so if it's empty" {
   tab.click("Save anyway")
   tab.click("Reassess")
   expect tab.is_visible("Everyone has passed.")
+}
+
+test "a record clears someone of an untested topic, which stays untested" {
+  set_time_limit(120s)
+  tab = open_crew()
+  open_question(tab, "Q1")
+  decide(tab, "Withdraw it")
+  expect owing(tab)
+    == ["Ana: Gas", "Ben: Gas", "Cy: The whole quiz, plus Gas", "Di: The whole quiz, plus Gas"]
+  record_topic(tab, "Gas", "Ana", "Competent")
+  record_percent(tab, "Di", "100")
+  expect owing(tab) == ["Ben: Gas", "Cy: The whole quiz, plus Gas", "Di: Gas"]
+  tab.click("Results")
+  expect rows_in(tab, ".everyone")[0]
+    .starts_with("Ana | Everyone | Pass, 6 of 6 | On hold | Cleared")
+  expect tab.texts(css(".topics li")) == ["Gas Untested", "Isolation Nobody missed it"]
+}
+
+test "someone who's not yet competent stays on the list, even once a verdict passes them" {
+  set_time_limit(120s)
+  tab = open_crew()
+  record_topic(tab, "Gas", "Ben", "Not yet competent")
+  tab.click("Questions")
+  open_question(tab, "Q1")
+  decide(tab, "Accept two answers")
+  expect owing(tab) == ["Ben: Gas", "Cy: The whole quiz", "Di: The whole quiz"]
+  expect rows_in(tab, ".routine")[0]
+    == "Ben | Everyone | Pass 100% | Not yet competent on Gas | Gas"
+  tab.click("Results")
+  expect rows_in(tab, ".everyone")[1].contains("| Pass | Due | 6 of 6")
+  record_topic(tab, "Gas", "Ben", "Competent")
+  tab.click("Results")
+  expect rows_in(tab, ".everyone")[1].contains("| Pass | Passed | 6 of 6")
+}
+
+test "someone who has always passed, but is due, is among those to find first" {
+  set_time_limit(120s)
+  tab = open_crew()
+  open_question(tab, "Q1")
+  decide(tab, "Withdraw it")
+  record_topic(tab, "Gas", "Ana", "Not yet competent")
+  tab.click("Questions")
+  open_question(tab, "Q1")
+  tab.click("Take it back")
+  tab.click("Reassess")
+  expect rows_in(tab, ".urgent") == ["Ana | Everyone | Pass 100% | Not yet competent on Gas | Gas"]
+}
+
+test "a printout has the list, and not the form" {
+  set_time_limit(120s)
+  tab = open_crew()
+  record_topic(tab, "Gas", "Ben", "Competent")
+  expect tab.is_visible("Record a reassessment")
+  tab.set_printing(true)
+  expect not tab.is_visible("Record a reassessment")
+  expect tab.texts(css(".trainee")) == ["Cy", "Di"]
 }

@@ -7,3 +7,7 @@ fieldset { display: flex; gap: 0.3rem 1.5rem; margin: 0; padding: 0; border: 0 }
 .details label { flex: 1 1 10rem }
 .details .note { flex: 3 1 14rem }
 .details input { max-width: none }
+
+@media print {
+  .recording { display: none }
+}

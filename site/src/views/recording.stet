@@ -120,7 +120,7 @@ fn record() {
 }
 
 pub view Recording() {
-  <form class="recording card no-print" novalidate on.submit={record()}>
+  <form class="recording card" novalidate on.submit={record()}>
     <h2>"Record a reassessment"</h2>
     <label class="subject">
       "Assessed on"
