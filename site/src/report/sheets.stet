@@ -1,13 +1,15 @@
 // The reports as CSV, for a spreadsheet.
 import csv
+import ../reading/spelling { person }
 import ../rules/quiz { Quiz }
+import ../rules/record { Record }
 import ../rules/standing { Progress }
 import ../state/review { Decision }
 import ./lines { result_line }
 
 const result_headings: List<Text> = [
   "Name", "Class", "Original score", "Original result", "Score", "Percent", "Result", "Change",
-  "Why not a pass", "Reassess on",
+  "Why not a pass", "Reassess on", "Standing",
 ]
 
 pub fn results_sheet(people: [Progress]) -> Text {
@@ -18,7 +20,7 @@ fn result_cells(one: Progress) -> List<Text> {
   line = result_line(one)
   [
     line.name, line.class, line.first_score, line.first_outcome.label, line.score, "{line.percent}",
-    line.outcome.label, line.change, line.reasons, line.to_sit,
+    line.outcome.label, line.change, line.reasons, line.to_sit, line.standing.label,
   ]
 }
 
@@ -37,6 +39,26 @@ pub fn verdicts_sheet(quiz: Quiz, decisions: Map<Text, Decision>) -> Text {
   }
 
   sheet(["Question", "Topic", "Wording", "Original key", "Verdict", "Reason"], rows)
+}
+
+pub fn records_sheet(quiz: Quiz, records: [Record]) -> Text {
+  // A name may have been respelled since, and this has to match the other sheets.
+  spellings = Map.of(quiz.trainees, one => (person(one.name, one.class), (one.name, one.class)))
+  var rows = List<List<Text>>()
+  for record in records {
+    (name, class) = spellings.get(person(record.name, record.class)) else (record.name, record.class)
+    rows.push([
+      name,
+      class,
+      record.assessment.subject().label(),
+      record.assessment.outcome(),
+      "{record.date}",
+      record.assessor,
+      record.note,
+    ])
+  }
+
+  sheet(["Name", "Class", "Assessed on", "Outcome", "Date", "Assessor", "Note"], rows)
 }
 
 fn sheet(headings: [Text], rows: [List<Text>]) -> Text {

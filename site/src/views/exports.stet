@@ -1,7 +1,7 @@
 import browser
 import icons { Icon }
 import widgets/menus
-import ../report/sheets { results_sheet, verdicts_sheet }
+import ../report/sheets { records_sheet, results_sheet, verdicts_sheet }
 import ../rules/quiz { Quiz }
 import ../state/store
 
@@ -20,6 +20,9 @@ pub view Exports(quiz: Quiz) {
       </menus.MenuItem>
       <menus.MenuItem on.click={download("verdicts.csv", verdicts_sheet(quiz, store.decisions))}>
         "Verdicts and reasons (CSV)"
+      </menus.MenuItem>
+      <menus.MenuItem on.click={download("reassessments.csv", records_sheet(quiz, store.records))}>
+        "Reassessments (CSV)"
       </menus.MenuItem>
     </menus.Menu>
   </div>
