@@ -1,6 +1,11 @@
-// Saving over a quiz asks first if it would change a result, or switch off a must-know topic.
+// Saving over a quiz asks first if it would change a result, switch off a must-know topic, or
+// cost someone their records or their standing.
+import json
 import test_tabs { BrowserTab, css, open_tab }
-import ./steps { decide, key_headings, open_quiz, paste_over }
+import ./steps {
+  crew_answers, crew_key, decide, key_headings, open_crew, open_quiz, owing, paste_over,
+  record_percent, tick,
+}
 
 with test_tabs
 
@@ -83,4 +88,74 @@ test "the sample names the results of a quiz that another tab has just saved" {
   expect asks(tab, "Ana (Everyone): Pass to removed")
   tab.click("Cancel")
   expect outcomes(tab) == ["Pass", "Fail"]
+}
+
+fn cleared(tab: BrowserTab) -> List<Text> {
+  tab.click("Results")
+  tab.texts(css(".trainee"))
+    .filter(name => tab.has_text(css(".everyone tbody tr", showing: name), "Cleared"))
+}
+
+test "a record follows its person, and a save asks before it stops counting or goes" {
+  set_time_limit(120s)
+  tab = open_crew()
+  record_percent(tab, "Di", "80")
+  rows = crew_answers.lines()
+  reversed = [rows[0], rows[4], rows[3], rows[2], rows[1]].join("\n")
+  save_with(tab, "Trainees' answers", reversed)
+  expect tab.count(css("dialog")) == 0 and cleared(tab) == ["Di"]
+
+  save_with(tab, "Pass mark (%)", "81")
+  expect asks(tab, "Di (Everyone): Cleared to Due") and not asks(tab, "result")
+  for step in ["Cancel", "Discard changes"] { tab.click(step) }
+  expect cleared(tab) == ["Di"]
+
+  save_with(tab, "Trainees' answers", reversed.replace("Di", "Dianne"))
+  expect asks(tab, "Di (Everyone): 1 record of reassessment would go.")
+  tab.click("Save anyway")
+  expect owing(tab).has("Dianne: The whole quiz")
+  expect (tab.stored(:local, "review") else "").contains(`"records":[]`)
+}
+
+test "the sample asks before it drops the records of a quiz that can't be read" {
+  set_time_limit(120s)
+  tab = open_crew()
+  record_percent(tab, "Di", "80")
+  broken = (tab.stored(:local, "review") else "").replace("Ana,A,", "Ana,")
+  tab.store(:local, "review", broken)
+  tab.reload()
+  for step in ["Try the sample quiz", "Replace it"] { tab.click(step) }
+  expect asks(tab, "Di (Everyone): 1 record of reassessment would go.")
+  tab.click("Cancel")
+  expect tab.stored(:local, "review") == broken
+  save_with(tab, "Trainees' answers", crew_answers)
+  expect tab.count(css("dialog")) == 0 and cleared(tab) == ["Di"]
+}
+
+test "a new quiz says that it removes the records, and starts with none" {
+  set_time_limit(120s)
+  tab = open_crew()
+  record_percent(tab, "Di", "80")
+  tick(tab, "Gas", ["Ben"])
+  for step in ["Quiz", "Start a new quiz"] { tab.click(step) }
+  expect asks(tab, "the records of reassessments will be removed")
+  tab.click("Remove this quiz")
+  tab.paste("Answer key", crew_key)
+  tab.paste("Trainees' answers", crew_answers)
+  tab.click("Find suspect questions")
+  expect owing(tab).has("Di: The whole quiz")
+  expect tab.value("Assessed on") == "" and tab.value("Assessor") == ""
+}
+
+test "a quiz that was saved before there were records opens as it was" {
+  set_time_limit(120s)
+  tab = open_tab("/")
+  earlier = json.fill(
+    `{"original":{"title":"","key_text":?,"answers_text":?,"pass_mark":80,"class_order":[]},"decisions":{"Q1":{"verdict":"withdraw","reason":""}}}`,
+    key_text,
+    answers_text,
+  )
+  tab.store(:local, "review", earlier)
+  tab.reload()
+  expect outcomes(tab) == ["On hold", "On hold"] and owing(tab) == ["Ana: Gas", "Ben: Gas"]
 }
