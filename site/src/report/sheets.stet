@@ -46,7 +46,8 @@ pub fn records_sheet(quiz: Quiz, records: [Record]) -> Text {
   spellings = Map.of(quiz.trainees, one => (person(one.name, one.class), (one.name, one.class)))
   var rows = List<List<Text>>()
   for record in records {
-    (name, class) = spellings.get(person(record.name, record.class)) else (record.name, record.class)
+    (name, class) =
+      spellings.get(person(record.name, record.class)) else (record.name, record.class)
     rows.push([
       name,
       class,

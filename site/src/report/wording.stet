@@ -19,7 +19,8 @@ pub fn reasons(marks: Marks) -> Text {
 
 // The same for the list to reassess, where someone may owe a topic because of a record alone.
 pub fn why_due(marks: Marks, owed: Owed) -> Text {
-  others = owed.topics.filter(topic => not marks.missed.has(topic) and not marks.untested.has(topic))
+  others =
+    owed.topics.filter(topic => not marks.missed.has(topic) and not marks.untested.has(topic))
   var found = List<Text>()
   if marks.outcome != :passed { found.push(reasons(marks)) }
   if not others.is_empty() { found.push("Not yet competent on {others.join(", ")}") }

@@ -60,6 +60,10 @@ fn Entry.is_for(self, one: Progress) -> Bool {
 }
 
 fn Entry.assessment_of(self, one: Progress) -> Assessment? {
+  // It's on what was picked, with the outcome that was chosen.
+  claim if result is some(found) { some(found.subject()) == @subject }
+  claim if result is some(:topic(_, competence)) { @competence == competence }
+
   match try @subject {
     :topic(topic) => :topic(topic, try @competence)
     :whole_quiz => {

@@ -84,6 +84,12 @@ pub fn latest(records: [Record], subject: Subject) -> Assessment? {
 
   var newest: Int? = none
   for at, record in records {
+    invariant if newest is some(found) {
+      is_latest(records[..at], found, subject)
+    } else {
+      every done in 0..at { not records[done].is_on(subject) }
+    }
+
     if not record.is_on(subject) { continue }
     if newest is some(before) and record.date < records[before].date { continue }
     newest = at

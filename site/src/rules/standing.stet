@@ -1,9 +1,9 @@
 // What each person still owes, given their marks and their records. None of it is ever stored.
-import ../reading/spelling { person }
-import ./marking { Marks, mark }
+import ../reading/spelling { fold_name, person }
+import ./marking { Marks, is_right, mark, still_counts }
 import ./quiz { Quiz, Trainee }
 import ./record { Competence, Record, Subject, by_person, is_latest, latest }
-import ./recount { Result }
+import ./recount { Result, corrected }
 import ./verdict { Verdicts }
 
 pub table Standing | label: Str {
@@ -31,6 +31,7 @@ pub fn Progress.standing(self) -> Standing {
   claim (result == :due) == any subject: Subject { @owed.has(subject) }
   claim if result != :due { (result == :passed) == (@result.after.outcome == :passed) }
 
+  prove @owed.is_empty() or @owed.has(:whole_quiz) or @owed.has(:topic(@owed.topics[0]))
   if not @owed.is_empty() { return :due }
   if @result.after.outcome == :passed { :passed } else { :cleared }
 }
@@ -112,7 +113,11 @@ pub fn newly_due(quiz: Quiz, everyone: [Progress], forecast: [Result]) -> Int {
   claim result == forecast.count(one => {
     everyone.get(one.seat) is some(now)
       and now.standing() == :cleared
-      and Progress { result: one, records: now.records, owed: owed(quiz, one.after, now.records) }.standing() == :due
+      and Progress {
+        result: one,
+        records: now.records,
+        owed: owed(quiz, one.after, now.records),
+      }.standing() == :due
   })
 
   forecast.count(one => {
@@ -135,4 +140,103 @@ pub proof fn without_records_the_marks_decide(quiz: Quiz, verdicts: Verdicts, tr
   }
 
   claim (marks.outcome == :passed) == (not to_sit.whole_quiz and to_sit.topics.is_empty())
+}
+
+// Whoever is off the list owes nothing, by their own marks and their own records. The next two say
+// what it takes to owe nothing.
+pub proof fn off_the_list_owes_nothing(
+  quiz: Quiz,
+  verdicts: Verdicts,
+  records: [Record],
+  everyone: [Progress],
+  seat: Size,
+) {
+  require everyone == progress_of(quiz, corrected(quiz, verdicts), records)
+  require seat < everyone.size and not to_reassess(everyone).has(everyone[seat])
+
+  spec trainee = quiz.trainees[seat]
+  spec own = everyone[seat].records
+  claim owed(quiz, mark(quiz, verdicts, trainee), own).is_empty()
+  claim every record: Record {
+    own.has(record) == (records.has(record) and record.is_of(trainee.name, trainee.class))
+  }
+
+  prove everyone[seat].standing() != :due
+}
+
+spec fn finds(record: Record, topic: Text, competence: Competence) -> Bool {
+  record.assessment is :topic(assessed, found)
+    and fold_name(assessed) == fold_name(topic)
+    and found == competence
+}
+
+// The harm to rule out is someone who's off the list, and never showed that they know a topic, or
+// has since been found not to.
+pub proof fn owing_nothing_shows_every_must_know_topic(
+  quiz: Quiz,
+  verdicts: Verdicts,
+  trainee: Trainee,
+  own: [Record],
+  topic: Text,
+) {
+  require owed(quiz, mark(quiz, verdicts, trainee), own).is_empty() and quiz.must_know.has(topic)
+  require latest(own, :topic(topic)) returns _
+
+  spec was_asked = any question in quiz.questions {
+    question.topic == topic and still_counts(verdicts, question)
+  }
+
+  spec was_right = every at, question in quiz.questions {
+    if question.topic == topic and still_counts(verdicts, question) {
+      is_right(verdicts, question, trainee.answer(at))
+    }
+  }
+
+  claim (was_asked and was_right) or any record in own { finds(record, topic, :competent) }
+  claim every doubt in own {
+    if doubt.is_on(:topic(topic)) returns _ and finds(doubt, topic, :not_yet) {
+      any record in own {
+        finds(record, topic, :competent) and record.date >= doubt.date
+      }
+    }
+  }
+
+  spec marks = mark(quiz, verdicts, trainee)
+  prove not owed(quiz, marks, own).topics.has(topic)
+  prove not was_last_found(own, topic, :not_yet)
+  prove (was_asked and was_right) or marks.missed.has(topic) or marks.untested.has(topic)
+  prove (was_asked and was_right) or was_last_found(own, topic, :competent)
+  prove latest(own, :topic(topic)) is none or was_last_found(own, topic, :competent)
+}
+
+// Nor is anyone off it who has never reached today's pass mark.
+pub proof fn owing_nothing_needs_the_pass_mark(
+  quiz: Quiz,
+  verdicts: Verdicts,
+  trainee: Trainee,
+  own: [Record],
+) {
+  spec marks = mark(quiz, verdicts, trainee)
+
+  require owed(quiz, marks, own).is_empty()
+
+  claim (marks.counted > 0 and marks.right * 100 >= quiz.pass_mark * marks.counted)
+    or any record in own {
+      record.assessment is :whole_quiz(percent) and percent >= quiz.pass_mark
+    }
+}
+
+// Adding other people's records, or taking them back, changes nothing for the person in `seat`.
+pub proof fn a_record_affects_only_its_person(
+  quiz: Quiz,
+  results: [Result],
+  seat: Size,
+  fewer: [Record],
+  more: [Record],
+  others: [Record],
+  at: Size,
+) {
+  require seat < results.size and at <= fewer.size and more == fewer[..at] + others + fewer[at..]
+  require every record in others { not record.is_of(results[seat].name, results[seat].class) }
+  claim progress_of(quiz, results, more)[seat] == progress_of(quiz, results, fewer)[seat]
 }

@@ -1,7 +1,7 @@
 // What a save would do to a quiz, which the trainer has to agree to first.
 import ../reading/spelling { fold_name, person }
 import ../rules/marking { Outcome }
-import ../rules/record { Record, by_person }
+import ../rules/record { Record }
 import ../rules/recount { Result }
 import ../rules/standing { Progress, Standing }
 
@@ -186,13 +186,19 @@ fn losses_between(before: [Record], after: [Record]) -> List<Loss> {
   claim if before == after { result.is_empty() }
 
   kept = Set.of(after)
-  var losses = List<Loss>()
-  for _, records in by_person(before.filter(record => not kept.has(record))) {
-    first = records.first() else continue
-    losses.push(Loss { name: first.name, class: first.class, count: records.size })
+  var losses = Map<(Text, Text), Loss>()
+  for at, record in before {
+    invariant every who, loss in losses { who == person(loss.name, loss.class) }
+    invariant every done in before[..at] {
+      after.has(done) or losses.has(person(done.name, done.class))
+    }
+
+    if kept.has(record) { continue }
+    (name, class) = (record.name, record.class)
+    losses.get_or_insert(person(name, class), Loss { name, class, count: 0 }).count += 1
   }
 
-  losses
+  losses.values()
 }
 
 // Those of `topics` that aren't among `others`, however they're spelled there.

@@ -206,7 +206,7 @@ fn Review.replaced_by(self, entered: Pasted) -> Review {
   }
 
   // Records stay, in their order, just if their person does.
-  claim result.records == @records.filter(record => has_person(entered, record))
+  claim are_those_in(result.records, entered, @records)
 
   outdated = @outdated_by(entered)
   var decisions = copy @decisions
@@ -218,12 +218,27 @@ spec fn has_person(pasted: Pasted, record: Record) -> Bool {
   quiz_of(pasted) is some(quiz) and any one in quiz.trainees { record.is_of(one.name, one.class) }
 }
 
+spec fn are_those_in(kept: [Record], pasted: Pasted, records: [Record]) -> Bool {
+  kept == records.filter(record => has_person(pasted, record))
+    and if every record in records { has_person(pasted, record) } { kept == records }
+}
+
 fn records_in(pasted: Pasted, records: [Record]) -> List<Record> {
-  claim result == records.filter(record => has_person(pasted, record))
+  claim are_those_in(result, pasted, records)
 
   // A large quiz takes a while to read.
   if records.is_empty() { return [] }
   quiz = pasted.read_quiz() catch _ { return [] }
   people = Set.of(quiz.trainees.map(one => person(one.name, one.class)))
-  records.filter(record => people.has(person(record.name, record.class)))
+  var kept = List<Record>()
+  for at, record in records {
+    invariant kept == records[..at].filter(done => has_person(pasted, done))
+    invariant if every done in records[..at] { has_person(pasted, done) } { kept == records[..at] }
+
+    is_there = people.has(person(record.name, record.class))
+    prove is_there == has_person(pasted, record)
+    if is_there { kept.push(record) }
+  }
+
+  kept
 }

@@ -46,6 +46,8 @@ pub fn take_back(id: Str) { @saved.change(it => it.take_back(id)) }
 
 pub fn record(entry: Entry, today: time.Date) { @saved.change(it => it.record(entry, today)) }
 
-pub fn take_back_record(at: Int, taken: Record) { @saved.change(it => it.take_back_record(at, taken)) }
+pub fn take_back_record(at: Int, taken: Record) {
+  @saved.change(it => it.take_back_record(at, taken))
+}
 
 pub fn clear() { @saved.set(Review {}) }

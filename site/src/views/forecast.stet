@@ -52,7 +52,9 @@ pub view Forecast(results: List<Result>) {
     }
   </p>
   if @recalled > 0 {
-    <p class="recalled">"{@recalled.with_noun("Cleared person", "Cleared people")} would be Due."</p>
+    <p class="recalled">
+      "{@recalled.with_noun("Cleared person", "Cleared people")} would be Due."
+    </p>
   }
   if results.first() is some(one) and not one.after.untested.is_empty() {
     <p class="untested">
