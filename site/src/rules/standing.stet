@@ -204,8 +204,6 @@ pub proof fn owing_nothing_shows_every_must_know_topic(
   spec marks = mark(quiz, verdicts, trainee)
   prove not owed(quiz, marks, own).topics.has(topic)
   prove not was_last_found(own, topic, :not_yet)
-  prove (was_asked and was_right) or marks.missed.has(topic) or marks.untested.has(topic)
-  prove (was_asked and was_right) or was_last_found(own, topic, :competent)
   prove latest(own, :topic(topic)) is none or was_last_found(own, topic, :competent)
 }
 
