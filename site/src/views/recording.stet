@@ -152,7 +152,10 @@ pub view Recording() {
       <label>"Date" <input type="date" max="{@today}" value={edit @date}/></label>
       <label>"Assessor" <input value={edit @assessor}/></label>
       <label class="note">"Note (optional)" <input value={edit @note}/></label>
-      <button class="primary">"Record"</button>
+      // The rest of a double click would be refused, just after the first half was recorded.
+      <button class="primary" on.click={if event.click_count > 1 { event.prevent_default() }}>
+        "Record"
+      </button>
     </div>
     if not @problems.is_empty() {
       <p class="alert danger" role="alert">"Nothing was recorded. {@problems.join(" ")}"</p>

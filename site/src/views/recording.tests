@@ -129,3 +129,23 @@ test "today is the trainer's own, and moves on at midnight" {
   wait(1h)
   expect tab.value("Date") == today
 }
+
+test "a double click records once, and isn't told that nothing was recorded" {
+  set_time_limit(120s)
+  tab = open_crew()
+  tick(tab, "Gas", ["Ben"])
+  tab.click(role(:radio, "Not yet competent"))
+  tab.double_click("Record")
+  expect tab.count(css(".recording .alert")) == 0
+  tab.click("Ben")
+  expect tab.texts(css(".records strong")) == ["Gas: Not yet competent"]
+}
+
+test "the form fits a phone" {
+  set_time_limit(120s)
+  tab = open_crew()
+  tab.resize(390, 800)
+  tick(tab, each("Gas", "The whole quiz"), ["Cy"])
+  expect not tab.overflows_horizontally(css("html"))
+  expect not tab.overflows_horizontally(css(".candidates"))
+}
