@@ -149,7 +149,7 @@ question's number, wording and choices, and a trainee's class; refusing ditto ma
 quotes; and that a sound sheet is accepted. A test writes drawn quizzes out in many ways and reads
 them back. A row that has both lost a cell and gained one isn't noticed.
 
-### Marks and reassessment
+### Marks
 
 - A score is the count of a trainee's original answers that the verdicts accept, out of the
   questions that aren't withdrawn. The corrected results have such a score for each trainee.
@@ -159,19 +159,39 @@ them back. A row that has both lost a cell and gained one isn't noticed.
   anyone if the whole quiz is withdrawn. Otherwise, everyone who doesn't fail passes.
 - Whoever passes gave an accepted answer on every must-know topic, and not under a verdict that
   accepts both of a question's only two choices. Such a verdict is marked as a withdrawal.
-- The list to reassess has exactly those who haven't passed, with those who lost a pass first.
-  Someone has lost a pass just if they passed before, and now fail or are on hold.
-- Someone sits the whole quiz again just if they're under the pass mark, or no question is left.
-  Anyone else sits all their missed and untested must-know topics, and no others.
-- A report's row has its trainee's own name, scores and results, and says that a pass was lost or
-  gained just if it was.
+- Someone has lost a pass just if they passed before, and now fail or are on hold.
+- A report's row has its trainee's own name, scores, results and standing, and says that a pass was
+  lost or gained just if it was.
 
 The rest of a row is only tested: its percentage, and the words for why and what to sit.
+
+### Records and standing
+
+These hold for every list of records too.
+
+- What someone owes is just what the rules under Reassessments say, going by their own marks and
+  their own latest records. With no records, they owe something just if they haven't passed.
+- Their standing is Due just if they owe anything. Otherwise it's Passed just if their result is
+  Pass. The list to reassess has exactly those who are Due, with those who passed by the original
+  key first.
+- Whoever is off the list has reached today's pass mark, in the quiz or in a record of their own. On
+  each must-know topic, they were right on all that still counts and something does, or they have a
+  Competent record of their own. Each Not yet competent has a Competent that's dated no earlier.
+- Recording or taking back changes nothing that's saved but the records, so no score or result.
+  Other people's records never change what someone owes. Taking one back removes just that one.
+- An entry is recorded just if someone is ticked, everyone who's ticked owes its subject and has an
+  outcome, the date isn't after today, and the assessor isn't blank. Each of them then gets one
+  record, in the answers' order, and the earlier records stay. A refusal changes nothing.
+- A card's count is of just those who are Cleared, and would be Due with the marks that it previews.
+
+Which spellings mean the same person or topic, reading a typed percentage, finding today's date and
+the words of a refusal are only tested. A slow model also tests records, withdrawals and saves in
+drawn orders.
 
 ### Verdicts
 
 - The verdicts that count are exactly those that are recorded. Recording one or taking it back
-  changes no other, and doesn't change what was pasted.
+  changes no other, and doesn't change what was pasted or any record.
 - A preview has everyone's marks as they'd be with no verdict on the question, and as they will be
   with this one. Each card offers its own kind of verdict, and no verdict starts out chosen but the
   one that's recorded.
@@ -186,10 +206,15 @@ Which new keys are on offer is only tested.
 - A save leaves each person's result as it was, and each must-know topic must-know, except for
   those that the trainer said yes to. That list has each person's true result now and afterwards.
   No two trainees in a quiz have the same name and class.
-- A save that still needs a yes changes nothing, and a quiz that can't be read needs none.
+- A save keeps a record, in its order, just if its person is still in the answers. It drops none
+  unless the trainer said yes to a list that names that person.
+- If the saved quiz can be read, anyone with records who stays keeps their standing, unless that
+  list has them, with their true standing now and afterwards.
+- A save that still needs a yes changes nothing. A quiz that can't be read needs none, so long as no
+  record would go.
 
-How the question is worded, which spellings mean the same person, and that it isn't asked without
-cause are only tested.
+How the question is worded, its counts of records, which spellings mean the same person, and that it
+isn't asked without cause are only tested.
 
 ### The queue
 
@@ -251,15 +276,25 @@ a verdict.
 - The "original" results are recounted too, from the original key and the current pass mark.
 - The browser holds one quiz: the pasted text, its settings, the verdicts and the records of
   reassessments, but no scores or standings.
-- A half-made change or an unrecorded reason lasts until the tab is closed or reloaded, and the
-  browser asks before that. A verdict that's taken back leaves its reason in the box.
+- A half-made change, or an unrecorded reason or reassessment, lasts until the tab is closed or
+  reloaded, and the browser asks before that. A verdict that's taken back leaves its reason in the
+  box.
+- Once a reassessment is recorded, the form keeps just the subject and the assessor. Picking another
+  subject clears the ticks, the outcome and the percentages. Today is the device's own day.
+- Only those who owe something can be recorded on it. To undo a mistaken Competent, take it back.
+  Taking a record back doesn't ask first.
+- A topic's records count under any spelling that makes it the same topic. Under a new name it's
+  another topic, so they're kept but not needed.
+- A version of the page from before there were records drops them if it saves, so reload any tab
+  that's been open since then.
 - If you edit a question's answer, topic or wording in the key, its verdict is dropped, with a
   warning first.
 
 ## The code
 
-In site/src, rules/ marks and finds suspects, reading/ reads the sheets, and report/ words the
-results. None of those has vars or views. state/ has what's saved, and views/ draws it.
+In site/src, rules/ marks, finds suspects and works out what's owed, reading/ reads the sheets, and
+report/ words the results. None of those has vars or views. state/ has what's saved, and views/
+draws it.
 
 The page uses Stet's look, data_table, sortable, uploads, icons, dialog, toasts, tabs, menus and
 tooltips. It leaves these parts:
@@ -268,6 +303,7 @@ tooltips. It leaves these parts:
   order, and side by side on a phone.
 - code_view's field, since a pasted sheet isn't code, and a plain text box does the job.
 - panes, since the queue needs only one width and goes above the question on a phone.
-- combobox, since a question has only a few choices.
+- combobox, since a question has only a few choices. People to record are ticked in a data_table,
+  since each may need a percentage beside their name.
 - shortcuts, since a verdict should be a deliberate step. Its form works by Tab, the arrows and
   Enter.
