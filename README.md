@@ -32,8 +32,8 @@ The two sheets look like this. Wording, the lettered columns and Class are optio
 - **No choice's wording may be another's letter,** as when choice A is the fire class "B". Such a
   key is refused. Reword the choice in both sheets, such as "Class B".
 - **A row of the key has one number.** If two of its cells under #, Number, Id, Q and Question are
-  question numbers, and they differ, the key is refused, since answers could be numbered from either.
-  So a question bank's own numbers under Id, beside #, have to be renamed or removed.
+  question numbers, and they differ, the key is refused, since answers could be numbered from
+  either. So a question bank's own numbers under Id, beside #, have to be renamed or removed.
 - **An unworded question's answers are all of one kind,** along with the key's: letters, digits,
   true or false (T and F too), or yes or no (Y and N too). Blanks don't count. Otherwise the answers
   are refused, naming the row and the question. This can't notice a slip within one kind, such as a
