@@ -19,7 +19,7 @@ test "a key can be changed to a letter that nobody chose" {
   tab.reload()
   expect tab.value("New key") == "C"
   tab.click("Results")
-  lost = "Pass, 1 of 1 | Fail | 0 of 1 · 0% | Lost a pass | Under the pass mark; Missed Gas"
+  lost = "Pass, 1 of 1 | Fail | Due | 0 of 1 · 0% | Lost a pass | Under the pass mark; Missed Gas"
   expect rows_in(tab, ".everyone") == ["Ana | Everyone | {lost}", "Ben | Everyone | {lost}"]
 }
 

@@ -10,9 +10,9 @@ const answers_text = "Name,1,2\nAna,True,A\nBen,False,A\nCy,-,A"
 const warning = "These are its only two choices, so this counts as withdrawing it."
 
 const all_on_hold: List<Text> = [
-  "Ana | Everyone | Pass, 2 of 2 | On hold | 1 of 1 · 100% | Lost a pass | Gas untested",
-  "Ben | Everyone | Fail, 1 of 2 | On hold | 1 of 1 · 100% | Now on hold | Gas untested",
-  "Cy | Everyone | Fail, 1 of 2 | On hold | 1 of 1 · 100% | Now on hold | Gas untested",
+  "Ana | Everyone | Pass, 2 of 2 | On hold | Due | 1 of 1 · 100% | Lost a pass | Gas untested",
+  "Ben | Everyone | Fail, 1 of 2 | On hold | Due | 1 of 1 · 100% | Now on hold | Gas untested",
+  "Cy | Everyone | Fail, 1 of 2 | On hold | Due | 1 of 1 · 100% | Now on hold | Gas untested",
 ]
 
 fn key_with(choices: Str) -> Text { "{key_headings},A,B,C\n1,True,Gas,yes,{choices}\n2,A,PPE,no" }
@@ -38,9 +38,9 @@ test "accepting two of three choices still tests the topic" {
   expect not tab.is_visible(warning)
   decide(tab, "Accept two answers")
   expect results(tab) == [
-    "Ana | Everyone | Pass, 2 of 2 | Pass | 2 of 2 · 100% | No change | ",
-    "Ben | Everyone | Fail, 1 of 2 | Pass | 2 of 2 · 100% | Gained a pass | ",
-    "Cy | Everyone | Fail, 1 of 2 | Fail | 1 of 2 · 50% | No change | Under the pass mark; Missed Gas",
+    "Ana | Everyone | Pass, 2 of 2 | Pass | Passed | 2 of 2 · 100% | No change | ",
+    "Ben | Everyone | Fail, 1 of 2 | Pass | Passed | 2 of 2 · 100% | Gained a pass | ",
+    "Cy | Everyone | Fail, 1 of 2 | Fail | Due | 1 of 2 · 50% | No change | Under the pass mark; Missed Gas",
   ]
 }
 
@@ -55,7 +55,7 @@ test "a verdict that was saved earlier counts as a withdrawal too" {
   }
 
   expect tab.downloads().map(file => Text(file.text().lines()[1])) == [
-    "Ana,Everyone,2 of 2,Pass,1 of 1,100,On hold,Lost a pass,Gas untested,Gas",
+    "Ana,Everyone,2 of 2,Pass,1 of 1,100,On hold,Lost a pass,Gas untested,Gas,Due",
     `Q1,Gas,,T,"F and T accepted, so withdrawn",Vague`,
   ]
   tab.click("Ana")
