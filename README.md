@@ -8,11 +8,20 @@ tried in Chromium.
     stet run --watch    # serves it at http://127.0.0.1:8080
     stet release        # proves, tests and writes the site to site/dist
 
+## An open question
+
+**Should "Give everyone the mark" excuse a wrong answer on a must-know topic?** Today it doesn't.
+SPEC.md says that nobody passes with such a topic answered wrongly, whatever their total, and the
+ticket for this verdict speaks only of scores. So everyone gets the mark, but whoever didn't give
+the key's answer still misses the topic, and can fail with 100%. To stop a must-know question
+counting against anyone, withdraw it.
+
 ## Using it
 
 1. **Quiz.** Paste the key and the answers from a spreadsheet, open CSV files, or try the sample.
 2. **Questions.** For each suspect, see who chose what. Then keep it, change its key, accept two
-   answers or withdraw it. Any question can be given a verdict, and any verdict can be taken back.
+   answers, withdraw it or give everyone the mark. Any question can be given a verdict, and any
+   verdict can be taken back.
 3. **Results** and **Reassess.** Print or download the corrected results and the people to
    reassess, and record their reassessments. A name opens that person's marked answers and records.
 
@@ -56,10 +65,24 @@ The two sheets look like this. Wording, the lettered columns and Class are optio
   its verdict names.
 - **A withdrawal may cost a pass.** The question leaves both the score and the total, so 16 of 20
   may become 15 of 19. The page shows this beforehand.
+- **Giving everyone the mark keeps the question in the total,** and it's one mark in everyone's
+  score, whatever they put, even a blank. Someone who was right gets no second mark. It's recorded
+  as "Mark given to everyone". Marked answers show what each person put, with "Mark given".
+- **A mark that's given doesn't show that anyone knows a must-know topic.** The topic is still
+  judged by the key's answer, just as if the question were kept. The card says so beforehand, and so
+  do the marked answers of anyone who missed it.
+- **A question has one verdict at a time.** Taking it back leaves none, even if it replaced another.
 - **A verdict covers all classes,** including any that are added later. Once a question has been
   rewritten, start a new quiz.
 - **Each row of answers stands alone.** A resit doesn't replace an earlier sitting, since two people
   may share a name. Record it as a reassessment instead.
+
+These always have to hold:
+
+- Nobody passes with a must-know topic answered wrongly, whatever their total.
+- Compared with keeping the question, giving everyone the mark changes nobody's total, and raises
+  each score by one or leaves it alone.
+- Taking it back leaves every score, result and standing as if it had never been given.
 
 ## Reassessments
 
@@ -69,7 +92,8 @@ a whole number from 0 to 100. Give the date, which is today unless you change it
 future, the assessor, and a note if you like. Nobody starts ticked, and no outcome starts chosen. If
 anything is missing or wrong, the page says what, records nothing and keeps what was typed. Each
 person gets their own record. Their marked answers list their records, and any one can be taken back
-there.
+there. Each choice under "Assessed on" says how many owe it, as in "Gas (2)". The records and
+downloads have the plain name.
 
 What someone owes is worked out afresh from the current key, pass mark, verdicts and records. Of
 their records for one thing, only the latest counts: by date, and then by when it was recorded.
