@@ -1,7 +1,7 @@
 // Marks one trainee's original answers under a set of verdicts. Every score on the page comes from
 // `mark`, and none is ever stored.
 import ./quiz { Question, Quiz, Trainee }
-import ./verdict { Verdicts, accepts, is_withdrawn }
+import ./verdict { Verdicts, accepts, is_mark_given, is_withdrawn }
 
 // Someone is on hold if all that stops their pass is a must-know topic that went untested.
 pub table Outcome | label: Str {
@@ -10,7 +10,8 @@ pub table Outcome | label: Str {
   failed          | "Fail"
 }
 
-// `missed` and `untested` list must-know topics.
+// `right` is the score, with any marks that were given. `missed` and `untested` list must-know
+// topics.
 pub data Marks {
   right: Int,
   counted: Int,
@@ -20,10 +21,10 @@ pub data Marks {
   outcome: Outcome,
 }
 
-// These three say what the verdicts mean. They share nothing with the code that they judge.
+// These four say what the verdicts mean. They share nothing with the code that they judge.
 pub spec fn still_counts(verdicts: Verdicts, question: Question) -> Bool {
   match verdicts.get(question.id) else :keep {
-    :keep | :rekey(_) => true
+    :keep | :rekey(_) | :give_mark => true
     :accept_two(first, second) => not are_only_choices(question, first, second)
       and not are_only_choices(question, second, first)
     :withdraw => false
@@ -45,12 +46,16 @@ spec fn are_only_choices(question: Question, one: Text, other: Text) -> Bool {
 
 pub spec fn is_right(verdicts: Verdicts, question: Question, answer: Text?) -> Bool {
   match verdicts.get(question.id) else :keep {
-    :keep => answer == some(question.keyed)
+    :keep | :give_mark => answer == some(question.keyed)
     :rekey(keyed) => answer == some(keyed)
     :accept_two(first, second) =>
       still_counts(verdicts, question) and (answer == some(first) or answer == some(second))
     :withdraw => false
   }
+}
+
+spec fn earns_mark(verdicts: Verdicts, question: Question, answer: Text?) -> Bool {
+  verdicts.get(question.id) is some(:give_mark) or is_right(verdicts, question, answer)
 }
 
 spec fn has_nothing_left(quiz: Quiz, verdicts: Verdicts, topic: Text) -> Bool {
@@ -93,10 +98,10 @@ fn has_missed(quiz: Quiz, verdicts: Verdicts, trainee: Trainee, topic: Str) -> B
 }
 
 pub fn mark(quiz: Quiz, verdicts: Verdicts, trainee: Trainee) -> Marks {
-  // The score is a count of the original answers.
+  // The score is a count of the original answers, with at most one mark for each.
   claim result.counted == quiz.questions.count(question => still_counts(verdicts, question))
   claim result.right == range_list(0, quiz.questions.size)
-    .count(at => is_right(verdicts, quiz.questions[at], trainee.answer(at)))
+    .count(at => earns_mark(verdicts, quiz.questions[at], trainee.answer(at)))
   claim 0 <= result.right <= result.counted
 
   // Only a low score or a wrong must-know answer fails anyone, and each always does.
@@ -132,7 +137,9 @@ pub fn mark(quiz: Quiz, verdicts: Verdicts, trainee: Trainee) -> Marks {
     invariant counted == quiz.questions[..at].count(done => still_counts(verdicts, done))
 
     if not is_withdrawn(verdicts, question) { counted += 1 }
-    if accepts(verdicts, question, trainee.answer(at)) { right += 1 }
+    if is_mark_given(verdicts, question) or accepts(verdicts, question, trainee.answer(at)) {
+      right += 1
+    }
   }
 
   is_below_mark = right * 100 < quiz.pass_mark * counted
@@ -167,6 +174,11 @@ pub proof fn like_verdicts_give_like_marks(
 
   prove every at, question in quiz.questions {
     is_right(first, question, trainee.answer(at)) == is_right(second, question, trainee.answer(at))
+  }
+
+  prove every at, question in quiz.questions {
+    earns_mark(first, question, trainee.answer(at))
+      == earns_mark(second, question, trainee.answer(at))
   }
 
   prove every topic in quiz.must_know {

@@ -32,6 +32,22 @@ test "a withdrawn question leaves both the score and the total" {
   expect marks.right == 5 and marks.counted == 9 and marks.outcome == :failed
 }
 
+test "a mark that's given is one mark, whatever was put, and stays in the total" {
+  marks = marks_for(each("AAAAAABBBB", "AAABAABBBB", "AAA-AABBBB"), [("Q4", :give_mark)])
+  expect marks.right == 6 and marks.counted == 10 and marks.outcome == :passed
+}
+
+test "a mark that's given doesn't excuse a wrong or blank must-know answer" {
+  alone = marks_for(each("BAAAAAAAAA", "-AAAAAAAAA"), [("Q1", :give_mark)])
+  expect alone.right == 10 and alone.outcome == :failed and alone.missed == ["Gas"]
+  one_of_two = marks_for("ABAAAAAAAA", [("Q2", :give_mark)])
+  expect one_of_two.right == 10 and one_of_two.missed == ["Isolation"]
+}
+
+test "giving the mark for a topic's only question leaves the pass of someone who was right" {
+  expect marks_for("AAAAAABBBB", [("Q1", :give_mark)]) == marks_for("AAAAAABBBB", [])
+}
+
 test "withdrawing a topic's only question holds people whichever way they answered it" {
   marks = marks_for(each("AAAAAAAAAA", "BAAAAAAAAA"), [("Q1", :withdraw)])
   expect marks.outcome == :on_hold and marks.untested == ["Gas"] and marks.missed.is_empty()

@@ -1,4 +1,4 @@
-// The four verdicts that are on offer for a question, while the trainer weighs them.
+// The five verdicts that are on offer for a question, while the trainer weighs them.
 import ./quiz { Question }
 import ./suspicion { Rival }
 import ./verdict { Verdict }
@@ -8,6 +8,7 @@ pub table Kind | title: Str {
   rekey        | "Change the key"
   accept_two   | "Accept two answers"
   withdraw     | "Withdraw it"
+  give_mark    | "Give everyone the mark"
 }
 
 // `chosen` starts as none, since the page never picks a verdict for the trainer.
@@ -33,6 +34,7 @@ pub fn Proposal.new(question: Question, rival: Rival?, recorded: Verdict?) -> Pr
     :rekey(new_key) => Proposal { ..start, chosen: :rekey, new_key }
     :accept_two(first, second) => Proposal { ..start, chosen: :accept_two, first, second }
     :withdraw => Proposal { ..start, chosen: :withdraw }
+    :give_mark => Proposal { ..start, chosen: :give_mark }
   }
 }
 
@@ -45,6 +47,7 @@ pub fn Proposal.verdict(self, kind: Kind, question: Question) -> Verdict? {
     some(:accept_two(one, other)) =>
       kind == :accept_two and one == @first and other == @second and one != other
     some(:withdraw) => kind == :withdraw
+    some(:give_mark) => kind == :give_mark
     none =>
       (kind == :rekey and @new_key == question.keyed) or (kind == :accept_two and @first == @second)
   }
@@ -54,5 +57,6 @@ pub fn Proposal.verdict(self, kind: Kind, question: Question) -> Verdict? {
     :rekey => if @new_key == question.keyed { none } else { :rekey(@new_key) }
     :accept_two => if @first == @second { none } else { :accept_two(@first, @second) }
     :withdraw => :withdraw
+    :give_mark => :give_mark
   }
 }

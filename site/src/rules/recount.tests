@@ -15,11 +15,13 @@ test "a new key moves a pass from one trainee to another" {
   expect results.filter(one => one.has_lost_pass()).map(one => one.name) == ["Perfect"]
 }
 
-const some_verdicts: List<Verdict> = [:keep, :rekey("B"), :accept_two("A", "B"), :withdraw]
+const some_verdicts: List<Verdict> = [
+  :keep, :rekey("B"), :accept_two("A", "B"), :withdraw, :give_mark,
+]
 
 test "a preview gives the marks that the verdict would, whatever has been decided before" {
   (earlier, other, tried) =
-    (some_verdicts[each(0..4)], some_verdicts[each(0..4)], some_verdicts[each(0..4)])
+    (some_verdicts[each(0..5)], some_verdicts[each(0..5)], some_verdicts[each(0..5)])
   preview = what_if(crew(), verdicts_of([("Q1", earlier), ("Q2", other)]), "Q1", tried)
   kept = corrected(crew(), verdicts_of([("Q2", other)]))
   decided = corrected(crew(), verdicts_of([("Q2", other), ("Q1", tried)]))

@@ -2,7 +2,7 @@
 import json { Json }
 import ./quiz { Question }
 
-pub type Verdict = keep | rekey(Text) | accept_two(Text, Text) | withdraw
+pub type Verdict = keep | rekey(Text) | accept_two(Text, Text) | withdraw | give_mark
 pub Verdict is Json
 
 // Each verdict is under its question's id. A question that has none is kept.
@@ -30,11 +30,16 @@ pub fn is_withdrawn(verdicts: Verdicts, question: Question) -> Bool {
   verdicts.get(question.id) is some(verdict) and verdict.withdraws(question)
 }
 
-// Whether an answer earns the question's mark. A blank never does.
+pub fn is_mark_given(verdicts: Verdicts, question: Question) -> Bool {
+  verdicts.get(question.id) is some(:give_mark)
+}
+
+// Whether an answer is a right one, which is what a must-know topic needs. A blank never is, and
+// giving everyone the mark makes no other answer right.
 pub fn accepts(verdicts: Verdicts, question: Question, answer: Text?) -> Bool {
   choice = answer else return false
   match verdicts.get(question.id) {
-    none | some(:keep) => choice == question.keyed
+    none | some(:keep) | some(:give_mark) => choice == question.keyed
     some(:rekey(keyed)) => choice == keyed
     some(:accept_two(first, second)) =>
       (choice == first or choice == second) and not is_withdrawn(verdicts, question)
@@ -54,7 +59,7 @@ pub fn choices_under(verdicts: Verdicts, question: Question) -> List<Text> {
   }
 
   named: List<Text> = match verdicts.get(question.id) else :keep {
-    :keep => [question.keyed]
+    :keep | :give_mark => [question.keyed]
     :rekey(keyed) => [keyed]
     :accept_two(first, second) => [first, second]
     :withdraw => []
@@ -80,5 +85,6 @@ pub fn Verdict.label(self, question: Question) -> Text {
       "{first} and {second} accepted, so withdrawn"
     :accept_two(first, second) => "{first} and {second} accepted"
     :withdraw => "Withdrawn"
+    :give_mark => "Mark given to everyone"
   }
 }

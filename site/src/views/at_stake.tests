@@ -7,8 +7,8 @@ test "those whose result depends on the verdict are named, with how each would c
   open_question(tab, "Q2")
   low = "Under the pass mark"
   expect rows_in(tab, ".at-stake") == [
-    "Dee June | A Strongest | Pass 80% | Fail 60% {low} | Pass 80% | Fail 75% {low}",
-    "Fay June | B Strongest | Fail 60% {low} | Pass 80% | Pass 80% | Fail 75% {low}",
+    "Dee June | A Strongest | Pass 80% | Fail 60% {low} | Pass 80% | Fail 75% {low} | Pass 80%",
+    "Fay June | B Strongest | Fail 60% {low} | Pass 80% | Pass 80% | Fail 75% {low} | Pass 80%",
   ]
   tab.click("Show everyone")
   expect rows_in(tab, ".at-stake").size == 6
@@ -46,7 +46,7 @@ test "all that hovering over a dot can tell is also in the table" with test_tabs
   expect dots == 48
 }
 
-test "all four verdicts show beside the queue in a small window" with test_tabs {
+test "all five verdicts show beside the queue in a small window" with test_tabs {
   set_time_limit(120s)
   tab = open_sample()
   tab.resize(1000, 800)

@@ -12,7 +12,7 @@ test "each verdict shows how many would pass, and who would move" {
 
   // Fay gains a pass if B is right. Dee loses hers without Q2's mark, at 3 of 5 or 3 of 4.
   expect tab.texts(css(".tally"))
-    == ["3 pass 3 fail", "3 pass 3 fail", "4 pass 2 fail", "2 pass 4 fail"]
+    == ["3 pass 3 fail", "3 pass 3 fail", "4 pass 2 fail", "2 pass 4 fail", "4 pass 2 fail"]
   expect tab.texts(css(".rekey .moves")) == ["1 would gain a pass 1 would lose a pass"]
   expect tab.texts(css(".accept_two .moves")) == ["1 would gain a pass"]
   expect tab.texts(css(".withdraw .moves")) == ["1 would lose a pass"]

@@ -1,7 +1,7 @@
-import test_tabs { BrowserTab, role }
+import test_tabs { role }
 import ./steps {
-  crew_answers, decide, open_crew, open_question, open_small_quiz, paste_over, record_percent, tick,
-  today, yesterday,
+  crew_answers, decide, lines_of, open_crew, open_question, open_small_quiz, paste_over,
+  record_percent, tick, today, yesterday,
 }
 
 test "the downloads hold the corrected results, and can't run a formula" with test_tabs {
@@ -23,14 +23,6 @@ test "the downloads hold the corrected results, and can't run a formula" with te
   expect unpassed.lines()[1]
     == "Dee,June,4 of 5,Pass,3 of 5,60,Fail,Lost a pass,Under the pass mark,The whole quiz,Due"
   expect verdicts.lines()[1].replace("\"", "") == "Q2,Traffic,,A,Key changed to B,'=1+1"
-}
-
-// The lines of a new download, without its quotes or its byte-order mark.
-fn lines_of(tab: BrowserTab, item: Str) -> List<Text> {
-  tab.click("Download")
-  tab.click("{item} (CSV)")
-  file = tab.downloads().last() else panic("there's a download")
-  file.text().replace("\u{feff}", "").replace("\"", "").lines().map(line => Text(line))
 }
 
 const record_headings = "Name,Class,Assessed on,Outcome,Date,Assessor,Note"

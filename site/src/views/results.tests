@@ -29,7 +29,7 @@ test "verdicts don't pile up, and taking the last one back restores the original
   tab.click("Results")
   original = rows_in(tab, ".everyone")
   tab.click("Questions")
-  for verdict in ["Change the key", "Accept two answers", "Withdraw it"] {
+  for verdict in ["Change the key", "Give everyone the mark", "Accept two answers", "Withdraw it"] {
     decide(tab, verdict)
     open_question(tab, "Q1")
   }

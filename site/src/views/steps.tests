@@ -80,6 +80,14 @@ pub fn rows_in(tab: BrowserTab, section: Str) -> List<Text> {
   rows
 }
 
+// The lines of a new download, without its quotes or its byte-order mark.
+pub fn lines_of(tab: BrowserTab, item: Str) -> List<Text> {
+  tab.click("Download")
+  tab.click("{item} (CSV)")
+  file = tab.downloads().last() else panic("there's a download")
+  file.text().replace("\u{feff}", "").replace("\"", "").lines().map(line => Text(line))
+}
+
 // Ana passes. Ben and Cy miss Gas, and Cy and Di are under 80%.
 pub const crew_key = """
   Question,Answer,Topic,Must know
