@@ -9,3 +9,4 @@ li { display: flex; align-items: center; gap: 0.7rem; margin: 0; padding-block: 
 li b { flex: none; display: grid; place-items: center; width: 1.6rem; height: 1.6rem; border-radius: 0.4rem; background: var(--accent) }
 .question { flex: 1 }
 .mark { color: var(--outcome) }
+.given { display: grid; text-align: end }

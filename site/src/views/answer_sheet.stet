@@ -2,7 +2,7 @@
 import widgets/dialog
 import ../report/wording
 import ../rules/quiz { Question, Quiz }
-import ../rules/verdict { accepts, choices_under, is_withdrawn }
+import ../rules/verdict { accepts, choices_under, is_mark_given, is_withdrawn }
 import ../state/store
 import ./outcome_badge { OutcomeBadge }
 import ./records { Records }
@@ -63,6 +63,13 @@ view Answer(question: Question, answer: Text?, is_must_know: Bool) {
     </span>
     if is_withdrawn(store.verdicts, question) {
       <span class="muted">"Not counted"</span>
+    } else if is_mark_given(store.verdicts, question) {
+      <span class="given">
+        <span class="mark passed">"Mark given"</span>
+        if is_must_know and not accepts(store.verdicts, question, answer) {
+          <strong class="mark failed">" Still missed: should be {question.keyed}"</strong>
+        }
+      </span>
     } else if accepts(store.verdicts, question, answer) {
       <span class="mark passed">"Right"</span>
     } else {

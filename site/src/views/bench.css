@@ -17,7 +17,7 @@
 .verdict.chosen { border-color: var(--ring); box-shadow: 0 0 0 2px var(--hi-vis) }
 .verdict label { font-weight: 700; cursor: pointer }
 .terms { display: flex; align-items: center; gap: 0.4rem; min-height: 2rem; color: var(--muted-foreground); font-size: 0.9rem }
-.all-choices { font-size: 0.85rem; font-weight: 600; line-height: 1.3 }
+.all-choices, .still-missed { font-size: 0.85rem; font-weight: 600; line-height: 1.3 }
 select { width: auto; min-width: 0; height: 2rem; min-height: 0; padding-block: 0 }
 .record input { flex: 1 1 16rem; max-width: none }
 

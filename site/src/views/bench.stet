@@ -57,7 +57,13 @@ pub view Bench(quiz: Quiz, finding: Finding, question: Question, recorded: Decis
     </div>
     <div class="verdicts" role="radiogroup" aria-label="Verdict">
       for at, kind in Kind.all key kind {
-        <VerdictCard kind={kind} question={question} results={@forecasts[at]} offer={edit @offer}/>
+        <VerdictCard
+          kind={kind}
+          question={question}
+          is_must_know={quiz.must_know.has(question.topic)}
+          results={@forecasts[at]}
+          offer={edit @offer}
+        />
       }
     </div>
     <div class="row record">
@@ -75,7 +81,13 @@ pub view Bench(quiz: Quiz, finding: Finding, question: Question, recorded: Decis
   <AtStake quiz={quiz} at={finding.at} forecasts={@forecasts}/>
 }
 
-view VerdictCard(kind: Kind, question: Question, results: List<Result>, edit offer: Proposal) {
+view VerdictCard(
+  kind: Kind,
+  question: Question,
+  is_must_know: Bool,
+  results: List<Result>,
+  edit offer: Proposal,
+) {
   <div
     class="verdict {kind.name}"
     class.chosen={@offer.chosen == kind}
@@ -102,6 +114,11 @@ view VerdictCard(kind: Kind, question: Question, results: List<Result>, edit off
     }
     if kind == :accept_two and @offer.verdict(kind, question)?.withdraws(question) == true {
       <p class="all-choices">"These are its only two choices, so this counts as withdrawing it."</p>
+    }
+    if kind == :give_mark and is_must_know {
+      <p class="still-missed">
+        "{question.topic} is must-know, so anyone who didn't put {question.keyed} still fails."
+      </p>
     }
   </div>
 }

@@ -29,6 +29,12 @@ fn give_mark(tab: BrowserTab, id: Str) {
   decide(tab, "Give everyone the mark")
 }
 
+fn take_back(tab: BrowserTab, id: Str) {
+  tab.click("Questions")
+  open_question(tab, id)
+  tab.click("Take it back")
+}
+
 // Each person's name, result, standing and score.
 fn results(tab: BrowserTab) -> List<Text> {
   tab.click("Results")
@@ -124,4 +130,49 @@ test "it covers someone who's added later, and goes if the question's answer cha
   tab.click("Save anyway")
   expect results(tab)[0] == "Ana: Pass, Passed, 4 of 5 · 80%"
   expect tab.count(css(".decisions li")) == 0
+}
+
+// Opens someone's marked answers, and reads the line for one question.
+fn marked(tab: BrowserTab, name: Str, number: Int) -> Text {
+  for step in ["Results", name] { tab.click(step) }
+  line = copy tab.texts(css(".answer-sheet ol li"))[number - 1]
+  tab.click("Close")
+  line
+}
+
+test "marked answers show what was put, and that the mark was given until it's taken back" {
+  set_time_limit(120s)
+  tab = open_quiz(key_text, answers_text)
+  original = results(tab)
+  give_mark(tab, "Q5")
+  for (name, put) in [("Ana", "A"), ("Cy", "B"), ("Di", "–")] {
+    expect marked(tab, name, 5) == "{put} Q5 · Signs Mark given to everyone Mark given"
+  }
+
+  take_back(tab, "Q5")
+  expect results(tab) == original
+  expect original[2..4] == ["Cy: Fail, Due, 3 of 5 · 60%", "Di: Fail, Due, 3 of 5 · 60%"]
+  expect marked(tab, "Ana", 5) == "A Q5 · Signs Right"
+}
+
+test "a must-know topic is still missed, which the card and the marked answers both say" {
+  set_time_limit(120s)
+  tab = open_quiz(key_text, "Name,1,2,3,4,5\nAna,A,A,A,A,B\nBen,B,A,A,A,A\nCy,-,A,A,A,B")
+  open_question(tab, "Q5")
+  expect tab.count(css(".still-missed")) == 0
+  open_question(tab, "Q1")
+  expect tab.texts(css(".give_mark .tally, .still-missed"))
+    == ["1 pass 2 fail", "Gas is must-know, so anyone who didn't put A still fails."]
+  give_mark(tab, "Q1")
+  expect results(tab) == [
+    "Ana: Pass, Passed, 4 of 5 · 80%",
+    "Ben: Fail, Due, 5 of 5 · 100%",
+    "Cy: Fail, Due, 4 of 5 · 80%",
+  ]
+  expect tab.texts(css(".topics li")) == ["Gas 2 missed it"]
+  expect owing(tab) == ["Ben: Gas", "Cy: Gas"]
+  given = "Q1 · Gas Must-know Mark given to everyone Mark given"
+  expect marked(tab, "Ana", 1) == "A {given}"
+  expect marked(tab, "Ben", 1) == "B {given} Still missed: should be A"
+  expect marked(tab, "Cy", 1) == "– {given} Still missed: should be A"
 }
