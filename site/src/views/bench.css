@@ -1,5 +1,5 @@
 .bench { display: grid; grid-template-columns: minmax(0, 1fr); gap: 0.7rem; max-width: none }
-.verdicts { display: grid; grid-template-columns: repeat(4, minmax(0, 1fr)); gap: 0.7rem }
+.verdicts { display: grid; grid-template-columns: repeat(auto-fill, minmax(13rem, 1fr)); gap: 0.7rem }
 
 .verdict {
   display: flex;
@@ -16,15 +16,17 @@
 .verdict:hover { border-color: var(--input) }
 .verdict.chosen { border-color: var(--ring); box-shadow: 0 0 0 2px var(--hi-vis) }
 .verdict label { font-weight: 700; cursor: pointer }
-.terms { display: flex; align-items: center; gap: 0.4rem; min-height: 2rem; color: var(--muted-foreground); font-size: 0.9rem }
+.terms { display: flex; align-items: center; gap: 0.4rem; min-height: 2rem; color: var(--muted-foreground); font-size: 0.9rem; line-height: 1.1 }
 .all-choices, .still-missed { font-size: 0.85rem; font-weight: 600; line-height: 1.3 }
 select { width: auto; min-width: 0; height: 2rem; min-height: 0; padding-block: 0 }
 .record input { flex: 1 1 16rem; max-width: none }
 
-@media (max-width: 72rem) {
-  .verdicts { grid-template-columns: repeat(2, minmax(0, 1fr)) }
+/* Each title has room for two lines, so that the squares of neighboring cards line up. */
+@media (min-width: 28rem) {
+  .verdict label { min-height: 2lh; line-height: 1.25 }
 }
 
-@media (max-width: 30rem) {
-  .verdicts { grid-template-columns: minmax(0, 1fr) }
+@media (min-width: 78rem) {
+  .verdicts { grid-template-columns: repeat(5, minmax(0, 1fr)); gap: 0.5rem }
+  .verdict { padding: 0.7rem }
 }

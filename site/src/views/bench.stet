@@ -142,7 +142,7 @@ view Terms(kind: Kind, question: Question, edit offer: Proposal) {
       <Picker label="Second answer" choices={@choices} choice={edit @offer.second}/>
     }
     :withdraw => "It counts for nobody"
-    :give_mark => "It's a mark for everyone"
+    :give_mark => "It counts for everyone"
   }
 }
 

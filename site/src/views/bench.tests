@@ -155,3 +155,17 @@ test "keeping a question is warned of too, if people were cleared under another 
   expect tab.texts(css(".withdraw .recalled")) == ["2 Cleared people would be Due."]
   expect tab.count(css(".accept_two .recalled")) == 0
 }
+
+test "the five cards are side by side on a laptop, and none overflows at any width" {
+  set_time_limit(120s)
+  tab = open_sample()
+  for width in [320, 390, 700, 1000, 1250, 1280, 1920] {
+    tab.resize(width, 800)
+    expect not tab.overflows_horizontally(css("html"))
+    expect not tab.overflows_horizontally(css(".verdict"))
+    expect not tab.overflows_horizontally(css(".data-table"))
+    if width < 1250 { continue }
+    tops = Kind.all.map(kind => tab.bounding_box(css(".{kind.name} .squares")).y)
+    expect tops.size == 5 and tops.all(top => top == tops[0])
+  }
+}

@@ -22,4 +22,5 @@
 .tally { display: flex; flex-wrap: wrap; gap: 0 0.7rem; font-size: 0.88rem; color: var(--muted-foreground) }
 .tally b { font-size: 1.3rem; color: var(--outcome) }
 .moves { display: flex; flex-wrap: wrap; gap: 0.25rem }
+.moves .badge { white-space: normal }
 .recalled, .untested { font-size: 0.85rem; font-weight: 600; line-height: 1.3; color: var(--warning) }
