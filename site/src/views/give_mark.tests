@@ -1,6 +1,8 @@
 // Giving everyone the mark for a question.
 import test_tabs { BrowserTab, css, role }
-import ./steps { decide, lines_of, open_question, open_quiz, owing, paste_over, rows_in }
+import ./steps {
+  decide, lines_of, open_question, open_quiz, owing, paste_over, record_percent, rows_in,
+}
 
 with test_tabs
 
@@ -175,4 +177,25 @@ test "a must-know topic is still missed, which the card and the marked answers b
   expect marked(tab, "Ana", 1) == "A {given}"
   expect marked(tab, "Ben", 1) == "B {given} Still missed: should be A"
   expect marked(tab, "Cy", 1) == "– {given} Still missed: should be A"
+}
+
+fn subjects(tab: BrowserTab) -> List<Text> {
+  tab.click("Reassess")
+  tab.texts(css(".subject option + option"))
+}
+
+test "someone who was cleared passes with the mark, and is cleared again without it" {
+  set_time_limit(120s)
+  tab = open_quiz(key_text, answers_text)
+  expect subjects(tab) == ["Gas (0)", "The whole quiz (3)"]
+  record_percent(tab, "Cy", "85")
+  expect subjects(tab) == ["Gas (0)", "The whole quiz (2)"]
+  expect lines_of(tab, "Reassessments")[1].starts_with("Cy,Everyone,The whole quiz,85%,")
+  cleared = results(tab)
+  expect cleared[2] == "Cy: Fail, Cleared, 3 of 5 · 60%"
+  give_mark(tab, "Q5")
+  expect results(tab)[2] == "Cy: Pass, Passed, 4 of 5 · 80%"
+  expect subjects(tab) == ["Gas (0)", "The whole quiz (1)"]
+  take_back(tab, "Q5")
+  expect results(tab) == cleared
 }

@@ -127,7 +127,8 @@ pub view Recording() {
       <select value={@place} on.change={pick(value.map(at => @subjects[at]))}>
         <option value="">"Choose…"</option>
         for at, subject in @subjects key at {
-          <option value="{at}">{subject.label()}</option>
+          owing = store.progress.count(one => one.owed.has(subject))
+          <option value="{at}">"{subject.label()} ({owing})"</option>
         }
       </select>
     </label>

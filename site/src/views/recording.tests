@@ -1,6 +1,7 @@
 import test_tabs { BrowserTab, css, open_blank_tab, open_tab, role, wait }
 import ./steps {
-  crew_answers, open_crew, owing, paste_over, record_percent, record_topic, tick, today, yesterday,
+  crew_answers, open_crew, owing, paste_over, pick_subject, record_percent, record_topic, tick,
+  today, yesterday,
 }
 
 with test_tabs
@@ -11,7 +12,8 @@ test "several people are recorded on a topic in one go, and that outlasts a relo
   set_time_limit(120s)
   tab = open_crew()
   expect owing(tab) == ["Ben: Gas", "Cy: The whole quiz, plus Gas", "Di: The whole quiz"]
-  expect tab.texts(css(".subject option")) == ["Choose…", "Gas", "Isolation", "The whole quiz"]
+  expect tab.texts(css(".subject option"))
+    == ["Choose…", "Gas (2)", "Isolation (0)", "The whole quiz (2)"]
   tick(tab, "Gas", [])
   expect offered(tab) == ["Ben", "Cy"] and tab.value("Date") == today
   expect tab.count(css(".recording input:checked")) == 0
@@ -21,6 +23,8 @@ test "several people are recorded on a topic in one go, and that outlasts a relo
   tab.click("Record")
   expect tab.is_visible("Nobody owes this.") and tab.count(css(".recording input:checked")) == 0
   expect tab.is_visible("2 people to reassess")
+  expect tab.texts(css(".subject option"))[1..]
+    == ["Gas (0)", "Isolation (0)", "The whole quiz (2)"]
   tab.reload()
   expect owing(tab) == ["Cy: The whole quiz", "Di: The whole quiz"]
   expect tab.is_visible("2 people to reassess") and tab.browser_messages().is_empty()
@@ -88,7 +92,7 @@ test "a tick or an outcome doesn't carry over to another subject" {
   tick(tab, "Gas", ["Cy"])
   tab.click(role(:radio, "Competent"))
   for subject in ["The whole quiz", "Gas"] {
-    tab.type("Assessed on", subject)
+    pick_subject(tab, subject)
     expect tab.is_visible("0 of 2 ticked") and tab.count(css(".recording input:checked")) == 0
   }
 }

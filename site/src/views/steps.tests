@@ -113,10 +113,16 @@ pub const yesterday = "2027-02-28"
 
 pub fn open_crew() -> BrowserTab { open_quiz(crew_key, crew_answers) }
 
+// Its choice ends with how many owe it.
+pub fn pick_subject(tab: BrowserTab, subject: Str) {
+  [choice] = tab.texts(css(".subject option")).filter(text => text.starts_with("{subject} (")) else panic("it's offered once")
+  tab.type("Assessed on", choice)
+}
+
 // Fills in the form for a reassessment, all but its outcome.
 pub fn tick(tab: BrowserTab, subject: Str, names: [Str]) {
   tab.click("Reassess")
-  tab.type("Assessed on", subject)
+  pick_subject(tab, subject)
   for name in names { tab.click("Select {name}") }
   paste_over(tab, "Assessor", "Shift trainer")
 }
