@@ -30,6 +30,7 @@ type Step =
   | record_all(Thing, Bool, Day)
   | take_back(Place)
   | toggle_withdrawn(Place)
+  | toggle_given(Place)
   | toggle_person(Who)
   | toggle_gas
   | raise_mark
@@ -39,6 +40,7 @@ type Steps = List<Step> where it.size <= 24
 data Model {
   people: List<Who> = [:ana, :ben, :cy, :di],
   withdrawn: List<Int> = [],
+  given: List<Int> = [],
   is_gas_must_know: Bool = true,
   pass_mark: Int = 80,
   notes: List<Note> = [],
@@ -61,13 +63,17 @@ fn Model.pasted(self) -> Pasted {
   }
 }
 
+fn Model.counted(self) -> List<Int> { [0, 1, 2, 3, 4].filter(at => not @withdrawn.has(at)) }
+
+fn Model.score(self, who: Who) -> Int {
+  @given.size + @counted().count(at => not @given.has(at) and who.answers[at] == 'A')
+}
+
 fn Model.owes(self, who: Who, thing: Thing) -> Bool {
   own = @notes.filter(note => note.who == who and note.thing == thing).sorted_by(note => note.day)
   did_well = own.last()?.did_well
   if thing == :quiz {
-    counted = [0, 1, 2, 3, 4].filter(at => not @withdrawn.has(at))
-    right = counted.count(at => who.answers[at] == 'A')
-    is_short = counted.is_empty() or right * 100 < @pass_mark * counted.size
+    is_short = @counted().is_empty() or @score(who) * 100 < @pass_mark * @counted().size
     return is_short and not (did_well is some(well) and (if well { 80 } else { 60 }) >= @pass_mark)
   }
 
@@ -139,9 +145,20 @@ fn take_step(edit review: Review, edit model: Model, step: Step) {
     }
     :toggle_withdrawn(at) => {
       toggle(edit model.withdrawn, at)
+      model.given.retain(other => other != at)
       id = "Q{at + 1}"
       if model.withdrawn.has(at) {
         review.decide(id, Decision { verdict: :withdraw })
+      } else {
+        review.take_back(id)
+      }
+    }
+    :toggle_given(at) => {
+      toggle(edit model.given, at)
+      model.withdrawn.retain(other => other != at)
+      id = "Q{at + 1}"
+      if model.given.has(at) {
+        review.decide(id, Decision { verdict: :give_mark })
       } else {
         review.take_back(id)
       }
@@ -166,6 +183,8 @@ test "what's owed, who's listed and what a save asks all agree with the model" (
     expect review.records.map(record => record.name) == model.notes.map(note => Text(note.who.name))
     for at, who in model.people {
       one = everyone[at + 1]
+      expect one.result.after.right == model.score(who)
+      expect one.result.after.counted == model.counted().size
       expect one.standing().label == model.standing(who)
       expect listed.has(who.name) == (model.standing(who) == "Due")
       for thing in Thing.all {
