@@ -242,3 +242,86 @@ pub proof fn withdrawing_the_only_question_passes_nobody(
   claim mark(quiz, verdicts, trainee).untested.has(only.topic)
   claim mark(quiz, verdicts, trainee).outcome != :passed
 }
+
+// Nor may a mark that everyone was given stand in for knowing a topic.
+pub proof fn a_given_mark_excuses_no_must_know_answer(
+  quiz: Quiz,
+  verdicts: Verdicts,
+  trainee: Trainee,
+  at: Size,
+) {
+  require at < quiz.questions.size
+
+  spec question = quiz.questions[at]
+
+  require quiz.must_know.has(question.topic) and verdicts.get(question.id) is some(:give_mark)
+  require trainee.answer(at) != some(question.keyed)
+
+  claim mark(quiz, verdicts, trainee).outcome == :failed
+  claim mark(quiz, verdicts, trainee).missed.has(question.topic)
+}
+
+// `kept` and `given` differ just in the verdict on the question at `at`. No other question has its
+// id, as in any quiz that was read.
+pub proof fn giving_the_mark_adds_at_most_one(
+  quiz: Quiz,
+  kept: Verdicts,
+  given: Verdicts,
+  trainee: Trainee,
+  at: Size,
+) {
+  require at < quiz.questions.size
+
+  spec question = quiz.questions[at]
+  spec before = mark(quiz, kept, trainee)
+  spec after = mark(quiz, given, trainee)
+
+  require every place, other in quiz.questions { place == at or other.id != question.id }
+  require every id: Text { id == question.id or given.get(id) == kept.get(id) }
+  require (kept.get(question.id) else :keep) is :keep and given.get(question.id) is some(:give_mark)
+
+  claim after.counted == before.counted
+  claim after.right == before.right + if trainee.answer(at) == some(question.keyed) { 0 } else { 1 }
+  claim after.missed == before.missed and after.untested == before.untested
+
+  // The harm to rule out is the one that a withdrawal can do.
+  claim if before.outcome == :passed { after.outcome == :passed }
+
+  one_question_adds_one(quiz, kept, given, trainee, at, quiz.questions.size)
+  prove every topic in quiz.must_know {
+    has_missed(quiz, kept, trainee, topic) == has_missed(quiz, given, trainee, topic)
+  }
+
+  prove every topic in quiz.must_know {
+    has_nothing_left(quiz, kept, topic) == has_nothing_left(quiz, given, topic)
+  }
+}
+
+// The same for the scores on the first `size` questions.
+proof fn one_question_adds_one(
+  quiz: Quiz,
+  kept: Verdicts,
+  given: Verdicts,
+  trainee: Trainee,
+  at: Size,
+  size: Size,
+) {
+  require at < quiz.questions.size and size <= quiz.questions.size
+  require earns_mark(given, quiz.questions[at], trainee.answer(at))
+  require every place, question in quiz.questions {
+    place == at
+      or earns_mark(given, question, trainee.answer(place))
+        == earns_mark(kept, question, trainee.answer(place))
+  }
+
+  spec gains = at < size and not earns_mark(kept, quiz.questions[at], trainee.answer(at))
+  claim range_list(0, size)
+      .count(place => earns_mark(given, quiz.questions[place], trainee.answer(place)))
+    == range_list(0, size)
+        .count(place => earns_mark(kept, quiz.questions[place], trainee.answer(place)))
+      + if gains { 1 } else { 0 }
+
+  if size > 0 {
+    one_question_adds_one(quiz, kept, given, trainee, at, size - 1)
+  }
+}

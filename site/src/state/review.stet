@@ -5,6 +5,7 @@ import ../reading/answer_key { read_key }
 import ../reading/pasted { Pasted }
 import ../reading/spelling { person }
 import ../rules/entry { Entry }
+import ../rules/marking { like_verdicts_give_like_marks, mark }
 import ../rules/quiz { Question, Quiz }
 import ../rules/record { Record }
 import ../rules/recount { corrected }
@@ -82,6 +83,28 @@ pub fn Review.take_back(edit self, id: Str) {
 spec fn is_otherwise_unchanged(now: Review, before: Review, id: Str) -> Bool {
   now.original == before.original and now.records == before.records and every other: Text {
     other == id or now.decisions.get(other) == before.decisions.get(other)
+  }
+}
+
+// `never_given` has no verdict on the question, and `taken_back` is what `take_back` leaves of one
+// that's otherwise the same. So they may both have records and verdicts that came in between.
+pub proof fn taking_back_leaves_no_trace(
+  never_given: Review,
+  given: Review,
+  taken_back: Review,
+  id: Text,
+) {
+  require not never_given.decisions.has(id) and is_otherwise_unchanged(given, never_given, id)
+  require not taken_back.decisions.has(id) and is_otherwise_unchanged(taken_back, given, id)
+  claim taken_back.snapshot().results == never_given.snapshot().results
+  claim taken_back.snapshot().progress == never_given.snapshot().progress
+
+  if quiz_of(never_given.original) is some(quiz) {
+    prove every one in quiz.trainees {
+      mark(quiz, taken_back.verdicts(), one) == mark(quiz, never_given.verdicts(), one)
+    } by {
+      like_verdicts_give_like_marks(quiz, taken_back.verdicts(), never_given.verdicts(), one)
+    }
   }
 }
 

@@ -115,7 +115,8 @@ pub fn open_crew() -> BrowserTab { open_quiz(crew_key, crew_answers) }
 
 // Its choice ends with how many owe it.
 pub fn pick_subject(tab: BrowserTab, subject: Str) {
-  [choice] = tab.texts(css(".subject option")).filter(text => text.starts_with("{subject} (")) else panic("it's offered once")
+  [choice] = tab.texts(css(".subject option")).filter(text => text.starts_with("{subject} ("))
+    else panic("it's offered once")
   tab.type("Assessed on", choice)
 }
 
