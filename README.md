@@ -175,8 +175,13 @@ them back. A row that has both lost a cell and gained one isn't noticed.
 
 ### Marks
 
-- A score is the count of a trainee's original answers that the verdicts accept, out of the
-  questions that aren't withdrawn. The corrected results have such a score for each trainee.
+- A score has one mark for each question where the verdicts accept the trainee's original answer or
+  give everyone the mark, out of the questions that aren't withdrawn. The corrected results have
+  such a score for each trainee.
+- Compared with keeping a question, giving everyone the mark changes nobody's total. It adds one to
+  the score of anyone who didn't give the key's answer, and nothing to the others'. It costs nobody
+  a pass, and changes no missed or untested topic. If the question is must-know, anyone who didn't
+  give the key's answer still fails.
 - Anyone with a wrong or blank answer on a must-know topic fails, whatever their total, unless that
   question is withdrawn. So does anyone under the pass mark, and nobody else fails.
 - A must-know topic with no question left is marked untested, and then nobody passes. Nor does
@@ -208,14 +213,16 @@ These hold for every list of records too.
   record, in the answers' order, and the earlier records stay. A refusal changes nothing.
 - A card's count is of just those who are Cleared, and would be Due with the marks that it previews.
 
-Which spellings mean the same person or topic, reading a typed percentage, finding today's date and
-the words of a refusal are only tested. A slow model also tests records, withdrawals and saves in
-drawn orders.
+Which spellings mean the same person or topic, reading a typed percentage, finding today's date, the
+counts under "Assessed on" and the words of a refusal are only tested. A slow model also tests
+records, withdrawals, given marks and saves in drawn orders.
 
 ### Verdicts
 
 - The verdicts that count are exactly those that are recorded. Recording one or taking it back
   changes no other, and doesn't change what was pasted or any record.
+- Once a verdict is taken back, every score, result and standing is what the same sheets, records
+  and other verdicts give without it.
 - A preview has everyone's marks as they'd be with no verdict on the question, and as they will be
   with this one. Each card offers its own kind of verdict, and no verdict starts out chosen but the
   one that's recorded.
@@ -261,7 +268,8 @@ class is in the quiz's list is checked at run time.
 "Start a new quiz" removes nothing without a yes. That the page passes the right values to these
 rules is only tested, as are saving, keeping what's been typed, working in two tabs, and all that it
 draws or downloads. Tests also measure that no entry in a table of trainees is cut off, on screen or
-at A4's width. The rest of a printout has only been looked at.
+at A4's width, and that the five cards and columns fit from a phone to a monitor. The rest of a
+printout has only been looked at.
 
 ## What makes a question suspect
 
@@ -310,7 +318,8 @@ a verdict.
 - A topic's records count under any spelling that makes it the same topic. Under a new name it's
   another topic, so they're kept but not needed.
 - A version of the page from before there were records drops them if it saves, so reload any tab
-  that's been open since then.
+  that's been open since then. One from before "Give everyone the mark" can't read a quiz that has
+  that verdict, and shows none. Reload it, since a quiz that's saved there would replace yours.
 - If you edit a question's answer, topic or wording in the key, its verdict is dropped, with a
   warning first.
 
