@@ -150,15 +150,17 @@ saved quiz can't be read, it asks only before dropping records.
 ## What's proved, and where each proof stops
 
 Each rule in these lists is proved for every quiz and every set of verdicts. A proof says nothing of
-a call that panics or runs out of memory.
+a call that panics or runs out of memory. Which spellings mean the same person, class, topic,
+heading, number or choice is only tested, and so is all that the page draws or downloads.
 
 ### Reading the sheets
 
 If the page accepts the sheets:
 
 - Each row of the key has a cell under Must know, and a topic is must-know just if one of its rows
-  says yes. Each row gives one question, with that row's topic and answer, and no two questions have
-  the same number. No two of the key's numbering columns give a row different numbers.
+  says yes.
+- Each row of the key gives one question, with that row's topic and answer. No row has two different
+  numbers, and no two questions have the same one.
 - Each row of answers gives one trainee, under that row's name, unless it repeats the headings. It
   has just as many cells as the row of headings. Each answer comes from that row's cell in the only
   column for its question. It's blank just if that cell is empty or a dash.
@@ -167,11 +169,13 @@ If the page accepts the sheets:
 - If it doesn't word them, its answer and everyone's answers are all of one kind.
 - Nobody passes with a wrong or blank cell under a must-know question that isn't withdrawn.
 
-These proofs start from the cells. Splitting the text into cells is only tested. So are which
-spellings mean the same heading, number, topic or choice, and which kind an answer is; reading a
-question's number, wording and choices, and a trainee's class; refusing ditto marks and stray
-quotes; and that a sound sheet is accepted. A test writes drawn quizzes out in many ways and reads
-them back. A row that has both lost a cell and gained one isn't noticed.
+These proofs start from the cells, and can't tell if one is under the wrong heading. That goes
+unnoticed if a row has both lost a cell and gained one, or if a row of the key that ends in blanks
+has an extra comma. Either can pass the wrong person.
+
+The rest of reading is only tested: splitting the text into cells; reading a question's number,
+wording and choices, a trainee's class and an answer's kind; refusing ditto marks and stray quotes;
+and accepting a sound sheet. A test writes random quizzes out in many ways and reads them back.
 
 ### Marks
 
@@ -186,8 +190,10 @@ them back. A row that has both lost a cell and gained one isn't noticed.
   question is withdrawn. So does anyone under the pass mark, and nobody else fails.
 - A must-know topic with no question left is marked untested, and then nobody passes. Nor does
   anyone if the whole quiz is withdrawn. Otherwise, everyone who doesn't fail passes.
-- Whoever passes gave an accepted answer on every must-know topic, and not under a verdict that
-  accepts both of a question's only two choices. Such a verdict is marked as a withdrawal.
+- Whoever passes gave an accepted answer on every must-know topic.
+- Accepting both of a question's only two choices withdraws it. That's proved where the key fills in
+  exactly two choices, and for an unworded true and false, or yes and no. A dash or "N/A" in the key
+  counts as a choice. On any other question, accepting two answers may pass everyone on its topic.
 - Someone has lost a pass just if they passed before, and now fail or are on hold.
 - A report's row has its trainee's own name, scores, results and standing, and says that a pass was
   lost or gained just if it was.
@@ -203,19 +209,22 @@ These hold for every list of records too.
 - Their standing is Due just if they owe anything. Otherwise it's Passed just if their result is
   Pass. The list to reassess has exactly those who are Due, with those who passed by the original
   key first.
-- Whoever is off the list has reached today's pass mark, in the quiz or in a record of their own. On
-  each must-know topic, they were right on all that still counts and something does, or they have a
-  Competent record of their own. Each Not yet competent has a Competent that's dated no earlier.
+- Whoever is off the list has reached today's pass mark, in the quiz or in a record of their own.
+- They've also shown that they know each must-know topic. Either they have a Competent record on it,
+  or it has questions left and they got them all right. If they were ever Not yet competent on it,
+  they have a Competent from that day or later.
 - Recording or taking back changes nothing that's saved but the records, so no score or result.
   Other people's records never change what someone owes. Taking one back removes just that one.
-- An entry is recorded just if someone is ticked, everyone who's ticked owes its subject and has an
-  outcome, the date isn't after today, and the assessor isn't blank. Each of them then gets one
-  record, in the answers' order, and the earlier records stay. A refusal changes nothing.
-- A card's count is of just those who are Cleared, and would be Due with the marks that it previews.
+- A reassessment is refused unless someone is ticked, each has an outcome, the date isn't after
+  today, and the assessor isn't blank. A refusal changes nothing.
+- Recording adds one record for each tick, in the answers' order, and the earlier records stay. Each
+  has the subject, date, assessor and note that were entered, and for a topic, the chosen outcome.
+- A verdict's card has the true count of the Cleared people that it would make Due.
 
-Which spellings mean the same person or topic, reading a typed percentage, finding today's date, the
-counts under "Assessed on" and the words of a refusal are only tested. A slow model also tests
-records, withdrawals, given marks and saves in drawn orders.
+It's only tested that the records go to the people who were ticked, that those people owe the
+subject, that each gets their own percentage, and that a sound reassessment is accepted. So are
+today's date, the counts under "Assessed on" and the words of a refusal. A slow model also tests
+records, withdrawals, given marks and saves in random orders.
 
 ### Verdicts
 
@@ -228,24 +237,27 @@ records, withdrawals, given marks and saves in drawn orders.
   one that's recorded.
 - A verdict and its reason outlast a new paste just if both keys can be read, and give the question
   the same number, answer, topic, wording and worded choices. So no change to the answers costs a
-  verdict. The list for the warning has exactly those that are dropped.
+  verdict. The form's warning lists exactly those that would be dropped.
 
-Which new keys are on offer is only tested.
+There, "the same" means character for character, and a topic is spelled as in its first row. So an
+edit to another row can drop a verdict. Which new keys are on offer is only tested.
 
 ### Saving over a quiz
 
-- A save leaves each person's result as it was, and each must-know topic must-know, except for
-  those that the trainer said yes to. That list has each person's true result now and afterwards.
-  No two trainees in a quiz have the same name and class.
-- A save keeps a record, in its order, just if its person is still in the answers. It drops none
-  unless the trainer said yes to a list that names that person.
-- If the saved quiz can be read, anyone with records who stays keeps their standing, unless that
-  list has them, with their true standing now and afterwards.
-- A save that still needs a yes changes nothing. A quiz that can't be read needs none, so long as no
-  record would go.
+A save first makes a list of the changes below. If there are any, nothing is saved until the trainer
+says yes to that list.
 
-How the question is worded, its counts of records, which spellings mean the same person, and that it
-isn't asked without cause are only tested.
+- The list has everyone whose result would change or go, with their true result now and afterwards.
+- It has each must-know topic that would go or stop being must-know.
+- It has everyone with records whose standing would change, with their true standing now and
+  afterwards.
+- It has everyone whose records would go. Records stay, in their order, just if the new answers have
+  someone with that name and class. No two trainees in a quiz have the same name and class.
+- If the saved quiz can't be read, there's nothing to compare with, so the save asks only if records
+  would go.
+
+It's only tested that the question on screen shows the whole list, that its counts of records are
+right, and that it isn't asked without cause.
 
 ### The queue
 
@@ -260,16 +272,16 @@ isn't asked without cause are only tested.
   class's trainees.
 
 Slow models test the rest: just where one strength group ends and the next begins, the formula for
-chi-squared, which signs and which drop are shown, and the suggested answer. That each trainee's
+chi-squared, the reasons that are shown for a suspect, and the suggested answer. That each trainee's
 class is in the quiz's list is checked at run time.
 
 ### The page
 
 "Start a new quiz" removes nothing without a yes. That the page passes the right values to these
-rules is only tested, as are saving, keeping what's been typed, working in two tabs, and all that it
-draws or downloads. Tests also measure that no entry in a table of trainees is cut off, on screen or
-at A4's width, and that the five cards and columns fit from a phone to a monitor. The rest of a
-printout has only been looked at.
+rules is only tested, as are saving, keeping what's been typed and working in two tabs. Tests also
+measure that no entry in a table of trainees is cut off, on screen or at A4's width, and that the
+five cards and columns fit from a phone to a monitor. The rest of a printout has only been looked
+at.
 
 ## What makes a question suspect
 
