@@ -86,3 +86,103 @@ These follow README.md, or are gaps that it names. I saw each one, and each coul
 - **Are the slips that reading can't notice acceptable?** Y against a key of T failed someone on a
   must-know topic. `Student,2,1` among answers in digits became a trainee. Under `Name,1,2`, the row
   `Roe, A,A`, which has an initial and only one answer, passed with 2 of 2.
+
+## 2027-01-08, a second look, of aade8b4
+
+The code is the same as above, so those three bugs are still open. I drove the built page in
+Chromium, and tried what that review doesn't mention: tab-separated keys with quotes and ditto
+marks, file encodings, printing to PDF, long lists, search and filters, dragging classes, typed
+dates, five time zones, and formulas and HTML in cells.
+
+Printouts of up to 3,000 people had everyone on them. In a list of 150 that scrolls, each tick and
+percentage reached its own person. No step but printing took over 6 s with 1,000 trainees by 300
+questions, or with 5,000 by 20 and about 3,000 records.
+
+### Bugs, worst first
+
+In these sheets, `|` stands for a tab, as when cells are pasted from a spreadsheet.
+
+**4. Two ditto marks side by side in the key switch off the must-know rule.**
+
+    Question|Answer|Topic|Must know|Source
+    1|A|Gas|yes|Site rules
+    2|A|Isolation|"|"
+
+    Name|1|2
+    Ana|A|B
+
+Set the pass mark to 50.
+
+- Right: the key is refused, as it is with curly ditto marks, or with commas in place of the tabs.
+  README.md says that stray quotes that would join cells are refused. Or Ana fails with "Missed
+  Isolation", as she does with the cells written out.
+- Seen: the form accepts both sheets with no warning. Ana has Pass and Passed, and Reassess says
+  "Everyone has passed." The only sign on the form is "Not must-know: Isolation".
+
+The same happens to the choices of a true/false question, and then the form gives no sign at all.
+
+    Question|Answer|Topic|Must know|Wording|A|B
+    1|A|Signs|no|Red means stop?|True|False
+    2|B|Gas|yes|Reset a gas alarm?|"|"
+
+    Name|1|2
+    Ana|A|B
+    Ben|A|A
+
+On Q2, record "Accept two answers" with B and A.
+
+- Right: the key is refused. Or Gas is untested and both are On hold, as they are with True and
+  False written out.
+- Seen: Ben goes from Fail to Pass, 2 of 2, Passed. Gas says "Nobody missed it".
+
+**5. A quote that's left open in the key runs on to the next inch mark, and passes the wrong
+person.**
+
+    Question|Answer|Topic|Must know|Wording|A|B|C
+    1|B|Ground|yes|"Keep clear means how far?|6"|12"|18"
+
+    Name|1
+    Ana|12"
+    Ben|18"
+
+- Right: the key is refused, by the same rule in README.md. Or Ana passes and Ben fails, as they do
+  once the quote is closed after "clear", or is taken out.
+- Seen: the form accepts both sheets with no warning. Ben has Pass, 1 of 1, Passed. Ana has Fail,
+  "Missed Ground", Due. Q1's own screen has A `12"` and B `18"`. Commas in place of the tabs do the
+  same. Unlike the row in bug 1, this one has just as many cells as there are headings.
+
+If the inch mark is in the next row, that row's question is lost.
+
+    Question|Answer|Topic|Must know|Wording|A|B|C
+    1|A|Signs|no|"Stop means what?|Halt|Go|Wait
+    2|B|Ground|yes|Smallest gap?|6"|12"|18"
+    3|A|Gas|yes|Alarm?|Leave|Stay|Wait
+
+    Name|1|2|3
+    Ana|A|A|A
+
+- Right: the key is refused, as README.md says of quotes that join rows. Or Ana fails with "Missed
+  Ground", as she does once the quote is closed.
+- Seen: Q2 and the must-know topic Ground are gone, and Ana has Pass, 2 of 2, Passed. The form does
+  say "Not in the key, and so not counted: 2", under the answers, but it lets the quiz be saved.
+
+### For the owner to decide
+
+I saw each of these. README.md allows them, or doesn't say.
+
+- **Should a save name the verdicts that it keeps?** I changed the key of `1,A,Gas,yes` to B by a
+  verdict, and then pasted in another quiz, with other people, whose first row was the same. The
+  save's question didn't mention the verdict, and a newcomer who put B passed on Gas.
+- **Should taking back a record ask first?** Ben was Due with a Pass, since he was Not yet competent
+  on Gas and its key had been changed since. One click on "Take it back" made him Passed. There's no
+  undo, and the form no longer offers him under Gas, so the record can't be entered again.
+- **Should a row with no answers count as a trainee?** In a quiz where 28 people got everything
+  right, four absentees' blank rows in a class of twelve made all 20 questions suspect.
+- **Should a dash or "as above" under Topic be refused, as a ditto mark is?** Each became a topic
+  that isn't must-know, so someone passed with a wrong answer on the row under Gas.
+- **Are names that look alike one person?** "Ana Roe" with one space, with two, and with a no-break
+  space were three trainees in one class, with one Pass and two Fails.
+- **Can a choice be worded as a dash?** With the choices "+" and "-", someone who rightly put "-"
+  was marked blank, and failed on a must-know topic. The answer bears on how bug 2 is fixed.
+- **Does Reassess need a search box?** With 90 people on the list, the browser's Find didn't find a
+  name that was scrolled out of view, so someone who's Due could be taken to be off the list.
