@@ -1,0 +1,94 @@
+// A comma or a quote in the wrong place moves a key's cells under the wrong headings.
+import ../rules/marking { mark }
+import ./answer_key { read_key }
+import ./pasted { Pasted }
+
+const headings = "Question,Answer,Topic,Must know,Wording,A,B,C,D"
+const alarm_answers = "Name,1\nAna,False\nBen,True"
+
+fn problem_with(key_text: Str) -> Text {
+  _ = read_key(key_text) catch problem { return problem.message }
+  "none"
+}
+
+fn uneven(row: Int, cells: Int, needed: Int) -> Text {
+  "Row {row}: it has {cells} cells, but needs {needed}, counting blank ones. "
+    + "Look for a comma or a stray quote, or blank cells left off the end."
+}
+
+// Each person's result, with the must-know topics that they missed.
+fn results(key_text: Str, answers_text: Str) -> List<Text> {
+  quiz = Pasted { key_text, answers_text }.read_quiz()
+  quiz.trainees.map(one => {
+    marks = mark(quiz, Map(), one)
+    ([one.name, Text(marks.outcome.label)] + marks.missed).join(" ")
+  })
+}
+
+test "a key is refused if a wording has a comma and no quotes" {
+  key_text = "{headings}\n1,B,Gas,yes,If your alarm sounds, keep working,True,False"
+  expect problem_with(key_text + ",,") == uneven(2, 10, 9)
+  expect problem_with(key_text) == uneven(2, 8, 9)
+  expect problem_with(key_text + ",Only outside,Never") == uneven(2, 10, 9)
+}
+
+test "a wording in quotes may have a comma or a line break" {
+  wording = "\"If your alarm sounds,{each(" ", "\n")}keep working\""
+  expect results("{headings}\n1,B,Gas,yes,{wording},True,False,,", alarm_answers)
+    == ["Ana Pass", "Ben Fail Gas"]
+}
+
+test "two ditto marks side by side don't switch off must-know" {
+  key_text = """
+    Question|Answer|Topic|Must know|Source
+    1|A|Gas|yes|Site rules
+    2|A|Isolation|"|"
+    """
+  expect problem_with(key_text.replace("|", each("\t", ","))) == uneven(3, 4, 5)
+}
+
+test "two ditto marks side by side don't hide a question's choices" {
+  key_text = """
+    Question|Answer|Topic|Must know|Wording|A|B
+    1|A|Signs|no|Red means stop?|True|False
+    2|B|Gas|yes|Reset a gas alarm?|"|"
+    """
+  expect problem_with(key_text.replace("|", each("\t", ","))) == uneven(3, 6, 7)
+}
+
+const open_quote = """
+  Question|Answer|Topic|Must know|Wording|A|B|C
+  1|B|Ground|yes|"Keep clear means how far?|6"|12"|18"
+  """
+
+test "a quote that's left open doesn't run on to an inch mark in its row" {
+  expect problem_with(open_quote.replace("|", each("\t", ","))) == uneven(2, 7, 8)
+}
+
+test "a quote that's left open doesn't run on to an inch mark in the next row" {
+  key_text = """
+    Question|Answer|Topic|Must know|Wording|A|B|C
+    1|A|Signs|no|"Stop means what?|Halt|Go|Wait
+    2|B|Ground|yes|Smallest gap?|6"|12"|18"
+    3|A|Gas|yes|Alarm?|Leave|Stay|Wait
+    """
+  expect problem_with(key_text.replace("|", each("\t", ","))) == uneven(2, 7, 8)
+}
+
+test "inch marks are read as written once the quote is closed or taken out" {
+  mended = open_quote.replace("\"Keep clear", each("\"Keep clear\"", "Keep clear"))
+  expect results(mended.replace("|", "\t"), "Name\t1\nAna\t12\"\nBen\t18\"")
+    == ["Ana Pass", "Ben Fail Ground"]
+}
+
+const short_key = "{headings}\n1,B,Gas,yes,Keep working?,True,False"
+
+test "a row is refused if it leaves its blank cells off the end" {
+  expect problem_with(short_key.replace(",", each(",", "\t"))) == uneven(2, 7, 9)
+}
+
+test "a key may end in blank cells, and then in empty lines" {
+  key_text = short_key + ",," + each("", "\n", "\r\n", "\n\n \n,,\n")
+  expect results(key_text.replace(",", each(",", "\t")), alarm_answers)
+    == ["Ana Pass", "Ben Fail Gas"]
+}
