@@ -129,8 +129,8 @@ fn key_in(sheet: Sheet) -> AnswerKey {
   found
 }
 
-// Each row gives a question and has a cell under Must know. A topic is must-know just if one of its
-// rows says so.
+// Each row gives a question, and has one cell for each heading. A topic is must-know just if one of
+// its rows says so.
 pub spec fn is_key_of(found: AnswerKey, sheet: Sheet) -> Bool {
   found.questions.size == sheet.rows.size
     and (every at, question in found.questions { is_question_in(question, sheet, sheet.rows[at]) })
@@ -142,16 +142,17 @@ pub spec fn is_key_of(found: AnswerKey, sheet: Sheet) -> Bool {
 }
 
 spec fn is_question_in(question: Question, sheet: Sheet, row: Row) -> Bool {
-  has_one_number(sheet, row) and every column, heading in sheet.headings {
-    (if is_one_of(heading, topic_headings) {
-      fold_name(question.topic) == fold_name(row.cell(column))
-    })
-      and (if is_one_of(heading, must_know_headings) { column < row.cells.size })
-      and if is_one_of(heading, answer_headings) {
-        read_choice(row.cell(column), question.options) == question.keyed
-          and if question.options.is_empty() { question.styles == styles_of(row.cell(column)) }
-      }
-  }
+  row.cells.size == sheet.headings.size
+    and has_one_number(sheet, row)
+    and every column, heading in sheet.headings {
+      (if is_one_of(heading, topic_headings) {
+        fold_name(question.topic) == fold_name(row.cell(column))
+      })
+        and if is_one_of(heading, answer_headings) {
+          read_choice(row.cell(column), question.options) == question.keyed
+            and if question.options.is_empty() { question.styles == styles_of(row.cell(column)) }
+        }
+    }
 }
 
 // Whichever column the answers were numbered from, it gives the row the same number.

@@ -92,3 +92,54 @@ test "a key may end in blank cells, and then in empty lines" {
   expect results(key_text.replace(",", each(",", "\t")), alarm_answers)
     == ["Ana Pass", "Ben Fail Gas"]
 }
+
+// It has blanks at the ends of rows, inch marks, and a column that isn't read.
+const sound_rows: List<Text> = [
+  "Q1|A|Signs|no|Rules|Stop means?|Halt|Go|Wait",
+  "Q2|B|Ground|yes|Plan|Gap?|6\"|12\"|18\"",
+  "Q3|B|Gas|yes||Reset it?|True|False|",
+  "Q4|A|Isolation|yes|||||",
+]
+
+fn key_of(rows: [Text]) -> Text {
+  "Question|Answer|Topic|Must know|Source|Wording|A|B|C\n{rows.join("\n")}"
+}
+
+// Each way to add a separator, lose one or add a quote, and to put ditto marks in two cells.
+fn slips_in(row: Str) -> List<Text> {
+  var slips = List<Text>()
+  for at in 0..=row.size {
+    for added in ["|", "\""] { slips.push("{row[..at]}{added}{row[at..]}") }
+    if row.bytes.get(at) == '|' { slips.push("{row[..at]}{row[at + 1..]}") }
+  }
+
+  cells = row.split('|').list().map(cell => Text(cell))
+  for at in 1..cells.size {
+    slips.push((cells[..at - 1] + [Text("\"|\"")] + cells[at + 1..]).join("|"))
+  }
+
+  slips
+}
+
+// All that decides who passes. A quote that's read as part of its own cell does no harm here.
+fn meaning_of(key_text: Str) -> List<Text> {
+  found = read_key(key_text)
+  found.questions.map(question => {
+    choices = question.options.map(option => "{option.choice} {option.wording}").join(", ")
+    is_must_know = found.must_know.has(question.topic)
+    "{question.id} {question.keyed} {question.topic} {is_must_know} {choices}".replace("\"", "")
+  })
+}
+
+test "any one slip in a key is refused, unless every question still means what it did" {
+  separator = each(",", "\t", ";")
+  meant = meaning_of(key_of(sound_rows).replace("|", separator))
+  for at, row in sound_rows {
+    for slipped in slips_in(row) {
+      var rows = copy sound_rows
+      rows[at] = slipped
+      found = meaning_of(key_of(rows).replace("|", separator)) catch _ { continue }
+      expect found == meant
+    }
+  }
+}
