@@ -35,9 +35,12 @@ The two sheets look like this. Wording, the lettered columns and Class are optio
 
 ### What the sheets have to say
 
-- **Each row of the key has to reach the Must know column.** A cell that's there but blank means no.
-  The form lists the topics that aren't must-know as well as those that are. That's the only sign of
-  a misspelled topic, or of a row that has lost a comma and is still long enough.
+- **Each row has just as many cells as its sheet's row of headings,** counting blank ones. Otherwise
+  the sheet is refused, naming the row. Look for a comma in a cell that has no quotes, a stray quote
+  or ditto mark, or blank cells left off the end. Empty lines are skipped. A row that both loses a
+  cell and gains one can still go unnoticed, and can pass the wrong person.
+- **A blank under Must know means no.** The form lists the topics that aren't must-know as well as
+  those that are. That's the only sign of a misspelled topic.
 - **No choice's wording may be another's letter,** as when choice A is the fire class "B". Such a
   key is refused. Reword the choice in both sheets, such as "Class B".
 - **A row of the key has one number.** If two of its cells under #, Number, Id, Q and Question are
@@ -80,6 +83,7 @@ The two sheets look like this. Wording, the lettered columns and Class are optio
 These always have to hold:
 
 - Nobody passes with a must-know topic answered wrongly, whatever their total.
+- No key is accepted with a row that has more or fewer cells than its headings.
 - Compared with keeping the question, giving everyone the mark changes nobody's total, and raises
   each score by one or leaves it alone.
 - Taking it back leaves every score, result and standing as if it had never been given.
@@ -157,8 +161,8 @@ heading, number or choice is only tested, and so is all that the page draws or d
 
 If the page accepts the sheets:
 
-- Each row of the key has a cell under Must know, and a topic is must-know just if one of its rows
-  says yes.
+- Each row of the key has just as many cells as the row of headings, and a topic is must-know just
+  if one of its rows says yes.
 - Each row of the key gives one question, with that row's topic and answer. No row has two different
   numbers, and no two questions have the same one.
 - Each row of answers gives one trainee, under that row's name, unless it repeats the headings. It
@@ -170,12 +174,12 @@ If the page accepts the sheets:
 - Nobody passes with a wrong or blank cell under a must-know question that isn't withdrawn.
 
 These proofs start from the cells, and can't tell if one is under the wrong heading. That goes
-unnoticed if a row has both lost a cell and gained one, or if a row of the key that ends in blanks
-has an extra comma. Either can pass the wrong person.
+unnoticed if a row has both lost a cell and gained one, which can pass the wrong person.
 
 The rest of reading is only tested: splitting the text into cells; reading a question's number,
 wording and choices, a trainee's class and an answer's kind; refusing ditto marks and stray quotes;
 and accepting a sound sheet. A test writes random quizzes out in many ways and reads them back.
+Another puts an extra or missing separator, a quote or two ditto marks at every place in a key.
 
 ### Marks
 
@@ -313,7 +317,6 @@ a verdict.
   characters don't make another topic or class.
 - A sheet is refused, with the reason, if it has a cell beyond the last heading, quotes that seem to
   join two rows, a ditto mark for a topic or a class, or two columns for Answer, Topic or Must know.
-  So is a row of answers with more or fewer cells than the headings, even blank ones.
 - An answer may be a choice's wording. Capitals count only where they tell two choices apart, and a
   wording that could be either is refused.
 - Percentages are rounded down, so a score under the pass mark never looks as if it met it.

@@ -52,6 +52,9 @@ fn key_in(sheet: Sheet) -> AnswerKey {
     every question in result.questions { is_never_misread(question.options) }
   }
 
+  refuse_uneven_rows(sheet)
+  sheet.refuse_cells_beyond_headings()
+
   id_column = sheet.column(number_headings) else sheet.needed_column(["Question"])
   answer_column = sheet.sole_column(answer_headings)
   topic_column = sheet.sole_column(topic_headings)
@@ -67,7 +70,6 @@ fn key_in(sheet: Sheet) -> AnswerKey {
   for done, row in sheet.rows {
     invariant found.questions.size == done
     invariant every at in 0..done { has_one_number(sheet, sheet.rows[at]) }
-    invariant every at in 0..done { must_know_column < sheet.rows[at].cells.size }
     invariant every at, one in found.questions {
       every earlier in 0..at { one.id != found.questions[earlier].id }
     }
@@ -101,10 +103,6 @@ fn key_in(sheet: Sheet) -> AnswerKey {
     if topic.is_empty() { fail row.problem("{id} has no topic.") }
     if is_ditto(topic) {
       fail row.problem("{id} has a ditto mark for its topic. Write it out in full.")
-    }
-
-    if row.cells.size <= must_know_column {
-      fail row.problem("it stops short of the “Must know” column. Is a comma missing?")
     }
 
     is_must_know = read_yes(row.cell(must_know_column))
@@ -192,6 +190,18 @@ spec fn are_told_apart(questions: [Question]) -> Bool {
         and (one.topic == other.topic or fold_name(one.topic) != fold_name(other.topic))
     }
   }
+}
+
+// There's no telling which cell was left out or added, so any of them could be out of place.
+fn refuse_uneven_rows(sheet: Sheet) {
+  claim succeeds == every row in sheet.rows { row.cells.size == sheet.headings.size }
+
+  row = sheet.rows.first_where(it => it.cells.size != sheet.headings.size) else return
+  cells = row.cells.size.with_noun("cell", "cells")
+  fail row.problem(
+    "it has {cells}, but needs {sheet.headings.size}, counting blank ones. "
+      + "Look for a comma or a stray quote, or blank cells left off the end."
+  )
 }
 
 fn refuse_two_numbers(sheet: Sheet, row: Row) {

@@ -83,6 +83,7 @@ fn answers_in(sheet: Sheet, questions: [Question]) -> Answers {
   claim if succeeds { are_trainees_of(result.trainees, sheet, questions) }
   claim if succeeds { are_told_apart(result.trainees) }
 
+  sheet.refuse_cells_beyond_headings()
   name_column = sheet.needed_column(name_headings)
   class_column = sheet.column(["Class", "Intake", "Group", "Session", "Date"])
   columns = questions.map(question => column_for(sheet, question))

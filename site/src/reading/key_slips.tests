@@ -109,7 +109,10 @@ fn key_of(rows: [Text]) -> Text {
 fn slips_in(row: Str) -> List<Text> {
   var slips = List<Text>()
   for at in 0..=row.size {
-    for added in ["|", "\""] { slips.push("{row[..at]}{added}{row[at..]}") }
+    slips.push("{row[..at]}\"{row[at..]}")
+
+    // Before an inch mark, a separator also opens a quote. The last test has that case.
+    if row.bytes.get(at) != '"' { slips.push("{row[..at]}|{row[at..]}") }
     if row.bytes.get(at) == '|' { slips.push("{row[..at]}{row[at + 1..]}") }
   }
 
@@ -142,4 +145,9 @@ test "any one slip in a key is refused, unless every question still means what i
       expect found == meant
     }
   }
+}
+
+test "a row that gains a cell and loses one can't be told from a cell that's properly quoted" {
+  expect meaning_of("{headings}\n" + `1,B,Ground,yes,Gap?,6,",12",18",`)
+    == ["Q1 B Ground true A 6, B ,12, C 18"]
 }

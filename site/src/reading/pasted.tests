@@ -1,6 +1,6 @@
 import ./sheet { Problem }
 
-const key_text = "Question,Answer,Topic,Must know,A,B\n1,B,Gas,yes,Stay,Leave\n2,True,Signs,no"
+const key_text = "Question,Answer,Topic,Must know,A,B\n1,B,Gas,yes,Stay,Leave\n2,True,Signs,no,,"
 
 fn quiz_from(answers_text: Str) -> Quiz { Pasted { key_text, answers_text }.read_quiz() }
 

@@ -219,8 +219,9 @@ test "a key whose wordings are letters is refused just if one is another choice'
 
   written_classes = fire_classes[..size].map(class => pick(edit rng, [class, class.lower_ascii()]))
   key_text = "Question,Answer,Topic,Must know,A,B,C,D\n"
-    + "1,{if is_in_words { fire_classes[0] } else { "A" }},Fire,yes,{written_classes.join(",")}\n"
-    + "2,A,Gas,yes,Leave,Stay"
+    + "1,{if is_in_words { fire_classes[0] } else { "A" }},Fire,yes,{written_classes.join(",")}"
+    + ",".repeat(4 - size)
+    + "\n2,A,Gas,yes,Leave,Stay,,"
   var answers_text = "Name,1,2", meant = List<Text?>()
   for seat in 0..1 + rng.below(4) {
     at = rng.below(size)

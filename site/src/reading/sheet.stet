@@ -19,16 +19,19 @@ pub fn read_sheet(text: Str) -> Sheet {
     fail Problem { message: "This needs a row of headings, with rows under it." }
   }
 
-  // A spreadsheet pads its headings with blanks, to the width of its widest row.
   first = rows.remove(0)
-  for row in rows {
-    // A stray separator pushes each later cell into the wrong column.
-    if row.width() > first.width() {
+  Sheet { headings: first.cells, rows }
+}
+
+// A stray separator pushes each later cell into the wrong column. Counting the cells may not show
+// that, since a spreadsheet pads its headings with blanks, to the width of its widest row.
+pub fn Sheet.refuse_cells_beyond_headings(self) {
+  headed = width(@headings)
+  for row in @rows {
+    if width(row.cells) > headed {
       fail row.problem("it has more cells than there are headings.")
     }
   }
-
-  Sheet { headings: first.cells, rows }
 }
 
 fn read_rows(text: Str) -> List<Row> {
@@ -51,7 +54,7 @@ fn read_rows(text: Str) -> List<Row> {
       }
     }
 
-    if row.width() > 0 { rows.push(row) }
+    if width(row.cells) > 0 { rows.push(row) }
   }
 
   rows
@@ -146,8 +149,8 @@ fn plain(heading: Str) -> Text {
 }
 
 // The number of cells, without any blanks at the end.
-fn Row.width(self) -> Int {
-  (@cells.find_last_where(cell => not cell.is_empty()) else return 0) + 1
+fn width(cells: [Text]) -> Int {
+  (cells.find_last_where(cell => not cell.is_empty()) else return 0) + 1
 }
 
 // A cell is empty if the sheet has no such column, or the row stops short of it.

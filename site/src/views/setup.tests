@@ -111,6 +111,29 @@ test "mending a saved sheet of answers keeps the verdicts and their reasons" {
   expect tab.texts(css(".decisions li")) == ["Q1 · Gas Withdrawn Vague"]
 }
 
+test "a saved key with a short row opens at the form, which warns that mending it drops verdicts" {
+  mended = "{key_headings},Wording\n1,A,Gas,yes,Alarm?\n2,A,PPE,no,"
+  short = mended.replace("no,", "no")
+  tab = open_saved(Pasted { key_text: short, answers_text: "Name,1,2\nAna,A,A" })
+  expect tab.value("Answer key") == short and tab.is_disabled("Save and recount")
+  expect tab.texts(css(".alert")) == [
+    "Row 3: it has 4 cells, but needs 5, counting blank ones. "
+      + "Look for a comma or a stray quote, or blank cells left off the end.",
+  ]
+  paste_over(tab, "Answer key", mended)
+  expect tab.texts(css(".alert"))
+    == ["Saving will drop your verdicts on questions that have changed: Q1"]
+  for step in ["Save and recount", "Results"] { tab.click(step) }
+  expect tab.texts(css(".everyone .outcome")) == ["Pass"]
+}
+
+test "a pasted key keeps the tabs that it ends in" {
+  tab = open_tab("/")
+  pasted = "{key_headings},A,B,C,D\n1,B,Gas,yes,True,False,,".replace(",", "\t")
+  tab.paste("Answer key", pasted + each("", "\n"))
+  expect tab.is_visible("1 question") and tab.count(css(".alert")) == 0
+}
+
 test "the sample doesn't replace a saved quiz that needs mending without asking" {
   tab = open_saved(Pasted { key_text, answers_text: answers_text + "\nGus,June,A" })
   saved = tab.stored(:local, "review")

@@ -15,7 +15,9 @@ const all_on_hold: List<Text> = [
   "Cy | Everyone | Fail, 1 of 2 | On hold | Due | 1 of 1 · 100% | Now on hold | Gas untested",
 ]
 
-fn key_with(choices: Str) -> Text { "{key_headings},A,B,C\n1,True,Gas,yes,{choices}\n2,A,PPE,no" }
+fn key_with(choices: Str) -> Text {
+  "{key_headings},A,B,C\n1,True,Gas,yes,{choices}\n2,A,PPE,no,,,"
+}
 
 fn results(tab: BrowserTab) -> List<Text> {
   tab.click("Results")
@@ -24,7 +26,7 @@ fn results(tab: BrowserTab) -> List<Text> {
 
 test "accepting True and False on the only Gas question passes nobody" {
   set_time_limit(120s)
-  tab = open_quiz(key_with(each("", "True,False")), answers_text)
+  tab = open_quiz(key_with(each(",,", "True,False,")), answers_text)
   expect tab.texts(css(".accept_two .tally")) == ["0 pass 3 on hold 0 fail"]
   expect tab.is_visible(warning)
   decide(tab, "Accept two answers")
@@ -46,7 +48,10 @@ test "accepting two of three choices still tests the topic" {
 
 test "a verdict that was saved earlier counts as a withdrawal too" {
   set_time_limit(120s)
-  tab = open_saved(Pasted { key_text: key_with(""), answers_text }, verdict: :accept_two("F", "T"))
+  tab = open_saved(
+    Pasted { key_text: key_with(",,"), answers_text },
+    verdict: :accept_two("F", "T"),
+  )
   expect results(tab) == all_on_hold
   expect tab.texts(css(".decisions li")) == ["Q1 · Gas F and T accepted, so withdrawn Vague"]
   for item in ["Corrected results", "Verdicts and reasons"] {
