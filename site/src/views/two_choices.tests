@@ -1,7 +1,7 @@
 // Accepting both of a question's only two choices counts as withdrawing it.
 import test_tabs { BrowserTab, css }
 import ../reading/pasted { Pasted }
-import ./steps { decide, key_headings, open_quiz, open_saved, rows_in }
+import ./steps { decide, key_headings, open_question, open_quiz, open_saved, rows_in }
 
 with test_tabs
 
@@ -66,4 +66,41 @@ test "a verdict that was saved earlier counts as a withdrawal too" {
   tab.click("Ana")
   expect tab.texts(css(".answer-sheet li"))[0]
     == "T Q1 · Gas Must-know F and T accepted, so withdrawn Not counted"
+}
+
+fn with_unused(cells: Str) -> Pasted {
+  Pasted {
+    key_text: """
+      {key_headings},Wording,A,B,C,D
+      1,B,Gas,yes,Reset a gas alarm?,True,False,{cells}
+      2,A,PPE,no,Headwear?,Hard hat,Cap,Hood,None
+      """,
+    answers_text: "Name,1,2\nAna,B,A\nBen,A,A",
+  }
+}
+
+const both_on_hold: List<Text> = [
+  "Ana | Everyone | Pass, 2 of 2 | On hold | Due | 1 of 1 · 100% | Lost a pass | Gas untested",
+  "Ben | Everyone | Fail, 1 of 2 | On hold | Due | 1 of 1 · 100% | Now on hold | Gas untested",
+]
+
+fn charted(tab: BrowserTab) -> List<Text> { tab.texts(css(".choice-chart .option b")) }
+
+test "accepting both answers passes nobody though the unused choices have dashes or N/A" {
+  set_time_limit(120s)
+  pasted = with_unused(each("-,-", "N/A,n/a", "–,—"))
+  tab = open_quiz(pasted.key_text, pasted.answers_text)
+  expect charted(tab) == ["A", "B"]
+  expect tab.texts(css(".verdict option")) == ["A", "A", "B", "A", "B"]
+  expect tab.is_visible(warning)
+  decide(tab, "Accept two answers")
+  open_question(tab, "Q2")
+  expect charted(tab) == ["A", "B", "C", "D"]
+  expect results(tab) == both_on_hold
+  expect tab.texts(css(".topics li")) == ["Gas Untested"]
+}
+
+test "both answers that were accepted earlier, beside dashes, now count as a withdrawal" {
+  set_time_limit(120s)
+  expect results(open_saved(with_unused("-,-"), verdict: :accept_two("B", "A"))) == both_on_hold
 }
