@@ -79,6 +79,10 @@ fn key_in(sheet: Sheet) -> AnswerKey {
     }
 
     invariant every at, one in found.questions {
+      one.options == real_choices(sheet, sheet.rows[at])
+    }
+
+    invariant every at, one in found.questions {
       read_choice(sheet.rows[at].cell(answer_column), one.options) == one.keyed
         and if one.options.is_empty() {
           one.styles == styles_of(sheet.rows[at].cell(answer_column))
@@ -142,6 +146,7 @@ pub spec fn is_key_of(found: AnswerKey, sheet: Sheet) -> Bool {
 spec fn is_question_in(question: Question, sheet: Sheet, row: Row) -> Bool {
   row.cells.size == sheet.headings.size
     and has_one_number(sheet, row)
+    and question.options == real_choices(sheet, row)
     and every column, heading in sheet.headings {
       (if is_one_of(heading, topic_headings) {
         fold_name(question.topic) == fold_name(row.cell(column))
@@ -151,6 +156,13 @@ spec fn is_question_in(question: Question, sheet: Sheet, row: Row) -> Bool {
             and if question.options.is_empty() { question.styles == styles_of(row.cell(column)) }
         }
     }
+}
+
+// A question's choices are all of its row's lettered cells that say something.
+pub spec fn real_choices(sheet: Sheet, row: Row) -> [Option] {
+  lettered_cells(sheet, row).filter(cell => {
+    cell.wording is not ("" | "-" | "–" | "—") and cell.wording.lower_ascii() != "n/a"
+  })
 }
 
 // Whichever column the answers were numbered from, it gives the row the same number.
@@ -241,7 +253,14 @@ fn read_yes(text: Str) -> Bool? {
 }
 
 fn read_options(sheet: Sheet, row: Row) -> List<Option> {
-  ["A", "B", "C", "D", "E", "F", "G", "H"]
-    .map(choice => Option { choice, wording: row.cell(sheet.column([choice, "Option {choice}"])) })
-    .filter(option => not option.wording.is_empty())
+  claim result == real_choices(sheet, row)
+
+  lettered_cells(sheet, row).filter(option => not option.wording.is_empty())
+}
+
+fn lettered_cells(sheet: Sheet, row: Row) -> List<Option> {
+  ["A", "B", "C", "D", "E", "F", "G", "H"].map(choice => Option {
+    choice,
+    wording: row.cell(sheet.column([choice, "Option {choice}"])),
+  })
 }

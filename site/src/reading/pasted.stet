@@ -1,9 +1,9 @@
 // What the trainer entered, word for word. The quiz is read afresh from this at each visit.
 import json { Json }
 import ../rules/marking { is_right, mark, still_counts }
-import ../rules/quiz { Option, PassMark, Question, Quiz }
+import ../rules/quiz { Option, PassMark, Question, Quiz, Trainee }
 import ../rules/verdict { Verdicts }
-import ./answer_key { read_key, says_must_know }
+import ./answer_key { read_key, real_choices, says_must_know }
 import ./answers { Answers, read_answers }
 import ./sheet { read_sheet }
 import ./spelling { fold_name, question_id, read_choice }
@@ -113,4 +113,33 @@ pub proof fn a_pass_is_backed_by_the_cells(
   )
 
   prove is_right(verdicts, quiz.questions[at], quiz.trainees[seat].answer(at))
+}
+
+// Nor may a pass come from accepting every choice that the key's row really has, whatever is in its
+// unused cells.
+pub proof fn accepting_both_choices_passes_nobody(
+  pasted: Pasted,
+  verdicts: Verdicts,
+  trainee: Trainee,
+  at: Size,
+) {
+  require pasted.read_quiz() returns _
+
+  spec quiz = pasted.read_quiz()
+  spec key_sheet = read_sheet(pasted.key_text)
+
+  require at < key_sheet.rows.size
+
+  spec question = quiz.questions[at]
+  spec choices = real_choices(key_sheet, key_sheet.rows[at])
+
+  require choices.size == 2
+  require verdicts.get(question.id) is some(:accept_two(first, second))
+    and every one in choices { one.choice == first or one.choice == second }
+
+  claim not still_counts(verdicts, question)
+  claim if quiz.must_know.has(question.topic)
+      and every other in quiz.questions { other.topic != question.topic or other == question } {
+    mark(quiz, verdicts, trainee).outcome != :passed
+  }
 }
