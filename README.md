@@ -41,6 +41,10 @@ The two sheets look like this. Wording, the lettered columns and Class are optio
   cell and gains one can still go unnoticed, and can pass the wrong person.
 - **A blank under Must know means no.** The form lists the topics that aren't must-know as well as
   those that are. That's the only sign of a misspelled topic.
+- **A dash or "N/A" under a choice's letter is read as an empty cell.** That's -, – or — alone, or
+  N/A in any capitals. Such a choice isn't offered or charted, and a key or a trainee that names it
+  is refused. For a real choice, write "Minus" or "Not applicable". Any other filler, such as
+  "None", is still a choice, so accepting the two real ones beside it may pass everyone.
 - **No choice's wording may be another's letter,** as when choice A is the fire class "B". Such a
   key is refused. Reword the choice in both sheets, such as "Class B".
 - **A row of the key has one number.** If two of its cells under #, Number, Id, Q and Question are
@@ -84,6 +88,8 @@ These always have to hold:
 
 - Nobody passes with a must-know topic answered wrongly, whatever their total.
 - No key is accepted with a row that has more or fewer cells than its headings.
+- Accepting both of a question's only two choices never grants a pass on its topic, whether its
+  unused choices are empty, dashes or N/A.
 - Compared with keeping the question, giving everyone the mark changes nobody's total, and raises
   each score by one or leaves it alone.
 - Taking it back leaves every score, result and standing as if it had never been given.
@@ -165,6 +171,8 @@ If the page accepts the sheets:
   if one of its rows says yes.
 - Each row of the key gives one question, with that row's topic and answer. No row has two different
   numbers, and no two questions have the same one.
+- A question's worded choices are just the cells under its letters that aren't empty, a dash or N/A.
+  Finding each letter's cell is only tested.
 - Each row of answers gives one trainee, under that row's name, unless it repeats the headings. It
   has just as many cells as the row of headings. Each answer comes from that row's cell in the only
   column for its question. It's blank just if that cell is empty or a dash.
@@ -176,10 +184,10 @@ If the page accepts the sheets:
 These proofs start from the cells, and can't tell if one is under the wrong heading. That goes
 unnoticed if a row has both lost a cell and gained one, which can pass the wrong person.
 
-The rest of reading is only tested: splitting the text into cells; reading a question's number,
-wording and choices, a trainee's class and an answer's kind; refusing ditto marks and stray quotes;
-and accepting a sound sheet. A test writes random quizzes out in many ways and reads them back.
-Another puts an extra or missing separator, a quote or two ditto marks at every place in a key.
+The rest of reading is only tested: splitting the text into cells; reading a question's number
+and wording, a trainee's class and an answer's kind; refusing ditto marks and stray quotes; and
+accepting a sound sheet. A test writes random quizzes out in many ways and reads them back. Another
+puts an extra or missing separator, a quote or two ditto marks all over a key, one slip at a time.
 
 ### Marks
 
@@ -195,9 +203,9 @@ Another puts an extra or missing separator, a quote or two ditto marks at every 
 - A must-know topic with no question left is marked untested, and then nobody passes. Nor does
   anyone if the whole quiz is withdrawn. Otherwise, everyone who doesn't fail passes.
 - Whoever passes gave an accepted answer on every must-know topic.
-- Accepting both of a question's only two choices withdraws it. That's proved where the key fills in
-  exactly two choices, and for an unworded true and false, or yes and no. A dash or "N/A" in the key
-  counts as a choice. On any other question, accepting two answers may pass everyone on its topic.
+- Accepting both of a question's only two choices withdraws it. That's proved where the key words
+  exactly two choices and the rest are empty, dashes or N/A, and for an unworded true and false, or
+  yes and no. On any other question, accepting two answers may pass everyone on its topic.
 - Someone has lost a pass just if they passed before, and now fail or are on hold.
 - A report's row has its trainee's own name, scores, results and standing, and says that a pass was
   lost or gained just if it was.

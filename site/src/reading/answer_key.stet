@@ -2,8 +2,8 @@
 import ../rules/quiz { Option, Question, Style }
 import ./sheet { Row, Sheet, is_one_of, read_sheet }
 import ./spelling {
-  Names, fold_name, is_another_letter, is_ditto, question_id, question_number, read_choice,
-  styles_of,
+  Names, fold_name, is_another_letter, is_blank, is_ditto, question_id, question_number,
+  read_choice, styles_of,
 }
 
 const number_headings: List<Str> = ["#", "Number", "Id", "Q", "Question"]
@@ -255,7 +255,7 @@ fn read_yes(text: Str) -> Bool? {
 fn read_options(sheet: Sheet, row: Row) -> List<Option> {
   claim result == real_choices(sheet, row)
 
-  lettered_cells(sheet, row).filter(option => not option.wording.is_empty())
+  lettered_cells(sheet, row).filter(option => not is_unused(option.wording))
 }
 
 fn lettered_cells(sheet: Sheet, row: Row) -> List<Option> {
@@ -264,3 +264,6 @@ fn lettered_cells(sheet: Sheet, row: Row) -> List<Option> {
     wording: row.cell(sheet.column([choice, "Option {choice}"])),
   })
 }
+
+// People fill in the cells of the choices that a question doesn't have.
+fn is_unused(cell: Str) -> Bool { is_blank(cell) or cell.lower_ascii() == "n/a" }

@@ -1,7 +1,9 @@
 // Reads the answers, which have a row for each trainee and a column for each question.
 import ../rules/quiz { Question, Style, Trainee }
 import ./sheet { Problem, Row, Sheet, is_one_of, read_sheet }
-import ./spelling { Names, is_ditto, person, question_id, read_choice, styles_of, worded_as }
+import ./spelling {
+  Names, is_blank, is_ditto, person, question_id, read_choice, styles_of, worded_as,
+}
 
 const name_headings: List<Str> = ["Name", "Trainee", "Full name"]
 
@@ -180,8 +182,6 @@ fn shared_styles(question: Question, rows: [Row], column: Int) -> List<Style> {
 
   shared
 }
-
-fn is_blank(cell: Str) -> Bool { cell is "" | "-" | "–" | "—" }
 
 fn column_for(sheet: Sheet, question: Question) -> Int {
   claim if succeeds {

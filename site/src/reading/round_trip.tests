@@ -127,9 +127,11 @@ fn key_columns(edit rng: Rng, questions: [Question], flags: [Bool]) -> List<Colu
     [pick(edit rng, ["Wording", "Text", "Question text"])] + questions.map(one => one.wording)
   )
   for letter in letters {
-    cells: Column = questions.map(
-      one => one.options.first_where(option => option.choice == letter)?.wording else ""
-    )
+    cells: Column = questions.map(one => {
+      one.options.first_where(option => option.choice == letter)?.wording
+        else pick(edit rng, ["", "", "-", "–", "—", "N/A", "n/a", "N/a"])
+    })
+
     columns.push([pick(edit rng, [letter, "Option {letter}"])] + cells)
   }
 

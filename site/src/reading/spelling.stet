@@ -44,6 +44,8 @@ pub fn read_choice(text: Str, options: [Option]) -> Text? {
   if choice.size == 1 and choice[0] is 'A'..='Z' | '0'..='9' { choice } else { none }
 }
 
+pub fn is_blank(cell: Str) -> Bool { cell is "" | "-" | "–" | "—" }
+
 // The styles that an answer to an unworded question could be in.
 pub fn styles_of(text: Str) -> List<Style> {
   claim result.is_empty() == (read_choice(text, []) is none)
