@@ -66,6 +66,9 @@ The two sheets look like this. Wording, the lettered columns and Class are optio
   recorded, and its card says so beforehand. That covers a question with exactly two worded choices,
   and an unworded one where true and false, or yes and no, are accepted. The page can't know how
   many choices any other unworded question has, so accepting A and B, or 1 and 0, counts as usual.
+- **An old verdict that names the letter of a dash or N/A stands,** until it's replaced or taken
+  back. Nobody can have given that answer, so a key that was changed to it leaves everyone wrong.
+  The letter isn't offered again.
 - **An unworded question's key can be changed to what nobody chose:** A to H for letters, 1 to 9 for
   digits, and the opposite of true, false, yes or no. If the key and every answer are just F, both T
   and the letters are on offer. "Accept two answers" offers only what someone chose or the key or

@@ -41,6 +41,9 @@ pub fn Question.choices(self) -> List<Text> { @options.map(option => option.choi
 // Whether the key lists its choices. If not, `options` has just those that have been seen.
 pub fn Question.is_worded(self) -> Bool { @options.any(option => not option.wording.is_empty()) }
 
+// Whether the key lists its choices, and this isn't one of them.
+pub fn Question.lacks(self, choice: Text) -> Bool { @is_worded() and not @choices().has(choice) }
+
 // What an unworded question's style allows, and neither the key nor anyone chose.
 pub fn Question.unchosen(self) -> List<Text> {
   seen = @choices()

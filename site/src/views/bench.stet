@@ -132,24 +132,37 @@ view Terms(kind: Kind, question: Question, edit offer: Proposal) {
       "from {question.keyed} to"
       <Picker
         label="New key"
+        question={question}
         choices={new_keys(store.verdicts, question)}
         choice={edit @offer.new_key}
       />
     }
     :accept_two => {
-      <Picker label="First answer" choices={@choices} choice={edit @offer.first}/>
+      <Picker
+        label="First answer"
+        question={question}
+        choices={@choices}
+        choice={edit @offer.first}
+      />
       "and"
-      <Picker label="Second answer" choices={@choices} choice={edit @offer.second}/>
+      <Picker
+        label="Second answer"
+        question={question}
+        choices={@choices}
+        choice={edit @offer.second}
+      />
     }
     :withdraw => "It counts for nobody"
     :give_mark => "It counts for everyone"
   }
 }
 
-view Picker(label: Str, choices: List<Text>, edit choice: Text) {
+// An old verdict may name a letter whose cell is now read as empty. That shows, but can't be
+// picked.
+view Picker(label: Str, question: Question, choices: List<Text>, edit choice: Text) {
   <select aria-label={label} value={edit @choice}>
-    for one in choices {
-      <option value={one}>{one}</option>
+    for one in choices if one == @choice or not question.lacks(one) {
+      <option value={one} disabled={question.lacks(one)}>{one}</option>
     }
   </select>
 }

@@ -1,7 +1,7 @@
 // Accepting both of a question's only two choices counts as withdrawing it.
 import test_tabs { BrowserTab, css }
 import ../reading/pasted { Pasted }
-import ./steps { decide, key_headings, open_question, open_quiz, open_saved, rows_in }
+import ./steps { decide, key_headings, open_question, open_quiz, open_saved, paste_over, rows_in }
 
 with test_tabs
 
@@ -103,4 +103,36 @@ test "accepting both answers passes nobody though the unused choices have dashes
 test "both answers that were accepted earlier, beside dashes, now count as a withdrawal" {
   set_time_limit(120s)
   expect results(open_saved(with_unused("-,-"), verdict: :accept_two("B", "A"))) == both_on_hold
+}
+
+test "a key that was changed earlier to a dash's letter stands, but that letter isn't offered" {
+  set_time_limit(120s)
+  tab = open_saved(with_unused("-,-"), verdict: :rekey("C"))
+  expect charted(tab) == ["A", "B"] and tab.value("New key") == "C"
+  expect tab.texts(css(".rekey option:enabled")) == ["A"]
+  expect tab.texts(css(".accept_two option")) == ["A", "B", "A", "B"]
+  tab.click("Results")
+  expect tab.texts(css(".everyone .outcome")) == ["Fail", "Fail"]
+  expect tab.texts(css(".decisions li")) == ["Q1 · Gas Key changed to C Vague"]
+}
+
+test "a dash's letter that was accepted earlier lets no wrong answer pass, and isn't offered" {
+  set_time_limit(120s)
+  tab = open_saved(with_unused("-,-"), verdict: :accept_two("B", "C"))
+  expect tab.value("Second answer") == "C"
+  expect tab.texts(css(".verdict option:enabled")) == ["A", "A", "B", "A", "B"]
+  tab.click("Results")
+  expect tab.texts(css(".everyone .outcome")) == ["Pass", "Fail"]
+}
+
+test "a saved answer that names a dash's letter opens at the form, and mending it keeps the verdict" {
+  set_time_limit(120s)
+  mended = with_unused("-,-")
+  saved = Pasted { ..mended, answers_text: mended.answers_text.replace("Ben,A", "Ben,C") }
+  tab = open_saved(saved, verdict: :accept_two("B", "A"))
+  expect tab.texts(css(".alert"))
+    == ["Row 3: “C” isn't a choice for Q1. Put a dash for a spoiled answer."]
+  paste_over(tab, "Trainees' answers", mended.answers_text)
+  tab.click("Save and recount")
+  expect results(tab) == both_on_hold
 }
