@@ -44,7 +44,8 @@ The two sheets look like this. Wording, the lettered columns and Class are optio
 - **A dash or "N/A" under a choice's letter is read as an empty cell.** That's -, – or — alone, or
   N/A in any capitals. Such a choice isn't offered or charted, and a key or a trainee that names it
   is refused. For a real choice, write "Minus" or "Not applicable". Any other filler, such as
-  "None", is still a choice, so accepting the two real ones beside it may pass everyone.
+  "None", is still a choice, so accepting the two real ones beside it may pass everyone. A question
+  with only dashes or N/A is unworded.
 - **No choice's wording may be another's letter,** as when choice A is the fire class "B". Such a
   key is refused. Reword the choice in both sheets, such as "Class B".
 - **A row of the key has one number.** If two of its cells under #, Number, Id, Q and Question are
@@ -68,7 +69,8 @@ The two sheets look like this. Wording, the lettered columns and Class are optio
   many choices any other unworded question has, so accepting A and B, or 1 and 0, counts as usual.
 - **An old verdict that names the letter of a dash or N/A stands,** until it's replaced or taken
   back. Nobody can have given that answer, so a key that was changed to it leaves everyone wrong.
-  The letter isn't offered again.
+  The letter isn't offered again. If it was accepted along with the only real choice, the question
+  is withdrawn.
 - **An unworded question's key can be changed to what nobody chose:** A to H for letters, 1 to 9 for
   digits, and the opposite of true, false, yes or no. If the key and every answer are just F, both T
   and the letters are on offer. "Accept two answers" offers only what someone chose or the key or

@@ -1,4 +1,5 @@
 // A dash or N/A under a choice's letter is read as an empty cell.
+import ../rules/fixtures { verdicts_of }
 import ../rules/marking { mark }
 import ./pasted { Pasted }
 
@@ -31,4 +32,14 @@ test "any other filler is still a choice" {
   filler = each("None", "Not applicable", "NA", "N/A here", "--", "-5")
   expect results("{headings}\n1,B,Gas,yes,Reset it?,True,{filler}", "Name,1\nAna,{filler}\nBen,A")
     == "Ana Pass, Ben Fail"
+}
+
+test "both choices that were accepted earlier stay withdrawn, though one of them was a dash" {
+  quiz = Pasted {
+    key_text: "{headings}\n1,A,Batteries,yes,Which lead comes off first?,+,-",
+    answers_text: "Name,1\nAna,-\nBen,+",
+  }.read_quiz()
+
+  verdicts = verdicts_of([("Q1", each(:accept_two("A", "B"), :accept_two("B", "A")))])
+  expect quiz.trainees.map(one => mark(quiz, verdicts, one).outcome) == [:on_hold, :on_hold]
 }

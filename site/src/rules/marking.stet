@@ -38,10 +38,8 @@ spec fn are_only_choices(question: Question, one: Text, other: Text) -> Bool {
     return (one == "T" and other == "F") or (one == "Y" and other == "N")
   }
 
-  question.options.size == 2
-    and question.options[0].choice == one
-    and question.options[1].choice == other
-    and one != other
+  one != other
+    and not any option in question.options { option.choice != one and option.choice != other }
 }
 
 pub spec fn is_right(verdicts: Verdicts, question: Question, answer: Text?) -> Bool {

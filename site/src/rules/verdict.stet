@@ -12,10 +12,9 @@ pub type Verdicts = Map<Text, Verdict>
 pub fn Verdict.withdraws(self, question: Question) -> Bool {
   :accept_two(first, second) = self else return self is :withdraw
   if not question.is_worded() { return opposite(first) == some(second) }
-  [one, other] = question.options else return false
-  first != second
-    and ((first == one.choice and second == other.choice)
-      or (first == other.choice and second == one.choice))
+
+  // There may be just one choice, if the other was a dash when an old verdict accepted both.
+  first != second and question.options.all(it => it.choice == first or it.choice == second)
 }
 
 table opposite(choice: Str) -> Text? {
