@@ -1,3 +1,5 @@
+import ../reading/pasted { Pasted }
+import ./explaining { headline }
 import ./fixtures { small_quiz, trainee }
 import ./quiz { Trainee }
 
@@ -76,4 +78,39 @@ test "a fall that's beyond luck still has to be 30 points" {
 test "a chi-squared of 6.67 is beyond luck, and one of 6.60 isn't" {
   expect drop_in([class_of(5, 5), class_of(5, 1)]) is not none
   expect drop_in([class_of(11, 9), class_of(11, 3)]) is none
+}
+
+// What the queue says of a quiz with one question, given how many in each week's eight put B.
+fn queued_as(misses: [Int]) -> List<Text> {
+  var answers_text = "Name,Class,1"
+  for week, missed in misses {
+    for seat in 0..8 {
+      answers_text.add("\nTrainee {seat},Week {week + 1},{if seat < missed { "B" } else { "A" }}")
+    }
+  }
+
+  key_text = "Question,Answer,Topic,Must know\n1,A,PPE,no"
+  quiz = Pasted { key_text, answers_text }.read_quiz()
+  examine(quiz)[0].signs.map(sign => headline(sign, quiz))
+}
+
+test "among more than eight classes, one old class has to fall further" {
+  expect queued_as([0, 0, 5, 0, 0, 0, 0, 0, 0]).is_empty()
+  expect queued_as([0, 0, 6, 0, 0, 0, 0, 0, 0]) == ["Harder in Week 3"]
+  expect queued_as([0, 0, 5, 0, 0, 0, 0, 0]) == ["Harder in Week 3"]
+}
+
+test "among more than eight classes, the newest one or a lasting fall is judged as among few" {
+  expect queued_as([1, 1, 1, 1, 1, 1, 1, 1, 4]) == ["Harder in Week 9"]
+  expect queued_as([1, 1, 1, 1, 1, 1, 1, 4, 3]) == ["Harder since Week 8"]
+}
+
+test "an old class's fall that could be luck doesn't hide a smaller one in the newest" {
+  expect queued_as([0, 0, 5, 0, 1, 1, 1, 0, 4]) == ["Harder in Week 9"]
+}
+
+test "for one old class among nine, a chi-squared of 15.03 is beyond luck, and one of 15 isn't" {
+  later: List<Str> = List.filled(7, "AAAAAAAA")
+  expect drop_in(["AAAAAAAAAAAA", "ABBBBBB"] + later) is not none
+  expect drop_in(["AAAAAAAA", "BBBBBBB"] + later) is none
 }
