@@ -41,7 +41,11 @@ fn modeled_drop(quiz: Quiz, at: Int) -> Drop? {
       after =
         chose(quiz.trainees.filter(one => quiz.classes[first..last + 1].has(one.class)), at, keyed)
       if before.whole < 4 or after.whole < 4 { continue }
-      if points_ahead(before, after) >= 30.0 and chi_squared(before, after) > 6.63 {
+      is_one_old_class = first == last and quiz.classes.last() != quiz.classes[first]
+
+      // Whole numbers can give just 15, which rounding mustn't take over it.
+      needed = if quiz.classes.size > 8 and is_one_old_class { 15.000000001 } else { 6.63 }
+      if points_ahead(before, after) >= 30.0 and chi_squared(before, after) > needed {
         drops.push(Drop { first, last, before, after })
       }
     }
@@ -96,10 +100,10 @@ fn modeled_queue(quiz: Quiz) -> List<Finding> {
   urgent + routine + sound
 }
 
-// Up to five classes, each of which finds each question easy or hard in its own way.
+// Up to twelve classes, each of which finds each question easy or hard in its own way.
 fn drawn_quiz(seed: u32) -> Quiz {
   var rng = random.new(seed), trainees = List<Trainee>()
-  for class in 0..1 + rng.below(5) {
+  for class in 0..1 + rng.below(12) {
     miss_percents = List.filled_by(10, _ => [0, 15, 30, 70][rng.below(4)])
     for _ in 0..1 + rng.below(14) {
       answers = miss_percents.map(percent => {
@@ -133,4 +137,21 @@ test "the drawn quizzes have every kind of sign, and sound questions too" {
   expect signs.any(sign => sign is :strong_miss(_)) and signs.any(sign => sign is :backwards(_, _))
   expect signs.any(sign => sign is :got_harder(drop) and drop.first < drop.last)
   expect findings.any(finding => finding.signs.is_empty())
+}
+
+// The harm to rule out is a queue that's mostly noise. This doesn't go by the rules at all.
+test "luck queues under one sound question in eight, after a month, a quarter or a year of classes" {
+  set_time_limit(120s)
+  weeks = each(4, 13, 52)
+  var rng = random.new(1), queued = 0
+  for _ in 0..20 {
+    trainees = List.filled_by(weeks * 8, seat => {
+      answers = List.filled_by(10, _ => Text(if rng.below(10) == 0 { "B" } else { "A" }))
+      trainee("Someone", answers.join(""), "Week {seat / 8}")
+    })
+
+    queued += examine(small_quiz(trainees)).count(finding => finding.is_suspect())
+  }
+
+  expect queued < 200 / 8
 }

@@ -69,23 +69,31 @@ spec fn has_got_harder(classes: [Group], question: Question) -> Bool {
 spec fn falls_at(classes: [Group], question: Question, first: Int) -> Bool {
   if not 1 <= first < classes.size { return false }
   before = right_in(classes[..first], question)
-  is_real_fall(before, right_in(classes[first..first + 1], question))
-    or is_real_fall(before, right_in(classes[first..classes.size], question))
+  is_real_fall(before, right_in(classes[first..first + 1], question), first, classes.size)
+    or is_real_fall(
+      before,
+      right_in(classes[first..classes.size], question),
+      classes.size - 1,
+      classes.size,
+    )
 }
 
 spec fn is_true_drop(drop: Drop, classes: [Group], question: Question) -> Bool {
   1 <= drop.first <= drop.last < classes.size
+    and (drop.last == drop.first or drop.last == classes.size - 1)
     and drop.before == right_in(classes[..drop.first], question)
     and drop.after == right_in(classes[drop.first..drop.last + 1], question)
-    and is_real_fall(drop.before, drop.after)
+    and is_real_fall(drop.before, drop.after, drop.last, classes.size)
 }
 
-spec fn is_real_fall(before: Share, after: Share) -> Bool {
+// `after` ends with the class at `last`, out of so many `classes`.
+spec fn is_real_fall(before: Share, after: Share, last: Int, classes: Int) -> Bool {
   before.whole >= 4
     and after.whole >= 4
     and 100 * (before.part * after.whole - after.part * before.whole)
       >= 30 * after.whole * before.whole
     and after.contrast(before) > 6.63
+    and if classes > 8 and last != classes - 1 { after.contrast(before) > 15.0 }
 }
 
 spec fn is_on_must_know(quiz: Quiz, at: Int) -> Bool {
