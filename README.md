@@ -290,7 +290,8 @@ right, and that it isn't asked without cause.
 
 Slow models test the rest: just where one strength group ends and the next begins, the formula for
 chi-squared, the reasons that are shown for a suspect, and the suggested answer. That each trainee's
-class is in the quiz's list is checked at run time.
+class is in the quiz's list is checked at run time. How often luck queues a sound question is only
+tested.
 
 ### The page
 
@@ -319,10 +320,12 @@ that they're few. A question is suspect if any of these holds:
 - Two or more of the strongest missed it, and the weakest group did at least 25 points better.
 - Right answers fell by at least 30 points in one class, or from one class on, compared with all
   the earlier classes, and that's unlikely to be luck (a chi-squared over 6.63). Classes are in the
-  order that they appear, unless you drag them.
+  order that they appear, unless you drag them. With more than eight classes, a fall in just one
+  class that isn't the newest needs a chi-squared over 15.
 
 These are leads. They can't tell a bad question from a gap in the training, so the page never picks
-a verdict.
+a verdict. Luck can still queue a sound question. With 52 classes of eight, it queues one or two of
+20 questions that are each answered rightly 90% of the time.
 
 ## Other things you might notice
 

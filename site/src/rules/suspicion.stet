@@ -11,6 +11,11 @@ const drop_points = 30
 // Luck gives this chi-squared one time in a hundred. It's strict since every class is tried.
 const unlikely_contrast = 6.63
 
+// Among more classes than this, luck often gives one of them that much. So one old class needs what
+// luck gives about one time in ten thousand.
+const few_classes = 8
+const rare_contrast = 15.0
+
 // The share of right answers before the class `first`, and from there to the class `last`.
 pub data Drop { first: Int, last: Int, before: Share, after: Share }
 
@@ -188,6 +193,8 @@ fn sharpest_drop(classes: [Group], question: Question) -> Drop? {
       (before, after) =
         (right_in(classes[..first], question), right_in(classes[first..last + 1], question))
       if min(before.whole, after.whole) < smallest_group { continue }
+      is_old_among_many = classes.size > few_classes and last < classes.size - 1
+      if is_old_among_many and after.contrast(before) <= rare_contrast { continue }
       if after.trails(before, drop_points) and after.contrast(before) > highest {
         sharpest = Drop { first, last, before, after }
         highest = after.contrast(before)
