@@ -8,14 +8,6 @@ tried in Chromium.
     stet run --watch    # serves it at http://127.0.0.1:8080
     stet release        # proves, tests and writes the site to site/dist
 
-## An open question
-
-**Should "Give everyone the mark" excuse a wrong answer on a must-know topic?** Today it doesn't.
-SPEC.md says that nobody passes with such a topic answered wrongly, whatever their total, and the
-ticket for this verdict speaks only of scores. So everyone gets the mark, but whoever didn't give
-the key's answer still misses the topic, and can fail with 100%. To stop a must-know question
-counting against anyone, withdraw it.
-
 ## Using it
 
 1. **Quiz.** Paste the key and the answers from a spreadsheet, open CSV files, or try the sample.
@@ -81,8 +73,9 @@ The two sheets look like this. Wording, the lettered columns and Class are optio
   score, whatever they put, even a blank. Someone who was right gets no second mark. It's recorded
   as "Mark given to everyone". Marked answers show what each person put, with "Mark given".
 - **A mark that's given doesn't show that anyone knows a must-know topic.** The topic is still
-  judged by the key's answer, just as if the question were kept. The card says so beforehand, and so
-  do the marked answers of anyone who missed it.
+  judged by the key's answer, just as if the question were kept, so someone can fail with 100%. The
+  card says so beforehand, and so do the marked answers of anyone who missed it. To stop a must-know
+  question counting against anyone, withdraw it.
 - **A question has one verdict at a time.** Taking it back leaves none, even if it replaced another.
 - **A verdict covers all classes,** including any that are added later. Once a question has been
   rewritten, start a new quiz.

@@ -1,5 +1,9 @@
 # Reviews
 
+Bugs 1, 2, 4 and 5 below have been fixed, and bug 3 hasn't. The owner has settled the questions:
+"got harder" is stricter among many classes, a choice can't be worded as a dash, and the rest stay
+as the page works. README.md says what holds today.
+
 ## 2027-01-08, of 0a0fc5f
 
 I drove the built page in Chromium: odd sheets and files, giving, replacing and taking back
