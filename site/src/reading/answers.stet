@@ -22,6 +22,8 @@ pub fn read_answers(text: Str, questions: [Question]) -> Answers {
       and are_told_apart(result.trainees)
   }
 
+  claim if succeeds { result.styles.size == questions.size }
+
   answers_in(read_sheet(text), questions)
 }
 
@@ -84,6 +86,7 @@ spec fn is_answer_in(answer: Text?, cell: Text, question: Question) -> Bool {
 fn answers_in(sheet: Sheet, questions: [Question]) -> Answers {
   claim if succeeds { are_trainees_of(result.trainees, sheet, questions) }
   claim if succeeds { are_told_apart(result.trainees) }
+  claim if succeeds { result.styles.size == questions.size }
 
   sheet.refuse_cells_beyond_headings()
   name_column = sheet.needed_column(name_headings)
@@ -139,6 +142,7 @@ fn answers_in(sheet: Sheet, questions: [Question]) -> Answers {
 
   var styles = List<List<Style>>()
   for at, question in questions {
+    invariant styles.size == at
     invariant every done in 0..at { has_one_style(sheet, rows, questions[done]) }
 
     styles.push(shared_styles(question, rows, columns[at]))

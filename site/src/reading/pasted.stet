@@ -135,6 +135,7 @@ pub proof fn accepting_both_choices_passes_nobody(
 
   require choices.size == 2
   require verdicts.get(question.id) is some(:accept_two(first, second))
+    and first != second
     and every one in choices { one.choice == first or one.choice == second }
 
   claim not still_counts(verdicts, question)
@@ -142,4 +143,8 @@ pub proof fn accepting_both_choices_passes_nobody(
       and every other in quiz.questions { other.topic != question.topic or other == question } {
     mark(quiz, verdicts, trainee).outcome != :passed
   }
+
+  prove read_key(pasted.key_text).questions[at].options == choices
+  prove question.options == choices
+  prove choices[0].wording != ""
 }

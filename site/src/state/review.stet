@@ -47,6 +47,7 @@ pub fn Review.verdicts(self) -> Verdicts {
 }
 
 fn Review.snapshot(self) -> Snapshot {
+  claim never panics
   claim result.records == @records
   claim if quiz_of(@original) is some(quiz) {
     result.results == corrected(quiz, @verdicts())
