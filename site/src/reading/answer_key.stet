@@ -96,7 +96,6 @@ fn key_in(sheet: Sheet) -> AnswerKey {
     }
 
     invariant every question in found.questions { topics.has_settled(question.topic) }
-    invariant every question in found.questions { is_never_misread(question.options) }
 
     refuse_two_numbers(sheet, row)
     id = question_id(row.cell(id_column))

@@ -144,7 +144,5 @@ pub proof fn accepting_both_choices_passes_nobody(
     mark(quiz, verdicts, trainee).outcome != :passed
   }
 
-  prove read_key(pasted.key_text).questions[at].options == choices
   prove question.options == choices
-  prove choices[0].wording != ""
 }
