@@ -29,15 +29,16 @@ The two sheets look like this. Wording, the lettered columns and Class are optio
 
 - **Each row has just as many cells as its sheet's row of headings,** counting blank ones. Otherwise
   the sheet is refused, naming the row. Look for a comma in a cell that has no quotes, a stray quote
-  or ditto mark, or blank cells left off the end. Empty lines are skipped. A row that both loses a
-  cell and gains one can still go unnoticed, and can pass the wrong person.
+  or ditto mark, or blank cells left off the end. Empty lines are skipped, as are rows with only
+  blank cells. A row that both loses a cell and gains one can still go unnoticed, and can pass the
+  wrong person.
 - **A blank under Must know means no.** The form lists the topics that aren't must-know as well as
   those that are. That's the only sign of a misspelled topic.
 - **A dash or "N/A" under a choice's letter is read as an empty cell.** That's -, – or — alone, or
   N/A in any capitals. Such a choice isn't offered or charted, and a key or a trainee that names it
   is refused. For a real choice, write "Minus" or "Not applicable". Any other filler, such as
   "None", is still a choice, so accepting the two real ones beside it may pass everyone. A question
-  with only dashes or N/A is unworded.
+  with only dashes or N/A is unworded, even for a verdict that's already recorded.
 - **No choice's wording may be another's letter,** as when choice A is the fire class "B". Such a
   key is refused. Reword the choice in both sheets, such as "Class B".
 - **A row of the key has one number.** If two of its cells under #, Number, Id, Q and Question are
@@ -317,8 +318,8 @@ that they're few. A question is suspect if any of these holds:
   class that isn't the newest needs a chi-squared over 15.
 
 These are leads. They can't tell a bad question from a gap in the training, so the page never picks
-a verdict. Luck can still queue a sound question. With 52 classes of eight, it queues one or two of
-20 questions that are each answered rightly 90% of the time.
+a verdict. Luck can still queue a sound question. With 52 classes of eight, it typically queues one
+or two of 20 questions that are each answered rightly 90% of the time.
 
 ## Other things you might notice
 
