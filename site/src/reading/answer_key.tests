@@ -1,10 +1,6 @@
-const headings = "Question,Answer,Topic,Must know\n"
-const what_to_look_for = "Look for a comma or a stray quote, or blank cells left off the end."
+import ./helpers { key_headings, problem_with, uneven }
 
-fn problem_with(text: Str) -> Text {
-  _ = read_key(text) catch problem { return problem.message }
-  "none"
-}
+const headings = "{key_headings}\n"
 
 test "a key is read from a spreadsheet's cells, with its columns in any order" {
   found = read_key(
@@ -34,8 +30,7 @@ test "a hyphen or an invisible character doesn't take a question out of its topi
 test "a ditto mark isn't taken for a new topic" {
   expect problem_with(headings + "1,A,Gas,yes\n2,A," + each(`",",`, `"""",`, "”,"))
     == "Row 3: Q2 has a ditto mark for its topic. Write it out in full."
-  expect problem_with(headings + "1,A,Gas,yes\n2,A," + `","`)
-    == "Row 3: it has 3 cells, but needs 4, counting blank ones. {what_to_look_for}"
+  expect problem_with(headings + "1,A,Gas,yes\n2,A," + `","`) == uneven(3, 3, 4)
 }
 
 test "a key is refused whichever ditto marks stand for its topic" {
@@ -56,8 +51,7 @@ test "each mistake in a key is explained, with its row" {
     == "Row 2: “Must know” has to be yes, no or blank."
   expect problem_with(headings + "1,,Gas,yes")
     == "Row 2: the answer to Q1 has to be one of its choices, such as A."
-  expect problem_with(headings + "1,A,Gas,no,yes")
-    == "Row 2: it has 5 cells, but needs 4, counting blank ones. {what_to_look_for}"
+  expect problem_with(headings + "1,A,Gas,no,yes") == uneven(2, 5, 4)
   expect problem_with(headings.replace("\n", ",\n") + "1,A,Gas,no,yes")
     == "Row 2: it has more cells than there are headings."
   expect problem_with(headings + "1,A,\"Gas,yes") == "Line 2 can't be read: a quote isn't closed."
@@ -85,8 +79,7 @@ test "a semicolon in each row isn't the separator unless it splits the headings"
 }
 
 test "a missing comma doesn't switch off must-know" {
-  expect problem_with(headings + "1,A,Gas yes\n2,A,PPE,no")
-    == "Row 2: it has 3 cells, but needs 4, counting blank ones. {what_to_look_for}"
+  expect problem_with(headings + "1,A,Gas yes\n2,A,PPE,no") == uneven(2, 3, 4)
 }
 
 fn problem_with_choices(row: Str) -> Text {

@@ -1,29 +1,9 @@
 // A comma or a quote in the wrong place moves a key's cells under the wrong headings.
-import ../rules/marking { mark }
 import ./answer_key { read_key }
-import ./pasted { Pasted }
+import ./helpers { problem_with, results, uneven }
 
 const headings = "Question,Answer,Topic,Must know,Wording,A,B,C,D"
 const alarm_answers = "Name,1\nAna,False\nBen,True"
-
-fn problem_with(key_text: Str) -> Text {
-  _ = read_key(key_text) catch problem { return problem.message }
-  "none"
-}
-
-fn uneven(row: Int, cells: Int, needed: Int) -> Text {
-  "Row {row}: it has {cells} cells, but needs {needed}, counting blank ones. "
-    + "Look for a comma or a stray quote, or blank cells left off the end."
-}
-
-// Each person's result, with the must-know topics that they missed.
-fn results(key_text: Str, answers_text: Str) -> List<Text> {
-  quiz = Pasted { key_text, answers_text }.read_quiz()
-  quiz.trainees.map(one => {
-    marks = mark(quiz, Map(), one)
-    ([one.name, Text(marks.outcome.label)] + marks.missed).join(" ")
-  })
-}
 
 test "a key is refused if a wording has a comma and no quotes" {
   key_text = "{headings}\n1,B,Gas,yes,If your alarm sounds, keep working,True,False"

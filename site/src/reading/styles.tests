@@ -1,26 +1,17 @@
 // An unworded question's key and answers have to be all of one style.
-import ../rules/marking { mark }
-import ./pasted { Pasted }
-
-const headings = "Question,Answer,Topic,Must know"
-
-fn problem_with(key_rows: Str, answers_text: Str) -> Text {
-  pasted = Pasted { key_text: "{headings}\n{key_rows}", answers_text }
-  _ = pasted.read_quiz() catch problem { return problem.message }
-  "none"
-}
+import ./helpers { key_headings, problem_with, results }
 
 test "a second row of headings under another name doesn't become a trainee who failed" {
-  expect problem_with("1,A,Gas,yes\n2,B,PPE,no", "Name,1,2\nAna,A,B\nStudent,2,1\nBen,A,B")
-    == "Row 3: “2” doesn't fit Q1, whose key and answers so far are letters."
+  expect problem_with(
+    "{key_headings}\n1,A,Gas,yes\n2,B,PPE,no",
+    "Name,1,2\nAna,A,B\nStudent,2,1\nBen,A,B",
+  ) == "Row 3: “2” doesn't fit Q1, whose key and answers so far are letters."
 }
 
 test "Yes isn't marked wrong against True, and T is right" {
-  expect problem_with("1,True,Gas,yes", "Name,1\nAna,Yes")
+  expect problem_with("{key_headings}\n1,True,Gas,yes", "Name,1\nAna,Yes")
     == "Row 2: “Yes” doesn't fit Q1, whose key and answers so far are true or false."
-  quiz =
-    Pasted { key_text: "{headings}\n1,True,Gas,yes", answers_text: "Name,1\nAna,T" }.read_quiz()
-  expect mark(quiz, Map(), quiz.trainees[0]).outcome == :passed
+  expect results("{key_headings}\n1,True,Gas,yes", "Name,1\nAna,T") == ["Ana Pass"]
 }
 
 const families: List<List<Text>> = [
@@ -39,7 +30,8 @@ test "any key and two answers are refused just if they mix styles, at the first 
   for keyed in spellings {
     for first in spellings + ["", "-"] {
       for second in spellings + ["", "-"] {
-        problem = problem_with("1,{keyed},Gas,yes", "Name,1\nAna,{first}\nBen,{second}")
+        problem =
+          problem_with("{key_headings}\n1,{keyed},Gas,yes", "Name,1\nAna,{first}\nBen,{second}")
         if are_one_family([keyed, first, second]) {
           expect problem == "none"
         } else {

@@ -1,37 +1,32 @@
 // A dash or N/A under a choice's letter is read as an empty cell.
 import ../rules/fixtures { verdicts_of }
 import ../rules/marking { mark }
+import ./helpers { problem_with, results }
 import ./pasted { Pasted }
 
 const headings = "Question,Answer,Topic,Must know,Wording,A,B"
-
-// Each person's result, or else why the sheets are refused.
-fn results(key_text: Str, answers_text: Str) -> Text {
-  quiz = Pasted { key_text, answers_text }.read_quiz() catch problem { return problem.message }
-  quiz.trainees.map(one => "{one.name} {mark(quiz, Map(), one).outcome.label}").join(", ")
-}
 
 const not_a_choice = "Row 2: the answer to Q1 has to be one of its choices, such as A."
 
 test "a key can't name a choice that's a dash, but one may be worded Minus" {
   row = "1,B,Batteries,yes,Which lead comes off first?"
-  expect results("{headings}\n{row},+,-", "Name,1\nAna,-\nBen,+") == not_a_choice
+  expect problem_with("{headings}\n{row},+,-", "Name,1\nAna,-\nBen,+") == not_a_choice
   expect results("{headings}\n{row},Plus,Minus", "Name,1\nAna,Minus\nBen,Plus")
-    == "Ana Pass, Ben Fail"
+    == ["Ana Pass", "Ben Fail Batteries"]
 }
 
 test "neither the key nor a trainee can name a choice that's N/A" {
   named = each("C", "N/A")
   key_text = "{headings},C\n1,B,Gas,yes,Reset it?,True,False,N/A"
-  expect results(key_text.replace("1,B", "1,{named}"), "Name,1\nAna,B") == not_a_choice
-  expect results(key_text, "Name,1\nAna,{named}")
+  expect problem_with(key_text.replace("1,B", "1,{named}"), "Name,1\nAna,B") == not_a_choice
+  expect problem_with(key_text, "Name,1\nAna,{named}")
     == "Row 2: “{named}” isn't a choice for Q1. Put a dash for a spoiled answer."
 }
 
 test "any other filler is still a choice" {
   filler = each("None", "Not applicable", "NA", "N/A here", "--", "-5")
   expect results("{headings}\n1,B,Gas,yes,Reset it?,True,{filler}", "Name,1\nAna,{filler}\nBen,A")
-    == "Ana Pass, Ben Fail"
+    == ["Ana Pass", "Ben Fail Gas"]
 }
 
 test "both choices that were accepted earlier stay withdrawn, though one of them was a dash" {
