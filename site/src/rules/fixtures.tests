@@ -33,6 +33,16 @@ pub fn small_quiz(trainees: [Trainee]) -> Quiz {
   Quiz { questions, must_know: ["Gas", "Isolation"], trainees, classes, pass_mark: 60 }
 }
 
+// Low is under the pass mark, Chose B misses Gas, and Slipped misses Isolation.
+pub fn crew() -> Quiz {
+  small_quiz([
+    trainee("Low", "AAABBBBBBB"),
+    trainee("Chose B", "BAAAAAAAAA"),
+    trainee("Perfect", "AAAAAAAAAA"),
+    trainee("Slipped", "ABAAAAAAAA"),
+  ])
+}
+
 pub fn verdicts_of(pairs: [(Text, Verdict)]) -> Verdicts { Map.of(pairs, pair => pair) }
 
 pub fn in_june(day: Int) -> time.Date { time.Date.of(2026, 6, day) else panic("June has that day") }

@@ -1,13 +1,4 @@
-import ./fixtures { small_quiz, trainee, verdicts_of }
-
-fn crew() -> Quiz {
-  small_quiz([
-    trainee("Low", "AAABBBBBBB"),
-    trainee("Chose B", "BAAAAAAAAA"),
-    trainee("Perfect", "AAAAAAAAAA"),
-    trainee("Slipped", "ABAAAAAAAA"),
-  ])
-}
+import ./fixtures { crew, verdicts_of }
 
 test "a new key moves a pass from one trainee to another" {
   results = corrected(crew(), verdicts_of([("Q1", :rekey("B"))]))

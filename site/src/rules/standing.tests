@@ -1,15 +1,6 @@
-import ./fixtures { recorded, small_quiz, trainee, verdicts_of }
+import ./fixtures { crew, recorded, verdicts_of }
 import ./recount { corrected }
 import ./verdict { Verdict }
-
-fn crew() -> Quiz {
-  small_quiz([
-    trainee("Low", "AAABBBBBBB"),
-    trainee("Chose B", "BAAAAAAAAA"),
-    trainee("Perfect", "AAAAAAAAAA"),
-    trainee("Slipped", "ABAAAAAAAA"),
-  ])
-}
 
 fn progress_with(verdicts: [(Text, Verdict)], records: [Record]) -> List<Progress> {
   progress_of(crew(), corrected(crew(), verdicts_of(verdicts)), records)

@@ -1,7 +1,7 @@
 import test_tabs { css, open_tab, role }
 import ./steps {
   decide, key_headings, key_text, open_crew, open_question, open_quiz, open_sample, open_small_quiz,
-  owing, paste_over, record_percent, record_topic, rows_in,
+  owing, paste_over, record_percent, record_topic, rows_in, save_with,
 }
 
 with test_tabs
@@ -113,9 +113,7 @@ test "two tabs that decide different questions keep each other's verdicts" {
 test "a changed key still counts for a class in which nobody chose it" {
   tab = open_small_quiz()
   decide(tab, "Change the key")
-  tab.click("Quiz")
-  paste_over(tab, "Trainees' answers", "Name,Class,1,2,3,4,5\nGus,July,A,A,A,A,A")
-  tab.click("Save and recount")
+  save_with(tab, "Trainees' answers", "Name,Class,1,2,3,4,5\nGus,July,A,A,A,A,A")
   tab.click("Save anyway")
   tab.click("Reassess")
   expect rows_in(tab, ".urgent") == ["Gus | July | Fail 80% | Missed Gas | Gas"]

@@ -1,7 +1,7 @@
 import test_tabs { role }
 import ./steps {
-  crew_answers, decide, lines_of, open_crew, open_question, open_small_quiz, paste_over,
-  record_percent, tick, today, yesterday,
+  crew_answers, decide, lines_of, open_crew, open_question, open_small_quiz, record_percent,
+  save_with, tick, today, yesterday,
 }
 
 test "the downloads hold the corrected results, and can't run a formula" with test_tabs {
@@ -57,9 +57,8 @@ test "those recorded together are in the answers' order, spelled as they are now
   tab.click(role(:radio, "Not yet competent"))
   tab.type("Note (optional)", "=1+1")
   tab.click("Record")
-  tab.click("Quiz")
-  paste_over(tab, "Trainees' answers", crew_answers.replace("Cy", "CY"))
-  for step in ["Save and recount", "Results"] { tab.click(step) }
+  save_with(tab, "Trainees' answers", crew_answers.replace("Cy", "CY"))
+  tab.click("Results")
   expect lines_of(tab, "Reassessments")[1..] == [
     "Ben,Everyone,Gas,Not yet competent,{today},Shift trainer,'=1+1",
     "CY,Everyone,Gas,Not yet competent,{today},Shift trainer,'=1+1",

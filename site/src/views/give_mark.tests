@@ -1,7 +1,8 @@
 // Giving everyone the mark for a question.
 import test_tabs { BrowserTab, css, role }
 import ./steps {
-  decide, lines_of, open_question, open_quiz, owing, paste_over, record_percent, rows_in,
+  decide, lines_of, open_question, open_quiz, owing, paste_over, record_percent, results, rows_in,
+  save_with,
 }
 
 with test_tabs
@@ -37,15 +38,6 @@ fn take_back(tab: BrowserTab, id: Str) {
   tab.click("Take it back")
 }
 
-// Each person's name, result, standing and score.
-fn results(tab: BrowserTab) -> List<Text> {
-  tab.click("Results")
-  rows_in(tab, ".everyone").map(row => {
-    cells = row.split_text(" | ").list()
-    "{cells[0]}: {cells[3]}, {cells[4]}, {cells[5]}"
-  })
-}
-
 test "its card and its column come after withdrawing, and preview it in the same way" {
   set_time_limit(120s)
   tab = open_quiz(key_text, answers_text)
@@ -78,11 +70,11 @@ test "it's recorded with its reason, outlasts a reload and reaches the downloads
   tab.type("Reason", "Two readings")
   decide(tab, "Give everyone the mark")
   expect results(tab) == [
-    "Ana: Pass, Passed, 5 of 5 · 100%",
-    "Ben: Pass, Passed, 4 of 5 · 80%",
-    "Cy: Pass, Passed, 4 of 5 · 80%",
-    "Di: Pass, Passed, 4 of 5 · 80%",
-    "Ed: Fail, Due, 3 of 5 · 60%",
+    "Ana | Everyone | Pass, 5 of 5 | Pass | Passed | 5 of 5 · 100% | No change | ",
+    "Ben | Everyone | Pass, 4 of 5 | Pass | Passed | 4 of 5 · 80% | No change | ",
+    "Cy | Everyone | Fail, 3 of 5 | Pass | Passed | 4 of 5 · 80% | Gained a pass | ",
+    "Di | Everyone | Fail, 3 of 5 | Pass | Passed | 4 of 5 · 80% | Gained a pass | ",
+    "Ed | Everyone | Fail, 2 of 5 | Fail | Due | 3 of 5 · 60% | No change | Under the pass mark",
   ]
   expect tab.texts(css(".decisions li")) == ["Q5 · Signs Mark given to everyone Two readings"]
   expect owing(tab) == ["Ed: The whole quiz"]
@@ -107,11 +99,11 @@ test "it adds up with a withdrawal of another question" {
   open_question(tab, "Q2")
   decide(tab, "Withdraw it")
   expect results(tab) == [
-    "Ana: Pass, Passed, 4 of 4 · 100%",
-    "Ben: Pass, Passed, 4 of 4 · 100%",
-    "Cy: Pass, Passed, 4 of 4 · 100%",
-    "Di: Fail, Due, 3 of 4 · 75%",
-    "Ed: Fail, Due, 3 of 4 · 75%",
+    "Ana | Everyone | Pass, 5 of 5 | Pass | Passed | 4 of 4 · 100% | No change | ",
+    "Ben | Everyone | Pass, 4 of 5 | Pass | Passed | 4 of 4 · 100% | No change | ",
+    "Cy | Everyone | Fail, 3 of 5 | Pass | Passed | 4 of 4 · 100% | Gained a pass | ",
+    "Di | Everyone | Fail, 3 of 5 | Fail | Due | 3 of 4 · 75% | No change | Under the pass mark",
+    "Ed | Everyone | Fail, 2 of 5 | Fail | Due | 3 of 4 · 75% | No change | Under the pass mark",
   ]
 }
 
@@ -119,18 +111,18 @@ test "it covers someone who's added later, and goes if the question's answer cha
   set_time_limit(120s)
   tab = open_quiz(key_text, answers_text)
   give_mark(tab, "Q5")
-  tab.click("Quiz")
-  paste_over(tab, "Trainees' answers", answers_text + "\nFlo,A,A,A,B,B")
-  tab.click("Save and recount")
+  save_with(tab, "Trainees' answers", answers_text + "\nFlo,A,A,A,B,B")
   expect tab.count(css("dialog")) == 0
-  expect results(tab).last() == "Flo: Pass, Passed, 4 of 5 · 80%"
+  expect results(tab).last()
+    == "Flo | Everyone | Fail, 3 of 5 | Pass | Passed | 4 of 5 · 80% | Gained a pass | "
   tab.click("Quiz")
   paste_over(tab, "Answer key", key_text.replace("5,A", "5,B"))
   expect tab.is_visible("Saving will drop your verdicts on questions that have changed: Q5")
   tab.click("Save and recount")
   expect tab.count(css("dialog")) == 1
   tab.click("Save anyway")
-  expect results(tab)[0] == "Ana: Pass, Passed, 4 of 5 · 80%"
+  expect results(tab)[0]
+    == "Ana | Everyone | Pass, 4 of 5 | Pass | Passed | 4 of 5 · 80% | No change | "
   expect tab.count(css(".decisions li")) == 0
 }
 
@@ -153,7 +145,10 @@ test "marked answers show what was put, and that the mark was given until it's t
 
   take_back(tab, "Q5")
   expect results(tab) == original
-  expect original[2..4] == ["Cy: Fail, Due, 3 of 5 · 60%", "Di: Fail, Due, 3 of 5 · 60%"]
+  expect original[2..4] == [
+    "Cy | Everyone | Fail, 3 of 5 | Fail | Due | 3 of 5 · 60% | No change | Under the pass mark",
+    "Di | Everyone | Fail, 3 of 5 | Fail | Due | 3 of 5 · 60% | No change | Under the pass mark",
+  ]
   expect marked(tab, "Ana", 5) == "A Q5 · Signs Right"
 }
 
@@ -167,9 +162,9 @@ test "a must-know topic is still missed, which the card and the marked answers b
     == ["1 pass 2 fail", "Gas is must-know, so anyone who didn't put A still fails."]
   give_mark(tab, "Q1")
   expect results(tab) == [
-    "Ana: Pass, Passed, 4 of 5 · 80%",
-    "Ben: Fail, Due, 5 of 5 · 100%",
-    "Cy: Fail, Due, 4 of 5 · 80%",
+    "Ana | Everyone | Pass, 4 of 5 | Pass | Passed | 4 of 5 · 80% | No change | ",
+    "Ben | Everyone | Fail, 4 of 5 | Fail | Due | 5 of 5 · 100% | No change | Missed Gas",
+    "Cy | Everyone | Fail, 3 of 5 | Fail | Due | 4 of 5 · 80% | No change | Missed Gas",
   ]
   expect tab.texts(css(".topics li")) == ["Gas 2 missed it"]
   expect owing(tab) == ["Ben: Gas", "Cy: Gas"]
@@ -192,9 +187,11 @@ test "someone who was cleared passes with the mark, and is cleared again without
   expect subjects(tab) == ["Gas (0)", "The whole quiz (2)"]
   expect lines_of(tab, "Reassessments")[1].starts_with("Cy,Everyone,The whole quiz,85%,")
   cleared = results(tab)
-  expect cleared[2] == "Cy: Fail, Cleared, 3 of 5 · 60%"
+  expect cleared[2]
+    == "Cy | Everyone | Fail, 3 of 5 | Fail | Cleared | 3 of 5 · 60% | No change | Under the pass mark"
   give_mark(tab, "Q5")
-  expect results(tab)[2] == "Cy: Pass, Passed, 4 of 5 · 80%"
+  expect results(tab)[2]
+    == "Cy | Everyone | Fail, 3 of 5 | Pass | Passed | 4 of 5 · 80% | Gained a pass | "
   expect subjects(tab) == ["Gas (0)", "The whole quiz (1)"]
   take_back(tab, "Q5")
   expect results(tab) == cleared

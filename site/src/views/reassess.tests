@@ -1,7 +1,7 @@
 import test_tabs { css }
 import ./steps {
-  decide, open_crew, open_question, open_small_quiz, owing, paste_over, record_percent,
-  record_topic, rows_in,
+  decide, open_crew, open_question, open_small_quiz, owing, record_percent, record_topic, results,
+  rows_in, save_with,
 }
 
 with test_tabs
@@ -35,9 +35,7 @@ test "an untested topic sends everyone for reassessment, even with full marks" {
 
 test "the list says so if it's empty" {
   tab = open_small_quiz()
-  tab.click("Quiz")
-  paste_over(tab, "Trainees' answers", "Name,1,2,3,4,5\nAna,A,A,A,A,A")
-  tab.click("Save and recount")
+  save_with(tab, "Trainees' answers", "Name,1,2,3,4,5\nAna,A,A,A,A,A")
   tab.click("Save anyway")
   tab.click("Reassess")
   expect tab.is_visible("Everyone has passed.")
@@ -53,9 +51,7 @@ test "a record clears someone of an untested topic, which stays untested" {
   record_topic(tab, "Gas", "Ana", "Competent")
   record_percent(tab, "Di", "100")
   expect owing(tab) == ["Ben: Gas", "Cy: The whole quiz, plus Gas", "Di: Gas"]
-  tab.click("Results")
-  expect rows_in(tab, ".everyone")[0]
-    .starts_with("Ana | Everyone | Pass, 6 of 6 | On hold | Cleared")
+  expect results(tab)[0].starts_with("Ana | Everyone | Pass, 6 of 6 | On hold | Cleared")
   expect tab.texts(css(".topics li")) == ["Gas Untested", "Isolation Nobody missed it"]
 }
 
@@ -69,11 +65,9 @@ test "someone who's not yet competent stays on the list, even once a verdict pas
   expect owing(tab) == ["Ben: Gas", "Cy: The whole quiz", "Di: The whole quiz"]
   expect rows_in(tab, ".routine")[0]
     == "Ben | Everyone | Pass 100% | Not yet competent on Gas | Gas"
-  tab.click("Results")
-  expect rows_in(tab, ".everyone")[1].contains("| Pass | Due | 6 of 6")
+  expect results(tab)[1].contains("| Pass | Due | 6 of 6")
   record_topic(tab, "Gas", "Ben", "Competent")
-  tab.click("Results")
-  expect rows_in(tab, ".everyone")[1].contains("| Pass | Passed | 6 of 6")
+  expect results(tab)[1].contains("| Pass | Passed | 6 of 6")
 }
 
 test "someone who has always passed, but is due, is among those to find first" {

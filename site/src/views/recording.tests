@@ -1,6 +1,6 @@
 import test_tabs { BrowserTab, css, open_blank_tab, open_tab, role, wait }
 import ./steps {
-  crew_answers, open_crew, owing, paste_over, pick_subject, record_percent, record_topic, tick,
+  crew_answers, open_crew, owing, pick_subject, record_percent, record_topic, save_with, tick,
   today, yesterday,
 }
 
@@ -106,10 +106,8 @@ test "a half-filled form outlasts another screen and another tab's work, and is 
   tab.click("Results")
   other = open_tab("/")
   record_percent(other, "Cy", "85")
-  other.click("Quiz")
   rows = crew_answers.lines()
-  paste_over(other, "Trainees' answers", [rows[0], rows[4], rows[3], rows[2], rows[1]].join("\n"))
-  other.click("Save and recount")
+  save_with(other, "Trainees' answers", [rows[0], rows[4], rows[3], rows[2], rows[1]].join("\n"))
   tab.click("Reassess")
   expect tab.is_visible("1 of 1 ticked") and tab.value("Percent for Di (Everyone)") == "90"
   tab.click("Record")

@@ -1,7 +1,7 @@
 import test_tabs { css }
 import ./steps {
   decide, open_crew, open_question, open_sample, open_small_quiz, record_percent, record_topic,
-  rows_in,
+  results, rows_in, save_with,
 }
 
 with test_tabs
@@ -11,8 +11,7 @@ test "a new key is carried into each score, result and total" {
   open_question(tab, "Q2")
   tab.type("Reason", "Typo")
   decide(tab, "Change the key")
-  tab.click("Results")
-  expect rows_in(tab, ".everyone") == [
+  expect results(tab) == [
     "Ana | May | Pass, 4 of 5 | Pass | Passed | 5 of 5 · 100% | No change | ",
     "Ben | May | Pass, 4 of 5 | Pass | Passed | 5 of 5 · 100% | No change | ",
     "Cy | May | Fail, 3 of 5 | Fail | Due | 4 of 5 · 80% | No change | Missed Gas",
@@ -26,8 +25,7 @@ test "a new key is carried into each score, result and total" {
 
 test "verdicts don't pile up, and taking the last one back restores the original results" {
   tab = open_small_quiz()
-  tab.click("Results")
-  original = rows_in(tab, ".everyone")
+  original = results(tab)
   tab.click("Questions")
   for verdict in ["Change the key", "Give everyone the mark", "Accept two answers", "Withdraw it"] {
     decide(tab, verdict)
@@ -40,16 +38,13 @@ test "verdicts don't pile up, and taking the last one back restores the original
   expect tab.texts(css(".totals p")) == ["0 pass was 3", "1 on hold was 0", "5 fail was 3"]
   tab.click("Questions")
   tab.click("Take it back")
-  tab.click("Results")
-  expect rows_in(tab, ".everyone") == original
+  expect results(tab) == original
   expect not tab.is_visible("Gas is untested.")
 }
 
 test "a new pass mark is applied to everyone, but doesn't excuse a must-know topic" {
   tab = open_small_quiz()
-  tab.click("Quiz")
-  tab.type("Pass mark (%)", "60")
-  tab.click("Save and recount")
+  save_with(tab, "Pass mark (%)", "60")
   tab.click("Save anyway")
   tab.click("Results")
   expect tab.texts(css(".totals b")) == ["4", "0", "2"]
@@ -108,8 +103,7 @@ test "standings are shown beside the results, counted and filtered by, and chang
   tab = open_crew()
   record_topic(tab, "Gas", "Ben", "Competent")
   record_percent(tab, "Di", "80")
-  tab.click("Results")
-  expect rows_in(tab, ".everyone") == [
+  expect results(tab) == [
     "Ana | Everyone | Pass, 6 of 6 | Pass | Passed | 6 of 6 · 100% | No change | ",
     "Ben | Everyone | Fail, 5 of 6 | Fail | Cleared | 5 of 6 · 83% | No change | Missed Gas",
     "Cy | Everyone | Fail, 3 of 6 | Fail | Due | 3 of 6 · 50% | No change | Under the pass mark; Missed Gas",

@@ -3,8 +3,8 @@
 import json
 import test_tabs { BrowserTab, css, open_tab }
 import ./steps {
-  crew_answers, crew_key, decide, key_headings, open_crew, open_quiz, owing, paste_over,
-  record_percent, tick,
+  crew_answers, crew_key, decide, key_headings, open_crew, open_quiz, owing, record_percent,
+  result_badges, save_with, tick,
 }
 
 with test_tabs
@@ -12,19 +12,8 @@ with test_tabs
 const key_text = "{key_headings}\n1,A,Gas,yes\n2,A,PPE,no"
 const answers_text = "Name,1,2\nAna,A,A\nBen,B,A"
 
-fn save_with(tab: BrowserTab, box: Str, text: Str) {
-  tab.click("Quiz")
-  paste_over(tab, box, text)
-  tab.click("Save and recount")
-}
-
 fn asks(tab: BrowserTab, line: Str) -> Bool {
   tab.texts(css("dialog")).any(question => question.contains(line))
-}
-
-fn outcomes(tab: BrowserTab) -> List<Text> {
-  tab.click("Results")
-  tab.texts(css(".everyone .outcome"))
 }
 
 test "deleting a withdrawn must-know question's row lifts the holds only after a yes" {
@@ -40,14 +29,14 @@ test "deleting a withdrawn must-know question's row lifts the holds only after a
 
   if each(false, true) { tab.press("escape") } else { tab.click("Cancel") }
   expect tab.stored(:local, "review") == saved
-  expect outcomes(tab) == ["On hold", "On hold"]
+  expect result_badges(tab) == ["On hold", "On hold"]
   expect tab.texts(css(".decisions li")) == ["Q1 · Gas Withdrawn"]
   tab.click("Quiz")
   expect tab.value("Answer key") == edited
 
   tab.click("Save and recount")
   tab.click("Save anyway")
-  expect outcomes(tab) == ["Pass", "Pass"]
+  expect result_badges(tab) == ["Pass", "Pass"]
 }
 
 test "correcting an answer in the key names those who'd lose or gain a pass" {
@@ -63,7 +52,7 @@ test "adding a trainee saves without asking" {
   tab = open_quiz(key_text, answers_text)
   save_with(tab, "Trainees' answers", answers_text + "\nCy,A,A")
   expect tab.count(css("dialog")) == 0
-  expect outcomes(tab) == ["Pass", "Fail", "Pass"]
+  expect result_badges(tab) == ["Pass", "Fail", "Pass"]
 }
 
 test "a yes doesn't cover what another tab changed while the question was open" {
@@ -75,7 +64,7 @@ test "a yes doesn't cover what another tab changed while the question was open" 
   tab.click("Save anyway")
   expect asks(tab, "Ana (Everyone): On hold to Fail") and tab.stored(:local, "review") == saved
   tab.click("Save anyway")
-  expect outcomes(tab) == ["Fail", "Pass"]
+  expect result_badges(tab) == ["Fail", "Pass"]
 }
 
 test "the sample names the results of a quiz that another tab has just saved" {
@@ -87,7 +76,7 @@ test "the sample names the results of a quiz that another tab has just saved" {
   tab.click("Replace it")
   expect asks(tab, "Ana (Everyone): Pass to removed")
   tab.click("Cancel")
-  expect outcomes(tab) == ["Pass", "Fail"]
+  expect result_badges(tab) == ["Pass", "Fail"]
 }
 
 fn cleared(tab: BrowserTab) -> List<Text> {
@@ -157,5 +146,5 @@ test "a quiz that was saved before there were records opens as it was" {
   )
   tab.store(:local, "review", earlier)
   tab.reload()
-  expect outcomes(tab) == ["On hold", "On hold"] and owing(tab) == ["Ana: Gas", "Ben: Gas"]
+  expect result_badges(tab) == ["On hold", "On hold"] and owing(tab) == ["Ana: Gas", "Ben: Gas"]
 }

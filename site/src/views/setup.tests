@@ -2,6 +2,7 @@ import test_tabs { css, open_tab }
 import ../reading/pasted { Pasted }
 import ./steps {
   answers_text, key_headings, key_text, open_question, open_saved, open_small_quiz, paste_over,
+  result_badges, save_with,
 }
 
 with test_tabs
@@ -105,8 +106,7 @@ test "classes are charted in the order that they were put in" {
 
 test "mending a saved sheet of answers keeps the verdicts and their reasons" {
   tab = open_saved(Pasted { key_text, answers_text: answers_text + "\nGus,June,A" })
-  paste_over(tab, "Trainees' answers", answers_text)
-  tab.click("Save and recount")
+  save_with(tab, "Trainees' answers", answers_text)
   tab.click("Results")
   expect tab.texts(css(".decisions li")) == ["Q1 · Gas Withdrawn Vague"]
 }
@@ -123,8 +123,8 @@ test "a saved key with a short row opens at the form, which warns that mending i
   paste_over(tab, "Answer key", mended)
   expect tab.texts(css(".alert"))
     == ["Saving will drop your verdicts on questions that have changed: Q1"]
-  for step in ["Save and recount", "Results"] { tab.click(step) }
-  expect tab.texts(css(".everyone .outcome")) == ["Pass"]
+  tab.click("Save and recount")
+  expect result_badges(tab) == ["Pass"]
 }
 
 test "a pasted key keeps the tabs that it ends in" {

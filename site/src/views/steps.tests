@@ -60,6 +60,13 @@ pub fn paste_over(tab: BrowserTab, box: Str, text: Str) {
   tab.paste(box, text)
 }
 
+// Replaces what's in one field of the quiz's form, and saves. The page may then ask a question.
+pub fn save_with(tab: BrowserTab, field: Str, text: Str) {
+  tab.click("Quiz")
+  paste_over(tab, field, text)
+  tab.click("Save and recount")
+}
+
 // This works whether or not the question is suspect, so long as no other id begins with its own.
 pub fn open_question(tab: BrowserTab, id: Str) { tab.click(css("aside button", showing: id)) }
 
@@ -78,6 +85,18 @@ pub fn rows_in(tab: BrowserTab, section: Str) -> List<Text> {
   }
 
   rows
+}
+
+// Each row of the corrected results.
+pub fn results(tab: BrowserTab) -> List<Text> {
+  tab.click("Results")
+  rows_in(tab, ".everyone")
+}
+
+// Just each person's Pass, On hold or Fail.
+pub fn result_badges(tab: BrowserTab) -> List<Text> {
+  tab.click("Results")
+  tab.texts(css(".everyone .outcome"))
 }
 
 // The lines of a new download, without its quotes or its byte-order mark.

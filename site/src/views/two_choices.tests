@@ -1,7 +1,9 @@
 // Accepting both of a question's only two choices counts as withdrawing it.
 import test_tabs { BrowserTab, css }
 import ../reading/pasted { Pasted }
-import ./steps { decide, key_headings, open_question, open_quiz, open_saved, paste_over, rows_in }
+import ./steps {
+  decide, key_headings, open_question, open_quiz, open_saved, result_badges, results, save_with,
+}
 
 with test_tabs
 
@@ -17,11 +19,6 @@ const all_on_hold: List<Text> = [
 
 fn key_with(choices: Str) -> Text {
   "{key_headings},A,B,C\n1,True,Gas,yes,{choices}\n2,A,PPE,no,,,"
-}
-
-fn results(tab: BrowserTab) -> List<Text> {
-  tab.click("Results")
-  rows_in(tab, ".everyone")
 }
 
 test "accepting True and False on the only Gas question passes nobody" {
@@ -111,8 +108,7 @@ test "a key that was changed earlier to a dash's letter stands, but that letter 
   expect charted(tab) == ["A", "B"] and tab.value("New key") == "C"
   expect tab.texts(css(".rekey option:enabled")) == ["A"]
   expect tab.texts(css(".accept_two option")) == ["A", "B", "A", "B"]
-  tab.click("Results")
-  expect tab.texts(css(".everyone .outcome")) == ["Fail", "Fail"]
+  expect result_badges(tab) == ["Fail", "Fail"]
   expect tab.texts(css(".decisions li")) == ["Q1 · Gas Key changed to C Vague"]
 }
 
@@ -121,8 +117,7 @@ test "a dash's letter that was accepted earlier lets no wrong answer pass, and i
   tab = open_saved(with_unused("-,-"), verdict: :accept_two("B", "C"))
   expect tab.value("Second answer") == "C"
   expect tab.texts(css(".verdict option:enabled")) == ["A", "A", "B", "A", "B"]
-  tab.click("Results")
-  expect tab.texts(css(".everyone .outcome")) == ["Pass", "Fail"]
+  expect result_badges(tab) == ["Pass", "Fail"]
 }
 
 test "a saved answer that names a dash's letter opens at the form, and mending it keeps the verdict" {
@@ -132,7 +127,6 @@ test "a saved answer that names a dash's letter opens at the form, and mending i
   tab = open_saved(saved, verdict: :accept_two("B", "A"))
   expect tab.texts(css(".alert"))
     == ["Row 3: “C” isn't a choice for Q1. Put a dash for a spoiled answer."]
-  paste_over(tab, "Trainees' answers", mended.answers_text)
-  tab.click("Save and recount")
+  save_with(tab, "Trainees' answers", mended.answers_text)
   expect results(tab) == both_on_hold
 }

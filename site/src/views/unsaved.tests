@@ -1,6 +1,6 @@
 // Nothing that a trainer has typed is lost without a question.
 import test_tabs { BrowserTab, open_tab }
-import ./steps { answers_text, decide, open_question, open_small_quiz, paste_over }
+import ./steps { answers_text, decide, open_question, open_small_quiz, paste_over, save_with }
 
 with test_tabs
 
@@ -11,9 +11,7 @@ test "a class that's being added outlasts a save in another tab" {
   typed = answers_text + "\nGus,July,A,A,A,A,A"
   paste_over(tab, "Trainees' answers", typed)
   other = open_tab("/")
-  other.click("Quiz")
-  other.type("Quiz name", "June")
-  other.click("Save and recount")
+  save_with(other, "Quiz name", "June")
   expect tab.value("Trainees' answers") == typed
   warning = "The quiz has changed in another tab. Saving will replace it with what's here."
   expect tab.is_visible(warning)
@@ -21,9 +19,7 @@ test "a class that's being added outlasts a save in another tab" {
   expect tab.value("Quiz name") == "June" and not tab.is_visible(warning)
 
   // A form that has no changes follows the other tab, and a reload.
-  other.click("Quiz")
-  other.type("Pass mark (%)", "60")
-  other.click("Save and recount")
+  save_with(other, "Pass mark (%)", "60")
   other.click("Save anyway")
   expect tab.value("Pass mark (%)") == "60"
   tab.reload()
@@ -76,11 +72,7 @@ fn interrupt(tab: BrowserTab, how: Interruption) {
     }
     :take_back => for step in ["Questions", "Take it back"] { tab.click(step) }
     :decide_elsewhere => decide(other, "Keep it")
-    :save_elsewhere => {
-      other.click("Quiz")
-      other.type("Quiz name", "June")
-      other.click("Save and recount")
-    }
+    :save_elsewhere => { save_with(other, "Quiz name", "June") }
     :clear_elsewhere => for step in ["Quiz", "Start a new quiz", "Remove this quiz"] {
       other.click(step)
     }
