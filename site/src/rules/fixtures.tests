@@ -14,6 +14,15 @@ pub fn trainee(name: Str, answers: Str, class: Str = "May") -> Trainee {
   Trainee { name, class, answers: choices }
 }
 
+// Each character is one trainee's answer to Q1. `others` is what they all gave for the rest.
+pub fn answering(
+  first_answers: Str,
+  others: Str = "AAAAAAAAA",
+  class: Str = "May",
+) -> List<Trainee> {
+  first_answers.bytes.map(first => trainee("Someone", "{Char(first)}{others}", class))
+}
+
 // Every key is A, and the pass mark is 60%. Q1 is the only question on Gas, Q2 and Q3 are on
 // Isolation, and both of those topics are must-know. Q4 to Q10 are on Signs, which isn't.
 pub fn small_quiz(trainees: [Trainee]) -> Quiz {

@@ -1,4 +1,4 @@
-import ./fixtures { small_quiz, trainee }
+import ./fixtures { answering, small_quiz, trainee }
 
 // The right answers on Q2 to Q10.
 type Score = Int where 0 <= it <= 9
@@ -52,4 +52,16 @@ test bands_on_first_question {
   [9, 8, 7]             => [:strongest, :middle, :weakest]
   [9, 8, 7, 6]          => [:strongest, :strongest, :strongest, :strongest]
   [9, 8, 7, 6, 5, 4, 3] => [:strongest, :strongest, :strongest, :strongest, :middle, :weakest, :weakest]
+}
+
+test "equal scores share a band, whatever they answered here" {
+  bands = by_strength(small_quiz(answering("ABABA") + answering("A", "BBBBBBBBB")), 0)
+  expect bands.all().map(band => "{band.label} {band.size()}") == ["Strongest 5", "Weakest 1"]
+}
+
+test "a crowd of average scores joins the strongest only if they'd be under four without it" {
+  trainees = answering("AA") + answering("AAAAAAAA", "AAAAAAABB") + answering("AA", "BBBBBBBBB")
+  expect by_strength(small_quiz(trainees), 0).all().map(band => band.size()) == [10, 2]
+  doubled = small_quiz(trainees + trainees)
+  expect by_strength(doubled, 0).all().map(band => band.size()) == [4, 16, 4]
 }

@@ -1,22 +1,18 @@
-import ../reading/pasted { Pasted }
 import ./explaining { headline }
-import ./fixtures { small_quiz, trainee }
+import ./fixtures { answering, small_quiz, trainee }
 import ./quiz { Trainee }
-
-// Each character is one trainee's answer to Q1. `others` is what they all gave for the rest.
-fn crew(first_answers: Str, others: Str = "AAAAAAAAA", class: Str = "May") -> List<Trainee> {
-  first_answers.bytes.map(first => trainee("Someone", "{Char(first)}{others}", class))
-}
 
 fn finding_for(trainees: [Trainee]) -> Finding { examine_question(small_quiz(trainees), 0) }
 
 fn ranked(strongest: Str, middle: Str, weakest: Str) -> Finding {
-  finding_for(crew(weakest, "AAABBBBBB") + crew(strongest) + crew(middle, "AAAAAABBB"))
+  finding_for(
+    answering(weakest, "AAABBBBBB") + answering(strongest) + answering(middle, "AAAAAABBB")
+  )
 }
 
 fn drop_in(classes: [Str]) -> Drop? {
   var trainees = List<Trainee>()
-  for at, answers in classes { trainees += crew(answers, class: "Class {at}") }
+  for at, answers in classes { trainees += answering(answers, class: "Class {at}") }
   finding_for(trainees).drop()
 }
 
@@ -38,19 +34,7 @@ test "a question is suspect if the weakest do clearly better than the strongest"
 }
 
 test "three trainees are too few to accuse a question" {
-  expect not finding_for(crew(each("", "B", "BBB"))).is_suspect()
-}
-
-test "equal scores share a band, whatever they answered here" {
-  bands = by_strength(small_quiz(crew("ABABA") + crew("A", "BBBBBBBBB")), 0)
-  expect bands.all().map(band => "{band.label} {band.size()}") == ["Strongest 5", "Weakest 1"]
-}
-
-test "a crowd of average scores joins the strongest only if they'd be under four without it" {
-  trainees = crew("AA") + crew("AAAAAAAA", "AAAAAAABB") + crew("AA", "BBBBBBBBB")
-  expect by_strength(small_quiz(trainees), 0).all().map(band => band.size()) == [10, 2]
-  doubled = small_quiz(trainees + trainees)
-  expect by_strength(doubled, 0).all().map(band => band.size()) == [4, 16, 4]
+  expect not finding_for(answering(each("", "B", "BBB"))).is_suspect()
 }
 
 test "a lasting drop is found even among classes that are too small to judge alone" {
@@ -82,15 +66,13 @@ test "a chi-squared of 6.67 is beyond luck, and one of 6.60 isn't" {
 
 // What the queue says of a quiz with one question, given how many in each week's eight put B.
 fn queued_as(misses: [Int]) -> List<Text> {
-  var answers_text = "Name,Class,1"
+  var trainees = List<Trainee>()
   for week, missed in misses {
-    for seat in 0..8 {
-      answers_text.add("\nTrainee {seat},Week {week + 1},{if seat < missed { "B" } else { "A" }}")
-    }
+    trainees += answering("B".repeat(missed).pad_end(8, 'A'), "", class: "Week {week + 1}")
   }
 
-  key_text = "Question,Answer,Topic,Must know\n1,A,PPE,no"
-  quiz = Pasted { key_text, answers_text }.read_quiz()
+  var quiz = small_quiz(trainees)
+  quiz.questions.truncate(1)
   examine(quiz)[0].signs.map(sign => headline(sign, quiz))
 }
 

@@ -3,19 +3,6 @@ import ./steps { open_question, open_sample, open_small_quiz }
 
 with test_tabs
 
-test "the queue lists each suspect with its reason, and opens on the first" {
-  tab = open_sample()
-  expect tab.texts(css(".suspect strong"))
-    == ["Q5 · Isolation", "Q12 · Self-rescuer", "Q7 · Traffic", "Q16 · Emergencies"]
-  expect tab.texts(css(".suspect small")).last() == "Harder since November"
-  expect tab.texts(css(".sign"))
-    == ["10 of the 19 strongest trainees missed it. 10 of them chose C. Could that be right too?"]
-  tab.click(css("strong", text: "Q12 · Self-rescuer"))
-  expect tab.has_text(css(".sign"), "No other answer stands out, so check the wording.")
-  tab.click(css("strong", text: "Q7 · Traffic"))
-  expect tab.has_text(css(".sign"), "12 of them chose C, so check the key and what was taught.")
-}
-
 test "a question that got harder is charted by class, with the drop marked" {
   tab = open_sample()
   tab.click(css("strong", text: "Q16 · Emergencies"))

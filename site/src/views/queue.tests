@@ -1,5 +1,5 @@
 import test_tabs { BrowserTab, css }
-import ./steps { open_quiz }
+import ./steps { open_quiz, open_sample }
 
 with test_tabs
 
@@ -30,6 +30,19 @@ fn suspects(tab: BrowserTab) -> List<Text> { tab.texts(css(".suspect strong")) }
 fn signs(tab: BrowserTab) -> List<Text> { tab.texts(css(".sign strong")) }
 
 fn charted(tab: BrowserTab) -> List<Text> { tab.texts(css(".choice-chart thead th + th")) }
+
+test "the queue lists each suspect with its reason, and opens on the first" {
+  tab = open_sample()
+  expect tab.texts(css(".suspect strong"))
+    == ["Q5 · Isolation", "Q12 · Self-rescuer", "Q7 · Traffic", "Q16 · Emergencies"]
+  expect tab.texts(css(".suspect small")).last() == "Harder since November"
+  expect tab.texts(css(".sign"))
+    == ["10 of the 19 strongest trainees missed it. 10 of them chose C. Could that be right too?"]
+  tab.click(css("strong", text: "Q12 · Self-rescuer"))
+  expect tab.has_text(css(".sign"), "No other answer stands out, so check the wording.")
+  tab.click(css("strong", text: "Q7 · Traffic"))
+  expect tab.has_text(css(".sign"), "12 of them chose C, so check the key and what was taught.")
+}
 
 test "a question that a whole class of twelve missed heads the queue" {
   tab = open_class("CAAAA CAAAA CAAAA CBAAA CABAA CAABA CAAAB CBBAA CAABB CBABA CABAB CBAAB")

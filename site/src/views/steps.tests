@@ -28,6 +28,8 @@ pub const answers_text = """
   Fay,June,A,B,A,A,C
   """
 
+pub const two_choices_warning = "These are its only two choices, so this counts as withdrawing it."
+
 pub fn open_small_quiz() -> BrowserTab { open_quiz(key_text, answers_text) }
 
 pub fn open_quiz(answer_key: Str, answers: Str) -> BrowserTab {
