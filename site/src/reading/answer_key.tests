@@ -105,3 +105,26 @@ test "a key is refused if two of its columns number a question differently" {
   expect problem_with_numbers(each("Q1", "question 01", ""), "Q2", columns: columns) == "none"
   expect problem_with_numbers("Why?", "3 points of contact?", columns: columns) == "none"
 }
+
+test "a key with two mistakes is refused for a row's count of cells, before any cell or heading" {
+  expect problem_with(headings + "1,A,,yes\n2,A,PPE") == uneven(3, 3, 4)
+  expect problem_with(headings + "1,A,,yes\n2,A,PPE,") == "Row 2: Q1 has no topic."
+  expect problem_with("Question,Answer,Topic,Must no\n1,A,Gas") == uneven(2, 3, 4)
+}
+
+// Each row mends the first mistake of the one before.
+test "a row of the key with several mistakes is refused for the first that's looked for" {
+  start = "#,Id,Answer,Topic,Must know,A,B\n1,1,A,Gas,yes,,\n"
+  for (row, problem) in [
+    ("1,2,Z,,maybe,B,E", "it's numbered both Q1 and Q2."),
+    (",,Z,,maybe,B,E", "the question has no number."),
+    ("1,1,Z,,maybe,B,E", "Q1 is listed twice."),
+    ("2,2,Z,,maybe,B,E", "Q2 has no topic."),
+    ("2,2,Z,ditto,maybe,B,E", "Q2 has a ditto mark for its topic."),
+    ("2,2,Z,Fire,maybe,B,E", "“Must know” has to be yes, no or blank."),
+    ("2,2,Z,Fire,yes,B,E", "in Q2, the wording “B” is another choice's letter."),
+    ("2,2,Z,Fire,yes,Class B,Class E", "the answer to Q2 has to be one of its choices"),
+  ] {
+    expect problem_with(start + row).starts_with("Row 3: {problem}")
+  }
+}

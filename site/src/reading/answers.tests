@@ -92,3 +92,31 @@ test choice_among {
   "A,D", "B"    => "B"
   "C,D", "D"    => "B"
 }
+
+const gas_and_ppe = "{key_headings}\n1,A,Gas,yes\n2,A,PPE,no"
+
+test "answers with two mistakes are refused for a cell beyond the headings, and then row by row" {
+  expect problem_with(gas_and_ppe, "Name,1,2\nAna,A\nBen,A,A,B")
+    == "Row 3: it has more cells than there are headings."
+  expect problem_with(gas_and_ppe, "Name,1,2\nAna,A\nBen,A,A,")
+    == "Row 2: Ana has 2 cells, but needs 3, counting blank ones."
+  expect problem_with(gas_and_ppe, "Name,1,2\n" + each(",A\nBen,A,A", ",A,A\nBen,A"))
+    == "Row 2: the name is missing."
+}
+
+// Each row mends the first mistake of the one before.
+test "a row of answers with several mistakes is refused for the first that's looked for" {
+  for (row, problem) in [
+    ("Name,,??", "these headings differ from the first row's."),
+    (",,??", "the name is missing."),
+    ("Ana,,??", "Ana has no class."),
+    ("Ana,ditto,??", "Ana has a ditto mark for a class."),
+    ("Ana,May,??", "Ana is in this class twice."),
+    ("Ben,May,??", "Ben has 3 cells, but needs 4"),
+    ("Ben,May,1,??", "“??” isn't a choice for Q2."),
+    ("Ben,May,1,A", "“1” doesn't fit Q1"),
+  ] {
+    expect problem_with(gas_and_ppe, "Name,Class,1,2\nAna,May,A,A\n{row}")
+      .starts_with("Row 3: {problem}")
+  }
+}

@@ -1,7 +1,7 @@
 import test_tabs { css }
 import ./steps {
-  decide, open_crew, open_question, open_small_quiz, owing, record_percent, record_topic, results,
-  rows_in, save_with,
+  decide, key_headings, open_crew, open_question, open_quiz, open_small_quiz, owing, record_percent,
+  record_topic, results, rows_in, save_with,
 }
 
 with test_tabs
@@ -91,4 +91,21 @@ test "a printout has the list, and not the form" {
   tab.set_printing(true)
   expect not tab.is_visible("Record a reassessment")
   expect tab.texts(css(".trainee")) == ["Cy", "Di"]
+}
+
+test "once no question is left, someone who passed is held for the whole quiz and each topic" {
+  set_time_limit(120s)
+  tab = open_quiz("{key_headings}\n1,A,Gas,yes\n2,A,Fire,yes", "Name,1,2\nAna,A,A")
+  decide(tab, "Withdraw it")
+  open_question(tab, "Q2")
+  expect tab.texts(css(".withdraw .untested"))
+    == ["Gas and Fire would be untested, so nobody can pass."]
+  decide(tab, "Withdraw it")
+  why = "No questions are left; Gas, Fire untested"
+  expect results(tab)
+    == ["Ana | Everyone | Pass, 2 of 2 | On hold | Due | 0 of 0 · 0% | Lost a pass | {why}"]
+  tab.click("Reassess")
+  expect tab.texts(css(".urgent h2")) == ["Find these people first (1)"]
+  expect rows_in(tab, ".urgent")
+    == ["Ana | Everyone | On hold 0% | {why} | The whole quiz, plus Gas, Fire"]
 }

@@ -3,8 +3,8 @@
 import json
 import test_tabs { BrowserTab, css, open_tab }
 import ./steps {
-  crew_answers, crew_key, decide, key_headings, open_crew, open_quiz, owing, record_percent,
-  result_badges, save_with, tick,
+  crew_answers, crew_key, decide, key_headings, open_crew, open_quiz, owing, paste_over,
+  record_percent, record_topic, result_badges, save_with, tick,
 }
 
 with test_tabs
@@ -147,4 +147,30 @@ test "a quiz that was saved before there were records opens as it was" {
   tab.store(:local, "review", earlier)
   tab.reload()
   expect result_badges(tab) == ["On hold", "On hold"] and owing(tab) == ["Ana: Gas", "Ben: Gas"]
+}
+
+test "a save with every kind of change lists the topics, then records, results and standings" {
+  set_time_limit(120s)
+  tab = open_quiz(
+    "{key_headings}\n1,A,Gas,yes\n2,A,Fire,yes\n3,A,PPE,no",
+    "Name,1,2,3\nAna,A,A,A\nBen,B,A,A\nCy,A,B,A",
+  )
+  save_with(tab, "Pass mark (%)", "60")
+  record_topic(tab, "Gas", "Ben", "Competent")
+  record_topic(tab, "Fire", "Cy", "Competent")
+  tab.click("Quiz")
+  paste_over(tab, "Answer key", "{key_headings}\n1,A,Gas,no\n3,A,PPE,no")
+  paste_over(tab, "Trainees' answers", "Name,1,3\nAna,A,A\nBen,B,A")
+  save_with(tab, "Pass mark (%)", "50")
+  lines: List<Text> = [
+    "The must-know topic Fire would go.",
+    "Gas would stop being must-know.",
+    "Cy (Everyone): 1 record of reassessment would go.",
+    "2 results would change:",
+    "Ben (Everyone): Fail to Pass",
+    "Cy (Everyone): Fail to removed",
+    "1 standing would change:",
+    "Ben (Everyone): Cleared to Passed",
+  ]
+  expect tab.texts(css("dialog p")) == [lines.join(" ")]
 }

@@ -169,3 +169,16 @@ test "the form lists the topics that aren't must-know, so that a misspelling sho
   expect tab.texts(css(".reading > p:not(.muted)"))
     == ["5 questions", "Must-know topics: Gas", "Not must-know: Gass, PPE"]
 }
+
+test "a name is the same in other capitals, and a class with a dash for a space too" {
+  tab = open_tab("/")
+  tab.paste("Answer key", "{key_headings}\n1,A,Gas,yes\n2,A,PPE,no")
+  for (row, said) in [
+    ("ANA ROE,night-shift,B,A", "Row 3: ANA ROE is in this class twice."),
+    ("Ana-Roe,night-shift,B,A", "2 trainees in 1 class"),
+    ("Ana Roe,Day shift,B,A", "2 trainees in 2 classes"),
+  ] {
+    paste_over(tab, "Trainees' answers", "Name,Class,1,2\nAna Roe,Night shift,A,A\n{row}")
+    expect tab.texts(css(".reading > p")).any(line => line.starts_with(said))
+  }
+}

@@ -113,3 +113,24 @@ test "a saved answer that names a dash's letter opens at the form, and mending i
   save_with(tab, "Trainees' answers", mended.answers_text)
   expect results(tab) == both_on_hold
 }
+
+test "a question whose choices are all dashes or N/A is unworded, as if its cells were empty" {
+  set_time_limit(120s)
+  key_text = "{key_headings},A,B\n1,A,Gas,yes,{each("-,N/A", ",")}"
+  tab = open_quiz(key_text, "Name,1\nAna,A\nBen,B\nCy,C")
+  expect charted(tab) == ["A", "B", "C"]
+  expect tab.texts(css(".rekey option:enabled")).join("") == "BCDEFGH"
+  tab.type("Second answer", "B")
+  decide(tab, "Accept two answers")
+  expect result_badges(tab) == ["Pass", "Pass", "Fail"]
+  tab.click("Cy")
+  expect tab.texts(css(".answer-sheet .mark.failed")) == ["Should be A or B"]
+}
+
+test "a dash's letter that an old verdict names shows only until another answer is picked" {
+  set_time_limit(120s)
+  tab = open_saved(with_unused("-,-"), verdict: :rekey("C"))
+  expect tab.texts(css(".rekey option")) == ["A", "C"]
+  tab.type("New key", "A")
+  expect tab.texts(css(".rekey option")) == ["A"]
+}

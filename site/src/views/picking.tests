@@ -1,5 +1,5 @@
-// What "Change the key" offers.
-import test_tabs { BrowserTab, css }
+// The answers that a trainer may pick for a verdict.
+import test_tabs { BrowserTab, css, role }
 import ./steps { decide, key_headings, open_quiz, rows_in }
 
 with test_tabs
@@ -51,4 +51,15 @@ test "each style of question offers all of its other answers, and starts on one 
   expect offered(tab) == others
   expect tab.value("New key").size == 1 and others.contains(tab.value("New key"))
   expect tab.count(css(".rekey .tally")) == 1
+}
+
+test "if nobody chose anything else, two answers can't be accepted, but the key can be changed" {
+  set_time_limit(120s)
+  tab = open_quiz("{key_headings}\ngas-1,A,Gas,yes", "Name,Gas-1\nAna,A\nBen,-")
+  expect tab.texts(css(".evidence h1")) == ["GAS-1, keyed A"]
+  expect tab.texts(css(".accept_two .muted"))
+    == ["Nobody chose anything else. To pick another answer, list the choices in the key."]
+  tab.click(role(:radio, "Accept two answers"))
+  expect tab.is_disabled("Record verdict")
+  expect offered(tab) == "BCDEFGH"
 }
