@@ -6,7 +6,7 @@
   --font-size: 15px;
   --hi-vis: #f2b01e;
 
-  /* Answers aren't green and red, since the key may be what's wrong. Those are for outcomes. */
+  /* Answers aren't green and red, since the key may be what's wrong. Those are for results. */
   --keyed-answer: light-dark(#2563a8, #7db4f0);
   --other-answer: light-dark(#d9822b, #e8a158);
 }
@@ -35,9 +35,9 @@ h1 { font-size: 1.5rem }
   white-space: nowrap;
 }
 
-.passed { --outcome: light-dark(#1a7f45, #5fd08a); --outcome-sign: "✓" }
-.on_hold { --outcome: light-dark(#9a6700, #f2c04a); --outcome-sign: "?" }
-.failed { --outcome: light-dark(#c4302b, #ff8a80); --outcome-sign: "✕" }
+.passed { --result: light-dark(#1a7f45, #5fd08a); --result-sign: "✓" }
+.on_hold { --result: light-dark(#9a6700, #f2c04a); --result-sign: "?" }
+.failed { --result: light-dark(#c4302b, #ff8a80); --result-sign: "✕" }
 
 /* On the right, a toast would cover the button that records the next verdict. */
 .toasts { --toasts-inset: auto auto 1rem 1rem; width: 17.5rem }

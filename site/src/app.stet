@@ -38,7 +38,7 @@ view Page() {
   <Masthead/>
   <main>
     <tabs.Panel id="screens" class="screen">
-      if store.sitting is some(quiz) {
+      if store.quiz is some(quiz) {
         match screens.current {
           :setup => {
             <hgroup>
@@ -67,7 +67,7 @@ view Page() {
 
 view Masthead() {
   // Until there's a quiz, only the first screen has anything to show.
-  live locked: List<Int> = if store.sitting is none {
+  live locked: List<Int> = if store.quiz is none {
     List.filled_by(Screen.all.size - 1, at => at + 1)
   } else {
     []

@@ -1,9 +1,9 @@
 // Reads the key, which has a row for each question.
-import ../rules/quiz { Option, Question, Style }
+import ../rules/quiz { Option, Question, AnswerKind }
 import ./sheet { Row, Sheet, is_one_of, read_sheet }
 import ./spelling {
   Names, fold_name, is_another_letter, is_blank, is_ditto, question_id, question_number,
-  read_choice, styles_of,
+  read_choice, kinds_of,
 }
 
 const number_headings: List<Str> = ["#", "Number", "Id", "Q", "Question"]
@@ -84,9 +84,7 @@ fn key_in(sheet: Sheet) -> AnswerKey {
 
     invariant every at, one in found.questions {
       read_choice(sheet.rows[at].cell(answer_column), one.options) == one.keyed
-        and if one.options.is_empty() {
-          one.styles == styles_of(sheet.rows[at].cell(answer_column))
-        }
+        and if one.options.is_empty() { one.kinds == kinds_of(sheet.rows[at].cell(answer_column)) }
     }
 
     invariant every listed: Text {
@@ -122,9 +120,14 @@ fn key_in(sheet: Sheet) -> AnswerKey {
 
     keyed = read_choice(row.cell(answer_column), options)
       else fail row.problem("the answer to {id} has to be one of its choices, such as A.")
-    styles: List<Style> = if options.is_empty() { styles_of(row.cell(answer_column)) } else { [] }
+    kinds: List<AnswerKind> = if options.is_empty() {
+      kinds_of(row.cell(answer_column))
+    } else {
+      []
+    }
+
     wording = row.cell(wording_column)
-    found.questions.push(Question { id, topic, keyed, wording, options, styles })
+    found.questions.push(Question { id, topic, keyed, wording, options, kinds })
   }
 
   found
@@ -152,7 +155,7 @@ spec fn is_question_in(question: Question, sheet: Sheet, row: Row) -> Bool {
       })
         and if is_one_of(heading, answer_headings) {
           read_choice(row.cell(column), question.options) == question.keyed
-            and if question.options.is_empty() { question.styles == styles_of(row.cell(column)) }
+            and if question.options.is_empty() { question.kinds == kinds_of(row.cell(column)) }
         }
     }
 }

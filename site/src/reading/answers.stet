@@ -1,19 +1,19 @@
 // Reads the answers, which have a row for each trainee and a column for each question.
-import ../rules/quiz { Question, Style, Trainee }
+import ../rules/quiz { Question, AnswerKind, Trainee }
 import ./sheet { Problem, Row, Sheet, is_one_of, read_sheet }
 import ./spelling {
-  Names, is_blank, is_ditto, person, question_id, read_choice, styles_of, worded_as,
+  Names, is_blank, is_ditto, person, question_id, read_choice, kinds_of, worded_as,
 }
 
 const name_headings: List<Str> = ["Name", "Trainee", "Full name"]
 
 // `classes` are in the order that they first appear, and `ignored` lists the unused headings.
-// `styles` has, for each question, those that fit its key and all of its answers.
+// `kinds` has, for each question, those that fit its key and all of its answers.
 pub data Answers {
   trainees: List<Trainee>,
   classes: List<Text>,
   ignored: List<Text>,
-  styles: List<List<Style>>,
+  kinds: List<List<AnswerKind>>,
 }
 
 pub fn read_answers(text: Str, questions: [Question]) -> Answers {
@@ -22,7 +22,7 @@ pub fn read_answers(text: Str, questions: [Question]) -> Answers {
       and are_told_apart(result.trainees)
   }
 
-  claim if succeeds { result.styles.size == questions.size }
+  claim if succeeds { result.kinds.size == questions.size }
 
   answers_in(read_sheet(text), questions)
 }
@@ -32,7 +32,7 @@ pub spec fn are_trainees_of(trainees: [Trainee], sheet: Sheet, questions: [Quest
   rows = sheet.rows.filter(row => row.cells != sheet.headings)
   trainees.size == rows.size
     and (every question in questions { has_one_column(sheet, question) })
-    and (every question in questions { has_one_style(sheet, rows, question) })
+    and (every question in questions { has_one_kind(sheet, rows, question) })
     and every seat, trainee in trainees { is_trainee_in(trainee, sheet, rows[seat], questions) }
 }
 
@@ -49,19 +49,19 @@ spec fn has_one_column(sheet: Sheet, question: Question) -> Bool {
   sheet.headings.count(heading => question_id(heading) == question.id) == 1
 }
 
-// An unworded question's key and answers share a style, so nobody is marked wrong for how they
+// An unworded question's key and answers are of one kind, so nobody is marked wrong for how they
 // wrote.
-spec fn has_one_style(sheet: Sheet, rows: [Row], question: Question) -> Bool {
+spec fn has_one_kind(sheet: Sheet, rows: [Row], question: Question) -> Bool {
   every column, heading in sheet.headings {
-    if question_id(heading) == question.id and not question.styles.is_empty() {
-      any style in question.styles { are_all_in(style, rows, column) }
+    if question_id(heading) == question.id and not question.kinds.is_empty() {
+      any kind in question.kinds { are_all_in(kind, rows, column) }
     }
   }
 }
 
-spec fn are_all_in(style: Style, rows: [Row], column: Int) -> Bool {
+spec fn are_all_in(kind: AnswerKind, rows: [Row], column: Int) -> Bool {
   every row in rows {
-    row.cell(column) is "" | "-" | "–" | "—" or styles_of(row.cell(column)).has(style)
+    row.cell(column) is "" | "-" | "–" | "—" or kinds_of(row.cell(column)).has(kind)
   }
 }
 
@@ -86,7 +86,7 @@ spec fn is_answer_in(answer: Text?, cell: Text, question: Question) -> Bool {
 fn answers_in(sheet: Sheet, questions: [Question]) -> Answers {
   claim if succeeds { are_trainees_of(result.trainees, sheet, questions) }
   claim if succeeds { are_told_apart(result.trainees) }
-  claim if succeeds { result.styles.size == questions.size }
+  claim if succeeds { result.kinds.size == questions.size }
 
   sheet.refuse_cells_beyond_headings()
   name_column = sheet.needed_column(name_headings)
@@ -140,12 +140,12 @@ fn answers_in(sheet: Sheet, questions: [Question]) -> Answers {
     fail Problem { message: "There are headings here, but no trainees." }
   }
 
-  var styles = List<List<Style>>()
+  var kinds = List<List<AnswerKind>>()
   for at, question in questions {
-    invariant styles.size == at
-    invariant every done in 0..at { has_one_style(sheet, rows, questions[done]) }
+    invariant kinds.size == at
+    invariant every done in 0..at { has_one_kind(sheet, rows, questions[done]) }
 
-    styles.push(shared_styles(question, rows, columns[at]))
+    kinds.push(shared_kinds(question, rows, columns[at]))
   }
 
   var ignored = List<Text>()
@@ -154,34 +154,34 @@ fn answers_in(sheet: Sheet, questions: [Question]) -> Answers {
     if not is_used and not heading.is_empty() { ignored.push(heading) }
   }
 
-  Answers { trainees, classes: classes.all(), ignored, styles }
+  Answers { trainees, classes: classes.all(), ignored, kinds }
 }
 
-// The styles that fit both the key's answer to a question and everyone's answers.
-fn shared_styles(question: Question, rows: [Row], column: Int) -> List<Style> {
-  claim if succeeds and not question.styles.is_empty() {
-    any style in question.styles { are_all_in(style, rows, column) }
+// The kinds that fit both the key's answer to a question and everyone's answers.
+fn shared_kinds(question: Question, rows: [Row], column: Int) -> List<AnswerKind> {
+  claim if succeeds and not question.kinds.is_empty() {
+    any kind in question.kinds { are_all_in(kind, rows, column) }
   }
 
   claim if succeeds {
-    every style: Style {
-      result.has(style) == (question.styles.has(style) and are_all_in(style, rows, column))
+    every kind: AnswerKind {
+      result.has(kind) == (question.kinds.has(kind) and are_all_in(kind, rows, column))
     }
   }
 
-  var shared = copy question.styles
+  var shared = copy question.kinds
   if shared.is_empty() { return shared }
   for row in rows {
     cell = row.cell(column)
     if is_blank(cell) { continue }
-    own = styles_of(cell)
-    if not shared.any(style => own.has(style)) {
+    own = kinds_of(cell)
+    if not shared.any(kind => own.has(kind)) {
       fail row.problem(
         "“{cell}” doesn't fit {question.id}, whose key and answers so far are {shared[0].label}."
       )
     }
 
-    shared.retain(style => own.has(style))
+    shared.retain(kind => own.has(kind))
   }
 
   shared

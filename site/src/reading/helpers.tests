@@ -35,6 +35,6 @@ pub fn results(key_text: Str, answers_text: Str) -> List<Text> {
   quiz = quiz_from(key_text, answers_text)
   quiz.trainees.map(one => {
     marks = mark(quiz, Map(), one)
-    ([one.name, Text(marks.outcome.label)] + marks.missed).join(" ")
+    ([one.name, Text(marks.result.label)] + marks.missed).join(" ")
   })
 }

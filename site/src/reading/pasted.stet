@@ -77,7 +77,7 @@ fn with_options(question: Question, at: Int, answers: Answers) -> Question {
   Question {
     ..question,
     options: choices.sorted().map(choice => Option { choice }),
-    styles: answers.styles[at],
+    kinds: answers.kinds[at],
   }
 }
 
@@ -102,7 +102,7 @@ pub proof fn a_pass_is_backed_by_the_cells(
   require flagged < key_sheet.rows.size and says_must_know(key_sheet, key_sheet.rows[flagged])
   require at < questions.size and still_counts(verdicts, questions[at])
   require fold_name(questions[at].topic) == fold_name(questions[flagged].topic)
-  require seat < rows.size and mark(quiz, verdicts, quiz.trainees[seat]).outcome == :passed
+  require seat < rows.size and mark(quiz, verdicts, quiz.trainees[seat]).result == :passed
 
   require column < sheet.headings.size and question_id(sheet.headings[column]) == questions[at].id
 
@@ -141,7 +141,7 @@ pub proof fn accepting_both_choices_passes_nobody(
   claim not still_counts(verdicts, question)
   claim if quiz.must_know.has(question.topic)
       and every other in quiz.questions { other.topic != question.topic or other == question } {
-    mark(quiz, verdicts, trainee).outcome != :passed
+    mark(quiz, verdicts, trainee).result != :passed
   }
 
   prove question.options == choices

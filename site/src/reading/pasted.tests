@@ -68,5 +68,5 @@ test "a pasted cell that opens with a quoted phrase keeps its quotes" {
 
   expect quiz.questions[0].wording == `"Stop" means what?`
   expect quiz.trainees[0].name == `"Bluey" Smith`
-  expect mark(quiz, Map(), quiz.trainees[0]).outcome == :passed
+  expect mark(quiz, Map(), quiz.trainees[0]).result == :passed
 }

@@ -201,7 +201,7 @@ test "a quiz reads back the same, however its sheets are written" (seed: u32) {
         choice => choice == question.keyed or drawn.trainees.any(one => one.chose(at, choice))
       )
       .map(choice => Option { choice })
-    expect Question { ..quiz.questions[at], styles: [] }
+    expect Question { ..quiz.questions[at], kinds: [] }
       == if question.options.is_empty() { Question { ..question, options: used } } else { question }
   }
 

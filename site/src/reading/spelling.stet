@@ -1,6 +1,6 @@
 // The different ways in which people write the same thing.
 import unicode
-import ../rules/quiz { Option, Style }
+import ../rules/quiz { Option, AnswerKind }
 
 // "7", "q07" and "Question 7" are all Q7. Any other id is just put in capitals.
 pub fn question_id(text: Str) -> Text {
@@ -46,8 +46,8 @@ pub fn read_choice(text: Str, options: [Option]) -> Text? {
 
 pub fn is_blank(cell: Str) -> Bool { cell is "" | "-" | "–" | "—" }
 
-// The styles that an answer to an unworded question could be in.
-pub fn styles_of(text: Str) -> List<Style> {
+// The kinds that an answer to an unworded question could be of.
+pub fn kinds_of(text: Str) -> List<AnswerKind> {
   claim result.is_empty() == (read_choice(text, []) is none)
 
   capitals = unicode.upper(text)

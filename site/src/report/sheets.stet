@@ -19,8 +19,8 @@ pub fn results_sheet(people: [Progress]) -> Text {
 fn result_cells(one: Progress) -> List<Text> {
   line = result_line(one)
   [
-    line.name, line.class, line.first_score, line.first_outcome.label, line.score, "{line.percent}",
-    line.outcome.label, line.change, line.reasons, line.to_sit, line.standing.label,
+    line.name, line.class, line.first_score, line.first_result.label, line.score, "{line.percent}",
+    line.result.label, line.change, line.reasons, line.to_sit, line.standing.label,
   ]
 }
 

@@ -22,7 +22,7 @@ pub fn why_due(marks: Marks, owed: Owed) -> Text {
   others =
     owed.topics.filter(topic => not marks.missed.has(topic) and not marks.untested.has(topic))
   var found = List<Text>()
-  if marks.outcome != :passed { found.push(reasons(marks)) }
+  if marks.result != :passed { found.push(reasons(marks)) }
   if not others.is_empty() { found.push("Not yet competent on {others.join(", ")}") }
   found.join("; ")
 }

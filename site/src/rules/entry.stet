@@ -30,8 +30,8 @@ pub fn Entry.records(self, everyone: [Progress], today: time.Date) -> List<Recor
       and not unicode.trim(@assessor).is_empty())
   claim if succeeds {
     result.size == people.size and every at, record in result {
-      record.name == people[at].result.name
-        and record.class == people[at].result.class
+      record.name == people[at].recount.name
+        and record.class == people[at].recount.class
         and some(record.assessment) == @assessment_of(people[at])
         and some(record.date) == @date
         and record.assessor == unicode.trim(@assessor)
@@ -43,8 +43,8 @@ pub fn Entry.records(self, everyone: [Progress], today: time.Date) -> List<Recor
   problems = @problems_with_people(chosen) + @problems_with_details(today)
   if not problems.is_empty() { fail Refusal { problems } }
   chosen.map(one => Record {
-    name: one.result.name,
-    class: one.result.class,
+    name: one.recount.name,
+    class: one.recount.class,
     assessment: @assessment_of(one) else panic("a missing outcome was refused"),
     date: @date else panic("a missing date was refused"),
     assessor: unicode.trim(@assessor),
@@ -56,7 +56,7 @@ pub fn Entry.records(self, everyone: [Progress], today: time.Date) -> List<Recor
 fn Entry.is_for(self, one: Progress) -> Bool {
   @subject is some(subject)
     and one.owed.has(subject)
-    and @ticked.has(person(one.result.name, one.result.class))
+    and @ticked.has(person(one.recount.name, one.recount.class))
 }
 
 fn Entry.assessment_of(self, one: Progress) -> Assessment? {
@@ -67,7 +67,7 @@ fn Entry.assessment_of(self, one: Progress) -> Assessment? {
   match try @subject {
     :topic(topic) => :topic(topic, try @competence)
     :whole_quiz => {
-      typed = try @ticked.get(person(one.result.name, one.result.class))
+      typed = try @ticked.get(person(one.recount.name, one.recount.class))
       :whole_quiz(try Percent.of(try unicode.trim(typed).parse_digits(10)))
     }
   }
@@ -85,7 +85,7 @@ fn Entry.problems_with_people(self, chosen: [Progress]) -> List<Text> {
     return problems
   }
 
-  names = chosen.filter(one => @assessment_of(one) is none).map(one => one.result.name)
+  names = chosen.filter(one => @assessment_of(one) is none).map(one => one.recount.name)
   if not names.is_empty() {
     problems.push("The percentage for {names.join(", ")} has to be a whole number from 0 to 100.")
   }

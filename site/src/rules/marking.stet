@@ -4,10 +4,10 @@ import ./quiz { Question, Quiz, Trainee }
 import ./verdict { Verdicts, accepts, is_mark_given, is_withdrawn }
 
 // Someone is on hold if all that stops their pass is a must-know topic that went untested.
-pub table Outcome | label: Str {
-  passed          | "Pass"
-  on_hold         | "On hold"
-  failed          | "Fail"
+pub table Result | label: Str {
+  passed         | "Pass"
+  on_hold        | "On hold"
+  failed         | "Fail"
 }
 
 // `right` is the score, with any marks that were given. `missed` and `untested` list must-know
@@ -18,7 +18,7 @@ pub data Marks {
   is_below_mark: Bool,
   missed: List<Text>,
   untested: List<Text>,
-  outcome: Outcome,
+  result: Result,
 }
 
 // These four say what the verdicts mean. They share nothing with the code that they judge.
@@ -109,7 +109,7 @@ pub fn mark(quiz: Quiz, verdicts: Verdicts, trainee: Trainee) -> Marks {
       and not is_right(verdicts, question, trainee.answer(at))
   }
 
-  claim (result.outcome == :failed)
+  claim (result.result == :failed)
     == (misses_must_know or result.right * 100 < quiz.pass_mark * result.counted)
 
   // Anyone else passes, so long as the quiz and each must-know topic have a question left.
@@ -117,11 +117,11 @@ pub fn mark(quiz: Quiz, verdicts: Verdicts, trainee: Trainee) -> Marks {
     any question in quiz.questions { question.topic == topic and still_counts(verdicts, question) }
   }
 
-  claim if result.outcome != :failed {
-    (result.outcome == :passed) == (tests_must_know and result.counted > 0)
+  claim if result.result != :failed {
+    (result.result == :passed) == (tests_must_know and result.counted > 0)
   }
 
-  // The reasons that come with an outcome are the true ones.
+  // The reasons that come with a result are the true ones.
   claim result.is_below_mark == (result.right * 100 < quiz.pass_mark * result.counted)
   claim result.untested == untested_topics(quiz, verdicts)
   claim result.missed == quiz.must_know.filter(topic => has_missed(quiz, verdicts, trainee, topic))
@@ -143,7 +143,7 @@ pub fn mark(quiz: Quiz, verdicts: Verdicts, trainee: Trainee) -> Marks {
   is_below_mark = right * 100 < quiz.pass_mark * counted
   missed = quiz.must_know.filter(topic => has_missed(quiz, verdicts, trainee, topic))
   untested = untested_topics(quiz, verdicts)
-  outcome: Outcome = if is_below_mark or not missed.is_empty() {
+  result: Result = if is_below_mark or not missed.is_empty() {
     :failed
   } else if counted == 0 or not untested.is_empty() {
     :on_hold
@@ -151,7 +151,7 @@ pub fn mark(quiz: Quiz, verdicts: Verdicts, trainee: Trainee) -> Marks {
     :passed
   }
 
-  Marks { right, counted, is_below_mark, missed, untested, outcome }
+  Marks { right, counted, is_below_mark, missed, untested, result }
 }
 
 // Neither the order of the verdicts matters, nor whether a question was kept or never decided.
@@ -191,7 +191,7 @@ pub proof fn like_verdicts_give_like_marks(
   prove one.counted == other.counted
   prove one.missed == other.missed
   prove one.untested == other.untested
-  prove one.outcome == other.outcome
+  prove one.result == other.result
 }
 
 // The harm to rule out is a newcomer cleared for site who never showed that they know a topic.
@@ -201,7 +201,7 @@ pub proof fn a_pass_shows_every_must_know_topic(
   trainee: Trainee,
   topic: Text,
 ) {
-  require quiz.must_know.has(topic) and mark(quiz, verdicts, trainee).outcome == :passed
+  require quiz.must_know.has(topic) and mark(quiz, verdicts, trainee).result == :passed
   claim any at, question in quiz.questions {
     question.topic == topic and is_right(verdicts, question, trainee.answer(at))
   }
@@ -214,7 +214,7 @@ pub proof fn a_pass_needs_an_answer_that_could_be_wrong(
   trainee: Trainee,
   topic: Text,
 ) {
-  require quiz.must_know.has(topic) and mark(quiz, verdicts, trainee).outcome == :passed
+  require quiz.must_know.has(topic) and mark(quiz, verdicts, trainee).result == :passed
   claim any at, question in quiz.questions {
     question.topic == topic
       and is_right(verdicts, question, trainee.answer(at))
@@ -238,7 +238,7 @@ pub proof fn withdrawing_the_only_question_passes_nobody(
   require every other in quiz.questions { other.topic != only.topic or other.id == only.id }
   claim untested_topics(quiz, verdicts).has(only.topic)
   claim mark(quiz, verdicts, trainee).untested.has(only.topic)
-  claim mark(quiz, verdicts, trainee).outcome != :passed
+  claim mark(quiz, verdicts, trainee).result != :passed
 }
 
 // Nor may a mark that everyone was given stand in for knowing a topic.
@@ -255,7 +255,7 @@ pub proof fn a_given_mark_excuses_no_must_know_answer(
   require quiz.must_know.has(question.topic) and verdicts.get(question.id) is some(:give_mark)
   require trainee.answer(at) != some(question.keyed)
 
-  claim mark(quiz, verdicts, trainee).outcome == :failed
+  claim mark(quiz, verdicts, trainee).result == :failed
   claim mark(quiz, verdicts, trainee).missed.has(question.topic)
 }
 
@@ -283,7 +283,7 @@ pub proof fn giving_the_mark_adds_at_most_one(
   claim after.missed == before.missed and after.untested == before.untested
 
   // The harm to rule out is the one that a withdrawal can do.
-  claim if before.outcome == :passed { after.outcome == :passed }
+  claim if before.result == :passed { after.result == :passed }
 
   one_question_adds_one(quiz, kept, given, trainee, at, quiz.questions.size)
   prove every topic in quiz.must_know {

@@ -3,16 +3,16 @@ import ./quiz { Question }
 import ./suspicion { Rival }
 import ./verdict { Verdict }
 
-pub table Kind | title: Str {
-  keep         | "Keep it"
-  rekey        | "Change the key"
-  accept_two   | "Accept two answers"
-  withdraw     | "Withdraw it"
-  give_mark    | "Give everyone the mark"
+pub table VerdictKind | title: Str {
+  keep                | "Keep it"
+  rekey               | "Change the key"
+  accept_two          | "Accept two answers"
+  withdraw            | "Withdraw it"
+  give_mark           | "Give everyone the mark"
 }
 
 // `chosen` starts as none, since the page never picks a verdict for the trainer.
-pub data Proposal { chosen: Kind? = none, new_key: Text, first: Text, second: Text }
+pub data Proposal { chosen: VerdictKind? = none, new_key: Text, first: Text, second: Text }
 
 pub fn Proposal.new(question: Question, rival: Rival?, recorded: Verdict?) -> Proposal {
   claim (result.chosen is none) == (recorded is none)
@@ -39,7 +39,7 @@ pub fn Proposal.new(question: Question, rival: Rival?, recorded: Verdict?) -> Pr
 }
 
 // This is none if the new key is the old one, or the two answers are the same.
-pub fn Proposal.verdict(self, kind: Kind, question: Question) -> Verdict? {
+pub fn Proposal.verdict(self, kind: VerdictKind, question: Question) -> Verdict? {
   // A card never previews or records another card's verdict.
   claim match result {
     some(:keep) => kind == :keep

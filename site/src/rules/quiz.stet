@@ -6,22 +6,22 @@ pub type PassMark = Int where 1 <= it <= 100, "Enter a whole number from 1 to 10
 pub data Option { choice: Text, wording: Text = "" }
 
 // The ways to answer a question whose choices the key doesn't word.
-pub table Style | label: Str      | choices: Str {
-  true_false    | "true or false" | "T F"
-  yes_no        | "yes or no"     | "Y N"
-  letters       | "letters"       | "A B C D E F G H"
-  digits        | "digits"        | "1 2 3 4 5 6 7 8 9"
+pub table AnswerKind | label: Str      | choices: Str {
+  true_false         | "true or false" | "T F"
+  yes_no             | "yes or no"     | "Y N"
+  letters            | "letters"       | "A B C D E F G H"
+  digits             | "digits"        | "1 2 3 4 5 6 7 8 9"
 }
 
-// `keyed` is the choice that the original key calls right. `styles` are those that an unworded
-// question could be in. There may be two, since F is both a letter and false.
+// `keyed` is the choice that the original key calls right. `kinds` are those that an unworded
+// question could be of. There may be two, since F is both a letter and false.
 pub data Question {
   id: Text,
   topic: Text,
   keyed: Text,
   wording: Text = "",
   options: List<Option> = [],
-  styles: List<Style> = [],
+  kinds: List<AnswerKind> = [],
 }
 
 // `answers` has a choice for each question, in the quiz's order, or none where it was left blank.
@@ -44,14 +44,14 @@ pub fn Question.is_worded(self) -> Bool { @options.any(option => not option.word
 // Whether the key lists its choices, and this isn't one of them.
 pub fn Question.lacks(self, choice: Text) -> Bool { @is_worded() and not @choices().has(choice) }
 
-// What an unworded question's style allows, and neither the key nor anyone chose.
+// What an unworded question's kind allows, and neither the key nor anyone chose.
 pub fn Question.unchosen(self) -> List<Text> {
   seen = @choices()
 
   // T, Y and N are taken for words if they can be, but F alone could as well be one of A to H.
-  likely = @styles.filter(style => style != :letters or @styles.size == 1 or seen == ["F"])
+  likely = @kinds.filter(kind => kind != :letters or @kinds.size == 1 or seen == ["F"])
   likely
-    .flat_map(style => style.choices.words().list().map(choice => Text(choice)))
+    .flat_map(kind => kind.choices.words().list().map(choice => Text(choice)))
     .filter(choice => not seen.has(choice))
 }
 

@@ -1,47 +1,47 @@
 // Compares everyone's marks under two sets of verdicts.
-import ./marking { Marks, Outcome, like_verdicts_give_like_marks, mark }
+import ./marking { Marks, Result, like_verdicts_give_like_marks, mark }
 import ./quiz { Quiz }
 import ./verdict { Verdict, Verdicts }
 
-// `seat` is the trainee's place in the quiz's list.
-pub data Result { key seat: Int, name: Text, class: Text, before: Marks, after: Marks }
+// One trainee's marks under each set. `seat` is their place in the quiz's list.
+pub data Recount { key seat: Int, name: Text, class: Text, before: Marks, after: Marks }
 
-pub fn Result.has_changed(self) -> Bool { @before.outcome != @after.outcome }
+pub fn Recount.has_changed(self) -> Bool { @before.result != @after.result }
 
-pub fn Result.has_lost_pass(self) -> Bool {
+pub fn Recount.has_lost_pass(self) -> Bool {
   // Being put on hold loses a pass, just as failing does.
-  claim result == (@before.outcome is :passed and @after.outcome is :on_hold | :failed)
+  claim result == (@before.result is :passed and @after.result is :on_hold | :failed)
 
-  @before.outcome == :passed and @after.outcome != :passed
+  @before.result == :passed and @after.result != :passed
 }
 
-pub fn Result.has_gained_pass(self) -> Bool {
-  claim result == (@after.outcome is :passed and @before.outcome is :on_hold | :failed)
+pub fn Recount.has_gained_pass(self) -> Bool {
+  claim result == (@after.result is :passed and @before.result is :on_hold | :failed)
 
-  @before.outcome != :passed and @after.outcome == :passed
+  @before.result != :passed and @after.result == :passed
 }
 
-pub fn count_of(results: [Result], outcome: Outcome) -> Int {
-  results.count(one => one.after.outcome == outcome)
+pub fn count_of(recounts: [Recount], result: Result) -> Int {
+  recounts.count(one => one.after.result == result)
 }
 
-// Everyone has a result, under their own name, and it's marked afresh from their own answers.
-spec fn is_recount(results: [Result], quiz: Quiz, before: Verdicts, after: Verdicts) -> Bool {
-  results.size == quiz.trainees.size and every seat, trainee in quiz.trainees {
-    results[seat].seat == seat
-      and results[seat].name == trainee.name
-      and results[seat].class == trainee.class
-      and results[seat].before == mark(quiz, before, trainee)
-      and results[seat].after == mark(quiz, after, trainee)
+// Everyone has a recount, under their own name, and it's marked afresh from their own answers.
+spec fn is_recount(recounts: [Recount], quiz: Quiz, before: Verdicts, after: Verdicts) -> Bool {
+  recounts.size == quiz.trainees.size and every seat, trainee in quiz.trainees {
+    recounts[seat].seat == seat
+      and recounts[seat].name == trainee.name
+      and recounts[seat].class == trainee.class
+      and recounts[seat].before == mark(quiz, before, trainee)
+      and recounts[seat].after == mark(quiz, after, trainee)
   }
 }
 
-fn recount(quiz: Quiz, before: Verdicts, after: Verdicts) -> List<Result> {
+fn recount(quiz: Quiz, before: Verdicts, after: Verdicts) -> List<Recount> {
   claim is_recount(result, quiz, before, after)
 
   List.filled_by(quiz.trainees.size, seat => {
     trainee = quiz.trainees[seat]
-    Result {
+    Recount {
       seat,
       name: trainee.name,
       class: trainee.class,
@@ -52,7 +52,7 @@ fn recount(quiz: Quiz, before: Verdicts, after: Verdicts) -> List<Result> {
 }
 
 // Everyone's marks by the original key, and with the verdicts.
-pub fn corrected(quiz: Quiz, verdicts: Verdicts) -> List<Result> {
+pub fn corrected(quiz: Quiz, verdicts: Verdicts) -> List<Recount> {
   claim is_recount(result, quiz, Map(), verdicts)
 
   recount(quiz, Map(), verdicts)
@@ -60,7 +60,7 @@ pub fn corrected(quiz: Quiz, verdicts: Verdicts) -> List<Result> {
 
 // What a verdict on one question would change, compared with keeping that question. The verdicts on
 // the other questions stand.
-pub fn what_if(quiz: Quiz, verdicts: Verdicts, id: Str, verdict: Verdict) -> List<Result> {
+pub fn what_if(quiz: Quiz, verdicts: Verdicts, id: Str, verdict: Verdict) -> List<Recount> {
   claim is_recount(
     result,
     quiz,

@@ -3,7 +3,7 @@ import ../reading/spelling { fold_name, person }
 import ./marking { Marks, is_right, mark, still_counts }
 import ./quiz { Quiz, Trainee }
 import ./record { Competence, Record, Subject, by_person, is_latest, latest }
-import ./recount { Result, corrected }
+import ./recount { Recount, corrected }
 import ./verdict { Verdicts }
 
 pub table Standing | label: Str {
@@ -15,8 +15,8 @@ pub table Standing | label: Str {
 // `topics` are must-know ones.
 pub data Owed { whole_quiz: Bool, topics: List<Text> }
 
-// One person's result, with their own records and what those leave them owing.
-pub data Progress { result: Result, records: List<Record>, owed: Owed }
+// One person's marks, with their own records and what those leave them owing.
+pub data Progress { recount: Recount, records: List<Record>, owed: Owed }
 
 pub fn Owed.has(self, subject: Subject) -> Bool {
   match subject {
@@ -29,11 +29,11 @@ fn Owed.is_empty(self) -> Bool { not @whole_quiz and @topics.is_empty() }
 
 pub fn Progress.standing(self) -> Standing {
   claim (result == :due) == any subject: Subject { @owed.has(subject) }
-  claim if result != :due { (result == :passed) == (@result.after.outcome == :passed) }
+  claim if result != :due { (result == :passed) == (@recount.after.result == :passed) }
 
   prove @owed.is_empty() or @owed.has(:whole_quiz) or @owed.has(:topic(@owed.topics[0]))
   if not @owed.is_empty() { return :due }
-  if @result.after.outcome == :passed { :passed } else { :cleared }
+  if @recount.after.result == :passed { :passed } else { :cleared }
 }
 
 spec fn was_last_found(records: [Record], topic: Text, competence: Competence) -> Bool {
@@ -80,17 +80,17 @@ fn is_found(records: [Record], topic: Text, competence: Competence) -> Bool {
 }
 
 // `records` are everyone's.
-pub fn progress_of(quiz: Quiz, results: [Result], records: [Record]) -> List<Progress> {
-  claim result.size == results.size and every seat, one in results {
-    result[seat].result == one
+pub fn progress_of(quiz: Quiz, recounts: [Recount], records: [Record]) -> List<Progress> {
+  claim result.size == recounts.size and every seat, one in recounts {
+    result[seat].recount == one
       and result[seat].records == records.filter(record => record.is_of(one.name, one.class))
       and result[seat].owed == owed(quiz, one.after, result[seat].records)
   }
 
   grouped = by_person(records)
-  results.map(one => {
+  recounts.map(one => {
     own = grouped.get(person(one.name, one.class)) else []
-    Progress { result: one, records: own, owed: owed(quiz, one.after, own) }
+    Progress { recount: one, records: own, owed: owed(quiz, one.after, own) }
   })
 }
 
@@ -98,23 +98,23 @@ pub fn progress_of(quiz: Quiz, results: [Result], records: [Record]) -> List<Pro
 pub fn to_reassess(everyone: [Progress]) -> List<Progress> {
   claim is_permutation(result, everyone.filter(one => one.standing() == :due))
   claim every at in 1..result.size {
-    if result[at].result.before.outcome == :passed {
-      result[at - 1].result.before.outcome == :passed
+    if result[at].recount.before.result == :passed {
+      result[at - 1].recount.before.result == :passed
     }
   }
 
   everyone
     .filter(one => one.standing() == :due)
-    .sorted_by(one => if one.result.before.outcome == :passed { 0 } else { 1 })
+    .sorted_by(one => if one.recount.before.result == :passed { 0 } else { 1 })
 }
 
 // How many people are cleared now, and would be due with the marks in `forecast`.
-pub fn newly_due(quiz: Quiz, everyone: [Progress], forecast: [Result]) -> Int {
+pub fn newly_due(quiz: Quiz, everyone: [Progress], forecast: [Recount]) -> Int {
   claim result == forecast.count(one => {
     everyone.get(one.seat) is some(now)
       and now.standing() == :cleared
       and Progress {
-        result: one,
+        recount: one,
         records: now.records,
         owed: owed(quiz, one.after, now.records),
       }.standing() == :due
@@ -139,7 +139,7 @@ pub proof fn without_records_the_marks_decide(quiz: Quiz, verdicts: Verdicts, tr
     to_sit.topics.has(topic) == (marks.missed.has(topic) or marks.untested.has(topic))
   }
 
-  claim (marks.outcome == :passed) == (not to_sit.whole_quiz and to_sit.topics.is_empty())
+  claim (marks.result == :passed) == (not to_sit.whole_quiz and to_sit.topics.is_empty())
 }
 
 // Whoever is off the list owes nothing, by their own marks and their own records. The next two say
@@ -227,14 +227,14 @@ pub proof fn owing_nothing_needs_the_pass_mark(
 // Adding other people's records, or taking them back, changes nothing for the person in `seat`.
 pub proof fn a_record_affects_only_its_person(
   quiz: Quiz,
-  results: [Result],
+  recounts: [Recount],
   seat: Size,
   fewer: [Record],
   more: [Record],
   others: [Record],
   at: Size,
 ) {
-  require seat < results.size and at <= fewer.size and more == fewer[..at] + others + fewer[at..]
-  require every record in others { not record.is_of(results[seat].name, results[seat].class) }
-  claim progress_of(quiz, results, more)[seat] == progress_of(quiz, results, fewer)[seat]
+  require seat < recounts.size and at <= fewer.size and more == fewer[..at] + others + fewer[at..]
+  require every record in others { not record.is_of(recounts[seat].name, recounts[seat].class) }
+  claim progress_of(quiz, recounts, more)[seat] == progress_of(quiz, recounts, fewer)[seat]
 }

@@ -11,7 +11,7 @@ fn standings(verdicts: [(Text, Verdict)], records: [Record]) -> List<Standing> {
 }
 
 fn listed(verdicts: [(Text, Verdict)], records: [Record]) -> List<Text> {
-  to_reassess(progress_with(verdicts, records)).map(one => one.result.name)
+  to_reassess(progress_with(verdicts, records)).map(one => one.recount.name)
 }
 
 test "a low score means the whole quiz again, beside the missed and untested topics" {

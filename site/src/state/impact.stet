@@ -1,21 +1,21 @@
 // What a save would do to a quiz, which the trainer has to agree to first.
 import ../reading/spelling { fold_name, person }
-import ../rules/marking { Outcome }
+import ../rules/marking { Result }
 import ../rules/record { Record }
-import ../rules/recount { Result }
+import ../rules/recount { Recount }
 import ../rules/standing { Progress, Standing }
 
 // All of a quiz that a save is judged by. One that can't be read has only its records.
 pub data Snapshot {
   topics: List<Text> = [],
   must_know: List<Text> = [],
-  results: List<Result> = [],
+  recounts: List<Recount> = [],
   progress: List<Progress> = [],
   records: List<Record> = [],
 }
 
 // `afterwards` is none if the new answers have nobody with this name and class.
-pub data Shift { name: Text, class: Text, now: Outcome, afterwards: Outcome? }
+pub data Shift { name: Text, class: Text, now: Result, afterwards: Result? }
 
 // Someone with records who stays in the quiz, and whose standing would change.
 pub data Move { name: Text, class: Text, now: Standing, afterwards: Standing }
@@ -33,25 +33,25 @@ pub data Impact {
   losses: List<Loss> = [],
 }
 
-// Whether `outcome` is what `results` give this person, or is none and they aren't there.
-spec fn is_outcome_in(results: [Result], name: Text, class: Text, outcome: Outcome?) -> Bool {
-  if outcome is none {
-    return every one in results { person(one.name, one.class) != person(name, class) }
+// Whether `result` is what `recounts` give this person, or is none and they aren't there.
+spec fn is_result_in(recounts: [Recount], name: Text, class: Text, result: Result?) -> Bool {
+  if result is none {
+    return every one in recounts { person(one.name, one.class) != person(name, class) }
   }
 
-  any one in results {
-    person(one.name, one.class) == person(name, class) and outcome == some(one.after.outcome)
+  any one in recounts {
+    person(one.name, one.class) == person(name, class) and result == some(one.after.result)
   }
 }
 
 // Everyone keeps their result, unless `shifts` names them, with their result now and afterwards.
-pub spec fn names_each_change(shifts: [Shift], before: [Result], after: [Result]) -> Bool {
+pub spec fn names_each_change(shifts: [Shift], before: [Recount], after: [Recount]) -> Bool {
   every one in before {
-    is_outcome_in(after, one.name, one.class, one.after.outcome) or any shift in shifts {
+    is_result_in(after, one.name, one.class, one.after.result) or any shift in shifts {
       shift.name == one.name
         and shift.class == one.class
-        and shift.now == one.after.outcome
-        and is_outcome_in(after, one.name, one.class, shift.afterwards)
+        and shift.now == one.after.result
+        and is_result_in(after, one.name, one.class, shift.afterwards)
     }
   }
 }
@@ -68,11 +68,11 @@ pub spec fn names_each_topic(impact: Impact, before: [Text], after: [Text]) -> B
 // Whether `standing` is what `everyone` gives this person, or is none and they aren't there.
 spec fn is_standing_in(everyone: [Progress], who: (Text, Text), standing: Standing?) -> Bool {
   if standing is none {
-    return every one in everyone { person(one.result.name, one.result.class) != who }
+    return every one in everyone { person(one.recount.name, one.recount.class) != who }
   }
 
   any one in everyone {
-    person(one.result.name, one.result.class) == who and standing == some(one.standing())
+    person(one.recount.name, one.recount.class) == who and standing == some(one.standing())
   }
 }
 
@@ -80,13 +80,13 @@ spec fn is_standing_in(everyone: [Progress], who: (Text, Text), standing: Standi
 // standing now and afterwards.
 pub spec fn names_each_move(moves: [Move], before: [Progress], after: [Progress]) -> Bool {
   every one in before {
-    who = person(one.result.name, one.result.class)
+    who = person(one.recount.name, one.recount.class)
     one.records.is_empty()
       or is_standing_in(after, who, none)
       or is_standing_in(after, who, one.standing())
       or any move in moves {
-        move.name == one.result.name
-          and move.class == one.result.class
+        move.name == one.recount.name
+          and move.class == one.recount.class
           and move.now == one.standing()
           and is_standing_in(after, who, move.afterwards)
       }
@@ -101,7 +101,7 @@ pub spec fn names_each_loss(losses: [Loss], before: [Record], after: [Record]) -
 }
 
 pub fn impact_between(before: Snapshot, after: Snapshot) -> Impact {
-  claim names_each_change(result.shifts, before.results, after.results)
+  claim names_each_change(result.shifts, before.recounts, after.recounts)
   claim names_each_topic(result, before.must_know, after.must_know)
   claim names_each_move(result.moves, before.progress, after.progress)
   claim names_each_loss(result.losses, before.records, after.records)
@@ -112,27 +112,27 @@ pub fn impact_between(before: Snapshot, after: Snapshot) -> Impact {
   Impact {
     gone,
     demoted: lost.filter(topic => not gone.has(topic)),
-    shifts: shifts_between(before.results, after.results),
+    shifts: shifts_between(before.recounts, after.recounts),
     moves: moves_between(before.progress, after.progress),
     losses: losses_between(before.records, after.records),
   }
 }
 
 // Those whose result would change or go, in the order of the saved sheet.
-fn shifts_between(before: [Result], after: [Result]) -> List<Shift> {
+fn shifts_between(before: [Recount], after: [Recount]) -> List<Shift> {
   claim names_each_change(result, before, after)
 
   // Nobody is named for a change that wouldn't happen.
   claim every shift in result {
     shift.afterwards != some(shift.now)
-      and is_outcome_in(before, shift.name, shift.class, shift.now)
-      and is_outcome_in(after, shift.name, shift.class, shift.afterwards)
+      and is_result_in(before, shift.name, shift.class, shift.now)
+      and is_result_in(after, shift.name, shift.class, shift.afterwards)
   }
 
-  outcomes = outcomes_by_person(after)
+  results = results_by_person(after)
   var shifts = List<Shift>()
   for one in before {
-    (now, afterwards) = (one.after.outcome, outcomes.get(person(one.name, one.class)))
+    (now, afterwards) = (one.after.result, results.get(person(one.name, one.class)))
     if afterwards != some(now) {
       shifts.push(Shift { name: one.name, class: one.class, now, afterwards })
     }
@@ -141,17 +141,17 @@ fn shifts_between(before: [Result], after: [Result]) -> List<Shift> {
   shifts
 }
 
-fn outcomes_by_person(results: [Result]) -> Map<(Text, Text), Outcome> {
+fn results_by_person(recounts: [Recount]) -> Map<(Text, Text), Result> {
   claim every name: Text {
     every class: Text {
-      is_outcome_in(results, name, class, result.get(person(name, class)))
+      is_result_in(recounts, name, class, result.get(person(name, class)))
     }
   }
 
-  var outcomes = Map<(Text, Text), Outcome>()
-  for one in results { outcomes[person(one.name, one.class)] = one.after.outcome }
+  var results = Map<(Text, Text), Result>()
+  for one in recounts { results[person(one.name, one.class)] = one.after.result }
 
-  outcomes
+  results
 }
 
 fn moves_between(before: [Progress], after: [Progress]) -> List<Move> {
@@ -161,7 +161,7 @@ fn moves_between(before: [Progress], after: [Progress]) -> List<Move> {
   var moves = List<Move>()
   for one in before {
     if one.records.is_empty() { continue }
-    (name, class, now) = (one.result.name, one.result.class, one.standing())
+    (name, class, now) = (one.recount.name, one.recount.class, one.standing())
     afterwards = standings.get(person(name, class)) else continue
     if afterwards != now { moves.push(Move { name, class, now, afterwards }) }
   }
@@ -174,7 +174,7 @@ fn standings_by_person(everyone: [Progress]) -> Map<(Text, Text), Standing> {
 
   var standings = Map<(Text, Text), Standing>()
   for one in everyone {
-    standings[person(one.result.name, one.result.class)] = one.standing()
+    standings[person(one.recount.name, one.recount.class)] = one.standing()
   }
 
   standings

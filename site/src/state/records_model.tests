@@ -179,12 +179,12 @@ test "what's owed, who's listed and what a save asks all agree with the model" (
     take_step(edit review, edit model, step)
     quiz = quiz_of(review.original) else panic("the model's sheets are sound")
     everyone = progress_of(quiz, corrected(quiz, review.verdicts()), review.records)
-    listed = to_reassess(everyone).map(one => one.result.name)
+    listed = to_reassess(everyone).map(one => one.recount.name)
     expect review.records.map(record => record.name) == model.notes.map(note => Text(note.who.name))
     for at, who in model.people {
       one = everyone[at + 1]
-      expect one.result.after.right == model.score(who)
-      expect one.result.after.counted == model.counted().size
+      expect one.recount.after.right == model.score(who)
+      expect one.recount.after.counted == model.counted().size
       expect one.standing().label == model.standing(who)
       expect listed.has(who.name) == (model.standing(who) == "Due")
       for thing in Thing.all {

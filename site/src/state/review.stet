@@ -50,20 +50,20 @@ fn Review.snapshot(self) -> Snapshot {
   claim never panics
   claim result.records == @records
   claim if quiz_of(@original) is some(quiz) {
-    result.results == corrected(quiz, @verdicts())
+    result.recounts == corrected(quiz, @verdicts())
       and result.must_know == quiz.must_know
-      and result.progress == progress_of(quiz, result.results, @records)
+      and result.progress == progress_of(quiz, result.recounts, @records)
   } else {
     result == Snapshot { records: @records }
   }
 
   quiz = quiz_of(@original) else return Snapshot { records: @records }
-  results = corrected(quiz, @verdicts())
+  recounts = corrected(quiz, @verdicts())
   Snapshot {
     topics: quiz.questions.map(question => question.topic),
     must_know: quiz.must_know,
-    progress: progress_of(quiz, results, @records),
-    results,
+    progress: progress_of(quiz, recounts, @records),
+    recounts,
     records: @records,
   }
 }
@@ -97,7 +97,7 @@ pub proof fn taking_back_leaves_no_trace(
 ) {
   require not never_given.decisions.has(id) and is_otherwise_unchanged(given, never_given, id)
   require not taken_back.decisions.has(id) and is_otherwise_unchanged(taken_back, given, id)
-  claim taken_back.snapshot().results == never_given.snapshot().results
+  claim taken_back.snapshot().recounts == never_given.snapshot().recounts
   claim taken_back.snapshot().progress == never_given.snapshot().progress
 
   if quiz_of(never_given.original) is some(quiz) {
@@ -167,9 +167,9 @@ pub fn Review.outdated_by(self, entered: Pasted) -> List<Text> {
   @decisions.keys().filter(id => not unedited.any(question => question.id == id))
 }
 
-// Styles are left out, since T and True are the same answer.
+// Kinds are left out, since T and True are the same answer.
 fn is_unedited(before: Question, after: Question) -> Bool {
-  Question { ..before, styles: after.styles } == after
+  Question { ..before, kinds: after.kinds } == after
 }
 
 // A key that's refused has no question that a verdict could be matched with.
@@ -186,7 +186,7 @@ pub fn Review.load(edit self, entered: Pasted, agreed: Impact) {
   // No result changes, and no must-know topic is switched off, unless the trainer agreed to that.
   claim if succeeds {
     (before, after) = ((old self).snapshot(), @snapshot())
-    names_each_change(agreed.shifts, before.results, after.results)
+    names_each_change(agreed.shifts, before.recounts, after.recounts)
       and names_each_topic(agreed, before.must_know, after.must_know)
   }
 

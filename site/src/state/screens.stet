@@ -12,7 +12,7 @@ pub table Screen | label: Str {
 var chosen = Screen.questions
 var chosen_question: Int? = none
 
-pub live current: Screen = if store.sitting is none { :setup } else { @chosen }
+pub live current: Screen = if store.quiz is none { :setup } else { @chosen }
 
 // The question that's open, which is the head of the queue until another is chosen.
 pub live open_finding: Finding? =

@@ -6,7 +6,7 @@ import ../rules/entry { Entry }
 import ../rules/marking { untested_topics }
 import ../rules/quiz { Quiz }
 import ../rules/record { Record }
-import ../rules/recount { Result, corrected }
+import ../rules/recount { Recount, corrected }
 import ../rules/standing { Progress, progress_of, to_reassess }
 import ../rules/suspicion { Finding, examine }
 import ./impact { Impact }
@@ -19,21 +19,19 @@ pub live original: Pasted? = @saved.value.original
 pub live decisions = @saved.value.decisions
 pub live records = @saved.value.records
 pub live verdicts = @saved.value.verdicts()
-pub live sitting: Quiz? = quiz_of(@original)
-pub live findings: List<Finding> = @sitting.map(examine) else []
-pub live results: List<Result> = @sitting.map(quiz => corrected(quiz, @verdicts)) else []
+pub live quiz: Quiz? = quiz_of(@original)
+pub live findings: List<Finding> = @quiz.map(examine) else []
+pub live recounts: List<Recount> = @quiz.map(quiz => corrected(quiz, @verdicts)) else []
 
 pub live progress: List<Progress> =
-  @sitting.map(quiz => progress_of(quiz, @results, @records)) else []
+  @quiz.map(quiz => progress_of(quiz, @recounts, @records)) else []
 
 pub live due = to_reassess(@progress)
-pub live untested: List<Text> = @sitting.map(quiz => untested_topics(quiz, @verdicts)) else []
+pub live untested: List<Text> = @quiz.map(quiz => untested_topics(quiz, @verdicts)) else []
 
 // The suspects that have no verdict yet.
 pub live waiting = @findings.filter(finding => {
-  finding.is_suspect()
-    and @sitting is some(quiz)
-    and not @decisions.has(quiz.questions[finding.at].id)
+  finding.is_suspect() and @quiz is some(quiz) and not @decisions.has(quiz.questions[finding.at].id)
 })
 
 pub fn outdated_by(entered: Pasted) -> List<Text> { @saved.value.outdated_by(entered) }

@@ -4,7 +4,7 @@ import ../report/wording
 import ../rules/quiz { Question, Quiz }
 import ../rules/verdict { accepts, choices_under, is_mark_given, is_withdrawn }
 import ../state/store
-import ./outcome_badge { OutcomeBadge }
+import ./result_badge { ResultBadge }
 import ./records { Records }
 
 var open_seat: Int? = none
@@ -22,7 +22,7 @@ pub view TraineeLink(seat: Int, name: Str) {
 
 pub view AnswerSheet(quiz: Quiz) {
   progress = store.progress.get(@open_seat else return) else return
-  one = progress.result
+  one = progress.recount
 
   <dialog.Sheet side={:right} aria-label="Answers of {one.name}" on.close={@open_seat = none}>
     <div class="answer-sheet">
@@ -30,8 +30,8 @@ pub view AnswerSheet(quiz: Quiz) {
         <hgroup><h2>{one.name}</h2><p>{one.class}</p></hgroup>
         <button class="end no-print" on.click={@open_seat = none}>"Close"</button>
       </div>
-      <p class="standing">
-        <OutcomeBadge outcome={one.after.outcome} is_bold={true}/>
+      <p class="marks">
+        <ResultBadge result={one.after.result} is_bold={true}/>
         " {wording.score(one.after)} · {wording.percent(one.after)}% "
         <small class="detail">{wording.reasons(one.after)}</small>
       </p>

@@ -10,7 +10,7 @@ test "a name opens that trainee's own answers, marked under the verdicts" with t
   decide(tab, "Change the key")
   tab.click("Show everyone")
   tab.click("Eve")
-  expect tab.texts(css(".standing")) == ["Fail 2 of 4 · 50% Under the pass mark; Missed Gas"]
+  expect tab.texts(css(".marks")) == ["Fail 2 of 4 · 50% Under the pass mark; Missed Gas"]
   expect tab.texts(css(".answer-sheet li")) == [
     "– Q1 · Gas Must-know Should be A",
     "A Q2 · Traffic Key changed to B Should be B",

@@ -3,11 +3,11 @@ import fields
 import extra/data_table
 import ../report/wording
 import ../rules/groups { by_strength }
-import ../rules/proposal { Kind }
+import ../rules/proposal { VerdictKind }
 import ../rules/quiz { Quiz }
-import ../rules/recount { Result }
+import ../rules/recount { Recount }
 import ./answer_sheet { TraineeLink }
-import ./outcome_badge { OutcomeBadge }
+import ./result_badge { ResultBadge }
 
 data Person { seat: Int, name: Text, class: Text, strength: Text, choice: Text }
 Person is fields.Fields
@@ -26,17 +26,17 @@ fn people(quiz: Quiz, at: Int) -> List<Person> {
   found.sorted_by(person => person.seat)
 }
 
-// `forecasts` has everyone's results for each Kind of verdict on the question at `at`.
-pub view AtStake(quiz: Quiz, at: Int, forecasts: List<List<Result>>) {
+// `forecasts` has everyone's recounts for each kind of verdict on the question at `at`.
+pub view AtStake(quiz: Quiz, at: Int, forecasts: List<List<Recount>>) {
   var shows_everyone = false
 
   live everyone = people(quiz, at)
   live affected = @everyone.filter(person => {
-    forecasts.any(results => results.get(person.seat) is some(one) and one.has_changed())
+    forecasts.any(recounts => recounts.get(person.seat) is some(one) and one.has_changed())
   })
 
   live columns = [data_table.column("name", "Trainee"), data_table.column("choice", "Chose")]
-    + Kind.all.map(
+    + VerdictKind.all.map(
       kind => data_table.column(kind.name, kind.title, cell_class: "wrap", has_data: false)
     )
 
@@ -61,10 +61,10 @@ pub view AtStake(quiz: Quiz, at: Int, forecasts: List<List<Result>>) {
       empty="Nobody's result depends on it."
     >
       view cell(person, field) {
-        if Kind.from_name(field) is some(kind) {
+        if VerdictKind.from_name(field) is some(kind) {
           if forecasts[Int(kind)].get(person.seat) is some(one) {
             <span>
-              <OutcomeBadge outcome={one.after.outcome} is_bold={one.has_changed()}/>
+              <ResultBadge result={one.after.result} is_bold={one.has_changed()}/>
               " {wording.percent(one.after)}% "
               <small class="detail">{wording.reasons(one.after)}</small>
             </span>

@@ -1,8 +1,8 @@
 // Where a question's verdicts are compared, and one is recorded.
 import widgets/toasts
-import ../rules/proposal { Kind, Proposal }
+import ../rules/proposal { VerdictKind, Proposal }
 import ../rules/quiz { Question, Quiz }
-import ../rules/recount { Result, what_if }
+import ../rules/recount { Recount, what_if }
 import ../rules/suspicion { Finding }
 import ../rules/verdict { Verdict, choices_under, new_keys }
 import ../state/reasons
@@ -16,8 +16,8 @@ pub view Bench(quiz: Quiz, finding: Finding, question: Question, recorded: Decis
   var offer = Proposal(question, finding.rival, recorded?.verdict)
   live reason = reasons.shown(question.id)
 
-  // There's one for each Kind, which is empty while that verdict can't be given.
-  live forecasts: List<List<Result>> = Kind.all.map(kind => {
+  // There's one for each kind, which is empty while that verdict can't be given.
+  live forecasts: List<List<Recount>> = VerdictKind.all.map(kind => {
     what_if(quiz, store.verdicts, question.id, @offer.verdict(kind, question) else return [])
   })
 
@@ -56,12 +56,12 @@ pub view Bench(quiz: Quiz, finding: Finding, question: Question, recorded: Decis
       </small>
     </div>
     <div class="verdicts" role="radiogroup" aria-label="Verdict">
-      for at, kind in Kind.all key kind {
+      for at, kind in VerdictKind.all key kind {
         <VerdictCard
           kind={kind}
           question={question}
           is_must_know={quiz.must_know.has(question.topic)}
-          results={@forecasts[at]}
+          recounts={@forecasts[at]}
           offer={edit @offer}
         />
       }
@@ -82,10 +82,10 @@ pub view Bench(quiz: Quiz, finding: Finding, question: Question, recorded: Decis
 }
 
 view VerdictCard(
-  kind: Kind,
+  kind: VerdictKind,
   question: Question,
   is_must_know: Bool,
-  results: List<Result>,
+  recounts: List<Recount>,
   edit offer: Proposal,
 ) {
   <div
@@ -103,8 +103,8 @@ view VerdictCard(
       {kind.title}
     </label>
     <div class="terms"><Terms kind={kind} question={question} offer={edit @offer}/></div>
-    if not results.is_empty() {
-      <Forecast results={results}/>
+    if not recounts.is_empty() {
+      <Forecast recounts={recounts}/>
     } else if choices_under(store.verdicts, question).size < 2 {
       <p class="muted">
         "Nobody chose anything else. To pick another answer, list the choices in the key."
@@ -123,7 +123,7 @@ view VerdictCard(
   </div>
 }
 
-view Terms(kind: Kind, question: Question, edit offer: Proposal) {
+view Terms(kind: VerdictKind, question: Question, edit offer: Proposal) {
   live choices = choices_under(store.verdicts, question)
 
   match kind {

@@ -163,7 +163,7 @@ test "the five cards are side by side on a laptop, and none overflows at any wid
     expect not tab.overflows_horizontally(css(".verdict"))
     expect not tab.overflows_horizontally(css(".data-table"))
     if width < 1250 { continue }
-    tops = Kind.all.map(kind => tab.bounding_box(css(".{kind.name} .squares")).y)
+    tops = VerdictKind.all.map(kind => tab.bounding_box(css(".{kind.name} .squares")).y)
     expect tops.size == 5 and tops.all(top => top == tops[0])
   }
 }

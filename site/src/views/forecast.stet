@@ -1,39 +1,39 @@
 // How everyone would come out under one verdict.
-import ../rules/marking { Outcome }
-import ../rules/recount { Result, count_of }
+import ../rules/marking { Result }
+import ../rules/recount { Recount, count_of }
 import ../rules/standing { newly_due }
 import ../state/store
 
 // With more trainees than this, the squares are drawn smaller.
 const crowd = 120
 
-pub view Forecast(results: List<Result>) {
+pub view Forecast(recounts: List<Recount>) {
   // This order is the same for every verdict, so a trainee's square doesn't move between them.
-  live seated = results.sorted_by(one => Int(one.before.outcome))
-  live gained = results.count(one => one.has_gained_pass())
-  live lost = results.count(one => one.has_lost_pass())
+  live seated = recounts.sorted_by(one => Int(one.before.result))
+  live gained = recounts.count(one => one.has_gained_pass())
+  live lost = recounts.count(one => one.has_lost_pass())
 
   // While a topic is untested nobody passes, so these are the only moves that there can be.
-  live held = results.count(one => one.before.outcome == :failed and one.after.outcome == :on_hold)
+  live held = recounts.count(one => one.before.result == :failed and one.after.result == :on_hold)
   live dropped =
-    results.count(one => one.before.outcome == :on_hold and one.after.outcome == :failed)
+    recounts.count(one => one.before.result == :on_hold and one.after.result == :failed)
 
   // Unlike the others, this compares with how things stand, and not with keeping the question.
-  live recalled = store.sitting.map(quiz => newly_due(quiz, store.progress, results)) else 0
+  live recalled = store.quiz.map(quiz => newly_due(quiz, store.progress, recounts)) else 0
 
-  <div class="squares" class.crowded={results.size > crowd} aria-hidden="true">
+  <div class="squares" class.crowded={recounts.size > crowd} aria-hidden="true">
     for one in @seated {
       <span
-        class="square {one.after.outcome.name}"
+        class="square {one.after.result.name}"
         class.changed={one.has_changed()}
-        data-tip="{one.name}: {one.after.outcome.label}"
+        data-tip="{one.name}: {one.after.result.label}"
       ></span>
     }
   </div>
   <p class="tally">
-    for outcome in Outcome.all if outcome != :on_hold or count_of(results, outcome) > 0 {
-      <span class={outcome.name}>
-        <b>"{count_of(results, outcome)}"</b>" {outcome.label.lower_ascii()} "
+    for result in Result.all if result != :on_hold or count_of(recounts, result) > 0 {
+      <span class={result.name}>
+        <b>"{count_of(recounts, result)}"</b>" {result.label.lower_ascii()} "
       </span>
     }
   </p>
@@ -56,7 +56,7 @@ pub view Forecast(results: List<Result>) {
       "{@recalled.with_noun("Cleared person", "Cleared people")} would be Due."
     </p>
   }
-  if results.first() is some(one) and not one.after.untested.is_empty() {
+  if recounts.first() is some(one) and not one.after.untested.is_empty() {
     <p class="untested">
       "{one.after.untested.join(" and ")} would be untested, so nobody can pass."
     </p>

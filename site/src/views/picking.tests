@@ -44,7 +44,7 @@ const offers: List<(Text, Text, Text, Text)> = [
   ("N", "N", "N", "Y"),
 ]
 
-test "each style of question offers all of its other answers, and starts on one of them" {
+test "each kind of question offers all of its other answers, and starts on one of them" {
   set_time_limit(120s)
   (keyed, first, second, others) = offers[each(0..offers.size)]
   tab = open_gas_question(keyed, first, second)

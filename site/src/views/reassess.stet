@@ -7,7 +7,7 @@ import ../state/store
 import ./answer_sheet { TraineeLink }
 import ./caveats { Caveats }
 import ./exports { Exports }
-import ./outcome_badge { OutcomeBadge }
+import ./result_badge { ResultBadge }
 import ./recording { Recording }
 
 pub view Reassess(quiz: Quiz) {
@@ -31,14 +31,14 @@ pub view Reassess(quiz: Quiz) {
   <People
     class="urgent card"
     title="Find these people first"
-    people={store.due.filter(one => one.result.before.outcome == :passed)}
+    people={store.due.filter(one => one.recount.before.result == :passed)}
   >
     "They passed by the original key, so they may already be working on site."
   </People>
   <People
     class="routine card"
     title="Yet to pass"
-    people={store.due.filter(one => one.result.before.outcome != :passed)}
+    people={store.due.filter(one => one.recount.before.result != :passed)}
   >
     "They didn't pass by the original key."
   </People>
@@ -48,7 +48,7 @@ view People(title: Str, people: List<Progress>, children: view(), ...section) {
   live columns = [
     data_table.column("name", "Trainee", cell_class: "wrap"),
     data_table.column("class", "Class", cell_class: "wrap"),
-    data_table.column("outcome", "Result"),
+    data_table.column("result", "Result"),
     data_table.column("why_due", "Why", cell_class: "wrap"),
     data_table.column("to_sit", "Reassess on", cell_class: "wrap"),
   ]
@@ -67,7 +67,7 @@ view People(title: Str, people: List<Progress>, children: view(), ...section) {
       view cell(line, field) {
         match field {
           "name" => <TraineeLink seat={line.seat} name={line.name}/>
-          "outcome" => <span><OutcomeBadge outcome={line.outcome}/>" {line.percent}%"</span>
+          "result" => <span><ResultBadge result={line.result}/>" {line.percent}%"</span>
           "to_sit" => <strong>{line.to_sit}</strong>
           else => "{@table.cell_text(line, field)}"
         }

@@ -24,7 +24,7 @@ var note = ""
 var problems = List<Text>()
 
 live subjects: List<Subject> =
-  (store.sitting?.must_know else []).map(topic => Subject.topic(topic)) + [Subject.whole_quiz]
+  (store.quiz?.must_know else []).map(topic => Subject.topic(topic)) + [Subject.whole_quiz]
 
 // A topic may stop being must-know after it's been picked.
 live place: Int? = if @picked is some(subject) { @subjects.find(subject) } else { none }
@@ -32,7 +32,7 @@ live subject: Subject? = @place.map(at => @subjects[at])
 
 live candidates = store.progress
   .filter(one => @subject is some(subject) and one.owed.has(subject))
-  .map(one => Candidate { name: one.result.name, class: one.result.class })
+  .map(one => Candidate { name: one.recount.name, class: one.recount.class })
 
 live columns = [
   data_table.column("name", "Trainee", cell_class: "wrap"),

@@ -19,7 +19,7 @@ test "taking back one of two records that were made together leaves the other" {
   tab.type("Note (optional)", "Oral")
   tab.click("Record")
   expect records_of(tab, "Ben") == ["Cleared", "Gas: Competent {today} · Shift trainer Oral"]
-  expect tab.texts(css(".standing")) == ["Fail 5 of 6 · 83% Missed Gas"]
+  expect tab.texts(css(".marks")) == ["Fail 5 of 6 · 83% Missed Gas"]
   tab.click(css(".records button"))
   expect tab.texts(css(".owed")) == ["Due Reassess on: Gas"]
   expect tab.is_visible("None has been recorded.")
@@ -54,5 +54,5 @@ test "a double click takes back just one record, while another tab takes back so
   other.click(css(".records button"))
   tab.double_click("Take it back: The whole quiz: 70%, {today}")
   expect tab.texts(css(".owed, .records strong")) == ["Cleared", "The whole quiz: 80%"]
-  expect tab.texts(css(".standing")) == ["Fail 4 of 6 · 66% Under the pass mark"]
+  expect tab.texts(css(".marks")) == ["Fail 4 of 6 · 66% Under the pass mark"]
 }

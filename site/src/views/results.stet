@@ -1,7 +1,7 @@
 // The corrected results.
 import extra/data_table { FilterOption }
 import ../report/lines { result_line }
-import ../rules/marking { Outcome }
+import ../rules/marking { Result }
 import ../rules/quiz { Quiz }
 import ../rules/recount { count_of }
 import ../rules/standing { Standing }
@@ -9,7 +9,7 @@ import ../state/store
 import ./answer_sheet { TraineeLink }
 import ./caveats { Caveats }
 import ./exports { Exports }
-import ./outcome_badge { OutcomeBadge }
+import ./result_badge { ResultBadge }
 import ./standing_badge { StandingBadge }
 
 pub view Results(quiz: Quiz) {
@@ -32,24 +32,24 @@ pub view Results(quiz: Quiz) {
 }
 
 view Totals() {
-  live gained = store.results.count(one => one.has_gained_pass())
-  live lost = store.results.count(one => one.has_lost_pass())
+  live gained = store.recounts.count(one => one.has_gained_pass())
+  live lost = store.recounts.count(one => one.has_lost_pass())
 
   <section class="card">
-    <h2>{store.results.size.with_noun("trainee", "trainees")}</h2>
+    <h2>{store.recounts.size.with_noun("trainee", "trainees")}</h2>
     <div class="totals">
-      for outcome in Outcome.all {
-        <p class={outcome.name}>
-          <b>"{count_of(store.results, outcome)}"</b>" {outcome.label.lower_ascii()} "
+      for result in Result.all {
+        <p class={result.name}>
+          <b>"{count_of(store.recounts, result)}"</b>" {result.label.lower_ascii()} "
           <small class="detail">
-            "was {store.results.count(one => one.before.outcome == outcome)}"
+            "was {store.recounts.count(one => one.before.result == result)}"
           </small>
         </p>
       }
     </div>
     <div class="proportions" aria-hidden="true">
-      for outcome in Outcome.all {
-        <span class={outcome.name} style.flex-grow="{count_of(store.results, outcome)}"></span>
+      for result in Result.all {
+        <span class={result.name} style.flex-grow="{count_of(store.recounts, result)}"></span>
       }
     </div>
     <p class="muted">"{@gained} gained a pass, and {@lost} lost one."</p>
@@ -70,7 +70,7 @@ view Topics(quiz: Quiz) {
     if quiz.must_know.is_empty() { <p class="muted">"The key doesn't mark any."</p> }
     <ul class="topics">
       for topic in quiz.must_know {
-        missed = store.results.count(one => one.after.missed.has(topic))
+        missed = store.recounts.count(one => one.after.missed.has(topic))
         <li>
           "{topic} "
           if store.untested.has(topic) {
@@ -106,15 +106,14 @@ view Decisions(quiz: Quiz) {
 }
 
 view Everyone() {
-  live outcomes =
-    Outcome.all.map(outcome => FilterOption { value: outcome.name, label: outcome.label })
+  live results = Result.all.map(result => FilterOption { value: result.name, label: result.label })
   live standings =
     Standing.all.map(standing => FilterOption { value: standing.name, label: standing.label })
   live columns = [
     data_table.column("name", "Trainee"),
     data_table.column("class", "Class", filter: true, cell_class: "wrap"),
-    data_table.column("first_outcome", "Originally", searchable: false),
-    data_table.column("outcome", "Result", options: @outcomes),
+    data_table.column("first_result", "Originally", searchable: false),
+    data_table.column("result", "Result", options: @results),
     data_table.column("standing", "Standing", options: @standings),
     data_table.column("percent", "Score"),
     data_table.column("change", "Change", filter: true),
@@ -132,16 +131,13 @@ view Everyone() {
       view cell(line, field) {
         match field {
           "name" => <TraineeLink seat={line.seat} name={line.name}/>
-          "first_outcome" => <span class="muted">
-            "{line.first_outcome.label}, {line.first_score}"
+          "first_result" => <span class="muted">
+            "{line.first_result.label}, {line.first_score}"
           </span>
-          "outcome" => <OutcomeBadge
-            outcome={line.outcome}
-            is_bold={line.outcome != line.first_outcome}
-          />
+          "result" => <ResultBadge result={line.result} is_bold={line.result != line.first_result}/>
           "standing" => <StandingBadge standing={line.standing}/>
           "percent" => "{line.score} · {line.percent}%"
-          "change" => <span class.muted={line.outcome == line.first_outcome}>{line.change}</span>
+          "change" => <span class.muted={line.result == line.first_result}>{line.change}</span>
           else => "{@table.cell_text(line, field)}"
         }
       }

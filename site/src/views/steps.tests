@@ -98,7 +98,7 @@ pub fn results(tab: BrowserTab) -> List<Text> {
 // Just each person's Pass, On hold or Fail.
 pub fn result_badges(tab: BrowserTab) -> List<Text> {
   tab.click("Results")
-  tab.texts(css(".everyone .outcome"))
+  tab.texts(css(".everyone .result"))
 }
 
 // The lines of a new download, without its quotes or its byte-order mark.

@@ -45,7 +45,7 @@ test "both choices that were accepted earlier stay withdrawn, though one of them
   }.read_quiz()
 
   verdicts = verdicts_of([("Q1", each(:accept_two("A", "B"), :accept_two("B", "A")))])
-  expect quiz.trainees.map(one => mark(quiz, verdicts, one).outcome) == [:on_hold, :on_hold]
+  expect quiz.trainees.map(one => mark(quiz, verdicts, one).result) == [:on_hold, :on_hold]
 }
 
 fn with_unused(cells: Str) -> Pasted {

@@ -1,4 +1,4 @@
-// An unworded question's key and answers have to be all of one style.
+// An unworded question's key and answers have to be all of one kind.
 import ./helpers { key_headings, problem_with, results }
 
 test "a second row of headings under another name doesn't become a trainee who failed" {
@@ -25,7 +25,7 @@ fn are_one_family(cells: [Text]) -> Bool {
   families.any(family => cells.all(cell => cell is "" | "-" or family.has(cell)))
 }
 
-test "any key and two answers are refused just if they mix styles, at the first row that does" {
+test "any key and two answers are refused just if they mix kinds, at the first row that does" {
   spellings = families.flat_map(family => family)
   for keyed in spellings {
     for first in spellings + ["", "-"] {
