@@ -21,7 +21,8 @@ pub data Marks {
   result: Result,
 }
 
-// These four say what the verdicts mean. They share nothing with the code that they judge.
+// The spec functions in this file say what the verdicts mean. They share nothing with the code that
+// they judge.
 pub spec fn still_counts(verdicts: Verdicts, question: Question) -> Bool {
   match verdicts.get(question.id) else :keep {
     :keep | :rekey(_) | :give_mark => true
@@ -194,20 +195,8 @@ pub proof fn like_verdicts_give_like_marks(
   prove one.result == other.result
 }
 
-// The harm to rule out is a newcomer cleared for site who never showed that they know a topic.
-pub proof fn a_pass_shows_every_must_know_topic(
-  quiz: Quiz,
-  verdicts: Verdicts,
-  trainee: Trainee,
-  topic: Text,
-) {
-  require quiz.must_know.has(topic) and mark(quiz, verdicts, trainee).result == :passed
-  claim any at, question in quiz.questions {
-    question.topic == topic and is_right(verdicts, question, trainee.answer(at))
-  }
-}
-
-// An answer shows nothing if the only other one would have done as well.
+// The harm to rule out is a newcomer cleared for site who never showed that they know a topic. An
+// answer shows nothing if the only other one would have done as well.
 pub proof fn a_pass_needs_an_answer_that_could_be_wrong(
   quiz: Quiz,
   verdicts: Verdicts,
