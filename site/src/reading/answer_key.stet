@@ -1,5 +1,5 @@
 // Reads the key, which has a row for each question.
-import ../rules/quiz { Option, Question, AnswerKind }
+import ../rules/quiz { AnswerKind, Option }
 import ./sheet { Row, Sheet, is_one_of, read_sheet }
 import ./spelling {
   Names, fold_name, is_another_letter, is_blank, is_ditto, question_id, question_number,
@@ -11,7 +11,18 @@ const answer_headings: List<Str> = ["Answer", "Key", "Correct", "Correct answer"
 const topic_headings: List<Str> = ["Topic"]
 const must_know_headings: List<Str> = ["Must know", "Critical"]
 
-pub data AnswerKey { questions: List<Question> = [], must_know: List<Text> = [] }
+// What the key alone says of a question. `options` are its worded choices. If it has none, it's
+// unworded, and `keyed_kinds` are the kinds that its answer could be of.
+pub data KeyQuestion {
+  id: Text,
+  topic: Text,
+  keyed: Text,
+  wording: Text,
+  options: List<Option>,
+  keyed_kinds: List<AnswerKind>,
+}
+
+pub data AnswerKey { questions: List<KeyQuestion> = [], must_know: List<Text> = [] }
 
 // The topics that aren't must-know.
 pub fn AnswerKey.other_topics(self) -> List<Text> {
@@ -84,7 +95,9 @@ fn key_in(sheet: Sheet) -> AnswerKey {
 
     invariant every at, one in found.questions {
       read_choice(sheet.rows[at].cell(answer_column), one.options) == one.keyed
-        and if one.options.is_empty() { one.kinds == kinds_of(sheet.rows[at].cell(answer_column)) }
+        and if one.options.is_empty() {
+          one.keyed_kinds == kinds_of(sheet.rows[at].cell(answer_column))
+        }
     }
 
     invariant every listed: Text {
@@ -120,14 +133,14 @@ fn key_in(sheet: Sheet) -> AnswerKey {
 
     keyed = read_choice(row.cell(answer_column), options)
       else fail row.problem("the answer to {id} has to be one of its choices, such as A.")
-    kinds: List<AnswerKind> = if options.is_empty() {
+    keyed_kinds: List<AnswerKind> = if options.is_empty() {
       kinds_of(row.cell(answer_column))
     } else {
       []
     }
 
     wording = row.cell(wording_column)
-    found.questions.push(Question { id, topic, keyed, wording, options, kinds })
+    found.questions.push(KeyQuestion { id, topic, keyed, wording, options, keyed_kinds })
   }
 
   found
@@ -145,7 +158,7 @@ pub spec fn is_key_of(found: AnswerKey, sheet: Sheet) -> Bool {
     }
 }
 
-spec fn is_question_in(question: Question, sheet: Sheet, row: Row) -> Bool {
+spec fn is_question_in(question: KeyQuestion, sheet: Sheet, row: Row) -> Bool {
   row.cells.size == sheet.headings.size
     and has_one_number(sheet, row)
     and question.options == real_choices(sheet, row)
@@ -155,7 +168,9 @@ spec fn is_question_in(question: Question, sheet: Sheet, row: Row) -> Bool {
       })
         and if is_one_of(heading, answer_headings) {
           read_choice(row.cell(column), question.options) == question.keyed
-            and if question.options.is_empty() { question.kinds == kinds_of(row.cell(column)) }
+            and if question.options.is_empty() {
+              question.keyed_kinds == kinds_of(row.cell(column))
+            }
         }
     }
 }
@@ -196,7 +211,7 @@ spec fn is_never_misread(options: [Option]) -> Bool {
 
 spec fn is_yes(cell: Text) -> Bool { cell.lower_ascii() is "yes" | "y" | "true" | "1" | "x" }
 
-spec fn are_told_apart(questions: [Question]) -> Bool {
+spec fn are_told_apart(questions: [KeyQuestion]) -> Bool {
   every at, one in questions {
     every earlier in 0..at {
       other = questions[earlier]

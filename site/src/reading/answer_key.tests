@@ -10,8 +10,9 @@ test "a key is read from a spreadsheet's cells, with its columns in any order" {
     Option { choice: "A", wording: "Stay" },
     Option { choice: "B", wording: "Leave" },
   ]
+  wording = "Alarm, 6\" away?"
   expect found.questions
-    == [Question { id: "Q1", topic: "Gas", keyed: "B", wording: "Alarm, 6\" away?", options }]
+    == [KeyQuestion { id: "Q1", topic: "Gas", keyed: "B", wording, options, keyed_kinds: [] }]
   expect found.must_know == ["Gas"]
 }
 

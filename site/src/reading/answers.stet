@@ -1,5 +1,6 @@
 // Reads the answers, which have a row for each trainee and a column for each question.
-import ../rules/quiz { Question, AnswerKind, Trainee }
+import ../rules/quiz { AnswerKind, Trainee }
+import ./answer_key { KeyQuestion }
 import ./sheet { Problem, Row, Sheet, is_one_of, read_sheet }
 import ./spelling {
   Names, is_blank, is_ditto, person, question_id, read_choice, kinds_of, worded_as,
@@ -16,7 +17,7 @@ pub data Answers {
   kinds: List<List<AnswerKind>>,
 }
 
-pub fn read_answers(text: Str, questions: [Question]) -> Answers {
+pub fn read_answers(text: Str, questions: [KeyQuestion]) -> Answers {
   claim if succeeds {
     are_trainees_of(result.trainees, read_sheet(text), questions)
       and are_told_apart(result.trainees)
@@ -28,7 +29,7 @@ pub fn read_answers(text: Str, questions: [Question]) -> Answers {
 }
 
 // Each question has one column, and each row gives one trainee, unless it repeats the headings.
-pub spec fn are_trainees_of(trainees: [Trainee], sheet: Sheet, questions: [Question]) -> Bool {
+pub spec fn are_trainees_of(trainees: [Trainee], sheet: Sheet, questions: [KeyQuestion]) -> Bool {
   rows = sheet.rows.filter(row => row.cells != sheet.headings)
   trainees.size == rows.size
     and (every question in questions { has_one_column(sheet, question) })
@@ -45,16 +46,16 @@ spec fn are_told_apart(trainees: [Trainee]) -> Bool {
   }
 }
 
-spec fn has_one_column(sheet: Sheet, question: Question) -> Bool {
+spec fn has_one_column(sheet: Sheet, question: KeyQuestion) -> Bool {
   sheet.headings.count(heading => question_id(heading) == question.id) == 1
 }
 
 // An unworded question's key and answers are of one kind, so nobody is marked wrong for how they
 // wrote.
-spec fn has_one_kind(sheet: Sheet, rows: [Row], question: Question) -> Bool {
+spec fn has_one_kind(sheet: Sheet, rows: [Row], question: KeyQuestion) -> Bool {
   every column, heading in sheet.headings {
-    if question_id(heading) == question.id and not question.kinds.is_empty() {
-      any kind in question.kinds { are_all_in(kind, rows, column) }
+    if question_id(heading) == question.id and not question.keyed_kinds.is_empty() {
+      any kind in question.keyed_kinds { are_all_in(kind, rows, column) }
     }
   }
 }
@@ -65,7 +66,7 @@ spec fn are_all_in(kind: AnswerKind, rows: [Row], column: Int) -> Bool {
   }
 }
 
-spec fn is_trainee_in(trainee: Trainee, sheet: Sheet, row: Row, questions: [Question]) -> Bool {
+spec fn is_trainee_in(trainee: Trainee, sheet: Sheet, row: Row, questions: [KeyQuestion]) -> Bool {
   row.cells.size == sheet.headings.size
     and trainee.name == row.cell(sheet.column(name_headings))
     and trainee.answers.size == questions.size
@@ -78,12 +79,12 @@ spec fn is_trainee_in(trainee: Trainee, sheet: Sheet, row: Row, questions: [Ques
     }
 }
 
-spec fn is_answer_in(answer: Text?, cell: Text, question: Question) -> Bool {
+spec fn is_answer_in(answer: Text?, cell: Text, question: KeyQuestion) -> Bool {
   if cell is "" | "-" | "–" | "—" { return answer is none }
   answer is not none and answer == read_choice(cell, question.options)
 }
 
-fn answers_in(sheet: Sheet, questions: [Question]) -> Answers {
+fn answers_in(sheet: Sheet, questions: [KeyQuestion]) -> Answers {
   claim if succeeds { are_trainees_of(result.trainees, sheet, questions) }
   claim if succeeds { are_told_apart(result.trainees) }
   claim if succeeds { result.kinds.size == questions.size }
@@ -158,18 +159,18 @@ fn answers_in(sheet: Sheet, questions: [Question]) -> Answers {
 }
 
 // The kinds that fit both the key's answer to a question and everyone's answers.
-fn shared_kinds(question: Question, rows: [Row], column: Int) -> List<AnswerKind> {
-  claim if succeeds and not question.kinds.is_empty() {
-    any kind in question.kinds { are_all_in(kind, rows, column) }
+fn shared_kinds(question: KeyQuestion, rows: [Row], column: Int) -> List<AnswerKind> {
+  claim if succeeds and not question.keyed_kinds.is_empty() {
+    any kind in question.keyed_kinds { are_all_in(kind, rows, column) }
   }
 
   claim if succeeds {
     every kind: AnswerKind {
-      result.has(kind) == (question.kinds.has(kind) and are_all_in(kind, rows, column))
+      result.has(kind) == (question.keyed_kinds.has(kind) and are_all_in(kind, rows, column))
     }
   }
 
-  var shared = copy question.kinds
+  var shared = copy question.keyed_kinds
   if shared.is_empty() { return shared }
   for row in rows {
     cell = row.cell(column)
@@ -187,7 +188,7 @@ fn shared_kinds(question: Question, rows: [Row], column: Int) -> List<AnswerKind
   shared
 }
 
-fn column_for(sheet: Sheet, question: Question) -> Int {
+fn column_for(sheet: Sheet, question: KeyQuestion) -> Int {
   claim if succeeds {
     has_one_column(sheet, question) and every at, heading in sheet.headings {
       (question_id(heading) == question.id) == (at == result)
@@ -202,7 +203,7 @@ fn column_for(sheet: Sheet, question: Question) -> Int {
     else fail Problem { message: "The key has {question.id}, but there's no column for it here." }
 }
 
-fn read_row(row: Row, columns: [Int], questions: [Question]) -> List<Text?> {
+fn read_row(row: Row, columns: [Int], questions: [KeyQuestion]) -> List<Text?> {
   require columns.size == questions.size
   claim if succeeds {
     result.size == questions.size
@@ -215,7 +216,7 @@ fn read_row(row: Row, columns: [Int], questions: [Question]) -> List<Text?> {
   answers
 }
 
-fn read_answer(row: Row, column: Int, question: Question) -> Text? {
+fn read_answer(row: Row, column: Int, question: KeyQuestion) -> Text? {
   claim if succeeds { is_answer_in(result, row.cell(column), question) }
 
   cell = row.cell(column)

@@ -11,7 +11,7 @@ test "answers are matched to questions by heading, and to choices by letter or w
     == ["BF", "AT", "__"]
   expect quiz.trainees.map(one => one.class) == ["May", "June", "May"]
   expect quiz.classes == ["May", "June"]
-  expect quiz.questions[1].options.map(option => option.choice) == ["F", "T"]
+  expect quiz.questions[1].choices == :unworded(["F", "T"], [:true_false])
 }
 
 test "without a class column there's one class" {

@@ -1,9 +1,9 @@
 // What the trainer entered, word for word. The quiz is read afresh from this at each visit.
 import json { Json }
 import ../rules/marking { is_right, mark, still_counts }
-import ../rules/quiz { Option, PassMark, Question, Quiz, Trainee }
+import ../rules/quiz { Choices, PassMark, Question, Quiz, Trainee }
 import ../rules/verdict { Verdicts }
-import ./answer_key { read_key, real_choices, says_must_know }
+import ./answer_key { KeyQuestion, read_key, real_choices, says_must_know }
 import ./answers { Answers, read_answers }
 import ./sheet { read_sheet }
 import ./spelling { fold_name, question_id, read_choice }
@@ -32,10 +32,16 @@ pub fn Pasted.read_quiz(self) -> Quiz {
   answer_key = read_key(@key_text)
   answers = read_answers(@answers_text, answer_key.questions)
   Quiz {
-    questions: List.filled_by(
-      answer_key.questions.size,
-      at => with_options(answer_key.questions[at], at, answers),
-    ),
+    questions: List.filled_by(answer_key.questions.size, at => {
+      listed = answer_key.questions[at]
+      Question {
+        id: listed.id,
+        topic: listed.topic,
+        keyed: listed.keyed,
+        wording: listed.wording,
+        choices: choices_of(listed, at, answers),
+      }
+    }),
     must_know: answer_key.must_know,
     trainees: answers.trainees,
     classes: @in_order(answers.classes),
@@ -43,11 +49,14 @@ pub fn Pasted.read_quiz(self) -> Quiz {
   }
 }
 
-spec fn is_marked_alike(one: Question, other: Question) -> Bool {
+spec fn is_marked_alike(one: Question, other: KeyQuestion) -> Bool {
   one.id == other.id
     and one.topic == other.topic
     and one.keyed == other.keyed
-    and if other.options.is_empty() { not one.is_worded() } else { one.options == other.options }
+    and match one.choices {
+      :worded(options) => options == other.options and not options.is_empty()
+      :unworded(_, _) => other.options.is_empty()
+    }
 }
 
 // Puts classes in the trainer's order. Any that it doesn't have were added since, and so go last.
@@ -67,18 +76,14 @@ pub fn Pasted.in_order(self, classes: [Text]) -> List<Text> {
 }
 
 // If the key doesn't list a question's choices, they're its answer and whatever anyone chose.
-fn with_options(question: Question, at: Int, answers: Answers) -> Question {
-  if not question.options.is_empty() { return question }
-  var choices: List<Text> = [question.keyed]
+fn choices_of(question: KeyQuestion, at: Int, answers: Answers) -> Choices {
+  if not question.options.is_empty() { return :worded(question.options) }
+  var seen: List<Text> = [question.keyed]
   for trainee in answers.trainees {
-    if trainee.answer(at) is some(choice) and not choices.has(choice) { choices.push(choice) }
+    if trainee.answer(at) is some(choice) and not seen.has(choice) { seen.push(choice) }
   }
 
-  Question {
-    ..question,
-    options: choices.sorted().map(choice => Option { choice }),
-    kinds: answers.kinds[at],
-  }
+  :unworded(seen.sorted(), answers.kinds[at])
 }
 
 // The harm to rule out, from the pasted cells to the result. If the key's row `flagged` says yes,
@@ -100,7 +105,7 @@ pub proof fn a_pass_is_backed_by_the_cells(
   spec rows = sheet.rows.filter(row => row.cells != sheet.headings)
 
   require flagged < key_sheet.rows.size and says_must_know(key_sheet, key_sheet.rows[flagged])
-  require at < questions.size and still_counts(verdicts, questions[at])
+  require at < questions.size and still_counts(verdicts, quiz.questions[at])
   require fold_name(questions[at].topic) == fold_name(questions[flagged].topic)
   require seat < rows.size and mark(quiz, verdicts, quiz.trainees[seat]).result == :passed
 
@@ -108,7 +113,7 @@ pub proof fn a_pass_is_backed_by_the_cells(
 
   claim is_right(
     verdicts,
-    questions[at],
+    quiz.questions[at],
     read_choice(rows[seat].cell(column), questions[at].options),
   )
 
@@ -144,5 +149,5 @@ pub proof fn accepting_both_choices_passes_nobody(
     mark(quiz, verdicts, trainee).result != :passed
   }
 
-  prove question.options == choices
+  prove question.choices is :worded(options) and options == choices
 }

@@ -41,6 +41,11 @@ fn drawn_choice(edit rng: Rng, options: [Option], keyed: Text? = none) -> Text {
   options[rng.below(options.size)].choice
 }
 
+fn options_of(question: Question) -> List<Option> {
+  if question.choices is :worded(options) { options } else { [] }
+}
+
+// What's seen for an unworded question is left empty, since the answers decide that.
 fn drawn_quiz(edit rng: Rng) -> Quiz {
   var numbers: List<Int> = [1, 2, 3, 10, 11, 21]
   rng.shuffle(edit numbers)
@@ -54,7 +59,7 @@ fn drawn_quiz(edit rng: Rng) -> Quiz {
       topic,
       keyed,
       wording: pick(edit rng, wordings),
-      options,
+      choices: if options.is_empty() { :unworded([], []) } else { :worded(options) },
     })
   }
 
@@ -70,7 +75,7 @@ fn drawn_quiz(edit rng: Rng) -> Quiz {
         if rng.below(5) == 0 {
           none
         } else {
-          drawn_choice(edit rng, question.options, keyed: question.keyed)
+          drawn_choice(edit rng, options_of(question), keyed: question.keyed)
         }
       )
     }
@@ -98,7 +103,7 @@ fn spelled_name(edit rng: Rng, name: Text, column: Column) -> Text {
 fn spelled_choice(edit rng: Rng, answer: Text?, question: Question) -> Text {
   choice = answer else return pick(edit rng, ["", "-", "–", "—"])
   words: List<Text> = ["True", "False", "Yes", "No"]
-  in_full = question.options.first_where(option => option.choice == choice)?.wording
+  in_full = options_of(question).first_where(option => option.choice == choice)?.wording
     else words.first_where(word => word.starts_with(choice))
     else choice
   pick(edit rng, [choice, choice.lower_ascii(), in_full, in_full.upper_ascii()])
@@ -128,7 +133,7 @@ fn key_columns(edit rng: Rng, questions: [Question], flags: [Bool]) -> List<Colu
   )
   for letter in letters {
     cells: Column = questions.map(one => {
-      one.options.first_where(option => option.choice == letter)?.wording
+      options_of(one).first_where(option => option.choice == letter)?.wording
         else pick(edit rng, ["", "", "-", "–", "—", "N/A", "n/a", "N/a"])
     })
 
@@ -196,13 +201,19 @@ test "a quiz reads back the same, however its sheets are written" (seed: u32) {
   var must_know = List<Text>()
   for at, question in drawn.questions {
     if flags[at] and not must_know.has(question.topic) { must_know.push(question.topic) }
-    used = ["0", "9", "A", "B", "F", "N", "T", "Y", "Z"]
+    used = kinds
+      .flat_map(kind => kind)
+      .sorted()
       .filter(
         choice => choice == question.keyed or drawn.trainees.any(one => one.chose(at, choice))
       )
-      .map(choice => Option { choice })
-    expect Question { ..quiz.questions[at], kinds: [] }
-      == if question.options.is_empty() { Question { ..question, options: used } } else { question }
+    found = quiz.questions[at]
+    if question.choices is :worded(_) {
+      expect found == question
+    } else {
+      expect Question { ..found, choices: question.choices } == question
+      expect found.choices is :unworded(seen, _) and seen == used
+    }
   }
 
   expect quiz.must_know == must_know

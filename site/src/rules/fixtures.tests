@@ -1,6 +1,6 @@
 // Short ways to write a quiz in a test.
 import time
-import ./quiz { Option, Question, Quiz, Trainee }
+import ./quiz { Question, Quiz, Trainee }
 import ./record { Assessment, Record }
 import ./verdict { Verdict, Verdicts }
 
@@ -26,12 +26,11 @@ pub fn answering(
 // Every key is A, and the pass mark is 60%. Q1 is the only question on Gas, Q2 and Q3 are on
 // Isolation, and both of those topics are must-know. Q4 to Q10 are on Signs, which isn't.
 pub fn small_quiz(trainees: [Trainee]) -> Quiz {
-  options = ["A", "B", "C"].map(choice => Option { choice })
   questions = List.filled_by(10, at => Question {
     id: "Q{at + 1}",
     topic: if at == 0 { "Gas" } else if at < 3 { "Isolation" } else { "Signs" },
     keyed: "A",
-    options,
+    choices: :unworded(["A", "B", "C"], [:letters]),
   })
 
   var classes = List<Text>()

@@ -35,12 +35,11 @@ pub spec fn still_counts(verdicts: Verdicts, question: Question) -> Bool {
 // Whether these are all that anyone could have chosen. Without worded choices, the page knows that
 // only of true and false, and of yes and no.
 spec fn are_only_choices(question: Question, one: Text, other: Text) -> Bool {
-  if question.options.all(option => option.wording == "") {
-    return (one == "T" and other == "F") or (one == "Y" and other == "N")
+  match question.choices {
+    :worded(options) => one != other
+      and not any option in options { option.choice != one and option.choice != other }
+    :unworded(_, _) => (one == "T" and other == "F") or (one == "Y" and other == "N")
   }
-
-  one != other
-    and not any option in question.options { option.choice != one and option.choice != other }
 }
 
 pub spec fn is_right(verdicts: Verdicts, question: Question, answer: Text?) -> Bool {

@@ -1,5 +1,4 @@
 import ./fixtures { small_quiz, trainee, verdicts_of }
-import ./quiz { Option }
 import ./verdict { Verdict }
 
 fn marks_for(answers: Str, verdicts: [(Text, Verdict)]) -> Marks {
@@ -68,7 +67,7 @@ test "a quiz with no questions left passes nobody, even with no must-know topics
 // Ana chose `first`, which is accepted with `second` on an unworded Gas question.
 fn result_accepting(first: Text, second: Text) -> Result {
   var quiz = small_quiz([])
-  quiz.questions[0].options = [Option { choice: first }, Option { choice: second }]
+  quiz.questions[0].choices = :unworded([first, second], [])
   mark(
     quiz,
     verdicts_of([("Q1", :accept_two(first, second))]),

@@ -1,7 +1,7 @@
 // The five verdicts that are on offer for a question, while the trainer weighs them.
 import ./quiz { Question }
 import ./suspicion { Rival }
-import ./verdict { Verdict }
+import ./verdict { Verdict, unchosen }
 
 pub table VerdictKind | title: Str {
   keep                | "Keep it"
@@ -24,7 +24,7 @@ pub fn Proposal.new(question: Question, rival: Rival?, recorded: Verdict?) -> Pr
 
   other = rival?.choice else question.keyed
   start = Proposal {
-    new_key: rival?.choice else question.unchosen().first() else other,
+    new_key: rival?.choice else unchosen(question).first() else other,
     first: question.keyed,
     second: other,
   }

@@ -77,9 +77,9 @@ fn modeled_finding(quiz: Quiz, at: Int) -> Finding {
   }
 
   if modeled_drop(quiz, at) is some(drop) { signs.push(:got_harder(drop)) }
-  rivals = question.options
-    .filter(option => option.choice != question.keyed)
-    .map(option => Rival { choice: option.choice, backing: chose(strongest, at, option.choice) })
+  rivals = question.choices.known()
+    .filter(choice => choice != question.keyed)
+    .map(choice => Rival { choice, backing: chose(strongest, at, choice) })
     .sorted_by(rival => (-rival.backing.part, -chose(quiz.trainees, at, rival.choice).part))
   Finding { at, signs, rival: rivals.first() }
 }

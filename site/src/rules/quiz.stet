@@ -2,8 +2,8 @@
 
 pub type PassMark = Int where 1 <= it <= 100, "Enter a whole number from 1 to 100."
 
-// One of a question's answers. Its `choice` is what a trainee writes, such as "B".
-pub data Option { choice: Text, wording: Text = "" }
+// An answer that the key words. Its `choice` is the letter that it's under, such as "B".
+pub data Option { choice: Text, wording: Text }
 
 // The ways to answer a question whose choices the key doesn't word.
 pub table AnswerKind | label: Str      | choices: Str {
@@ -13,16 +13,13 @@ pub table AnswerKind | label: Str      | choices: Str {
   digits             | "digits"        | "1 2 3 4 5 6 7 8 9"
 }
 
-// `keyed` is the choice that the original key calls right. `kinds` are those that an unworded
-// question could be of. There may be two, since F is both a letter and false.
-pub data Question {
-  id: Text,
-  topic: Text,
-  keyed: Text,
-  wording: Text = "",
-  options: List<Option> = [],
-  kinds: List<AnswerKind> = [],
-}
+// A question is worded if the key lists its choices. Otherwise, all that's known is what was `seen`
+// in the key and the answers, and the `kinds` that fit all of that. There may be two kinds, since F
+// is both a letter and false.
+pub type Choices = worded(List<Option>) | unworded(seen: List<Text>, kinds: List<AnswerKind>)
+
+// `keyed` is the choice that the original key calls right.
+pub data Question { id: Text, topic: Text, keyed: Text, wording: Text = "", choices: Choices }
 
 // `answers` has a choice for each question, in the quiz's order, or none where it was left blank.
 pub data Trainee { name: Text, class: Text, answers: List<Text?> }
@@ -36,23 +33,17 @@ pub data Quiz {
   pass_mark: PassMark,
 }
 
-pub fn Question.choices(self) -> List<Text> { @options.map(option => option.choice) }
+// Those that the key lists, or that were seen.
+pub fn Choices.known(self) -> List<Text> {
+  match self {
+    :worded(options) => options.map(option => option.choice)
+    :unworded(seen, _) => seen
+  }
+}
 
-// Whether the key lists its choices. If not, `options` has just those that have been seen.
-pub fn Question.is_worded(self) -> Bool { @options.any(option => not option.wording.is_empty()) }
-
-// Whether the key lists its choices, and this isn't one of them.
-pub fn Question.lacks(self, choice: Text) -> Bool { @is_worded() and not @choices().has(choice) }
-
-// What an unworded question's kind allows, and neither the key nor anyone chose.
-pub fn Question.unchosen(self) -> List<Text> {
-  seen = @choices()
-
-  // T, Y and N are taken for words if they can be, but F alone could as well be one of A to H.
-  likely = @kinds.filter(kind => kind != :letters or @kinds.size == 1 or seen == ["F"])
-  likely
-    .flat_map(kind => kind.choices.words().list().map(choice => Text(choice)))
-    .filter(choice => not seen.has(choice))
+pub fn Choices.wording_of(self, choice: Str) -> Text? {
+  :worded(options) = self else return none
+  options.first_where(option => option.choice == choice)?.wording
 }
 
 pub fn Trainee.answer(self, at: Int) -> Text? {

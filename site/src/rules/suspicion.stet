@@ -216,7 +216,7 @@ fn right_in(groups: [Group], question: Question) -> Share {
 }
 
 fn main_rival(bands: Bands, question: Question) -> Rival? {
-  others = question.choices().filter(choice => choice != question.keyed)
+  others = question.choices.known().filter(choice => choice != question.keyed)
   choice = try others.max_by(
     it => (bands.strongest.chose(it), bands.middle.chose(it) + bands.weakest.chose(it))
   )

@@ -11,10 +11,10 @@ pub type Verdicts = Map<Text, Verdict>
 // Accepting both of a question's only two choices tests nothing, so that withdraws it too.
 pub fn Verdict.withdraws(self, question: Question) -> Bool {
   :accept_two(first, second) = self else return self is :withdraw
-  if not question.is_worded() { return opposite(first) == some(second) }
+  :worded(options) = question.choices else return opposite(first) == some(second)
 
   // There may be just one choice, if the other was a dash when an old verdict accepted both.
-  first != second and question.options.all(it => it.choice == first or it.choice == second)
+  first != second and options.all(it => it.choice == first or it.choice == second)
 }
 
 table opposite(choice: Str) -> Text? {
@@ -51,7 +51,7 @@ pub fn accepts(verdicts: Verdicts, question: Question, answer: Text?) -> Bool {
 pub fn choices_under(verdicts: Verdicts, question: Question) -> List<Text> {
   claim every choice: Text {
     result.has(choice)
-      == (question.choices().has(choice)
+      == (question.choices.known().has(choice)
         or accepts(verdicts, question, choice)
         or (verdicts.get(question.id) is some(:accept_two(first, second))
           and (choice == first or choice == second)))
@@ -64,14 +64,30 @@ pub fn choices_under(verdicts: Verdicts, question: Question) -> List<Text> {
     :withdraw => []
   }
 
-  listed = question.choices()
+  listed = question.choices.known()
   (listed + named.filter(choice => not listed.has(choice))).sorted()
+}
+
+// Whether the key lists the question's choices, and this isn't one of them.
+pub fn lacks(question: Question, choice: Text) -> Bool {
+  question.choices is :worded(_) and not question.choices.known().has(choice)
+}
+
+// What an unworded question's kind allows, and neither the key nor anyone chose.
+pub fn unchosen(question: Question) -> List<Text> {
+  :unworded(seen, kinds) = question.choices else return []
+
+  // T, Y and N are taken for words if they can be, but F alone could as well be one of A to H.
+  likely = kinds.filter(kind => kind != :letters or kinds.size == 1 or seen == ["F"])
+  likely
+    .flat_map(kind => kind.choices.words().list().map(choice => Text(choice)))
+    .filter(choice => not seen.has(choice))
 }
 
 // What a question's key can be changed to.
 pub fn new_keys(verdicts: Verdicts, question: Question) -> List<Text> {
   listed = choices_under(verdicts, question)
-  (listed + question.unchosen().filter(choice => not listed.has(choice)))
+  (listed + unchosen(question).filter(choice => not listed.has(choice)))
     .filter(choice => choice != question.keyed)
     .sorted()
 }

@@ -1,12 +1,12 @@
 // All that's saved: what was pasted, decided and recorded. There are no scores here to go stale.
 import json { Json }
 import time
-import ../reading/answer_key { read_key }
+import ../reading/answer_key { KeyQuestion, read_key }
 import ../reading/pasted { Pasted }
 import ../reading/spelling { person }
 import ../rules/entry { Entry }
 import ../rules/marking { like_verdicts_give_like_marks, mark }
-import ../rules/quiz { Question, Quiz }
+import ../rules/quiz { Quiz }
 import ../rules/record { Record }
 import ../rules/recount { corrected }
 import ../rules/standing { progress_of }
@@ -168,12 +168,12 @@ pub fn Review.outdated_by(self, entered: Pasted) -> List<Text> {
 }
 
 // Kinds are left out, since T and True are the same answer.
-fn is_unedited(before: Question, after: Question) -> Bool {
-  Question { ..before, kinds: after.kinds } == after
+fn is_unedited(before: KeyQuestion, after: KeyQuestion) -> Bool {
+  KeyQuestion { ..before, keyed_kinds: after.keyed_kinds } == after
 }
 
 // A key that's refused has no question that a verdict could be matched with.
-fn questions_in(pasted: Pasted) -> List<Question> {
+fn questions_in(pasted: Pasted) -> List<KeyQuestion> {
   (read_key(pasted.key_text) catch _ { return [] }).questions
 }
 

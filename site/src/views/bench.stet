@@ -4,7 +4,7 @@ import ../rules/proposal { VerdictKind, Proposal }
 import ../rules/quiz { Question, Quiz }
 import ../rules/recount { Recount, what_if }
 import ../rules/suspicion { Finding }
-import ../rules/verdict { Verdict, choices_under, new_keys }
+import ../rules/verdict { Verdict, choices_under, lacks, new_keys }
 import ../state/reasons
 import ../state/review { Decision }
 import ../state/screens
@@ -161,8 +161,8 @@ view Terms(kind: VerdictKind, question: Question, edit offer: Proposal) {
 // picked.
 view Picker(label: Str, question: Question, choices: List<Text>, edit choice: Text) {
   <select aria-label={label} value={edit @choice}>
-    for one in choices if one == @choice or not question.lacks(one) {
-      <option value={one} disabled={question.lacks(one)}>{one}</option>
+    for one in choices if one == @choice or not lacks(question, one) {
+      <option value={one} disabled={lacks(question, one)}>{one}</option>
     }
   </select>
 }

@@ -24,18 +24,18 @@ pub view ChoiceChart(question: Question, columns: List<Group>) {
         </tr>
       </thead>
       <tbody>
-        for option in question.options key option.choice {
-          is_key = option.choice == question.keyed
+        for choice in question.choices.known() {
+          is_key = choice == question.keyed
           <tr class.keyed={is_key}>
             <th scope="row">
               <div class="option">
-                <b>{option.choice}</b>
+                <b>{choice}</b>
                 <span>
-                  " {option.wording} " if is_key { <em>"Key"</em> }
+                  " {question.choices.wording_of(choice) else ""} " if is_key { <em>"Key"</em> }
                 </span>
               </div>
             </th>
-            <Dots choice={option.choice} columns={columns}/>
+            <Dots choice={choice} columns={columns}/>
           </tr>
         }
         if columns.any(group => group.chose(none) > 0) {
