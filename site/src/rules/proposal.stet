@@ -1,7 +1,8 @@
 // The five verdicts that are on offer for a question, while the trainer weighs them.
+import ./picking { first_new_key }
 import ./quiz { Question }
 import ./suspicion { Rival }
-import ./verdict { Verdict, unchosen }
+import ./verdict { Verdict }
 
 pub table VerdictKind | title: Str {
   keep                | "Keep it"
@@ -22,11 +23,10 @@ pub fn Proposal.new(question: Question, rival: Rival?, recorded: Verdict?) -> Pr
     recorded == offered
   }
 
-  other = rival?.choice else question.keyed
   start = Proposal {
-    new_key: rival?.choice else unchosen(question).first() else other,
+    new_key: first_new_key(question, rival),
     first: question.keyed,
-    second: other,
+    second: rival?.choice else question.keyed,
   }
 
   match recorded else return start {

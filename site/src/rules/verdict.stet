@@ -46,50 +46,21 @@ pub fn accepts(verdicts: Verdicts, question: Question, answer: Text?) -> Bool {
   }
 }
 
-// A question's choices, with any that its verdict names. If the key doesn't word them, a verdict
-// may name one that none of today's trainees chose.
-pub fn choices_under(verdicts: Verdicts, question: Question) -> List<Text> {
-  claim every choice: Text {
-    result.has(choice)
-      == (question.choices.known().has(choice)
-        or accepts(verdicts, question, choice)
-        or (verdicts.get(question.id) is some(:accept_two(first, second))
-          and (choice == first or choice == second)))
-  }
+// The answers that are right, in order.
+pub fn right_answers(verdicts: Verdicts, question: Question) -> List<Text> {
+  claim every choice: Text { result.has(choice) == accepts(verdicts, question, choice) }
 
-  named: List<Text> = match verdicts.get(question.id) else :keep {
+  named_answers(verdicts, question).filter(choice => accepts(verdicts, question, choice)).sorted()
+}
+
+// The answers that a question's verdict names, or the key's if the verdict goes by that.
+pub fn named_answers(verdicts: Verdicts, question: Question) -> List<Text> {
+  match verdicts.get(question.id) else :keep {
     :keep | :give_mark => [question.keyed]
     :rekey(keyed) => [keyed]
     :accept_two(first, second) => [first, second]
     :withdraw => []
   }
-
-  listed = question.choices.known()
-  (listed + named.filter(choice => not listed.has(choice))).sorted()
-}
-
-// Whether the key lists the question's choices, and this isn't one of them.
-pub fn lacks(question: Question, choice: Text) -> Bool {
-  question.choices is :worded(_) and not question.choices.known().has(choice)
-}
-
-// What an unworded question's kind allows, and neither the key nor anyone chose.
-pub fn unchosen(question: Question) -> List<Text> {
-  :unworded(seen, kinds) = question.choices else return []
-
-  // T, Y and N are taken for words if they can be, but F alone could as well be one of A to H.
-  likely = kinds.filter(kind => kind != :letters or kinds.size == 1 or seen == ["F"])
-  likely
-    .flat_map(kind => kind.choices.words().list().map(choice => Text(choice)))
-    .filter(choice => not seen.has(choice))
-}
-
-// What a question's key can be changed to.
-pub fn new_keys(verdicts: Verdicts, question: Question) -> List<Text> {
-  listed = choices_under(verdicts, question)
-  (listed + unchosen(question).filter(choice => not listed.has(choice)))
-    .filter(choice => choice != question.keyed)
-    .sorted()
 }
 
 pub fn Verdict.label(self, question: Question) -> Text {

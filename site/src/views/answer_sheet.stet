@@ -2,7 +2,7 @@
 import widgets/dialog
 import ../report/wording
 import ../rules/quiz { Question, Quiz }
-import ../rules/verdict { accepts, choices_under, is_mark_given, is_withdrawn }
+import ../rules/verdict { accepts, is_mark_given, is_withdrawn, right_answers }
 import ../state/store
 import ./result_badge { ResultBadge }
 import ./records { Records }
@@ -51,8 +51,7 @@ pub view AnswerSheet(quiz: Quiz) {
 }
 
 view Answer(question: Question, answer: Text?, is_must_know: Bool) {
-  live accepted = choices_under(store.verdicts, question)
-    .filter(choice => accepts(store.verdicts, question, choice))
+  live accepted = right_answers(store.verdicts, question)
 
   <li>
     <b>"{answer else "–"} "</b>

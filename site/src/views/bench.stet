@@ -1,10 +1,11 @@
 // Where a question's verdicts are compared, and one is recorded.
 import widgets/toasts
+import ../rules/picking { Offer, answers_to_accept, has_two_answers, new_keys }
 import ../rules/proposal { VerdictKind, Proposal }
 import ../rules/quiz { Question, Quiz }
 import ../rules/recount { Recount, what_if }
 import ../rules/suspicion { Finding }
-import ../rules/verdict { Verdict, choices_under, lacks, new_keys }
+import ../rules/verdict { Verdict }
 import ../state/reasons
 import ../state/review { Decision }
 import ../state/screens
@@ -13,16 +14,16 @@ import ./at_stake { AtStake }
 import ./forecast { Forecast }
 
 pub view Bench(quiz: Quiz, finding: Finding, question: Question, recorded: Decision?) {
-  var offer = Proposal(question, finding.rival, recorded?.verdict)
+  var proposal = Proposal(question, finding.rival, recorded?.verdict)
   live reason = reasons.shown(question.id)
 
   // There's one for each kind, which is empty while that verdict can't be given.
   live forecasts: List<List<Recount>> = VerdictKind.all.map(kind => {
-    what_if(quiz, store.verdicts, question.id, @offer.verdict(kind, question) else return [])
+    what_if(quiz, store.verdicts, question.id, @proposal.verdict(kind, question) else return [])
   })
 
-  live chosen: Verdict? = if @offer.chosen is some(kind) {
-    @offer.verdict(kind, question)
+  live chosen: Verdict? = if @proposal.chosen is some(kind) {
+    @proposal.verdict(kind, question)
   } else {
     none
   }
@@ -62,7 +63,7 @@ pub view Bench(quiz: Quiz, finding: Finding, question: Question, recorded: Decis
           question={question}
           is_must_know={quiz.must_know.has(question.topic)}
           recounts={@forecasts[at]}
-          offer={edit @offer}
+          proposal={edit @proposal}
         />
       }
     </div>
@@ -86,33 +87,33 @@ view VerdictCard(
   question: Question,
   is_must_know: Bool,
   recounts: List<Recount>,
-  edit offer: Proposal,
+  edit proposal: Proposal,
 ) {
   <div
     class="verdict {kind.name}"
-    class.chosen={@offer.chosen == kind}
-    on.click={@offer.chosen = kind}
+    class.chosen={@proposal.chosen == kind}
+    on.click={@proposal.chosen = kind}
   >
     <label>
       <input
         type="radio"
         name="verdict"
-        checked={@offer.chosen == kind}
-        on.change={@offer.chosen = kind}
+        checked={@proposal.chosen == kind}
+        on.change={@proposal.chosen = kind}
       />
       {kind.title}
     </label>
-    <div class="terms"><Terms kind={kind} question={question} offer={edit @offer}/></div>
+    <div class="terms"><Terms kind={kind} question={question} proposal={edit @proposal}/></div>
     if not recounts.is_empty() {
       <Forecast recounts={recounts}/>
-    } else if choices_under(store.verdicts, question).size < 2 {
+    } else if not has_two_answers(store.verdicts, question) {
       <p class="muted">
         "Nobody chose anything else. To pick another answer, list the choices in the key."
       </p>
     } else {
       <p class="muted">"Choose two different answers."</p>
     }
-    if kind == :accept_two and @offer.verdict(kind, question)?.withdraws(question) == true {
+    if kind == :accept_two and @proposal.verdict(kind, question)?.withdraws(question) == true {
       <p class="all-choices">"These are its only two choices, so this counts as withdrawing it."</p>
     }
     if kind == :give_mark and is_must_know {
@@ -123,33 +124,28 @@ view VerdictCard(
   </div>
 }
 
-view Terms(kind: VerdictKind, question: Question, edit offer: Proposal) {
-  live choices = choices_under(store.verdicts, question)
-
+view Terms(kind: VerdictKind, question: Question, edit proposal: Proposal) {
   match kind {
     :keep => "{question.keyed} stays the right answer"
     :rekey => {
       "from {question.keyed} to"
       <Picker
         label="New key"
-        question={question}
-        choices={new_keys(store.verdicts, question)}
-        choice={edit @offer.new_key}
+        offers={new_keys(store.verdicts, question, @proposal.new_key)}
+        choice={edit @proposal.new_key}
       />
     }
     :accept_two => {
       <Picker
         label="First answer"
-        question={question}
-        choices={@choices}
-        choice={edit @offer.first}
+        offers={answers_to_accept(store.verdicts, question, @proposal.first)}
+        choice={edit @proposal.first}
       />
       "and"
       <Picker
         label="Second answer"
-        question={question}
-        choices={@choices}
-        choice={edit @offer.second}
+        offers={answers_to_accept(store.verdicts, question, @proposal.second)}
+        choice={edit @proposal.second}
       />
     }
     :withdraw => "It counts for nobody"
@@ -157,12 +153,10 @@ view Terms(kind: VerdictKind, question: Question, edit offer: Proposal) {
   }
 }
 
-// An old verdict may name a letter whose cell is now read as empty. That shows, but can't be
-// picked.
-view Picker(label: Str, question: Question, choices: List<Text>, edit choice: Text) {
+view Picker(label: Str, offers: List<Offer>, edit choice: Text) {
   <select aria-label={label} value={edit @choice}>
-    for one in choices if one == @choice or not lacks(question, one) {
-      <option value={one} disabled={lacks(question, one)}>{one}</option>
+    for offer in offers {
+      <option value={offer.choice} disabled={not offer.can_pick}>{offer.choice}</option>
     }
   </select>
 }
