@@ -1,9 +1,9 @@
 // Reads the key, which has a row for each question.
+import ../rules/names { fold_name }
 import ../rules/quiz { AnswerKind, Option }
 import ./sheet { Row, Sheet, is_one_of, read_sheet }
 import ./spelling {
-  Names, fold_name, is_another_letter, is_blank, is_ditto, question_id, question_number,
-  read_choice, kinds_of,
+  Names, is_another_letter, is_blank, is_ditto, question_id, question_number, read_choice, kinds_of,
 }
 
 const number_headings: List<Str> = ["#", "Number", "Id", "Q", "Question"]

@@ -1,10 +1,9 @@
 // Reads the answers, which have a row for each trainee and a column for each question.
+import ../rules/names { Person }
 import ../rules/quiz { AnswerKind, Trainee }
 import ./answer_key { KeyQuestion }
 import ./sheet { Problem, Row, Sheet, is_one_of, read_sheet }
-import ./spelling {
-  Names, is_blank, is_ditto, person, question_id, read_choice, kinds_of, worded_as,
-}
+import ./spelling { Names, is_blank, is_ditto, question_id, read_choice, kinds_of, worded_as }
 
 const name_headings: List<Str> = ["Name", "Trainee", "Full name"]
 
@@ -40,9 +39,7 @@ pub spec fn are_trainees_of(trainees: [Trainee], sheet: Sheet, questions: [KeyQu
 // A name and a class pick out one trainee, so a save can tell whose result would change.
 spec fn are_told_apart(trainees: [Trainee]) -> Bool {
   every seat, one in trainees {
-    every earlier in 0..seat {
-      person(one.name, one.class) != person(trainees[earlier].name, trainees[earlier].class)
-    }
+    every earlier in 0..seat { one.person() != trainees[earlier].person() }
   }
 }
 
@@ -96,10 +93,10 @@ fn answers_in(sheet: Sheet, questions: [KeyQuestion]) -> Answers {
 
   // A class that's pasted under another often brings its own headings.
   rows = sheet.rows.filter(row => row.cells != sheet.headings)
-  var trainees = List<Trainee>(), classes = Names(), seen = Set<(Text, Text)>()
+  var trainees = List<Trainee>(), classes = Names(), seen = Set<Person>()
   for done, row in rows {
     invariant trainees.size == done and are_told_apart(trainees)
-    invariant every one in trainees { seen.has(person(one.name, one.class)) }
+    invariant every one in trainees { seen.has(one.person()) }
     invariant every seat, trainee in trainees {
       rows[seat].cells.size == sheet.headings.size
         and trainee.name == rows[seat].cell(name_column)
@@ -122,7 +119,7 @@ fn answers_in(sheet: Sheet, questions: [KeyQuestion]) -> Answers {
       fail row.problem("{name} has a ditto mark for a class. Write it out in full.")
     }
 
-    if not seen.add(person(name, class)) {
+    if not seen.add(Person(name, class)) {
       fail row.problem(
         "{name} is in this class twice. If they're two people, tell their names apart."
       )

@@ -1,12 +1,13 @@
 // What the trainer entered, word for word. The quiz is read afresh from this at each visit.
 import json { Json }
 import ../rules/marking { is_right, mark, still_counts }
+import ../rules/names { fold_name }
 import ../rules/quiz { Choices, PassMark, Question, Quiz, Trainee }
 import ../rules/verdict { Verdicts }
 import ./answer_key { KeyQuestion, read_key, real_choices, says_must_know }
 import ./answers { Answers, read_answers }
 import ./sheet { read_sheet }
-import ./spelling { fold_name, question_id, read_choice }
+import ./spelling { question_id, read_choice }
 
 pub data Pasted {
   title: Text = "",

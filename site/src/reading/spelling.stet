@@ -1,6 +1,7 @@
 // The different ways in which people write the same thing.
 import unicode
-import ../rules/quiz { Option, AnswerKind }
+import ../rules/names { fold_name }
+import ../rules/quiz { AnswerKind, Option }
 
 // "7", "q07" and "Question 7" are all Q7. Any other id is just put in capitals.
 pub fn question_id(text: Str) -> Text {
@@ -96,20 +97,6 @@ pub fn Names.settle(edit self, name: Str) -> Text {
 }
 
 pub spec fn Names.has_settled(self, name: Text) -> Bool { @spellings.get(fold_name(name)) == name }
-
-// Two names are the same if they differ only in capitals, spacing, dashes or what can't be seen.
-pub fn fold_name(name: Str) -> Text {
-  var seen = ""
-  for char in name.chars {
-    if unicode.is_default_ignorable(char) { continue }
-    seen.push_char(if unicode.category(char) == :dash_punctuation { ' ' } else { char })
-  }
-
-  unicode.name_key(unicode.words(seen).join(" "))
-}
-
-// Two rows are the same person if this is the same for both.
-pub fn person(name: Str, class: Str) -> (Text, Text) { (unicode.name_key(name), fold_name(class)) }
 
 // Two ditto marks side by side read as the quotes around a separator, so those count too.
 const ditto_marks = "\"'“”„‘’\u{2033}\u{3003},; "

@@ -1,6 +1,5 @@
 // The reports as CSV, for a spreadsheet.
 import csv
-import ../reading/spelling { person }
 import ../rules/quiz { Quiz }
 import ../rules/record { Record }
 import ../rules/standing { Progress }
@@ -41,16 +40,19 @@ pub fn verdicts_sheet(quiz: Quiz, decisions: Map<Text, Decision>) -> Text {
   sheet(["Question", "Topic", "Wording", "Original key", "Verdict", "Reason"], rows)
 }
 
+data Spelling { name: Text, class: Text }
+
 pub fn records_sheet(quiz: Quiz, records: [Record]) -> Text {
   // A name may have been respelled since, and this has to match the other sheets.
-  spellings = Map.of(quiz.trainees, one => (person(one.name, one.class), (one.name, one.class)))
+  spellings =
+    Map.of(quiz.trainees, one => (one.person(), Spelling { name: one.name, class: one.class }))
   var rows = List<List<Text>>()
   for record in records {
-    (name, class) =
-      spellings.get(person(record.name, record.class)) else (record.name, record.class)
+    spelled = spellings.get(record.person())
+      else Spelling { name: record.name, class: record.class }
     rows.push([
-      name,
-      class,
+      spelled.name,
+      spelled.class,
       record.assessment.subject().label(),
       record.assessment.outcome(),
       "{record.date}",

@@ -1,14 +1,14 @@
 // A reassessment of one or more people, as the trainer entered it.
 import time
 import unicode
-import ../reading/spelling { person }
+import ./names { Person }
 import ./record { Assessment, Competence, Percent, Record, Subject }
 import ./standing { Progress }
 
 // `ticked` has what was typed for each person's percentage, which only the whole quiz needs.
 pub data Entry {
   subject: Subject?,
-  ticked: Map<(Text, Text), Text>,
+  ticked: Map<Person, Text>,
   competence: Competence?,
   date: time.Date?,
   assessor: Text,
@@ -54,9 +54,7 @@ pub fn Entry.records(self, everyone: [Progress], today: time.Date) -> List<Recor
 
 // Whether this person is ticked, and owes the subject.
 fn Entry.is_for(self, one: Progress) -> Bool {
-  @subject is some(subject)
-    and one.owed.has(subject)
-    and @ticked.has(person(one.recount.name, one.recount.class))
+  @subject is some(subject) and one.owed.has(subject) and @ticked.has(one.person())
 }
 
 fn Entry.assessment_of(self, one: Progress) -> Assessment? {
@@ -67,7 +65,7 @@ fn Entry.assessment_of(self, one: Progress) -> Assessment? {
   match try @subject {
     :topic(topic) => :topic(topic, try @competence)
     :whole_quiz => {
-      typed = try @ticked.get(person(one.recount.name, one.recount.class))
+      typed = try @ticked.get(one.person())
       :whole_quiz(try Percent.of(try unicode.trim(typed).parse_digits(10)))
     }
   }

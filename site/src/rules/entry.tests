@@ -20,7 +20,7 @@ fn problems_of(entry: Entry) -> List<Text> {
 fn entry_for(subject: Subject, typed: [(Text, Text)]) -> Entry {
   Entry {
     subject,
-    ticked: Map.of(typed, ((name, percent)) => (person(name, "May"), percent)),
+    ticked: Map.of(typed, ((name, percent)) => (Person(name, "May"), percent)),
     competence: :competent,
     date: in_june(15),
     assessor: " Shift trainer ",

@@ -1,4 +1,5 @@
 // A quiz as it was sat. Verdicts are kept apart from it, so nothing here changes after it's read.
+import ./names { Person }
 
 pub type PassMark = Int where 1 <= it <= 100, "Enter a whole number from 1 to 100."
 
@@ -45,6 +46,8 @@ pub fn Choices.wording_of(self, choice: Str) -> Text? {
   :worded(options) = self else return none
   options.first_where(option => option.choice == choice)?.wording
 }
+
+pub fn Trainee.person(self) -> Person { Person(@name, @class) }
 
 pub fn Trainee.answer(self, at: Int) -> Text? {
   claim if 0 <= at < @answers.size { result == @answers[at] } else { result is none }

@@ -1,7 +1,7 @@
 // What's recorded when someone is reassessed, and which of their records counts.
 import json { Json }
 import time
-import ../reading/spelling { fold_name, person }
+import ./names { Person, fold_name }
 
 pub type Percent = Int where 0 <= it <= 100
 
@@ -52,9 +52,7 @@ pub fn Assessment.outcome(self) -> Text {
   }
 }
 
-pub fn Record.is_of(self, name: Str, class: Str) -> Bool {
-  person(@name, @class) == person(name, class)
-}
+pub fn Record.person(self) -> Person { Person(@name, @class) }
 
 pub fn Record.is_on(self, subject: Subject) -> Bool {
   match (@assessment, subject) {
@@ -99,15 +97,13 @@ pub fn latest(records: [Record], subject: Subject) -> Assessment? {
 }
 
 // Each person's records, in the order that they were recorded.
-pub fn by_person(records: [Record]) -> Map<(Text, Text), List<Record>> {
-  claim every who: (Text, Text) {
-    (result.get(who) else []) == records.filter(record => person(record.name, record.class) == who)
+pub fn by_person(records: [Record]) -> Map<Person, List<Record>> {
+  claim every who: Person {
+    (result.get(who) else []) == records.filter(record => record.person() == who)
   }
 
-  var grouped = Map<(Text, Text), List<Record>>()
-  for record in records {
-    grouped.get_or_insert(person(record.name, record.class), []).push(record)
-  }
+  var grouped = Map<Person, List<Record>>()
+  for record in records { grouped.get_or_insert(record.person(), []).push(record) }
 
   grouped
 }

@@ -1,10 +1,13 @@
 // Compares everyone's marks under two sets of verdicts.
 import ./marking { Marks, Result, like_verdicts_give_like_marks, mark }
+import ./names { Person }
 import ./quiz { Quiz }
 import ./verdict { Verdict, Verdicts }
 
 // One trainee's marks under each set. `seat` is their place in the quiz's list.
 pub data Recount { key seat: Int, name: Text, class: Text, before: Marks, after: Marks }
+
+pub fn Recount.person(self) -> Person { Person(@name, @class) }
 
 pub fn Recount.has_changed(self) -> Bool { @before.result != @after.result }
 

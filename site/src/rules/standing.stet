@@ -1,6 +1,6 @@
 // What each person still owes, given their marks and their records. None of it is ever stored.
-import ../reading/spelling { fold_name, person }
 import ./marking { Marks, is_right, mark, still_counts }
+import ./names { Person, fold_name }
 import ./quiz { Quiz, Trainee }
 import ./record { Competence, Record, Subject, by_person, is_latest, latest }
 import ./recount { Recount, corrected }
@@ -26,6 +26,8 @@ pub fn Owed.has(self, subject: Subject) -> Bool {
 }
 
 fn Owed.is_empty(self) -> Bool { not @whole_quiz and @topics.is_empty() }
+
+pub fn Progress.person(self) -> Person { @recount.person() }
 
 pub fn Progress.standing(self) -> Standing {
   claim (result == :due) == any subject: Subject { @owed.has(subject) }
@@ -83,13 +85,13 @@ fn is_found(records: [Record], topic: Text, competence: Competence) -> Bool {
 pub fn progress_of(quiz: Quiz, recounts: [Recount], records: [Record]) -> List<Progress> {
   claim result.size == recounts.size and every seat, one in recounts {
     result[seat].recount == one
-      and result[seat].records == records.filter(record => record.is_of(one.name, one.class))
+      and result[seat].records == records.filter(record => record.person() == one.person())
       and result[seat].owed == owed(quiz, one.after, result[seat].records)
   }
 
   grouped = by_person(records)
   recounts.map(one => {
-    own = grouped.get(person(one.name, one.class)) else []
+    own = grouped.get(one.person()) else []
     Progress { recount: one, records: own, owed: owed(quiz, one.after, own) }
   })
 }
@@ -158,7 +160,7 @@ pub proof fn off_the_list_owes_nothing(
   spec own = everyone[seat].records
   claim owed(quiz, mark(quiz, verdicts, trainee), own).is_empty()
   claim every record: Record {
-    own.has(record) == (records.has(record) and record.is_of(trainee.name, trainee.class))
+    own.has(record) == (records.has(record) and record.person() == trainee.person())
   }
 
   prove everyone[seat].standing() != :due
@@ -235,6 +237,6 @@ pub proof fn a_record_affects_only_its_person(
   at: Size,
 ) {
   require seat < recounts.size and at <= fewer.size and more == fewer[..at] + others + fewer[at..]
-  require every record in others { not record.is_of(recounts[seat].name, recounts[seat].class) }
+  require every record in others { record.person() != recounts[seat].person() }
   claim progress_of(quiz, recounts, more)[seat] == progress_of(quiz, recounts, fewer)[seat]
 }

@@ -1,6 +1,6 @@
 // What a save would do to a quiz, which the trainer has to agree to first.
-import ../reading/spelling { fold_name, person }
 import ../rules/marking { Result }
+import ../rules/names { Person, fold_name }
 import ../rules/record { Record }
 import ../rules/recount { Recount }
 import ../rules/standing { Progress, Standing }
@@ -23,6 +23,8 @@ pub data Move { name: Text, class: Text, now: Standing, afterwards: Standing }
 // Someone whose records would go, and how many they have.
 pub data Loss { name: Text, class: Text, count: Int }
 
+fn Loss.person(self) -> Person { Person(@name, @class) }
+
 // Of the must-know topics, those in `gone` leave the key, and those in `demoted` stay in it but
 // stop being must-know.
 pub data Impact {
@@ -36,11 +38,11 @@ pub data Impact {
 // Whether `result` is what `recounts` give this person, or is none and they aren't there.
 spec fn is_result_in(recounts: [Recount], name: Text, class: Text, result: Result?) -> Bool {
   if result is none {
-    return every one in recounts { person(one.name, one.class) != person(name, class) }
+    return every one in recounts { one.person() != Person(name, class) }
   }
 
   any one in recounts {
-    person(one.name, one.class) == person(name, class) and result == some(one.after.result)
+    one.person() == Person(name, class) and result == some(one.after.result)
   }
 }
 
@@ -66,21 +68,19 @@ pub spec fn names_each_topic(impact: Impact, before: [Text], after: [Text]) -> B
 }
 
 // Whether `standing` is what `everyone` gives this person, or is none and they aren't there.
-spec fn is_standing_in(everyone: [Progress], who: (Text, Text), standing: Standing?) -> Bool {
+spec fn is_standing_in(everyone: [Progress], who: Person, standing: Standing?) -> Bool {
   if standing is none {
-    return every one in everyone { person(one.recount.name, one.recount.class) != who }
+    return every one in everyone { one.person() != who }
   }
 
-  any one in everyone {
-    person(one.recount.name, one.recount.class) == who and standing == some(one.standing())
-  }
+  any one in everyone { one.person() == who and standing == some(one.standing()) }
 }
 
 // Everyone who has records and stays keeps their standing, unless `moves` names them, with their
 // standing now and afterwards.
 pub spec fn names_each_move(moves: [Move], before: [Progress], after: [Progress]) -> Bool {
   every one in before {
-    who = person(one.recount.name, one.recount.class)
+    who = one.person()
     one.records.is_empty()
       or is_standing_in(after, who, none)
       or is_standing_in(after, who, one.standing())
@@ -96,7 +96,7 @@ pub spec fn names_each_move(moves: [Move], before: [Progress], after: [Progress]
 // Each record stays, unless `losses` names its person.
 pub spec fn names_each_loss(losses: [Loss], before: [Record], after: [Record]) -> Bool {
   every record in before {
-    after.has(record) or any loss in losses { record.is_of(loss.name, loss.class) }
+    after.has(record) or any loss in losses { record.person() == loss.person() }
   }
 }
 
@@ -132,7 +132,7 @@ fn shifts_between(before: [Recount], after: [Recount]) -> List<Shift> {
   results = results_by_person(after)
   var shifts = List<Shift>()
   for one in before {
-    (now, afterwards) = (one.after.result, results.get(person(one.name, one.class)))
+    (now, afterwards) = (one.after.result, results.get(one.person()))
     if afterwards != some(now) {
       shifts.push(Shift { name: one.name, class: one.class, now, afterwards })
     }
@@ -141,15 +141,15 @@ fn shifts_between(before: [Recount], after: [Recount]) -> List<Shift> {
   shifts
 }
 
-fn results_by_person(recounts: [Recount]) -> Map<(Text, Text), Result> {
+fn results_by_person(recounts: [Recount]) -> Map<Person, Result> {
   claim every name: Text {
     every class: Text {
-      is_result_in(recounts, name, class, result.get(person(name, class)))
+      is_result_in(recounts, name, class, result.get(Person(name, class)))
     }
   }
 
-  var results = Map<(Text, Text), Result>()
-  for one in recounts { results[person(one.name, one.class)] = one.after.result }
+  var results = Map<Person, Result>()
+  for one in recounts { results[one.person()] = one.after.result }
 
   results
 }
@@ -162,20 +162,18 @@ fn moves_between(before: [Progress], after: [Progress]) -> List<Move> {
   for one in before {
     if one.records.is_empty() { continue }
     (name, class, now) = (one.recount.name, one.recount.class, one.standing())
-    afterwards = standings.get(person(name, class)) else continue
+    afterwards = standings.get(Person(name, class)) else continue
     if afterwards != now { moves.push(Move { name, class, now, afterwards }) }
   }
 
   moves
 }
 
-fn standings_by_person(everyone: [Progress]) -> Map<(Text, Text), Standing> {
-  claim every who: (Text, Text) { is_standing_in(everyone, who, result.get(who)) }
+fn standings_by_person(everyone: [Progress]) -> Map<Person, Standing> {
+  claim every who: Person { is_standing_in(everyone, who, result.get(who)) }
 
-  var standings = Map<(Text, Text), Standing>()
-  for one in everyone {
-    standings[person(one.recount.name, one.recount.class)] = one.standing()
-  }
+  var standings = Map<Person, Standing>()
+  for one in everyone { standings[one.person()] = one.standing() }
 
   standings
 }
@@ -186,16 +184,14 @@ fn losses_between(before: [Record], after: [Record]) -> List<Loss> {
   claim if before == after { result.is_empty() }
 
   kept = Set.of(after)
-  var losses = Map<(Text, Text), Loss>()
+  var losses = Map<Person, Loss>()
   for at, record in before {
-    invariant every who, loss in losses { who == person(loss.name, loss.class) }
-    invariant every done in before[..at] {
-      after.has(done) or losses.has(person(done.name, done.class))
-    }
+    invariant every who, loss in losses { who == loss.person() }
+    invariant every done in before[..at] { after.has(done) or losses.has(done.person()) }
 
     if kept.has(record) { continue }
     (name, class) = (record.name, record.class)
-    losses.get_or_insert(person(name, class), Loss { name, class, count: 0 }).count += 1
+    losses.get_or_insert(Person(name, class), Loss { name, class, count: 0 }).count += 1
   }
 
   losses.values()

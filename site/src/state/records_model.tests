@@ -1,9 +1,9 @@
 // Compares a Review with a plain model of README.md's rules, over drawn records, verdicts and
 // saves.
 import ../reading/pasted { Pasted }
-import ../reading/spelling { person }
 import ../rules/entry { Entry }
 import ../rules/fixtures { in_june }
+import ../rules/names { Person }
 import ../rules/record { Subject }
 import ../rules/recount { corrected }
 import ../rules/standing { progress_of, to_reassess }
@@ -96,7 +96,7 @@ fn record_in_both(edit review: Review, edit model: Model, people: [Who], note: N
   typed = Text(if note.did_well { "80" } else { "60" })
   entry = Entry {
     subject: subject_of(note.thing),
-    ticked: Map.of(people.reversed(), who => (person(who.name, "Everyone"), typed)),
+    ticked: Map.of(people.reversed(), who => (Person(who.name, "Everyone"), typed)),
     competence: if note.did_well { :competent } else { :not_yet },
     date: in_june(note.day),
     assessor: "Jo",

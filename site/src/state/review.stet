@@ -3,7 +3,6 @@ import json { Json }
 import time
 import ../reading/answer_key { KeyQuestion, read_key }
 import ../reading/pasted { Pasted }
-import ../reading/spelling { person }
 import ../rules/entry { Entry }
 import ../rules/marking { like_verdicts_give_like_marks, mark }
 import ../rules/quiz { Quiz }
@@ -239,7 +238,7 @@ fn Review.replaced_by(self, entered: Pasted) -> Review {
 }
 
 spec fn has_person(pasted: Pasted, record: Record) -> Bool {
-  quiz_of(pasted) is some(quiz) and any one in quiz.trainees { record.is_of(one.name, one.class) }
+  quiz_of(pasted) is some(quiz) and any one in quiz.trainees { record.person() == one.person() }
 }
 
 spec fn are_those_in(kept: [Record], pasted: Pasted, records: [Record]) -> Bool {
@@ -253,13 +252,13 @@ fn records_in(pasted: Pasted, records: [Record]) -> List<Record> {
   // A large quiz takes a while to read.
   if records.is_empty() { return [] }
   quiz = pasted.read_quiz() catch _ { return [] }
-  people = Set.of(quiz.trainees.map(one => person(one.name, one.class)))
+  people = Set.of(quiz.trainees.map(one => one.person()))
   var kept = List<Record>()
   for at, record in records {
     invariant kept == records[..at].filter(done => has_person(pasted, done))
     invariant if every done in records[..at] { has_person(pasted, done) } { kept == records[..at] }
 
-    is_there = people.has(person(record.name, record.class))
+    is_there = people.has(record.person())
     prove is_there == has_person(pasted, record)
     if is_there { kept.push(record) }
   }

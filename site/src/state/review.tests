@@ -1,4 +1,5 @@
 import ../rules/fixtures { in_june, recorded }
+import ../rules/names { Person }
 
 const key_text = "Question,Answer,Topic,Must know\n1,A,Gas,yes\n2,A,Signs,no"
 const first_paste = Pasted { key_text, answers_text: "Name,1,2\nAna,B,A" }
@@ -207,7 +208,7 @@ test "a second entry for someone who's just been cleared is refused" {
   var review = Review { original: two_classes }
   entry = Entry {
     subject: :topic("Gas"),
-    ticked: Map.of(["June"], class => (person("Ana", class), "")),
+    ticked: Map.of(["June"], class => (Person("Ana", class), "")),
     competence: :competent,
     date: in_june(15),
     assessor: "Shift trainer",

@@ -9,30 +9,30 @@ import ../rules/recount { Recount }
 import ./answer_sheet { TraineeLink }
 import ./result_badge { ResultBadge }
 
-data Person { seat: Int, name: Text, class: Text, strength: Text, choice: Text }
-Person is fields.Fields
+data Line { seat: Int, name: Text, class: Text, strength: Text, choice: Text }
+Line is fields.Fields
 
 // The chart's dots, in the sheet's order. The chart names them only to a mouse.
-fn people(quiz: Quiz, at: Int) -> List<Person> {
-  var found = List<Person>()
+fn lines(quiz: Quiz, at: Int) -> List<Line> {
+  var found = List<Line>()
   for band in by_strength(quiz, at).all() {
     for one in band.responses {
       class = quiz.trainees[one.seat].class
       choice = one.choice else "–"
-      found.push(Person { seat: one.seat, name: one.name, class, strength: band.label, choice })
+      found.push(Line { seat: one.seat, name: one.name, class, strength: band.label, choice })
     }
   }
 
-  found.sorted_by(person => person.seat)
+  found.sorted_by(line => line.seat)
 }
 
 // `forecasts` has everyone's recounts for each kind of verdict on the question at `at`.
 pub view AtStake(quiz: Quiz, at: Int, forecasts: List<List<Recount>>) {
   var shows_everyone = false
 
-  live everyone = people(quiz, at)
-  live affected = @everyone.filter(person => {
-    forecasts.any(recounts => recounts.get(person.seat) is some(one) and one.has_changed())
+  live everyone = lines(quiz, at)
+  live affected = @everyone.filter(line => {
+    forecasts.any(recounts => recounts.get(line.seat) is some(one) and one.has_changed())
   })
 
   live columns = [data_table.column("name", "Trainee"), data_table.column("choice", "Chose")]
@@ -42,7 +42,7 @@ pub view AtStake(quiz: Quiz, at: Int, forecasts: List<List<Recount>>) {
 
   live table = data_table.table(
     if @shows_everyone { @everyone } else { @affected },
-    person => "{person.seat}",
+    line => "{line.seat}",
     @columns,
   )
 
@@ -60,9 +60,9 @@ pub view AtStake(quiz: Quiz, at: Int, forecasts: List<List<Recount>>) {
       label="Results under each verdict"
       empty="Nobody's result depends on it."
     >
-      view cell(person, field) {
+      view cell(line, field) {
         if VerdictKind.from_name(field) is some(kind) {
-          if forecasts[Int(kind)].get(person.seat) is some(one) {
+          if forecasts[Int(kind)].get(line.seat) is some(one) {
             <span>
               <ResultBadge result={one.after.result} is_bold={one.has_changed()}/>
               " {wording.percent(one.after)}% "
@@ -71,11 +71,11 @@ pub view AtStake(quiz: Quiz, at: Int, forecasts: List<List<Recount>>) {
           }
         } else if field == "name" {
           <span>
-            <TraineeLink seat={person.seat} name={person.name}/>
-            <small class="detail">" {person.class}"</small>
+            <TraineeLink seat={line.seat} name={line.name}/>
+            <small class="detail">" {line.class}"</small>
           </span>
         } else {
-          <span>{person.choice}<small class="detail">" {person.strength}"</small></span>
+          <span>{line.choice}<small class="detail">" {line.strength}"</small></span>
         }
       }
     </data_table.Table>

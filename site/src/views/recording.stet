@@ -4,17 +4,19 @@ import locale
 import time
 import extra/data_table
 import widgets/toasts
-import ../reading/spelling { person }
 import ../rules/entry { Entry }
+import ../rules/names { Person }
 import ../rules/record { Competence, Subject }
 import ../state/store
 
 data Candidate { name: Text, class: Text }
 Candidate is fields.Fields
 
+fn Candidate.person(self) -> Person { Person(@name, @class) }
+
 // These are outside the view, so that a half-filled form outlasts a look at another screen.
 var picked: Subject? = none
-var percents = Map<(Text, Text), Text>()
+var percents = Map<Person, Text>()
 var competence: Competence? = none
 var today = local_today()
 var date: time.Date? = @today
@@ -41,7 +43,8 @@ live columns = [
 ].filter(column => column.field != "percent" or @subject is some(:whole_quiz))
 
 // A tick goes by name and class, since another tab may reorder the answers.
-live table = data_table.table(@candidates, id_of, @columns, is_paged: false, selectable: true)
+live table =
+  data_table.table(@candidates, one => one.person().id, @columns, is_paged: false, selectable: true)
 
 pub live is_unsaved = not @table.selected.is_empty()
   or @competence is not none
@@ -63,11 +66,6 @@ task follow_clock {
     await sleep(1m)
     catch_up()
   }
-}
-
-fn id_of(one: Candidate) -> Text {
-  (name, class) = person(one.name, one.class)
-  "{name}\n{class}"
 }
 
 fn local_today() -> time.Date {
@@ -94,11 +92,11 @@ fn clear_details() {
   @note = ""
 }
 
-fn typed_for(one: Candidate) -> Text { @percents.get(person(one.name, one.class)) else "" }
+fn typed_for(one: Candidate) -> Text { @percents.get(one.person()) else "" }
 
 fn record() {
   catch_up()
-  ticked = Map.of(@table.selected_rows(), one => (person(one.name, one.class), typed_for(one)))
+  ticked = Map.of(@table.selected_rows(), one => (one.person(), typed_for(one)))
   entry = Entry {
     subject: @subject,
     ticked,
@@ -178,12 +176,12 @@ view Candidates() {
     view cell(one, field) {
       if field != "percent" {
         "{@table.cell_text(one, field)}"
-      } else if @table.selected.has(id_of(one)) {
+      } else if @table.selected.has(one.person().id) {
         <input
           aria-label="Percent for {one.name} ({one.class})"
           inputmode="numeric"
           value={typed_for(one)}
-          on.input={@percents[person(one.name, one.class)] = value}
+          on.input={@percents[one.person()] = value}
         />
       }
     }

@@ -18,7 +18,7 @@ pub view Records(one: Progress) {
       // Taking one back redraws the rest, so a double click can't take the next one too.
       <ul key={one.records.size}>
         for at, record in store.records key at {
-          if record.is_of(one.recount.name, one.recount.class) { <Line at={at} record={record}/> }
+          if record.person() == one.person() { <Line at={at} record={record}/> }
         }
       </ul>
     }
