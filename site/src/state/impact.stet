@@ -2,20 +2,20 @@
 import ../rules/marking { Result }
 import ../rules/names { Person, fold_name }
 import ../rules/record { Record }
-import ../rules/recount { Recount }
 import ../rules/standing { Progress, Standing }
 
 // All of a quiz that a save is judged by. One that can't be read has only its records.
 pub data Snapshot {
   topics: List<Text> = [],
   must_know: List<Text> = [],
-  recounts: List<Recount> = [],
   progress: List<Progress> = [],
   records: List<Record> = [],
 }
 
 // `afterwards` is none if the new answers have nobody with this name and class.
 pub data Shift { name: Text, class: Text, now: Result, afterwards: Result? }
+
+fn Shift.person(self) -> Person { Person(@name, @class) }
 
 // Someone with records who stays in the quiz, and whose standing would change.
 pub data Move { name: Text, class: Text, now: Standing, afterwards: Standing }
@@ -35,26 +35,46 @@ pub data Impact {
   losses: List<Loss> = [],
 }
 
-// Whether `result` is what `recounts` give this person, or is none and they aren't there.
-spec fn is_result_in(recounts: [Recount], name: Text, class: Text, result: Result?) -> Bool {
-  if result is none {
-    return every one in recounts { one.person() != Person(name, class) }
+// Whether `found` is what `everyone` gives this person, or is none and they aren't there.
+spec fn is_result_in(everyone: [Progress], who: Person, found: Result?) -> Bool {
+  if found is none {
+    return every one in everyone { one.person() != who }
   }
 
-  any one in recounts {
-    one.person() == Person(name, class) and result == some(one.after.result)
+  any one in everyone {
+    one.person() == who and found == some(one.recount.after.result)
   }
 }
 
+spec fn is_standing_in(everyone: [Progress], who: Person, standing: Standing) -> Bool {
+  any one in everyone { one.person() == who and standing == one.standing() }
+}
+
 // Everyone keeps their result, unless `shifts` names them, with their result now and afterwards.
-pub spec fn names_each_change(shifts: [Shift], before: [Recount], after: [Recount]) -> Bool {
+pub spec fn names_each_change(shifts: [Shift], before: [Progress], after: [Progress]) -> Bool {
   every one in before {
-    is_result_in(after, one.name, one.class, one.after.result) or any shift in shifts {
-      shift.name == one.name
-        and shift.class == one.class
-        and shift.now == one.after.result
-        and is_result_in(after, one.name, one.class, shift.afterwards)
+    is_result_in(after, one.person(), one.recount.after.result) or any shift in shifts {
+      shift.name == one.recount.name
+        and shift.class == one.recount.class
+        and shift.now == one.recount.after.result
+        and is_result_in(after, one.person(), shift.afterwards)
     }
+  }
+}
+
+// Everyone who has records and stays keeps their standing, unless `moves` names them, with their
+// standing now and afterwards.
+pub spec fn names_each_move(moves: [Move], before: [Progress], after: [Progress]) -> Bool {
+  every one in before {
+    one.records.is_empty()
+      or (every other in after { other.person() != one.person() })
+      or is_standing_in(after, one.person(), one.standing())
+      or any move in moves {
+        move.name == one.recount.name
+          and move.class == one.recount.class
+          and move.now == one.standing()
+          and is_standing_in(after, one.person(), move.afterwards)
+      }
   }
 }
 
@@ -67,32 +87,6 @@ pub spec fn names_each_topic(impact: Impact, before: [Text], after: [Text]) -> B
   }
 }
 
-// Whether `standing` is what `everyone` gives this person, or is none and they aren't there.
-spec fn is_standing_in(everyone: [Progress], who: Person, standing: Standing?) -> Bool {
-  if standing is none {
-    return every one in everyone { one.person() != who }
-  }
-
-  any one in everyone { one.person() == who and standing == some(one.standing()) }
-}
-
-// Everyone who has records and stays keeps their standing, unless `moves` names them, with their
-// standing now and afterwards.
-pub spec fn names_each_move(moves: [Move], before: [Progress], after: [Progress]) -> Bool {
-  every one in before {
-    who = one.person()
-    one.records.is_empty()
-      or is_standing_in(after, who, none)
-      or is_standing_in(after, who, one.standing())
-      or any move in moves {
-        move.name == one.recount.name
-          and move.class == one.recount.class
-          and move.now == one.standing()
-          and is_standing_in(after, who, move.afterwards)
-      }
-  }
-}
-
 // Each record stays, unless `losses` names its person.
 pub spec fn names_each_loss(losses: [Loss], before: [Record], after: [Record]) -> Bool {
   every record in before {
@@ -101,7 +95,7 @@ pub spec fn names_each_loss(losses: [Loss], before: [Record], after: [Record]) -
 }
 
 pub fn impact_between(before: Snapshot, after: Snapshot) -> Impact {
-  claim names_each_change(result.shifts, before.recounts, after.recounts)
+  claim names_each_change(result.shifts, before.progress, after.progress)
   claim names_each_topic(result, before.must_know, after.must_know)
   claim names_each_move(result.moves, before.progress, after.progress)
   claim names_each_loss(result.losses, before.records, after.records)
@@ -109,73 +103,58 @@ pub fn impact_between(before: Snapshot, after: Snapshot) -> Impact {
 
   lost = missing_from(before.must_know, after.must_know)
   gone = missing_from(lost, after.topics)
+  (shifts, moves) = changes_between(before.progress, after.progress)
   Impact {
     gone,
     demoted: lost.filter(topic => not gone.has(topic)),
-    shifts: shifts_between(before.recounts, after.recounts),
-    moves: moves_between(before.progress, after.progress),
+    shifts,
+    moves,
     losses: losses_between(before.records, after.records),
   }
 }
 
-// Those whose result would change or go, in the order of the saved sheet.
-fn shifts_between(before: [Recount], after: [Recount]) -> List<Shift> {
-  claim names_each_change(result, before, after)
+// The results and the standings that would change, in the order of the saved sheet.
+fn changes_between(before: [Progress], after: [Progress]) -> (List<Shift>, List<Move>) {
+  claim names_each_change(result.0, before, after)
+  claim names_each_move(result.1, before, after)
 
-  // Nobody is named for a change that wouldn't happen.
-  claim every shift in result {
+  // Nobody is named for a change of result that wouldn't happen.
+  claim every shift in result.0 {
     shift.afterwards != some(shift.now)
-      and is_result_in(before, shift.name, shift.class, shift.now)
-      and is_result_in(after, shift.name, shift.class, shift.afterwards)
+      and is_result_in(before, shift.person(), shift.now)
+      and is_result_in(after, shift.person(), shift.afterwards)
   }
 
-  results = results_by_person(after)
-  var shifts = List<Shift>()
+  seats = seats_by_person(after)
+  var shifts = List<Shift>(), moves = List<Move>()
   for one in before {
-    (now, afterwards) = (one.after.result, results.get(one.person()))
-    if afterwards != some(now) {
-      shifts.push(Shift { name: one.name, class: one.class, now, afterwards })
+    (name, class, now) = (one.recount.name, one.recount.class, one.recount.after.result)
+    seat = seats.get(one.person()) else {
+      shifts.push(Shift { name, class, now, afterwards: none })
+      continue
+    }
+
+    later = after[seat]
+    if later.recount.after.result != now {
+      shifts.push(Shift { name, class, now, afterwards: later.recount.after.result })
+    }
+
+    if not one.records.is_empty() and later.standing() != one.standing() {
+      moves.push(Move { name, class, now: one.standing(), afterwards: later.standing() })
     }
   }
 
-  shifts
+  (shifts, moves)
 }
 
-fn results_by_person(recounts: [Recount]) -> Map<Person, Result> {
-  claim every name: Text {
-    every class: Text {
-      is_result_in(recounts, name, class, result.get(Person(name, class)))
-    }
-  }
+fn seats_by_person(everyone: [Progress]) -> Map<Person, Int> {
+  claim every one in everyone { result.has(one.person()) }
+  claim every who, seat in result { 0 <= seat < everyone.size and everyone[seat].person() == who }
 
-  var results = Map<Person, Result>()
-  for one in recounts { results[one.person()] = one.after.result }
+  var seats = Map<Person, Int>()
+  for seat, one in everyone { seats[one.person()] = seat }
 
-  results
-}
-
-fn moves_between(before: [Progress], after: [Progress]) -> List<Move> {
-  claim names_each_move(result, before, after)
-
-  standings = standings_by_person(after)
-  var moves = List<Move>()
-  for one in before {
-    if one.records.is_empty() { continue }
-    (name, class, now) = (one.recount.name, one.recount.class, one.standing())
-    afterwards = standings.get(Person(name, class)) else continue
-    if afterwards != now { moves.push(Move { name, class, now, afterwards }) }
-  }
-
-  moves
-}
-
-fn standings_by_person(everyone: [Progress]) -> Map<Person, Standing> {
-  claim every who: Person { is_standing_in(everyone, who, result.get(who)) }
-
-  var standings = Map<Person, Standing>()
-  for one in everyone { standings[one.person()] = one.standing() }
-
-  standings
+  seats
 }
 
 // The people who have a record that isn't in `after`, in the order that they were first recorded.
@@ -191,7 +170,7 @@ fn losses_between(before: [Record], after: [Record]) -> List<Loss> {
 
     if kept.has(record) { continue }
     (name, class) = (record.name, record.class)
-    losses.get_or_insert(Person(name, class), Loss { name, class, count: 0 }).count += 1
+    losses.get_or_insert(record.person(), Loss { name, class, count: 0 }).count += 1
   }
 
   losses.values()

@@ -49,20 +49,17 @@ fn Review.snapshot(self) -> Snapshot {
   claim never panics
   claim result.records == @records
   claim if quiz_of(@original) is some(quiz) {
-    result.recounts == corrected(quiz, @verdicts())
-      and result.must_know == quiz.must_know
-      and result.progress == progress_of(quiz, result.recounts, @records)
+    result.must_know == quiz.must_know
+      and result.progress == progress_of(quiz, corrected(quiz, @verdicts()), @records)
   } else {
     result == Snapshot { records: @records }
   }
 
   quiz = quiz_of(@original) else return Snapshot { records: @records }
-  recounts = corrected(quiz, @verdicts())
   Snapshot {
     topics: quiz.questions.map(question => question.topic),
     must_know: quiz.must_know,
-    progress: progress_of(quiz, recounts, @records),
-    recounts,
+    progress: progress_of(quiz, corrected(quiz, @verdicts()), @records),
     records: @records,
   }
 }
@@ -96,7 +93,6 @@ pub proof fn taking_back_leaves_no_trace(
 ) {
   require not never_given.decisions.has(id) and is_otherwise_unchanged(given, never_given, id)
   require not taken_back.decisions.has(id) and is_otherwise_unchanged(taken_back, given, id)
-  claim taken_back.snapshot().recounts == never_given.snapshot().recounts
   claim taken_back.snapshot().progress == never_given.snapshot().progress
 
   if quiz_of(never_given.original) is some(quiz) {
@@ -185,7 +181,7 @@ pub fn Review.load(edit self, entered: Pasted, agreed: Impact) {
   // No result changes, and no must-know topic is switched off, unless the trainer agreed to that.
   claim if succeeds {
     (before, after) = ((old self).snapshot(), @snapshot())
-    names_each_change(agreed.shifts, before.recounts, after.recounts)
+    names_each_change(agreed.shifts, before.progress, after.progress)
       and names_each_topic(agreed, before.must_know, after.must_know)
   }
 
