@@ -15,15 +15,11 @@ pub data Snapshot {
 // `afterwards` is none if the new answers have nobody with this name and class.
 pub data Shift { name: Text, class: Text, now: Result, afterwards: Result? }
 
-fn Shift.person(self) -> Person { Person(@name, @class) }
-
 // Someone with records who stays in the quiz, and whose standing would change.
 pub data Move { name: Text, class: Text, now: Standing, afterwards: Standing }
 
 // Someone whose records would go, and how many they have.
 pub data Loss { name: Text, class: Text, count: Int }
-
-fn Loss.person(self) -> Person { Person(@name, @class) }
 
 // Of the must-know topics, those in `gone` leave the key, and those in `demoted` stay in it but
 // stop being must-know.
@@ -90,7 +86,9 @@ pub spec fn names_each_topic(impact: Impact, before: [Text], after: [Text]) -> B
 // Each record stays, unless `losses` names its person.
 pub spec fn names_each_loss(losses: [Loss], before: [Record], after: [Record]) -> Bool {
   every record in before {
-    after.has(record) or any loss in losses { record.person() == loss.person() }
+    after.has(record) or any loss in losses {
+      Person(loss.name, loss.class) == Person(record.name, record.class)
+    }
   }
 }
 
@@ -121,8 +119,8 @@ fn changes_between(before: [Progress], after: [Progress]) -> (List<Shift>, List<
   // Nobody is named for a change of result that wouldn't happen.
   claim every shift in result.0 {
     shift.afterwards != some(shift.now)
-      and is_result_in(before, shift.person(), shift.now)
-      and is_result_in(after, shift.person(), shift.afterwards)
+      and is_result_in(before, Person(shift.name, shift.class), shift.now)
+      and is_result_in(after, Person(shift.name, shift.class), shift.afterwards)
   }
 
   seats = seats_by_person(after)
@@ -165,12 +163,14 @@ fn losses_between(before: [Record], after: [Record]) -> List<Loss> {
   kept = Set.of(after)
   var losses = Map<Person, Loss>()
   for at, record in before {
-    invariant every who, loss in losses { who == loss.person() }
-    invariant every done in before[..at] { after.has(done) or losses.has(done.person()) }
+    invariant every who, loss in losses { who == Person(loss.name, loss.class) }
+    invariant every done in before[..at] {
+      after.has(done) or losses.has(Person(done.name, done.class))
+    }
 
     if kept.has(record) { continue }
     (name, class) = (record.name, record.class)
-    losses.get_or_insert(record.person(), Loss { name, class, count: 0 }).count += 1
+    losses.get_or_insert(Person(name, class), Loss { name, class, count: 0 }).count += 1
   }
 
   losses.values()
