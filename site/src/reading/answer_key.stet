@@ -65,86 +65,151 @@ fn key_in(sheet: Sheet) -> AnswerKey {
 
   refuse_uneven_rows(sheet)
   sheet.refuse_cells_beyond_headings()
-
-  id_column = sheet.column(number_headings) else sheet.needed_column(["Question"])
-  answer_column = sheet.sole_column(answer_headings)
-  topic_column = sheet.sole_column(topic_headings)
-
-  // This isn't optional, or a misspelled heading would quietly switch off the must-know rule.
-  must_know_column = sheet.sole_column(must_know_headings)
-
-  // If another column has the numbers, "Question" has the wording.
-  var wording_column = sheet.column(["Wording", "Text", "Question text", "Question"])
-  if wording_column == id_column { wording_column = none }
+  columns = columns_in(sheet)
 
   var found = AnswerKey {}, topics = Names()
   for done, row in sheet.rows {
-    invariant found.questions.size == done
-    invariant every at in 0..done { has_one_number(sheet, sheet.rows[at]) }
-    invariant every at, one in found.questions {
-      every earlier in 0..at { one.id != found.questions[earlier].id }
-    }
-
-    invariant every at, one in found.questions {
-      fold_name(one.topic) == fold_name(sheet.rows[at].cell(topic_column))
-    }
-
-    invariant every at, one in found.questions {
-      one.options == real_choices(sheet, sheet.rows[at])
-    }
-
-    invariant every at, one in found.questions {
-      read_choice(sheet.rows[at].cell(answer_column), one.options) == one.keyed
-        and if one.options.is_empty() {
-          one.keyed_kinds == kinds_of(sheet.rows[at].cell(answer_column))
-        }
+    invariant found.questions.size == done and are_told_apart(found.questions)
+    invariant every question in found.questions { topics.has_settled(question.topic) }
+    invariant every at, question in found.questions {
+      is_question_in(question, sheet, sheet.rows[at]) and is_never_misread(question.options)
     }
 
     invariant every listed: Text {
-      found.must_know.has(listed) == any at, one in found.questions {
-        one.topic == listed and is_yes(sheet.rows[at].cell(must_know_column))
+      found.must_know.has(listed) == any at, question in found.questions {
+        question.topic == listed and is_yes(sheet.rows[at].cell(columns.must_know))
       }
     }
 
-    invariant every question in found.questions { topics.has_settled(question.topic) }
-
-    refuse_two_numbers(sheet, row)
-    id = question_id(row.cell(id_column))
-    if id.is_empty() { fail row.problem("the question has no number.") }
-    if found.questions.any(other => other.id == id) { fail row.problem("{id} is listed twice.") }
-
-    topic = topics.settle(row.cell(topic_column))
-    if topic.is_empty() { fail row.problem("{id} has no topic.") }
-    if is_ditto(topic) {
-      fail row.problem("{id} has a ditto mark for its topic. Write it out in full.")
+    id = read_id(sheet, row, columns.id, found.questions)
+    topic = topics.settle(row.cell(columns.topic))
+    refuse_missing_topic(row, id, topic)
+    if read_must_know(row, columns.must_know) and not found.must_know.has(topic) {
+      found.must_know.push(topic)
     }
 
-    is_must_know = read_yes(row.cell(must_know_column))
-      else fail row.problem("“Must know” has to be yes, no or blank.")
-    if is_must_know and not found.must_know.has(topic) { found.must_know.push(topic) }
-
-    options = read_options(sheet, row)
-    if options.first_where(option => is_another_letter(option, options)) is some(option) {
-      fail row.problem(
-        "in {id}, the wording “{option.wording}” is another choice's letter. "
-          + "Reword it in both sheets, such as “Class {option.wording}”."
-      )
-    }
-
-    keyed = read_choice(row.cell(answer_column), options)
-      else fail row.problem("the answer to {id} has to be one of its choices, such as A.")
-    keyed_kinds: List<AnswerKind> = if options.is_empty() {
-      kinds_of(row.cell(answer_column))
-    } else {
-      []
-    }
-
-    wording = row.cell(wording_column)
-    found.questions.push(KeyQuestion { id, topic, keyed, wording, options, keyed_kinds })
+    found.questions.push(read_question(sheet, row, columns, id, topic))
   }
 
   found
 }
+
+data Columns { id: Int, answer: Int, topic: Int, must_know: Int, wording: Int? }
+
+fn columns_in(sheet: Sheet) -> Columns {
+  id = sheet.column(number_headings) else sheet.needed_column(["Question"])
+  answer = sheet.sole_column(answer_headings)
+  topic = sheet.sole_column(topic_headings)
+
+  // This isn't optional, or a misspelled heading would quietly switch off the must-know rule.
+  must_know = sheet.sole_column(must_know_headings)
+
+  // If another column has the numbers, "Question" has the wording.
+  var wording = sheet.column(["Wording", "Text", "Question text", "Question"])
+  if wording == id { wording = none }
+  Columns { id, answer, topic, must_know, wording }
+}
+
+fn refuse_uneven_rows(sheet: Sheet) {
+  claim succeeds == every row in sheet.rows { row.cells.size == sheet.headings.size }
+
+  advice = "Look for a comma or a stray quote, or blank cells left off the end."
+  for row in sheet.rows { sheet.refuse_uneven_row(row, "it", advice: advice) }
+}
+
+fn read_id(sheet: Sheet, row: Row, column: Int, earlier: [KeyQuestion]) -> Text {
+  refuse_two_numbers(sheet, row)
+  id = question_id(row.cell(column))
+  if id.is_empty() { fail row.problem("the question has no number.") }
+  if earlier.any(other => other.id == id) { fail row.problem("{id} is listed twice.") }
+  id
+}
+
+fn refuse_two_numbers(sheet: Sheet, row: Row) {
+  claim if succeeds { has_one_number(sheet, row) }
+
+  var earlier: Int? = none
+  for column, heading in sheet.headings {
+    invariant every at in 0..column {
+      if is_one_of(sheet.headings[at], number_headings) {
+        question_number(row.cell(at)) is none or question_number(row.cell(at)) == earlier
+      }
+    }
+
+    if not is_one_of(heading, number_headings) { continue }
+    number = question_number(row.cell(column)) else continue
+    if earlier is some(other) and other != number {
+      fail row.problem(
+        "it's numbered both Q{other} and Q{number}. Make them agree, or remove one of those columns."
+      )
+    }
+
+    earlier = number
+  }
+}
+
+fn refuse_missing_topic(row: Row, id: Str, topic: Str) {
+  if topic.is_empty() { fail row.problem("{id} has no topic.") }
+  if is_ditto(topic) {
+    fail row.problem("{id} has a ditto mark for its topic. Write it out in full.")
+  }
+}
+
+fn read_must_know(row: Row, column: Int) -> Bool {
+  read_yes(row.cell(column)) else fail row.problem("“Must know” has to be yes, no or blank.")
+}
+
+fn read_yes(text: Str) -> Bool? {
+  claim (result == some(true)) == is_yes(text)
+
+  // A tick or a misspelled yes is refused, and never taken for a no.
+  claim (result == some(false)) == (text.lower_ascii() is "no" | "n" | "false" | "0" | "")
+
+  match text.lower_ascii() {
+    "yes" | "y" | "true" | "1" | "x" => true
+    "no" | "n" | "false" | "0" | "" => false
+    else => none
+  }
+}
+
+fn read_question(sheet: Sheet, row: Row, columns: Columns, id: Text, topic: Text) -> KeyQuestion {
+  options = read_options(sheet, row)
+  refuse_letters_as_wordings(row, id, options)
+  answer = row.cell(columns.answer)
+  KeyQuestion {
+    id,
+    topic,
+    keyed: read_choice(answer, options)
+      else fail row.problem("the answer to {id} has to be one of its choices, such as A."),
+    wording: row.cell(columns.wording),
+    keyed_kinds: if options.is_empty() { kinds_of(answer) } else { [] },
+    options,
+  }
+}
+
+fn refuse_letters_as_wordings(row: Row, id: Str, options: [Option]) {
+  option = options.first_where(it => is_another_letter(it, options)) else return
+  fail row.problem(
+    "in {id}, the wording “{option.wording}” is another choice's letter. "
+      + "Reword it in both sheets, such as “Class {option.wording}”."
+  )
+}
+
+fn read_options(sheet: Sheet, row: Row) -> List<Option> {
+  claim result == real_choices(sheet, row)
+
+  lettered_cells(sheet, row).filter(option => not is_unused(option.wording))
+}
+
+fn lettered_cells(sheet: Sheet, row: Row) -> List<Option> {
+  ["A", "B", "C", "D", "E", "F", "G", "H"].map(choice => Option {
+    choice,
+    wording: row.cell(sheet.column([choice, "Option {choice}"])),
+  })
+}
+
+// People fill in the cells of the choices that a question doesn't have.
+fn is_unused(cell: Str) -> Bool { is_blank(cell) or cell.lower_ascii() == "n/a" }
 
 // Each row gives a question, and has one cell for each heading. A topic is must-know just if one of
 // its rows says so.
@@ -220,67 +285,3 @@ spec fn are_told_apart(questions: [KeyQuestion]) -> Bool {
     }
   }
 }
-
-// There's no telling which cell was left out or added, so any of them could be out of place.
-fn refuse_uneven_rows(sheet: Sheet) {
-  claim succeeds == every row in sheet.rows { row.cells.size == sheet.headings.size }
-
-  row = sheet.rows.first_where(it => it.cells.size != sheet.headings.size) else return
-  cells = row.cells.size.with_noun("cell", "cells")
-  fail row.problem(
-    "it has {cells}, but needs {sheet.headings.size}, counting blank ones. "
-      + "Look for a comma or a stray quote, or blank cells left off the end."
-  )
-}
-
-fn refuse_two_numbers(sheet: Sheet, row: Row) {
-  claim if succeeds { has_one_number(sheet, row) }
-
-  var earlier: Int? = none
-  for column, heading in sheet.headings {
-    invariant every at in 0..column {
-      if is_one_of(sheet.headings[at], number_headings) {
-        question_number(row.cell(at)) is none or question_number(row.cell(at)) == earlier
-      }
-    }
-
-    if not is_one_of(heading, number_headings) { continue }
-    number = question_number(row.cell(column)) else continue
-    if earlier is some(other) and other != number {
-      fail row.problem(
-        "it's numbered both Q{other} and Q{number}. Make them agree, or remove one of those columns."
-      )
-    }
-
-    earlier = number
-  }
-}
-
-fn read_yes(text: Str) -> Bool? {
-  claim (result == some(true)) == is_yes(text)
-
-  // A tick or a misspelled yes is refused, and never taken for a no.
-  claim (result == some(false)) == (text.lower_ascii() is "no" | "n" | "false" | "0" | "")
-
-  match text.lower_ascii() {
-    "yes" | "y" | "true" | "1" | "x" => true
-    "no" | "n" | "false" | "0" | "" => false
-    else => none
-  }
-}
-
-fn read_options(sheet: Sheet, row: Row) -> List<Option> {
-  claim result == real_choices(sheet, row)
-
-  lettered_cells(sheet, row).filter(option => not is_unused(option.wording))
-}
-
-fn lettered_cells(sheet: Sheet, row: Row) -> List<Option> {
-  ["A", "B", "C", "D", "E", "F", "G", "H"].map(choice => Option {
-    choice,
-    wording: row.cell(sheet.column([choice, "Option {choice}"])),
-  })
-}
-
-// People fill in the cells of the choices that a question doesn't have.
-fn is_unused(cell: Str) -> Bool { is_blank(cell) or cell.lower_ascii() == "n/a" }

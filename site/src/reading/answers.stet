@@ -3,7 +3,7 @@ import ../rules/names { Person }
 import ../rules/quiz { AnswerKind, Trainee }
 import ./answer_key { KeyQuestion }
 import ./sheet { Problem, Row, Sheet, is_one_of, read_sheet }
-import ./spelling { Names, is_blank, is_ditto, question_id, read_choice, kinds_of, worded_as }
+import ./spelling { Names, is_blank, is_ditto, kinds_of, question_id, read_choice, worded_as }
 
 const name_headings: List<Str> = ["Name", "Trainee", "Full name"]
 
@@ -27,6 +27,201 @@ pub fn read_answers(text: Str, questions: [KeyQuestion]) -> Answers {
   answers_in(read_sheet(text), questions)
 }
 
+fn answers_in(sheet: Sheet, questions: [KeyQuestion]) -> Answers {
+  claim if succeeds { are_trainees_of(result.trainees, sheet, questions) }
+  claim if succeeds { are_told_apart(result.trainees) }
+  claim if succeeds { result.kinds.size == questions.size }
+
+  sheet.refuse_cells_beyond_headings()
+  columns = columns_in(sheet, questions)
+
+  // A class that's pasted under another often brings its own headings.
+  rows = sheet.rows.filter(row => row.cells != sheet.headings)
+  if rows.is_empty() {
+    fail Problem { message: "There are headings here, but no trainees." }
+  }
+
+  var classes = Names()
+  trainees = read_trainees(sheet, rows, columns, questions, edit classes)
+  kinds = kinds_by_question(sheet, rows, columns, questions)
+  Answers { trainees, classes: classes.all(), ignored: unused_headings(sheet, columns), kinds }
+}
+
+// `answers` has the column of each question, in the key's order.
+data Columns { name: Int, class: Int?, answers: List<Int> }
+
+fn columns_in(sheet: Sheet, questions: [KeyQuestion]) -> Columns {
+  claim if succeeds { result.name == sheet.column(name_headings) }
+  claim if succeeds { are_columns_of(result.answers, sheet, questions) }
+
+  Columns {
+    name: sheet.needed_column(name_headings),
+    class: sheet.column(["Class", "Intake", "Group", "Session", "Date"]),
+    answers: questions.map(question => column_for(sheet, question)),
+  }
+}
+
+fn column_for(sheet: Sheet, question: KeyQuestion) -> Int {
+  claim if succeeds {
+    has_one_column(sheet, question) and every at, heading in sheet.headings {
+      (question_id(heading) == question.id) == (at == result)
+    }
+  }
+
+  if sheet.headings.count(heading => question_id(heading) == question.id) > 1 {
+    fail Problem { message: "There's more than one column for {question.id}." }
+  }
+
+  sheet.headings.find_where(heading => question_id(heading) == question.id)
+    else fail Problem { message: "The key has {question.id}, but there's no column for it here." }
+}
+
+fn unused_headings(sheet: Sheet, columns: Columns) -> List<Text> {
+  var unused = List<Text>()
+  for at, heading in sheet.headings {
+    is_used = at == columns.name or columns.class == at or columns.answers.has(at)
+    if not is_used and not heading.is_empty() { unused.push(heading) }
+  }
+
+  unused
+}
+
+fn read_trainees(
+  sheet: Sheet,
+  rows: [Row],
+  columns: Columns,
+  questions: [KeyQuestion],
+  edit classes: Names,
+) -> List<Trainee> {
+  proved require are_columns_of(columns.answers, sheet, questions)
+  proved require columns.name == sheet.column(name_headings)
+  claim if succeeds { result.size == rows.size and are_told_apart(result) }
+  claim if succeeds {
+    every seat, trainee in result { is_trainee_in(trainee, sheet, rows[seat], questions) }
+  }
+
+  var trainees = List<Trainee>(), seen = Set<Person>()
+  for done, row in rows {
+    invariant trainees.size == done and are_told_apart(trainees)
+    invariant every one in trainees { seen.has(Person(one.name, one.class)) }
+    invariant every seat, trainee in trainees {
+      is_trainee_in(trainee, sheet, rows[seat], questions)
+    }
+
+    name = read_name(row, columns.name)
+    class = read_class(row, columns.class, name, edit classes)
+    if not seen.add(Person(name, class)) {
+      fail row.problem(
+        "{name} is in this class twice. If they're two people, tell their names apart."
+      )
+    }
+
+    sheet.refuse_uneven_row(row, name)
+    trainees.push(Trainee { name, class, answers: read_row(row, columns.answers, questions) })
+  }
+
+  trainees
+}
+
+fn read_name(row: Row, column: Int) -> Text {
+  name = row.cell(column)
+  if is_one_of(name, name_headings) {
+    fail row.problem("these headings differ from the first row's.")
+  }
+
+  if name.is_empty() { fail row.problem("the name is missing.") }
+  name
+}
+
+fn read_class(row: Row, column: Int?, name: Str, edit classes: Names) -> Text {
+  class = classes.settle(if column is none { "Everyone" } else { row.cell(column) })
+  if class.is_empty() { fail row.problem("{name} has no class.") }
+  if is_ditto(class) {
+    fail row.problem("{name} has a ditto mark for a class. Write it out in full.")
+  }
+
+  class
+}
+
+fn read_row(row: Row, columns: [Int], questions: [KeyQuestion]) -> List<Text?> {
+  require columns.size == questions.size
+  claim if succeeds {
+    result.size == questions.size
+      and every at, answer in result { is_answer_in(answer, row.cell(columns[at]), questions[at]) }
+  }
+
+  var answers = List<Text?>()
+  for at, question in questions { answers.push(read_answer(row, columns[at], question)) }
+
+  answers
+}
+
+fn read_answer(row: Row, column: Int, question: KeyQuestion) -> Text? {
+  claim if succeeds { is_answer_in(result, row.cell(column), question) }
+
+  cell = row.cell(column)
+  if is_blank(cell) { return none }
+  if read_choice(cell, question.options) is some(choice) { return choice }
+  if worded_as(cell, question.options).size > 1 {
+    fail row.problem("“{cell}” could be more than one choice for {question.id}. Put its letter.")
+  }
+
+  fail row.problem("“{cell}” isn't a choice for {question.id}. Put a dash for a spoiled answer.")
+}
+
+fn kinds_by_question(
+  sheet: Sheet,
+  rows: [Row],
+  columns: Columns,
+  questions: [KeyQuestion],
+) -> List<List<AnswerKind>> {
+  proved require are_columns_of(columns.answers, sheet, questions)
+  claim if succeeds {
+    result.size == questions.size
+      and every question in questions { has_one_kind(sheet, rows, question) }
+  }
+
+  var kinds = List<List<AnswerKind>>()
+  for at, question in questions {
+    invariant kinds.size == at
+    invariant every done in 0..at { has_one_kind(sheet, rows, questions[done]) }
+
+    kinds.push(shared_kinds(question, rows, columns.answers[at]))
+  }
+
+  kinds
+}
+
+// The kinds that fit both the key's answer to a question and everyone's answers.
+fn shared_kinds(question: KeyQuestion, rows: [Row], column: Int) -> List<AnswerKind> {
+  claim if succeeds and not question.keyed_kinds.is_empty() {
+    any kind in question.keyed_kinds { are_all_in(kind, rows, column) }
+  }
+
+  claim if succeeds {
+    every kind: AnswerKind {
+      result.has(kind) == (question.keyed_kinds.has(kind) and are_all_in(kind, rows, column))
+    }
+  }
+
+  var shared = copy question.keyed_kinds
+  if shared.is_empty() { return shared }
+  for row in rows {
+    cell = row.cell(column)
+    if is_blank(cell) { continue }
+    own = kinds_of(cell)
+    if not shared.any(kind => own.has(kind)) {
+      fail row.problem(
+        "“{cell}” doesn't fit {question.id}, whose key and answers so far are {shared[0].label}."
+      )
+    }
+
+    shared.retain(kind => own.has(kind))
+  }
+
+  shared
+}
+
 // Each question has one column, and each row gives one trainee, unless it repeats the headings.
 pub spec fn are_trainees_of(trainees: [Trainee], sheet: Sheet, questions: [KeyQuestion]) -> Bool {
   rows = sheet.rows.filter(row => row.cells != sheet.headings)
@@ -36,10 +231,21 @@ pub spec fn are_trainees_of(trainees: [Trainee], sheet: Sheet, questions: [KeyQu
     and every seat, trainee in trainees { is_trainee_in(trainee, sheet, rows[seat], questions) }
 }
 
-// A name and a class pick out one trainee, so a save can tell whose result would change.
+// A name and a class pick out one trainee, so a save can tell whose result would change. This makes
+// the Person just as `read_trainees` does, since the prover has to know that the call returns.
 spec fn are_told_apart(trainees: [Trainee]) -> Bool {
   every seat, one in trainees {
-    every earlier in 0..seat { one.person() != trainees[earlier].person() }
+    every earlier in 0..seat {
+      Person(one.name, one.class) != Person(trainees[earlier].name, trainees[earlier].class)
+    }
+  }
+}
+
+spec fn are_columns_of(columns: [Int], sheet: Sheet, questions: [KeyQuestion]) -> Bool {
+  columns.size == questions.size and every at, question in questions {
+    has_one_column(sheet, question) and every column, heading in sheet.headings {
+      (question_id(heading) == question.id) == (column == columns[at])
+    }
   }
 }
 
@@ -79,149 +285,4 @@ spec fn is_trainee_in(trainee: Trainee, sheet: Sheet, row: Row, questions: [KeyQ
 spec fn is_answer_in(answer: Text?, cell: Text, question: KeyQuestion) -> Bool {
   if cell is "" | "-" | "–" | "—" { return answer is none }
   answer is not none and answer == read_choice(cell, question.options)
-}
-
-fn answers_in(sheet: Sheet, questions: [KeyQuestion]) -> Answers {
-  claim if succeeds { are_trainees_of(result.trainees, sheet, questions) }
-  claim if succeeds { are_told_apart(result.trainees) }
-  claim if succeeds { result.kinds.size == questions.size }
-
-  sheet.refuse_cells_beyond_headings()
-  name_column = sheet.needed_column(name_headings)
-  class_column = sheet.column(["Class", "Intake", "Group", "Session", "Date"])
-  columns = questions.map(question => column_for(sheet, question))
-
-  // A class that's pasted under another often brings its own headings.
-  rows = sheet.rows.filter(row => row.cells != sheet.headings)
-  var trainees = List<Trainee>(), classes = Names(), seen = Set<Person>()
-  for done, row in rows {
-    invariant trainees.size == done and are_told_apart(trainees)
-    invariant every one in trainees { seen.has(one.person()) }
-    invariant every seat, trainee in trainees {
-      rows[seat].cells.size == sheet.headings.size
-        and trainee.name == rows[seat].cell(name_column)
-        and trainee.answers.size == questions.size
-        and every at, column in columns {
-          is_answer_in(trainee.answers[at], rows[seat].cell(column), questions[at])
-        }
-    }
-
-    name = row.cell(name_column)
-    if is_one_of(name, name_headings) {
-      fail row.problem("these headings differ from the first row's.")
-    }
-
-    if name.is_empty() { fail row.problem("the name is missing.") }
-
-    class = classes.settle(if class_column is none { "Everyone" } else { row.cell(class_column) })
-    if class.is_empty() { fail row.problem("{name} has no class.") }
-    if is_ditto(class) {
-      fail row.problem("{name} has a ditto mark for a class. Write it out in full.")
-    }
-
-    if not seen.add(Person(name, class)) {
-      fail row.problem(
-        "{name} is in this class twice. If they're two people, tell their names apart."
-      )
-    }
-
-    // There's no telling which cell was left out or added, so any answer could be out of place.
-    if row.cells.size != sheet.headings.size {
-      cells = row.cells.size.with_noun("cell", "cells")
-      fail row.problem("{name} has {cells}, but needs {sheet.headings.size}, counting blank ones.")
-    }
-
-    trainees.push(Trainee { name, class, answers: read_row(row, columns, questions) })
-  }
-
-  if trainees.is_empty() {
-    fail Problem { message: "There are headings here, but no trainees." }
-  }
-
-  var kinds = List<List<AnswerKind>>()
-  for at, question in questions {
-    invariant kinds.size == at
-    invariant every done in 0..at { has_one_kind(sheet, rows, questions[done]) }
-
-    kinds.push(shared_kinds(question, rows, columns[at]))
-  }
-
-  var ignored = List<Text>()
-  for at, heading in sheet.headings {
-    is_used = at == name_column or class_column == at or columns.has(at)
-    if not is_used and not heading.is_empty() { ignored.push(heading) }
-  }
-
-  Answers { trainees, classes: classes.all(), ignored, kinds }
-}
-
-// The kinds that fit both the key's answer to a question and everyone's answers.
-fn shared_kinds(question: KeyQuestion, rows: [Row], column: Int) -> List<AnswerKind> {
-  claim if succeeds and not question.keyed_kinds.is_empty() {
-    any kind in question.keyed_kinds { are_all_in(kind, rows, column) }
-  }
-
-  claim if succeeds {
-    every kind: AnswerKind {
-      result.has(kind) == (question.keyed_kinds.has(kind) and are_all_in(kind, rows, column))
-    }
-  }
-
-  var shared = copy question.keyed_kinds
-  if shared.is_empty() { return shared }
-  for row in rows {
-    cell = row.cell(column)
-    if is_blank(cell) { continue }
-    own = kinds_of(cell)
-    if not shared.any(kind => own.has(kind)) {
-      fail row.problem(
-        "“{cell}” doesn't fit {question.id}, whose key and answers so far are {shared[0].label}."
-      )
-    }
-
-    shared.retain(kind => own.has(kind))
-  }
-
-  shared
-}
-
-fn column_for(sheet: Sheet, question: KeyQuestion) -> Int {
-  claim if succeeds {
-    has_one_column(sheet, question) and every at, heading in sheet.headings {
-      (question_id(heading) == question.id) == (at == result)
-    }
-  }
-
-  if sheet.headings.count(heading => question_id(heading) == question.id) > 1 {
-    fail Problem { message: "There's more than one column for {question.id}." }
-  }
-
-  sheet.headings.find_where(heading => question_id(heading) == question.id)
-    else fail Problem { message: "The key has {question.id}, but there's no column for it here." }
-}
-
-fn read_row(row: Row, columns: [Int], questions: [KeyQuestion]) -> List<Text?> {
-  require columns.size == questions.size
-  claim if succeeds {
-    result.size == questions.size
-      and every at, answer in result { is_answer_in(answer, row.cell(columns[at]), questions[at]) }
-  }
-
-  var answers = List<Text?>()
-  for at, question in questions { answers.push(read_answer(row, columns[at], question)) }
-
-  answers
-}
-
-fn read_answer(row: Row, column: Int, question: KeyQuestion) -> Text? {
-  claim if succeeds { is_answer_in(result, row.cell(column), question) }
-
-  cell = row.cell(column)
-  if is_blank(cell) { return none }
-  if read_choice(cell, question.options) is some(choice) { return choice }
-  if worded_as(cell, question.options).size > 1 {
-    fail row.problem("“{cell}” could be more than one choice for {question.id}. Put its letter.")
-  }
-
-  fail row.problem("“{cell}” isn't a choice for {question.id}. Put a dash for a spoiled answer.")
 }

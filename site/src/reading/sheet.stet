@@ -23,6 +23,17 @@ pub fn read_sheet(text: Str) -> Sheet {
   Sheet { headings: first.cells, rows }
 }
 
+// There's no telling which cell was left out or added, so any of the row's could be out of place.
+// `subject` is what the refusal calls the row, and `advice` is a sentence to end it with.
+pub fn Sheet.refuse_uneven_row(self, row: Row, subject: Str, advice: Str? = none) {
+  claim succeeds == (row.cells.size == @headings.size)
+
+  if row.cells.size == @headings.size { return }
+  cells = row.cells.size.with_noun("cell", "cells")
+  reason = "{subject} has {cells}, but needs {@headings.size}, counting blank ones."
+  fail row.problem(if advice is some(sentence) { "{reason} {sentence}" } else { reason })
+}
+
 // A stray separator pushes each later cell into the wrong column. Counting the cells may not show
 // that, since a spreadsheet pads its headings with blanks, to the width of its widest row.
 pub fn Sheet.refuse_cells_beyond_headings(self) {
