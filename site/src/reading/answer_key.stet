@@ -1,7 +1,9 @@
 // Reads the key, which has a row for each question.
 import ../rules/names { fold_name }
 import ../rules/quiz { AnswerKind, Option }
-import ./sheet { Row, Sheet, is_one_of, read_sheet }
+import ./headings { find_column, is_one_of, needed_column, sole_column }
+import ./row { Row }
+import ./sheet { Sheet, read_sheet }
 import ./spelling {
   Names, is_another_letter, is_blank, is_ditto, question_id, question_number, read_choice, kinds_of,
 }
@@ -97,15 +99,15 @@ fn key_in(sheet: Sheet) -> AnswerKey {
 data Columns { id: Int, answer: Int, topic: Int, must_know: Int, wording: Int? }
 
 fn columns_in(sheet: Sheet) -> Columns {
-  id = sheet.column(number_headings) else sheet.needed_column(["Question"])
-  answer = sheet.sole_column(answer_headings)
-  topic = sheet.sole_column(topic_headings)
+  id = find_column(sheet, number_headings) else needed_column(sheet, ["Question"])
+  answer = sole_column(sheet, answer_headings)
+  topic = sole_column(sheet, topic_headings)
 
   // This isn't optional, or a misspelled heading would quietly switch off the must-know rule.
-  must_know = sheet.sole_column(must_know_headings)
+  must_know = sole_column(sheet, must_know_headings)
 
   // If another column has the numbers, "Question" has the wording.
-  var wording = sheet.column(["Wording", "Text", "Question text", "Question"])
+  var wording = find_column(sheet, ["Wording", "Text", "Question text", "Question"])
   if wording == id { wording = none }
   Columns { id, answer, topic, must_know, wording }
 }
@@ -204,7 +206,7 @@ fn read_options(sheet: Sheet, row: Row) -> List<Option> {
 fn lettered_cells(sheet: Sheet, row: Row) -> List<Option> {
   ["A", "B", "C", "D", "E", "F", "G", "H"].map(choice => Option {
     choice,
-    wording: row.cell(sheet.column([choice, "Option {choice}"])),
+    wording: row.cell(find_column(sheet, [choice, "Option {choice}"])),
   })
 }
 

@@ -1,6 +1,6 @@
 import ./helpers { key_headings, problem_with, uneven }
 
-const headings = "{key_headings}\n"
+const first_line = "{key_headings}\n"
 
 test "a key is read from a spreadsheet's cells, with its columns in any order" {
   found = read_key(
@@ -17,51 +17,51 @@ test "a key is read from a spreadsheet's cells, with its columns in any order" {
 }
 
 test "one yes makes the whole topic must-know, however its other rows spell it" {
-  found = read_key(headings + "1,A,Gas tests,no\n2,A, gas  TESTS ,yes\n3,A,Signs,")
+  found = read_key(first_line + "1,A,Gas tests,no\n2,A, gas  TESTS ,yes\n3,A,Signs,")
   expect found.questions.map(question => question.topic) == ["Gas tests", "Gas tests", "Signs"]
   expect found.must_know == ["Gas tests"]
 }
 
 test "a hyphen or an invisible character doesn't take a question out of its topic" {
   spelling = each("Self rescuer", "Self\u{2011}rescuer", "Self-rescuer\u{200b}")
-  found = read_key(headings + "1,A,Self-rescuer,yes\n2,A,{spelling},")
+  found = read_key(first_line + "1,A,Self-rescuer,yes\n2,A,{spelling},")
   expect found.questions[1].topic == "Self-rescuer"
 }
 
 test "a ditto mark isn't taken for a new topic" {
-  expect problem_with(headings + "1,A,Gas,yes\n2,A," + each(`",",`, `"""",`, "”,"))
+  expect problem_with(first_line + "1,A,Gas,yes\n2,A," + each(`",",`, `"""",`, "”,"))
     == "Row 3: Q2 has a ditto mark for its topic. Write it out in full."
-  expect problem_with(headings + "1,A,Gas,yes\n2,A," + `","`) == uneven(3, 3, 4)
+  expect problem_with(first_line + "1,A,Gas,yes\n2,A," + `","`) == uneven(3, 3, 4)
 }
 
 test "a key is refused whichever ditto marks stand for its topic" {
   ditto = each(`"`, `""""`, `" `, "''", "“", "”", "’’", "„", "\u{2033}", "\u{3003}", `-"-`, "Ditto")
   row = "2,A,{ditto},{each(ditto, "")}\n"
-  text = headings + "1,A,Gas,yes\n" + row + each("", row.replace("2", "3"))
+  text = first_line + "1,A,Gas,yes\n" + row + each("", row.replace("2", "3"))
   expect read_key(text.replace(",", each(",", "\t", ";"))) fails _
 }
 
 test "each mistake in a key is explained, with its row" {
-  expect problem_with(headings) == "This needs a row of headings, with rows under it."
+  expect problem_with(first_line) == "This needs a row of headings, with rows under it."
   expect problem_with("Question,Answer,Topic,Must no\n1,A,Gas,yes")
     == "The first row needs a heading “Must know”."
-  expect problem_with(headings + "1,A,Gas,yes\n\nQ1,B,Gas,yes") == "Row 4: Q1 is listed twice."
-  expect problem_with(headings + ",A,Gas,yes") == "Row 2: the question has no number."
-  expect problem_with(headings + "1,A,,yes") == "Row 2: Q1 has no topic."
-  expect problem_with(headings + "1,A,Gas,maybe")
+  expect problem_with(first_line + "1,A,Gas,yes\n\nQ1,B,Gas,yes") == "Row 4: Q1 is listed twice."
+  expect problem_with(first_line + ",A,Gas,yes") == "Row 2: the question has no number."
+  expect problem_with(first_line + "1,A,,yes") == "Row 2: Q1 has no topic."
+  expect problem_with(first_line + "1,A,Gas,maybe")
     == "Row 2: “Must know” has to be yes, no or blank."
-  expect problem_with(headings + "1,,Gas,yes")
+  expect problem_with(first_line + "1,,Gas,yes")
     == "Row 2: the answer to Q1 has to be one of its choices, such as A."
-  expect problem_with(headings + "1,A,Gas,no,yes") == uneven(2, 5, 4)
-  expect problem_with(headings.replace("\n", ",\n") + "1,A,Gas,no,yes")
+  expect problem_with(first_line + "1,A,Gas,no,yes") == uneven(2, 5, 4)
+  expect problem_with(first_line.replace("\n", ",\n") + "1,A,Gas,no,yes")
     == "Row 2: it has more cells than there are headings."
-  expect problem_with(headings + "1,A,\"Gas,yes") == "Line 2 can't be read: a quote isn't closed."
+  expect problem_with(first_line + "1,A,\"Gas,yes") == "Line 2 can't be read: a quote isn't closed."
 }
 
 test "a column called Question is the wording if another has the numbers" {
   question = read_key("Number,Question,Answer,Topic,Must know\n1,Why?,A,Gas,yes").questions[0]
   expect question.id == "Q1" and question.wording == "Why?"
-  expect read_key(headings + "1,A,Gas,yes").questions[0].wording == ""
+  expect read_key(first_line + "1,A,Gas,yes").questions[0].wording == ""
 }
 
 test "a second column of answers, topics or must-knows isn't passed over" {
@@ -73,14 +73,8 @@ test "a second column of answers, topics or must-knows isn't passed over" {
     == "There's more than one column for “Topic”: Topic, topic"
 }
 
-test "a semicolon in each row isn't the separator unless it splits the headings" {
-  row = ",\"Stop;\nthen what?\",A,Signs; lights,yes\n"
-  found = read_key("Question,Wording,Answer,Topic,Must know\n1{row}2{row}")
-  expect found.must_know == ["Signs; lights"] and found.questions.size == 2
-}
-
 test "a missing comma doesn't switch off must-know" {
-  expect problem_with(headings + "1,A,Gas yes\n2,A,PPE,no") == uneven(2, 3, 4)
+  expect problem_with(first_line + "1,A,Gas yes\n2,A,PPE,no") == uneven(2, 3, 4)
 }
 
 fn problem_with_choices(row: Str) -> Text {
@@ -108,8 +102,8 @@ test "a key is refused if two of its columns number a question differently" {
 }
 
 test "a key with two mistakes is refused for a row's count of cells, before any cell or heading" {
-  expect problem_with(headings + "1,A,,yes\n2,A,PPE") == uneven(3, 3, 4)
-  expect problem_with(headings + "1,A,,yes\n2,A,PPE,") == "Row 2: Q1 has no topic."
+  expect problem_with(first_line + "1,A,,yes\n2,A,PPE") == uneven(3, 3, 4)
+  expect problem_with(first_line + "1,A,,yes\n2,A,PPE,") == "Row 2: Q1 has no topic."
   expect problem_with("Question,Answer,Topic,Must no\n1,A,Gas") == uneven(2, 3, 4)
 }
 

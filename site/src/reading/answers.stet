@@ -2,7 +2,9 @@
 import ../rules/names { Person }
 import ../rules/quiz { AnswerKind, Trainee }
 import ./answer_key { KeyQuestion }
-import ./sheet { Problem, Row, Sheet, is_one_of, read_sheet }
+import ./headings { find_column, is_one_of, needed_column }
+import ./row { Problem, Row }
+import ./sheet { Sheet, read_sheet }
 import ./spelling { Names, is_blank, is_ditto, kinds_of, question_id, read_choice, worded_as }
 
 const name_headings: List<Str> = ["Name", "Trainee", "Full name"]
@@ -51,12 +53,12 @@ fn answers_in(sheet: Sheet, questions: [KeyQuestion]) -> Answers {
 data Columns { name: Int, class: Int?, answers: List<Int> }
 
 fn columns_in(sheet: Sheet, questions: [KeyQuestion]) -> Columns {
-  claim if succeeds { result.name == sheet.column(name_headings) }
+  claim if succeeds { result.name == find_column(sheet, name_headings) }
   claim if succeeds { are_columns_of(result.answers, sheet, questions) }
 
   Columns {
-    name: sheet.needed_column(name_headings),
-    class: sheet.column(["Class", "Intake", "Group", "Session", "Date"]),
+    name: needed_column(sheet, name_headings),
+    class: find_column(sheet, ["Class", "Intake", "Group", "Session", "Date"]),
     answers: questions.map(question => column_for(sheet, question)),
   }
 }
@@ -94,7 +96,7 @@ fn read_trainees(
   edit classes: Names,
 ) -> List<Trainee> {
   proved require are_columns_of(columns.answers, sheet, questions)
-  proved require columns.name == sheet.column(name_headings)
+  proved require columns.name == find_column(sheet, name_headings)
   claim if succeeds { result.size == rows.size and are_told_apart(result) }
   claim if succeeds {
     every seat, trainee in result { is_trainee_in(trainee, sheet, rows[seat], questions) }
@@ -271,7 +273,7 @@ spec fn are_all_in(kind: AnswerKind, rows: [Row], column: Int) -> Bool {
 
 spec fn is_trainee_in(trainee: Trainee, sheet: Sheet, row: Row, questions: [KeyQuestion]) -> Bool {
   row.cells.size == sheet.headings.size
-    and trainee.name == row.cell(sheet.column(name_headings))
+    and trainee.name == row.cell(find_column(sheet, name_headings))
     and trainee.answers.size == questions.size
     and every at, question in questions {
       every column, heading in sheet.headings {
