@@ -5,7 +5,7 @@ import ./headings { find_column, is_one_of, needed_column, sole_column }
 import ./row { Row }
 import ./sheet { Sheet, read_sheet }
 import ./spelling {
-  Names, is_another_letter, is_blank, is_ditto, question_id, question_number, read_choice, kinds_of,
+  Names, is_another_letter, is_blank, is_ditto, kinds_of, question_id, question_number, read_choice,
 }
 
 const number_headings: List<Str> = ["#", "Number", "Id", "Q", "Question"]

@@ -4,8 +4,8 @@ import ../report/wording
 import ../rules/quiz { Question, Quiz }
 import ../rules/verdict { accepts, is_mark_given, is_withdrawn, right_answers }
 import ../state/store
-import ./result_badge { ResultBadge }
 import ./records { Records }
+import ./result_badge { ResultBadge }
 
 var open_seat: Int? = none
 

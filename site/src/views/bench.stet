@@ -1,7 +1,7 @@
 // Where a question's verdicts are compared, and one is recorded.
 import widgets/toasts
 import ../rules/picking { Offer, answers_to_accept, has_two_answers, new_keys }
-import ../rules/proposal { VerdictKind, Proposal }
+import ../rules/proposal { Proposal, VerdictKind }
 import ../rules/quiz { Question, Quiz }
 import ../rules/recount { Recount, what_if }
 import ../rules/suspicion { Finding }

@@ -7,8 +7,8 @@ import ../state/store
 import ./answer_sheet { TraineeLink }
 import ./caveats { Caveats }
 import ./exports { Exports }
-import ./result_badge { ResultBadge }
 import ./recording { Recording }
+import ./result_badge { ResultBadge }
 
 pub view Reassess(quiz: Quiz) {
   <header class="row">
