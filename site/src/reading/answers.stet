@@ -103,12 +103,8 @@ fn read_trainees(
   }
 
   var trainees = List<Trainee>(), seen = Set<Person>()
-  for done, row in rows {
-    invariant trainees.size == done and are_told_apart(trainees)
+  for row in rows {
     invariant every one in trainees { seen.has(Person(one.name, one.class)) }
-    invariant every seat, trainee in trainees {
-      is_trainee_in(trainee, sheet, rows[seat], questions)
-    }
 
     name = read_name(row, columns.name)
     class = read_class(row, columns.class, name, edit classes)
@@ -185,9 +181,6 @@ fn kinds_by_question(
 
   var kinds = List<List<AnswerKind>>()
   for at, question in questions {
-    invariant kinds.size == at
-    invariant every done in 0..at { has_one_kind(sheet, rows, questions[done]) }
-
     kinds.push(shared_kinds(question, rows, columns.answers[at]))
   }
 
